@@ -1,0 +1,46 @@
+// Permit Dependency Clerk, a service that takes building plans through a city's reviews.
+// NOTES.md lists the rules that must always hold, and README.md says what checks each of them.
+
+import cores
+import settings
+import system
+import server/auth
+import server/config
+import server/http
+import server/saved_state
+import ./department_routes
+import ./state { clerk_role, database }
+
+fn add_routes(edit router: http.Router<Text>) {
+  department_routes.add_routes(edit router)
+  router.health("/healthz", () => true)
+}
+
+fn sign_in(clerks: config.Tokens, request: http.SignInRequest) -> auth.SignIn<Text> {
+  proof = auth.verify_token(request.bearer(), clerks)
+  auth.by_proof_lookup(proof, clerk => :found("clerk:{clerk.id}", clerk_role))
+}
+
+fn main() {
+  system.private_file_modes()  // so that this machine's other users can't read what it saves
+  host = settings.host("HOST") else "127.0.0.1"
+  port = settings.port("PORT") else 8080
+  clerks = config.tokens_from_env("CLERK_TOKENS")
+  http_config = http.Config { max_body: 65_536, staff_role: clerk_role }
+
+  // Check the settings first, since opening the data may upgrade it, and that can't be undone.
+  http_config.validate(host)
+  with saved_state.Store = database.open() {
+    cores.each(config.core_count(port), _ => {
+      http.serve(
+        host,
+        port,
+        http_config,
+        request => sign_in(clerks, request),
+        http.coded_errors,
+        add_routes,
+        store: database.upkeep(),
+      )
+    })
+  }
+}
