@@ -1,6 +1,7 @@
 // Permit Dependency Clerk, a service that takes building plans through a city's reviews.
 // NOTES.md lists the rules that must always hold, and README.md says what checks each of them.
 
+import codec
 import cores
 import settings
 import system
@@ -10,15 +11,24 @@ import server/http
 import server/saved_state
 import ./department_routes
 import ./state { clerk_role, database }
+import ./user_routes
 
 fn add_routes(edit router: http.Router<Text>) {
   department_routes.add_routes(edit router)
+  user_routes.add_routes(edit router)
   router.health("/healthz", () => true)
 }
 
 fn sign_in(clerks: config.Tokens, request: http.SignInRequest) -> auth.SignIn<Text> {
-  proof = auth.verify_token(request.bearer(), clerks)
-  auth.by_proof_lookup(proof, clerk => :found("clerk:{clerk.id}", clerk_role))
+  if auth.verify_token(request.bearer(), clerks) is some(proof) {
+    // The prefix keeps a clerk's name from ever being a stored user's id.
+    return auth.by_proof_lookup(proof, clerk => :found("clerk:{clerk.id}", clerk_role))
+  }
+
+  auth.by_hash(request.bearer(), hash => {
+    (id, _) = database.state().users.find(it => it.token_hash, codec.hex(hash)) else return :unknown
+    :found(id, 0)
+  })
 }
 
 fn main() {

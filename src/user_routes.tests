@@ -1,0 +1,57 @@
+import server/scenarios { count_writes_containing, kill, start }
+import ./scenes { applicant, clerk, register_applicant, reviewer, with_server, with_token }
+
+with scenarios
+
+test "a token works after a crash, though it's never saved" {
+  with_server(() => {
+    token = register_applicant("ann").text_at("token")
+    kill()
+    start([])
+    expect with_token("ann", token).get("/departments").status() == 200
+    expect count_writes_containing(token) == 0
+  })
+}
+
+test "a token stops working once it's replaced or revoked" {
+  with_server(() => {
+    ann = register_applicant("ann")
+    path = "/users/{ann.text_at("id")}/token"
+    first = with_token("ann", ann.text_at("token"))
+    second = with_token("ann", clerk().post(path, "").text_at("token"))
+    expect first.get("/departments").status() == 401
+    expect second.get("/departments").status() == 200
+
+    expect clerk().delete(path).status() == 204
+    expect second.get("/departments").status() == 401
+    expect clerk().get("/users").json_at("users.0.has_token") == "false"
+    expect clerk().delete("/users/nobody/token").status() == 404
+  })
+}
+
+test "a reviewer needs a department that exists, and an applicant has none" {
+  with_server(() => {
+    _ = reviewer("fire")
+    expect clerk().post("/users", `{"name":"a","role":"reviewer"}`).status() == 400
+    expect clerk().post("/users", `{"name":"a","role":"clerk"}`).status() == 400
+    expect clerk().post("/users", `{"name":"a","role":"applicant","department":"fire"}`).status()
+      == 400
+    expect clerk()
+        .post("/users", `{"name":"a","role":"reviewer","department":"parks"}`)
+        .text_at("error")
+      == "unknown_department"
+
+    users = clerk().get("/users")
+    expect users.int_at("users.size") == 1 and users.text_at("users.0.department") == "fire"
+  })
+}
+
+test "only a clerk manages users and departments" {
+  with_server(() => {
+    for other in [applicant("ann"), reviewer("fire")] {
+      expect other.get("/users").status() == 403
+      expect other.post("/users", `{"name":"a","role":"applicant"}`).status() == 403
+      expect other.put("/departments/fire", `{"review_days":99}`).status() == 403
+    }
+  })
+}

@@ -1,0 +1,4 @@
+// The sizes of the text that people write.
+
+// A name, a title or an address.
+pub type Label = Text where not it.is_blank() and it.size <= 200, "must have 1 to 200 bytes"
