@@ -9,6 +9,7 @@ import server/auth
 import server/config
 import server/http
 import server/saved_state
+import ./application_routes
 import ./department_routes
 import ./state { clerk_role, database }
 import ./user_routes
@@ -16,6 +17,7 @@ import ./user_routes
 fn add_routes(edit router: http.Router<Text>) {
   department_routes.add_routes(edit router)
   user_routes.add_routes(edit router)
+  application_routes.add_routes(edit router)
   router.health("/healthz", () => true)
 }
 
@@ -36,7 +38,7 @@ fn main() {
   host = settings.host("HOST") else "127.0.0.1"
   port = settings.port("PORT") else 8080
   clerks = config.tokens_from_env("CLERK_TOKENS")
-  http_config = http.Config { max_body: 65_536, staff_role: clerk_role }
+  http_config = http.Config { max_body: 65_536, staff_role: clerk_role, logged_params: ["id"] }
 
   // Check the settings first, since opening the data may upgrade it, and that can't be undone.
   http_config.validate(host)

@@ -34,3 +34,26 @@ pub fn reviewer(department: Str) -> TestClient {
   body = json.object().put("name", name).put("role", "reviewer").put("department", department)
   with_token(name, clerk().post("/users", body.finish()).text_at("token"))
 }
+
+// A JSON object of sheets. Each is given a drawing that differs from one `version` to another.
+pub fn drawings(numbers: [Str], version: Int) -> Text {
+  sheets = numbers.map(number => {
+    drawing = json.object()
+      .put("title", "Sheet {number}")
+      .put("url", "https://plans.example/{number}.pdf")
+      .put("sha256", version.hex(64))
+    "{json.quote(number)}:{drawing.finish()}"
+  })
+
+  "\{{sheets.join(",")}}"
+}
+
+pub fn application_body(sheets: Str) -> Text {
+  "\{\"address\":\"12 Elm Street\",\"description\":\"A new porch\",\"sheets\":{sheets}}"
+}
+
+// Returns the new application's path.
+pub fn apply_for_permit(applicant: TestClient, numbers: [Str]) -> Text {
+  reply = applicant.post("/applications", application_body(drawings(numbers, 1)))
+  "/applications/{reply.text_at("id")}"
+}

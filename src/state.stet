@@ -1,12 +1,20 @@
-// The stored data, and the rules that every change to it follows.
+// The stored data, and the rules that every change to it follows. access.stet says who may see
+// and do what. This module alone can reach the applications, so keep handlers out of it.
+part access
+
 import error
+import server/http
 import server/saved_state { Tx }
 import server/store
+import ./application { Application }
 import ./department { Department, max_departments }
+import ./paging { Paging }
 import ./user { User }
 
 // The role that signing in gives a clerk. Everyone else has 0.
 pub const clerk_role = 1
+
+const max_applications_each = 10_000
 
 pub data UserIndexes { token_hash: store.Index<Text> }
 
@@ -16,9 +24,18 @@ pub UserIndexes is store.Indexes<Text, User> {
   }
 }
 
+data ApplicationIndexes { applicant: store.Index<Text> }
+
+ApplicationIndexes is store.Indexes<Text, Application> {
+  fn add_keys(edit self, _id: Text, application: Application) {
+    @applicant.add(application.applicant)
+  }
+}
+
 pub type State {
   pub departments: store.Table<Text, Department> = store.Table(),  // by name
   pub users: store.Table<Text, User, store.InMemory, UserIndexes> = store.Table(),
+  applications: store.Table<Text, Application, store.InMemory, ApplicationIndexes> = store.Table(),
 }
 
 pub State is store.Tables
@@ -34,7 +51,8 @@ pub State is saved_state.Stored {
 
   // This runs after every change, whichever route made it. If a rule is broken, nothing is saved.
   fn rules(before: State, after: State, edit tx: Tx) {
-    State { departments, users } = after  // A new table won't compile until it's listed here.
+    // A new table won't compile until it's listed here.
+    State { departments, users, applications } = after
     is_clerk = tx.role == clerk_role
 
     set_by_clerk = is_clerk or departments.all_changes(before.departments, (_, _, _) => false)
@@ -48,5 +66,11 @@ pub State is saved_state.Stored {
       departments.size() <= max_departments,
       message: "There are too many departments.",
     )
+
+    stays_with_applicant = applications.all_changes(before.applications, (_, was, now) => {
+      now?.applicant == (was?.applicant else tx.user_id)
+    })
+
+    tx.guard_rule("an application stays with whoever submitted it", stays_with_applicant)
   }
 }

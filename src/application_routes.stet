@@ -1,0 +1,47 @@
+// Submitting an application, and reading it.
+import json { Json }
+import server/http { Request, Response, SignedIn }
+import server/verbs { Verbs }
+import ./application { Application }
+import ./paging { Paging }
+import ./sheet { Drawings }
+import ./state { database }
+import ./views { ApplicationView, Summary }
+import ./words { Label, Remark }
+
+pub fn add_routes(edit router: http.Router<Text>) {
+  router.read("GET /applications", list)
+  router.read("GET /applications/:id", show)
+
+  // This leaves room for the most sheets, each at its longest.
+  router.with(http.Options { max_body: 4 << 20 }, group => {
+    group.write("POST /applications", submit)
+  })
+}
+
+data ApplicationList is Json { applications: List<Summary>, next: Text? }
+
+fn list(caller: SignedIn<Text>, request: Request, paging: Paging) -> ApplicationList {
+  database.read(request, state => {
+    page = state.visible_applications(
+      state.viewer(caller),
+      paging,
+      (id, application) => views.summary(id, application),
+    )
+    ApplicationList { applications: page.items, next: page.next }
+  })
+}
+
+fn show(caller: SignedIn<Text>, request: Request, id: Str) -> ApplicationView {
+  database.read(request, state => views.in_full(id, state.application(state.viewer(caller), id)))
+}
+
+data NewApplication is Json { address: Label, description: Remark, sheets: Drawings }
+
+fn submit(caller: SignedIn<Text>, request: Request, new: NewApplication) -> Response {
+  database.write(request, caller, (state, tx) => {
+    application = Application(tx.user_id, new.address, new.description, new.sheets, tx.now)
+    id = state.submit(edit tx, state.viewer(caller), application)
+    http.json_of(201, views.in_full(id, application))
+  })
+}

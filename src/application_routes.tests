@@ -1,0 +1,64 @@
+import server/scenarios { kill, start }
+import ./scenes {
+  applicant, application_body, clerk, drawings, reviewer, apply_for_permit, with_server,
+}
+
+with scenarios
+
+test "an application and its sheets outlast a crash" {
+  with_server(() => {
+    ann = applicant("ann")
+    path = apply_for_permit(ann, ["A1", "S1"])
+
+    kill()
+    start([])
+    shown = ann.get(path)
+    expect shown.text_at("address") == "12 Elm Street"
+    expect shown.int_at("sheets.A1.revision") == 1
+    expect shown.text_at("sheets.S1.url") == "https://plans.example/S1.pdf"
+  })
+}
+
+test "an applicant sees only their own applications, and a clerk sees them all" {
+  with_server(() => {
+    (ann, bo) = (applicant("ann"), applicant("bo"))
+    (anns, bos) = (apply_for_permit(ann, ["A1"]), apply_for_permit(bo, ["A1"]))
+    expect bo.get(anns).status() == 404
+    expect clerk().get(anns).status() == 200
+
+    listed = bo.get("/applications")
+    expect listed.int_at("applications.size") == 1
+    expect bos.ends_with(listed.text_at("applications.0.id"))
+
+    first = clerk().get("/applications?limit=1")
+    second = clerk().get("/applications?limit=1&from={first.text_at("next")}")
+    expect anns.ends_with(first.text_at("applications.0.id"))
+    expect bos.ends_with(second.text_at("applications.0.id"))
+  })
+}
+
+test "only an applicant submits" {
+  with_server(() => {
+    for other in [clerk(), reviewer("fire")] {
+      expect other.post("/applications", application_body(drawings(["A1"], 1))).status() == 403
+    }
+  })
+}
+
+test "missing, misnumbered, repeated or unidentified sheets are refused" {
+  with_server(() => {
+    ann = applicant("ann")
+    good = drawings(["A1"], 1)
+    for sheets in [
+      drawings([], 1),
+      drawings(["a1"], 1),
+      drawings(["A1", "A1"], 1),
+      good.replace("https:", "javascript:"),
+      good.replace("0001", "1"),
+    ] {
+      expect ann.post("/applications", application_body(sheets)).status() == 400
+    }
+
+    expect ann.get("/applications").int_at("applications.size") == 0
+  })
+}
