@@ -5,7 +5,7 @@ part of state
 // Who is asking. Only `State.viewer` makes one.
 pub check Viewer { id: Text, standing: Standing }
 
-type Standing = clerk | applicant | reviewer(Text)
+type Standing = clerk | applicant | reviewer(DepartmentName)
 
 pub fn State.viewer(self, caller: http.SignedIn<Text>) -> Viewer {
   if caller.role == clerk_role { return Viewer { id: caller.id, standing: :clerk } }
@@ -21,7 +21,13 @@ fn Viewer.may_see(self, application: Application) -> Bool {
   match @standing {
     :clerk => true
     :applicant => application.applicant == @id
-    :reviewer(_) => false
+    :reviewer(department) => application.concerns(department)
+  }
+}
+
+fn Viewer.may_take(self, action: Action) -> Bool {
+  match action {
+    :assign(_) => @standing is :clerk
   }
 }
 
@@ -47,7 +53,9 @@ pub fn State.visible_applications<Item: Owned>(
     :applicant => @applications
       .all_with_key(it => it.applicant, viewer.id)
       .page(from, limit, (id, row) => to_item(id, row))
-    :reviewer(_) => store.Page<Item> {}
+    :reviewer(department) => @applications
+      .all_with_key(it => it.department, department)
+      .page(from, limit, (id, row) => to_item(id, row))
   }
 }
 
@@ -61,6 +69,19 @@ pub fn State.submit(edit self, edit tx: Tx, viewer: Viewer, application: Applica
   id = tx.new_id()
   @applications.insert(id, application)
   id
+}
+
+// Takes the action as the viewer, and returns the application as it then is.
+pub fn State.act(edit self, edit tx: Tx, viewer: Viewer, id: Str, action: Action) -> Application {
+  var application = @application(viewer, id)
+  if not viewer.may_take(action) { fail not_allowed() }
+  if action is :assign(assignment) and not @departments.has(assignment.department) {
+    fail Refusal.unknown_department.to_error()
+  }
+
+  application.apply(action, tx.now) catch refusal { fail refusal.to_error() }
+  @applications.put(id, application)
+  application
 }
 
 fn not_allowed() -> error.Error {

@@ -33,7 +33,10 @@ fn list(caller: SignedIn<Text>, request: Request, paging: Paging) -> Application
 }
 
 fn show(caller: SignedIn<Text>, request: Request, id: Str) -> ApplicationView {
-  database.read(request, state => views.in_full(id, state.application(state.viewer(caller), id)))
+  now = Clock.now()
+  database.read(request, state => {
+    views.in_full(state, id, state.application(state.viewer(caller), id), now)
+  })
 }
 
 data NewApplication is Json { address: Label, description: Remark, sheets: Drawings }
@@ -42,6 +45,6 @@ fn submit(caller: SignedIn<Text>, request: Request, new: NewApplication) -> Resp
   database.write(request, caller, (state, tx) => {
     application = Application(tx.user_id, new.address, new.description, new.sheets, tx.now)
     id = state.submit(edit tx, state.viewer(caller), application)
-    http.json_of(201, views.in_full(id, application))
+    http.json_of(201, views.in_full(state, id, application, tx.now))
   })
 }

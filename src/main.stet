@@ -11,6 +11,7 @@ import server/http
 import server/saved_state
 import ./application_routes
 import ./department_routes
+import ./review_routes
 import ./state { clerk_role, database }
 import ./user_routes
 
@@ -18,6 +19,7 @@ fn add_routes(edit router: http.Router<Text>) {
   department_routes.add_routes(edit router)
   user_routes.add_routes(edit router)
   application_routes.add_routes(edit router)
+  review_routes.add_routes(edit router)
   router.health("/healthz", () => true)
 }
 

@@ -57,3 +57,15 @@ pub fn apply_for_permit(applicant: TestClient, numbers: [Str]) -> Text {
   reply = applicant.post("/applications", application_body(drawings(numbers, 1)))
   "/applications/{reply.text_at("id")}"
 }
+
+pub fn assign_sheets(path: Str, department: Str, numbers: [Str]) -> Reply {
+  clerk().put(
+    "{path}/reviews/{department}",
+    json.object().put("sheets", numbers.map(it => "{it}")).finish(),
+  )
+}
+
+// The whole days that a department has used, as an application's reply shows them.
+pub fn days_used(application: Reply, department: Str) -> Int {
+  application.int_at("reviews.{department}.seconds_used") / 86_400
+}

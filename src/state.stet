@@ -6,9 +6,11 @@ import error
 import server/http
 import server/saved_state { Tx }
 import server/store
+import ./action { Action }
 import ./application { Application }
-import ./department { Department, max_departments }
+import ./department { Department, DepartmentName, max_departments }
 import ./paging { Paging }
+import ./refusal { Refusal }
 import ./user { User }
 
 // The role that signing in gives a clerk. Everyone else has 0.
@@ -24,11 +26,17 @@ pub UserIndexes is store.Indexes<Text, User> {
   }
 }
 
-data ApplicationIndexes { applicant: store.Index<Text> }
+data ApplicationIndexes {
+  applicant: store.Index<Text>,
+  department: store.Index<Text>,  // each one that has sheets to approve
+}
 
 ApplicationIndexes is store.Indexes<Text, Application> {
   fn add_keys(edit self, _id: Text, application: Application) {
     @applicant.add(application.applicant)
+    for department, review in application.reviews {
+      if review.stage is not :not_required { @department.add(department) }
+    }
   }
 }
 

@@ -7,6 +7,7 @@ import server/http { Request, Response, Staff }
 import server/verbs { Verbs }
 import ./department { DepartmentName }
 import ./paging { Paging }
+import ./refusal { Refusal }
 import ./state { database }
 import ./user { Role, User }
 import ./words { Label }
@@ -49,7 +50,7 @@ fn register(clerk: Staff<Text>, request: Request, new: NewUser) -> Response {
   token = auth.new_token()
   database.write(request, clerk, (state, tx) => {
     if role is :reviewer(department) and not state.departments.has(department) {
-      fail error.conflict("There's no such department.", code: "unknown_department")
+      fail Refusal.unknown_department.to_error()
     }
 
     id = tx.new_id()

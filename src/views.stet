@@ -2,8 +2,52 @@
 // stored field isn't sent by accident.
 import json { Json }
 import ./application { Application }
+import ./department { ReviewDays }
+import ./review { Review, Stage }
+import ./state { State }
 
 pub data SheetView { revision: Int, title: Text, url: Text, sha256: Text }
+
+pub type Status = in_review | not_required
+
+fn status(stage: Stage) -> Status {
+  match stage {
+    :in_review => :in_review
+    :not_required => :not_required
+  }
+}
+
+pub data ReviewView {
+  status: Status,
+  revisions: Map<Text, Int>,  // the current revision of each of its sheets
+  review_days: Int,
+  seconds_used: Int,
+  due_at: Moment?,
+  overdue: Bool,
+}
+
+fn review_days(state: State, department: Str) -> ReviewDays {
+  state.departments.get(department)?.review_days else panic("departments are never removed")
+}
+
+fn review_view(
+  application: Application,
+  review: Review,
+  allowed: ReviewDays,
+  now: Moment,
+) -> ReviewView {
+  var revisions = Map<Text, Int>()
+  for number in review.sheets { revisions[number] = application.sheets[number].revision }
+
+  ReviewView {
+    status: status(review.stage),
+    revisions,
+    review_days: allowed,
+    seconds_used: review.clock.used(now).seconds(),
+    due_at: review.clock.due(allowed),
+    overdue: review.clock.is_overdue(allowed, now),
+  }
+}
 
 pub data ApplicationView {
   id: Text,
@@ -12,11 +56,12 @@ pub data ApplicationView {
   description: Text,
   submitted_at: Moment,
   sheets: Map<Text, SheetView>,
+  reviews: Map<Text, ReviewView>,
 }
 
 pub ApplicationView is Json
 
-pub fn in_full(id: Str, application: Application) -> ApplicationView {
+pub fn in_full(state: State, id: Str, application: Application, now: Moment) -> ApplicationView {
   var sheets = Map<Text, SheetView>()
   for number, sheet in application.sheets {
     drawing = sheet.drawing
@@ -28,6 +73,11 @@ pub fn in_full(id: Str, application: Application) -> ApplicationView {
     }
   }
 
+  var reviews = Map<Text, ReviewView>()
+  for department, review in application.reviews {
+    reviews[department] = review_view(application, review, review_days(state, department), now)
+  }
+
   ApplicationView {
     id,
     applicant: application.applicant,
@@ -35,12 +85,16 @@ pub fn in_full(id: Str, application: Application) -> ApplicationView {
     description: application.description,
     submitted_at: application.submitted_at,
     sheets,
+    reviews,
   }
 }
 
-pub data Summary { id: Text, address: Text, submitted_at: Moment }
+pub data Summary { id: Text, address: Text, submitted_at: Moment, reviews: Map<Text, Status> }
 pub Summary is Json
 
 pub fn summary(id: Str, application: Application) -> Summary {
-  Summary { id, address: application.address, submitted_at: application.submitted_at }
+  var reviews = Map<Text, Status>()
+  for department, review in application.reviews { reviews[department] = status(review.stage) }
+
+  Summary { id, address: application.address, submitted_at: application.submitted_at, reviews }
 }
