@@ -28,6 +28,8 @@ fn Viewer.may_see(self, application: Application) -> Bool {
 fn Viewer.may_take(self, action: Action) -> Bool {
   match action {
     :assign(_) => @standing is :clerk
+    :approve(sign_off) => @standing == :reviewer(sign_off.department)
+    :request_corrections(objection) => @standing == :reviewer(objection.department)
   }
 }
 
@@ -79,7 +81,10 @@ pub fn State.act(edit self, edit tx: Tx, viewer: Viewer, id: Str, action: Action
     fail Refusal.unknown_department.to_error()
   }
 
-  application.apply(action, tx.now) catch refusal { fail refusal.to_error() }
+  application.apply(action, Signature { by: tx.user_id, at: tx.now }) catch refusal {
+    fail refusal.to_error()
+  }
+
   @applications.put(id, application)
   application
 }

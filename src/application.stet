@@ -1,11 +1,12 @@
 // An application for a permit, and every step that it can take. Nothing here asks who the caller
 // is or reads the clock.
 import server/store
-import ./action { Action }
+import ./action { Action, Objection, SignOff }
 import ./department { DepartmentName }
 import ./refusal { Refusal }
-import ./review { Review }
-import ./sheet { Drawings, Sheet, SheetNumber }
+import ./review { Approval, Corrections, Review }
+import ./sheet { Drawings, Revisions, Sheet, SheetNumber }
+import ./signature { Signature }
 import ./words { Label, Remark }
 
 pub type Application {
@@ -18,6 +19,14 @@ pub type Application {
 }
   claim every _, review in @reviews {
     every number in review.sheets { @sheets.has(number) }
+  }
+  // An approval was signed for the current revision of every sheet that its department has.
+  claim every _, review in @reviews {
+    if review.stage is :approved(approval) {
+      every number in review.sheets {
+        approval.revisions.get(number) == @sheets.get(number)?.revision
+      }
+    }
   }
 
 pub Application is store.Row
@@ -40,9 +49,11 @@ pub fn Application.concerns(self, department: DepartmentName) -> Bool {
   @reviews.get(department) is some(review) and review.stage is not :not_required
 }
 
-pub fn Application.apply(edit self, action: Action, now: Moment) {
+pub fn Application.apply(edit self, action: Action, signature: Signature) {
   match action {
-    :assign(assignment) => @assign(assignment.department, assignment.sheets, now)
+    :assign(assignment) => @assign(assignment.department, assignment.sheets, signature.at)
+    :approve(sign_off) => @approve(sign_off, signature)
+    :request_corrections(objection) => @request_corrections(objection, signature)
   }
 }
 
@@ -54,4 +65,32 @@ fn Application.assign(
 ) {
   if not sheets.all(number => @sheets.has(number)) { fail Refusal.unknown_sheet }
   @reviews.get_or_insert(department, Review()).assign(sheets, now)
+}
+
+// Refuses a decision about a sheet that isn't the department's, or that has been revised since the
+// reviewer looked at it.
+fn Application.check_seen(self, department: DepartmentName, seen: Revisions) {
+  review = @reviews.get(department) else fail Refusal.not_assigned
+  if not seen.all((number, _) => review.sheets.has(number)) { fail Refusal.not_assigned }
+  if not seen.all((number, revision) => @sheets[number].revision == revision) {
+    fail Refusal.out_of_date
+  }
+}
+
+fn Application.approve(edit self, sign_off: SignOff, signature: Signature) {
+  SignOff { department, revisions } = sign_off
+  @check_seen(department, revisions)
+
+  edit review = @reviews[department]
+  if not review.sheets.all(number => revisions.has(number)) { fail Refusal.out_of_date }
+  if review.stage is :approved(_) { fail Refusal.already_approved }
+  review.approve(Approval { revisions, signature })
+}
+
+fn Application.request_corrections(edit self, objection: Objection, signature: Signature) {
+  Objection { department, revisions, comment } = objection
+  @check_seen(department, revisions)
+
+  outstanding = Set.of(revisions.keys())
+  @reviews[department].request_corrections(Corrections { outstanding, comment, signature })
 }

@@ -5,6 +5,9 @@ import error
 pub table Refusal    | message: Literal {
   unknown_department | "There's no such department."
   unknown_sheet      | "The application has no such sheet."
+  not_assigned       | "That sheet isn't assigned to this department."
+  out_of_date        | "Those aren't this department's sheets at their current revisions."
+  already_approved   | "This department has already approved."
 }
 
 pub fn Refusal.to_error(self) -> error.Error { error.conflict("{@message}", code: "{self}") }

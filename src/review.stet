@@ -1,10 +1,20 @@
 // One department's review of one application.
 import server/store
 import ./review_clock { ReviewClock }
-import ./sheet { SheetNumber }
+import ./sheet { Revision, SheetNumber }
+import ./signature { Signature }
+import ./words { Remark }
+
+// `revisions` is what the reviewer signed for.
+pub data Approval { revisions: Map<SheetNumber, Revision>, signature: Signature }
+
+// `outstanding` is the sheets that the applicant has yet to revise.
+pub data Corrections { outstanding: Set<SheetNumber>, comment: Remark, signature: Signature }
 
 pub type Stage =
   | in_review
+  | awaiting_applicant(Corrections)
+  | approved(Approval)
   // A clerk took all of its sheets away. The review is kept, so that giving them back doesn't reset
   // its clock.
   | not_required
@@ -17,6 +27,11 @@ pub type Review {
   // The clock runs exactly while the next move is the department's.
   claim @clock.is_running() == (@stage is :in_review)
   claim @sheets.is_empty() == (@stage is :not_required)
+  // A department only waits while there's a sheet of its own for the applicant to revise.
+  claim if @stage is :awaiting_applicant(corrections) {
+    not corrections.outstanding.is_empty()
+      and every number in corrections.outstanding { @sheets.has(number) }
+  }
 
 pub Review is store.Row
 
@@ -30,11 +45,42 @@ fn clock_for(stage: Stage, take clock: ReviewClock, now: Moment) -> ReviewClock 
   clock
 }
 
-// Makes these the sheets that the department has to approve.
+// The stage of a review that was waiting for `corrections`, now that only some are still wanted.
+fn still_awaiting(corrections: Corrections, take outstanding: Set<SheetNumber>) -> Stage {
+  if outstanding.is_empty() { return :in_review }
+  :awaiting_applicant(Corrections { ..corrections, outstanding })
+}
+
+// Makes these the sheets that the department has to approve. An approval stands unless a sheet is
+// added.
 pub fn Review.assign(edit self, sheets: Set<SheetNumber>, now: Moment) {
   claim @sheets == sheets
   claim @clock.used(now) == (old @clock).used(now)
+  claim (@stage is :approved(_))
+    == (old @stage is :approved(_) and not sheets.is_empty() and (old @sheets).has_all(sheets))
 
-  stage: Stage = if sheets.is_empty() { :not_required } else { :in_review }
+  stage: Stage = match @stage {
+    _ if sheets.is_empty() => :not_required
+    :approved(approval) if @sheets.has_all(sheets) => :approved(approval)
+    :awaiting_applicant(corrections) =>
+      still_awaiting(corrections, corrections.outstanding.intersection(sheets))
+    :approved(_) | :in_review | :not_required => :in_review
+  }
+
   self = Review { sheets, stage, clock: clock_for(stage, @clock, now) }
+}
+
+pub fn Review.approve(edit self, approval: Approval) {
+  require @stage is not :not_required
+
+  @clock.stop(approval.signature.at)
+  @stage = :approved(approval)
+}
+
+// This withdraws an approval, or replaces an earlier request.
+pub fn Review.request_corrections(edit self, corrections: Corrections) {
+  require not corrections.outstanding.is_empty() and @sheets.has_all(corrections.outstanding)
+
+  @clock.stop(corrections.signature.at)
+  @stage = :awaiting_applicant(corrections)
 }

@@ -1,14 +1,17 @@
 // A clerk assigns sheets to departments, which then review them.
 import json { Json }
-import server/http { Request, Response, Staff }
+import server/http { Request, Response, SignedIn, Staff }
 import server/verbs { Verbs }
 import ./acting { act }
-import ./action { Assignment }
+import ./action { Assignment, Objection, SignOff }
 import ./department { DepartmentName }
-import ./sheet { SheetNumber }
+import ./sheet { Revisions, SheetNumber }
+import ./words { Remark }
 
 pub fn add_routes(edit router: http.Router<Text>) {
   router.write("PUT /applications/:id/reviews/:department", assign)
+  router.write("POST /applications/:id/reviews/:department/approval", approve)
+  router.write("POST /applications/:id/reviews/:department/corrections", request_corrections)
 }
 
 data SheetList is Json { sheets: Set<SheetNumber> }
@@ -24,4 +27,29 @@ fn assign(
     department,
     sheets: list.sheets,
   }))
+}
+
+data NewApproval is Json { revisions: Revisions }
+
+fn approve(
+  caller: SignedIn<Text>,
+  request: Request,
+  id: Str,
+  department: DepartmentName,
+  new: NewApproval,
+) -> Response {
+  act(caller, request, id, :approve(SignOff { department, revisions: new.revisions }))
+}
+
+data NewCorrections is Json { revisions: Revisions, comment: Remark }
+
+fn request_corrections(
+  caller: SignedIn<Text>,
+  request: Request,
+  id: Str,
+  department: DepartmentName,
+  new: NewCorrections,
+) -> Response {
+  objection = Objection { department, revisions: new.revisions, comment: new.comment }
+  act(caller, request, id, :request_corrections(objection))
 }

@@ -1,6 +1,7 @@
 import server/scenarios { day, move_clock }
 import ./scenes {
-  applicant, apply_for_permit, assign_sheets, clerk, days_used, reviewer, with_server,
+  applicant, apply_for_permit, approve_as, object_as, status_of, assign_sheets, clerk, days_used,
+  reviewer, with_server,
 }
 
 with scenarios
@@ -51,5 +52,84 @@ test "a clock starts when sheets are assigned, and reassigning them doesn't rese
     reply = assign_sheets(path, "fire", ["A1"])
     expect days_used(reply, "fire") == 3
     expect reply.text_at("reviews.fire.due_at").starts_with("2027-04-15T")
+  })
+}
+
+test "a reviewer decides only for their own department" {
+  with_server(() => {
+    (ann, fire, zoning) = (applicant("ann"), reviewer("fire"), reviewer("zoning"))
+    path = apply_for_permit(ann, ["A1"])
+    for department in ["fire", "zoning"] { _ = assign_sheets(path, department, ["A1"]) }
+    for other in [ann, zoning, clerk()] {
+      expect approve_as(other, path, "fire", `{"A1":1}`).status() == 403
+      expect object_as(other, path, "fire", `{"A1":1}`).status() == 403
+    }
+
+    expect approve_as(fire, path, "fire", `{"A1":1}`).status() == 200
+    expect status_of(path, "fire") == "approved" and status_of(path, "zoning") == "in_review"
+    expect approve_as(fire, path, "fire", `{"A1":1}`).text_at("error") == "already_approved"
+  })
+}
+
+test "an approval names exactly the department's sheets, at their current revisions" {
+  with_server(() => {
+    fire = reviewer("fire")
+    path = apply_for_permit(applicant("ann"), ["A1", "A2", "S1"])
+    _ = assign_sheets(path, "fire", ["A1", "A2"])
+    for (revisions, code) in [
+      (`{"A1":1}`, "out_of_date"),
+      (`{"A1":1,"A2":2}`, "out_of_date"),
+      (`{"A1":1,"A2":1,"S1":1}`, "not_assigned"),
+    ] {
+      expect approve_as(fire, path, "fire", revisions).text_at("error") == code
+    }
+
+    expect object_as(fire, path, "fire", `{"S1":1}`).text_at("error") == "not_assigned"
+    expect object_as(fire, path, "fire", `{}`).status() == 400
+    expect status_of(path, "fire") == "in_review"
+  })
+}
+
+test "an approval stands when a sheet is taken away, and reopens when one is added" {
+  with_server(() => {
+    fire = reviewer("fire")
+    path = apply_for_permit(applicant("ann"), ["A1", "A2", "S1"])
+    _ = assign_sheets(path, "fire", ["A1", "A2"])
+    _ = approve_as(fire, path, "fire", `{"A1":1,"A2":1}`)
+    expect assign_sheets(path, "fire", ["A1"]).text_at("reviews.fire.status") == "approved"
+    expect assign_sheets(path, "fire", ["A1", "S1"]).text_at("reviews.fire.status") == "in_review"
+  })
+}
+
+test "a request for corrections stops the clock, until those sheets are taken away" {
+  with_server(() => {
+    (ann, fire) = (applicant("ann"), reviewer("fire"))
+    path = apply_for_permit(ann, ["A1", "A2", "S1"])
+    _ = assign_sheets(path, "fire", ["A1", "A2"])
+    move_clock(day * 3)
+    expect object_as(fire, path, "fire", `{"A2":1}`).status() == 200
+
+    move_clock(day * 30)
+    shown = ann.get(path)
+    expect days_used(shown, "fire") == 3
+    expect shown.json_at("reviews.fire.corrections.outstanding") == `["A2"]`
+    expect shown.text_at("reviews.fire.corrections.comment") == "Widen the exit."
+
+    _ = assign_sheets(path, "fire", ["A2", "S1"])
+    expect status_of(path, "fire") == "awaiting_applicant"
+    _ = assign_sheets(path, "fire", ["S1"])
+    expect status_of(path, "fire") == "in_review"
+  })
+}
+
+test "a department may change its mind" {
+  with_server(() => {
+    fire = reviewer("fire")
+    path = apply_for_permit(applicant("ann"), ["A1"])
+    _ = assign_sheets(path, "fire", ["A1"])
+    _ = object_as(fire, path, "fire", `{"A1":1}`)
+    expect approve_as(fire, path, "fire", `{"A1":1}`).text_at("reviews.fire.status") == "approved"
+    _ = object_as(fire, path, "fire", `{"A1":1}`)
+    expect status_of(path, "fire") == "awaiting_applicant"
   })
 }

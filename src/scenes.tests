@@ -69,3 +69,17 @@ pub fn assign_sheets(path: Str, department: Str, numbers: [Str]) -> Reply {
 pub fn days_used(application: Reply, department: Str) -> Int {
   application.int_at("reviews.{department}.seconds_used") / 86_400
 }
+
+// `revisions` is a JSON object, as in {"A1":1}.
+pub fn approve_as(reviewer: TestClient, path: Str, department: Str, revisions: Str) -> Reply {
+  reviewer.post("{path}/reviews/{department}/approval", "\{\"revisions\":{revisions}}")
+}
+
+pub fn object_as(reviewer: TestClient, path: Str, department: Str, revisions: Str) -> Reply {
+  body = "\{\"revisions\":{revisions},\"comment\":\"Widen the exit.\"}"
+  reviewer.post("{path}/reviews/{department}/corrections", body)
+}
+
+pub fn status_of(path: Str, department: Str) -> Text {
+  clerk().get(path).text_at("reviews.{department}.status")
+}

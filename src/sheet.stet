@@ -32,4 +32,8 @@ pub type Drawings = Map<SheetNumber, Drawing>
 
 pub type Revision = Int where it >= 1
 
+// The revision of each sheet that a reviewer looked at.
+pub type Revisions = Map<SheetNumber, Revision>
+  where 1 <= it.size <= max_sheets, "must have 1 to 1,000 sheets"
+
 pub data Sheet { revision: Revision, drawing: Drawing }

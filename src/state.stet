@@ -11,6 +11,7 @@ import ./application { Application }
 import ./department { Department, DepartmentName, max_departments }
 import ./paging { Paging }
 import ./refusal { Refusal }
+import ./signature { Signature }
 import ./user { User }
 
 // The role that signing in gives a clerk. Everyone else has 0.

@@ -4,22 +4,38 @@ import json { Json }
 import ./application { Application }
 import ./department { ReviewDays }
 import ./review { Review, Stage }
+import ./signature { Signature }
 import ./state { State }
 
 pub data SheetView { revision: Int, title: Text, url: Text, sha256: Text }
 
-pub type Status = in_review | not_required
+pub type Status = in_review | awaiting_applicant | approved | not_required
 
 fn status(stage: Stage) -> Status {
   match stage {
     :in_review => :in_review
+    :awaiting_applicant(_) => :awaiting_applicant
+    :approved(_) => :approved
     :not_required => :not_required
+  }
+}
+
+pub data CorrectionsView { outstanding: List<Text>, comment: Text, requested: Signature }
+
+fn corrections_view(stage: Stage) -> CorrectionsView? {
+  :awaiting_applicant(corrections) = stage else return none
+  CorrectionsView {
+    outstanding: corrections.outstanding.map(number => "{number}"),
+    comment: corrections.comment,
+    requested: corrections.signature,
   }
 }
 
 pub data ReviewView {
   status: Status,
   revisions: Map<Text, Int>,  // the current revision of each of its sheets
+  approved: Signature?,
+  corrections: CorrectionsView?,
   review_days: Int,
   seconds_used: Int,
   due_at: Moment?,
@@ -42,6 +58,8 @@ fn review_view(
   ReviewView {
     status: status(review.stage),
     revisions,
+    approved: if review.stage is :approved(approval) { approval.signature } else { none },
+    corrections: corrections_view(review.stage),
     review_days: allowed,
     seconds_used: review.clock.used(now).seconds(),
     due_at: review.clock.due(allowed),
