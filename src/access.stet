@@ -30,6 +30,7 @@ fn Viewer.may_take(self, action: Action) -> Bool {
     :assign(_) => @standing is :clerk
     :approve(sign_off) => @standing == :reviewer(sign_off.department)
     :request_corrections(objection) => @standing == :reviewer(objection.department)
+    :revise(_) => @standing is :applicant
   }
 }
 

@@ -1,9 +1,13 @@
 // The steps that people take on an application, once it has been submitted.
 import ./department { DepartmentName }
-import ./sheet { Revisions, SheetNumber }
+import ./sheet { Drawings, Revisions, SheetNumber }
 import ./words { Remark }
 
-pub type Action = assign(Assignment) | approve(SignOff) | request_corrections(Objection)
+pub type Action =
+  | assign(Assignment)
+  | approve(SignOff)
+  | request_corrections(Objection)
+  | revise(Submission)
 
 pub data Assignment { department: DepartmentName, sheets: Set<SheetNumber> }
 
@@ -12,3 +16,6 @@ pub data SignOff { department: DepartmentName, revisions: Revisions }
 
 // `revisions` has just the sheets that need correcting.
 pub data Objection { department: DepartmentName, revisions: Revisions, comment: Remark }
+
+// Sheets that are new or revised. It may repeat unchanged ones too.
+pub data Submission { sheets: Drawings }

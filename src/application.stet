@@ -5,7 +5,7 @@ import ./action { Action, Objection, SignOff }
 import ./department { DepartmentName }
 import ./refusal { Refusal }
 import ./review { Approval, Corrections, Review }
-import ./sheet { Drawings, Revisions, Sheet, SheetNumber }
+import ./sheet { Drawing, Drawings, Revision, Revisions, Sheet, SheetNumber, max_sheets }
 import ./signature { Signature }
 import ./words { Label, Remark }
 
@@ -50,10 +50,16 @@ pub fn Application.concerns(self, department: DepartmentName) -> Bool {
 }
 
 pub fn Application.apply(edit self, action: Action, signature: Signature) {
+  // No step resets a department's clock, or adds to the time that it has used.
+  claim every department, was in old @reviews {
+    @reviews.get(department)?.clock.used(signature.at) == was.clock.used(signature.at)
+  }
+
   match action {
     :assign(assignment) => @assign(assignment.department, assignment.sheets, signature.at)
     :approve(sign_off) => @approve(sign_off, signature)
     :request_corrections(objection) => @request_corrections(objection, signature)
+    :revise(submission) => @revise(submission.sheets, signature.at)
   }
 }
 
@@ -93,4 +99,67 @@ fn Application.request_corrections(edit self, objection: Objection, signature: S
 
   outstanding = Set.of(revisions.keys())
   @reviews[department].request_corrections(Corrections { outstanding, comment, signature })
+}
+
+// Whether `drawings` has a different drawing for any of the review's sheets.
+spec fn Application.is_affected(self, review: Review, drawings: Drawings) -> Bool {
+  any number in review.sheets {
+    drawings.has(number) and drawings.get(number) != @sheets.get(number)?.drawing
+  }
+}
+
+fn Application.revise(edit self, drawings: Drawings, now: Moment) {
+  claim if succeeds {
+    every number, drawing in drawings { @sheets.get(number)?.drawing == drawing }
+  }
+
+  // Exactly the approvals that covered a revised sheet are reopened, and a review that has none of
+  // those sheets isn't touched at all.
+  claim if succeeds {
+    every department, was in old @reviews {
+      @reviews.get(department) is some(review)
+        and if (old self).is_affected(was, drawings) {
+          was.stage is not :approved(_) or review.stage is :in_review
+        } else {
+          identical(review, was)
+        }
+    }
+  }
+
+  changed = drawings.filter((number, drawing) => @sheets.get(number)?.drawing != drawing)
+  if changed.is_empty() { fail Refusal.nothing_revised }
+
+  sheets = with_revisions(@sheets, changed)
+  if sheets.size > max_sheets { fail Refusal.too_many_sheets }
+
+  revised = Set.of(changed.keys())
+  @sheets = sheets
+  for _, edit review in @reviews { review.note_revised(revised, now) }
+}
+
+// Returns the sheets with each of these drawings as a next revision, or as a new sheet.
+fn with_revisions(
+  sheets: Map<SheetNumber, Sheet>,
+  changed: Map<SheetNumber, Drawing>,
+) -> Map<SheetNumber, Sheet> {
+  claim if succeeds {
+    every number: SheetNumber {
+      if changed.get(number) is some(drawing) {
+        result.get(number) is some(sheet)
+          and sheet.drawing == drawing
+          and sheet.revision == (sheets.get(number)?.revision else 0) + 1
+      } else {
+        result.get(number) == sheets.get(number)
+      }
+    }
+  }
+
+  var next = copy sheets
+  for number, drawing in changed {
+    previous = sheets.get(number)?.revision else 0
+    revision = Revision.of(previous + 1) else fail Refusal.too_many_revisions
+    next[number] = Sheet { revision, drawing }
+  }
+
+  next
 }

@@ -1,7 +1,9 @@
-// Submitting an application, and reading it.
+// Submitting an application, revising its sheets, and reading it.
 import json { Json }
 import server/http { Request, Response, SignedIn }
 import server/verbs { Verbs }
+import ./acting { act }
+import ./action { Submission }
 import ./application { Application }
 import ./paging { Paging }
 import ./sheet { Drawings }
@@ -16,6 +18,7 @@ pub fn add_routes(edit router: http.Router<Text>) {
   // This leaves room for the most sheets, each at its longest.
   router.with(http.Options { max_body: 4 << 20 }, group => {
     group.write("POST /applications", submit)
+    group.write("POST /applications/:id/sheets", revise)
   })
 }
 
@@ -47,4 +50,10 @@ fn submit(caller: SignedIn<Text>, request: Request, new: NewApplication) -> Resp
     id = state.submit(edit tx, state.viewer(caller), application)
     http.json_of(201, views.in_full(state, id, application, tx.now))
   })
+}
+
+data NewSheets is Json { sheets: Drawings }
+
+fn revise(caller: SignedIn<Text>, request: Request, id: Str, new: NewSheets) -> Response {
+  act(caller, request, id, :revise(Submission { sheets: new.sheets }))
 }

@@ -8,6 +8,9 @@ pub table Refusal    | message: Literal {
   not_assigned       | "That sheet isn't assigned to this department."
   out_of_date        | "Those aren't this department's sheets at their current revisions."
   already_approved   | "This department has already approved."
+  nothing_revised    | "Those sheets are the same as the current ones."
+  too_many_sheets    | "The application would have too many sheets."
+  too_many_revisions | "A sheet has had too many revisions."
 }
 
 pub fn Refusal.to_error(self) -> error.Error { error.conflict("{@message}", code: "{self}") }

@@ -84,3 +84,35 @@ pub fn Review.request_corrections(edit self, corrections: Corrections) {
   @clock.stop(corrections.signature.at)
   @stage = :awaiting_applicant(corrections)
 }
+
+// Takes in that the applicant has revised these sheets.
+pub fn Review.note_revised(edit self, revised: Set<SheetNumber>, now: Moment) {
+  claim identical(@sheets, old @sheets)
+  claim @clock.used(now) == (old @clock).used(now)
+  claim if not @sheets.has_any(revised) { identical(self, old self) }
+  claim if @sheets.has_any(revised) and old @stage is not :awaiting_applicant(_) {
+    @stage is :in_review
+  }
+
+  // The wait ends once every sheet that the department asked about has been revised.
+  claim if old @stage is :awaiting_applicant(asked) {
+    if every number in asked.outstanding { revised.has(number) } {
+      @stage is :in_review
+    } else {
+      @stage is :awaiting_applicant(left) and every number: SheetNumber {
+        left.outstanding.has(number) == (asked.outstanding.has(number) and not revised.has(number))
+      }
+    }
+  }
+
+  if not @sheets.has_any(revised) { return }
+
+  stage: Stage = match @stage {
+    :awaiting_applicant(corrections) =>
+      still_awaiting(corrections, corrections.outstanding.difference(revised))
+    :approved(_) | :in_review => :in_review
+    :not_required => :not_required
+  }
+
+  self = Review { sheets: @sheets, stage, clock: clock_for(stage, @clock, now) }
+}

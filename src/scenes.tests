@@ -83,3 +83,7 @@ pub fn object_as(reviewer: TestClient, path: Str, department: Str, revisions: St
 pub fn status_of(path: Str, department: Str) -> Text {
   clerk().get(path).text_at("reviews.{department}.status")
 }
+
+pub fn send_sheets(applicant: TestClient, path: Str, numbers: [Str], version: Int) -> Reply {
+  applicant.post("{path}/sheets", "\{\"sheets\":{drawings(numbers, version)}}")
+}

@@ -3,6 +3,7 @@ import json { Json }
 import ./words { Label }
 
 pub const max_sheets = 1_000
+pub const max_revisions = 1_000
 
 const number_letters = ascii_set("ABCDEFGHIJKLMNOPQRSTUVWXYZ0123456789.-")
 const hex_digits = ascii_set("0123456789abcdef")
@@ -30,7 +31,7 @@ pub Drawing is Json
 pub type Drawings = Map<SheetNumber, Drawing>
   where 1 <= it.size <= max_sheets, "must have 1 to 1,000 sheets"
 
-pub type Revision = Int where it >= 1
+pub type Revision = Int where 1 <= it <= max_revisions
 
 // The revision of each sheet that a reviewer looked at.
 pub type Revisions = Map<SheetNumber, Revision>
