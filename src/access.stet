@@ -62,6 +62,28 @@ pub fn State.visible_applications<Item: Owned>(
   }
 }
 
+// Whether this department's reviews belong in the viewer's queue.
+pub fn Viewer.follows(self, department: DepartmentName) -> Bool {
+  @standing is :clerk or @standing == :reviewer(department)
+}
+
+// One page of the applications that are waiting on a department that the viewer follows, oldest
+// first. It leaves out those for which `to_item` returns none.
+pub fn State.open_applications<Item: Owned>(
+  self,
+  viewer: Viewer,
+  paging: Paging,
+  to_item: fn(Text, Application) -> Item?,
+) -> store.Page<Item> {
+  key: Text = match viewer.standing {
+    :clerk => any_department
+    :reviewer(department) => department
+    :applicant => fail not_allowed()
+  }
+
+  @applications.all_with_key(it => it.waiting_on, key).page(paging.from, paging.limit, to_item)
+}
+
 // Saves a new application, and returns its id.
 pub fn State.submit(edit self, edit tx: Tx, viewer: Viewer, application: Application) -> Text {
   if viewer.standing is not :applicant { fail not_allowed() }

@@ -11,6 +11,7 @@ import server/http
 import server/saved_state
 import ./application_routes
 import ./department_routes
+import ./queue_routes
 import ./review_routes
 import ./state { clerk_role, database }
 import ./user_routes
@@ -20,6 +21,7 @@ fn add_routes(edit router: http.Router<Text>) {
   user_routes.add_routes(edit router)
   application_routes.add_routes(edit router)
   review_routes.add_routes(edit router)
+  queue_routes.add_routes(edit router)
   router.health("/healthz", () => true)
 }
 

@@ -51,7 +51,7 @@ test "a clock starts when sheets are assigned, and reassigning them doesn't rese
     move_clock(day * 30)
     reply = assign_sheets(path, "fire", ["A1"])
     expect days_used(reply, "fire") == 3
-    expect reply.text_at("reviews.fire.due_at").starts_with("2027-04-15T")
+    expect reply.text_at("reviews.fire.time.due_at").starts_with("2027-04-15T")
   })
 }
 

@@ -67,7 +67,7 @@ pub fn assign_sheets(path: Str, department: Str, numbers: [Str]) -> Reply {
 
 // The whole days that a department has used, as an application's reply shows them.
 pub fn days_used(application: Reply, department: Str) -> Int {
-  application.int_at("reviews.{department}.seconds_used") / 86_400
+  application.int_at("reviews.{department}.time.seconds_used") / 86_400
 }
 
 // `revisions` is a JSON object, as in {"A1":1}.

@@ -30,13 +30,21 @@ pub UserIndexes is store.Indexes<Text, User> {
 data ApplicationIndexes {
   applicant: store.Index<Text>,
   department: store.Index<Text>,  // each one that has sheets to approve
+  waiting_on: store.Index<Text>,  // each department whose clock is running, and `any_department`
 }
+
+const any_department = "*"  // No department can have this name.
 
 ApplicationIndexes is store.Indexes<Text, Application> {
   fn add_keys(edit self, _id: Text, application: Application) {
     @applicant.add(application.applicant)
     for department, review in application.reviews {
       if review.stage is not :not_required { @department.add(department) }
+      if review.stage is :in_review { @waiting_on.add(department) }
+    }
+
+    if application.reviews.any((_, review) => review.stage is :in_review) {
+      @waiting_on.add(any_department)
     }
   }
 }

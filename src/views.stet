@@ -2,7 +2,6 @@
 // stored field isn't sent by accident.
 import json { Json }
 import ./application { Application }
-import ./department { ReviewDays }
 import ./review { Review, Stage }
 import ./signature { Signature }
 import ./state { State }
@@ -31,27 +30,29 @@ fn corrections_view(stage: Stage) -> CorrectionsView? {
   }
 }
 
+pub data ReviewTime { review_days: Int, seconds_used: Int, due_at: Moment?, overdue: Bool }
+pub ReviewTime is Json
+
+pub fn review_time(state: State, department: Str, review: Review, now: Moment) -> ReviewTime {
+  allowed =
+    state.departments.get(department)?.review_days else panic("departments are never removed")
+  ReviewTime {
+    review_days: allowed,
+    seconds_used: review.clock.used(now).seconds(),
+    due_at: review.clock.due(allowed),
+    overdue: review.clock.is_overdue(allowed, now),
+  }
+}
+
 pub data ReviewView {
   status: Status,
   revisions: Map<Text, Int>,  // the current revision of each of its sheets
   approved: Signature?,
   corrections: CorrectionsView?,
-  review_days: Int,
-  seconds_used: Int,
-  due_at: Moment?,
-  overdue: Bool,
+  time: ReviewTime,
 }
 
-fn review_days(state: State, department: Str) -> ReviewDays {
-  state.departments.get(department)?.review_days else panic("departments are never removed")
-}
-
-fn review_view(
-  application: Application,
-  review: Review,
-  allowed: ReviewDays,
-  now: Moment,
-) -> ReviewView {
+fn review_view(application: Application, review: Review, time: ReviewTime) -> ReviewView {
   var revisions = Map<Text, Int>()
   for number in review.sheets { revisions[number] = application.sheets[number].revision }
 
@@ -60,10 +61,7 @@ fn review_view(
     revisions,
     approved: if review.stage is :approved(approval) { approval.signature } else { none },
     corrections: corrections_view(review.stage),
-    review_days: allowed,
-    seconds_used: review.clock.used(now).seconds(),
-    due_at: review.clock.due(allowed),
-    overdue: review.clock.is_overdue(allowed, now),
+    time,
   }
 }
 
@@ -93,7 +91,8 @@ pub fn in_full(state: State, id: Str, application: Application, now: Moment) -> 
 
   var reviews = Map<Text, ReviewView>()
   for department, review in application.reviews {
-    reviews[department] = review_view(application, review, review_days(state, department), now)
+    reviews[department] =
+      review_view(application, review, review_time(state, department, review, now))
   }
 
   ApplicationView {
