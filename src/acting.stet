@@ -1,5 +1,5 @@
 // The one way in which routes change an application.
-import server/http { Request, Response, SignedIn }
+import server/http { Request, Response, SignedIn, Staff }
 import ./action { Action }
 import ./state { database }
 import ./views
@@ -10,4 +10,8 @@ pub fn act(caller: SignedIn<Text>, request: Request, id: Str, action: Action) ->
     application = state.act(edit tx, state.viewer(caller), id, action)
     http.json_of(200, views.in_full(state, id, application, tx.now))
   })
+}
+
+pub fn act_as_clerk(clerk: Staff<Text>, request: Request, id: Str, action: Action) -> Response {
+  act(http.caller_of_staff(clerk), request, id, action)
 }

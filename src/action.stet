@@ -1,13 +1,17 @@
 // The steps that people take on an application, once it has been submitted.
 import ./department { DepartmentName }
+import ./fee { Cents }
 import ./sheet { Drawings, Revisions, SheetNumber }
-import ./words { Remark }
+import ./words { Label, Remark }
 
 pub type Action =
   | assign(Assignment)
   | approve(SignOff)
   | request_corrections(Objection)
   | revise(Submission)
+  | charge(Charge)
+  | pay(Receipt)
+  | waive(Exemption)
 
 pub data Assignment { department: DepartmentName, sheets: Set<SheetNumber> }
 
@@ -19,3 +23,10 @@ pub data Objection { department: DepartmentName, revisions: Revisions, comment: 
 
 // Sheets that are new or revised. It may repeat unchanged ones too.
 pub data Submission { sheets: Drawings }
+
+// An application's fees are numbered from 1, in the order that they were charged.
+pub type FeeNumber = Int where it >= 1
+
+pub data Charge { description: Label, cents: Cents }
+pub data Receipt { fee: FeeNumber, cents: Cents, reference: Label }
+pub data Exemption { fee: FeeNumber, reason: Remark }

@@ -1,13 +1,16 @@
 // An application for a permit, and every step that it can take. Nothing here asks who the caller
 // is or reads the clock.
 import server/store
-import ./action { Action, Objection, SignOff }
+import ./action { Action, Charge, Exemption, Objection, Receipt, SignOff }
 import ./department { DepartmentName }
+import ./fee { Fee, Payment, Waiver }
 import ./refusal { Refusal }
 import ./review { Approval, Corrections, Review }
 import ./sheet { Drawing, Drawings, Revision, Revisions, Sheet, SheetNumber, max_sheets }
 import ./signature { Signature }
 import ./words { Label, Remark }
+
+const max_fees = 100
 
 pub type Application {
   pub readonly applicant: Text,  // a user's id
@@ -16,6 +19,7 @@ pub type Application {
   pub readonly submitted_at: Moment,
   pub readonly sheets: Map<SheetNumber, Sheet>,
   pub readonly reviews: Map<DepartmentName, Review> = Map(),
+  pub readonly fees: List<Fee> = [],
 }
   claim every _, review in @reviews {
     every number in review.sheets { @sheets.has(number) }
@@ -60,6 +64,9 @@ pub fn Application.apply(edit self, action: Action, signature: Signature) {
     :approve(sign_off) => @approve(sign_off, signature)
     :request_corrections(objection) => @request_corrections(objection, signature)
     :revise(submission) => @revise(submission.sheets, signature.at)
+    :charge(charge) => @charge(charge)
+    :pay(receipt) => @pay(receipt, signature)
+    :waive(exemption) => @waive(exemption, signature)
   }
 }
 
@@ -162,4 +169,19 @@ fn with_revisions(
   }
 
   next
+}
+
+fn Application.charge(edit self, charge: Charge) {
+  if @fees.size >= max_fees { fail Refusal.too_many_fees }
+  @fees.push(Fee(charge.description, charge.cents))
+}
+
+fn Application.pay(edit self, receipt: Receipt, signature: Signature) {
+  edit fee = @fees.get(receipt.fee - 1) else fail Refusal.unknown_fee
+  fee.pay(Payment { cents: receipt.cents, reference: receipt.reference, signature })
+}
+
+fn Application.waive(edit self, exemption: Exemption, signature: Signature) {
+  edit fee = @fees.get(exemption.fee - 1) else fail Refusal.unknown_fee
+  fee.waive(Waiver { reason: exemption.reason, signature })
 }

@@ -11,6 +11,7 @@ import server/http
 import server/saved_state
 import ./application_routes
 import ./department_routes
+import ./fee_routes
 import ./queue_routes
 import ./review_routes
 import ./state { clerk_role, database }
@@ -22,6 +23,7 @@ fn add_routes(edit router: http.Router<Text>) {
   application_routes.add_routes(edit router)
   review_routes.add_routes(edit router)
   queue_routes.add_routes(edit router)
+  fee_routes.add_routes(edit router)
   router.health("/healthz", () => true)
 }
 

@@ -11,6 +11,12 @@ pub table Refusal    | message: Literal {
   nothing_revised    | "Those sheets are the same as the current ones."
   too_many_sheets    | "The application would have too many sheets."
   too_many_revisions | "A sheet has had too many revisions."
+  unknown_fee        | "The application has no such fee."
+  fee_settled        | "That fee is already paid or waived."
+  overpayment        | "That's more than is owed on the fee."
+  duplicate_payment  | "The fee already has a payment with that reference."
+  too_many_fees      | "The application has too many fees."
+  too_many_payments  | "The fee has too many payments. Pay the rest in one."
 }
 
 pub fn Refusal.to_error(self) -> error.Error { error.conflict("{@message}", code: "{self}") }

@@ -2,7 +2,7 @@
 import json { Json }
 import server/http { Request, Response, SignedIn, Staff }
 import server/verbs { Verbs }
-import ./acting { act }
+import ./acting { act, act_as_clerk }
 import ./action { Assignment, Objection, SignOff }
 import ./department { DepartmentName }
 import ./sheet { Revisions, SheetNumber }

@@ -87,3 +87,19 @@ pub fn status_of(path: Str, department: Str) -> Text {
 pub fn send_sheets(applicant: TestClient, path: Str, numbers: [Str], version: Int) -> Reply {
   applicant.post("{path}/sheets", "\{\"sheets\":{drawings(numbers, version)}}")
 }
+
+pub fn charge_fee(path: Str, cents: Int) -> Reply {
+  clerk().post(
+    "{path}/fees",
+    json.object().put("description", "Plan check").put("cents", cents).finish(),
+  )
+}
+
+pub fn pay_fee(path: Str, fee: Int, cents: Int, reference: Str) -> Reply {
+  body = json.object().put("cents", cents).put("reference", reference).finish()
+  clerk().post("{path}/fees/{fee}/payments", body)
+}
+
+pub fn waive_fee(path: Str, fee: Int) -> Reply {
+  clerk().post("{path}/fees/{fee}/waiver", `{"reason":"Storm repair"}`)
+}

@@ -2,6 +2,7 @@
 // stored field isn't sent by accident.
 import json { Json }
 import ./application { Application }
+import ./fee { Fee }
 import ./review { Review, Stage }
 import ./signature { Signature }
 import ./state { State }
@@ -65,6 +66,36 @@ fn review_view(application: Application, review: Review, time: ReviewTime) -> Re
   }
 }
 
+pub data PaymentView { cents: Int, reference: Text, recorded: Signature }
+pub data WaiverView { reason: Text, granted: Signature }
+
+pub data FeeView {
+  number: Int,
+  description: Text,
+  cents: Int,
+  cents_owed: Int,
+  payments: List<PaymentView>,
+  waiver: WaiverView?,
+}
+
+fn fee_view(number: Int, fee: Fee) -> FeeView {
+  payments = fee.payments.map(payment => {
+    PaymentView { cents: payment.cents, reference: payment.reference, recorded: payment.signature }
+  })
+
+  FeeView {
+    number,
+    description: fee.description,
+    cents: fee.cents,
+    cents_owed: fee.owed(),
+    payments,
+    waiver: fee.waiver.map(waiver => WaiverView {
+      reason: waiver.reason,
+      granted: waiver.signature,
+    }),
+  }
+}
+
 pub data ApplicationView {
   id: Text,
   applicant: Text,
@@ -73,6 +104,7 @@ pub data ApplicationView {
   submitted_at: Moment,
   sheets: Map<Text, SheetView>,
   reviews: Map<Text, ReviewView>,
+  fees: List<FeeView>,
 }
 
 pub ApplicationView is Json
@@ -103,6 +135,7 @@ pub fn in_full(state: State, id: Str, application: Application, now: Moment) -> 
     submitted_at: application.submitted_at,
     sheets,
     reviews,
+    fees: List.filled_by(application.fees.size, at => fee_view(at + 1, application.fees[at])),
   }
 }
 

@@ -1,0 +1,45 @@
+// A clerk records fees, payments and waivers.
+import json { Json }
+import server/http { Request, Response, Staff }
+import server/verbs { Verbs }
+import ./acting { act_as_clerk }
+import ./action { Charge, FeeNumber, Exemption, Receipt }
+import ./fee { Cents }
+import ./words { Label, Remark }
+
+pub fn add_routes(edit router: http.Router<Text>) {
+  router.write("POST /applications/:id/fees", charge)
+  router.write("POST /applications/:id/fees/:fee/payments", pay)
+  router.write("POST /applications/:id/fees/:fee/waiver", waive)
+}
+
+data NewFee is Json { description: Label, cents: Cents }
+
+fn charge(clerk: Staff<Text>, request: Request, id: Str, new: NewFee) -> Response {
+  act_as_clerk(clerk, request, id, :charge(Charge {
+    description: new.description,
+    cents: new.cents,
+  }))
+}
+
+data NewPayment is Json { cents: Cents, reference: Label }
+
+fn pay(clerk: Staff<Text>, request: Request, id: Str, fee: FeeNumber, new: NewPayment) -> Response {
+  act_as_clerk(clerk, request, id, :pay(Receipt {
+    fee,
+    cents: new.cents,
+    reference: new.reference,
+  }))
+}
+
+data NewWaiver is Json { reason: Remark }
+
+fn waive(
+  clerk: Staff<Text>,
+  request: Request,
+  id: Str,
+  fee: FeeNumber,
+  new: NewWaiver,
+) -> Response {
+  act_as_clerk(clerk, request, id, :waive(Exemption { fee, reason: new.reason }))
+}
