@@ -27,7 +27,7 @@ fn Viewer.may_see(self, application: Application) -> Bool {
 
 fn Viewer.may_take(self, action: Action) -> Bool {
   match action {
-    :assign(_) | :charge(_) | :pay(_) | :waive(_) => @standing is :clerk
+    :assign(_) | :charge(_) | :pay(_) | :waive(_) | :issue_permit => @standing is :clerk
     :approve(sign_off) => @standing == :reviewer(sign_off.department)
     :request_corrections(objection) => @standing == :reviewer(objection.department)
     :revise(_) => @standing is :applicant

@@ -12,6 +12,7 @@ pub type Action =
   | charge(Charge)
   | pay(Receipt)
   | waive(Exemption)
+  | issue_permit
 
 pub data Assignment { department: DepartmentName, sheets: Set<SheetNumber> }
 

@@ -20,6 +20,7 @@ pub type Application {
   pub readonly sheets: Map<SheetNumber, Sheet>,
   pub readonly reviews: Map<DepartmentName, Review> = Map(),
   pub readonly fees: List<Fee> = [],
+  pub readonly permit: Signature? = none,
 }
   claim every _, review in @reviews {
     every number in review.sheets { @sheets.has(number) }
@@ -32,8 +33,20 @@ pub type Application {
       }
     }
   }
+  // allow(slow-guard): the inner loop is over the departments, and there are at most 50.
+  claim if @permit is not none { @deserves_permit() }
 
 pub Application is store.Row
+
+// Every sheet has a department, every department with sheets has approved, and every fee is paid
+// or waived. The claim above on approvals says that they're current.
+spec fn Application.deserves_permit(self) -> Bool {
+  (every number, _ in @sheets {
+    any _, review in @reviews { review.sheets.has(number) }
+  })
+    and (every _, review in @reviews { review.sheets.is_empty() or review.stage is :approved(_) })
+    and (every fee in @fees { fee.is_paid_or_waived() })
+}
 
 pub fn Application.new(
   applicant: Str,
@@ -59,6 +72,10 @@ pub fn Application.apply(edit self, action: Action, signature: Signature) {
     @reviews.get(department)?.clock.used(signature.at) == was.clock.used(signature.at)
   }
 
+  // What a permit was issued for never changes.
+  claim if old @permit is not none { fails and identical(self, old self) }
+
+  if @permit is not none { fail Refusal.already_issued }
   match action {
     :assign(assignment) => @assign(assignment.department, assignment.sheets, signature.at)
     :approve(sign_off) => @approve(sign_off, signature)
@@ -67,6 +84,7 @@ pub fn Application.apply(edit self, action: Action, signature: Signature) {
     :charge(charge) => @charge(charge)
     :pay(receipt) => @pay(receipt, signature)
     :waive(exemption) => @waive(exemption, signature)
+    :issue_permit => @issue_permit(signature)
   }
 }
 
@@ -76,6 +94,8 @@ fn Application.assign(
   sheets: Set<SheetNumber>,
   now: Moment,
 ) {
+  require @permit is none
+
   if not sheets.all(number => @sheets.has(number)) { fail Refusal.unknown_sheet }
   @reviews.get_or_insert(department, Review()).assign(sheets, now)
 }
@@ -91,6 +111,8 @@ fn Application.check_seen(self, department: DepartmentName, seen: Revisions) {
 }
 
 fn Application.approve(edit self, sign_off: SignOff, signature: Signature) {
+  require @permit is none
+
   SignOff { department, revisions } = sign_off
   @check_seen(department, revisions)
 
@@ -101,6 +123,8 @@ fn Application.approve(edit self, sign_off: SignOff, signature: Signature) {
 }
 
 fn Application.request_corrections(edit self, objection: Objection, signature: Signature) {
+  require @permit is none
+
   Objection { department, revisions, comment } = objection
   @check_seen(department, revisions)
 
@@ -116,6 +140,8 @@ spec fn Application.is_affected(self, review: Review, drawings: Drawings) -> Boo
 }
 
 fn Application.revise(edit self, drawings: Drawings, now: Moment) {
+  require @permit is none
+
   claim if succeeds {
     every number, drawing in drawings { @sheets.get(number)?.drawing == drawing }
   }
@@ -172,16 +198,47 @@ fn with_revisions(
 }
 
 fn Application.charge(edit self, charge: Charge) {
+  require @permit is none
+
   if @fees.size >= max_fees { fail Refusal.too_many_fees }
   @fees.push(Fee(charge.description, charge.cents))
 }
 
 fn Application.pay(edit self, receipt: Receipt, signature: Signature) {
+  require @permit is none
+
   edit fee = @fees.get(receipt.fee - 1) else fail Refusal.unknown_fee
   fee.pay(Payment { cents: receipt.cents, reference: receipt.reference, signature })
 }
 
 fn Application.waive(edit self, exemption: Exemption, signature: Signature) {
+  require @permit is none
+
   edit fee = @fees.get(exemption.fee - 1) else fail Refusal.unknown_fee
   fee.waive(Waiver { reason: exemption.reason, signature })
+}
+
+pub fn Application.unassigned_sheets(self) -> List<SheetNumber> {
+  @sheets.keys().filter(number => not @reviews.any((_, review) => review.sheets.has(number)))
+}
+
+// The first reason why the permit has to wait, if there is one.
+pub fn Application.permit_refusal(self) -> Refusal? {
+  claim (result is none) == @deserves_permit()
+
+  if not @unassigned_sheets().is_empty() { return :sheets_unassigned }
+  if not @reviews.all((_, review) => review.stage is :approved(_) | :not_required) {
+    return :approvals_outstanding
+  }
+
+  if @fees.any(fee => fee.owed() != 0) { return :fees_outstanding }
+  none
+}
+
+fn Application.issue_permit(edit self, signature: Signature) {
+  claim succeeds == (old self).deserves_permit()
+  claim if succeeds { @permit == signature }
+
+  if @permit_refusal() is some(refusal) { fail refusal }
+  @permit = signature
 }

@@ -1,8 +1,8 @@
-// Submitting an application, revising its sheets, and reading it.
+// Submitting an application, revising its sheets, reading it, and issuing its permit.
 import json { Json }
-import server/http { Request, Response, SignedIn }
+import server/http { Request, Response, SignedIn, Staff }
 import server/verbs { Verbs }
-import ./acting { act }
+import ./acting { act, act_as_clerk }
 import ./action { Submission }
 import ./application { Application }
 import ./paging { Paging }
@@ -14,6 +14,7 @@ import ./words { Label, Remark }
 pub fn add_routes(edit router: http.Router<Text>) {
   router.read("GET /applications", list)
   router.read("GET /applications/:id", show)
+  router.write("POST /applications/:id/permit", issue_permit)
 
   // This leaves room for the most sheets, each at its longest.
   router.with(http.Options { max_body: 4 << 20 }, group => {
@@ -56,4 +57,8 @@ data NewSheets is Json { sheets: Drawings }
 
 fn revise(caller: SignedIn<Text>, request: Request, id: Str, new: NewSheets) -> Response {
   act(caller, request, id, :revise(Submission { sheets: new.sheets }))
+}
+
+fn issue_permit(clerk: Staff<Text>, request: Request, id: Str) -> Response {
+  act_as_clerk(clerk, request, id, :issue_permit)
 }

@@ -2,21 +2,25 @@
 // code.
 import error
 
-pub table Refusal    | message: Literal {
-  unknown_department | "There's no such department."
-  unknown_sheet      | "The application has no such sheet."
-  not_assigned       | "That sheet isn't assigned to this department."
-  out_of_date        | "Those aren't this department's sheets at their current revisions."
-  already_approved   | "This department has already approved."
-  nothing_revised    | "Those sheets are the same as the current ones."
-  too_many_sheets    | "The application would have too many sheets."
-  too_many_revisions | "A sheet has had too many revisions."
-  unknown_fee        | "The application has no such fee."
-  fee_settled        | "That fee is already paid or waived."
-  overpayment        | "That's more than is owed on the fee."
-  duplicate_payment  | "The fee already has a payment with that reference."
-  too_many_fees      | "The application has too many fees."
-  too_many_payments  | "The fee has too many payments. Pay the rest in one."
+pub table Refusal       | message: Literal {
+  unknown_department    | "There's no such department."
+  unknown_sheet         | "The application has no such sheet."
+  not_assigned          | "That sheet isn't assigned to this department."
+  out_of_date           | "Those aren't this department's sheets at their current revisions."
+  already_approved      | "This department has already approved."
+  nothing_revised       | "Those sheets are the same as the current ones."
+  too_many_sheets       | "The application would have too many sheets."
+  too_many_revisions    | "A sheet has had too many revisions."
+  unknown_fee           | "The application has no such fee."
+  fee_settled           | "That fee is already paid or waived."
+  overpayment           | "That's more than is owed on the fee."
+  duplicate_payment     | "The fee already has a payment with that reference."
+  too_many_fees         | "The application has too many fees."
+  too_many_payments     | "The fee has too many payments. Pay the rest in one."
+  sheets_unassigned     | "Some sheets aren't assigned to any department."
+  approvals_outstanding | "Some departments haven't approved the current sheets."
+  fees_outstanding      | "Some fees aren't paid or waived."
+  already_issued        | "The permit has been issued, so the application can't change."
 }
 
 pub fn Refusal.to_error(self) -> error.Error { error.conflict("{@message}", code: "{self}") }

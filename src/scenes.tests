@@ -103,3 +103,5 @@ pub fn pay_fee(path: Str, fee: Int, cents: Int, reference: Str) -> Reply {
 pub fn waive_fee(path: Str, fee: Int) -> Reply {
   clerk().post("{path}/fees/{fee}/waiver", `{"reason":"Storm repair"}`)
 }
+
+pub fn issue(path: Str) -> Reply { clerk().post("{path}/permit", "") }

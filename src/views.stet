@@ -3,6 +3,7 @@
 import json { Json }
 import ./application { Application }
 import ./fee { Fee }
+import ./refusal { Refusal }
 import ./review { Review, Stage }
 import ./signature { Signature }
 import ./state { State }
@@ -105,6 +106,9 @@ pub data ApplicationView {
   sheets: Map<Text, SheetView>,
   reviews: Map<Text, ReviewView>,
   fees: List<FeeView>,
+  unassigned_sheets: List<Text>,
+  permit_withheld: Refusal?,
+  permit: Signature?,
 }
 
 pub ApplicationView is Json
@@ -136,15 +140,31 @@ pub fn in_full(state: State, id: Str, application: Application, now: Moment) -> 
     sheets,
     reviews,
     fees: List.filled_by(application.fees.size, at => fee_view(at + 1, application.fees[at])),
+    unassigned_sheets: application.unassigned_sheets().map(number => "{number}"),
+    permit_withheld: application.permit_refusal(),
+    permit: application.permit,
   }
 }
 
-pub data Summary { id: Text, address: Text, submitted_at: Moment, reviews: Map<Text, Status> }
+pub data Summary {
+  id: Text,
+  address: Text,
+  submitted_at: Moment,
+  reviews: Map<Text, Status>,
+  permit: Signature?,
+}
+
 pub Summary is Json
 
 pub fn summary(id: Str, application: Application) -> Summary {
   var reviews = Map<Text, Status>()
   for department, review in application.reviews { reviews[department] = status(review.stage) }
 
-  Summary { id, address: application.address, submitted_at: application.submitted_at, reviews }
+  Summary {
+    id,
+    address: application.address,
+    submitted_at: application.submitted_at,
+    reviews,
+    permit: application.permit,
+  }
 }

@@ -1,0 +1,101 @@
+// When a permit is issued, through the routes.
+import tasks
+import server/scenarios { TestClient, kill, start }
+import ./scenes {
+  applicant, apply_for_permit, approve_as, assign_sheets, charge_fee, clerk, issue, object_as,
+  pay_fee, reviewer, send_sheets, waive_fee, with_server,
+}
+
+with scenarios
+
+data Plan { path: Text, ann: TestClient, fire: TestClient }
+
+fn plan_that_is_ready() -> Plan {
+  (ann, fire) = (applicant("ann"), reviewer("fire"))
+  path = apply_for_permit(ann, ["A1"])
+  _ = assign_sheets(path, "fire", ["A1"])
+  expect not approve_as(fire, path, "fire", `{"A1":1}`).contains("permit_withheld")
+  Plan { path, ann, fire }
+}
+
+fn expect_withheld(path: Str, reason: Str) {
+  expect issue(path).text_at("error") == reason
+  expect clerk().get(path).text_at("permit_withheld") == reason
+}
+
+test "a permit waits for every sheet, every approval and every fee" {
+  with_server(() => {
+    (ann, fire, zoning) = (applicant("ann"), reviewer("fire"), reviewer("zoning"))
+    path = apply_for_permit(ann, ["A1", "Z1"])
+    for cents in [500, 70] { _ = charge_fee(path, cents) }
+    expect_withheld(path, "sheets_unassigned")
+
+    expect assign_sheets(path, "fire", ["A1"]).json_at("unassigned_sheets") == `["Z1"]`
+    _ = assign_sheets(path, "zoning", ["Z1"])
+    _ = approve_as(fire, path, "fire", `{"A1":1}`)
+    expect_withheld(path, "approvals_outstanding")
+
+    _ = approve_as(zoning, path, "zoning", `{"Z1":1}`)
+    _ = waive_fee(path, 2)
+    _ = pay_fee(path, 1, 499, "R1")
+    expect_withheld(path, "fees_outstanding")
+
+    _ = pay_fee(path, 1, 1, "R2")
+    expect issue(path).status() == 200
+    kill()
+    start([])
+    expect ann.get(path).text_at("permit.by") == "clerk:carla"
+  })
+}
+
+test "a late revision, sheet or objection holds the permit again" {
+  with_server(() => {
+    Plan { path, ann, fire } = plan_that_is_ready()
+    _ = send_sheets(ann, path, ["A1"], 2)
+    expect_withheld(path, "approvals_outstanding")
+
+    _ = approve_as(fire, path, "fire", `{"A1":2}`)
+    _ = object_as(fire, path, "fire", `{"A1":2}`)
+    expect_withheld(path, "approvals_outstanding")
+
+    _ = approve_as(fire, path, "fire", `{"A1":2}`)
+    _ = send_sheets(ann, path, ["NEW"], 1)
+    expect_withheld(path, "sheets_unassigned")
+  })
+}
+
+test "only a clerk issues a permit, and nothing changes afterward" {
+  with_server(() => {
+    Plan { path, ann, fire } = plan_that_is_ready()
+    for other in [ann, fire] { expect other.post("{path}/permit", "").status() == 403 }
+
+    issued = issue(path)
+    for reply in [
+      issue(path),
+      send_sheets(ann, path, ["A1"], 2),
+      object_as(fire, path, "fire", `{"A1":1}`),
+      assign_sheets(path, "fire", []),
+      charge_fee(path, 500),
+    ] {
+      expect reply.text_at("error") == "already_issued"
+    }
+
+    expect ann.get(path).body == issued.body
+  })
+}
+
+test "a permit that races a revision and a fee either shuts both out or is refused" {
+  with_server(() => {
+    Plan { path, ann, .. } = plan_that_is_ready()
+    (permit, revision, fee) = simulate(
+      only: [],
+      () => tasks.all(
+        () => issue(path).status(),
+        () => send_sheets(ann, path, ["A1"], 2).status(),
+        () => charge_fee(path, 500).status(),
+      ),
+    )
+
+    expect [(200, 409, 409), (409, 200, 200)].has((permit, revision, fee))
+  })
+}
