@@ -1,5 +1,5 @@
-// Who may see and do what with an application. That table is private to this module, so a handler
-// can only reach a row by saying who is asking.
+// Who may see and do what with an application. Applications and their histories are private to this
+// module, so a handler can only reach one by saying who is asking.
 part of state
 
 // Who is asking. Only `State.viewer` makes one.
@@ -30,7 +30,7 @@ fn Viewer.may_take(self, action: Action) -> Bool {
     :assign(_) | :charge(_) | :pay(_) | :waive(_) | :issue_permit => @standing is :clerk
     :approve(sign_off) => @standing == :reviewer(sign_off.department)
     :request_corrections(objection) => @standing == :reviewer(objection.department)
-    :revise(_) => @standing is :applicant
+    :submit_sheets(_) => @standing is :applicant
   }
 }
 
@@ -84,16 +84,27 @@ pub fn State.open_applications<Item: Owned>(
   @applications.all_with_key(it => it.waiting_on, key).page(paging.from, paging.limit, to_item)
 }
 
-// Saves a new application, and returns its id.
-pub fn State.submit(edit self, edit tx: Tx, viewer: Viewer, application: Application) -> Text {
+// One page of what has happened to an application, oldest first.
+pub fn State.events(self, viewer: Viewer, id: Str, paging: Paging) -> store.Page<Event> {
+  _ = @application(viewer, id)
+  @history.all().under(id).page(paging.from, paging.limit, (_, event) => event)
+}
+
+// Saves a new application of the viewer's, and returns it with its id.
+pub fn State.submit(
+  edit self,
+  edit tx: Tx,
+  viewer: Viewer,
+  address: Label,
+  description: Remark,
+  sheets: Drawings,
+) -> (Text, Application) {
   if viewer.standing is not :applicant { fail not_allowed() }
-  if @applications.count_by(it => it.applicant, viewer.id) >= max_applications_each {
-    fail error.conflict("You have too many applications.", code: "too_many_applications")
-  }
 
   id = tx.new_id()
-  @applications.insert(id, application)
-  id
+  application = Application(tx.user_id, address, description, sheets, tx.now)
+  @save(edit tx, id, application, :submit_sheets(Submission { sheets }))
+  (id, application)
 }
 
 // Takes the action as the viewer, and returns the application as it then is.
@@ -104,13 +115,18 @@ pub fn State.act(edit self, edit tx: Tx, viewer: Viewer, id: Str, action: Action
     fail Refusal.unknown_department.to_error()
   }
 
-  application.apply(action, Signature { by: tx.user_id, at: tx.now }) catch refusal {
-    fail refusal.to_error()
-  }
+  application.apply(action, signature_of(tx)) catch refusal { fail refusal.to_error() }
 
-  @applications.put(id, application)
+  @save(edit tx, id, application, action)
   application
 }
+
+fn State.save(edit self, edit tx: Tx, id: Str, application: Application, action: Action) {
+  @applications.put(id, application)
+  @history.insert((id, tx.new_id()), Event { signature: signature_of(tx), action })
+}
+
+fn signature_of(tx: Tx) -> Signature { Signature { by: tx.user_id, at: tx.now } }
 
 fn not_allowed() -> error.Error {
   error.forbidden("Your role may not do that.", code: "not_allowed")

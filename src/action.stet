@@ -1,18 +1,25 @@
-// The steps that people take on an application, once it has been submitted.
+// The steps that people take on an application. Each is saved in its history, and shown there as
+// it is here.
+import json { Json }
 import ./department { DepartmentName }
 import ./fee { Cents }
 import ./sheet { Drawings, Revisions, SheetNumber }
+import ./signature { Signature }
 import ./words { Label, Remark }
 
 pub type Action =
   | assign(Assignment)
   | approve(SignOff)
   | request_corrections(Objection)
-  | revise(Submission)
+  | submit_sheets(Submission)
   | charge(Charge)
   | pay(Receipt)
   | waive(Exemption)
   | issue_permit
+
+pub Action is Json { tag = :member("type") }
+
+pub data Event { signature: Signature, action: Action }
 
 pub data Assignment { department: DepartmentName, sheets: Set<SheetNumber> }
 

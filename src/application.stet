@@ -80,7 +80,7 @@ pub fn Application.apply(edit self, action: Action, signature: Signature) {
     :assign(assignment) => @assign(assignment.department, assignment.sheets, signature.at)
     :approve(sign_off) => @approve(sign_off, signature)
     :request_corrections(objection) => @request_corrections(objection, signature)
-    :revise(submission) => @revise(submission.sheets, signature.at)
+    :submit_sheets(submission) => @revise(submission.sheets, signature.at)
     :charge(charge) => @charge(charge)
     :pay(receipt) => @pay(receipt, signature)
     :waive(exemption) => @waive(exemption, signature)

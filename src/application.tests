@@ -14,7 +14,7 @@ fn sheets_numbered(first: Int, last: Int, version: Int) -> Drawings {
 }
 
 fn send(edit application: Application, sheets: Drawings) {
-  application.apply(:revise(action.Submission { sheets }), signed)
+  application.apply(:submit_sheets(action.Submission { sheets }), signed)
 }
 
 test "an application has at most 1,000 sheets" {

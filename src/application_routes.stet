@@ -3,8 +3,7 @@ import json { Json }
 import server/http { Request, Response, SignedIn, Staff }
 import server/verbs { Verbs }
 import ./acting { act, act_as_clerk }
-import ./action { Submission }
-import ./application { Application }
+import ./action { Action, Submission }
 import ./paging { Paging }
 import ./sheet { Drawings }
 import ./state { database }
@@ -14,6 +13,7 @@ import ./words { Label, Remark }
 pub fn add_routes(edit router: http.Router<Text>) {
   router.read("GET /applications", list)
   router.read("GET /applications/:id", show)
+  router.read("GET /applications/:id/history", show_history)
   router.write("POST /applications/:id/permit", issue_permit)
 
   // This leaves room for the most sheets, each at its longest.
@@ -43,12 +43,28 @@ fn show(caller: SignedIn<Text>, request: Request, id: Str) -> ApplicationView {
   })
 }
 
+data EventView { by: Text, at: Moment, action: Action }
+data History is Json { events: List<EventView>, next: Text? }
+
+fn show_history(caller: SignedIn<Text>, request: Request, id: Str, paging: Paging) -> History {
+  database.read(request, state => {
+    page = state.events(state.viewer(caller), id, paging)
+    events = page.items.map(event => EventView {
+      by: event.signature.by,
+      at: event.signature.at,
+      action: event.action,
+    })
+
+    History { events, next: page.next }
+  })
+}
+
 data NewApplication is Json { address: Label, description: Remark, sheets: Drawings }
 
 fn submit(caller: SignedIn<Text>, request: Request, new: NewApplication) -> Response {
   database.write(request, caller, (state, tx) => {
-    application = Application(tx.user_id, new.address, new.description, new.sheets, tx.now)
-    id = state.submit(edit tx, state.viewer(caller), application)
+    viewer = state.viewer(caller)
+    (id, application) = state.submit(edit tx, viewer, new.address, new.description, new.sheets)
     http.json_of(201, views.in_full(state, id, application, tx.now))
   })
 }
@@ -56,7 +72,7 @@ fn submit(caller: SignedIn<Text>, request: Request, new: NewApplication) -> Resp
 data NewSheets is Json { sheets: Drawings }
 
 fn revise(caller: SignedIn<Text>, request: Request, id: Str, new: NewSheets) -> Response {
-  act(caller, request, id, :revise(Submission { sheets: new.sheets }))
+  act(caller, request, id, :submit_sheets(Submission { sheets: new.sheets }))
 }
 
 fn issue_permit(clerk: Staff<Text>, request: Request, id: Str) -> Response {

@@ -1,6 +1,7 @@
 import server/scenarios { kill, start }
 import ./scenes {
-  applicant, application_body, clerk, drawings, reviewer, apply_for_permit, with_server,
+  applicant, application_body, clerk, drawings, reviewer, apply_for_permit, approve_as,
+  assign_sheets, issue, object_as, send_sheets, with_server,
 }
 
 with scenarios
@@ -60,5 +61,30 @@ test "missing, misnumbered, repeated or unidentified sheets are refused" {
     }
 
     expect ann.get("/applications").int_at("applications.size") == 0
+  })
+}
+
+test "the history keeps earlier drawings and comments, and leaves out what was refused" {
+  with_server(() => {
+    (ann, fire) = (applicant("ann"), reviewer("fire"))
+    path = apply_for_permit(ann, ["A1"])
+    _ = assign_sheets(path, "fire", ["A1"])
+    _ = object_as(fire, path, "fire", `{"A1":1}`)
+    expect issue(path).status() == 409
+    _ = send_sheets(ann, path, ["A1"], 2)
+    _ = approve_as(fire, path, "fire", `{"A1":2}`)
+    _ = issue(path)
+
+    history = ann.get("{path}/history")
+    steps = List.filled_by(
+      history.int_at("events.size"),
+      at => history.text_at("events.{at}.action.type"),
+    )
+    expect steps.join(" ")
+      == "submit_sheets assign request_corrections submit_sheets approve issue_permit"
+    expect history.json_at("events.0.action.sheets") == drawings(["A1"], 1)
+    expect history.text_at("events.2.action.comment") == "Widen the exit."
+    expect history.text_at("events.5.by") == "clerk:carla"
+    expect applicant("bo").get("{path}/history").status() == 404
   })
 }

@@ -6,18 +6,21 @@ import error
 import server/http
 import server/saved_state { Tx }
 import server/store
-import ./action { Action }
+import ./action { Action, Event, Submission }
 import ./application { Application }
 import ./department { Department, DepartmentName, max_departments }
 import ./paging { Paging }
 import ./refusal { Refusal }
+import ./sheet { Drawings }
 import ./signature { Signature }
 import ./user { User }
+import ./words { Label, Remark }
 
 // The role that signing in gives a clerk. Everyone else has 0.
 pub const clerk_role = 1
 
-const max_applications_each = 10_000
+// The history keeps every sheet that was ever sent, so this is what limits an applicant's data.
+const max_sheets_sent_each = 100_000
 
 pub data UserIndexes { token_hash: store.Index<Text> }
 
@@ -49,10 +52,22 @@ ApplicationIndexes is store.Indexes<Text, Application> {
   }
 }
 
+data EventIndexes { sheets_sent: store.Index<Text> }  // counted for each applicant
+
+EventIndexes is store.Indexes<(Text, Text), Event> {
+  fn add_keys(edit self, _key: (Text, Text), event: Event) {
+    if event.action is :submit_sheets(submission) {
+      @sheets_sent.add_amount(event.signature.by, submission.sheets.size)
+    }
+  }
+}
+
 pub type State {
   pub departments: store.Table<Text, Department> = store.Table(),  // by name
   pub users: store.Table<Text, User, store.InMemory, UserIndexes> = store.Table(),
   applications: store.Table<Text, Application, store.InMemory, ApplicationIndexes> = store.Table(),
+  // by application, and then in order
+  history: store.Table<(Text, Text), Event, store.InMemory, EventIndexes> = store.Table(),
 }
 
 pub State is store.Tables
@@ -69,7 +84,7 @@ pub State is saved_state.Stored {
   // This runs after every change, whichever route made it. If a rule is broken, nothing is saved.
   fn rules(before: State, after: State, edit tx: Tx) {
     // A new table won't compile until it's listed here.
-    State { departments, users, applications } = after
+    State { departments, users, applications, history } = after
     is_clerk = tx.role == clerk_role
 
     set_by_clerk = is_clerk or departments.all_changes(before.departments, (_, _, _) => false)
@@ -89,5 +104,20 @@ pub State is saved_state.Stored {
     })
 
     tx.guard_rule("an application stays with whoever submitted it", stays_with_applicant)
+
+    is_recorded = applications.all_changes(before.applications, (id, _, _) => {
+      history.count_under(id) > before.history.count_under(id)
+    })
+
+    tx.guard_rule("every change to an application is in its history", is_recorded)
+
+    only_grows = history.all_old_rows(before.history, _ => false)
+    tx.guard_rule("the history is never rewritten", only_grows)
+
+    tx.guard_rule(
+      "the sheets that one applicant sends are limited",
+      history.sum_by(it => it.sheets_sent, tx.user_id) <= max_sheets_sent_each,
+      message: "You have sent too many sheets.",
+    )
   }
 }
