@@ -72,6 +72,21 @@ pub fn Application.apply(edit self, action: Action, signature: Signature) {
     @reviews.get(department)?.clock.used(signature.at) == was.clock.used(signature.at)
   }
 
+  // A sheet is never dropped, and its drawing only changes along with its revision.
+  claim every number, was in old @sheets {
+    @sheets.get(number) is some(sheet) and (sheet == was or sheet.revision == was.revision + 1)
+  }
+
+  // An approval only ever comes from its department's sign-off, for the revisions that it named.
+  claim every department, review in @reviews {
+    if review.stage is :approved(approval) {
+      (old @reviews).get(department)?.stage == review.stage
+        or (action is :approve(sign_off)
+          and sign_off.department == department
+          and sign_off.revisions == approval.revisions)
+    }
+  }
+
   // What a permit was issued for never changes.
   claim if old @permit is not none { fails and identical(self, old self) }
 

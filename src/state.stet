@@ -10,6 +10,7 @@ import ./action { Action, Event, Submission }
 import ./application { Application }
 import ./department { Department, DepartmentName, max_departments }
 import ./paging { Paging }
+import ./permissions { Author }
 import ./refusal { Refusal }
 import ./sheet { Drawings }
 import ./signature { Signature }
@@ -104,6 +105,20 @@ pub State is saved_state.Stored {
     })
 
     tx.guard_rule("an application stays with whoever submitted it", stays_with_applicant)
+
+    permit_is_final = applications.all_old_rows(before.applications, was => was.permit is none)
+    tx.guard_rule("an application doesn't change once it has its permit", permit_is_final)
+
+    role = before.users.get(tx.user_id)?.role
+    department: DepartmentName? = if role is some(:reviewer(name)) { name } else { none }
+    author = Author { id: tx.user_id, is_clerk, department }
+    own_parts = applications.all_changes(before.applications, (_, was, now) => match (was, now) {
+      (some(earlier), some(later)) => permissions.may_change(author, earlier, later)
+      (none, some(new)) => role == :applicant and new.reviews.is_empty() and new.fees.is_empty()
+      (_, none) => false
+    })
+
+    tx.guard_rule("each role changes only its own part of an application", own_parts)
 
     is_recorded = applications.all_changes(before.applications, (id, _, _) => {
       history.count_under(id) > before.history.count_under(id)

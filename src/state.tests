@@ -1,0 +1,135 @@
+// These tests break each rule in `State.rules` on purpose. The routes never do, so nothing else
+// would notice if a rule were weakened or removed.
+import ./action { Assignment, Charge, Objection, SignOff }
+import ./sheet { Drawing, Revisions, SheetNumber }
+
+const everyone: List<Text> = ["clerk", "ann", "bo", "fire", "zoning"]
+
+fn tx_of(who: Str) -> Tx {
+  // Fakes that are made at the same time give out the same ids, so this is later than the set-up.
+  saved_state.fake_tx(who, Moment.epoch() + 1h, if who == "clerk" { clerk_role } else { 0 })
+}
+
+// Sheets from A1 on.
+fn drawings(count: Int, version: Int) -> Drawings {
+  drawing = Drawing { title: "Plan", url: "https://plans.example", sha256: version.hex(64) }
+  var sheets = Map<SheetNumber, Drawing>()
+  for number in 1..=count { sheets["A{number}"] = drawing }
+  sheets
+}
+
+fn new_application(applicant: Str) -> Application {
+  Application(applicant, "12 Elm Street", "A porch", drawings(1, 1), Moment.epoch())
+}
+
+// Takes an action on the application "porch", without asking who may.
+fn force(edit state: State, edit tx: Tx, action: Action) {
+  var application = state.applications.get("porch") else panic("it was submitted")
+  application.apply(action, signature_of(tx))
+  state.save(edit tx, "porch", application, action)
+}
+
+fn assignment(department: DepartmentName) -> Action {
+  :assign(Assignment { department, sheets: Set.of(drawings(1, 1).keys()) })
+}
+
+fn first_revision() -> Revisions {
+  Map.of(drawings(1, 1).keys(), number => (number, sheet.Revision(1)))
+}
+
+fn approval() -> Action {
+  :approve(SignOff { department: "fire", revisions: first_revision() })
+}
+
+// Ann's application, which is assigned to fire and has then been through `steps`.
+fn state_after(steps: [Action]) -> State {
+  var state = State {}, tx = saved_state.fake_tx("someone", Moment.epoch())
+  for name in ["ann", "bo"] {
+    state.users.put(name, User { name, role: :applicant, token_hash: name })
+  }
+
+  for name in ["fire", "zoning"] {
+    state.users.put(name, User { name, role: :reviewer(name), token_hash: none })
+  }
+
+  state.applications.put("porch", new_application("ann"))
+  force(edit state, edit tx, assignment("fire"))
+  for step in steps { force(edit state, edit tx, step) }
+  state
+}
+
+// Those whom the rules let make this edit.
+fn who_may(before: State, make_edit: fn(edit State, edit Tx)) -> List<Text> {
+  everyone.filter(who => {
+    var after = copy before, tx = tx_of(who)
+    make_edit(edit after, edit tx)
+    saved_state.run_rules(before, after, edit tx)
+    tx.broken_rule is none
+  })
+}
+
+fn who_may_take(before: State, action: Action) -> List<Text> {
+  who_may(before, (state, tx) => force(edit state, edit tx, action))
+}
+
+test "each role changes only its own part of an application" {
+  state = state_after([])
+  objection = Objection { department: "fire", revisions: first_revision(), comment: "No." }
+  expect who_may_take(state, approval()) == ["fire"]
+  expect who_may_take(state, :request_corrections(objection)) == ["fire"]
+  expect who_may_take(state, :submit_sheets(Submission { sheets: drawings(1, 2) })) == ["ann"]
+  expect who_may_take(state, assignment("zoning")) == ["clerk"]
+  expect who_may_take(state, :charge(Charge { description: "Fee", cents: 1 })) == ["clerk"]
+  expect who_may_take(state_after([approval()]), :issue_permit) == ["clerk"]
+}
+
+test "only a clerk changes departments and users" {
+  before = state_after([])
+  expect who_may(before, (state, _) => state.departments.put("parks", Department {
+    review_days: 1,
+  })) == ["clerk"]
+
+  expect who_may(before, (state, _) => {
+    _ = state.users.update("bo", user => { user.token_hash = none })
+  }) == ["clerk"]
+}
+
+test "an application is its applicant's, and is never removed or handed on" {
+  before = state_after([])
+  expect who_may(
+    before,
+    (state, tx) => state.save(edit tx, "shed", new_application("bo"), approval()),
+  ) == ["bo"]
+  expect who_may(
+    before,
+    (state, tx) => state.save(edit tx, "porch", new_application("bo"), approval()),
+  ) == []
+  expect who_may(before, (state, _) => state.applications.remove("porch")) == []
+}
+
+test "a permit can't be taken back" {
+  unissued = state_after([approval()]).applications.get("porch") else panic("it was submitted")
+  before = state_after([approval(), :issue_permit])
+  expect who_may(before, (state, tx) => state.save(edit tx, "porch", unissued, :issue_permit)) == []
+}
+
+test "the history can't be skipped or rewritten" {
+  before = state_after([])
+  expect who_may(before, (state, _) => state.applications.put("shed", new_application("bo"))) == []
+  expect who_may(before, (state, _) => state.history.clear()) == []
+}
+
+test "an applicant may send 100,000 sheets in all" {
+  var before = state_after([])
+  signature = Signature { by: "ann", at: Moment.epoch() }
+  for number in 0..100 {
+    sheets = drawings(if number == 0 { 999 } else { 1_000 }, 1)
+    before.history.insert(("old", "{number}"), Event {
+      signature,
+      action: :submit_sheets(Submission { sheets }),
+    })
+  }
+
+  expect who_may_take(before, :submit_sheets(Submission { sheets: drawings(1, 2) })) == ["ann"]
+  expect who_may_take(before, :submit_sheets(Submission { sheets: drawings(2, 2) })) == []
+}
