@@ -48,13 +48,17 @@ pub fn drawings(numbers: [Str], version: Int) -> Text {
   "\{{sheets.join(",")}}"
 }
 
-pub fn application_body(sheets: Str) -> Text {
-  "\{\"address\":\"12 Elm Street\",\"description\":\"A new porch\",\"sheets\":{sheets}}"
+pub fn application_body(sheets: Str, address: Str = "12 Elm Street") -> Text {
+  "\{\"address\":\"{address}\",\"description\":\"A new porch\",\"sheets\":{sheets}}"
 }
 
 // Returns the new application's path.
-pub fn apply_for_permit(applicant: TestClient, numbers: [Str]) -> Text {
-  reply = applicant.post("/applications", application_body(drawings(numbers, 1)))
+pub fn apply_for_permit(
+  applicant: TestClient,
+  numbers: [Str],
+  address: Str = "12 Elm Street",
+) -> Text {
+  reply = applicant.post("/applications", application_body(drawings(numbers, 1), address))
   "/applications/{reply.text_at("id")}"
 }
 

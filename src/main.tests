@@ -1,0 +1,60 @@
+// These tests find each route by themselves, including any that's added later. If one of them can't
+// make a request work, send that route one in the set-up.
+import server/access_test { Customer }
+import server/request_search
+import server/scenarios
+import ./scenes {
+  apply_for_permit, approve_as, assign_sheets, charge_fee, clerk, issue, object_as, pay_fee,
+  reviewer, send_sheets, waive_fee, with_server,
+}
+
+with scenarios
+
+// An applicant who has one application with its permit, and one that's still under review.
+fn set_up_customer(name: Str) -> Customer {
+  applicant = scenes.applicant(name)
+  fire = reviewer("fire")
+
+  // The set-up never uses this reviewer, so they can be tried on every request in it.
+  colleague = scenarios.TestClient { ..reviewer("fire"), name: "colleague" }
+
+  for is_finished in [true, false] {
+    path = apply_for_permit(applicant, ["A1", "A2"], address: "{name} Street")
+    _ = assign_sheets(path, "fire", ["A1", "A2"])
+    _ = object_as(fire, path, "fire", `{"A1":1}`)
+    _ = send_sheets(applicant, path, ["A1", "A2"], 2)
+    _ = charge_fee(path, 2)
+    _ = pay_fee(path, 1, 1, "R1")
+    if is_finished {
+      _ = approve_as(fire, path, "fire", `{"A1":2,"A2":2}`)
+      _ = waive_fee(path, 1)
+      expect issue(path).status() == 200
+    }
+  }
+
+  reviews = "/applications/:id/reviews/:department"
+  Customer {
+    people: [applicant],
+    staff: [clerk(), fire, colleague],
+    staff_only: [
+      "/users/*",
+      "/reviews/*",
+      "PUT /departments/*",
+      "/applications/:id/reviews/*",
+      "/applications/:id/fees/*",
+      "/applications/:id/permit",
+    ],
+    refused: [(colleague, "POST PUT DELETE /* except {reviews}/approval {reviews}/corrections")],
+  }
+}
+
+test "each route keeps applicants apart" {
+  set_time_limit(5m)
+  access_test.run(with_server, set_up_customer, [:shared("GET /departments")])
+}
+
+// This sends thousands of generated requests, and fails if one breaks a rule in state.stet, causes
+// a panic or gets a 500.
+test "no sequence of requests breaks a rule" (seed: request_search.Seed) {
+  request_search.run(with_server, seed, set_up_customer)
+}
