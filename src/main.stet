@@ -20,11 +20,15 @@ import ./user_routes
 fn add_routes(edit router: http.Router<Text>) {
   department_routes.add_routes(edit router)
   user_routes.add_routes(edit router)
-  application_routes.add_routes(edit router)
-  review_routes.add_routes(edit router)
   queue_routes.add_routes(edit router)
-  fee_routes.add_routes(edit router)
   router.health("/healthz", () => true)
+
+  // A change to the largest application takes about 150 ms, which is too near the usual limit.
+  router.with(http.Options { cpu: 1s }, group => {
+    application_routes.add_routes(edit group)
+    review_routes.add_routes(edit group)
+    fee_routes.add_routes(edit group)
+  })
 }
 
 fn sign_in(clerks: config.Tokens, request: http.SignInRequest) -> auth.SignIn<Text> {

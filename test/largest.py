@@ -1,0 +1,112 @@
+#!/usr/bin/env python3
+"""Takes the largest application that the limits allow through every route, and then a restart."""
+import http.client
+import json
+import os
+import subprocess
+import time
+
+CLERK = "the-clerks-token-for-this-script"
+SHEETS, DEPARTMENTS, FEES, PARTIAL_PAYMENTS = 1000, 50, 100, 100
+LABEL, REMARK = "x" * 200, "x" * 4000
+slowest = {}
+
+
+def start():
+    env = {**os.environ, "CLERK_TOKENS": f"carla:{CLERK}"}
+    server = subprocess.Popen([os.environ["PROGRAM"]], env=env, stdout=subprocess.PIPE)
+    assert server.stdout.readline(), "the server didn't start"
+    return server
+
+
+def call(name, token, method, path, body=None, expected=(200, 201)):
+    """Returns the reply's bytes, since most are large and aren't looked at."""
+    connection = http.client.HTTPConnection("127.0.0.1", int(os.environ["PORT"]), timeout=60)
+    headers = {"authorization": f"Bearer {token}", "content-type": "application/json"}
+    began = time.monotonic()
+    connection.request(method, path, None if body is None else json.dumps(body), headers)
+    reply = connection.getresponse()
+    text = reply.read()
+    connection.close()
+    slowest[name] = max(slowest.get(name, 0), time.monotonic() - began)
+    assert reply.status in expected, (name, reply.status, text[:200])
+    return text
+
+
+def register(**role):
+    return json.loads(call("register", CLERK, "POST", "/users", {"name": LABEL, **role}))["token"]
+
+
+def drawings(numbers, version):
+    drawing = {"title": LABEL, "url": "https://".ljust(1000, "x"), "sha256": f"{version:064x}"}
+    return {number: drawing for number in numbers}
+
+
+def charge_the_most_fees(path):
+    # Every payment rewrites the application, so only the last two fees have the most of them.
+    for fee in range(1, FEES + 1):
+        new_fee = {"description": LABEL, "cents": 100_000_000_000}
+        call("charge", CLERK, "POST", f"{path}/fees", new_fee)
+        for number in range(PARTIAL_PAYMENTS if fee > FEES - 2 else 1):
+            payment = {"cents": 1, "reference": str(number).ljust(200, "x")}
+            call("pay", CLERK, "POST", f"{path}/fees/{fee}/payments", payment)
+        if fee < FEES:
+            call("waive", CLERK, "POST", f"{path}/fees/{fee}/waiver", {"reason": REMARK})
+    call("charge", CLERK, "POST", f"{path}/fees", new_fee, expected=(409,))
+
+
+def build_the_largest():
+    """Returns its path, and the reply that issued its permit."""
+    numbers = [f"A{number:019}" for number in range(SHEETS)]
+    reviewers = {}
+    for number in range(DEPARTMENTS):
+        name = str(number).ljust(40, "d")
+        call("set days", CLERK, "PUT", f"/departments/{name}", {"review_days": 3650})
+        reviewers[name] = register(role="reviewer", department=name)
+
+    ann = register(role="applicant")
+    new = {"address": LABEL, "description": REMARK, "sheets": drawings(numbers, 1)}
+    call("submit", ann, "POST", "/applications", new)
+
+    # This one gets its fees while it's still small.
+    new["sheets"] = drawings(numbers[:1], 1)
+    path = "/applications/" + json.loads(call("submit", ann, "POST", "/applications", new))["id"]
+    charge_the_most_fees(path)
+    call("revise", ann, "POST", f"{path}/sheets", {"sheets": drawings(numbers, 1)})
+
+    for name, token in reviewers.items():
+        call("assign", CLERK, "PUT", f"{path}/reviews/{name}", {"sheets": numbers})
+    objection = {"revisions": dict.fromkeys(numbers, 1), "comment": REMARK}
+    call("object", token, "POST", f"{path}/reviews/{name}/corrections", objection)
+    call("revise", ann, "POST", f"{path}/sheets", {"sheets": drawings(numbers, 2)})
+    for listing in ["/applications", "/reviews/open", "/reviews/overdue", "/users"]:
+        call("list", CLERK, "GET", f"{listing}?limit=100")
+
+    for name, token in reviewers.items():
+        approval = {"revisions": dict.fromkeys(numbers, 2)}
+        call("approve", token, "POST", f"{path}/reviews/{name}/approval", approval)
+    rest = {"cents": 100_000_000_000 - PARTIAL_PAYMENTS, "reference": "the rest"}
+    call("pay", CLERK, "POST", f"{path}/fees/{FEES}/payments", rest)
+    return path, call("issue", CLERK, "POST", f"{path}/permit")
+
+
+def last_event(path):
+    page = {"next": ""}
+    while "next" in page:
+        query = f"limit=100&from={page['next']}"
+        page = json.loads(call("history", CLERK, "GET", f"{path}/history?{query}"))
+    return page["events"][-1]
+
+
+server = start()
+try:
+    path, issued = build_the_largest()
+    server.kill()
+    server.wait()
+    server = start()
+    assert call("show", CLERK, "GET", path) == issued, "the restart changed the application"
+    assert last_event(path)["action"]["type"] == "issue_permit"
+    print(", ".join(f"{name} {seconds * 1000:.0f} ms" for name, seconds in slowest.items()))
+finally:
+    server.kill()
+    server.wait()
