@@ -140,6 +140,10 @@ fn Application.approve(edit self, sign_off: SignOff, signature: Signature) {
 fn Application.request_corrections(edit self, objection: Objection, signature: Signature) {
   require @permit is none
 
+  claim if succeeds {
+    @reviews.get(objection.department)?.stage is some(:awaiting_applicant(_))
+  }
+
   Objection { department, revisions, comment } = objection
   @check_seen(department, revisions)
 
@@ -147,11 +151,13 @@ fn Application.request_corrections(edit self, objection: Objection, signature: S
   @reviews[department].request_corrections(Corrections { outstanding, comment, signature })
 }
 
-// Whether `drawings` has a different drawing for any of the review's sheets.
+// Whether `drawings` has a different drawing for this sheet.
+spec fn Application.is_revised(self, number: SheetNumber, drawings: Drawings) -> Bool {
+  drawings.has(number) and drawings.get(number) != @sheets.get(number)?.drawing
+}
+
 spec fn Application.is_affected(self, review: Review, drawings: Drawings) -> Bool {
-  any number in review.sheets {
-    drawings.has(number) and drawings.get(number) != @sheets.get(number)?.drawing
-  }
+  any number in review.sheets { @is_revised(number, drawings) }
 }
 
 fn Application.revise(edit self, drawings: Drawings, now: Moment) {
@@ -174,6 +180,16 @@ fn Application.revise(edit self, drawings: Drawings, now: Moment) {
     }
   }
 
+  // A department that asked for corrections waits until the last of them has been sent.
+  claim if succeeds {
+    every department, was in old @reviews {
+      if was.stage is :awaiting_applicant(asked) {
+        (@reviews.get(department)?.stage is some(:in_review))
+          == every number in asked.outstanding { (old self).is_revised(number, drawings) }
+      }
+    }
+  }
+
   changed = drawings.filter((number, drawing) => @sheets.get(number)?.drawing != drawing)
   if changed.is_empty() { fail Refusal.nothing_revised }
 
@@ -181,6 +197,8 @@ fn Application.revise(edit self, drawings: Drawings, now: Moment) {
   if sheets.size > max_sheets { fail Refusal.too_many_sheets }
 
   revised = Set.of(changed.keys())
+  prove every number: SheetNumber { revised.has(number) == @is_revised(number, drawings) }
+
   @sheets = sheets
   for _, edit review in @reviews { review.note_revised(revised, now) }
 }

@@ -79,7 +79,7 @@ pub fn Review.approve(edit self, approval: Approval) {
 
 // This withdraws an approval, or replaces an earlier request.
 pub fn Review.request_corrections(edit self, corrections: Corrections) {
-  require not corrections.outstanding.is_empty() and @sheets.has_all(corrections.outstanding)
+  proved require not corrections.outstanding.is_empty() and @sheets.has_all(corrections.outstanding)
 
   @clock.stop(corrections.signature.at)
   @stage = :awaiting_applicant(corrections)
