@@ -1,5 +1,9 @@
-import server/scenarios { count_writes_containing, kill, start }
-import ./scenes { applicant, clerk, register_applicant, reviewer, with_server, with_token }
+import tasks
+import server/scenarios { count_writes_containing, kill, set_disk_fault, start, wait }
+import ./scenes {
+  applicant, application_body, clerk, drawings, register_applicant, reviewer, with_server,
+  with_token,
+}
 
 with scenarios
 
@@ -26,6 +30,42 @@ test "a token stops working once it's replaced or revoked" {
     expect second.get("/departments").status() == 401
     expect clerk().get("/users").json_at("users.0.has_token") == "false"
     expect clerk().delete("/users/nobody/token").status() == 404
+  })
+}
+
+// The library signs a caller in again after a slow body, so it refuses this one itself.
+test "a request that's still arriving when its token is revoked saves nothing" {
+  with_server(() => {
+    ann = register_applicant("ann")
+    slow = with_token("ann", ann.text_at("token")).with_slow_body(4s)
+    (submitted, revoked) = tasks.all(
+      () => slow.post("/applications", application_body(drawings(["A1"], 1))),
+      () => {
+        wait(2s)
+        clerk().delete("/users/{ann.text_at("id")}/token")
+      },
+    )
+
+    expect revoked.status() == 204 and submitted.text_at("error") == "bad_key"
+    expect clerk().get("/applications").int_at("applications.size") == 0
+  })
+}
+
+test "a request that signs in while its token's revocation is being saved saves nothing" {
+  with_server(() => {
+    ann = register_applicant("ann")
+    set_disk_fault(:slow(2s))
+    (revoked, submitted) = tasks.all(
+      () => clerk().delete("/users/{ann.text_at("id")}/token"),
+      () => {
+        wait(1s)
+        with_token("ann", ann.text_at("token"))
+          .post("/applications", application_body(drawings(["A1"], 1)))
+      },
+    )
+
+    expect revoked.status() == 204 and submitted.text_at("error") == "token_revoked"
+    expect clerk().get("/applications").int_at("applications.size") == 0
   })
 }
 
