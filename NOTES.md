@@ -15,3 +15,17 @@
 5. What a permit was issued for never changes afterward.
 6. Only a department's own reviewers decide for it, only the applicant changes the sheets, and only a clerk assigns sheets, records money or issues a permit.
 7. No applicant sees another's application.
+
+## Other rules
+- A change to a sheet's title, link or hash is a revision, even back to an earlier drawing. A sheet that's sent unchanged is left alone, and a request that changes nothing is refused.
+- A sheet can't be withdrawn, only revised. Nor can an application, though a clerk can take its sheets from every department.
+- A department's clock starts when it's first assigned sheets. Taking them all away stops it, and doesn't reset it.
+- Assigning another sheet to a department reopens its approval. Taking one away doesn't, and the approval then no longer covers that sheet.
+- A department waits on the applicant until every sheet that it asked about is revised or taken from it.
+- Until the permit is issued, any of a department's reviewers may change its mind: an approval drops its request for corrections, and a request replaces its approval or its earlier request.
+- A review is overdue once it has used more than its allowed days, and only while its clock runs.
+- Time is the machine's clock. Setting that back shortens the rounds that are running, but not those that have ended.
+- A reviewer sees the whole of an application, including its fees, while their department has a sheet in it.
+- A fee may be paid in parts, each with a reference that's new to that fee. A waiver forgives the rest of one fee.
+- Fees, payments and waivers can't be edited. Waive a fee that's wrong, and charge a new one for a payment that bounced.
+- The limits are 50 departments; 1,000 sheets and 100 fees for each application; 1,000 revisions for each sheet; 100 partial payments for each fee; and 100,000 sheets sent by each applicant, counting those sent again.
