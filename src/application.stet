@@ -87,6 +87,43 @@ pub fn Application.apply(edit self, action: Action, signature: Signature) {
     }
   }
 
+  // A fee, a payment or a waiver is never dropped or edited.
+  claim every at, was in old @fees { @fees.get(at) is some(fee) and fee.keeps_records_of(was) }
+
+  // A charge adds its fee, with all of it still to pay, and no other step adds one.
+  claim if succeeds and action is :charge(charge) {
+    @fees.size == (old @fees).size + 1
+      and @fees.last() is some(fee)
+      and fee.description == charge.description
+      and fee.cents == charge.cents
+      and fee.payments.is_empty()
+      and fee.waiver is none
+  } else {
+    @fees.size == (old @fees).size
+  }
+
+  // A payment is added to the fee that it names, and no fee gains one in any other way.
+  claim every at, was in old @fees {
+    @fees.get(at) is some(fee)
+      and if succeeds and action is :pay(receipt) and receipt.fee == at + 1 {
+        fee.payments
+          == was.payments
+            + [Payment { cents: receipt.cents, reference: receipt.reference, signature }]
+      } else {
+        fee.payments == was.payments
+      }
+  }
+
+  // The same goes for a waiver.
+  claim every at, was in old @fees {
+    @fees.get(at) is some(fee)
+      and if succeeds and action is :waive(exemption) and exemption.fee == at + 1 {
+        fee.waiver == Waiver { reason: exemption.reason, signature }
+      } else {
+        fee.waiver == was.waiver
+      }
+  }
+
   // What a permit was issued for never changes.
   claim if old @permit is not none { fails and identical(self, old self) }
 

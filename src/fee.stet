@@ -41,6 +41,14 @@ pub spec fn Fee.is_paid_or_waived(self) -> Bool {
   @waiver is not none or @payments.sum(payment => payment.cents) == @cents
 }
 
+// Whether this is the fee `was`, with every payment and any waiver that it had.
+pub spec fn Fee.keeps_records_of(self, was: Fee) -> Bool {
+  @description == was.description
+    and @cents == was.cents
+    and was.payments.is_prefix_of(@payments)
+    and (was.waiver is none or @waiver == was.waiver)
+}
+
 pub fn Fee.pay(edit self, payment: Payment) {
   claim if succeeds { @owed() == (old self).owed() - payment.cents } else { self == old self }
 
