@@ -66,6 +66,18 @@ pub fn Application.concerns(self, department: DepartmentName) -> Bool {
   @reviews.get(department) is some(review) and review.stage is not :not_required
 }
 
+// Whether the step names the department, or revises one of its sheets.
+spec fn Application.involves(self, action: Action, department: DepartmentName) -> Bool {
+  match action {
+    :assign(assignment) => assignment.department == department
+    :approve(sign_off) => sign_off.department == department
+    :request_corrections(objection) => objection.department == department
+    :submit_sheets(submission) =>
+      @reviews.get(department) is some(review) and @is_affected(review, submission.sheets)
+    :charge(_) | :pay(_) | :waive(_) | :issue_permit => false
+  }
+}
+
 pub fn Application.apply(edit self, action: Action, signature: Signature) {
   // No step resets a department's clock, or adds to the time that it has used.
   claim every department, was in old @reviews {
@@ -84,6 +96,31 @@ pub fn Application.apply(edit self, action: Action, signature: Signature) {
         or (action is :approve(sign_off)
           and sign_off.department == department
           and sign_off.revisions == approval.revisions)
+    }
+  }
+
+  // A step leaves a department's review just as it was, unless it's about that department.
+  claim every department: DepartmentName {
+    (old self).involves(action, department)
+      or identical(@reviews.get(department), (old @reviews).get(department))
+  }
+
+  // Only an assignment changes which sheets a department has, and it gives just those that it
+  // names.
+  claim every department: DepartmentName {
+    if succeeds and action is :assign(assignment) and assignment.department == department {
+      @reviews.get(department)?.sheets == assignment.sheets
+    } else {
+      identical(@reviews.get(department)?.sheets, (old @reviews).get(department)?.sheets)
+    }
+  }
+
+  // A sheet changes just when a different drawing is sent for it, and it then has that drawing.
+  claim every number: SheetNumber {
+    if succeeds and action is :submit_sheets(sent) and (old self).is_revised(number, sent.sheets) {
+      @sheets.get(number)?.drawing == sent.sheets.get(number)
+    } else {
+      @sheets.get(number) == (old @sheets).get(number)
     }
   }
 
@@ -126,6 +163,12 @@ pub fn Application.apply(edit self, action: Action, signature: Signature) {
 
   // What a permit was issued for never changes.
   claim if old @permit is not none { fails and identical(self, old self) }
+
+  // A permit only comes from the step that asks for one.
+  claim @permit == if succeeds and action is :issue_permit { some(signature) } else { old @permit }
+
+  // A step that's refused changes nothing.
+  claim if fails { identical(self, old self) }
 
   if @permit is not none { fail Refusal.already_issued }
   match action {
