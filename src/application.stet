@@ -78,7 +78,36 @@ spec fn Application.involves(self, action: Action, department: DepartmentName) -
   }
 }
 
+// Whether each of these sheets is the department's, at its current revision.
+spec fn Application.is_current_for(self, review: Review, seen: Revisions) -> Bool {
+  every number, revision in seen {
+    review.sheets.has(number) and @sheets.get(number)?.revision == revision
+  }
+}
+
+// Whether the step is a fair one. The limits are written out from NOTES.md, and aren't the code's.
+spec fn Application.allows(self, action: Action) -> Bool {
+  @permit is none and match action {
+    :assign(assignment) => every number in assignment.sheets { @sheets.has(number) }
+    :approve(sign_off) => @reviews.get(sign_off.department) is some(review)
+      and review.stage is not :approved(_)
+      and @is_current_for(review, sign_off.revisions)
+      and every number in review.sheets { sign_off.revisions.has(number) }
+    :request_corrections(objection) => @reviews.get(objection.department) is some(review)
+      and @is_current_for(review, objection.revisions)
+    :submit_sheets(submission) => @allows_revision(submission.sheets)
+    :charge(_) => @fees.size < 100
+    :pay(receipt) => @fees.get(receipt.fee - 1) is some(fee)
+      and fee.allows_payment(receipt.cents, receipt.reference)
+    :waive(exemption) => @fees.get(exemption.fee - 1) is some(fee) and not fee.is_paid_or_waived()
+    :issue_permit => @deserves_permit()
+  }
+}
+
 pub fn Application.apply(edit self, action: Action, signature: Signature) {
+  // Every fair step is accepted, and no other is.
+  claim succeeds == (old self).allows(action)
+
   // No step resets a department's clock, or adds to the time that it has used.
   claim every department, was in old @reviews {
     @reviews.get(department)?.clock.used(signature.at) == was.clock.used(signature.at)
@@ -97,6 +126,22 @@ pub fn Application.apply(edit self, action: Action, signature: Signature) {
           and sign_off.department == department
           and sign_off.revisions == approval.revisions)
     }
+  }
+
+  // A decision is recorded as it was given.
+  claim if succeeds and action is :approve(sign_off) {
+    @reviews.get(sign_off.department)?.stage is some(:approved(approval))
+      and approval.revisions == sign_off.revisions
+      and approval.signature == signature
+  }
+
+  claim if succeeds and action is :request_corrections(objection) {
+    @reviews.get(objection.department)?.stage is some(:awaiting_applicant(asked))
+      and asked.comment == objection.comment
+      and asked.signature == signature
+      and every number: SheetNumber {
+        asked.outstanding.has(number) == objection.revisions.has(number)
+      }
   }
 
   // A step leaves a department's review just as it was, unless it's about that department.
@@ -240,8 +285,41 @@ spec fn Application.is_affected(self, review: Review, drawings: Drawings) -> Boo
   any number in review.sheets { @is_revised(number, drawings) }
 }
 
+spec fn Application.allows_revision(self, drawings: Drawings) -> Bool {
+  (any number, _ in drawings { @is_revised(number, drawings) })
+    and (every number, sheet in @sheets {
+      sheet.revision < 1_000 or not @is_revised(number, drawings)
+    })
+    and @sheets.size + count_new(@sheets, drawings) <= 1_000
+}
+
+spec fn count_new(sheets: Map<SheetNumber, Sheet>, drawings: Map<SheetNumber, Drawing>) -> Int {
+  drawings.entry_list().count(entry => not sheets.has(entry.key))
+}
+
 fn Application.revise(edit self, drawings: Drawings, now: Moment) {
   require @permit is none
+
+  claim succeeds == (old self).allows_revision(drawings)
+  claim if fails { identical(self, old self) }
+  claim every number: SheetNumber {
+    if succeeds and (old self).is_revised(number, drawings) {
+      @sheets.get(number)?.revision == ((old @sheets).get(number)?.revision else 0) + 1
+    } else {
+      @sheets.get(number) == (old @sheets).get(number)
+    }
+  }
+
+  claim every department: DepartmentName {
+    if (old @reviews).get(department) is some(was) {
+      @reviews.get(department) is some(review)
+        and identical(review.sheets, was.sheets)
+        and review.clock.used(now) == was.clock.used(now)
+        and (review.stage is not :approved(_) or identical(review, was))
+    } else {
+      not @reviews.has(department)
+    }
+  }
 
   claim if succeeds {
     every number, drawing in drawings { @sheets.get(number)?.drawing == drawing }
@@ -273,6 +351,8 @@ fn Application.revise(edit self, drawings: Drawings, now: Moment) {
   changed = drawings.filter((number, drawing) => @sheets.get(number)?.drawing != drawing)
   if changed.is_empty() { fail Refusal.nothing_revised }
 
+  prove every number: SheetNumber { changed.has(number) == @is_revised(number, drawings) }
+  prove count_new(@sheets, changed) == count_new(@sheets, drawings)
   sheets = with_revisions(@sheets, changed)
   if sheets.size > max_sheets { fail Refusal.too_many_sheets }
 
@@ -288,6 +368,8 @@ fn with_revisions(
   sheets: Map<SheetNumber, Sheet>,
   changed: Map<SheetNumber, Drawing>,
 ) -> Map<SheetNumber, Sheet> {
+  claim fails == any number, _ in changed { sheets.get(number)?.revision == 1_000 }
+  claim if succeeds { result.size == sheets.size + count_new(sheets, changed) }
   claim if succeeds {
     every number: SheetNumber {
       if changed.get(number) is some(drawing) {
@@ -302,6 +384,18 @@ fn with_revisions(
 
   var next = copy sheets
   for number, drawing in changed {
+    invariant every other: SheetNumber {
+      if changed.has(other) and not _rest.has(other) {
+        next.get(other)?.drawing == changed.get(other)
+          and next.get(other)?.revision == (sheets.get(other)?.revision else 0) + 1
+      } else {
+        next.get(other) == sheets.get(other)
+      }
+    }
+
+    invariant next.size + _rest.entry_list().count(entry => not sheets.has(entry.key))
+      == sheets.size + count_new(sheets, changed)
+
     previous = sheets.get(number)?.revision else 0
     revision = Revision.of(previous + 1) else fail Refusal.too_many_revisions
     next[number] = Sheet { revision, drawing }

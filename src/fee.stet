@@ -49,7 +49,16 @@ pub spec fn Fee.keeps_records_of(self, was: Fee) -> Bool {
     and (was.waiver is none or @waiver == was.waiver)
 }
 
+// The limit is written out from NOTES.md, and isn't the code's.
+pub spec fn Fee.allows_payment(self, cents: Cents, reference: Label) -> Bool {
+  total = @payments.sum(payment => payment.cents) + cents
+  @waiver is none
+    and (total == @cents or (total < @cents and @payments.size < 100))
+    and every earlier in @payments { earlier.reference != reference }
+}
+
 pub fn Fee.pay(edit self, payment: Payment) {
+  claim succeeds == (old self).allows_payment(payment.cents, payment.reference)
   claim if succeeds { @owed() == (old self).owed() - payment.cents } else { self == old self }
 
   owed = @owed()
