@@ -5,27 +5,46 @@
 import ./application { Application }
 import ./department { DepartmentName }
 import ./review { Review }
+import ./sheet { SheetNumber }
 import ./signature { Signature }
 
 // Whoever a change is made for. `department` is none unless they're a reviewer.
 pub data Author { id: Text, is_clerk: Bool, department: DepartmentName? }
 
 pub fn may_change(author: Author, was: Application, now: Application) -> Bool {
-  clerks_part_is_same = now.fees == was.fees
+  is_same_project(was, now)
+    and (author.is_clerk or clerks_part_is_same(was, now))
+    and (author.id == was.applicant or now.sheets == was.sheets)
+    and decides_for_no_other(author, was, now)
+}
+
+fn is_same_project(was: Application, now: Application) -> Bool {
+  now.address == was.address
+    and now.description == was.description
+    and now.submitted_at == was.submitted_at
+}
+
+fn clerks_part_is_same(was: Application, now: Application) -> Bool {
+  now.fees == was.fees
     and now.permit == was.permit
     and now.reviews.all(
       (department, review) => review.sheets == was.reviews.get(department)?.sheets
     )
+}
 
-  decisions_are_own = now.reviews.all((department, review) => {
-    signature = decision(review) else return true
-    is_old = was.reviews.get(department) is some(earlier) and is_same_decision(earlier, review)
-    is_old or (author.department == department and signature.by == author.id)
-  })
+// Dropping a review or undoing its decision would be deciding for its department too.
+fn decides_for_no_other(author: Author, was: Application, now: Application) -> Bool {
+  revised = revised_sheets(was, now)
+  was.reviews.all((department, _) => now.reviews.has(department))
+    and now.reviews.all((department, review) => {
+      if author.department == department and decision(review)?.by == author.id { return true }
+      earlier = was.reviews.get(department) else return decision(review) is none
+      keeps_decision(earlier, review, revised)
+    })
+}
 
-  (author.is_clerk or clerks_part_is_same)
-    and (author.id == was.applicant or now.sheets == was.sheets)
-    and decisions_are_own
+fn revised_sheets(was: Application, now: Application) -> Set<SheetNumber> {
+  Set.of(now.sheets.keys().filter(number => now.sheets.get(number) != was.sheets.get(number)))
 }
 
 fn decision(review: Review) -> Signature? {
@@ -36,11 +55,23 @@ fn decision(review: Review) -> Signature? {
   }
 }
 
-// A request for corrections is still the same one after some of its sheets have been dealt with.
-fn is_same_decision(was: Review, now: Review) -> Bool {
-  if was.stage is :awaiting_applicant(asked) and now.stage is :awaiting_applicant(left) {
-    return left.signature == asked.signature and asked.outstanding.has_all(left.outstanding)
+// Whether a review has no new decision, and keeps its old one for just as long as that applies.
+fn keeps_decision(was: Review, now: Review, revised: Set<SheetNumber>) -> Bool {
+  match was.stage {
+    :approved(_) => {
+      applies = not now.sheets.is_empty()
+        and was.sheets.has_all(now.sheets)
+        and not now.sheets.has_any(revised)
+      if applies { now.stage == was.stage } else { decision(now) is none }
+    }
+    :awaiting_applicant(asked) => {
+      wanted = asked.outstanding.intersection(now.sheets).difference(revised)
+      if wanted.is_empty() { return decision(now) is none }
+      now.stage is :awaiting_applicant(left)
+        and left.outstanding == wanted
+        and left.comment == asked.comment
+        and left.signature == asked.signature
+    }
+    :in_review | :not_required => decision(now) is none
   }
-
-  now.stage == was.stage
 }

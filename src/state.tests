@@ -41,6 +41,12 @@ fn approval() -> Action {
   :approve(SignOff { department: "fire", revisions: first_revision() })
 }
 
+fn objection(comment: Remark) -> Action {
+  :request_corrections(Objection { department: "fire", revisions: first_revision(), comment })
+}
+
+fn revision(version: Int) -> Action { :submit_sheets(Submission { sheets: drawings(1, version) }) }
+
 // Ann's application, which is assigned to fire and has then been through `steps`.
 fn state_after(steps: [Action]) -> State {
   var state = State {}, tx = saved_state.fake_tx("someone", Moment.epoch())
@@ -72,15 +78,59 @@ fn who_may_take(before: State, action: Action) -> List<Text> {
   who_may(before, (state, tx) => force(edit state, edit tx, action))
 }
 
+// Those whom the rules let replace the application that's been through `steps` with one that's been
+// through `forged`. This makes changes that no step does.
+fn who_may_swap(steps: [Action], forged: [Action]) -> List<Text> {
+  other = state_after(forged).applications.get("porch") else panic("it was submitted")
+  who_may(state_after(steps), (state, tx) => state.save(edit tx, "porch", other, :issue_permit))
+}
+
 test "each role changes only its own part of an application" {
   state = state_after([])
-  objection = Objection { department: "fire", revisions: first_revision(), comment: "No." }
   expect who_may_take(state, approval()) == ["fire"]
-  expect who_may_take(state, :request_corrections(objection)) == ["fire"]
+  expect who_may_take(state, objection("No.")) == ["fire"]
   expect who_may_take(state, :submit_sheets(Submission { sheets: drawings(1, 2) })) == ["ann"]
   expect who_may_take(state, assignment("zoning")) == ["clerk"]
   expect who_may_take(state, :charge(Charge { description: "Fee", cents: 1 })) == ["clerk"]
   expect who_may_take(state_after([approval()]), :issue_permit) == ["clerk"]
+}
+
+test "nobody drops a review, even one that has no sheets" {
+  expect who_may_swap([assignment("zoning")], []) == []
+  expect who_may_swap([:assign(Assignment { department: "zoning", sheets: Set() })], []) == []
+}
+
+test "nobody undoes a decision while its sheets stay as they were" {
+  expect who_may_swap([approval()], []) == []
+  expect who_may_swap([objection("No.")], []) == []
+
+  // A sheet that the department doesn't have is no reason either.
+  new_sheet: Action = :submit_sheets(Submission { sheets: drawings(2, 1) })
+  expect who_may_swap([approval()], [new_sheet]) == []
+  expect who_may_swap([objection("No.")], [new_sheet]) == []
+}
+
+test "a decision lapses when the applicant revises its sheet, or a clerk takes that away" {
+  state = state_after([each(approval(), objection("No."))])
+  expect who_may_take(state, revision(2)) == ["ann"]
+  expect who_may_take(state, :assign(Assignment { department: "fire", sheets: Set() })) == ["clerk"]
+}
+
+test "nobody slips another drawing under an approval" {
+  revisions = Map.of(drawings(1, 1).keys(), number => (number, sheet.Revision(2)))
+  second_approval: Action = :approve(SignOff { department: "fire", revisions })
+  expect who_may_swap([revision(2), second_approval], [revision(3), second_approval]) == []
+}
+
+test "nobody rewords another's request for corrections" {
+  expect who_may_swap([objection("No.")], [objection("Fine.")]) == []
+}
+
+test "nobody moves an application to another address" {
+  var before = state_after([])
+  before.applications.put("shed", new_application("ann"))
+  moved = Application("ann", "1 Oak Street", "A porch", drawings(1, 1), Moment.epoch())
+  expect who_may(before, (state, tx) => state.save(edit tx, "shed", moved, :issue_permit)) == []
 }
 
 test "only a clerk changes departments and users" {
