@@ -2,18 +2,25 @@
 // module, so a handler can only reach one by saying who is asking.
 part of state
 
-// Who is asking. Only `State.viewer` makes one.
+// Who is asking. Only `State.look_up` makes one.
 pub check Viewer { id: Text, standing: Standing }
 
 type Standing = clerk | applicant | reviewer(DepartmentName)
 
 pub fn State.viewer(self, caller: http.SignedIn<Text>) -> Viewer {
-  if caller.role == clerk_role { return Viewer { id: caller.id, standing: :clerk } }
+  @look_up(caller.id, caller.role)
+}
 
-  user = @users.get(caller.id) else panic("users are never removed")
+// Whoever a change is made for. It comes from the change itself, as it does in `State.rules`.
+fn State.writer(self, tx: Tx) -> Viewer { @look_up(tx.user_id, tx.role) }
+
+fn State.look_up(self, id: Str, role: Int) -> Viewer {
+  if role == clerk_role { return Viewer { id, standing: :clerk } }
+
+  user = @users.get(id) else panic("users are never removed")
   match user.role {
-    :applicant => Viewer { id: caller.id, standing: :applicant }
-    :reviewer(department) => Viewer { id: caller.id, standing: :reviewer(department) }
+    :applicant => Viewer { id, standing: :applicant }
+    :reviewer(department) => Viewer { id, standing: :reviewer(department) }
   }
 }
 
@@ -90,25 +97,26 @@ pub fn State.events(self, viewer: Viewer, id: Str, paging: Paging) -> store.Page
   @history.all().under(id).page(paging.from, paging.limit, (_, event) => event)
 }
 
-// Saves a new application of the viewer's, and returns it with its id.
+// Saves a new application of the caller's, and returns it with its id.
 pub fn State.submit(
   edit self,
   edit tx: Tx,
-  viewer: Viewer,
   address: Label,
   description: Remark,
   sheets: Drawings,
 ) -> (Text, Application) {
-  if viewer.standing is not :applicant { fail not_allowed() }
+  if @writer(tx).standing is not :applicant { fail not_allowed() }
 
   id = tx.new_id()
   application = Application(tx.user_id, address, description, sheets, tx.now)
-  @save(edit tx, id, application, :submit_sheets(Submission { sheets }))
+  @applications.insert(id, application)
+  @record(edit tx, id, :submit_sheets(Submission { sheets }))
   (id, application)
 }
 
-// Takes the action as the viewer, and returns the application as it then is.
-pub fn State.act(edit self, edit tx: Tx, viewer: Viewer, id: Str, action: Action) -> Application {
+// Takes the action as the caller, and returns the application as it then is.
+pub fn State.act(edit self, edit tx: Tx, id: Str, action: Action) -> Application {
+  viewer = @writer(tx)
   var application = @application(viewer, id)
   if not viewer.may_take(action) { fail not_allowed() }
   if action is :assign(assignment) and not @departments.has(assignment.department) {
@@ -123,6 +131,10 @@ pub fn State.act(edit self, edit tx: Tx, viewer: Viewer, id: Str, action: Action
 
 fn State.save(edit self, edit tx: Tx, id: Str, application: Application, action: Action) {
   @applications.put(id, application)
+  @record(edit tx, id, action)
+}
+
+fn State.record(edit self, edit tx: Tx, id: Str, action: Action) {
   @history.insert((id, tx.new_id()), Event { signature: signature_of(tx), action })
 }
 

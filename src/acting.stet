@@ -7,7 +7,7 @@ import ./views
 // Takes the action as the caller, and replies with the application as it then is.
 pub fn act(caller: SignedIn<Text>, request: Request, id: Str, action: Action) -> Response {
   database.write(request, caller, (state, tx) => {
-    application = state.act(edit tx, state.viewer(caller), id, action)
+    application = state.act(edit tx, id, action)
     http.json_of(200, views.in_full(state, id, application, tx.now))
   })
 }

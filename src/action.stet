@@ -19,6 +19,15 @@ pub type Action =
 
 pub Action is Json { tag = :member("type") }
 
+// The department whose decision this is, if it's one.
+pub spec fn Action.decided_by(self) -> DepartmentName? {
+  match self {
+    :approve(sign_off) => sign_off.department
+    :request_corrections(objection) => objection.department
+    :assign(_) | :submit_sheets(_) | :charge(_) | :pay(_) | :waive(_) | :issue_permit => none
+  }
+}
+
 pub data Event { signature: Signature, action: Action }
 
 pub data Assignment { department: DepartmentName, sheets: Set<SheetNumber> }

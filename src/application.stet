@@ -78,6 +78,14 @@ spec fn Application.involves(self, action: Action, department: DepartmentName) -
   }
 }
 
+// Whether the department has no decision that it didn't have in `was`, and keeps the one that it
+// had for just as long as that applies.
+pub spec fn Application.keeps_decision(self, was: Application, department: DepartmentName) -> Bool {
+  review = @reviews.get(department) else return not was.reviews.has(department)
+  earlier = was.reviews.get(department) else return review.is_undecided()
+  review.follows_from(earlier, number => @sheets.get(number) != was.sheets.get(number))
+}
+
 // Whether each of these sheets is the department's, at its current revision.
 spec fn Application.is_current_for(self, review: Review, seen: Revisions) -> Bool {
   every number, revision in seen {
@@ -126,6 +134,11 @@ pub fn Application.apply(edit self, action: Action, signature: Signature) {
           and sign_off.department == department
           and sign_off.revisions == approval.revisions)
     }
+  }
+
+  // No other step makes a department's decision, or ends it while it still applies.
+  claim every department, _ in @reviews {
+    action.decided_by() == department or @keeps_decision(old self, department)
   }
 
   // A decision is recorded as it was given.
@@ -236,6 +249,8 @@ fn Application.assign(
 ) {
   require @permit is none
 
+  claim every each, _ in @reviews { @keeps_decision(old self, each) }
+
   if not sheets.all(number => @sheets.has(number)) { fail Refusal.unknown_sheet }
   @reviews.get_or_insert(department, Review()).assign(sheets, now)
 }
@@ -320,6 +335,8 @@ fn Application.revise(edit self, drawings: Drawings, now: Moment) {
       not @reviews.has(department)
     }
   }
+
+  claim every department, _ in @reviews { @keeps_decision(old self, department) }
 
   claim if succeeds {
     every number, drawing in drawings { @sheets.get(number)?.drawing == drawing }

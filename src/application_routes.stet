@@ -63,8 +63,7 @@ data NewApplication is Json { address: Label, description: Remark, sheets: Drawi
 
 fn submit(caller: SignedIn<Text>, request: Request, new: NewApplication) -> Response {
   database.write(request, caller, (state, tx) => {
-    viewer = state.viewer(caller)
-    (id, application) = state.submit(edit tx, viewer, new.address, new.description, new.sheets)
+    (id, application) = state.submit(edit tx, new.address, new.description, new.sheets)
     http.json_of(201, views.in_full(state, id, application, tx.now))
   })
 }

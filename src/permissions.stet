@@ -34,6 +34,13 @@ fn clerks_part_is_same(was: Application, now: Application) -> Bool {
 
 // Dropping a review or undoing its decision would be deciding for its department too.
 fn decides_for_no_other(author: Author, was: Application, now: Application) -> Bool {
+  claim result == every department: DepartmentName {
+    now.keeps_decision(was, department)
+      or (author.department == department
+        and now.reviews.get(department) is some(review)
+        and decision(review)?.by == author.id)
+  }
+
   revised = revised_sheets(was, now)
   was.reviews.all((department, _) => now.reviews.has(department))
     and now.reviews.all((department, review) => {
@@ -44,6 +51,10 @@ fn decides_for_no_other(author: Author, was: Application, now: Application) -> B
 }
 
 fn revised_sheets(was: Application, now: Application) -> Set<SheetNumber> {
+  claim every number, _ in now.sheets {
+    result.has(number) == (now.sheets.get(number) != was.sheets.get(number))
+  }
+
   Set.of(now.sheets.keys().filter(number => now.sheets.get(number) != was.sheets.get(number)))
 }
 
@@ -57,6 +68,8 @@ fn decision(review: Review) -> Signature? {
 
 // Whether a review has no new decision, and keeps its old one for just as long as that applies.
 fn keeps_decision(was: Review, now: Review, revised: Set<SheetNumber>) -> Bool {
+  claim result == now.follows_from(was, number => revised.has(number))
+
   match was.stage {
     :approved(_) => {
       applies = not now.sheets.is_empty()

@@ -39,6 +39,34 @@ pub fn Review.new() -> Review {
   Review { sheets: Set(), stage: :not_required, clock: ReviewClock() }
 }
 
+pub spec fn Review.is_undecided(self) -> Bool { @stage is :in_review | :not_required }
+
+// Whether this is what becomes of the review `was` when its department makes no new decision. An
+// approval stands just while it covers all of the sheets, and a request for corrections while some
+// sheet that it named is still to be revised.
+pub spec fn Review.follows_from(self, was: Review, is_revised: fn(SheetNumber) -> Bool) -> Bool {
+  match was.stage {
+    :approved(_) => if not @sheets.is_empty()
+        and every number in @sheets { was.sheets.has(number) and not is_revised(number) } {
+      @stage == was.stage
+    } else {
+      @is_undecided()
+    }
+    :awaiting_applicant(asked) => if @stage is :awaiting_applicant(left) {
+      left.comment == asked.comment
+        and left.signature == asked.signature
+        and every number: SheetNumber {
+          left.outstanding.has(number)
+            == (asked.outstanding.has(number) and @sheets.has(number) and not is_revised(number))
+        }
+    } else {
+      @is_undecided()
+        and every number in asked.outstanding { is_revised(number) or not @sheets.has(number) }
+    }
+    :in_review | :not_required => @is_undecided()
+  }
+}
+
 // The clock as it should be once a review has entered `stage`.
 fn clock_for(stage: Stage, take clock: ReviewClock, now: Moment) -> ReviewClock {
   if stage is :in_review { clock.run(now) } else { clock.stop(now) }
@@ -55,6 +83,7 @@ fn still_awaiting(corrections: Corrections, take outstanding: Set<SheetNumber>) 
 // added.
 pub fn Review.assign(edit self, sheets: Set<SheetNumber>, now: Moment) {
   claim @sheets == sheets
+  claim @follows_from(old self, _ => false)
   claim @clock.used(now) == (old @clock).used(now)
   claim (@stage is :approved(_))
     == (old @stage is :approved(_) and not sheets.is_empty() and (old @sheets).has_all(sheets))
@@ -88,6 +117,7 @@ pub fn Review.request_corrections(edit self, corrections: Corrections) {
 // Takes in that the applicant has revised these sheets.
 pub fn Review.note_revised(edit self, revised: Set<SheetNumber>, now: Moment) {
   claim identical(@sheets, old @sheets)
+  claim @follows_from(old self, number => revised.has(number))
   claim @clock.used(now) == (old @clock).used(now)
   claim if not @sheets.has_any(revised) { identical(self, old self) }
   claim if @sheets.has_any(revised) and old @stage is not :awaiting_applicant(_) {

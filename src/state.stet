@@ -83,6 +83,7 @@ pub State is saved_state.Stored {
   }
 
   // This runs after every change, whichever route made it. If a rule is broken, nothing is saved.
+  // It's also proved that no route breaks a `keeps_rule`.
   fn rules(before: State, after: State, edit tx: Tx) {
     // A new table won't compile until it's listed here.
     State { departments, users, applications, history } = after
@@ -104,10 +105,14 @@ pub State is saved_state.Stored {
       now?.applicant == (was?.applicant else tx.user_id)
     })
 
-    tx.guard_rule("an application stays with whoever submitted it", stays_with_applicant)
+    kept_stays_with_applicant =
+      tx.keeps_rule("an application stays with whoever submitted it", stays_with_applicant)
+    proved require kept_stays_with_applicant
 
     permit_is_final = applications.all_old_rows(before.applications, was => was.permit is none)
-    tx.guard_rule("an application doesn't change once it has its permit", permit_is_final)
+    kept_permit_is_final =
+      tx.keeps_rule("an application doesn't change once it has its permit", permit_is_final)
+    proved require kept_permit_is_final
 
     role = before.users.get(tx.user_id)?.role
     department: DepartmentName? = if role is some(:reviewer(name)) { name } else { none }
@@ -118,16 +123,21 @@ pub State is saved_state.Stored {
       (_, none) => false
     })
 
-    tx.guard_rule("each role changes only its own part of an application", own_parts)
+    kept_own_parts =
+      tx.keeps_rule("each role changes only its own part of an application", own_parts)
+    proved require kept_own_parts
 
     is_recorded = applications.all_changes(before.applications, (id, _, _) => {
       history.count_under(id) > before.history.count_under(id)
     })
 
-    tx.guard_rule("every change to an application is in its history", is_recorded)
+    kept_is_recorded =
+      tx.keeps_rule("every change to an application is in its history", is_recorded)
+    proved require kept_is_recorded
 
     only_grows = history.all_old_rows(before.history, _ => false)
-    tx.guard_rule("the history is never rewritten", only_grows)
+    kept_only_grows = tx.keeps_rule("the history is never rewritten", only_grows)
+    proved require kept_only_grows
 
     tx.guard_rule(
       "the sheets that one applicant sends are limited",
