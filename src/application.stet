@@ -121,6 +121,11 @@ pub fn Application.apply(edit self, action: Action, signature: Signature) {
     @reviews.get(department)?.clock.used(signature.at) == was.clock.used(signature.at)
   }
 
+  // A department's clock starts from nothing.
+  claim every department, review in @reviews {
+    (old @reviews).has(department) or review.clock.used(signature.at) == 0s
+  }
+
   // A sheet is never dropped, and its drawing only changes along with its revision.
   claim every number, was in old @sheets {
     @sheets.get(number) is some(sheet) and (sheet == was or sheet.revision == was.revision + 1)

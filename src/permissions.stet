@@ -1,4 +1,5 @@
-// Who may change each part of an application, judged from the row before and after.
+// Who may change each part of an application, and what nobody may, judged from the row before and
+// after.
 //
 // access.stet refuses the wrong caller first. This is for the day that a route gets past it, so it
 // shares no code with that file.
@@ -87,4 +88,26 @@ fn keeps_decision(was: Review, now: Review, revised: Set<SheetNumber>) -> Bool {
     }
     :in_review | :not_required => decision(now) is none
   }
+}
+
+// Whether every fee, payment and waiver is still there, as it was recorded.
+pub fn keeps_fees(was: Application, now: Application) -> Bool {
+  claim result == every at, earlier in was.fees {
+    now.fees.get(at) is some(fee) and fee.keeps_records_of(earlier)
+  }
+
+  every at, earlier in was.fees {
+    now.fees.get(at) is some(fee)
+      and fee.description == earlier.description
+      and fee.cents == earlier.cents
+      and fee.payments.first_items(earlier.payments.size) == earlier.payments
+      and (earlier.waiver is none or fee.waiver == earlier.waiver)
+  }
+}
+
+// Whether each clock reads the same before and after a change at this time. A new one reads 0.
+pub fn keeps_time_used(was: Application, now: Application, at: Moment) -> Bool {
+  now.reviews.all((department, review) => {
+    review.clock.used(at) == (was.reviews.get(department)?.clock.used(at) else 0s)
+  })
 }

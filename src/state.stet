@@ -127,6 +127,22 @@ pub State is saved_state.Stored {
       tx.keeps_rule("each role changes only its own part of an application", own_parts)
     proved require kept_own_parts
 
+    fees_are_kept = applications.all_changes(before.applications, (_, was, now) => {
+      earlier = was else return true
+      now is some(later) and permissions.keeps_fees(earlier, later)
+    })
+
+    kept_fees = tx.keeps_rule("no fee, payment or waiver is dropped or edited", fees_are_kept)
+    proved require kept_fees
+
+    clocks_are_kept = applications.all_changes(before.applications, (_, was, now) => {
+      earlier = was else return true
+      now is some(later) and permissions.keeps_time_used(earlier, later, tx.now)
+    })
+
+    kept_clocks = tx.keeps_rule("no change alters the time that a review has used", clocks_are_kept)
+    proved require kept_clocks
+
     is_recorded = applications.all_changes(before.applications, (id, _, _) => {
       history.count_under(id) > before.history.count_under(id)
     })

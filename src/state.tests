@@ -1,13 +1,16 @@
 // These tests break each rule in `State.rules` on purpose. The routes never do, so nothing else
 // would notice if a rule were weakened or removed.
-import ./action { Assignment, Charge, Objection, SignOff }
+import ./action { Assignment, Charge, Exemption, Objection, Receipt, SignOff }
+import ./fee { Cents }
 import ./sheet { Drawing, Revisions, SheetNumber }
 
 const everyone: List<Text> = ["clerk", "ann", "bo", "fire", "zoning"]
 
+const time_of_edit = Moment.epoch() + 1h
+
 fn tx_of(who: Str) -> Tx {
   // Fakes that are made at the same time give out the same ids, so this is later than the set-up.
-  saved_state.fake_tx(who, Moment.epoch() + 1h, if who == "clerk" { clerk_role } else { 0 })
+  saved_state.fake_tx(who, time_of_edit, if who == "clerk" { clerk_role } else { 0 })
 }
 
 // Sheets from A1 on.
@@ -22,10 +25,12 @@ fn new_application(applicant: Str) -> Application {
   Application(applicant, "12 Elm Street", "A porch", drawings(1, 1), Moment.epoch())
 }
 
-// Takes an action on the application "porch", without asking who may.
+// Takes an action on the application "porch", without asking who may. It's dated `time_of_edit`
+// even in the set-up, so that the rule on clocks doesn't refuse an edit that's meant to try
+// another.
 fn force(edit state: State, edit tx: Tx, action: Action) {
   var application = state.applications.get("porch") else panic("it was submitted")
-  application.apply(action, signature_of(tx))
+  application.apply(action, Signature { by: tx.user_id, at: time_of_edit })
   state.save(edit tx, "porch", application, action)
 }
 
@@ -131,6 +136,31 @@ test "nobody moves an application to another address" {
   before.applications.put("shed", new_application("ann"))
   moved = Application("ann", "1 Oak Street", "A porch", drawings(1, 1), Moment.epoch())
   expect who_may(before, (state, tx) => state.save(edit tx, "shed", moved, :issue_permit)) == []
+}
+
+fn charge(cents: Cents) -> Action { :charge(Charge { description: "Fee", cents }) }
+fn payment(cents: Cents) -> Action { :pay(Receipt { fee: 1, cents, reference: "R{cents}" }) }
+fn waiver(reason: Remark) -> Action { :waive(Exemption { fee: 1, reason }) }
+
+test "not even a clerk drops or edits a fee, a payment or a waiver" {
+  fee = charge(500)
+  expect who_may_swap([fee, payment(1)], [fee, payment(1), payment(2), waiver("Storm")])
+    == ["clerk"]
+  expect who_may_swap([fee], []) == []
+  expect who_may_swap([fee], [charge(5)]) == []
+  expect who_may_swap([fee, payment(1)], [fee]) == []
+  expect who_may_swap([fee, payment(1)], [fee, payment(500)]) == []
+  expect who_may_swap([fee, waiver("Storm")], [fee]) == []
+  expect who_may_swap([fee, waiver("Storm")], [fee, waiver("Flood")]) == []
+}
+
+test "nobody backdates a review's clock" {
+  var backdated = new_application("ann")
+  backdated.apply(assignment("fire"), Signature { by: "clerk", at: Moment.epoch() })
+  expect who_may(
+    state_after([]),
+    (state, tx) => state.save(edit tx, "porch", backdated, :issue_permit),
+  ) == []
 }
 
 test "only a clerk changes departments and users" {
