@@ -15,6 +15,14 @@ pub fn State.viewer(self, caller: http.SignedIn<Text>) -> Viewer {
 fn State.writer(self, tx: Tx) -> Viewer { @look_up(tx.user_id, tx.role) }
 
 fn State.look_up(self, id: Str, role: Int) -> Viewer {
+  claim result.id == id
+  claim (result.standing is :clerk) == (role == clerk_role)
+  claim match result.standing {
+    :clerk => true
+    :applicant => @users.row(id)?.role == :applicant
+    :reviewer(department) => @users.row(id)?.role == :reviewer(department)
+  }
+
   if role == clerk_role { return Viewer { id, standing: :clerk } }
 
   user = @users.get(id) else panic("users are never removed")
@@ -43,7 +51,8 @@ fn Viewer.may_take(self, action: Action) -> Bool {
 
 // An application that the viewer may not see gets 404, as if it didn't exist.
 pub fn State.application(self, viewer: Viewer, id: Str) -> Application {
-  claim if succeeds and viewer.standing is :applicant { result.applicant == viewer.id }
+  claim succeeds == (@visible_row(viewer, id) is not none)
+  claim if succeeds { identical(@applications.row(id), some(result)) }
 
   application = error.found(@applications.get(id))
   if not viewer.may_see(application) { fail error.not_found() }
@@ -57,16 +66,39 @@ pub fn State.visible_applications<Item: Owned>(
   paging: Paging,
   to_item: fn(Text, Application) -> Item,
 ) -> store.Page<Item> {
-  Paging { from, limit } = paging
-  match viewer.standing {
-    :clerk => @applications.all().page(from, limit, (id, row) => to_item(id, row))
-    :applicant => @applications
-      .all_with_key(it => it.applicant, viewer.id)
-      .page(from, limit, (id, row) => to_item(id, row))
-    :reviewer(department) => @applications
-      .all_with_key(it => it.department, department)
-      .page(from, limit, (id, row) => to_item(id, row))
+  claim every item in result.items {
+    any id: Text {
+      @visible_row(viewer, id) is some(row) and identical(to_item(id, row), item)
+    }
   }
+
+  match viewer.standing {
+    :clerk => @page_of_visible(viewer, @applications.all(), paging, to_item)
+    :applicant => {
+      own = @applications.all_with_key(it => it.applicant, viewer.id)
+      @page_of_visible(viewer, own, paging, to_item)
+    }
+    :reviewer(department) => {
+      assigned = @applications.all_with_key(it => it.department, department)
+      @page_of_visible(viewer, assigned, paging, to_item)
+    }
+  }
+}
+
+// A page and its `next` are cut from a walk that has every visible application and no other, so a
+// hidden one isn't even skipped.
+fn State.page_of_visible<O: store.Order<Text, Application, store.InMemory>, Item: Owned>(
+  self,
+  viewer: Viewer,
+  take rows: store.Iter<Text, Application, store.InMemory, O>,
+  paging: Paging,
+  to_item: fn(Text, Application) -> Item,
+) -> store.Page<Item> {
+  require not rows.has_started
+  proved require rows.plan.is_exact and not rows.plan.is_limited
+  proved require every id: Text { identical(rows.plan.rows.get(id), @visible_row(viewer, id)) }
+
+  rows.page(paging.from, paging.limit, (id, row) => to_item(id, row))
 }
 
 // Whether this department's reviews belong in the viewer's queue.
@@ -93,6 +125,13 @@ pub fn State.open_applications<Item: Owned>(
 
 // One page of what has happened to an application, oldest first.
 pub fn State.events(self, viewer: Viewer, id: Str, paging: Paging) -> store.Page<Event> {
+  claim succeeds == (@visible_row(viewer, id) is not none)
+  claim if succeeds {
+    every event in result.items {
+      any key: (Text, Text) { key.0 == id and identical(@history.row(key), some(event)) }
+    }
+  }
+
   _ = @application(viewer, id)
   @history.all().under(id).page(paging.from, paging.limit, (_, event) => event)
 }

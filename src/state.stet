@@ -1,6 +1,6 @@
 // The stored data, and the rules that every change to it follows. access.stet says who may see
 // and do what. This module alone can reach the applications, so keep handlers out of it.
-part access
+part access, privacy
 
 import error
 import server/http
@@ -41,8 +41,40 @@ const any_department = "*"  // No department can have this name.
 
 ApplicationIndexes is store.Indexes<Text, Application> {
   fn add_keys(edit self, _id: Text, application: Application) {
+    claim every key: Text {
+      @applicant.has(key) == ((old @applicant).has(key) or key == application.applicant)
+    }
+
+    claim every key: Text {
+      @department.has(key)
+        == ((old @department).has(key) or any name, review in application.reviews {
+          name == key and not review.sheets.is_empty()
+        })
+    }
+
+    claim every key: Text {
+      @waiting_on.has(key)
+        == ((old @waiting_on).has(key) or any name, review in application.reviews {
+          (key == name or key == any_department) and review.stage is :in_review
+        })
+    }
+
     @applicant.add(application.applicant)
     for department, review in application.reviews {
+      invariant every key: Text {
+        @department.has(key)
+          == ((old @department).has(key) or any name, done in application.reviews {
+            not _rest.has(name) and name == key and not done.sheets.is_empty()
+          })
+      }
+
+      invariant every key: Text {
+        @waiting_on.has(key)
+          == ((old @waiting_on).has(key) or any name, done in application.reviews {
+            not _rest.has(name) and name == key and done.stage is :in_review
+          })
+      }
+
       if review.stage is not :not_required { @department.add(department) }
       if review.stage is :in_review { @waiting_on.add(department) }
     }
