@@ -155,16 +155,37 @@ pub fn State.submit(
 
 // Takes the action as the caller, and returns the application as it then is.
 pub fn State.act(edit self, edit tx: Tx, id: Str, action: Action) -> Application {
-  viewer = @writer(tx)
+  application = @attempt(@writer(tx), id, action, signature_of(tx))
+  @save(edit tx, id, application, action)
+  application
+}
+
+// Returns the application as the action would leave it, or fails with the refusal.
+fn State.attempt(
+  self,
+  viewer: Viewer,
+  id: Str,
+  action: Action,
+  signature: Signature,
+) -> Application {
+  // A fair step is accepted from the right caller, and from nobody else.
+  claim succeeds
+    == (@visible_row(viewer, id) is some(was) and was.allows(action) and match action {
+      :assign(assignment) =>
+        viewer.standing is :clerk and @departments.row(assignment.department) is not none
+      :approve(_) | :request_corrections(_) =>
+        viewer.standing is :reviewer(own) and action.decided_by() == own
+      :submit_sheets(_) => viewer.standing is :applicant and viewer.id == was.applicant
+      :charge(_) | :pay(_) | :waive(_) | :issue_permit => viewer.standing is :clerk
+    })
+
   var application = @application(viewer, id)
   if not viewer.may_take(action) { fail not_allowed() }
   if action is :assign(assignment) and not @departments.has(assignment.department) {
     fail Refusal.unknown_department.to_error()
   }
 
-  application.apply(action, signature_of(tx)) catch refusal { fail refusal.to_error() }
-
-  @save(edit tx, id, application, action)
+  application.apply(action, signature) catch refusal { fail refusal.to_error() }
   application
 }
 

@@ -94,7 +94,7 @@ spec fn Application.is_current_for(self, review: Review, seen: Revisions) -> Boo
 }
 
 // Whether the step is a fair one. The limits are written out from NOTES.md, and aren't the code's.
-spec fn Application.allows(self, action: Action) -> Bool {
+pub spec fn Application.allows(self, action: Action) -> Bool {
   @permit is none and match action {
     :assign(assignment) => every number in assignment.sheets { @sheets.has(number) }
     :approve(sign_off) => @reviews.get(sign_off.department) is some(review)
