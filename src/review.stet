@@ -4,6 +4,7 @@ import ./review_clock { ReviewClock }
 import ./sheet { Revision, SheetNumber }
 import ./signature { Signature }
 import ./words { Remark }
+import ./department { ReviewDays }
 
 // `revisions` is what the reviewer signed for.
 pub data Approval { revisions: Map<SheetNumber, Revision>, signature: Signature }
@@ -145,4 +146,12 @@ pub fn Review.note_revised(edit self, revised: Set<SheetNumber>, now: Moment) {
   }
 
   self = Review { sheets: @sheets, stage, clock: clock_for(stage, @clock, now) }
+}
+
+// However long a department waits, it isn't charged for that and doesn't become overdue.
+pub proof fn waiting_is_free(review: Review, allowed: ReviewDays, now: Moment, later: Moment) {
+  require review.stage is not :in_review
+
+  claim review.clock.used(later) == review.clock.used(now)
+  claim not review.clock.is_overdue(allowed, later)
 }

@@ -54,9 +54,12 @@ pub fn ReviewClock.stop(edit self, now: Moment) {
 }
 
 // When the allowed time runs out, or ran out. A stopped clock has no such time.
-pub fn ReviewClock.due(self, allowed: ReviewDays) -> Moment? {
+pub fn ReviewClock.due(self, allowed: ReviewDays, now: Moment) -> Moment? {
   since = try @running_since
-  since + (day * allowed - @banked)
+  left = day * allowed - @banked
+
+  // Time that ran out in an earlier round is in the past, even if the machine's clock is set back.
+  if left < 0s { min(since, now) + left } else { since + left }
 }
 
 // A review that has stopped isn't overdue, however long it took, since nobody is waiting for it.
@@ -64,4 +67,12 @@ pub fn ReviewClock.is_overdue(self, allowed: ReviewDays, now: Moment) -> Bool {
   claim result == (@is_running() and @used(now).micros() > allowed * 86_400_000_000)
 
   @is_running() and @used(now) > day * allowed
+}
+
+// A review is overdue exactly when it has a due time and that has passed.
+pub proof fn overdue_once_due(clock: ReviewClock, allowed: ReviewDays, now: Moment) {
+  // Subtraction is clamped at the earliest Moment, 18,000 years back.
+  require now >= Moment.epoch()
+
+  claim clock.is_overdue(allowed, now) == (clock.due(allowed, now) is some(due) and now > due)
 }

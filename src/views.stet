@@ -35,13 +35,25 @@ fn corrections_view(stage: Stage) -> CorrectionsView? {
 pub data ReviewTime { review_days: Int, seconds_used: Int, due_at: Moment?, overdue: Bool }
 pub ReviewTime is Json
 
+// Whether the next move is the department's, and it has used more days than it's allowed today.
+pub spec fn is_late(state: State, department: Str, review: Review, now: Moment) -> Bool {
+  review.stage is :in_review
+    and state.departments.row(department) is some(allowed)
+    and review.clock.used(now).micros() > allowed.review_days * 86_400_000_000
+}
+
 pub fn review_time(state: State, department: Str, review: Review, now: Moment) -> ReviewTime {
+  claim result.review_days == state.departments.row(department)?.review_days
+  claim result.overdue == is_late(state, department, review, now)
+  claim (result.due_at is not none) == (review.stage is :in_review)
+  claim if now >= Moment.epoch() { result.overdue == (result.due_at is some(due) and now > due) }
+
   allowed =
     state.departments.get(department)?.review_days else panic("departments are never removed")
   ReviewTime {
     review_days: allowed,
     seconds_used: review.clock.used(now).seconds(),
-    due_at: review.clock.due(allowed),
+    due_at: review.clock.due(allowed, now),
     overdue: review.clock.is_overdue(allowed, now),
   }
 }
