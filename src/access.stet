@@ -103,6 +103,12 @@ fn State.page_of_visible<O: store.Order<Text, Application, store.InMemory>, Item
 
 // Whether this department's reviews belong in the viewer's queue.
 pub fn Viewer.follows(self, department: DepartmentName) -> Bool {
+  claim match @standing {
+    :clerk => result
+    :reviewer(own) => result == (department == own)
+    :applicant => not result
+  }
+
   @standing is :clerk or @standing == :reviewer(department)
 }
 
@@ -114,13 +120,38 @@ pub fn State.open_applications<Item: Owned>(
   paging: Paging,
   to_item: fn(Text, Application) -> Item?,
 ) -> store.Page<Item> {
+  @open_rows(viewer).page(paging.from, paging.limit, to_item)
+}
+
+fn State.open_rows(
+  self,
+  viewer: Viewer,
+) -> store.Iter<Text, Application, store.InMemory, store.ByIndex<Text>> {
+  claim fails == (viewer.standing is :applicant)
+  claim if succeeds {
+    not result.has_started and result.plan.is_exact and not result.plan.is_limited
+  }
+
+  // The walk has every application with a running review that the viewer follows, and no other.
+  claim if succeeds {
+    every id: Text {
+      if @visible_row(viewer, id) is some(row) and any department, review in row.reviews {
+        review.stage is :in_review and viewer.follows(department)
+      } {
+        identical(result.plan.rows.get(id), some(row))
+      } else {
+        not result.plan.rows.has(id)
+      }
+    }
+  }
+
   key: Text = match viewer.standing {
     :clerk => any_department
     :reviewer(department) => department
     :applicant => fail not_allowed()
   }
 
-  @applications.all_with_key(it => it.waiting_on, key).page(paging.from, paging.limit, to_item)
+  @applications.all_with_key(it => it.waiting_on, key)
 }
 
 // One page of what has happened to an application, oldest first.
