@@ -4,7 +4,7 @@ import json
 import server/scenarios { Reply, TestClient, day, kill, move_clock, start }
 import ./scenes {
   applicant, apply_for_permit, approve_as, assign_sheets, charge_fee, clerk, days_used, issue,
-  object_as, pay_fee, reviewer, send_sheets, set_review_days, waive_fee, with_server,
+  object_as, pay_fee, reviewer, send_versions, set_review_days, waive_fee, with_server,
 }
 
 with scenarios
@@ -24,17 +24,18 @@ type Step =
   | approve(Office)
   | approve_stale(Office)
   | object(Office, Page, Page)
-  | revise(Page, Few)  // with one of three drawings
+  | revise(Map<Page, Few>)  // each with one of three drawings
   | charge(Few)
   | pay(Few, Few)  // a fee's number, and cents
   | waive(Few)
   | issue
+  | set_days(Office, Few)
   | pass_days(Few)
   | crash
 
 type Steps = List<Step> where it.size <= 30
 
-const review_days = 3
+const first_review_days = 3
 
 data Desk {
   pages: List<Page> = [],
@@ -54,6 +55,7 @@ data Model {
   desks: List<Desk> = [Desk {}, Desk {}],
   owed: List<Int> = [],
   is_issued: Bool = false,
+  review_days: List<Int> = [first_review_days, first_review_days],
 }
 
 fn Model.revision(self, page: Page) -> Int { @drawings[Int(page)].size }
@@ -66,7 +68,7 @@ fn Model.is_ready(self) -> Bool {
 
 // Returns whether the step is accepted.
 fn Model.follow(edit self, step: Step) -> Bool {
-  if @is_issued and step is not :pass_days(_) | :crash { return false }
+  if @is_issued and step is not :set_days(_, _) | :pass_days(_) | :crash { return false }
 
   match step {
     :assign(office, pages) => {
@@ -92,12 +94,15 @@ fn Model.follow(edit self, step: Step) -> Bool {
       desk.has_approved = false
       desk.wanted = [one, other]
     }
-    :revise(page, drawing) => {
-      if @drawings[Int(page)].last() == drawing { return false }
-      @drawings[Int(page)].push(drawing)
-      for edit desk in @desks {
-        if desk.pages.has(page) { desk.has_approved = false }
-        desk.wanted.retain(wanted => wanted != page)
+    :revise(sent) => {
+      changed = sent.filter((page, drawing) => @drawings[Int(page)].last() != drawing)
+      if changed.is_empty() { return false }
+      for page, drawing in changed {
+        @drawings[Int(page)].push(drawing)
+        for edit desk in @desks {
+          if desk.pages.has(page) { desk.has_approved = false }
+          desk.wanted.retain(wanted => wanted != page)
+        }
       }
     }
     :charge(cents) => @owed.push(cents)
@@ -113,6 +118,7 @@ fn Model.follow(edit self, step: Step) -> Bool {
       if not @is_ready() { return false }
       @is_issued = true
     }
+    :set_days(office, days) => @review_days[Int(office)] = days
     :pass_days(days) => for edit desk in @desks {
       if desk.status() == "in_review" { desk.days += days }
     }
@@ -144,11 +150,16 @@ fn Client.send(self, model: Model, step: Step, step_number: Int) -> Bool {
     }
     :object(office, one, other) =>
       object_as(@reviewers[Int(office)], @path, office.name, model.revisions([one, other]))
-    :revise(page, drawing) => send_sheets(@ann, @path, [page.number], drawing)
+    :revise(sent) =>
+      send_versions(@ann, @path, sent.map((page, drawing) => ("{page.number}", Int(drawing))))
     :charge(cents) => charge_fee(@path, cents)
     :pay(fee, cents) => pay_fee(@path, fee, cents, "R{step_number}")
     :waive(fee) => waive_fee(@path, fee)
     :issue => issue(@path)
+    :set_days(office, days) => {
+      set_review_days(office.name, days)
+      return true
+    }
     :pass_days(days) => {
       // The extra minute keeps a review from ending a step just on its deadline.
       move_clock(day * days + 1m)
@@ -171,7 +182,13 @@ fn expect_agreement(model: Model, shown: Reply, overdue: Reply) {
     expect shown.text_at("reviews.{office}.status") == desk.status()
     expect days_used(shown, office.name) == desk.days
     expect overdue.contains("\"{office}\"")
-      == (desk.status() == "in_review" and desk.days >= review_days)
+      == (desk.status() == "in_review" and desk.days >= model.review_days[Int(office)])
+  }
+
+  for page in Page.all {
+    drawing = model.drawings[Int(page)].last() else continue
+    expect shown.int_at("sheets.{page.number}.revision") == model.revision(page)
+    expect shown.text_at("sheets.{page.number}.sha256") == drawing.hex(64)
   }
 
   for at, cents in model.owed { expect shown.int_at("fees.{at}.cents_owed") == cents }
@@ -184,7 +201,7 @@ test "the server agrees with a plain model" (is_approved: Bool, steps: Steps) {
   with_server(() => {
     ann = applicant("ann")
     reviewers = Office.all.map(office => reviewer(office.name))
-    for office in Office.all { set_review_days(office.name, review_days) }
+    for office in Office.all { set_review_days(office.name, first_review_days) }
     client = Client { path: apply_for_permit(ann, ["A1", "A2"]), ann, reviewers }
 
     // Starting from an approved plan makes reopening and issuing common.

@@ -37,7 +37,11 @@ pub fn reviewer(department: Str) -> TestClient {
 
 // A JSON object of sheets. Each is given a drawing that differs from one `version` to another.
 pub fn drawings(numbers: [Str], version: Int) -> Text {
-  sheets = numbers.map(number => {
+  drawings_at(numbers.map(number => ("{number}", version)))
+}
+
+fn drawings_at(versions: [(Text, Int)]) -> Text {
+  sheets = versions.map(((number, version)) => {
     drawing = json.object()
       .put("title", "Sheet {number}")
       .put("url", "https://plans.example/{number}.pdf")
@@ -90,6 +94,11 @@ pub fn status_of(path: Str, department: Str) -> Text {
 
 pub fn send_sheets(applicant: TestClient, path: Str, numbers: [Str], version: Int) -> Reply {
   applicant.post("{path}/sheets", "\{\"sheets\":{drawings(numbers, version)}}")
+}
+
+// Like `send_sheets`, with a version for each sheet.
+pub fn send_versions(applicant: TestClient, path: Str, versions: [(Text, Int)]) -> Reply {
+  applicant.post("{path}/sheets", "\{\"sheets\":{drawings_at(versions)}}")
 }
 
 pub fn charge_fee(path: Str, cents: Int) -> Reply {
