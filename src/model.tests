@@ -1,6 +1,7 @@
 // Runs generated steps on the server and on a plain model, and compares them after each one. The
 // model is written from the spec and README.md, and calls none of the server's code.
 import json
+import time
 import server/scenarios { Reply, TestClient, day, kill, move_clock, start }
 import ./scenes {
   applicant, apply_for_permit, approve_as, assign_sheets, charge_fee, clerk, days_used, issue,
@@ -10,6 +11,7 @@ import ./scenes {
 with scenarios
 
 type Office = fire | zoning
+type Owner = ann | bo
 
 table Page | number: Str {
   first    | "A1"
@@ -17,23 +19,39 @@ table Page | number: Str {
   third    | "A3"
 }
 
+// The applications, in the order that they're submitted.
+table Site | owner: Owner {
+  porch    | :ann
+  garage   | :bo
+  shed     | :ann
+}
+
 type Few = Int where 1 <= it <= 3
 
-type Step =
+// One of three drawings, or 0 to leave the page out.
+type Choice = Int where 0 <= it <= 3
+data Sent { first: Choice, second: Choice, third: Choice }
+
+// What's done to one application.
+type Move =
   | assign(Office, List<Page>)
   | approve(Office)
   | approve_stale(Office)
   | object(Office, Page, Page)
-  | revise(Map<Page, Few>)  // each with one of three drawings
+  | revise(Sent)
   | charge(Few)
   | pay(Few, Few)  // a fee's number, and cents
   | waive(Few)
   | issue
-  | set_days(Office, Few)
-  | pass_days(Few)
-  | crash
+
+type Step = work_on(Site, Move, Move, Move) | set_days(Office, Few) | pass_days(Few) | crash
 
 type Steps = List<Step> where it.size <= 30
+
+fn by_page(sent: Sent) -> Map<Page, Choice> {
+  choices = [sent.first, sent.second, sent.third]
+  Map.of(Page.all, page => (page, choices[Int(page)])).filter((_, drawing) => drawing != 0)
+}
 
 const first_review_days = 3
 
@@ -50,27 +68,26 @@ fn Desk.status(self) -> Text {
   if @wanted.is_empty() { "in_review" } else { "awaiting_applicant" }
 }
 
-data Model {
+data Plan {
   drawings: List<List<Int>> = [[1], [1], []],  // every drawing that each page has had
   desks: List<Desk> = [Desk {}, Desk {}],
   owed: List<Int> = [],
   is_issued: Bool = false,
-  review_days: List<Int> = [first_review_days, first_review_days],
 }
 
-fn Model.revision(self, page: Page) -> Int { @drawings[Int(page)].size }
+fn Plan.revision(self, page: Page) -> Int { @drawings[Int(page)].size }
 
-fn Model.is_ready(self) -> Bool {
+fn Plan.is_ready(self) -> Bool {
   Page.all.all(page => @revision(page) == 0 or @desks.any(desk => desk.pages.has(page)))
     and @desks.all(desk => desk.pages.is_empty() or desk.has_approved)
     and @owed.sum() == 0
 }
 
-// Returns whether the step is accepted.
-fn Model.follow(edit self, step: Step) -> Bool {
-  if @is_issued and step is not :set_days(_, _) | :pass_days(_) | :crash { return false }
+// Returns whether the move is accepted.
+fn Plan.follow(edit self, move: Move) -> Bool {
+  if @is_issued { return false }
 
-  match step {
+  match move {
     :assign(office, pages) => {
       if pages.any(page => @revision(page) == 0) { return false }
       edit desk = @desks[Int(office)]
@@ -95,7 +112,7 @@ fn Model.follow(edit self, step: Step) -> Bool {
       desk.wanted = [one, other]
     }
     :revise(sent) => {
-      changed = sent.filter((page, drawing) => @drawings[Int(page)].last() != drawing)
+      changed = by_page(sent).filter((page, drawing) => @drawings[Int(page)].last() != drawing)
       if changed.is_empty() { return false }
       for page, drawing in changed {
         @drawings[Int(page)].push(drawing)
@@ -118,103 +135,209 @@ fn Model.follow(edit self, step: Step) -> Bool {
       if not @is_ready() { return false }
       @is_issued = true
     }
-    :set_days(office, days) => @review_days[Int(office)] = days
-    :pass_days(days) => for edit desk in @desks {
-      if desk.status() == "in_review" { desk.days += days }
-    }
-    :crash => {}
   }
 
   true
 }
 
 // The pages' revisions as JSON, counting `back` from the current ones.
-fn Model.revisions(self, pages: [Page], back: Int = 0) -> Text {
+fn Plan.revisions(self, pages: [Page], back: Int = 0) -> Text {
   named = Page.all.filter(page => pages.has(page))
   json.encode(Map.of(named, page => ("{page.number}", @revision(page) - back)))
 }
 
-data Client { path: Text, ann: TestClient, reviewers: List<TestClient> }
+data Model {
+  plans: List<Plan> = [Plan {}, Plan {}, Plan {}],
+  review_days: List<Int> = [first_review_days, first_review_days],
+}
 
-// Returns whether the server accepts the step.
-fn Client.send(self, model: Model, step: Step, step_number: Int) -> Bool {
-  reply = match step {
+fn Model.desk(self, site: Site, office: Office) -> Desk { @plans[Int(site)].desks[Int(office)] }
+
+// It's none unless the review's clock is running.
+fn Model.days_left(self, site: Site, office: Office) -> Int? {
+  desk = @desk(site, office)
+  if desk.status() == "in_review" { @review_days[Int(office)] - desk.days } else { none }
+}
+
+fn Model.is_overdue(self, site: Site, office: Office) -> Bool {
+  @days_left(site, office) is some(days) and days <= 0
+}
+
+data Client { paths: List<Text>, owners: List<TestClient>, reviewers: List<TestClient> }
+
+// Returns whether the server accepts the move.
+fn Client.send(self, site: Site, plan: Plan, move: Move, reference: Str) -> Bool {
+  path = @paths[Int(site)]
+  reply = match move {
     :assign(office, pages) => {
       numbers = Page.all.filter(page => pages.has(page)).map(page => page.number)
-      assign_sheets(@path, office.name, numbers)
+      assign_sheets(path, office.name, numbers)
     }
     :approve(office) | :approve_stale(office) => {
-      seen =
-        model.revisions(model.desks[Int(office)].pages, if step is :approve(_) { 0 } else { 1 })
-      approve_as(@reviewers[Int(office)], @path, office.name, seen)
+      seen = plan.revisions(plan.desks[Int(office)].pages, if move is :approve(_) { 0 } else { 1 })
+      approve_as(@reviewers[Int(office)], path, office.name, seen)
     }
     :object(office, one, other) =>
-      object_as(@reviewers[Int(office)], @path, office.name, model.revisions([one, other]))
-    :revise(sent) =>
-      send_versions(@ann, @path, sent.map((page, drawing) => ("{page.number}", Int(drawing))))
-    :charge(cents) => charge_fee(@path, cents)
-    :pay(fee, cents) => pay_fee(@path, fee, cents, "R{step_number}")
-    :waive(fee) => waive_fee(@path, fee)
-    :issue => issue(@path)
-    :set_days(office, days) => {
-      set_review_days(office.name, days)
-      return true
+      object_as(@reviewers[Int(office)], path, office.name, plan.revisions([one, other]))
+    :revise(sent) => {
+      versions = by_page(sent).map((page, drawing) => ("{page.number}", Int(drawing)))
+      send_versions(@owners[Int(site.owner)], path, versions)
     }
-    :pass_days(days) => {
-      // The extra minute keeps a review from ending a step just on its deadline.
-      move_clock(day * days + 1m)
-      return true
-    }
-    :crash => {
-      kill()
-      start([])
-      return true
-    }
+    :charge(cents) => charge_fee(path, cents)
+    :pay(fee, cents) => pay_fee(path, fee, cents, reference)
+    :waive(fee) => waive_fee(path, fee)
+    :issue => issue(path)
   }
 
   expect reply.status() < 500
   reply.status() == 200
 }
 
-fn expect_agreement(model: Model, shown: Reply, overdue: Reply) {
+// Takes the step on both the server and the model.
+fn Client.play(self, edit model: Model, step: Step, step_number: Int) {
+  match step {
+    :work_on(site, first, second, third) => for at, move in [first, second, third] {
+      was_accepted = @send(site, model.plans[Int(site)], move, "R{step_number}.{at}")
+      expect was_accepted == model.plans[Int(site)].follow(move)
+      @expect_agreement(model)
+    }
+    :set_days(office, days) => {
+      set_review_days(office.name, days)
+      model.review_days[Int(office)] = days
+    }
+    :pass_days(days) => {
+      // The extra minute keeps a review from ending a step just on its deadline.
+      move_clock(day * days + 1m)
+      for edit plan in model.plans {
+        for edit desk in plan.desks {
+          if desk.status() == "in_review" { desk.days += days }
+        }
+      }
+    }
+    :crash => {
+      kill()
+      start([])
+    }
+  }
+}
+
+fn Client.expect_same_plan(self, model: Model, site: Site) {
+  plan = model.plans[Int(site)]
+  shown = @owners[Int(site.owner)].get(@paths[Int(site)])
+  body = json.parse(shown.body)
   for office in Office.all {
-    desk = model.desks[Int(office)]
+    desk = plan.desks[Int(office)]
     expect shown.text_at("reviews.{office}.status") == desk.status()
     expect days_used(shown, office.name) == desk.days
-    expect overdue.contains("\"{office}\"")
-      == (desk.status() == "in_review" and desk.days >= model.review_days[Int(office)])
+
+    clock = body.at("reviews").at(office.name).at("time")
+    expect clock.at("overdue").bool() == model.is_overdue(site, office)
+    expect clock.at("due_at").opt_text().map(due => days_until(due))
+      == model.days_left(site, office)
   }
 
   for page in Page.all {
-    drawing = model.drawings[Int(page)].last() else continue
-    expect shown.int_at("sheets.{page.number}.revision") == model.revision(page)
+    drawing = plan.drawings[Int(page)].last() else continue
+    expect shown.int_at("sheets.{page.number}.revision") == plan.revision(page)
     expect shown.text_at("sheets.{page.number}.sha256") == drawing.hex(64)
   }
 
-  for at, cents in model.owed { expect shown.int_at("fees.{at}.cents_owed") == cents }
-  expect shown.contains("\"permit_withheld\"") != model.is_ready()
-  expect shown.contains("\"permit\"") == model.is_issued
+  expect shown.int_at("fees.size") == plan.owed.size
+  for at, cents in plan.owed { expect shown.int_at("fees.{at}.cents_owed") == cents }
+  expect shown.contains("\"permit_withheld\"") != plan.is_ready()
+  expect shown.contains("\"permit\"") == plan.is_issued
 }
 
-test "the server agrees with a plain model" (is_approved: Bool, steps: Steps) {
+// To the nearest day.
+fn days_until(timestamp: Str) -> Int {
+  moment = time.parse(timestamp) else panic("it's a time")
+  (moment - Clock.now() + 12h).seconds().floor_div(86_400)
+}
+
+// An application in a list, and the departments whose reviews are shown with it.
+data Listed { path: Text, offices: List<Text> }
+
+// Reads a list to its end, one item at a time.
+fn whole_list(reader: TestClient, list: Str) -> List<Listed> {
+  var items = List<Listed>(), from = ""
+  loop {
+    reply = reader.get("{list}?limit=1&from={from}")
+    page = json.parse(reply.body)
+    for item in page.at("applications").items() {
+      offices = item.at("reviews").decode<Map<Text, json.RawJson>>().keys()
+      items.push(Listed { path: "/applications/{item.at("id").text()}", offices })
+    }
+
+    expect items.size <= Site.all.size
+    from = page.at("next").opt_text() else return items
+  }
+}
+
+// The list that has just these reviews.
+fn Client.list_of(self, is_shown: fn(Site, Office) -> Bool) -> List<Listed> {
+  Site.all.filter_map(site => {
+    offices = Office.all.filter(office => is_shown(site, office)).map(office => "{office}")
+    if offices.is_empty() { none } else { some(Listed { path: @paths[Int(site)], offices }) }
+  })
+}
+
+fn Client.expect_same_queues(self, model: Model, reader: TestClient, offices: [Office]) {
+  expect whole_list(reader, "/reviews/open")
+    == @list_of((site, office) => offices.has(office) and model.days_left(site, office) is not none)
+  expect whole_list(reader, "/reviews/overdue")
+    == @list_of((site, office) => offices.has(office) and model.is_overdue(site, office))
+}
+
+// Compares every application, and every list as each person sees it.
+fn Client.expect_agreement(self, model: Model) {
+  for site in Site.all { @expect_same_plan(model, site) }
+
+  expect whole_list(clerk(), "/applications") == @list_of((_, _) => true)
+  @expect_same_queues(model, clerk(), Office.all)
+  for owner in Owner.all {
+    expect whole_list(@owners[Int(owner)], "/applications")
+      == @list_of((site, _) => site.owner == owner)
+  }
+
+  for office in Office.all {
+    reader = @reviewers[Int(office)]
+    expect whole_list(reader, "/applications")
+      == @list_of((site, _) => not model.desk(site, office).pages.is_empty())
+    @expect_same_queues(model, reader, [office])
+  }
+}
+
+// Each application starts at a different stage, which makes reopening, resuming and issuing common.
+fn opening(site: Site) -> List<Move> {
+  assignments: List<Move> = [:assign(:fire, [:first, :second]), :assign(:zoning, [:second])]
+  match site {
+    :porch => assignments + [:approve(:fire), :approve(:zoning)]
+    :garage => assignments + [:object(:fire, :first, :second), :approve(:zoning)]
+    :shed => assignments
+  }
+}
+
+test "the server agrees with a plain model" (steps: Steps) {
   set_time_limit(120s)
   with_server(() => {
-    ann = applicant("ann")
+    owners = Owner.all.map(owner => applicant(owner.name))
     reviewers = Office.all.map(office => reviewer(office.name))
     for office in Office.all { set_review_days(office.name, first_review_days) }
-    client = Client { path: apply_for_permit(ann, ["A1", "A2"]), ann, reviewers }
-
-    // Starting from an approved plan makes reopening and issuing common.
-    var opening: List<Step> = [:assign(:fire, [:first, :second]), :assign(:zoning, [:second])]
-    if is_approved { opening += [:approve(:fire), :approve(:zoning)] }
+    paths = Site.all.map(site => apply_for_permit(owners[Int(site.owner)], ["A1", "A2"]))
+    client = Client { paths, owners, reviewers }
 
     var model = Model {}
-    for number, step in opening + steps {
-      was_accepted = client.send(model, step, number)
-      expect was_accepted == model.follow(step)
-      if number >= 1 {
-        expect_agreement(model, ann.get(client.path), clerk().get("/reviews/overdue"))
+    for site in Site.all {
+      edit plan = model.plans[Int(site)]
+      for move in opening(site) {
+        expect client.send(site, plan, move, "") and plan.follow(move)
       }
+    }
+
+    client.expect_agreement(model)
+    for number, step in steps {
+      client.play(edit model, step, number)
+      client.expect_agreement(model)
     }
   })
 }
