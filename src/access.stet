@@ -186,6 +186,16 @@ pub fn State.submit(
 
 // Takes the action as the caller, and returns the application as it then is.
 pub fn State.act(edit self, edit tx: Tx, id: Str, action: Action) -> Application {
+  // What's saved is the step's outcome, and no other application is touched.
+  claim if succeeds {
+    identical(
+      result,
+      (old self).attempt((old self).writer(old tx), id, action, signature_of(old tx)),
+    )
+      and identical(@applications.row(id), some(result))
+      and @applications.differs_only_at(old @applications, id)
+  }
+
   application = @attempt(@writer(tx), id, action, signature_of(tx))
   @save(edit tx, id, application, action)
   application

@@ -55,6 +55,8 @@ pub fn Application.new(
   drawings: Drawings,
   now: Moment,
 ) -> Application {
+  claim every number: SheetNumber { result.sheets.get(number)?.drawing == drawings.get(number) }
+
   var sheets = Map<SheetNumber, Sheet>()
   for number, drawing in drawings { sheets[number] = Sheet { revision: 1, drawing } }
 
