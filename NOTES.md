@@ -14,7 +14,9 @@
 4. No permit is issued until every required approval is current, and every fee is paid or formally waived.
 5. What a permit was issued for never changes afterward.
 6. Only a department's own reviewers decide for it, only the applicant changes the sheets, and only a clerk assigns sheets, records money or issues a permit.
-7. No applicant sees another's application.
+7. No applicant sees another's application, and a reviewer sees only those in which their department has a sheet. No list or refusal gives a hidden one away.
+8. A fee, a payment or a waiver is never dropped or edited.
+9. A review is overdue exactly when its due time has passed, and the clerk's overdue list has every such review.
 
 ## Other rules
 - A change to a sheet's title, link or hash is a revision, even back to an earlier drawing. A sheet that's sent unchanged is left alone, and a request that changes nothing is refused.
@@ -24,8 +26,8 @@
 - A department waits on the applicant until every sheet that it asked about is revised or taken from it.
 - Until the permit is issued, any of a department's reviewers may change its mind: an approval drops its request for corrections, and a request replaces its approval or its earlier request.
 - A review is overdue once it has used more than its allowed days, and only while its clock runs.
-- Time is the machine's clock. Setting that back shortens the rounds that are running, but not those that have ended.
+- Time is the machine's clock. Setting that back shortens the rounds that are running, but not those that have ended. A review whose time ran out in an earlier round stays overdue, and its due time stays in the past.
 - A reviewer sees the whole of an application, including its fees, while their department has a sheet in it.
 - A fee may be paid in parts, each with a reference that's new to that fee. A waiver forgives the rest of one fee.
-- Fees, payments and waivers can't be edited. Waive a fee that's wrong, and charge a new one for a payment that bounced.
+- A fee that's wrong has to be waived, and a payment that bounced takes a new fee.
 - The limits are 50 departments; 1,000 sheets and 100 fees for each application; 1,000 revisions for each sheet; 100 partial payments for each fee; and 100,000 sheets sent by each applicant, counting those sent again.

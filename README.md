@@ -60,13 +60,44 @@ A step on an application replies with the application as it then is. A refusal i
 
 ## What's proved, and what isn't
 
-Proved, for every application and every step on it:
-- A standing approval comes from that department's sign-off, and names the current revision of every sheet that it's assigned. A drawing only changes along with its revision.
-- A revision that's accepted reopens the approvals that covered its changed sheets, and leaves the reviews that have none of them untouched.
-- A request for corrections stops a department's clock, and a revision restarts it exactly when the last sheet asked about is revised. No step resets the time used, or adds to it.
-- A permit is issued only when every sheet is assigned, every department with sheets has approved, and every fee is paid or waived. No step is accepted afterward.
-- No fee is overpaid.
+The numbers are those of the rules in NOTES.md. The proofs take the store's tables and indexes on trust, and don't rule out a panic, which fails one request and saves nothing.
 
-Checked on every save, and tested: each role changes only its own part of an application, every change is in the history, and the history is never rewritten.
+### Proved for every step on an application
+These claims are in src/application.stet and the modules that it uses, and in src/access.stet.
+- A standing approval comes from that department's sign-off, and names the current revision of every sheet that it's assigned. A drawing only changes along with its revision. (1)
+- A revision reopens the approvals that covered its changed sheets. No step touches a department's review unless it names that department or revises one of its sheets. (2)
+- A department's clock starts from nothing, and stands still unless its review is `in_review`. A request for corrections stops it, and a revision restarts it exactly when the last sheet asked about is revised. (3)
+- A permit is issued only when it's asked for, every sheet is assigned, every department with sheets has approved, and every fee is paid or waived. No step is accepted afterward. (4, 5)
+- A charge adds its fee, unpaid. A payment or a waiver is recorded as given, on the fee that it names and no other. No fee is overpaid. (4, 8)
+- A step is accepted exactly when it's a fair one, as `Application.allows` spells out, and comes from the right role. The save can still be refused, as for a full disk or an applicant's quota. (6)
 
-Only tested: signing in, who can see what, the overdue list, what replies show, that fair steps are accepted, and that data survives crashes and races. The tests compare the server with a plain model, and try each route as each kind of caller.
+Turning a request into its step, and an application into its reply, is only tested.
+
+### Proved for every route, and checked on every save too
+These are in `State.rules`, so they cover a route that's added later.
+- Only a department's own reviewers decide for it. Nobody else ends its approval, except by revising or adding a sheet of its own, or by taking them all away. Nobody else rewords its request for corrections, or ends that early. No review is dropped. (2, 6)
+- Only the applicant changes the sheets, and only a clerk assigns them, records money or issues a permit. (6)
+- No change alters the time that a review has used. (3)
+- No fee, payment or waiver is dropped or edited. (8)
+- An application is never removed, keeps its applicant, address and description, and doesn't change once it has its permit. (5)
+- Every change to an application adds to its history, which is never rewritten. What the entry says is only tested.
+
+These start from who is signed in. Signing in is only tested, and a clerk, who hands out the tokens, could keep one and use it.
+
+### Proved about what's shown
+- An application and its history can be read by just its applicant, the clerks, and the reviewers whose department has a sheet in it. Its history has no other application's events. (7)
+- Reading an application, or taking a step on one, finds the same application or the same refusal whatever the hidden ones hold, even whether they exist. (7)
+- The list of applications has only those that the caller may see, and the rows that its pages are cut from are exactly those. (7)
+- A review is shown as overdue exactly when its clock runs and it has used more than its department's present days. At any time from 1970 on, that's exactly when its `due_at` has passed. (9)
+- The open and overdue lists are cut from exactly the applications that have a running review, of any department for a clerk or their own for a reviewer. An application's entry has all such reviews, or all the overdue ones, and no others. (9)
+
+These proofs stop at the store's `page`. That the pages together miss nothing, and that a `next` gives nothing away, is only tested. So is the last stretch of each handler, which passes in the caller and sends the reply. Nothing checks what could be learned from how long a reply takes, or from the part of an id that shows when it was made.
+
+### Only checked on every save
+Only a clerk changes departments, users and tokens, and the limits on departments and on the sheets that an applicant sends.
+
+### The tests
+- src/model.tests compares the server with a plain model, on three applications of two applicants. It changes review days, revises several sheets at once and crashes, and after each step it reads everyone's lists page by page.
+- src/hidden.tests runs the server with a hidden application and without it. Another applicant, or a reviewer with no sheet in it, has to be sent the same bytes by every route.
+- src/state.tests breaks each rule on a save on purpose, and src/main.tests tries each route as each kind of caller.
+- Others cover signing in, races and disk failures, and test/largest.py takes the largest application through the built server.
