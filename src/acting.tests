@@ -1,5 +1,8 @@
-import server/scenarios
-import ./scenes { applicant, apply_for_permit, approve_as, assign_sheets, reviewer, with_server }
+import json
+import server/scenarios { Reply, TestClient, served_routes }
+import ./scenes {
+  applicant, apply_for_permit, approve_as, assign_sheets, clerk, drawings, reviewer, with_server,
+}
 
 with scenarios
 
@@ -12,5 +15,63 @@ test "a reviewer who has lost an application can't read it by repeating their ap
 
     _ = assign_sheets(path, "fire", [])
     expect approve_as(fire, path, "fire", `{"A1":1}`).status() == 404
+  })
+}
+
+// `route` is what follows the application's path.
+data Step { caller: TestClient, method: Text, route: Text, body: Text }
+
+fn step(caller: TestClient, method: Str, route: Str, body: Str) -> Step {
+  Step { caller, method, route, body }
+}
+
+// Takes an application from fire to zoning, and on to its permit, by every route that changes one.
+// `numbers` is all of its sheets, which include A1.
+fn every_step(owner: TestClient, numbers: [Str]) -> List<Step> {
+  (fire, zoning) = (reviewer("fire"), reviewer("zoning"))
+  all_sheets = json.object().put("sheets", numbers.map(it => "{it}")).finish()
+  seen = json.encode(Map.of(numbers, it => ("{it}", if it == "A1" { 2 } else { 1 })))
+  steps = [
+    step(clerk(), "PUT", "/reviews/fire", all_sheets),
+    step(fire, "POST", "/reviews/fire/corrections", `{"revisions":{"A1":1},"comment":"No."}`),
+    step(owner, "POST", "/sheets", "\{\"sheets\":{drawings(["A1"], 2)}}"),
+    step(fire, "POST", "/reviews/fire/approval", "\{\"revisions\":{seen}}"),
+    step(clerk(), "PUT", "/reviews/fire", `{"sheets":[]}`),
+    step(clerk(), "PUT", "/reviews/zoning", all_sheets),
+    step(zoning, "POST", "/reviews/zoning/approval", "\{\"revisions\":{seen}}"),
+    step(clerk(), "POST", "/fees", `{"description":"Plan check","cents":2}`),
+    step(clerk(), "POST", "/fees/1/payments", `{"cents":1,"reference":"R1"}`),
+    step(clerk(), "POST", "/fees/1/waiver", `{"reason":"Storm repair"}`),
+    step(clerk(), "POST", "/permit", ""),
+  ]
+
+  // A route that's added later has to be added above.
+  for (method, pattern) in served_routes() {
+    route = pattern.strip_prefix("/applications/:id") else continue
+    example = route.replace(":department", "fire").replace(":fee", "1")
+    expect method is "GET" | "HEAD" or steps.any(it => it.method == method and it.route == example)
+  }
+
+  steps
+}
+
+fn Step.send(self, path: Str, key: Int) -> Reply {
+  @caller.with_header("idempotency-key", "key-{key}").call(@method, "{path}{@route}", @body)
+}
+
+test "a repeat of any step isn't done again, and shows just what its caller could now read" {
+  with_server(() => {
+    ann = applicant("ann")
+    path = apply_for_permit(ann, ["A1"])
+    steps = every_step(ann, ["A1"])
+    for key, step in steps { expect step.send(path, key).status() == 200 }
+
+    history = clerk().get("{path}/history").body
+    for key, step in steps {
+      (repeat, read) = (step.send(path, key), step.caller.get(path))
+      expect repeat.status() == read.status() and repeat.body == read.body
+    }
+
+    expect clerk().get("{path}/history").body == history
   })
 }
