@@ -1,15 +1,26 @@
-// The one way in which routes change an application.
+// The one way in which routes show or change an application.
 import server/http { Request, Response, SignedIn, Staff }
 import ./action { Action }
 import ./state { database }
-import ./views
+import ./views { ApplicationView }
+
+// The application as it is now, if the caller may see it.
+pub fn show(caller: SignedIn<Text>, request: Request, id: Str) -> ApplicationView {
+  now = Clock.now()
+  database.read(request, state => {
+    views.in_full(state, id, state.application(state.viewer(caller), id), now)
+  })
+}
 
 // Takes the action as the caller, and replies with the application as it then is.
 pub fn act(caller: SignedIn<Text>, request: Request, id: Str, action: Action) -> Response {
-  database.write(request, caller, (state, tx) => {
+  response = database.write(request, caller, (state, tx) => {
     application = state.act(edit tx, id, action)
     http.json_of(200, views.in_full(state, id, application, tx.now))
   })
+
+  // A repeat skips the change, and so its check of who may see the application.
+  if response.is_repeat { http.json_of(200, show(caller, request, id)) } else { response }
 }
 
 pub fn act_as_clerk(clerk: Staff<Text>, request: Request, id: Str, action: Action) -> Response {

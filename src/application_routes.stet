@@ -2,12 +2,12 @@
 import json { Json }
 import server/http { Request, Response, SignedIn, Staff }
 import server/verbs { Verbs }
-import ./acting { act, act_as_clerk }
+import ./acting { act, act_as_clerk, show }
 import ./action { Action, Submission }
 import ./paging { Paging }
 import ./sheet { Drawings }
 import ./state { database }
-import ./views { ApplicationView, Summary }
+import ./views { Summary }
 import ./words { Label, Remark }
 
 pub fn add_routes(edit router: http.Router<Text>) {
@@ -33,13 +33,6 @@ fn list(caller: SignedIn<Text>, request: Request, paging: Paging) -> Application
       (id, application) => views.summary(id, application),
     )
     ApplicationList { applications: page.items, next: page.next }
-  })
-}
-
-fn show(caller: SignedIn<Text>, request: Request, id: Str) -> ApplicationView {
-  now = Clock.now()
-  database.read(request, state => {
-    views.in_full(state, id, state.application(state.viewer(caller), id), now)
   })
 }
 
