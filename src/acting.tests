@@ -1,7 +1,8 @@
 import json
-import server/scenarios { Reply, TestClient, served_routes }
+import server/scenarios { Reply, TestClient, served_routes, stored_rows }
 import ./scenes {
-  applicant, apply_for_permit, approve_as, assign_sheets, clerk, drawings, reviewer, with_server,
+  applicant, apply_for_permit, approve_as, assign_sheets, clerk, drawings, reviewer, send_sheets,
+  with_server,
 }
 
 with scenarios
@@ -73,5 +74,23 @@ test "a repeat of any step isn't done again, and shows just what its caller coul
     }
 
     expect clerk().get("{path}/history").body == history
+  })
+}
+
+fn sheet_numbers(count: Size) -> List<Text> { List.filled_by(count, at => "A{at + 1}") }
+
+fn bytes_stored() -> Int { stored_rows().sum(row => row.key.size + row.value.size) }
+
+test "ten small revisions under idempotency keys don't store ten copies of the application" {
+  with_server(() => {
+    ann = applicant("ann")
+    path = apply_for_permit(ann, sheet_numbers(200).map(it => it[..]))
+    before = bytes_stored()
+    for version in 2..12 {
+      keyed = ann.with_header("idempotency-key", "key-{version}")
+      expect send_sheets(keyed, path, ["A1"], version).status() == 200
+    }
+
+    expect bytes_stored() - before < 10 * 1_000
   })
 }
