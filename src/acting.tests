@@ -94,3 +94,22 @@ test "ten small revisions under idempotency keys don't store ten copies of the a
     expect bytes_stored() - before < 10 * 1_000
   })
 }
+
+fn bytes_stored_elsewhere() -> Int {
+  stored_rows()
+    .filter(row => row.table is not "applications" | "history")
+    .sum(row => row.key.size + row.value.size)
+}
+
+test "no step stores more than a few bytes outside the application and its history" {
+  with_server(() => {
+    ann = applicant("ann")
+    numbers = sheet_numbers(200)
+    path = apply_for_permit(ann, numbers.map(it => it[..]))
+    for key, step in every_step(ann, numbers.map(it => it[..])) {
+      before = bytes_stored_elsewhere()
+      expect step.send(path, key).status() == 200
+      expect bytes_stored_elsewhere() - before < 500
+    }
+  })
+}
