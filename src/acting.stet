@@ -1,4 +1,5 @@
 // The one way in which routes show or change an application.
+import error
 import server/http { Request, Response, SignedIn, Staff }
 import ./action { Action }
 import ./state { database }
@@ -14,13 +15,15 @@ pub fn show(caller: SignedIn<Text>, request: Request, id: Str) -> ApplicationVie
 
 // Takes the action as the caller, and replies with the application as it then is.
 pub fn act(caller: SignedIn<Text>, request: Request, id: Str, action: Action) -> Response {
-  response = database.write(request, caller, (state, tx) => {
+  database.write(request, caller, (state, tx) => {
+    // The reply isn't kept for a repeat. It can be far larger than the request, and the caller may
+    // have lost the right to see it by then.
+    tx.mark_response_secret()
     application = state.act(edit tx, id, action)
     http.json_of(200, views.in_full(state, id, application, tx.now))
-  })
-
-  // A repeat skips the change, and so its check of who may see the application.
-  if response.is_repeat { http.json_of(200, show(caller, request, id)) } else { response }
+  }) catch error.Error { code: "already_done", .. } {
+    http.json_of(200, show(caller, request, id))
+  }
 }
 
 pub fn act_as_clerk(clerk: Staff<Text>, request: Request, id: Str, action: Action) -> Response {
