@@ -8,3 +8,5 @@ limits src/main.stet
   may edit ($DATA or data) including $MORE_DATA
   // So that every route is covered by the proofs of `State.rules`.
   nobody may use saved_state.Tx.skip_proof
+  // So that every route's steps are repeated and limited in the same way.
+  only src/acting may use src/state.State.act

@@ -5,9 +5,11 @@ import json
 import os
 import subprocess
 import time
+from concurrent.futures import ThreadPoolExecutor
 
 CLERK = "the-clerks-token-for-this-script"
 NUMBERS = [f"A{number:019}" for number in range(1000)]
+DEPARTMENTS = [f"office-{number}" for number in range(20)]
 MB = 1_000_000
 
 
@@ -46,30 +48,59 @@ def with_long_sheets(applicant):
     return submit(applicant, sheets(NUMBERS, 1, "x" * 200, "https://".ljust(1000, "x")))
 
 
-def flood(take_step):
-    """Takes steps until one is refused. A reply is about the size of what its step wrote."""
-    began, written = time.monotonic(), 0
-    for count in range(999):
-        reply, text = take_step(count)
-        if reply.status != 200:
-            assert reply.status == 429, (reply.status, text[:200])
-            return
-        written += len(text)
-        allowed = (300 + 2 * (time.monotonic() - began)) * MB
-        assert written < allowed, f"{count + 1} small requests wrote {written // MB} MB"
+def with_many_reviews(applicant):
+    path = submit(applicant, sheets(NUMBERS, 1))
+    for department in DEPARTMENTS:
+        call(CLERK, "PUT", f"{path}/reviews/{department}", {"sheets": NUMBERS})
+    return path
 
 
-def flood_with_revisions():
-    ann = register(role="applicant")
-    path = with_long_sheets(ann)
-    flood(lambda count: send(ann, "POST", f"{path}/sheets", sheets(NUMBERS[:1], count + 2)))
+def with_long_waivers(applicant):
+    path = submit(applicant, sheets(NUMBERS[:1], 1))
+    for fee in range(1, 101):
+        call(CLERK, "POST", f"{path}/fees", {"description": "Plan check", "cents": 1})
+        call(CLERK, "POST", f"{path}/fees/{fee}/waiver", {"reason": "x" * 4000})
+    return path
+
+
+def flood(token, route, paths, body_for):
+    """Takes a small step on each application at once, over and over, until they're refused."""
+    began, sizes = time.monotonic(), []
+
+    def repeat(path):
+        for count in range(999):
+            reply, text = send(token, "POST", f"{path}/{route}", body_for(count))
+            if reply.status != 200:
+                assert reply.status == 429 and reply.getheader("retry-after"), text[:200]
+                return
+            sizes.append(len(text))  # A reply is about the size of what its step wrote.
+            allowed = (300 + 2 * (time.monotonic() - began)) * MB
+            assert sum(sizes) < allowed, f"{len(sizes)} small requests wrote {sum(sizes) // MB} MB"
+
+    with ThreadPoolExecutor() as pool:
+        list(pool.map(repeat, paths))
+    assert sizes, "no step was accepted, though only other callers have flooded"
+
+
+def flood_as_each_role(make_large):
+    ann, fred = register(role="applicant"), register(role="reviewer", department="fire")
+    paths = [make_large(ann) for _ in range(2)]
+    for path in paths:
+        call(CLERK, "PUT", f"{path}/reviews/fire", {"sheets": NUMBERS[:1]})
+
+    objection = {"revisions": {NUMBERS[0]: 1}, "comment": "No."}
+    flood(fred, "reviews/fire/corrections", paths, lambda _: objection)
+    flood(ann, "sheets", paths, lambda count: sheets(NUMBERS[:1], count + 2))
 
 
 env = {**os.environ, "CLERK_TOKENS": f"carla:{CLERK}"}
 server = subprocess.Popen([os.environ["PROGRAM"]], env=env, stdout=subprocess.PIPE)
 try:
     assert server.stdout.readline(), "the server didn't start"
-    flood_with_revisions()
+    for department in ["fire", *DEPARTMENTS]:
+        call(CLERK, "PUT", f"/departments/{department}", {"review_days": 10})
+    for make_large in [with_long_sheets, with_many_reviews, with_long_waivers]:
+        flood_as_each_role(make_large)
 finally:
     server.kill()
     server.wait()
