@@ -56,7 +56,7 @@ This takes one plan to its permit:
 | `POST /applications/:id/permit` | clerk | |
 | `GET /healthz` | anyone | |
 
-A step on an application replies with the application as it then is. A refusal is `{"error": code, "message": …}`, with 400 for bad input, 401 for a bad token, 403 for the wrong role, 404 for an application that the caller can't see, and 409 for a step that isn't possible now (src/refusal.stet has the codes). Long lists take `?limit=` and `?from=`, which is the `next` of the page before. A write that repeats an `Idempotency-Key` header within a day isn't done twice, and a repeated step gets the application as it is now, or 404 if the caller can no longer see it.
+A step on an application replies with the application as it then is. A refusal is `{"error": code, "message": …}`, with 400 for bad input, 401 for a bad token, 403 for the wrong role, 404 for an application that the caller can't see, 409 for a step that isn't possible now (src/refusal.stet has the codes), and 429, with `Retry-After`, for too many steps on large applications. Long lists take `?limit=` and `?from=`, which is the `next` of the page before. A write that repeats an `Idempotency-Key` header within a day isn't done twice, and a repeated step gets the application as it is now, or 404 if the caller can no longer see it.
 
 ## What's proved, and what isn't
 

@@ -1,8 +1,10 @@
 // The one way in which routes show or change an application.
+import bytes
 import error
 import server/http { Request, Response, SignedIn, Staff }
+import server/rate
 import ./action { Action }
-import ./state { database }
+import ./state { clerk_role, database }
 import ./views { ApplicationView }
 
 // The application as it is now, if the caller may see it.
@@ -13,8 +15,23 @@ pub fn show(caller: SignedIn<Text>, request: Request, id: Str) -> ApplicationVie
   })
 }
 
+// A step saves its whole application again, so a stream of small ones could fill the disk. This is
+// the bytes of applications that one caller's steps may cover.
+const rewrites = rate.Rate { name: "rewrites", n: 1_000_000, per: 1s, burst: 250_000_000 }
+
+// Fails with 429 if the caller has to wait before another step on this application.
+fn limit_rewrites(caller: SignedIn<Text>, request: Request, id: Str) {
+  if caller.role == clerk_role { return }
+  size = database.read(request, state => {
+    bytes.memory_size(state.application(state.viewer(caller), id)) else panic("it has no secret")
+  })
+
+  rate.enforce(rewrites, caller.id, size)
+}
+
 // Takes the action as the caller, and replies with the application as it then is.
 pub fn act(caller: SignedIn<Text>, request: Request, id: Str, action: Action) -> Response {
+  limit_rewrites(caller, request, id)
   database.write(request, caller, (state, tx) => {
     // The reply isn't kept for a repeat. It can be far larger than the request, and the caller may
     // have lost the right to see it by then.

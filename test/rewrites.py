@@ -91,6 +91,24 @@ def flood_as_each_role(make_large):
     objection = {"revisions": {NUMBERS[0]: 1}, "comment": "No."}
     flood(fred, "reviews/fire/corrections", paths, lambda _: objection)
     flood(ann, "sheets", paths, lambda count: sheets(NUMBERS[:1], count + 2))
+    return ann, paths[0]
+
+
+def revise_after_waiting(applicant, path):
+    """A caller who is refused gets through once they've waited as they were told."""
+    revision = sheets(NUMBERS[:1], 1)
+    reply, _ = send(applicant, "POST", f"{path}/sheets", revision)
+    if reply.status != 200:
+        time.sleep(int(reply.getheader("retry-after")))
+        call(applicant, "POST", f"{path}/sheets", revision)
+
+
+def send_sheets_one_by_one():
+    """The busiest honest caller is never made to wait."""
+    ann = register(role="applicant")
+    path = submit(ann, sheets(NUMBERS[:1], 1))
+    for number in NUMBERS[1:]:
+        call(ann, "POST", f"{path}/sheets", sheets([number], 1))
 
 
 env = {**os.environ, "CLERK_TOKENS": f"carla:{CLERK}"}
@@ -100,7 +118,8 @@ try:
     for department in ["fire", *DEPARTMENTS]:
         call(CLERK, "PUT", f"/departments/{department}", {"review_days": 10})
     for make_large in [with_long_sheets, with_many_reviews, with_long_waivers]:
-        flood_as_each_role(make_large)
+        revise_after_waiting(*flood_as_each_role(make_large))
+    send_sheets_one_by_one()
 finally:
     server.kill()
     server.wait()
