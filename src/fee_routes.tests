@@ -26,6 +26,15 @@ test "a fee may be paid in parts, but not overpaid or by the same receipt twice"
   })
 }
 
+test "a receipt that's entered again with a stray space doesn't pay the rest of its fee" {
+  with_server(() => {
+    path = application_with_fee()
+    _ = pay_fee(path, 1, 250, "R1")
+    expect pay_fee(path, 1, 250, "R1 ").status() == 409
+    expect clerk().get(path).int_at("fees.0.cents_owed") == 250
+  })
+}
+
 test "a waiver needs a reason, names its clerk, and forgives the rest of one fee" {
   with_server(() => {
     path = application_with_fee()
