@@ -28,7 +28,7 @@
 - A review is overdue once it has used more than its allowed days, and only while its clock runs.
 - Time is the machine's clock. Setting that back shortens the rounds that are running, but not those that have ended. A review whose time ran out in an earlier round stays overdue, and its due time stays in the past.
 - A reviewer sees the whole of an application, including its fees, while their department has a sheet in it.
-- A fee may be paid in parts, each with a reference that's new to that fee. A waiver forgives the rest of one fee.
+- A fee may be paid in parts, each with a reference that's new to that fee, ignoring case and any spaces at its ends. A waiver forgives the rest of one fee.
 - A fee that's wrong has to be waived, and a payment that bounced takes a new fee.
 - The limits are 50 departments; 1,000 sheets and 100 fees for each application; 1,000 revisions for each sheet; 100 partial payments for each fee; and 100,000 sheets sent by each applicant, counting those sent again.
 - Each step by an applicant or a reviewer, even a refused one, uses up its application's size from that caller's allowance, which is 250 MB and refills at 1 MB a second. That's enough to send 1,000 ordinary sheets one at a time. Past it they get 429, and wait some seconds. Clerks have no such limit.

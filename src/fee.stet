@@ -1,4 +1,5 @@
 // A fee on an application, and what has been paid or waived of it.
+import unicode
 import server/store
 import ./refusal { Refusal }
 import ./signature { Signature }
@@ -54,7 +55,9 @@ pub spec fn Fee.allows_payment(self, cents: Cents, reference: Label) -> Bool {
   total = @payments.sum(payment => payment.cents) + cents
   @waiver is none
     and (total == @cents or (total < @cents and @payments.size < 100))
-    and every earlier in @payments { earlier.reference != reference }
+    and every earlier in @payments {
+      unicode.name_key(earlier.reference) != unicode.name_key(reference)
+    }
 }
 
 pub fn Fee.pay(edit self, payment: Payment) {
@@ -64,7 +67,8 @@ pub fn Fee.pay(edit self, payment: Payment) {
   owed = @owed()
   if owed == 0 { fail Refusal.fee_settled }
   if payment.cents > owed { fail Refusal.overpayment }
-  if @payments.any(earlier => earlier.reference == payment.reference) {
+  receipt = unicode.name_key(payment.reference)
+  if @payments.any(earlier => unicode.name_key(earlier.reference) == receipt) {
     fail Refusal.duplicate_payment
   }
 
