@@ -1,5 +1,5 @@
 import tasks
-import server/scenarios { count_writes_containing, kill, set_disk_fault, start, wait }
+import server/scenarios { checkpoint, count_writes_containing, kill, set_disk_fault, start, wait }
 import ./scenes {
   applicant, application_body, clerk, drawings, register_applicant, reviewer, with_server,
   with_token,
@@ -30,6 +30,15 @@ test "a token stops working once it's replaced or revoked" {
     expect second.get("/departments").status() == 401
     expect clerk().get("/users").json_at("users.0.has_token") == "false"
     expect clerk().delete("/users/nobody/token").status() == 404
+  })
+}
+
+test "a token that a clerk puts in place of its user's id isn't logged" {
+  with_server(() => {
+    token = register_applicant("ann").text_at("token")
+    since = checkpoint()
+    expect clerk().delete("/users/{token}/token").status() == 404
+    expect since.places_reached(token) == []
   })
 }
 
