@@ -2,7 +2,7 @@
 // make a request work, send that route one in the set-up.
 import server/access_test { Customer }
 import server/request_search
-import server/scenarios
+import server/scenarios { anonymous, checkpoint, fill_in_path, served_routes }
 import ./scenes {
   apply_for_permit, approve_as, assign_sheets, charge_fee, clerk, issue, object_as, pay_fee,
   reviewer, send_sheets, waive_fee, with_server,
@@ -57,4 +57,25 @@ test "each route keeps applicants apart" {
 // a panic or gets a 500.
 test "no sequence of requests breaks a rule" (seed: request_search.Seed) {
   request_search.run(with_server, seed, set_up_customer)
+}
+
+test "no route logs a token, wherever in a request it's put" {
+  with_server(() => {
+    token = scenes.register_applicant("ann").text_at("token")
+    ann = scenes.with_token("ann", token)
+    path = apply_for_permit(ann, ["A1"])
+    callers = [ann, clerk(), reviewer("fire"), anonymous()]
+    values: List<Text> = [token, path.trim_prefix("/applications/")]
+
+    since = checkpoint()
+    for (method, pattern) in served_routes() {
+      for target in fill_in_path("{pattern}?from=:from", values) {
+        for caller in callers {
+          _ = caller.call(method, target, "\{\"{token}\":\"{token}\"}")
+        }
+      }
+    }
+
+    expect since.places_reached(token) == []
+  })
 }
