@@ -32,3 +32,4 @@
 - A fee that's wrong has to be waived, and a payment that bounced takes a new fee.
 - The limits are 50 departments; 1,000 sheets and 100 fees for each application; 1,000 revisions for each sheet; 100 partial payments for each fee; and 100,000 sheets sent by each applicant, counting those sent again.
 - Each step by an applicant or a reviewer, even a refused one, uses up its application's size from that caller's allowance, which is 250 MB and refills at 1 MB a second. That's enough to send 1,000 ordinary sheets one at a time. Past it they get 429, and wait some seconds. Clerks have no such limit.
+- The id in a request's path is logged only once its change is saved, so a token that's sent in place of an id isn't logged.

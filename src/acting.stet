@@ -37,6 +37,7 @@ pub fn act(caller: SignedIn<Text>, request: Request, id: Str, action: Action) ->
     // have lost the right to see it by then.
     tx.mark_response_secret()
     application = state.act(edit tx, id, action)
+    tx.log_after_commit("{tx.user_id} took a step on application {id}")
     http.json_of(200, views.in_full(state, id, application, tx.now))
   }) catch error.Error { code: "already_done", .. } {
     http.json_of(200, show(caller, request, id))

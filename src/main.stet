@@ -48,7 +48,7 @@ fn main() {
   host = settings.host("HOST") else "127.0.0.1"
   port = settings.port("PORT") else 8080
   clerks = config.tokens_from_env("CLERK_TOKENS")
-  http_config = http.Config { max_body: 65_536, staff_role: clerk_role, logged_params: ["id"] }
+  http_config = http.Config { max_body: 65_536, staff_role: clerk_role }
 
   // Check the settings first, since opening the data may upgrade it, and that can't be undone.
   http_config.validate(host)

@@ -63,9 +63,10 @@ fn register(clerk: Staff<Text>, request: Request, new: NewUser) -> Response {
 // The old token stops working, and the user keeps their applications.
 fn replace_token(clerk: Staff<Text>, request: Request, id: Str) -> Response {
   token = auth.new_token()
-  database.write(request, clerk, (state, _) => {
+  database.write(request, clerk, (state, tx) => {
     user = User { ..error.found(state.users.get(id)), token_hash: codec.hex(token.hash) }
     state.users.put(id, user)
+    tx.log_after_commit("{tx.user_id} replaced the token of user {id}")
     http.json_of(201, view(id, user)).with_token("token", token)
   })
 }
@@ -74,6 +75,7 @@ fn revoke_token(clerk: Staff<Text>, request: Request, id: Str) -> Response {
   database.write(request, clerk, (state, tx) => {
     tx.allow_when_full()
     state.users.put(id, User { ..error.found(state.users.get(id)), token_hash: none })
+    tx.log_after_commit("{tx.user_id} revoked the token of user {id}")
     http.empty(204)
   })
 }

@@ -42,6 +42,19 @@ test "a token that a clerk puts in place of its user's id isn't logged" {
   })
 }
 
+// An operator needs these lines, to end the same tokens again after restoring a backup.
+test "the log says whose token was replaced or revoked" {
+  with_server(() => {
+    id = register_applicant("ann").text_at("id")
+    since = checkpoint()
+    _ = clerk().post("/users/{id}/token", "")
+    _ = clerk().delete("/users/{id}/token")
+    for verb in ["replaced", "revoked"] {
+      expect since.log_lines().any(line => line.contains(verb) and line.contains(id))
+    }
+  })
+}
+
 // The library signs a caller in again after a slow body, so it refuses this one itself.
 test "a request that's still arriving when its token is revoked saves nothing" {
   with_server(() => {
