@@ -66,7 +66,7 @@ The numbers are those of the rules in NOTES.md. The proofs take the store's tabl
 These claims are in src/application.stet and the modules that it uses, and in src/access.stet.
 - A standing approval comes from that department's sign-off, and names the current revision of every sheet that it's assigned. A drawing only changes along with its revision. (1)
 - A revision reopens the approvals that covered its changed sheets. No step touches a department's review unless it names that department or revises one of its sheets. (2)
-- A department's clock starts from nothing, and stands still unless its review is `in_review`. A request for corrections stops it, and a revision restarts it exactly when the last sheet asked about is revised. (3)
+- A department's clock starts from nothing, counts all of the time that its review is `in_review`, and stands still otherwise. A request for corrections stops it, and a revision restarts it exactly when the last sheet asked about is revised. (3)
 - A permit is issued only when it's asked for, every sheet is assigned, every department with sheets has approved, and every fee is paid or waived. No step is accepted afterward. (4, 5)
 - A charge adds its fee, unpaid. A payment or a waiver is recorded as given, on the fee that it names and no other. No fee is overpaid. (4, 8)
 - A step is accepted exactly when it's a fair one, as `Application.allows` spells out, and comes from the right role. The save can still be refused, as for a full disk or an applicant's quota. (6)
@@ -77,7 +77,7 @@ Turning a request into its step, and an application into its reply, is only test
 These are in `State.rules`, so they cover a route that's added later.
 - Only a department's own reviewers decide for it. Nobody else ends its approval, except by revising or adding a sheet of its own, or by taking them all away. Nobody else rewords its request for corrections, or ends that early. No review is dropped. (2, 6)
 - Only the applicant changes the sheets, and only a clerk assigns them, records money or issues a permit. (6)
-- No change alters the time that a review has used. (3)
+- No change alters the time that a review has used so far. (3)
 - No fee, payment or waiver is dropped or edited. (8)
 - An application is never removed, keeps its applicant, address and description, and doesn't change once it has its permit. (5)
 - Every change to an application adds to its history, which is never rewritten. What the entry says is only tested.

@@ -6,6 +6,7 @@ import ./department { DepartmentName }
 import ./fee { Fee, Payment, Waiver }
 import ./refusal { Refusal }
 import ./review { Approval, Corrections, Review }
+import ./review_clock { ReviewClock }
 import ./sheet { Drawing, Drawings, Revision, Revisions, Sheet, SheetNumber, max_sheets }
 import ./signature { Signature }
 import ./words { Label, Remark }
@@ -126,6 +127,13 @@ pub fn Application.apply(edit self, action: Action, signature: Signature) {
   // A department's clock starts from nothing.
   claim every department, review in @reviews {
     (old @reviews).has(department) or review.clock.used(signature.at) == 0s
+  }
+
+  // A clock that a step starts or resumes counts every moment from then on, and one that runs
+  // through a step isn't touched.
+  claim every department, review in @reviews {
+    was = (old @reviews).get(department)?.clock else ReviewClock()
+    review.clock.counts_on_from(was, signature.at)
   }
 
   // A sheet is never dropped, and its drawing only changes along with its revision.
@@ -337,6 +345,7 @@ fn Application.revise(edit self, drawings: Drawings, now: Moment) {
       @reviews.get(department) is some(review)
         and identical(review.sheets, was.sheets)
         and review.clock.used(now) == was.clock.used(now)
+        and review.clock.counts_on_from(was.clock, now)
         and (review.stage is not :approved(_) or identical(review, was))
     } else {
       not @reviews.has(department)

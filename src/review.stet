@@ -86,6 +86,7 @@ pub fn Review.assign(edit self, sheets: Set<SheetNumber>, now: Moment) {
   claim @sheets == sheets
   claim @follows_from(old self, _ => false)
   claim @clock.used(now) == (old @clock).used(now)
+  claim @clock.counts_on_from(old @clock, now)
   claim (@stage is :approved(_))
     == (old @stage is :approved(_) and not sheets.is_empty() and (old @sheets).has_all(sheets))
 
@@ -120,6 +121,7 @@ pub fn Review.note_revised(edit self, revised: Set<SheetNumber>, now: Moment) {
   claim identical(@sheets, old @sheets)
   claim @follows_from(old self, number => revised.has(number))
   claim @clock.used(now) == (old @clock).used(now)
+  claim @clock.counts_on_from(old @clock, now)
   claim if not @sheets.has_any(revised) { identical(self, old self) }
   claim if @sheets.has_any(revised) and old @stage is not :awaiting_applicant(_) {
     @stage is :in_review

@@ -32,6 +32,18 @@ pub fn ReviewClock.used(self, now: Moment) -> Duration {
   @banked + max(now - since, 0s)
 }
 
+// Whether this clock, if it's running after a change at `now`, counts all of the time from then on.
+// `was` is the clock before the change, and if that was running too, the change makes no
+// difference.
+pub spec fn ReviewClock.counts_on_from(self, was: ReviewClock, now: Moment) -> Bool {
+  not @is_running()
+    or if was.is_running() {
+      self == was
+    } else {
+      every later: Moment { later < now or @used(later) == was.used(now) + (later - now) }
+    }
+}
+
 // Starts the clock from the time already used. A clock that's running is left alone.
 pub fn ReviewClock.run(edit self, now: Moment) {
   claim @is_running() and @used(now) == (old self).used(now)
