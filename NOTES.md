@@ -3,9 +3,15 @@
 ## Open questions about the spec
 - **Does a reopened approval get a fresh clock?** The spec only says that a clock resumes after waiting on the applicant. Here it resumes after an approval too, so a department that approved on day 9 of 10 has one day for a later revision.
 - **Are allowed days per department, or per application?** Here they're per department, and a change applies at once to the reviews that are under way.
-- **May a clerk take sheets from a department that has objected to them?** Here they may, since a wrong assignment has to be undone somehow. Another department then has to approve those sheets.
+- **May a clerk take sheets from a department that has objected to them?** Here they may, since a wrong assignment has to be undone somehow. Another department then has to approve those sheets. So zoning's approval alone can permit a sheet that fire objected to, and only the history still shows the objection.
 - **Does every sheet need a review?** Here it does, or a sheet that's added late would be permitted unseen. So even a cover sheet has to be assigned.
 - **Can plans change after the permit?** Here they can't. That takes a new application.
+- **May one reviewer overrule a colleague without knowing?** Here the last decision stands. A second request for corrections replaces the first, even one about other sheets, and an approval drops it. The alternative is to add requests together, and to have an approval name the request that it ends.
+- **Does a new sheet answer a request for corrections?** Here it doesn't. If fire asks for an exit plan and gets it as a new sheet, its clock stays stopped until the sheet that it named is revised too. No list tells the clerk that a sheet needs assigning.
+- **May a permit be issued before any fee is charged, and may one receipt pay several fees?** Here both may happen, so nothing catches a fee that was forgotten, or a receipt that's entered on two fees.
+- **Should a clerk be able to act as a reviewer?** Here a clerk can replace a reviewer's token and approve in their name. The history shows the reviewer, and only the log shows the replacement. Stopping that takes a separate role for handing out tokens.
+- **Is the quota of 100,000 sheets right?** It never renews, so an applicant who reaches it can't answer a request for corrections on any application. Yet it lets one applicant use 300 MB of memory or more, which would fill a small server. A reviewer's requests for corrections have no quota.
+- **Is it all right to slow a caller down?** Here an applicant or a reviewer who takes hundreds of steps on large applications gets 429 (see the last section). The alternative is to store an application in pieces, which takes a migration.
 
 ## Rules that must always hold
 1. Nobody's sign-off carries over to a drawing that they haven't seen.

@@ -69,9 +69,9 @@ These claims are in src/application.stet and the modules that it uses, and in sr
 - A department's clock starts from nothing, counts all of the time that its review is `in_review`, and stands still otherwise. A request for corrections stops it, and a revision restarts it exactly when the last sheet asked about is revised. (3)
 - A permit is issued only when it's asked for, every sheet is assigned, every department with sheets has approved, and every fee is paid or waived. No step is accepted afterward. (4, 5)
 - A charge adds its fee, unpaid. A payment or a waiver is recorded as given, on the fee that it names and no other. No fee is overpaid. (4, 8)
-- A step is accepted exactly when it's a fair one, as `Application.allows` spells out, and comes from the right role. The save can still be refused, as for a full disk or an applicant's quota. (6)
+- A step is accepted exactly when it's a fair one, as `Application.allows` spells out, and comes from the right role. It can still be turned away by a full disk, an applicant's quota or the limit on a caller's pace. (6)
 
-Turning a request into its step, and an application into its reply, is only tested.
+Turning a request into its step, and an application into its reply, is only tested. So are repeats under an `Idempotency-Key`, the limit on a caller's pace, and what's logged.
 
 ### Proved for every route, and checked on every save too
 These are in `State.rules`, so they cover a route that's added later.
@@ -91,7 +91,7 @@ These start from who is signed in. Signing in is only tested, and a clerk, who h
 - A review is shown as overdue exactly when its clock runs and it has used more than its department's present days. At any time from 1970 on, that's exactly when its `due_at` has passed. (9)
 - The open and overdue lists are cut from exactly the applications that have a running review, of any department for a clerk or their own for a reviewer. An application's entry has all such reviews, or all the overdue ones, and no others. (9)
 
-These proofs stop at the store's `page`. That the pages together miss nothing, and that a `next` gives nothing away, is only tested. So is the last stretch of each handler, which passes in the caller and sends the reply. Nothing checks what could be learned from how long a reply takes, or from the part of an id that shows when it was made.
+These proofs stop at the store's `page`. That the pages together miss nothing, and that a `next` gives nothing away, is only tested. So is the last stretch of each handler, which passes in the caller and sends the reply. Timing isn't hidden: someone who already has a hidden application's id could tell that it exists from a slower 404. An id also shows when it was made, and how many others were made in that millisecond.
 
 ### Only checked on every save
 Only a clerk changes departments, users and tokens, and the limits on departments and on the sheets that an applicant sends.
@@ -100,4 +100,5 @@ Only a clerk changes departments, users and tokens, and the limits on department
 - src/model.tests compares the server with a plain model, on three applications of two applicants. It changes review days, revises several sheets at once and crashes, and after each step it reads everyone's lists page by page.
 - src/hidden.tests runs the server with a hidden application and without it. Another applicant, or a reviewer with no sheet in it, has to be sent the same bytes by every route.
 - src/state.tests breaks each rule on a save on purpose, and src/main.tests tries each route as each kind of caller.
-- Others cover signing in, races and disk failures, and test/largest.py takes the largest application through the built server.
+- src/acting.tests repeats every kind of step, and checks what the repeat shows and what was stored for it. test/rewrites.py floods the built server with small steps on large applications.
+- Others cover signing in, races, the log and disk failures. test/largest.py takes an application with the most sheets, departments and fees through the built server, though only two of its fees have the most payments.
