@@ -156,6 +156,20 @@ pub fn Application.apply(edit self, action: Action, signature: Signature) {
     action.decided_by() == department or @keeps_decision(old self, department)
   }
 
+  // Nothing that was asked of the applicant is lost. A department goes on waiting for a sheet until
+  // it's revised or taken away, or the department approves.
+  claim every department, was in old @reviews {
+    every sheet in was.sheets {
+      not was.waits_for(sheet)
+        or (@reviews.get(department) is some(review) and review.waits_for(sheet))
+        or @sheets.get(sheet)?.drawing != (old @sheets).get(sheet)?.drawing
+        or (action is :assign(assignment)
+          and assignment.department == department
+          and not assignment.sheets.has(sheet))
+        or (action is :approve(sign_off) and sign_off.department == department)
+    }
+  }
+
   // A decision is recorded as it was given.
   claim if succeeds and action is :approve(sign_off) {
     @reviews.get(sign_off.department)?.stage is some(:approved(approval))

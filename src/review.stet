@@ -42,6 +42,11 @@ pub fn Review.new() -> Review {
 
 pub spec fn Review.is_undecided(self) -> Bool { @stage is :in_review | :not_required }
 
+// Whether the department has asked for this sheet to be corrected, and is still waiting for it.
+pub spec fn Review.waits_for(self, sheet: SheetNumber) -> Bool {
+  @stage is :awaiting_applicant(asked) and asked.outstanding.has(sheet)
+}
+
 // Whether this is what becomes of the review `was` when its department makes no new decision. An
 // approval stands just while it covers all of the sheets, and a request for corrections while some
 // sheet that it named is still to be revised.
