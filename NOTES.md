@@ -16,7 +16,7 @@
 ## Rules that must always hold
 1. Nobody's sign-off carries over to a drawing that they haven't seen.
 2. A revised sheet reopens exactly the approvals that covered it. Other departments' approvals stand.
-3. A department isn't charged for the time that it waits on the applicant, and its clock resumes from the time already used.
+3. A department isn't charged for the time that it waits on the applicant, as it does while any of its requests for corrections is open, and its clock resumes from the time already used.
 4. No permit is issued until every required approval is current, and every fee is paid or formally waived.
 5. What a permit was issued for never changes afterward.
 6. Only a department's own reviewers decide for it, only the applicant changes the sheets, and only a clerk assigns sheets, records money or issues a permit.
@@ -29,8 +29,9 @@
 - A sheet can't be withdrawn, only revised. Nor can an application, though a clerk can take its sheets from every department.
 - A department's clock starts when it's first assigned sheets. Taking them all away stops it, and doesn't reset it.
 - Assigning another sheet to a department reopens its approval. Taking one away doesn't, and the approval then no longer covers that sheet.
-- A department waits on the applicant until every sheet that it asked about is revised or taken from it.
-- Until the permit is issued, any of a department's reviewers may change its mind: an approval drops its request for corrections, and a request replaces its approval or its earlier request.
+- Requests for corrections add together. Each takes the next number in its department's review of that application, from 1, and no number is used twice there. In data from before they had numbers, an open request is number 1, and those that had ended use up none.
+- A request is open until each sheet that it named has since been revised or taken from the department. The department waits while any is open.
+- Until the permit is issued, any of a department's reviewers may change its mind: an approval drops its requests for corrections, and a request replaces its approval.
 - A review is overdue once it has used more than its allowed days, and only while its clock runs.
 - Time is the machine's clock. Setting that back shortens the rounds that are running, but not those that have ended. A review whose time ran out in an earlier round stays overdue, and its due time stays in the past.
 - A reviewer sees the whole of an application, including its fees, while their department has a sheet in it.

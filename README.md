@@ -3,6 +3,7 @@
 An HTTP service that routes building plans among reviewing departments, reopens only the approvals that a revision affects, tracks review time, and withholds a permit until its fees are settled. NOTES.md has the choices made where SPEC.md is silent.
 
 - **A sheet** has a number such as `A-101`, and a drawing: a title, an https link and the file's SHA-256. The service doesn't store or fetch the file, so a reviewer should check it against the hash. Each changed drawing is the sheet's next revision.
+- **A request for corrections** has a number. A review's `corrections.requests` lists the open ones, oldest first. `corrections.outstanding` has all the sheets that they wait for, and `comment` and `requested` are the newest one's.
 - **A day** is any 24 hours, including on weekends. A department's clock runs only while its review is `in_review`.
 - **Money** is in whole cents.
 
@@ -101,4 +102,4 @@ Only a clerk changes departments, users and tokens, and the limits on department
 - src/hidden.tests runs the server with a hidden application and without it. Another applicant, or a reviewer with no sheet in it, has to be sent the same bytes by every route.
 - src/state.tests breaks each rule on a save on purpose, and src/main.tests tries each route as each kind of caller.
 - src/acting.tests repeats every kind of step, and checks what the repeat shows and what was stored for it. test/rewrites.py floods the built server with small steps on large applications.
-- Others cover signing in, races, the log and disk failures. test/largest.py takes an application with the most sheets, departments and fees through the built server, though only two of its fees have the most payments.
+- Others cover signing in, races, the log and disk failures. test/largest.py takes an application with the most sheets, departments and fees through the built server, though only two of its fees have the most payments. test/upgrade.py starts it on data from before requests had numbers.

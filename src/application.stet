@@ -85,8 +85,21 @@ spec fn Application.involves(self, action: Action, department: DepartmentName) -
 // had for just as long as that applies.
 pub spec fn Application.keeps_decision(self, was: Application, department: DepartmentName) -> Bool {
   review = @reviews.get(department) else return not was.reviews.has(department)
-  earlier = was.reviews.get(department) else return review.is_undecided()
+  earlier = was.reviews.get(department)
+    else return review.stage is not :approved(_) and review.requests_made == 0
   review.follows_from(earlier, number => @sheets.get(number) != was.sheets.get(number))
+}
+
+// Whether the department's request with this number is open, and is still waiting for this sheet.
+spec fn Application.waits_for(
+  self,
+  department: DepartmentName,
+  number: Int,
+  sheet: SheetNumber,
+) -> Bool {
+  @reviews.get(department) is some(review)
+    and review.requests.get(number) is some(request)
+    and request.outstanding.has(sheet)
 }
 
 // Whether each of these sheets is the department's, at its current revision.
@@ -156,17 +169,19 @@ pub fn Application.apply(edit self, action: Action, signature: Signature) {
     action.decided_by() == department or @keeps_decision(old self, department)
   }
 
-  // Nothing that was asked of the applicant is lost. A department goes on waiting for a sheet until
+  // Nothing that was asked of the applicant is lost. A request goes on waiting for a sheet until
   // it's revised or taken away, or the department approves.
-  claim every department, was in old @reviews {
-    every sheet in was.sheets {
-      not was.waits_for(sheet)
-        or (@reviews.get(department) is some(review) and review.waits_for(sheet))
-        or @sheets.get(sheet)?.drawing != (old @sheets).get(sheet)?.drawing
-        or (action is :assign(assignment)
-          and assignment.department == department
-          and not assignment.sheets.has(sheet))
-        or (action is :approve(sign_off) and sign_off.department == department)
+  claim every department: DepartmentName {
+    every number: Int {
+      every sheet: SheetNumber {
+        not (old self).waits_for(department, number, sheet)
+          or @waits_for(department, number, sheet)
+          or @sheets.get(sheet)?.drawing != (old @sheets).get(sheet)?.drawing
+          or (action is :assign(assignment)
+            and assignment.department == department
+            and not assignment.sheets.has(sheet))
+          or (action is :approve(sign_off) and sign_off.department == department)
+      }
     }
   }
 
@@ -178,7 +193,10 @@ pub fn Application.apply(edit self, action: Action, signature: Signature) {
   }
 
   claim if succeeds and action is :request_corrections(objection) {
-    @reviews.get(objection.department)?.stage is some(:awaiting_applicant(asked))
+    @reviews.get(objection.department) is some(review)
+      and (old @reviews).get(objection.department) is some(was)
+      and review.requests_made == was.requests_made + 1
+      and review.requests.get(review.requests_made) is some(asked)
       and asked.comment == objection.comment
       and asked.signature == signature
       and every number: SheetNumber {
@@ -279,6 +297,15 @@ fn Application.assign(
   require @permit is none
 
   claim every each, _ in @reviews { @keeps_decision(old self, each) }
+  claim every each: DepartmentName {
+    every number: Int {
+      every sheet: SheetNumber {
+        if (old self).waits_for(each, number, sheet) and (each != department or sheets.has(sheet)) {
+          @waits_for(each, number, sheet)
+        }
+      }
+    }
+  }
 
   if not sheets.all(number => @sheets.has(number)) { fail Refusal.unknown_sheet }
   @reviews.get_or_insert(department, Review()).assign(sheets, now)
@@ -310,7 +337,7 @@ fn Application.request_corrections(edit self, objection: Objection, signature: S
   require @permit is none
 
   claim if succeeds {
-    @reviews.get(objection.department)?.stage is some(:awaiting_applicant(_))
+    @reviews.get(objection.department)?.stage is some(:awaiting_applicant)
   }
 
   Objection { department, revisions, comment } = objection
@@ -367,6 +394,16 @@ fn Application.revise(edit self, drawings: Drawings, now: Moment) {
   }
 
   claim every department, _ in @reviews { @keeps_decision(old self, department) }
+  claim every department: DepartmentName {
+    every number: Int {
+      every sheet: SheetNumber {
+        if (old self).waits_for(department, number, sheet) {
+          @waits_for(department, number, sheet)
+            or @sheets.get(sheet)?.drawing != (old @sheets).get(sheet)?.drawing
+        }
+      }
+    }
+  }
 
   claim if succeeds {
     every number, drawing in drawings { @sheets.get(number)?.drawing == drawing }
@@ -388,9 +425,10 @@ fn Application.revise(edit self, drawings: Drawings, now: Moment) {
   // A department that asked for corrections waits until the last of them has been sent.
   claim if succeeds {
     every department, was in old @reviews {
-      if was.stage is :awaiting_applicant(asked) {
-        (@reviews.get(department)?.stage is some(:in_review))
-          == every number in asked.outstanding { (old self).is_revised(number, drawings) }
+      if was.stage is :awaiting_applicant {
+        (@reviews.get(department)?.stage is some(:in_review)) == every _, asked in was.requests {
+          every number in asked.outstanding { (old self).is_revised(number, drawings) }
+        }
       }
     }
   }

@@ -1,18 +1,22 @@
 // How requests for corrections add together and end, through the routes.
 import json
-import server/scenarios { Reply, TestClient }
-import ./scenes { applicant, apply_for_permit, assign_sheets, reviewer, send_sheets, with_server }
+import tasks
+import server/scenarios { Reply, TestClient, day, move_clock }
+import ./scenes {
+  applicant, apply_for_permit, assign_sheets, days_used, reviewer, send_sheets, with_server,
+}
 
 with scenarios
 
 // Fred and Gina both review for fire.
 data Plan { path: Text, ann: TestClient, fred: TestClient, gina: TestClient }
 
-// Fire has A-1 and A-2, and Fred has asked for corrections to A-1.
+// Fire has A-1 and A-2, and after three days Fred has asked for corrections to A-1.
 fn plan_with_freds_request() -> Plan {
   (ann, fred, gina) = (applicant("ann"), reviewer("fire"), reviewer("fire"))
   plan = Plan { path: apply_for_permit(ann, ["A-1", "A-2"]), ann, fred, gina }
   _ = assign_sheets(plan.path, "fire", ["A-1", "A-2"])
+  move_clock(day * 3)
   expect plan.ask(fred, `{"A-1":1}`, "Widen the exit.").status() == 200
   plan
 }
@@ -22,13 +26,52 @@ fn Plan.ask(self, asker: TestClient, revisions: Str, comment: Str) -> Reply {
   asker.post("{@path}/reviews/fire/corrections", body)
 }
 
+// The numbers of fire's open requests, as a reply shows them.
+fn open_numbers(reply: Reply) -> List<Int> {
+  requests = "reviews.fire.corrections.requests"
+  List.filled_by(reply.int_at("{requests}.size"), at => reply.int_at("{requests}.{at}.number"))
+}
+
 test "a colleague's request doesn't replace an earlier one" {
   with_server(() => {
     plan = plan_with_freds_request()
-    expect plan.ask(plan.gina, `{"A-2":1}`, "Add sprinklers.").status() == 200
+    freds = plan.ann.get(plan.path).json_at("reviews.fire.corrections.requested")
+    move_clock(day * 10)
+    both = plan.ask(plan.gina, `{"A-2":1}`, "Add sprinklers.")
+    expect open_numbers(both) == [1, 2]
+    expect both.json_at("reviews.fire.corrections.outstanding") == `["A-1","A-2"]`
+    expect both.text_at("reviews.fire.corrections.comment") == "Add sprinklers."
+    expect both.json_at("reviews.fire.corrections.requested") != freds
+    expect both.json_at("reviews.fire.corrections.requests.0")
+      == "\{\"number\":1,\"outstanding\":[\"A-1\"],\"comment\":\"Widen the exit.\",\"requested\":{freds}}"
 
     revised = send_sheets(plan.ann, plan.path, ["A-2"], 2)
     expect revised.text_at("reviews.fire.status") == "awaiting_applicant"
     expect revised.text_at("reviews.fire.corrections.comment") == "Widen the exit."
+    expect revised.json_at("reviews.fire.corrections.requested") == freds
+    expect open_numbers(revised) == [1] and not revised.contains("due_at")
+
+    move_clock(day * 10)
+    answered = send_sheets(plan.ann, plan.path, ["A-1"], 2)
+    expect answered.text_at("reviews.fire.status") == "in_review"
+    expect days_used(answered, "fire") == 3
+    expect open_numbers(plan.ask(plan.fred, `{"A-1":2}`, "Wider still.")) == [3]
+  })
+}
+
+test "requests that are made at the same time are all kept, each under its own number" {
+  with_server(() => {
+    plan = plan_with_freds_request()
+    _ = simulate(
+      only: [],
+      () => tasks.all(
+        () => plan.ask(plan.fred, `{"A-1":1}`, "Add a sign."),
+        () => plan.ask(plan.gina, `{"A-2":1}`, "Add sprinklers."),
+      ),
+    )
+
+    shown = plan.ann.get(plan.path)
+    expect open_numbers(shown) == [1, 2, 3]
+    expect shown.contains("Add a sign.") and shown.contains("Add sprinklers.")
   })
 }

@@ -55,9 +55,13 @@ fn by_page(sent: Sent) -> Map<Page, Choice> {
 
 const first_review_days = 3
 
+// An open request for corrections, and the pages that it's waiting for.
+data Asked { number: Int, pages: List<Page> }
+
 data Desk {
   pages: List<Page> = [],
-  wanted: List<Page> = [],  // what the applicant was asked to correct
+  asked: List<Asked> = [],
+  last_number: Int = 0,
   has_approved: Bool = false,
   days: Int = 0,
 }
@@ -65,7 +69,12 @@ data Desk {
 fn Desk.status(self) -> Text {
   if @pages.is_empty() { return "not_required" }
   if @has_approved { return "approved" }
-  if @wanted.is_empty() { "in_review" } else { "awaiting_applicant" }
+  if @asked.is_empty() { "in_review" } else { "awaiting_applicant" }
+}
+
+fn Desk.stop_waiting_for(edit self, page: Page) {
+  for edit request in @asked { request.pages.retain(other => other != page) }
+  @asked.retain(request => not request.pages.is_empty())
 }
 
 data Plan {
@@ -95,21 +104,23 @@ fn Plan.follow(edit self, move: Move) -> Bool {
         desk.has_approved = false
       }
 
-      desk.wanted.retain(page => pages.has(page))
+      for page in Page.all.filter(page => not pages.has(page)) { desk.stop_waiting_for(page) }
       desk.pages = pages
     }
     :approve(office) => {
       edit desk = @desks[Int(office)]
       if desk.pages.is_empty() or desk.has_approved { return false }
       desk.has_approved = true
-      desk.wanted = []
+      desk.asked = []
     }
     :approve_stale(_) => return false
     :object(office, one, other) => {
       edit desk = @desks[Int(office)]
       if not (desk.pages.has(one) and desk.pages.has(other)) { return false }
       desk.has_approved = false
-      desk.wanted = [one, other]
+      desk.last_number += 1
+      pages = Page.all.filter(page => page == one or page == other)
+      desk.asked.push(Asked { number: desk.last_number, pages })
     }
     :revise(sent) => {
       changed = by_page(sent).filter((page, drawing) => @drawings[Int(page)].last() != drawing)
@@ -118,7 +129,7 @@ fn Plan.follow(edit self, move: Move) -> Bool {
         @drawings[Int(page)].push(drawing)
         for edit desk in @desks {
           if desk.pages.has(page) { desk.has_approved = false }
-          desk.wanted.retain(wanted => wanted != page)
+          desk.stop_waiting_for(page)
         }
       }
     }
@@ -230,6 +241,8 @@ fn Client.expect_same_plan(self, model: Model, site: Site) {
     expect shown.text_at("reviews.{office}.status") == desk.status()
     expect days_used(shown, office.name) == desk.days
 
+    expect_same_requests(desk, body.at("reviews").at(office.name).at("corrections"))
+
     clock = body.at("reviews").at(office.name).at("time")
     expect clock.at("overdue").bool() == model.is_overdue(site, office)
     expect clock.at("due_at").opt_text().map(due => days_until(due))
@@ -246,6 +259,22 @@ fn Client.expect_same_plan(self, model: Model, site: Site) {
   for at, cents in plan.owed { expect shown.int_at("fees.{at}.cents_owed") == cents }
   expect shown.contains("\"permit_withheld\"") != plan.is_ready()
   expect shown.contains("\"permit\"") == plan.is_issued
+}
+
+data ShownRequest is json.Json { number: Int, outstanding: List<Text> }
+
+fn expect_same_requests(desk: Desk, corrections: json.Node) {
+  expect (corrections.at("comment").opt_text() is none) == desk.asked.is_empty()
+  if desk.asked.is_empty() { return }
+
+  expected = desk.asked.map(request => ShownRequest {
+    number: request.number,
+    outstanding: request.pages.map(page => "{page.number}"),
+  })
+
+  expect corrections.at("requests").decode<List<ShownRequest>>() == expected
+  expect corrections.at("outstanding").decode<List<Text>>().sorted()
+    == Set.of(expected.flat_map(request => request.outstanding)).keys().sorted()
 }
 
 // To the nearest day.

@@ -46,7 +46,8 @@ fn decides_for_no_other(author: Author, was: Application, now: Application) -> B
   was.reviews.all((department, _) => now.reviews.has(department))
     and now.reviews.all((department, review) => {
       if author.department == department and decision(review)?.by == author.id { return true }
-      earlier = was.reviews.get(department) else return decision(review) is none
+      earlier = was.reviews.get(department)
+        else return review.stage is not :approved(_) and review.requests_made == 0
       keeps_decision(earlier, review, revised)
     })
 }
@@ -59,35 +60,43 @@ fn revised_sheets(was: Application, now: Application) -> Set<SheetNumber> {
   Set.of(now.sheets.keys().filter(number => now.sheets.get(number) != was.sheets.get(number)))
 }
 
+// Who made the review's latest decision, if that still stands.
 fn decision(review: Review) -> Signature? {
   match review.stage {
     :approved(approval) => approval.signature
-    :awaiting_applicant(corrections) => corrections.signature
+    :awaiting_applicant => review.requests.get(review.requests_made)?.signature
     :in_review | :not_required => none
   }
 }
 
-// Whether a review has no new decision, and keeps its old one for just as long as that applies.
+// Whether a review has no new decision, and keeps its old ones for just as long as they apply.
 fn keeps_decision(was: Review, now: Review, revised: Set<SheetNumber>) -> Bool {
   claim result == now.follows_from(was, number => revised.has(number))
 
-  match was.stage {
-    :approved(_) => {
-      applies = not now.sheets.is_empty()
-        and was.sheets.has_all(now.sheets)
-        and not now.sheets.has_any(revised)
-      if applies { now.stage == was.stage } else { decision(now) is none }
-    }
-    :awaiting_applicant(asked) => {
-      wanted = asked.outstanding.intersection(now.sheets).difference(revised)
-      if wanted.is_empty() { return decision(now) is none }
-      now.stage is :awaiting_applicant(left)
-        and left.outstanding == wanted
-        and left.comment == asked.comment
-        and left.signature == asked.signature
-    }
-    :in_review | :not_required => decision(now) is none
-  }
+  approval_applies = was.stage is :approved(_)
+    and not now.sheets.is_empty()
+    and was.sheets.has_all(now.sheets)
+    and not now.sheets.has_any(revised)
+
+  now.requests_made == was.requests_made
+    and now.requests.all((number, _) => was.requests.has(number))
+    and was.requests.all((number, _) => keeps_request(was, now, number, revised))
+    and if approval_applies { now.stage == was.stage } else { now.stage is not :approved(_) }
+}
+
+fn keeps_request(was: Review, now: Review, number: Int, revised: Set<SheetNumber>) -> Bool {
+  claim result == now.keeps_request(was, number, sheet => revised.has(sheet))
+
+  asked = was.requests.get(number) else return not now.requests.has(number)
+  left = now.requests.get(number)
+    else return asked.outstanding.all(sheet => revised.has(sheet) or not now.sheets.has(sheet))
+
+  left.comment == asked.comment
+    and left.signature == asked.signature
+    and asked.outstanding.has_all(left.outstanding)
+    and asked.outstanding.all(sheet => {
+      left.outstanding.has(sheet) == (now.sheets.has(sheet) and not revised.has(sheet))
+    })
 }
 
 // Whether every fee, payment and waiver is still there, as it was recorded.

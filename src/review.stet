@@ -9,12 +9,16 @@ import ./department { ReviewDays }
 // `revisions` is what the reviewer signed for.
 pub data Approval { revisions: Map<SheetNumber, Revision>, signature: Signature }
 
-// `outstanding` is the sheets that the applicant has yet to revise.
+// One request for corrections. `outstanding` is the sheets that the applicant has yet to revise.
 pub data Corrections { outstanding: Set<SheetNumber>, comment: Remark, signature: Signature }
+
+// A review's open requests for corrections, by number, oldest first. They can be most of an
+// application, so its copies share them.
+pub type Requests = Map<Int, Frozen<Corrections>>
 
 pub type Stage =
   | in_review
-  | awaiting_applicant(Corrections)
+  | awaiting_applicant
   | approved(Approval)
   // A clerk took all of its sheets away. The review is kept, so that giving them back doesn't reset
   // its clock.
@@ -24,53 +28,103 @@ pub type Review {
   pub readonly sheets: Set<SheetNumber>,
   pub readonly stage: Stage,
   pub readonly clock: ReviewClock,
+  pub readonly requests: Requests,
+  pub readonly requests_made: Size,  // including those that have ended
 }
   // The clock runs exactly while the next move is the department's.
   claim @clock.is_running() == (@stage is :in_review)
   claim @sheets.is_empty() == (@stage is :not_required)
-  // A department only waits while there's a sheet of its own for the applicant to revise.
+  claim @requests.is_empty() == (@stage is not :awaiting_applicant)
+  // A request is only open while there's a sheet of the department's for the applicant to revise.
+  claim every _, request in @requests {
+    not request.outstanding.is_empty() and @sheets.has_all(request.outstanding)
+  }
+  // The next number is a new one.
+  claim every number, _ in @requests { 1 <= number <= @requests_made }
+
+pub Review is store.Row {
+  version = 2
+
+  // A request that's open becomes number 1, and those that have ended use up no number.
+  fn upgrade(take old: ReviewV1) -> Review {
+    var requests = Requests()
+    if old.stage is :awaiting_applicant(request) { requests[1] = Frozen.of(request) }
+    stage: Stage = match old.stage {
+      :in_review => :in_review
+      :awaiting_applicant(_) => :awaiting_applicant
+      :approved(approval) => :approved(approval)
+      :not_required => :not_required
+    }
+
+    Review { sheets: old.sheets, stage, clock: old.clock, requests, requests_made: requests.size }
+  }
+}
+
+// A review as it was saved when it could have only one request for corrections.
+type ReviewV1 { sheets: Set<SheetNumber>, stage: StageV1, clock: ReviewClock }
+  claim @clock.is_running() == (@stage is :in_review)
+  claim @sheets.is_empty() == (@stage is :not_required)
   claim if @stage is :awaiting_applicant(corrections) {
     not corrections.outstanding.is_empty()
       and every number in corrections.outstanding { @sheets.has(number) }
   }
 
-pub Review is store.Row
+pub ReviewV1 is store.Row
+
+type StageV1 = in_review | awaiting_applicant(Corrections) | approved(Approval) | not_required
 
 pub fn Review.new() -> Review {
-  Review { sheets: Set(), stage: :not_required, clock: ReviewClock() }
+  Review {
+    sheets: Set(),
+    stage: :not_required,
+    clock: ReviewClock(),
+    requests: Map(),
+    requests_made: 0,
+  }
 }
 
-pub spec fn Review.is_undecided(self) -> Bool { @stage is :in_review | :not_required }
+// The sheets that any open request is waiting for.
+pub fn Review.outstanding(self) -> Set<SheetNumber> {
+  claim every sheet: SheetNumber {
+    result.has(sheet) == any _, request in @requests { request.outstanding.has(sheet) }
+  }
 
-// Whether the department has asked for this sheet to be corrected, and is still waiting for it.
-pub spec fn Review.waits_for(self, sheet: SheetNumber) -> Bool {
-  @stage is :awaiting_applicant(asked) and asked.outstanding.has(sheet)
+  var sheets = Set<SheetNumber>()
+  for _, request in @requests { sheets.add_all(request.outstanding) }
+  sheets
+}
+
+// Whether the request with this number is what became of the one in `was`. It keeps its words, and
+// waits for each of its sheets until that's revised or taken away.
+pub spec fn Review.keeps_request(
+  self,
+  was: Review,
+  number: Int,
+  is_revised: fn(SheetNumber) -> Bool,
+) -> Bool {
+  asked = was.requests.get(number) else return not @requests.has(number)
+  if @requests.get(number) is some(left) {
+    left.comment == asked.comment
+      and left.signature == asked.signature
+      and every sheet: SheetNumber {
+        left.outstanding.has(sheet)
+          == (asked.outstanding.has(sheet) and @sheets.has(sheet) and not is_revised(sheet))
+      }
+  } else {
+    every sheet in asked.outstanding { is_revised(sheet) or not @sheets.has(sheet) }
+  }
 }
 
 // Whether this is what becomes of the review `was` when its department makes no new decision. An
-// approval stands just while it covers all of the sheets, and a request for corrections while some
-// sheet that it named is still to be revised.
+// approval stands just while it covers all of the sheets.
 pub spec fn Review.follows_from(self, was: Review, is_revised: fn(SheetNumber) -> Bool) -> Bool {
-  match was.stage {
-    :approved(_) => if not @sheets.is_empty()
-        and every number in @sheets { was.sheets.has(number) and not is_revised(number) } {
-      @stage == was.stage
-    } else {
-      @is_undecided()
-    }
-    :awaiting_applicant(asked) => if @stage is :awaiting_applicant(left) {
-      left.comment == asked.comment
-        and left.signature == asked.signature
-        and every number: SheetNumber {
-          left.outstanding.has(number)
-            == (asked.outstanding.has(number) and @sheets.has(number) and not is_revised(number))
-        }
-    } else {
-      @is_undecided()
-        and every number in asked.outstanding { is_revised(number) or not @sheets.has(number) }
-    }
-    :in_review | :not_required => @is_undecided()
-  }
+  approval_applies = was.stage is :approved(_)
+    and not @sheets.is_empty()
+    and every sheet in @sheets { was.sheets.has(sheet) and not is_revised(sheet) }
+
+  @requests_made == was.requests_made
+    and (every number: Int { @keeps_request(was, number, is_revised) })
+    and if approval_applies { @stage == was.stage } else { @stage is not :approved(_) }
 }
 
 // The clock as it should be once a review has entered `stage`.
@@ -79,10 +133,31 @@ fn clock_for(stage: Stage, take clock: ReviewClock, now: Moment) -> ReviewClock 
   clock
 }
 
-// The stage of a review that was waiting for `corrections`, now that only some are still wanted.
-fn still_awaiting(corrections: Corrections, take outstanding: Set<SheetNumber>) -> Stage {
-  if outstanding.is_empty() { return :in_review }
-  :awaiting_applicant(Corrections { ..corrections, outstanding })
+// What's left of the requests when only some sheets are still wanted.
+fn still_open(requests: Requests, is_wanted: fn(SheetNumber) -> Bool) -> Requests {
+  claim every number, left in result {
+    requests.get(number) is some(asked)
+      and left.comment == asked.comment
+      and left.signature == asked.signature
+      and not left.outstanding.is_empty()
+      and every sheet: SheetNumber {
+        left.outstanding.has(sheet) == (asked.outstanding.has(sheet) and is_wanted(sheet))
+      }
+  }
+
+  claim every number, asked in requests {
+    result.has(number) or every sheet in asked.outstanding { not is_wanted(sheet) }
+  }
+
+  var open = Requests()
+  for number, request in requests {
+    outstanding = request.outstanding.filter(is_wanted)
+    if not outstanding.is_empty() {
+      open[number] = Frozen.of(Corrections { ..request.value, outstanding })
+    }
+  }
+
+  open
 }
 
 // Makes these the sheets that the department has to approve. An approval stands unless a sheet is
@@ -95,15 +170,15 @@ pub fn Review.assign(edit self, sheets: Set<SheetNumber>, now: Moment) {
   claim (@stage is :approved(_))
     == (old @stage is :approved(_) and not sheets.is_empty() and (old @sheets).has_all(sheets))
 
+  requests = still_open(@requests, sheet => sheets.has(sheet))
   stage: Stage = match @stage {
     _ if sheets.is_empty() => :not_required
+    _ if not requests.is_empty() => :awaiting_applicant
     :approved(approval) if @sheets.has_all(sheets) => :approved(approval)
-    :awaiting_applicant(corrections) =>
-      still_awaiting(corrections, corrections.outstanding.intersection(sheets))
-    :approved(_) | :in_review | :not_required => :in_review
+    :approved(_) | :awaiting_applicant | :in_review | :not_required => :in_review
   }
 
-  self = Review { sheets, stage, clock: clock_for(stage, @clock, now) }
+  self = Review { ..self, sheets, stage, requests, clock: clock_for(stage, @clock, now) }
 }
 
 pub fn Review.approve(edit self, approval: Approval) {
@@ -111,53 +186,50 @@ pub fn Review.approve(edit self, approval: Approval) {
 
   @clock.stop(approval.signature.at)
   @stage = :approved(approval)
+  @requests.clear()
 }
 
-// This withdraws an approval, or replaces an earlier request.
-pub fn Review.request_corrections(edit self, corrections: Corrections) {
-  proved require not corrections.outstanding.is_empty() and @sheets.has_all(corrections.outstanding)
+// Adds a request to any that are open. This withdraws an approval.
+pub fn Review.request_corrections(edit self, request: Corrections) {
+  proved require not request.outstanding.is_empty() and @sheets.has_all(request.outstanding)
 
-  @clock.stop(corrections.signature.at)
-  @stage = :awaiting_applicant(corrections)
+  @clock.stop(request.signature.at)
+  @stage = :awaiting_applicant
+  @requests_made += 1
+  @requests[@requests_made] = Frozen.of(request)
 }
 
 // Takes in that the applicant has revised these sheets.
 pub fn Review.note_revised(edit self, revised: Set<SheetNumber>, now: Moment) {
   claim identical(@sheets, old @sheets)
-  claim @follows_from(old self, number => revised.has(number))
+  claim @follows_from(old self, sheet => revised.has(sheet))
   claim @clock.used(now) == (old @clock).used(now)
   claim @clock.counts_on_from(old @clock, now)
   claim if not @sheets.has_any(revised) { identical(self, old self) }
-  claim if @sheets.has_any(revised) and old @stage is not :awaiting_applicant(_) {
+  claim if @sheets.has_any(revised) and old @stage is not :awaiting_applicant {
     @stage is :in_review
   }
 
   // The wait ends once every sheet that the department asked about has been revised.
-  claim if old @stage is :awaiting_applicant(asked) {
-    if every number in asked.outstanding { revised.has(number) } {
-      @stage is :in_review
-    } else {
-      @stage is :awaiting_applicant(left) and every number: SheetNumber {
-        left.outstanding.has(number) == (asked.outstanding.has(number) and not revised.has(number))
-      }
+  claim if old @stage is :awaiting_applicant {
+    (@stage is :in_review) == every _, asked in old @requests {
+      every sheet in asked.outstanding { revised.has(sheet) }
     }
   }
 
   if not @sheets.has_any(revised) { return }
 
-  stage: Stage = match @stage {
-    :awaiting_applicant(corrections) =>
-      still_awaiting(corrections, corrections.outstanding.difference(revised))
-    :approved(_) | :in_review => :in_review
-    :not_required => :not_required
+  @requests = still_open(@requests, sheet => not revised.has(sheet))
+  if @requests.is_empty() {
+    @stage = :in_review
+    @clock.run(now)
   }
-
-  self = Review { sheets: @sheets, stage, clock: clock_for(stage, @clock, now) }
 }
 
-// However long a department waits, it isn't charged for that and doesn't become overdue.
+// However long a department waits, as it does while any of its requests is open, it isn't charged
+// for that and doesn't become overdue.
 pub proof fn waiting_is_free(review: Review, allowed: ReviewDays, now: Moment, later: Moment) {
-  require review.stage is not :in_review
+  require review.stage is not :in_review or not review.requests.is_empty()
 
   claim review.clock.used(later) == review.clock.used(now)
   claim not review.clock.is_overdue(allowed, later)

@@ -15,20 +15,35 @@ pub type Status = in_review | awaiting_applicant | approved | not_required
 fn status(stage: Stage) -> Status {
   match stage {
     :in_review => :in_review
-    :awaiting_applicant(_) => :awaiting_applicant
+    :awaiting_applicant => :awaiting_applicant
     :approved(_) => :approved
     :not_required => :not_required
   }
 }
 
-pub data CorrectionsView { outstanding: List<Text>, comment: Text, requested: Signature }
+pub data RequestView { number: Int, outstanding: List<Text>, comment: Text, requested: Signature }
 
-fn corrections_view(stage: Stage) -> CorrectionsView? {
-  :awaiting_applicant(corrections) = stage else return none
+pub data CorrectionsView {
+  outstanding: List<Text>,  // of all the open requests
+  comment: Text,            // of the newest, as is `requested`
+  requested: Signature,
+  requests: List<RequestView>,
+}
+
+fn corrections_view(review: Review) -> CorrectionsView? {
+  requests = review.requests.map((number, request) => RequestView {
+    number,
+    outstanding: request.outstanding.map(sheet => "{sheet}"),
+    comment: request.comment,
+    requested: request.signature,
+  })
+
+  newest = try requests.last()
   CorrectionsView {
-    outstanding: corrections.outstanding.map(number => "{number}"),
-    comment: corrections.comment,
-    requested: corrections.signature,
+    outstanding: review.outstanding().map(sheet => "{sheet}"),
+    comment: newest.comment,
+    requested: newest.requested,
+    requests,
   }
 }
 
@@ -74,7 +89,7 @@ fn review_view(application: Application, review: Review, time: ReviewTime) -> Re
     status: status(review.stage),
     revisions,
     approved: if review.stage is :approved(approval) { approval.signature } else { none },
-    corrections: corrections_view(review.stage),
+    corrections: corrections_view(review),
     time,
   }
 }
