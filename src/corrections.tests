@@ -3,7 +3,8 @@ import json
 import tasks
 import server/scenarios { Reply, TestClient, day, move_clock }
 import ./scenes {
-  applicant, apply_for_permit, assign_sheets, days_used, reviewer, send_sheets, with_server,
+  applicant, apply_for_permit, approve_as, assign_sheets, days_used, issue, reviewer, send_sheets,
+  with_server,
 }
 
 with scenarios
@@ -73,5 +74,15 @@ test "requests that are made at the same time are all kept, each under its own n
     shown = plan.ann.get(plan.path)
     expect open_numbers(shown) == [1, 2, 3]
     expect shown.contains("Add a sign.") and shown.contains("Add sprinklers.")
+  })
+}
+
+test "a colleague's approval doesn't wipe out a request" {
+  with_server(() => {
+    plan = plan_with_freds_request()
+    refused = approve_as(plan.gina, plan.path, "fire", `{"A-1":1,"A-2":1}`)
+    expect refused.status() == 409 and refused.text_at("error") == "corrections_open"
+    expect open_numbers(plan.ann.get(plan.path)) == [1]
+    expect issue(plan.path).text_at("error") == "approvals_outstanding"
   })
 }
