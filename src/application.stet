@@ -170,7 +170,7 @@ pub fn Application.apply(edit self, action: Action, signature: Signature) {
   }
 
   // Nothing that was asked of the applicant is lost. A request goes on waiting for a sheet until
-  // it's revised or taken away, or the department approves.
+  // it's revised or taken away.
   claim every department: DepartmentName {
     every number: Int {
       every sheet: SheetNumber {
@@ -180,7 +180,6 @@ pub fn Application.apply(edit self, action: Action, signature: Signature) {
           or (action is :assign(assignment)
             and assignment.department == department
             and not assignment.sheets.has(sheet))
-          or (action is :approve(sign_off) and sign_off.department == department)
       }
     }
   }
