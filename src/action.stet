@@ -28,15 +28,30 @@ pub spec fn Action.decided_by(self) -> DepartmentName? {
   }
 }
 
+// Whether this is the department's own decision, and it ends the request with this number.
+pub spec fn Action.withdraws(self, department: DepartmentName, number: Int) -> Bool {
+  @decided_by() == department and match self {
+    :approve(sign_off) => sign_off.withdraws is some(numbers) and numbers.has(number)
+    :request_corrections(objection) => objection.withdraws is some(numbers) and numbers.has(number)
+    :assign(_) | :submit_sheets(_) | :charge(_) | :pay(_) | :waive(_) | :issue_permit => false
+  }
+}
+
 pub data Event { signature: Signature, action: Action }
 
 pub data Assignment { department: DepartmentName, sheets: Set<SheetNumber> }
 
-// `revisions` has every sheet that's assigned to the department.
-pub data SignOff { department: DepartmentName, revisions: Revisions }
+// `revisions` has every sheet that's assigned to the department. `withdraws` has the numbers of its
+// requests for corrections that this ends.
+pub data SignOff { department: DepartmentName, revisions: Revisions, withdraws: Set<Int>? = none }
 
-// `revisions` has just the sheets that need correcting.
-pub data Objection { department: DepartmentName, revisions: Revisions, comment: Remark }
+// `revisions` has just the sheets that need correcting. `withdraws` is as in a SignOff.
+pub data Objection {
+  department: DepartmentName,
+  revisions: Revisions,
+  comment: Remark,
+  withdraws: Set<Int>? = none,
+}
 
 // Sheets that are new or revised. It may repeat unchanged ones too.
 pub data Submission { sheets: Drawings }

@@ -102,6 +102,17 @@ spec fn Application.waits_for(
     and request.outstanding.has(sheet)
 }
 
+// Whether the department's newest request is this one, and is waiting for all that it named.
+spec fn Application.has_recorded(self, objection: Objection, signature: Signature) -> Bool {
+  @reviews.get(objection.department) is some(review)
+    and review.requests.get(review.requests_made) is some(asked)
+    and asked.comment == objection.comment
+    and asked.signature == signature
+    and every number: SheetNumber {
+      asked.outstanding.has(number) == objection.revisions.has(number)
+    }
+}
+
 // Whether each of these sheets is the department's, at its current revision.
 spec fn Application.is_current_for(self, review: Review, seen: Revisions) -> Bool {
   every number, revision in seen {
@@ -116,9 +127,15 @@ pub spec fn Application.allows(self, action: Action) -> Bool {
     :approve(sign_off) => @reviews.get(sign_off.department) is some(review)
       and review.stage is not :approved(_)
       and @is_current_for(review, sign_off.revisions)
-      and every number in review.sheets { sign_off.revisions.has(number) }
+      and (every number in review.sheets { sign_off.revisions.has(number) })
+      and every number: Int {
+        action.withdraws(sign_off.department, number) == review.requests.has(number)
+      }
     :request_corrections(objection) => @reviews.get(objection.department) is some(review)
       and @is_current_for(review, objection.revisions)
+      and every number: Int {
+        not action.withdraws(objection.department, number) or review.requests.has(number)
+      }
     :submit_sheets(submission) => @allows_revision(submission.sheets)
     :charge(_) => @fees.size < 100
     :pay(receipt) => @fees.get(receipt.fee - 1) is some(fee)
@@ -170,7 +187,7 @@ pub fn Application.apply(edit self, action: Action, signature: Signature) {
   }
 
   // Nothing that was asked of the applicant is lost. A request goes on waiting for a sheet until
-  // it's revised or taken away.
+  // it's revised or taken away, or the department withdraws the request by its number.
   claim every department: DepartmentName {
     every number: Int {
       every sheet: SheetNumber {
@@ -180,8 +197,25 @@ pub fn Application.apply(edit self, action: Action, signature: Signature) {
           or (action is :assign(assignment)
             and assignment.department == department
             and not assignment.sheets.has(sheet))
+          or action.withdraws(department, number)
       }
     }
+  }
+
+  // A decision ends the requests that it withdraws, and leaves the rest just as they were. A new
+  // request takes the next number, and none is given back.
+  claim if succeeds and action is :approve(sign_off) {
+    @reviews.get(sign_off.department) is some(review)
+      and (old @reviews).get(sign_off.department) is some(was)
+      and review.requests_made == was.requests_made
+      and review.withdrew_just(was, sign_off.withdraws)
+  }
+
+  claim if succeeds and action is :request_corrections(objection) {
+    @reviews.get(objection.department) is some(review)
+      and (old @reviews).get(objection.department) is some(was)
+      and review.requests_made == was.requests_made + 1
+      and review.withdrew_just(was, objection.withdraws)
   }
 
   // A decision is recorded as it was given.
@@ -192,15 +226,7 @@ pub fn Application.apply(edit self, action: Action, signature: Signature) {
   }
 
   claim if succeeds and action is :request_corrections(objection) {
-    @reviews.get(objection.department) is some(review)
-      and (old @reviews).get(objection.department) is some(was)
-      and review.requests_made == was.requests_made + 1
-      and review.requests.get(review.requests_made) is some(asked)
-      and asked.comment == objection.comment
-      and asked.signature == signature
-      and every number: SheetNumber {
-        asked.outstanding.has(number) == objection.revisions.has(number)
-      }
+    @has_recorded(objection, signature)
   }
 
   // A step leaves a department's review just as it was, unless it's about that department.
@@ -320,30 +346,53 @@ fn Application.check_seen(self, department: DepartmentName, seen: Revisions) {
   }
 }
 
+// Refuses to withdraw a request that has ended, or was never made.
+fn check_open(review: Review, withdrawn: Set<Int>) {
+  if not withdrawn.all(number => review.requests.has(number)) { fail Refusal.unknown_request }
+}
+
 fn Application.approve(edit self, sign_off: SignOff, signature: Signature) {
   require @permit is none
 
-  SignOff { department, revisions } = sign_off
+  SignOff { department, revisions, withdraws } = sign_off
   @check_seen(department, revisions)
 
   edit review = @reviews[department]
   if not review.sheets.all(number => revisions.has(number)) { fail Refusal.out_of_date }
   if review.stage is :approved(_) { fail Refusal.already_approved }
+
+  withdrawn = withdraws else Set()
+  check_open(review, withdrawn)
+  if not review.requests.all((number, _) => withdrawn.has(number)) { fail Refusal.corrections_open }
   review.approve(Approval { revisions, signature })
 }
 
 fn Application.request_corrections(edit self, objection: Objection, signature: Signature) {
   require @permit is none
 
+  claim if fails { identical(self, old self) }
+  claim if succeeds { @has_recorded(objection, signature) }
   claim if succeeds {
-    @reviews.get(objection.department)?.stage is some(:awaiting_applicant)
+    @reviews.get(objection.department) is some(review)
+      and (old @reviews).get(objection.department) is some(was)
+      and identical(review.sheets, was.sheets)
+      and review.requests_made == was.requests_made + 1
+      and review.withdrew_just(was, objection.withdraws)
   }
 
-  Objection { department, revisions, comment } = objection
+  claim every other: DepartmentName {
+    other == objection.department or identical(@reviews.get(other), (old @reviews).get(other))
+  }
+
+  Objection { department, revisions, comment, withdraws } = objection
   @check_seen(department, revisions)
 
+  edit review = @reviews[department]
+  withdrawn = withdraws else Set()
+  check_open(review, withdrawn)
+
   outstanding = Set.of(revisions.keys())
-  @reviews[department].request_corrections(Corrections { outstanding, comment, signature })
+  review.request_corrections(Corrections { outstanding, comment, signature }, withdrawn)
 }
 
 // Whether `drawings` has a different drawing for this sheet.

@@ -1,10 +1,9 @@
 // How requests for corrections add together and end, through the routes.
-import json
 import tasks
 import server/scenarios { Reply, TestClient, day, move_clock }
 import ./scenes {
-  applicant, apply_for_permit, approve_as, assign_sheets, days_used, issue, reviewer, send_sheets,
-  with_server,
+  applicant, apply_for_permit, approve_as, assign_sheets, days_used, issue, object_as, reviewer,
+  send_sheets, with_server,
 }
 
 with scenarios
@@ -22,9 +21,29 @@ fn plan_with_freds_request() -> Plan {
   plan
 }
 
-fn Plan.ask(self, asker: TestClient, revisions: Str, comment: Str) -> Reply {
-  body = "\{\"revisions\":{revisions},\"comment\":{json.quote(comment)}}"
-  asker.post("{@path}/reviews/fire/corrections", body)
+fn Plan.ask(
+  self,
+  asker: TestClient,
+  revisions: Str,
+  comment: Str,
+  withdraws: List<Int> = [],
+) -> Reply {
+  object_as(asker, @path, "fire", revisions, withdraws, comment)
+}
+
+// Gina approves both sheets as they were first sent.
+fn Plan.approve(self, withdraws: List<Int> = []) -> Reply {
+  approve_as(@gina, @path, "fire", `{"A-1":1,"A-2":1}`, withdraws)
+}
+
+// The latest step, as the history shows it.
+fn Plan.last_step(self) -> Text {
+  history = @ann.get("{@path}/history")
+  history.json_at("events.{history.int_at("events.size") - 1}.action")
+}
+
+fn expect_refused(reply: Reply, code: Str) {
+  expect reply.status() == 409 and reply.text_at("error") == code
 }
 
 // The numbers of fire's open requests, as a reply shows them.
@@ -80,9 +99,77 @@ test "requests that are made at the same time are all kept, each under its own n
 test "a colleague's approval doesn't wipe out a request" {
   with_server(() => {
     plan = plan_with_freds_request()
-    refused = approve_as(plan.gina, plan.path, "fire", `{"A-1":1,"A-2":1}`)
-    expect refused.status() == 409 and refused.text_at("error") == "corrections_open"
+    expect_refused(plan.approve(), "corrections_open")
     expect open_numbers(plan.ann.get(plan.path)) == [1]
     expect issue(plan.path).text_at("error") == "approvals_outstanding"
+  })
+}
+
+test "an approval withdraws the open requests by number, and those numbers stay used" {
+  with_server(() => {
+    plan = plan_with_freds_request()
+    expect not plan.last_step().contains("withdraws")
+    for withdraws in [[1, 2], [2], [0], [-1]] {
+      expect_refused(plan.approve(withdraws), "unknown_request")
+    }
+
+    expect plan.approve([1, 1]).status() == 400
+    expect open_numbers(plan.ann.get(plan.path)) == [1]
+
+    approved = plan.approve([1])
+    expect approved.text_at("reviews.fire.status") == "approved"
+    expect not approved.contains("corrections") and days_used(approved, "fire") == 3
+    expect plan.last_step()
+      == `{"type":"approve","department":"fire","revisions":{"A-1":1,"A-2":1},"withdraws":[1]}`
+    expect open_numbers(plan.ask(plan.fred, `{"A-1":1}`, "Wider still.")) == [2]
+  })
+}
+
+test "a request may withdraw another, and one revision may answer several" {
+  with_server(() => {
+    plan = plan_with_freds_request()
+    both = `{"A-1":1,"A-2":1}`
+    expect_refused(plan.ask(plan.fred, both, "Widen both exits.", [2]), "unknown_request")
+    expect plan.ask(plan.fred, both, "Widen both exits.", [1, 1]).status() == 400
+    expect open_numbers(plan.ask(plan.fred, both, "Widen both exits.", [1])) == [2]
+    expect plan.last_step().contains(`"withdraws":[1]`)
+
+    signed = plan.ask(plan.gina, `{"A-1":1}`, "Add a sign.")
+    expect open_numbers(signed) == [2, 3]
+    expect signed.json_at("reviews.fire.corrections.outstanding") == `["A-1","A-2"]`
+    expect_refused(plan.approve([2]), "corrections_open")
+    expect_refused(plan.approve([1, 2, 3]), "unknown_request")
+
+    revised = send_sheets(plan.ann, plan.path, ["A-1"], 2)
+    expect open_numbers(revised) == [2]
+    expect revised.json_at("reviews.fire.corrections.requests.0.outstanding") == `["A-2"]`
+  })
+}
+
+test "the other refusals of a decision come before those about requests" {
+  with_server(() => {
+    plan = plan_with_freds_request()
+    expect_refused(approve_as(plan.gina, plan.path, "fire", `{"A-1":1}`, [9]), "out_of_date")
+    expect_refused(plan.ask(plan.gina, `{"A-1":2}`, "No.", [9]), "out_of_date")
+    expect_refused(plan.ask(plan.gina, `{"S-1":1}`, "No.", [9]), "not_assigned")
+    expect plan.approve([1]).status() == 200
+    expect_refused(plan.approve([1]), "already_approved")
+  })
+}
+
+test "an approval that races a new request never wipes it out" {
+  with_server(() => {
+    plan = plan_with_freds_request()
+    (approval, request) = simulate(
+      only: [],
+      () => tasks.all(
+        () => plan.approve([1]),
+        () => plan.ask(plan.fred, `{"A-2":1}`, "Add a sign."),
+      ),
+    )
+
+    if approval.status() != 200 { expect_refused(approval, "corrections_open") }
+    left: List<Int> = if approval.status() == 200 { [2] } else { [1, 2] }
+    expect request.status() == 200 and open_numbers(plan.ann.get(plan.path)) == left
   })
 }

@@ -32,12 +32,15 @@ type Few = Int where 1 <= it <= 3
 type Choice = Int where 0 <= it <= 3
 data Sent { first: Choice, second: Choice, third: Choice }
 
+// Which of its department's requests a decision withdraws.
+type Withdrawal = nothing | every_open | numbered(Few)
+
 // What's done to one application.
 type Move =
   | assign(Office, List<Page>)
-  | approve(Office)
+  | approve(Office, Withdrawal)
   | approve_stale(Office)
-  | object(Office, Page, Page)
+  | object(Office, Page, Page, Withdrawal)
   | revise(Sent)
   | charge(Few)
   | pay(Few, Few)  // a fee's number, and cents
@@ -77,6 +80,21 @@ fn Desk.stop_waiting_for(edit self, page: Page) {
   @asked.retain(request => not request.pages.is_empty())
 }
 
+fn Desk.numbers(self, withdrawal: Withdrawal) -> List<Int> {
+  match withdrawal {
+    :nothing => []
+    :every_open => @asked.map(request => request.number)
+    :numbered(number) => [number]
+  }
+}
+
+// The requests that would be left open, or none if it names one that isn't.
+fn Desk.left_after(self, withdrawal: Withdrawal) -> List<Asked>? {
+  numbers = @numbers(withdrawal)
+  left = @asked.filter(request => not numbers.has(request.number))
+  if left.size + numbers.size == @asked.size { left } else { none }
+}
+
 data Plan {
   drawings: List<List<Int>> = [[1], [1], []],  // every drawing that each page has had
   desks: List<Desk> = [Desk {}, Desk {}],
@@ -107,16 +125,18 @@ fn Plan.follow(edit self, move: Move) -> Bool {
       for page in Page.all.filter(page => not pages.has(page)) { desk.stop_waiting_for(page) }
       desk.pages = pages
     }
-    :approve(office) => {
+    :approve(office, withdrawal) => {
       edit desk = @desks[Int(office)]
       if desk.pages.is_empty() or desk.has_approved { return false }
+      if desk.left_after(withdrawal) is not some([]) { return false }
       desk.has_approved = true
       desk.asked = []
     }
     :approve_stale(_) => return false
-    :object(office, one, other) => {
+    :object(office, one, other, withdrawal) => {
       edit desk = @desks[Int(office)]
       if not (desk.pages.has(one) and desk.pages.has(other)) { return false }
+      desk.asked = desk.left_after(withdrawal) else return false
       desk.has_approved = false
       desk.last_number += 1
       pages = Page.all.filter(page => page == one or page == other)
@@ -184,12 +204,20 @@ fn Client.send(self, site: Site, plan: Plan, move: Move, reference: Str) -> Bool
       numbers = Page.all.filter(page => pages.has(page)).map(page => page.number)
       assign_sheets(path, office.name, numbers)
     }
-    :approve(office) | :approve_stale(office) => {
-      seen = plan.revisions(plan.desks[Int(office)].pages, if move is :approve(_) { 0 } else { 1 })
-      approve_as(@reviewers[Int(office)], path, office.name, seen)
+    :approve(office, withdrawal) => {
+      desk = plan.desks[Int(office)]
+      seen = plan.revisions(desk.pages)
+      approve_as(@reviewers[Int(office)], path, office.name, seen, desk.numbers(withdrawal))
     }
-    :object(office, one, other) =>
-      object_as(@reviewers[Int(office)], path, office.name, plan.revisions([one, other]))
+    :approve_stale(office) => {
+      desk = plan.desks[Int(office)]
+      seen = plan.revisions(desk.pages, back: 1)
+      approve_as(@reviewers[Int(office)], path, office.name, seen, desk.numbers(:every_open))
+    }
+    :object(office, one, other, withdrawal) => {
+      numbers = plan.desks[Int(office)].numbers(withdrawal)
+      object_as(@reviewers[Int(office)], path, office.name, plan.revisions([one, other]), numbers)
+    }
     :revise(sent) => {
       versions = by_page(sent).map((page, drawing) => ("{page.number}", Int(drawing)))
       send_versions(@owners[Int(site.owner)], path, versions)
@@ -340,8 +368,9 @@ fn Client.expect_agreement(self, model: Model) {
 fn opening(site: Site) -> List<Move> {
   assignments: List<Move> = [:assign(:fire, [:first, :second]), :assign(:zoning, [:second])]
   match site {
-    :porch => assignments + [:approve(:fire), :approve(:zoning)]
-    :garage => assignments + [:object(:fire, :first, :second), :approve(:zoning)]
+    :porch => assignments + [:approve(:fire, :nothing), :approve(:zoning, :nothing)]
+    :garage =>
+      assignments + [:object(:fire, :first, :second, :nothing), :approve(:zoning, :nothing)]
     :shed => assignments
   }
 }

@@ -58,7 +58,7 @@ test "a late revision, sheet or objection holds the permit again" {
     _ = object_as(fire, path, "fire", `{"A1":2}`)
     expect_withheld(path, "approvals_outstanding")
 
-    _ = approve_as(fire, path, "fire", `{"A1":2}`)
+    _ = approve_as(fire, path, "fire", `{"A1":2}`, withdraws: [1])
     _ = send_sheets(ann, path, ["NEW"], 1)
     expect_withheld(path, "sheets_unassigned")
   })

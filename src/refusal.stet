@@ -8,6 +8,8 @@ pub table Refusal       | message: Literal {
   not_assigned          | "That sheet isn't assigned to this department."
   out_of_date           | "Those aren't this department's sheets at their current revisions."
   already_approved      | "This department has already approved."
+  unknown_request       | "This department has no open request for corrections with that number."
+  corrections_open      | "This department has a request for corrections that's still open."
   nothing_revised       | "Those sheets are the same as the current ones."
   too_many_sheets       | "The application would have too many sheets."
   too_many_revisions    | "A sheet has had too many revisions."

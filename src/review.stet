@@ -115,6 +115,19 @@ pub spec fn Review.keeps_request(
   }
 }
 
+// Whether the `withdrawn` requests have ended, and the others that were made in `was` are just as
+// they were there.
+pub spec fn Review.withdrew_just(self, was: Review, withdrawn: Set<Int>?) -> Bool {
+  every number: Int {
+    number > was.requests_made
+      or if withdrawn is some(numbers) and numbers.has(number) {
+        not @requests.has(number)
+      } else {
+        identical(@requests.get(number), was.requests.get(number))
+      }
+  }
+}
+
 // Whether this is what becomes of the review `was` when its department makes no new decision. An
 // approval stands just while it covers all of the sheets.
 pub spec fn Review.follows_from(self, was: Review, is_revised: fn(SheetNumber) -> Bool) -> Bool {
@@ -181,6 +194,7 @@ pub fn Review.assign(edit self, sheets: Set<SheetNumber>, now: Moment) {
   self = Review { ..self, sheets, stage, requests, clock: clock_for(stage, @clock, now) }
 }
 
+// This ends every request that's open.
 pub fn Review.approve(edit self, approval: Approval) {
   require @stage is not :not_required
 
@@ -189,12 +203,29 @@ pub fn Review.approve(edit self, approval: Approval) {
   @requests.clear()
 }
 
-// Adds a request to any that are open. This withdraws an approval.
-pub fn Review.request_corrections(edit self, request: Corrections) {
+// Adds a request to those that are open and aren't `withdrawn`. This ends an approval.
+pub fn Review.request_corrections(edit self, request: Corrections, withdrawn: Set<Int>) {
   proved require not request.outstanding.is_empty() and @sheets.has_all(request.outstanding)
+
+  claim @requests_made == old @requests_made + 1
+  claim identical(@sheets, old @sheets)
+  claim @requests.get(@requests_made) is some(added)
+    and added.comment == request.comment
+    and added.signature == request.signature
+    and identical(added.outstanding, request.outstanding)
+
+  claim every number: Int {
+    number == @requests_made
+      or if withdrawn.has(number) {
+        not @requests.has(number)
+      } else {
+        identical(@requests.get(number), (old @requests).get(number))
+      }
+  }
 
   @clock.stop(request.signature.at)
   @stage = :awaiting_applicant
+  @requests.retain((number, _) => not withdrawn.has(number))
   @requests_made += 1
   @requests[@requests_made] = Frozen.of(request)
 }

@@ -29,7 +29,7 @@ fn assign(
   }))
 }
 
-data NewApproval is Json { revisions: Revisions }
+data NewApproval is Json { revisions: Revisions, withdraws: Set<Int>? }
 
 fn approve(
   caller: SignedIn<Text>,
@@ -38,10 +38,11 @@ fn approve(
   department: DepartmentName,
   new: NewApproval,
 ) -> Response {
-  act(caller, request, id, :approve(SignOff { department, revisions: new.revisions }))
+  NewApproval { revisions, withdraws } = new
+  act(caller, request, id, :approve(SignOff { department, revisions, withdraws }))
 }
 
-data NewCorrections is Json { revisions: Revisions, comment: Remark }
+data NewCorrections is Json { revisions: Revisions, comment: Remark, withdraws: Set<Int>? }
 
 fn request_corrections(
   caller: SignedIn<Text>,
@@ -50,6 +51,7 @@ fn request_corrections(
   department: DepartmentName,
   new: NewCorrections,
 ) -> Response {
-  objection = Objection { department, revisions: new.revisions, comment: new.comment }
+  NewCorrections { revisions, comment, withdraws } = new
+  objection = Objection { department, revisions, comment, withdraws }
   act(caller, request, id, :request_corrections(objection))
 }

@@ -128,7 +128,8 @@ test "a department may change its mind" {
     path = apply_for_permit(applicant("ann"), ["A1"])
     _ = assign_sheets(path, "fire", ["A1"])
     _ = object_as(fire, path, "fire", `{"A1":1}`)
-    expect approve_as(fire, path, "fire", `{"A1":1}`).text_at("reviews.fire.status") == "approved"
+    approved = approve_as(fire, path, "fire", `{"A1":1}`, withdraws: [1])
+    expect approved.text_at("reviews.fire.status") == "approved"
     _ = object_as(fire, path, "fire", `{"A1":1}`)
     expect status_of(path, "fire") == "awaiting_applicant"
   })

@@ -78,13 +78,31 @@ pub fn days_used(application: Reply, department: Str) -> Int {
   application.int_at("reviews.{department}.time.seconds_used") / 86_400
 }
 
-// `revisions` is a JSON object, as in {"A1":1}.
-pub fn approve_as(reviewer: TestClient, path: Str, department: Str, revisions: Str) -> Reply {
-  reviewer.post("{path}/reviews/{department}/approval", "\{\"revisions\":{revisions}}")
+// The members that both kinds of decision have. `revisions` is a JSON object, as in {"A1":1}.
+fn decision(revisions: Str, withdraws: List<Int>) -> Text {
+  if withdraws.is_empty() { return "\"revisions\":{revisions}" }
+  "\"revisions\":{revisions},\"withdraws\":{json.encode(withdraws)}"
 }
 
-pub fn object_as(reviewer: TestClient, path: Str, department: Str, revisions: Str) -> Reply {
-  body = "\{\"revisions\":{revisions},\"comment\":\"Widen the exit.\"}"
+pub fn approve_as(
+  reviewer: TestClient,
+  path: Str,
+  department: Str,
+  revisions: Str,
+  withdraws: List<Int> = [],
+) -> Reply {
+  reviewer.post("{path}/reviews/{department}/approval", "\{{decision(revisions, withdraws)}}")
+}
+
+pub fn object_as(
+  reviewer: TestClient,
+  path: Str,
+  department: Str,
+  revisions: Str,
+  withdraws: List<Int> = [],
+  comment: Str = "Widen the exit.",
+) -> Reply {
+  body = "\{{decision(revisions, withdraws)},\"comment\":{json.quote(comment)}}"
   reviewer.post("{path}/reviews/{department}/corrections", body)
 }
 
