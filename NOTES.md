@@ -33,12 +33,12 @@
 - Requests for corrections add together. Each takes the next number in its department's review of that application, from 1, and no number is used twice there. In data from before they had numbers, an open request is number 1, and those that had ended use up none.
 - A request is open until it's withdrawn, or each sheet that it named has since been revised or taken from the department. The department waits while any is open.
 - Until the permit is issued, any of a department's reviewers may change its mind: a request replaces its approval, and either kind of decision may withdraw any of its open requests, even a colleague's.
-- After a decision's other refusals come `unknown_request`, for withdrawing a number that isn't open, and then `corrections_open`, for an approval that would leave a request open. A number that's given twice gets 400.
+- After a decision's other refusals come `unknown_request`, for withdrawing a number that isn't open, and then `corrections_open`, for an approval that would leave a request open, or `too_many_corrections`, for a request that would leave more than 20. A number that's given twice gets 400.
 - A review is overdue once it has used more than its allowed days, and only while its clock runs.
 - Time is the machine's clock. Setting that back shortens the rounds that are running, but not those that have ended. A review whose time ran out in an earlier round stays overdue, and its due time stays in the past.
 - A reviewer sees the whole of an application, including its fees, while their department has a sheet in it.
 - A fee may be paid in parts, each with a reference that's new to that fee, ignoring case and any spaces at its ends. A waiver forgives the rest of one fee.
 - A fee that's wrong has to be waived, and a payment that bounced takes a new fee.
-- The limits are 50 departments; 1,000 sheets and 100 fees for each application; 1,000 revisions for each sheet; 100 partial payments for each fee; and 100,000 sheets sent by each applicant, counting those sent again.
+- The limits are 50 departments; 1,000 sheets and 100 fees for each application; 1,000 revisions for each sheet; 20 open requests for corrections in each review; 100 partial payments for each fee; and 100,000 sheets sent by each applicant, counting those sent again.
 - Each step by an applicant or a reviewer, even a refused one, uses up its application's size from that caller's allowance, which is 250 MB and refills at 1 MB a second. That's enough to send 1,000 ordinary sheets one at a time. Past it they get 429, and wait some seconds. Clerks have no such limit.
 - The id in a request's path is logged only once its change is saved, so a token that's sent in place of an id isn't logged.

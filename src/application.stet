@@ -12,6 +12,7 @@ import ./signature { Signature }
 import ./words { Label, Remark }
 
 const max_fees = 100
+const max_open_requests = 20  // in each review
 
 pub type Application {
   pub readonly applicant: Text,  // a user's id
@@ -133,9 +134,10 @@ pub spec fn Application.allows(self, action: Action) -> Bool {
       }
     :request_corrections(objection) => @reviews.get(objection.department) is some(review)
       and @is_current_for(review, objection.revisions)
-      and every number: Int {
+      and (every number: Int {
         not action.withdraws(objection.department, number) or review.requests.has(number)
-      }
+      })
+      and review.requests.size - (objection.withdraws?.size else 0) + 1 <= 20
     :submit_sheets(submission) => @allows_revision(submission.sheets)
     :charge(_) => @fees.size < 100
     :pay(receipt) => @fees.get(receipt.fee - 1) is some(fee)
@@ -390,6 +392,9 @@ fn Application.request_corrections(edit self, objection: Objection, signature: S
   edit review = @reviews[department]
   withdrawn = withdraws else Set()
   check_open(review, withdrawn)
+  if review.requests.size - withdrawn.size >= max_open_requests {
+    fail Refusal.too_many_corrections
+  }
 
   outstanding = Set.of(revisions.keys())
   review.request_corrections(Corrections { outstanding, comment, signature }, withdrawn)

@@ -173,3 +173,28 @@ test "an approval that races a new request never wipes it out" {
     expect request.status() == 200 and open_numbers(plan.ann.get(plan.path)) == left
   })
 }
+
+test "a review has at most 20 open requests" {
+  with_server(() => {
+    plan = plan_with_freds_request()
+    sheet = `{"A-1":1}`
+    for number in 2..=20 {
+      expect open_numbers(plan.ask(plan.fred, sheet, "And another.")).last() == number
+    }
+
+    expect_refused(plan.ask(plan.fred, sheet, "One more."), "too_many_corrections")
+    expect_refused(plan.ask(plan.fred, sheet, "One more.", [21]), "unknown_request")
+    numbers = open_numbers(plan.ask(plan.fred, sheet, "One more.", [5]))
+    expect numbers == List.filled_by(21, at => at + 1).filter(number => number != 5)
+
+    // Another department has its own numbers, and its own limit.
+    zoning = reviewer("zoning")
+    _ = assign_sheets(plan.path, "zoning", ["A-1"])
+    zoned = object_as(zoning, plan.path, "zoning", sheet)
+    expect zoned.int_at("reviews.zoning.corrections.requests.0.number") == 1
+
+    revised = send_sheets(plan.ann, plan.path, ["A-1"], 2)
+    expect revised.text_at("reviews.fire.status") == "in_review"
+    expect open_numbers(plan.ask(plan.fred, `{"A-1":2}`, "Wider still.")) == [22]
+  })
+}

@@ -136,7 +136,9 @@ fn Plan.follow(edit self, move: Move) -> Bool {
     :object(office, one, other, withdrawal) => {
       edit desk = @desks[Int(office)]
       if not (desk.pages.has(one) and desk.pages.has(other)) { return false }
-      desk.asked = desk.left_after(withdrawal) else return false
+      left = desk.left_after(withdrawal) else return false
+      if left.size == 20 { return false }
+      desk.asked = left
       desk.has_approved = false
       desk.last_number += 1
       pages = Page.all.filter(page => page == one or page == other)

@@ -10,6 +10,7 @@ pub table Refusal       | message: Literal {
   already_approved      | "This department has already approved."
   unknown_request       | "This department has no open request for corrections with that number."
   corrections_open      | "This department has a request for corrections that's still open."
+  too_many_corrections  | "This department would have too many open requests for corrections."
   nothing_revised       | "Those sheets are the same as the current ones."
   too_many_sheets       | "The application would have too many sheets."
   too_many_revisions    | "A sheet has had too many revisions."

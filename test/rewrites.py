@@ -82,14 +82,18 @@ def flood(token, route, paths, body_for):
     assert sizes, "no step was accepted, though only other callers have flooded"
 
 
+def next_objection(count):
+    """Each withdraws the one before, so that the limit on open requests doesn't stop the flood."""
+    return {"revisions": {NUMBERS[0]: 1}, "comment": "No.", "withdraws": [count] if count else []}
+
+
 def flood_as_each_role(make_large):
     ann, fred = register(role="applicant"), register(role="reviewer", department="fire")
     paths = [make_large(ann) for _ in range(2)]
     for path in paths:
         call(CLERK, "PUT", f"{path}/reviews/fire", {"sheets": NUMBERS[:1]})
 
-    objection = {"revisions": {NUMBERS[0]: 1}, "comment": "No."}
-    flood(fred, "reviews/fire/corrections", paths, lambda _: objection)
+    flood(fred, "reviews/fire/corrections", paths, next_objection)
     flood(ann, "sheets", paths, lambda count: sheets(NUMBERS[:1], count + 2))
     return ann, paths[0]
 
