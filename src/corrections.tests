@@ -198,3 +198,17 @@ test "a review has at most 20 open requests" {
     expect open_numbers(plan.ask(plan.fred, `{"A-1":2}`, "Wider still.")) == [22]
   })
 }
+
+test "a clerk's assignment doesn't wipe out a request without warning" {
+  with_server(() => {
+    plan = plan_with_freds_request()
+    zoning = reviewer("zoning")
+    _ = assign_sheets(plan.path, "zoning", ["A-1"])
+    expect approve_as(zoning, plan.path, "zoning", `{"A-1":1}`).status() == 200
+
+    expect_refused(assign_sheets(plan.path, "fire", ["A-2"]), "corrections_open")
+    expect_refused(assign_sheets(plan.path, "fire", []), "corrections_open")
+    expect open_numbers(plan.ann.get(plan.path)) == [1]
+    expect_refused(issue(plan.path), "approvals_outstanding")
+  })
+}
