@@ -189,16 +189,13 @@ pub fn Application.apply(edit self, action: Action, signature: Signature) {
   }
 
   // Nothing that was asked of the applicant is lost. A request goes on waiting for a sheet until
-  // it's revised or taken away, or the department withdraws the request by its number.
+  // it's revised, or the department withdraws the request by its number.
   claim every department: DepartmentName {
     every number: Int {
       every sheet: SheetNumber {
         not (old self).waits_for(department, number, sheet)
           or @waits_for(department, number, sheet)
           or @sheets.get(sheet)?.drawing != (old @sheets).get(sheet)?.drawing
-          or (action is :assign(assignment)
-            and assignment.department == department
-            and not assignment.sheets.has(sheet))
           or action.withdraws(department, number)
       }
     }
