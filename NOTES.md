@@ -23,13 +23,14 @@
 7. No applicant sees another's application, and a reviewer sees only those in which their department has a sheet. No list or refusal gives a hidden one away.
 8. A fee, a payment or a waiver is never dropped or edited.
 9. A review is overdue exactly when its due time has passed, and the clerk's overdue list has every such review.
-10. A request for corrections ends only when its sheets have all been revised or taken away, or when its own department withdraws it by number.
+10. A request for corrections ends only when its sheets have all been revised or taken away with a reason, or when its own department withdraws it by number.
 
 ## Other rules
 - A change to a sheet's title, link or hash is a revision, even back to an earlier drawing. A sheet that's sent unchanged is left alone, and a request that changes nothing is refused.
 - A sheet can't be withdrawn, only revised. Nor can an application, though a clerk can take its sheets from every department.
 - A department's clock starts when it's first assigned sheets. Taking them all away stops it, and doesn't reset it.
 - Assigning another sheet to a department reopens its approval. Taking one away doesn't, and the approval then no longer covers that sheet.
+- An assignment that takes an outstanding sheet from a department needs a reason, or gets `corrections_open` after its other refusals. Any assignment may have one, with the limits of a waiver's.
 - Requests for corrections add together. Each takes the next number in its department's review of that application, from 1, and no number is used twice there. In data from before they had numbers, an open request is number 1, and those that had ended use up none.
 - A request is open until it's withdrawn, or each sheet that it named has since been revised or taken from the department. The department waits while any is open.
 - Until the permit is issued, any of a department's reviewers may change its mind: a request replaces its approval, and either kind of decision may withdraw any of its open requests, even a colleague's.

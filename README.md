@@ -47,7 +47,7 @@ This takes one plan to its permit:
 | `GET /applications`, `/applications/:id` | its applicant, its departments' reviewers, clerk | Sheets, reviews, fees, and the `permit` or why it's withheld |
 | `GET /applications/:id/history` | the same | Every step, with earlier drawings and comments |
 | `POST /applications/:id/sheets` | its applicant | `sheets` that are new or revised |
-| `PUT /applications/:id/reviews/:department` | clerk | All of the department's `sheets`. With none, its approval isn't required |
+| `PUT /applications/:id/reviews/:department` | clerk | All of the department's `sheets`. With none, its approval isn't required. It takes a `reason` to remove one that's outstanding |
 | `POST …/reviews/:department/approval` | its reviewer | The `revisions` they saw of all its sheets, as the review shows them. `withdraws` has the numbers of its open requests, if there are any |
 | `POST …/reviews/:department/corrections` | its reviewer | The `revisions` that need correcting, and a `comment`. `withdraws` may end some of its open requests |
 | `GET /reviews/open`, `/reviews/overdue` | clerk, or a reviewer for their department | Running reviews by application, with time used and due dates |

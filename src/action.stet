@@ -39,7 +39,8 @@ pub spec fn Action.withdraws(self, department: DepartmentName, number: Int) -> B
 
 pub data Event { signature: Signature, action: Action }
 
-pub data Assignment { department: DepartmentName, sheets: Set<SheetNumber> }
+// It takes a `reason` to leave out a sheet that the department is waiting for.
+pub data Assignment { department: DepartmentName, sheets: Set<SheetNumber>, reason: Remark? = none }
 
 // `revisions` has every sheet that's assigned to the department. `withdraws` has the numbers of its
 // requests for corrections that this ends.

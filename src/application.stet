@@ -1,7 +1,7 @@
 // An application for a permit, and every step that it can take. Nothing here asks who the caller
 // is or reads the clock.
 import server/store
-import ./action { Action, Charge, Exemption, Objection, Receipt, SignOff }
+import ./action { Action, Assignment, Charge, Exemption, Objection, Receipt, SignOff }
 import ./department { DepartmentName }
 import ./fee { Fee, Payment, Waiver }
 import ./refusal { Refusal }
@@ -124,7 +124,7 @@ spec fn Application.is_current_for(self, review: Review, seen: Revisions) -> Boo
 // Whether the step is a fair one. The limits are written out from NOTES.md, and aren't the code's.
 pub spec fn Application.allows(self, action: Action) -> Bool {
   @permit is none and match action {
-    :assign(assignment) => every number in assignment.sheets { @sheets.has(number) }
+    :assign(assignment) => @allows_assignment(assignment)
     :approve(sign_off) => @reviews.get(sign_off.department) is some(review)
       and review.stage is not :approved(_)
       and @is_current_for(review, sign_off.revisions)
@@ -189,13 +189,18 @@ pub fn Application.apply(edit self, action: Action, signature: Signature) {
   }
 
   // Nothing that was asked of the applicant is lost. A request goes on waiting for a sheet until
-  // it's revised, or the department withdraws the request by its number.
+  // it's revised or taken away with a reason, or the department withdraws the request by its
+  // number.
   claim every department: DepartmentName {
     every number: Int {
       every sheet: SheetNumber {
         not (old self).waits_for(department, number, sheet)
           or @waits_for(department, number, sheet)
           or @sheets.get(sheet)?.drawing != (old @sheets).get(sheet)?.drawing
+          or (action is :assign(assignment)
+            and assignment.department == department
+            and not assignment.sheets.has(sheet)
+            and assignment.reason is not none)
           or action.withdraws(department, number)
       }
     }
@@ -301,7 +306,7 @@ pub fn Application.apply(edit self, action: Action, signature: Signature) {
 
   if @permit is not none { fail Refusal.already_issued }
   match action {
-    :assign(assignment) => @assign(assignment.department, assignment.sheets, signature.at)
+    :assign(assignment) => @assign(assignment, signature.at)
     :approve(sign_off) => @approve(sign_off, signature)
     :request_corrections(objection) => @request_corrections(objection, signature)
     :submit_sheets(submission) => @revise(submission.sheets, signature.at)
@@ -312,26 +317,37 @@ pub fn Application.apply(edit self, action: Action, signature: Signature) {
   }
 }
 
-fn Application.assign(
-  edit self,
-  department: DepartmentName,
-  sheets: Set<SheetNumber>,
-  now: Moment,
-) {
+spec fn Application.allows_assignment(self, assignment: Assignment) -> Bool {
+  (every number in assignment.sheets { @sheets.has(number) })
+    and (assignment.reason is not none or every number: Int {
+      every sheet: SheetNumber {
+        not @waits_for(assignment.department, number, sheet) or assignment.sheets.has(sheet)
+      }
+    })
+}
+
+fn Application.assign(edit self, assignment: Assignment, now: Moment) {
   require @permit is none
 
+  claim succeeds == (old self).allows_assignment(assignment)
   claim every each, _ in @reviews { @keeps_decision(old self, each) }
   claim every each: DepartmentName {
     every number: Int {
       every sheet: SheetNumber {
-        if (old self).waits_for(each, number, sheet) and (each != department or sheets.has(sheet)) {
+        if (old self).waits_for(each, number, sheet) {
           @waits_for(each, number, sheet)
+            or (succeeds and each == assignment.department and not assignment.sheets.has(sheet))
         }
       }
     }
   }
 
+  Assignment { department, sheets, reason } = assignment
   if not sheets.all(number => @sheets.has(number)) { fail Refusal.unknown_sheet }
+  if reason is none and @reviews.get(department) is some(review) {
+    if not sheets.has_all(review.outstanding()) { fail Refusal.corrections_open }
+  }
+
   @reviews.get_or_insert(department, Review()).assign(sheets, now)
 }
 

@@ -212,3 +212,36 @@ test "a clerk's assignment doesn't wipe out a request without warning" {
     expect_refused(issue(plan.path), "approvals_outstanding")
   })
 }
+
+test "a clerk takes an outstanding sheet away by giving a reason, which the history shows" {
+  with_server(() => {
+    plan = plan_with_freds_request()
+    for reason in ["", " ", "x".repeat(4_001)] {
+      expect assign_sheets(plan.path, "fire", ["A-2"], reason).status() == 400
+    }
+
+    expect_refused(assign_sheets(plan.path, "fire", ["S-1"]), "unknown_sheet")
+
+    moved = assign_sheets(plan.path, "fire", ["A-2"], "A-1 belongs to zoning.")
+    expect moved.text_at("reviews.fire.status") == "in_review" and days_used(moved, "fire") == 3
+    expect moved.json_at("reviews.fire.revisions") == `{"A-2":1}`
+    expect plan.last_step()
+      == `{"type":"assign","department":"fire","sheets":["A-2"],"reason":"A-1 belongs to zoning."}`
+
+    // Giving the sheet back reopens no request, and frees no number.
+    expect not assign_sheets(plan.path, "fire", ["A-1", "A-2"]).contains("corrections")
+    expect open_numbers(plan.ask(plan.fred, `{"A-1":1}`, "Widen the exit.")) == [2]
+  })
+}
+
+test "an assignment that keeps the outstanding sheets needs no reason, but may have one" {
+  with_server(() => {
+    plan = plan_with_freds_request()
+    expect open_numbers(assign_sheets(plan.path, "fire", ["A-1"])) == [1]
+    expect plan.last_step() == `{"type":"assign","department":"fire","sheets":["A-1"]}`
+
+    reason = "x".repeat(4_000)
+    expect open_numbers(assign_sheets(plan.path, "fire", ["A-1", "A-2"], reason)) == [1]
+    expect plan.last_step().contains(reason)
+  })
+}

@@ -35,9 +35,11 @@ data Sent { first: Choice, second: Choice, third: Choice }
 // Which of its department's requests a decision withdraws.
 type Withdrawal = nothing | every_open | numbered(Few)
 
+type Reason = no_reason | with_reason
+
 // What's done to one application.
 type Move =
-  | assign(Office, List<Page>)
+  | assign(Office, List<Page>, Reason)
   | approve(Office, Withdrawal)
   | approve_stale(Office)
   | object(Office, Page, Page, Withdrawal)
@@ -115,9 +117,11 @@ fn Plan.follow(edit self, move: Move) -> Bool {
   if @is_issued { return false }
 
   match move {
-    :assign(office, pages) => {
+    :assign(office, pages, reason) => {
       if pages.any(page => @revision(page) == 0) { return false }
       edit desk = @desks[Int(office)]
+      takes_outstanding = desk.asked.any(request => request.pages.any(page => not pages.has(page)))
+      if takes_outstanding and reason is :no_reason { return false }
       if pages.is_empty() or pages.any(page => not desk.pages.has(page)) {
         desk.has_approved = false
       }
@@ -202,9 +206,14 @@ data Client { paths: List<Text>, owners: List<TestClient>, reviewers: List<TestC
 fn Client.send(self, site: Site, plan: Plan, move: Move, reference: Str) -> Bool {
   path = @paths[Int(site)]
   reply = match move {
-    :assign(office, pages) => {
+    :assign(office, pages, reason) => {
       numbers = Page.all.filter(page => pages.has(page)).map(page => page.number)
-      assign_sheets(path, office.name, numbers)
+      assign_sheets(
+        path,
+        office.name,
+        numbers,
+        if reason is :with_reason { "Moved." } else { none },
+      )
     }
     :approve(office, withdrawal) => {
       desk = plan.desks[Int(office)]
@@ -368,7 +377,10 @@ fn Client.expect_agreement(self, model: Model) {
 
 // Each application starts at a different stage, which makes reopening, resuming and issuing common.
 fn opening(site: Site) -> List<Move> {
-  assignments: List<Move> = [:assign(:fire, [:first, :second]), :assign(:zoning, [:second])]
+  assignments: List<Move> = [
+    :assign(:fire, [:first, :second], :no_reason),
+    :assign(:zoning, [:second], :no_reason),
+  ]
   match site {
     :porch => assignments + [:approve(:fire, :nothing), :approve(:zoning, :nothing)]
     :garage =>

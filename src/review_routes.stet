@@ -14,7 +14,7 @@ pub fn add_routes(edit router: http.Router<Text>) {
   router.write("POST /applications/:id/reviews/:department/corrections", request_corrections)
 }
 
-data SheetList is Json { sheets: Set<SheetNumber> }
+data SheetList is Json { sheets: Set<SheetNumber>, reason: Remark? }
 
 fn assign(
   clerk: Staff<Text>,
@@ -26,6 +26,7 @@ fn assign(
   act(http.caller_of_staff(clerk), request, id, :assign(Assignment {
     department,
     sheets: list.sheets,
+    reason: list.reason,
   }))
 }
 

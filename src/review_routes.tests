@@ -117,7 +117,7 @@ test "a request for corrections stops the clock, until those sheets are taken aw
 
     _ = assign_sheets(path, "fire", ["A2", "S1"])
     expect status_of(path, "fire") == "awaiting_applicant"
-    _ = assign_sheets(path, "fire", ["S1"])
+    _ = assign_sheets(path, "fire", ["S1"], reason: "A2 belongs to zoning.")
     expect status_of(path, "fire") == "in_review"
   })
 }

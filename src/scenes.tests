@@ -66,11 +66,10 @@ pub fn apply_for_permit(
   "/applications/{reply.text_at("id")}"
 }
 
-pub fn assign_sheets(path: Str, department: Str, numbers: [Str]) -> Reply {
-  clerk().put(
-    "{path}/reviews/{department}",
-    json.object().put("sheets", numbers.map(it => "{it}")).finish(),
-  )
+pub fn assign_sheets(path: Str, department: Str, numbers: [Str], reason: Str? = none) -> Reply {
+  var body = json.object().put("sheets", numbers.map(it => "{it}"))
+  if reason is some(text) { body = body.put("reason", text) }
+  clerk().put("{path}/reviews/{department}", body.finish())
 }
 
 // The whole days that a department has used, as an application's reply shows them.

@@ -118,7 +118,8 @@ test "nobody undoes a decision while its sheets stay as they were" {
 test "a decision lapses when the applicant revises its sheet, or a clerk takes that away" {
   state = state_after([each(approval(), objection("No."))])
   expect who_may_take(state, revision(2)) == ["ann"]
-  expect who_may_take(state, :assign(Assignment { department: "fire", sheets: Set() })) == ["clerk"]
+  removal = Assignment { department: "fire", sheets: Set(), reason: "It's zoning's." }
+  expect who_may_take(state, :assign(removal)) == ["clerk"]
 }
 
 test "nobody slips another drawing under an approval" {
