@@ -2,8 +2,8 @@
 import tasks
 import server/scenarios { Reply, TestClient, day, move_clock }
 import ./scenes {
-  applicant, apply_for_permit, approve_as, assign_sheets, days_used, issue, object_as, reviewer,
-  send_sheets, with_server,
+  applicant, application_body, apply_for_permit, approve_as, assign_sheets, days_used, drawings,
+  issue, object_as, reviewer, send_sheets, send_versions, with_server,
 }
 
 with scenarios
@@ -243,5 +243,40 @@ test "an assignment that keeps the outstanding sheets needs no reason, but may h
     reason = "x".repeat(4_000)
     expect open_numbers(assign_sheets(plan.path, "fire", ["A-1", "A-2"], reason)) == [1]
     expect plan.last_step().contains(reason)
+  })
+}
+
+// Sends this many sheets, in other applications.
+fn use_quota(sender: TestClient, count: Size) {
+  for numbers in List.filled_by(count, at => "A{at}").chunks(1_000) {
+    body = application_body(drawings(numbers.map(it => it[..]), 1))
+    expect sender.post("/applications", body).status() == 201
+  }
+}
+
+fn expect_over_quota(reply: Reply) {
+  expect reply.status() == 409 and reply.text_at("message") == "You have sent too many sheets."
+}
+
+test "an applicant who has sent 100,000 sheets can answer a request, and send nothing else" {
+  set_time_limit(120s)
+  with_server(() => {
+    plan = plan_with_freds_request()
+    Plan { path, ann, .. } = plan
+    use_quota(ann, 100_000 - 2)
+    expect_over_quota(send_sheets(ann, path, ["A-1", "A-2"], 2))
+    expect_over_quota(send_versions(ann, path, [("A-1", 2), ("A-2", 1)]))
+
+    answered = send_sheets(ann, path, ["A-1"], 2)
+    expect answered.status() == 200 and answered.text_at("reviews.fire.status") == "in_review"
+    expect_over_quota(send_sheets(ann, path, ["A-1"], 3))
+    expect_over_quota(ann.post("/applications", application_body(drawings(["A-1"], 3))))
+
+    // Being past the quota doesn't stop the next answer, or a repeat of it.
+    expect plan.ask(plan.fred, `{"A-1":2}`, "Wider still.").status() == 200
+    keyed = ann.with_header("idempotency-key", "once")
+    for _ in 0..2 {
+      expect send_sheets(keyed, path, ["A-1"], 3).int_at("sheets.A-1.revision") == 3
+    }
   })
 }
