@@ -200,17 +200,89 @@ test "the history can't be skipped or rewritten" {
   expect who_may(before, (state, _) => state.history.clear()) == []
 }
 
-test "an applicant may send 100,000 sheets in all" {
-  var before = state_after([])
+// Makes it so that Ann has sent this many more sheets, in other applications.
+fn use_quota(edit state: State, count: Size) {
   signature = Signature { by: "ann", at: Moment.epoch() }
-  for number in 0..100 {
-    sheets = drawings(if number == 0 { 999 } else { 1_000 }, 1)
-    before.history.insert(("old", "{number}"), Event {
+  thousand = drawings(1_000, 1)
+  for sent in 0..count by 1_000 {
+    sheets = if count - sent < 1_000 { drawings(count - sent, 1) } else { thousand }
+    state.history.insert(("old", "{sent}"), Event {
       signature,
       action: :submit_sheets(Submission { sheets }),
     })
   }
+}
 
+test "an applicant may send 100,000 sheets in all" {
+  var before = state_after([])
+  use_quota(edit before, 99_999)
   expect who_may_take(before, :submit_sheets(Submission { sheets: drawings(1, 2) })) == ["ann"]
   expect who_may_take(before, :submit_sheets(Submission { sheets: drawings(2, 2) })) == []
+}
+
+// What has become of a sheet before it's sent.
+table Past             | is_outstanding: Bool {
+  asked_once           | true
+  asked_twice          | true
+  asked_then_withdrawn | false
+  asked_then_revised   | false
+  asked_then_taken     | false
+  never_asked          | false
+  never_sent           | false
+}
+
+data Resent { past: Past, is_changed: Bool }
+type Batch = List<Resent> where 1 <= it.size <= 3
+type QuotaLeft = Int where -1 <= it <= 3
+
+fn one_sheet(number: SheetNumber, version: Int) -> Action {
+  drawing = Drawing { title: "Plan", url: "https://plans.example", sha256: version.hex(64) }
+  :submit_sheets(Submission { sheets: Map.of([number], key => (key, drawing)) })
+}
+
+// The steps that give a sheet this past, in a department of its own. They leave it at version 1.
+fn steps_for(past: Past, number: SheetNumber) -> List<Action> {
+  department: DepartmentName = number.lower_ascii()
+  revisions: Revisions = Map.of([number], key => (key, sheet.Revision(1)))
+  assign: Action = :assign(Assignment { department, sheets: Set.of([number]) })
+  ask: Action = :request_corrections(Objection { department, revisions, comment: "No." })
+  asked: List<Action> = [one_sheet(number, 1), assign, ask]
+  match past {
+    :asked_once => asked
+    :asked_twice => asked + [ask]
+    :asked_then_withdrawn =>
+      asked + [:approve(SignOff { department, revisions, withdraws: Set.of([1]) })]
+    :asked_then_revised => [one_sheet(number, 0), assign, ask, one_sheet(number, 1)]
+    :asked_then_taken =>
+      asked + [:assign(Assignment { department, sheets: Set(), reason: "Moved." })]
+    :never_asked => [one_sheet(number, 1), assign]
+    :never_sent => []
+  }
+}
+
+test "the quota refuses just the sheets that exceed it and aren't all corrections" (
+  batch: Batch,
+  left: QuotaLeft,
+) {
+  set_time_limit(120s)
+  is_news = batch.map(it => it.is_changed or it.past is :never_sent)
+  if not is_news.has(true) { return }  // That's refused whatever the quota.
+
+  // A1 is outstanding too, and isn't sent.
+  var steps: List<Action> = [objection("No.")], sheets = Map<SheetNumber, Drawing>()
+  for at, resent in batch {
+    steps += steps_for(resent.past, "B{at}")
+    sheets["B{at}"] = drawings(1, if resent.is_changed { 2 } else { 1 })["A1"]
+  }
+
+  var before = state_after(steps)
+  use_quota(edit before, 100_000 - left)
+
+  var after = copy before, tx = tx_of("ann")
+  _ = after.act(edit tx, "porch", :submit_sheets(Submission { sheets }))
+  saved_state.run_rules(before, after, edit tx)
+
+  are_corrections = batch.all(it => it.is_changed and it.past.is_outstanding)
+  expect (tx.broken_rule is none) == (are_corrections or batch.size <= left)
+  expect after.history.sum_by(it => it.sheets_sent, "ann") == 100_000 - left + batch.size
 }
