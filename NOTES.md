@@ -24,6 +24,7 @@
 8. A fee, a payment or a waiver is never dropped or edited.
 9. A review is overdue exactly when its due time has passed, and the clerk's overdue list has every such review.
 10. A request for corrections ends only when its sheets have all been revised or taken away with a reason, or when its own department withdraws it by number.
+11. The quota never stops an applicant from sending just the corrected sheets that were asked for.
 
 ## Other rules
 - A change to a sheet's title, link or hash is a revision, even back to an earlier drawing. A sheet that's sent unchanged is left alone, and a request that changes nothing is refused.
@@ -41,5 +42,6 @@
 - A fee may be paid in parts, each with a reference that's new to that fee, ignoring case and any spaces at its ends. A waiver forgives the rest of one fee.
 - A fee that's wrong has to be waived, and a payment that bounced takes a new fee.
 - The limits are 50 departments; 1,000 sheets and 100 fees for each application; 1,000 revisions for each sheet; 20 open requests for corrections in each review; 100 partial payments for each fee; and 100,000 sheets sent by each applicant, counting those sent again.
+- Those 100,000 sheets are the applicant's quota, which never renews. Sheets that are sent together aren't refused for it if every one is both changed and outstanding in an open request on that application. They still count toward it.
 - Each step by an applicant or a reviewer, even a refused one, uses up its application's size from that caller's allowance, which is 250 MB and refills at 1 MB a second. That's enough to send 1,000 ordinary sheets one at a time. Past it they get 429, and wait some seconds. Clerks have no such limit.
 - The id in a request's path is logged only once its change is saved, so a token that's sent in place of an id isn't logged.

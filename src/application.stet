@@ -418,6 +418,21 @@ spec fn Application.is_revised(self, number: SheetNumber, drawings: Drawings) ->
   drawings.has(number) and drawings.get(number) != @sheets.get(number)?.drawing
 }
 
+// Whether every one of these is a changed drawing of a sheet that an open request is waiting for.
+pub fn Application.are_corrections(self, drawings: Drawings) -> Bool {
+  claim result == every sheet, _ in drawings {
+    @is_revised(sheet, drawings) and any department, review in @reviews {
+      any number, _ in review.requests { @waits_for(department, number, sheet) }
+    }
+  }
+
+  drawings.all((sheet, drawing) => {
+    @sheets.get(sheet)?.drawing != drawing and @reviews.any((_, review) => {
+      review.requests.any((_, request) => request.outstanding.has(sheet))
+    })
+  })
+}
+
 spec fn Application.is_affected(self, review: Review, drawings: Drawings) -> Bool {
   any number in review.sheets { @is_revised(number, drawings) }
 }

@@ -187,9 +187,16 @@ pub State is saved_state.Stored {
     kept_only_grows = tx.keeps_rule("the history is never rewritten", only_grows)
     proved require kept_only_grows
 
+    // Corrections count toward the limit, but aren't refused for it.
+    sheets_are_limited = history.sum_by(it => it.sheets_sent, tx.user_id) <= max_sheets_sent_each
+      or history.all_changes(before.history, ((id, _), _, event) => {
+        some(:submit_sheets(sent)) = event?.action else return true
+        before.applications.get(id) is some(was) and was.are_corrections(sent.sheets)
+      })
+
     tx.guard_rule(
       "the sheets that one applicant sends are limited",
-      history.sum_by(it => it.sheets_sent, tx.user_id) <= max_sheets_sent_each,
+      sheets_are_limited,
       message: "You have sent too many sheets.",
     )
   }
