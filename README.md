@@ -102,4 +102,4 @@ Only a clerk changes departments, users and tokens, and the limits on department
 - src/hidden.tests runs the server with a hidden application and without it. Another applicant, or a reviewer with no sheet in it, has to be sent the same bytes by every route.
 - src/state.tests breaks each rule on a save on purpose, and src/main.tests tries each route as each kind of caller.
 - src/acting.tests repeats every kind of step, and checks what the repeat shows and what was stored for it. test/rewrites.py floods the built server with small steps on large applications.
-- Others cover signing in, races, the log and disk failures. test/largest.py takes an application with the most sheets, departments and fees through the built server, though only two of its fees have the most payments. test/upgrade.py starts it on data from before requests had numbers.
+- Others cover signing in, races, the log and disk failures. test/largest.py takes an application with the most sheets, departments and fees through the built server, though only two of its fees have the most payments, and one review the most requests. slow/most_requests.sh gives all of them that many, and isn't in the gate. test/upgrade.py starts it on data from before requests had numbers.

@@ -23,8 +23,8 @@ fn add_routes(edit router: http.Router<Text>) {
   queue_routes.add_routes(edit router)
   router.health("/healthz", () => true)
 
-  // A change to the largest application takes about 150 ms, which is too near the usual limit.
-  router.with(http.Options { cpu: 1s }, group => {
+  // A change to the largest application takes about 800 ms, if every review has the most requests.
+  router.with(http.Options { cpu: 5s }, group => {
     application_routes.add_routes(edit group)
     review_routes.add_routes(edit group)
     fee_routes.add_routes(edit group)

@@ -1,13 +1,18 @@
 #!/usr/bin/env python3
-"""Takes the largest application that the limits allow through every route, and then a restart."""
+"""Takes the largest application that the limits allow through every route, and then a restart.
+
+Only one department has the most requests for corrections, unless an argument says how many do.
+"""
 import http.client
 import json
 import os
 import subprocess
+import sys
 import time
 
 CLERK = "the-clerks-token-for-this-script"
-SHEETS, DEPARTMENTS, FEES, PARTIAL_PAYMENTS = 1000, 50, 100, 100
+SHEETS, DEPARTMENTS, FEES, PARTIAL_PAYMENTS, OPEN_REQUESTS = 1000, 50, 100, 100, 20
+OBJECTORS = int(sys.argv[1]) if len(sys.argv) > 1 else 1
 LABEL, REMARK = "x" * 200, "x" * 4000
 slowest = {}
 
@@ -55,6 +60,36 @@ def charge_the_most_fees(path):
     call("charge", CLERK, "POST", f"{path}/fees", new_fee, expected=(409,))
 
 
+def decide(name, department, path, body, expected=(200,)):
+    """Each decision has a new reviewer, so that none has to wait for their allowance."""
+    token = register(role="reviewer", department=department)
+    route = "approval" if name == "approve" else "corrections"
+    call(name, token, "POST", f"{path}/reviews/{department}/{route}", body, expected)
+
+
+def make_the_most_requests(path, departments, numbers):
+    objection = {"revisions": dict.fromkeys(numbers, 1), "comment": REMARK}
+    for department in departments:
+        for _ in range(OPEN_REQUESTS):
+            decide("object", department, path, objection)
+    decide("object", department, path, objection, expected=(409,))
+    decide("object", department, path, {**objection, "withdraws": [1]})
+
+
+def end_the_requests(path, department, ann, numbers):
+    """Takes each kind of step that changes a request, while the application is near its largest."""
+    call("show", ann, "GET", path)
+    call("revise", ann, "POST", f"{path}/sheets", {"sheets": drawings(numbers[:1], 2)})
+    for sheets in [numbers[:-1], numbers]:
+        assignment = {"sheets": sheets, "reason": REMARK}
+        call("assign", CLERK, "PUT", f"{path}/reviews/{department}", assignment)
+
+    revisions = {**dict.fromkeys(numbers, 1), numbers[0]: 2}
+    withdraws = list(range(2, OPEN_REQUESTS + 2))
+    decide("approve", department, path, {"revisions": revisions, "withdraws": withdraws})
+    call("revise", ann, "POST", f"{path}/sheets", {"sheets": drawings(numbers, 2)})
+
+
 def build_the_largest():
     """Returns its path, and the reply that issued its permit."""
     numbers = [f"A{number:019}" for number in range(SHEETS)]
@@ -74,11 +109,11 @@ def build_the_largest():
     charge_the_most_fees(path)
     call("revise", ann, "POST", f"{path}/sheets", {"sheets": drawings(numbers, 1)})
 
-    for name, token in reviewers.items():
+    for name in reviewers:
         call("assign", CLERK, "PUT", f"{path}/reviews/{name}", {"sheets": numbers})
-    objection = {"revisions": dict.fromkeys(numbers, 1), "comment": REMARK}
-    call("object", token, "POST", f"{path}/reviews/{name}/corrections", objection)
-    call("revise", ann, "POST", f"{path}/sheets", {"sheets": drawings(numbers, 2)})
+    objectors = list(reviewers)[:OBJECTORS]
+    make_the_most_requests(path, objectors, numbers)
+    end_the_requests(path, objectors[-1], ann, numbers)
     for listing in ["/applications", "/reviews/open", "/reviews/overdue", "/users"]:
         call("list", CLERK, "GET", f"{listing}?limit=100")
 
