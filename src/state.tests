@@ -132,6 +132,11 @@ test "nobody rewords another's request for corrections" {
   expect who_may_swap([objection("No.")], [objection("Fine.")]) == []
 }
 
+test "nobody drops one of a department's requests, or makes it use a number again" {
+  expect who_may_swap([objection("No."), objection("Nor this.")], [objection("No.")]) == []
+  expect who_may_swap([objection("No."), revision(2)], [revision(2)]) == []
+}
+
 test "nobody moves an application to another address" {
   var before = state_after([])
   before.applications.put("shed", new_application("ann"))
