@@ -67,16 +67,17 @@ The numbers are those of the rules in NOTES.md. The proofs take the store's tabl
 These claims are in src/application.stet and the modules that it uses, and in src/access.stet.
 - A standing approval comes from that department's sign-off, and names the current revision of every sheet that it's assigned. A drawing only changes along with its revision. (1)
 - A revision reopens the approvals that covered its changed sheets. No step touches a department's review unless it names that department or revises one of its sheets. (2)
-- A department's clock starts from nothing, counts all of the time that its review is `in_review`, and stands still otherwise. A request for corrections stops it, and a revision restarts it exactly when the last sheet asked about is revised. (3)
+- A department's clock starts from nothing, counts all of the time that its review is `in_review`, and stands still otherwise. It stands still while any of its requests for corrections is open, and a revision restarts it exactly when that leaves none open. (3)
+- A request for corrections keeps its comment and signature, and waits for each sheet that it named until that's revised or taken away with a reason, or its own department withdraws the request by number. Each request takes its review's next number, so none is used twice. (10)
 - A permit is issued only when it's asked for, every sheet is assigned, every department with sheets has approved, and every fee is paid or waived. No step is accepted afterward. (4, 5)
 - A charge adds its fee, unpaid. A payment or a waiver is recorded as given, on the fee that it names and no other. No fee is overpaid. (4, 8)
 - A step is accepted exactly when it's a fair one, as `Application.allows` spells out, and comes from the right role. It can still be turned away by a full disk, an applicant's quota or the limit on a caller's pace. (6)
 
-Turning a request into its step, and an application into its reply, is only tested. So are repeats under an `Idempotency-Key`, the limit on a caller's pace, and what's logged.
+Turning a request into its step, and an application into its reply, is only tested. So are the order in which requests are listed, which refusal comes first, the upgrade of older data, repeats under an `Idempotency-Key`, the limit on a caller's pace, and what's logged.
 
 ### Proved for every route, and checked on every save too
 These are in `State.rules`, so they cover a route that's added later.
-- Only a department's own reviewers decide for it. Nobody else ends its approval, except by revising or adding a sheet of its own, or by taking them all away. Nobody else rewords its request for corrections, or ends that early. No review is dropped. (2, 6)
+- Only a department's own reviewers decide for it. Nobody else ends its approval, except by revising or adding a sheet of its own, or by taking them all away. Nobody else rewords its requests for corrections, or ends one before its sheets are revised or taken away. No review is dropped. (2, 6)
 - Only the applicant changes the sheets, and only a clerk assigns them, records money or issues a permit. (6)
 - No change alters the time that a review has used so far. (3)
 - No fee, payment or waiver is dropped or edited. (8)
@@ -95,11 +96,12 @@ These start from who is signed in. Signing in is only tested, and a clerk, who h
 These proofs stop at the store's `page`. That the pages together miss nothing, and that a `next` gives nothing away, is only tested. So is the last stretch of each handler, which passes in the caller and sends the reply. Timing isn't hidden: someone who already has a hidden application's id could tell that it exists from a slower 404. An id also shows when it was made, and how many others were made in that millisecond.
 
 ### Only checked on every save
-Only a clerk changes departments, users and tokens, and the limits on departments and on the sheets that an applicant sends.
+Only a clerk changes departments, users and tokens, and the limits on departments and on the sheets that an applicant sends. It's proved that sheets count as corrections exactly when all of them are changed and outstanding, but that the quota lets those through is only tested. (11)
 
 ### The tests
 - src/model.tests compares the server with a plain model, on three applications of two applicants. It changes review days, revises several sheets at once and crashes, and after each step it reads everyone's lists page by page.
 - src/hidden.tests runs the server with a hidden application and without it. Another applicant, or a reviewer with no sheet in it, has to be sent the same bytes by every route.
-- src/state.tests breaks each rule on a save on purpose, and src/main.tests tries each route as each kind of caller.
+- src/corrections.tests takes requests for corrections through the routes, including two at once and past the quota.
+- src/state.tests breaks each rule on a save on purpose, and tries the quota on drawn batches of sheets. src/main.tests tries each route as each kind of caller.
 - src/acting.tests repeats every kind of step, and checks what the repeat shows and what was stored for it. test/rewrites.py floods the built server with small steps on large applications.
-- Others cover signing in, races, the log and disk failures. test/largest.py takes an application with the most sheets, departments and fees through the built server, though only two of its fees have the most payments, and one review the most requests. slow/most_requests.sh gives all of them that many, and isn't in the gate. test/upgrade.py starts it on data from before requests had numbers.
+- Others cover signing in, races, the log and disk failures. test/largest.py takes an application with the most sheets, departments and fees through the built server, though only two of its fees have the most payments, and one review the most requests. slow/most_requests.sh gives every review that many, and isn't in the gate. test/upgrade.py starts the server on data from before requests had numbers.
