@@ -67,7 +67,7 @@ The numbers are those of the rules in NOTES.md. The proofs take the store's tabl
 These claims are in src/application.stet and the modules that it uses, and in src/access.stet.
 - A standing approval comes from that department's sign-off, and names the current revision of every sheet that it's assigned. A drawing only changes along with its revision. (1)
 - A revision reopens the approvals that covered its changed sheets. No step touches a department's review unless it names that department or revises one of its sheets. (2)
-- A department's clock starts from nothing, counts all of the time that its review is `in_review`, and stands still otherwise. It stands still while any of its requests for corrections is open, and a revision restarts it exactly when that leaves none open. (3)
+- A department's clock starts from nothing, counts all of the time that its review is `in_review`, and stands still otherwise. No review is `in_review` while one of its requests for corrections is open, and a revision ends the wait exactly when it leaves none open. (3)
 - A request for corrections keeps its comment and signature, and waits for each sheet that it named until that's revised or taken away with a reason, or its own department withdraws the request by number. Each request takes its review's next number, so none is used twice. (10)
 - A permit is issued only when it's asked for, every sheet is assigned, every department with sheets has approved, and every fee is paid or waived. No step is accepted afterward. (4, 5)
 - A charge adds its fee, unpaid. A payment or a waiver is recorded as given, on the fee that it names and no other. No fee is overpaid. (4, 8)

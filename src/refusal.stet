@@ -9,7 +9,7 @@ pub table Refusal       | message: Literal {
   out_of_date           | "Those aren't this department's sheets at their current revisions."
   already_approved      | "This department has already approved."
   unknown_request       | "This department has no open request for corrections with that number."
-  corrections_open      | "A request for corrections is open. Withdraw it, or give a reason."
+  corrections_open      | "A reviewer has to withdraw the open request, or a clerk give a reason."
   too_many_corrections  | "This department would have too many open requests for corrections."
   nothing_revised       | "Those sheets are the same as the current ones."
   too_many_sheets       | "The application would have too many sheets."
