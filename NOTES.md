@@ -3,15 +3,17 @@
 ## Rules that must always hold
 1. Nobody's sign-off carries over to a drawing that they haven't seen.
 2. A revised sheet reopens exactly the approvals that covered it. Other departments' approvals stand.
-3. A department isn't charged for the time that it waits on the applicant, as it does while any of its requests for corrections is open, and its clock resumes from the time already used.
+3. A department's clock stands still while any of its requests for corrections is waiting, and runs while all of its open ones are answered. It resumes from the time already used.
 4. No permit is issued until every required approval is current, and every fee is paid or formally waived.
 5. What a permit was issued for never changes afterward.
-6. Only a department's own reviewers decide for it, only the applicant changes the sheets, and only a clerk assigns sheets, records money or issues a permit.
+6. Only a department's own reviewers decide for it, only the applicant changes the sheets or answers a request, and only a clerk assigns sheets, records money or issues a permit.
 7. No applicant sees another's application, and a reviewer sees only those in which their department has a sheet. No list or refusal gives a hidden one away.
 8. A fee, a payment or a waiver is never dropped or edited.
 9. A review is overdue exactly when its due time has passed, and the clerk's overdue list has every such review.
-10. A request for corrections ends only when its sheets have all been revised or taken away with a reason, or when its own department withdraws it by number.
+10. A request for corrections ends only when its sheets have all been revised or taken away with a reason, or when its own department withdraws it by number or accepts its answer.
 11. The quota never stops an applicant from sending just the corrected sheets that were asked for.
+12. An answer alone never ends a request or changes any approval. Only the request's own department accepts it, and never for an answer or a cited drawing that the reviewer hasn't seen.
+13. No request, answer or ruling is ever dropped from the list of corrections, or reworded.
 
 ## Other rules
 - A change to a sheet's title, link or hash is a revision, even back to an earlier drawing. A sheet that's sent unchanged is left alone, and a request that changes nothing is refused.
@@ -22,7 +24,12 @@
 - Assigning another sheet to a department reopens its approval. Taking one away doesn't, and the approval then no longer covers that sheet.
 - An assignment that takes an outstanding sheet from a department needs a reason, or gets `corrections_open` after its other refusals. Any assignment may have one, with the limits of a waiver's.
 - Requests for corrections add together. Each takes the next number in its department's review of that application, from 1, and no number is used twice there. In data from before they had numbers, an open request is number 1, and those that had ended use up none.
-- A request is open until it's withdrawn, or each sheet that it named has since been revised or taken from the department. The department waits while any is open. A new sheet doesn't answer a request, and a sheet that has had its 1,000 revisions can't, so a request for that one has to be withdrawn or its sheet taken away.
+- A request is open until it's withdrawn, its answer is accepted, or each sheet that it named has since been revised or taken from the department. A new sheet doesn't end one, and a sheet that has had its 1,000 revisions can't, but the applicant can answer in writing instead.
+- An open request is `waiting` until the applicant answers it, and again once that answer is rejected. The department is `awaiting_applicant` just while one is waiting. An `answered` request still blocks an approval, counts toward the 20, and can be withdrawn or ended by revision. Its sheets stay outstanding, and revising only some of them leaves it answered.
+- An answer may cite any of the application's sheets, each once, and uses no quota. After `already_issued`, its refusals are `unknown_request`, even for a department that doesn't exist, and then `already_answered`, `unknown_sheet` and `too_many_answers`.
+- Any of the department's reviewers rules on an answer, by its number. After `already_issued` come `unknown_request`, and `unknown_answer` unless that answer now awaits a ruling. An acceptance then gets `not_assigned` if a cited sheet isn't the department's, and `out_of_date` unless its `revisions` are exactly the cited sheets' current ones. Empty `revisions` get 400, as in a decision. An acceptance approves nothing.
+- An ended request is `accepted`, `revised`, `withdrawn` or `removed`, after the step that ended it, whatever became of its other sheets before. An answer that awaited a ruling then never gets one.
+- In data from before there were answers, an open request is waiting, and its `sheets` are those that were outstanding at the upgrade. Requests that had ended aren't in the list of corrections.
 - Until the permit is issued, any of a department's reviewers may change its mind: a request replaces its approval, and either kind of decision may withdraw any of its open requests, even a colleague's.
 - After a decision's other refusals come `unknown_request`, for withdrawing a number that isn't open, and then `corrections_open`, for an approval that would leave a request open, or `too_many_corrections`, for a request that would leave more than 20. A number that's given twice gets 400.
 - A review is overdue once it has used more than its allowed days, and only while its clock runs.
@@ -31,7 +38,7 @@
 - A fee may be paid in parts, each with a reference that's new to that fee, ignoring case and any spaces at its ends. A waiver forgives the rest of one fee.
 - A permit needs no fee to have been charged, and one receipt may pay several fees.
 - A fee that's wrong has to be waived, and a payment that bounced takes a new fee.
-- The limits are 50 departments; 1,000 sheets and 100 fees for each application; 1,000 revisions for each sheet; 20 open requests for corrections in each review; 100 partial payments for each fee; and 100,000 sheets sent by each applicant, counting those sent again.
+- The limits are 50 departments; 1,000 sheets and 100 fees for each application; 1,000 revisions for each sheet; 20 open requests for corrections in each review; 3 answers to each request, each citing up to 20 sheets; 100 partial payments for each fee; and 100,000 sheets sent by each applicant, counting those sent again.
 - Those 100,000 sheets are the applicant's quota, which never renews. Sheets that are sent together aren't refused for it if every one is both changed and outstanding in an open request on that application. They still count toward it.
 - Each step by an applicant or a reviewer, even a refused one, uses up its application's size from that caller's allowance, which is 250 MB and refills at 1 MB a second. That's enough to send 1,000 ordinary sheets one at a time. Past it they get 429, and wait some seconds. Clerks have no such limit.
 - Clerks are trusted with tokens. One can replace a reviewer's and act in their name, and only the log shows the replacement.
