@@ -2,10 +2,11 @@
 // is or reads the clock.
 import server/store
 import ./action { Action, Assignment, Charge, Exemption, Objection, Receipt, SignOff }
+import ./corrections { Corrections }
 import ./department { DepartmentName }
 import ./fee { Fee, Payment, Waiver }
 import ./refusal { Refusal }
-import ./review { Approval, Corrections, Review }
+import ./review { Approval, Review }
 import ./review_clock { ReviewClock }
 import ./sheet { Drawing, Drawings, Revision, Revisions, Sheet, SheetNumber, max_sheets }
 import ./signature { Signature }
@@ -100,7 +101,7 @@ spec fn Application.waits_for(
 ) -> Bool {
   @reviews.get(department) is some(review)
     and review.requests.get(number) is some(request)
-    and request.outstanding.has(sheet)
+    and request.is_outstanding(sheet)
 }
 
 // Whether the department's newest request is this one, and is waiting for all that it named.
@@ -110,7 +111,8 @@ spec fn Application.has_recorded(self, objection: Objection, signature: Signatur
     and asked.comment == objection.comment
     and asked.signature == signature
     and every number: SheetNumber {
-      asked.outstanding.has(number) == objection.revisions.has(number)
+      asked.sheets.has(number) == objection.revisions.has(number)
+        and asked.is_outstanding(number) == objection.revisions.has(number)
     }
 }
 
@@ -409,8 +411,7 @@ fn Application.request_corrections(edit self, objection: Objection, signature: S
     fail Refusal.too_many_corrections
   }
 
-  outstanding = Set.of(revisions.keys())
-  review.request_corrections(Corrections { outstanding, comment, signature }, withdrawn)
+  review.request_corrections(Corrections(Set.of(revisions.keys()), comment, signature), withdrawn)
 }
 
 // Whether `drawings` has a different drawing for this sheet.
@@ -428,7 +429,7 @@ pub fn Application.are_corrections(self, drawings: Drawings) -> Bool {
 
   drawings.all((sheet, drawing) => {
     @sheets.get(sheet)?.drawing != drawing and @reviews.any((_, review) => {
-      review.requests.any((_, request) => request.outstanding.has(sheet))
+      review.requests.any((_, request) => request.is_outstanding(sheet))
     })
   })
 }
@@ -508,7 +509,9 @@ fn Application.revise(edit self, drawings: Drawings, now: Moment) {
     every department, was in old @reviews {
       if was.stage is :awaiting_applicant {
         (@reviews.get(department)?.stage is some(:in_review)) == every _, asked in was.requests {
-          every number in asked.outstanding { (old self).is_revised(number, drawings) }
+          every number, is_outstanding in asked.sheets {
+            not is_outstanding or (old self).is_revised(number, drawings)
+          }
         }
       }
     }

@@ -8,6 +8,16 @@ import ./scenes {
 
 with scenarios
 
+test "a request remembers the sheets that it named, in order, once they aren't outstanding" {
+  named: List<SheetNumber> = ["B", "A", "C"]
+  request = Corrections(Set.of(named), "No.", Signature { by: "fred", at: Moment.epoch() })
+    .narrowed(sheet => sheet != "B")
+    .narrowed(sheet => sheet != "C")
+
+  expect request.sheets.keys() == named
+  expect named.filter(sheet => request.is_outstanding(sheet)) == ["A"]
+}
+
 // Fred and Gina both review for fire.
 data Plan { path: Text, ann: TestClient, fred: TestClient, gina: TestClient }
 

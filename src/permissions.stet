@@ -88,14 +88,16 @@ fn keeps_request(was: Review, now: Review, number: Int, revised: Set<SheetNumber
   claim result == now.keeps_request(was, number, sheet => revised.has(sheet))
 
   asked = was.requests.get(number) else return not now.requests.has(number)
-  left = now.requests.get(number)
-    else return asked.outstanding.all(sheet => revised.has(sheet) or not now.sheets.has(sheet))
+  left = now.requests.get(number) else return asked.sheets.all((sheet, is_outstanding) => {
+    not is_outstanding or revised.has(sheet) or not now.sheets.has(sheet)
+  })
 
   left.comment == asked.comment
     and left.signature == asked.signature
-    and asked.outstanding.has_all(left.outstanding)
-    and asked.outstanding.all(sheet => {
-      left.outstanding.has(sheet) == (now.sheets.has(sheet) and not revised.has(sheet))
+    and left.sheets.all((sheet, _) => asked.sheets.has(sheet))
+    and asked.sheets.all((sheet, is_outstanding) => {
+      left.sheets.get(sheet)
+        == (is_outstanding and now.sheets.has(sheet) and not revised.has(sheet))
     })
 }
 

@@ -1,16 +1,13 @@
 // One department's review of one application.
 import server/store
+import ./corrections { Corrections, CorrectionsV1 }
 import ./review_clock { ReviewClock }
 import ./sheet { Revision, SheetNumber }
 import ./signature { Signature }
-import ./words { Remark }
 import ./department { ReviewDays }
 
 // `revisions` is what the reviewer signed for.
 pub data Approval { revisions: Map<SheetNumber, Revision>, signature: Signature }
-
-// One request for corrections. `outstanding` is the sheets that the applicant has yet to revise.
-pub data Corrections { outstanding: Set<SheetNumber>, comment: Remark, signature: Signature }
 
 // A review's open requests for corrections, by number, oldest first. They can be most of an
 // application, so its copies share them.
@@ -37,7 +34,8 @@ pub type Review {
   claim @requests.is_empty() == (@stage is not :awaiting_applicant)
   // A request is only open while there's a sheet of the department's for the applicant to revise.
   claim every _, request in @requests {
-    not request.outstanding.is_empty() and @sheets.has_all(request.outstanding)
+    (any _, is_outstanding in request.sheets { is_outstanding })
+      and every sheet, is_outstanding in request.sheets { not is_outstanding or @sheets.has(sheet) }
   }
   // The next number is a new one.
   claim every number, _ in @requests { 1 <= number <= @requests_made }
@@ -48,7 +46,10 @@ pub Review is store.Row {
   // A request that's open becomes number 1, and those that have ended use up no number.
   fn upgrade(take old: ReviewV1) -> Review {
     var requests = Requests()
-    if old.stage is :awaiting_applicant(request) { requests[1] = Frozen.of(request) }
+    if old.stage is :awaiting_applicant(request) {
+      requests[1] = Frozen.of(Corrections(request.outstanding, request.comment, request.signature))
+    }
+
     stage: Stage = match old.stage {
       :in_review => :in_review
       :awaiting_applicant(_) => :awaiting_applicant
@@ -71,7 +72,7 @@ type ReviewV1 { sheets: Set<SheetNumber>, stage: StageV1, clock: ReviewClock }
 
 pub ReviewV1 is store.Row
 
-type StageV1 = in_review | awaiting_applicant(Corrections) | approved(Approval) | not_required
+type StageV1 = in_review | awaiting_applicant(CorrectionsV1) | approved(Approval) | not_required
 
 pub fn Review.new() -> Review {
   Review {
@@ -86,11 +87,16 @@ pub fn Review.new() -> Review {
 // The sheets that any open request is waiting for.
 pub fn Review.outstanding(self) -> Set<SheetNumber> {
   claim every sheet: SheetNumber {
-    result.has(sheet) == any _, request in @requests { request.outstanding.has(sheet) }
+    result.has(sheet) == any _, request in @requests { request.is_outstanding(sheet) }
   }
 
   var sheets = Set<SheetNumber>()
-  for _, request in @requests { sheets.add_all(request.outstanding) }
+  for _, request in @requests {
+    for sheet, is_outstanding in request.sheets {
+      if is_outstanding { sheets.add(sheet) }
+    }
+  }
+
   sheets
 }
 
@@ -107,11 +113,14 @@ pub spec fn Review.keeps_request(
     left.comment == asked.comment
       and left.signature == asked.signature
       and every sheet: SheetNumber {
-        left.outstanding.has(sheet)
-          == (asked.outstanding.has(sheet) and @sheets.has(sheet) and not is_revised(sheet))
+        left.sheets.has(sheet) == asked.sheets.has(sheet)
+          and left.is_outstanding(sheet)
+            == (asked.is_outstanding(sheet) and @sheets.has(sheet) and not is_revised(sheet))
       }
   } else {
-    every sheet in asked.outstanding { is_revised(sheet) or not @sheets.has(sheet) }
+    every sheet, is_outstanding in asked.sheets {
+      not is_outstanding or is_revised(sheet) or not @sheets.has(sheet)
+    }
   }
 }
 
@@ -152,22 +161,21 @@ fn still_open(requests: Requests, is_wanted: fn(SheetNumber) -> Bool) -> Request
     requests.get(number) is some(asked)
       and left.comment == asked.comment
       and left.signature == asked.signature
-      and not left.outstanding.is_empty()
+      and (any _, is_outstanding in left.sheets { is_outstanding })
       and every sheet: SheetNumber {
-        left.outstanding.has(sheet) == (asked.outstanding.has(sheet) and is_wanted(sheet))
+        left.sheets.has(sheet) == asked.sheets.has(sheet)
+          and left.is_outstanding(sheet) == (asked.is_outstanding(sheet) and is_wanted(sheet))
       }
   }
 
   claim every number, asked in requests {
-    result.has(number) or every sheet in asked.outstanding { not is_wanted(sheet) }
+    result.has(number)
+      or every sheet, is_outstanding in asked.sheets { not (is_outstanding and is_wanted(sheet)) }
   }
 
   var open = Requests()
   for number, request in requests {
-    outstanding = request.outstanding.filter(is_wanted)
-    if not outstanding.is_empty() {
-      open[number] = Frozen.of(Corrections { ..request.value, outstanding })
-    }
+    if request.any_outstanding(is_wanted) { open[number] = Frozen.of(request.narrowed(is_wanted)) }
   }
 
   open
@@ -205,14 +213,14 @@ pub fn Review.approve(edit self, approval: Approval) {
 
 // Adds a request to those that are open and aren't `withdrawn`. This ends an approval.
 pub fn Review.request_corrections(edit self, request: Corrections, withdrawn: Set<Int>) {
-  proved require not request.outstanding.is_empty() and @sheets.has_all(request.outstanding)
+  proved require not request.sheets.is_empty()
+  proved require every sheet, is_outstanding in request.sheets {
+    is_outstanding and @sheets.has(sheet)
+  }
 
   claim @requests_made == old @requests_made + 1
   claim identical(@sheets, old @sheets)
-  claim @requests.get(@requests_made) is some(added)
-    and added.comment == request.comment
-    and added.signature == request.signature
-    and identical(added.outstanding, request.outstanding)
+  claim @requests.get(@requests_made) is some(added) and identical(added.value, request)
 
   claim every number: Int {
     number == @requests_made
@@ -244,7 +252,7 @@ pub fn Review.note_revised(edit self, revised: Set<SheetNumber>, now: Moment) {
   // The wait ends once every sheet that the department asked about has been revised.
   claim if old @stage is :awaiting_applicant {
     (@stage is :in_review) == every _, asked in old @requests {
-      every sheet in asked.outstanding { revised.has(sheet) }
+      every sheet, is_outstanding in asked.sheets { not is_outstanding or revised.has(sheet) }
     }
   }
 

@@ -33,7 +33,9 @@ pub data CorrectionsView {
 fn corrections_view(review: Review) -> CorrectionsView? {
   requests = review.requests.map((number, request) => RequestView {
     number,
-    outstanding: request.outstanding.map(sheet => "{sheet}"),
+    outstanding: request.sheets.filter_map((sheet, is_outstanding) => {
+      if is_outstanding { some("{sheet}") } else { none }
+    }),
     comment: request.comment,
     requested: request.signature,
   })

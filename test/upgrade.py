@@ -1,25 +1,36 @@
 #!/usr/bin/env python3
-"""Starts the server on data that was saved before requests for corrections had numbers.
+"""Starts the server on data that earlier programs saved.
 
-before_numbers.tar.gz has that program's data folder, and its last replies about the one application
-there. Fire's first request was replaced by "Widen the exit." on A-1, which is open. Zoning's request
-was answered, parks has approved, and roads has lost its sheets.
+Each archive has that program's data folder, and its last replies about the one application there.
 """
 import http.client
 import json
 import os
 import subprocess
 import tarfile
+from contextlib import contextmanager
 from pathlib import Path
 
 CLERK = "the-clerks-token-for-this-script"
 
 
-def start():
+def unpack(name):
+    """Returns the application and its history, as the earlier program showed them."""
+    with tarfile.open(Path(__file__).with_name(f"{name}.tar.gz")) as archive:
+        archive.extractall(name)
+    return [json.loads(Path(name, f"{it}.json").read_text()) for it in ["application", "history"]]
+
+
+@contextmanager
+def serving(folder):
     env = {**os.environ, "CLERK_TOKENS": f"carla:{CLERK}"}
-    server = subprocess.Popen([os.environ["PROGRAM"]], env=env, stdout=subprocess.PIPE)
-    assert server.stdout.readline(), "the server didn't start"
-    return server
+    server = subprocess.Popen([os.environ["PROGRAM"]], env=env, cwd=folder, stdout=subprocess.PIPE)
+    try:
+        assert server.stdout.readline(), "the server didn't start"
+        yield
+    finally:
+        server.kill()
+        server.wait()
 
 
 def call(token, method, path, body=None):
@@ -33,15 +44,15 @@ def call(token, method, path, body=None):
     return json.loads(text)
 
 
-def expect_same_but_numbered(shown, was):
-    corrections = was["reviews"]["fire"]["corrections"]
-    corrections["requests"] = [{"number": 1, **corrections}]
+def expect_same(path, was, history):
+    shown = call(CLERK, "GET", path)
 
     # Zoning's clock has been running ever since, toward the same due time.
     for application in [shown, was]:
         time = application["reviews"]["zoning"]["time"]
         del time["seconds_used"], time["overdue"]
     assert shown == was, shown
+    assert call(CLERK, "GET", f"{path}/history") == history
 
 
 def ask(path, department, revisions):
@@ -52,31 +63,42 @@ def ask(path, department, revisions):
     call(token, "POST", f"{path}/reviews/{department}/corrections", request)
 
 
-with tarfile.open(Path(__file__).with_name("before_numbers.tar.gz")) as archive:
-    archive.extractall()
-was = json.loads(Path("application.json").read_text())
-path = f"/applications/{was['id']}"
-
-server = start()
-try:
-    expect_same_but_numbered(call(CLERK, "GET", path), was)
-    assert call(CLERK, "GET", f"{path}/history") == json.loads(Path("history.json").read_text())
-
+def upgrade_from_before_numbers():
+    """Fire's first request was replaced by "Widen the exit." on A-1, which is open. Zoning's request
+    was met by a revision, parks has approved, and roads has lost its sheets.
+    """
+    was, history = unpack("before_numbers")
+    path = f"/applications/{was['id']}"
+    corrections = was["reviews"]["fire"]["corrections"]
+    corrections["requests"] = [{"number": 1, **corrections}]
     next_requests = [
         ("fire", {"A-2": 1}, [1, 2]),
         ("zoning", {"Z-1": 2}, [1]),
         ("parks", {"P-1": 1}, [1]),
     ]
-    for department, revisions, _ in next_requests:
-        ask(path, department, revisions)
 
-    server.kill()
-    server.wait()
-    server = start()
-    reviews = call(CLERK, "GET", path)["reviews"]
-    for department, _, numbers in next_requests:
-        requests = reviews[department]["corrections"]["requests"]
-        assert [request["number"] for request in requests] == numbers, (department, requests)
-finally:
-    server.kill()
-    server.wait()
+    with serving("before_numbers"):
+        expect_same(path, was, history)
+        for department, revisions, _ in next_requests:
+            ask(path, department, revisions)
+
+    with serving("before_numbers"):
+        reviews = call(CLERK, "GET", path)["reviews"]
+        for department, _, numbers in next_requests:
+            requests = reviews[department]["corrections"]["requests"]
+            assert [request["number"] for request in requests] == numbers, (department, requests)
+
+
+def upgrade_from_before_answers():
+    """Fire's request 1 was met by a revision. Request 2 named A-1 and A-2, and A-1 has been revised
+    since.
+    """
+    was, history = unpack("before_answers")
+    path = f"/applications/{was['id']}"
+
+    with serving("before_answers"):
+        expect_same(path, was, history)
+
+
+upgrade_from_before_numbers()
+upgrade_from_before_answers()

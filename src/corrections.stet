@@ -1,0 +1,63 @@
+// One request for corrections.
+import server/store
+import ./sheet { SheetNumber }
+import ./signature { Signature }
+import ./words { Remark }
+
+pub data Corrections {
+  // Each sheet that it named, and whether the applicant has yet to revise it. With a second set for
+  // those, the largest application would be more than one change may write.
+  sheets: Map<SheetNumber, Bool>,
+  comment: Remark,
+  signature: Signature,
+}
+
+pub Corrections is store.Row {
+  version = 2
+
+  // The sheets that were still outstanding are taken as those that it named.
+  fn upgrade(take old: CorrectionsV1) -> Corrections {
+    Corrections(old.outstanding, old.comment, old.signature)
+  }
+}
+
+// A request as it was saved when it forgot each sheet that was no longer outstanding.
+pub data CorrectionsV1 { outstanding: Set<SheetNumber>, comment: Remark, signature: Signature }
+pub CorrectionsV1 is store.Row
+
+pub fn Corrections.new(
+  named: Set<SheetNumber>,
+  comment: Remark,
+  signature: Signature,
+) -> Corrections {
+  claim every sheet: SheetNumber {
+    result.sheets.get(sheet) == if named.has(sheet) { some(true) } else { none }
+  }
+
+  var sheets = Map<SheetNumber, Bool>()
+  for sheet in named { sheets[sheet] = true }
+
+  Corrections { sheets, comment, signature }
+}
+
+pub fn Corrections.is_outstanding(self, sheet: SheetNumber) -> Bool { @sheets.get(sheet) == true }
+
+// Whether any of its outstanding sheets passes the test.
+pub fn Corrections.any_outstanding(self, test: fn(SheetNumber) -> Bool) -> Bool {
+  @sheets.any((sheet, is_outstanding) => is_outstanding and test(sheet))
+}
+
+// The same request, with only those of its outstanding sheets still outstanding that are wanted.
+pub fn Corrections.narrowed(self, is_wanted: fn(SheetNumber) -> Bool) -> Corrections {
+  claim every sheet: SheetNumber {
+    result.sheets.has(sheet) == @sheets.has(sheet)
+      and result.is_outstanding(sheet) == (@is_outstanding(sheet) and is_wanted(sheet))
+  }
+
+  var request = copy self
+  for sheet, edit is_outstanding in request.sheets {
+    is_outstanding = is_outstanding and is_wanted(sheet)
+  }
+
+  request
+}
