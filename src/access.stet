@@ -167,6 +167,22 @@ pub fn State.events(self, viewer: Viewer, id: Str, paging: Paging) -> store.Page
   @history.all().under(id).page(paging.from, paging.limit, (_, event) => event)
 }
 
+// One page of an application's requests for corrections, open or ended.
+pub fn State.corrections(self, viewer: Viewer, id: Str, paging: Paging) -> store.Page<Listed> {
+  claim succeeds == (@visible_row(viewer, id) is not none)
+
+  application = @application(viewer, id)
+  after = corrections_list.page_follows(id, paging)
+  rows = @ended_requests.all().under(id).after(after.map(last => ("{id}", last.0, last.1)))
+
+  // One more than fits shows whether there's another page.
+  ended = rows.limit(paging.limit + 1).to_list().map(((key, row)) => {
+    Listed { place: (key.1, key.2), request: row.request, end: row.end }
+  })
+
+  corrections_list.page(id, ended + corrections_list.open_after(application, after), paging)
+}
+
 // Saves a new application of the caller's, and returns it with its id.
 pub fn State.submit(
   edit self,
@@ -231,8 +247,23 @@ fn State.attempt(
 }
 
 fn State.save(edit self, edit tx: Tx, id: Str, application: Application, action: Action) {
+  if action.ending() is some(ending) and @applications.get(id) is some(was) {
+    @keep_ended(id, was, application, End { ending, signature: signature_of(tx) })
+  }
+
   @applications.put(id, application)
   @record(edit tx, id, action)
+}
+
+// Keeps the requests for corrections that were open in `was`, and aren't `now`.
+fn State.keep_ended(edit self, id: Str, was: Application, now: Application, end: End) {
+  for department, review in was.reviews {
+    for number, request in review.requests {
+      if not now.has_open(department, number) {
+        @ended_requests.insert((id, department, number), Ended { request, end })
+      }
+    }
+  }
 }
 
 fn State.record(edit self, edit tx: Tx, id: Str, action: Action) {

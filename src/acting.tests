@@ -97,11 +97,11 @@ test "ten small revisions under idempotency keys don't store ten copies of the a
 
 fn bytes_stored_elsewhere() -> Int {
   stored_rows()
-    .filter(row => row.table is not "applications" | "history")
+    .filter(row => row.table is not "applications" | "history" | "ended_requests")
     .sum(row => row.key.size + row.value.size)
 }
 
-test "no step stores more than a few bytes outside the application and its history" {
+test "no step stores more than a few bytes outside the application, its history and ended requests" {
   with_server(() => {
     ann = applicant("ann")
     numbers = sheet_numbers(200)

@@ -1,6 +1,7 @@
 // The steps that people take on an application. Each is saved in its history, and shown there as
 // it is here.
 import json { Json }
+import ./corrections { Ending }
 import ./department { DepartmentName }
 import ./fee { Cents }
 import ./sheet { Drawings, Revisions, SheetNumber }
@@ -34,6 +35,16 @@ pub spec fn Action.withdraws(self, department: DepartmentName, number: Int) -> B
     :approve(sign_off) => sign_off.withdraws is some(numbers) and numbers.has(number)
     :request_corrections(objection) => objection.withdraws is some(numbers) and numbers.has(number)
     :assign(_) | :submit_sheets(_) | :charge(_) | :pay(_) | :waive(_) | :issue_permit => false
+  }
+}
+
+// What becomes of a request for corrections that this step ends, if it can end one.
+pub fn Action.ending(self) -> Ending? {
+  match self {
+    :assign(_) => :removed
+    :approve(_) | :request_corrections(_) => :withdrawn
+    :submit_sheets(_) => :revised
+    :charge(_) | :pay(_) | :waive(_) | :issue_permit => none
   }
 }
 

@@ -71,6 +71,11 @@ pub fn Application.concerns(self, department: DepartmentName) -> Bool {
   @reviews.get(department) is some(review) and review.stage is not :not_required
 }
 
+// Whether the department's request for corrections with this number is open.
+pub fn Application.has_open(self, department: DepartmentName, number: Int) -> Bool {
+  @reviews.get(department) is some(review) and review.requests.has(number)
+}
+
 // Whether the step names the department, or revises one of its sheets.
 spec fn Application.involves(self, action: Action, department: DepartmentName) -> Bool {
   match action {

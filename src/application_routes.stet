@@ -7,13 +7,14 @@ import ./action { Action, Submission }
 import ./paging { Paging }
 import ./sheet { Drawings }
 import ./state { database }
-import ./views { Summary }
+import ./views { ListedView, Summary }
 import ./words { Label, Remark }
 
 pub fn add_routes(edit router: http.Router<Text>) {
   router.read("GET /applications", list)
   router.read("GET /applications/:id", show)
   router.read("GET /applications/:id/history", show_history)
+  router.read("GET /applications/:id/corrections", list_corrections)
   router.write("POST /applications/:id/permit", issue_permit)
 
   // This leaves room for the most sheets, each at its longest.
@@ -49,6 +50,20 @@ fn show_history(caller: SignedIn<Text>, request: Request, id: Str, paging: Pagin
     })
 
     History { events, next: page.next }
+  })
+}
+
+data CorrectionsList is Json { requests: List<ListedView>, next: Text? }
+
+fn list_corrections(
+  caller: SignedIn<Text>,
+  request: Request,
+  id: Str,
+  paging: Paging,
+) -> CorrectionsList {
+  database.read(request, state => {
+    page = state.corrections(state.viewer(caller), id, paging)
+    CorrectionsList { requests: page.items.map(views.listed_view), next: page.next }
   })
 }
 

@@ -1,4 +1,4 @@
-// One request for corrections.
+// One request for corrections, and what became of it.
 import server/store
 import ./sheet { SheetNumber }
 import ./signature { Signature }
@@ -24,6 +24,14 @@ pub Corrections is store.Row {
 // A request as it was saved when it forgot each sheet that was no longer outstanding.
 pub data CorrectionsV1 { outstanding: Set<SheetNumber>, comment: Remark, signature: Signature }
 pub CorrectionsV1 is store.Row
+
+pub type Ending = revised | withdrawn | removed
+
+// `signature` is that of the step that ended the request.
+pub data End { ending: Ending, signature: Signature }
+
+// `request` is as it was just before its end.
+pub data Ended { request: Frozen<Corrections>, end: End }
 
 pub fn Corrections.new(
   named: Set<SheetNumber>,

@@ -12,7 +12,10 @@ with scenarios
 // The outsider has two items in each list, and the secret comes after them. So the second of these
 // pages is full, and would have a `next` if the secret counted.
 fn short_pages() -> List<Text> {
-  lists = ["/applications", "/applications/:id/history", "/reviews/open", "/reviews/overdue"]
+  lists = [
+    "/applications", "/applications/:id/history", "/applications/:id/corrections", "/reviews/open",
+    "/reviews/overdue",
+  ]
   lists.flat_map(list => ["{list}?limit=1", "{list}?limit=2"])
 }
 

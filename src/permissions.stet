@@ -4,6 +4,7 @@
 // access.stet refuses the wrong caller first. This is for the day that a route gets past it, so it
 // shares no code with that file.
 import ./application { Application }
+import ./corrections { Corrections, Ended }
 import ./department { DepartmentName }
 import ./review { Review }
 import ./sheet { SheetNumber }
@@ -99,6 +100,28 @@ fn keeps_request(was: Review, now: Review, number: Int, revised: Set<SheetNumber
       left.sheets.get(sheet)
         == (is_outstanding and now.sheets.has(sheet) and not revised.has(sheet))
     })
+}
+
+// Whether every request for corrections that was open is still on record, in the application or
+// among those that have ended.
+pub fn keeps_requests(
+  was: Application,
+  now: Application,
+  find_ended: fn(DepartmentName, Int) -> Ended?,
+) -> Bool {
+  was.reviews.all((department, review) => review.requests.all((number, asked) => {
+    if now.reviews.get(department) is some(later) and later.requests.get(number) is some(left) {
+      keeps_words(asked, left)
+    } else {
+      find_ended(department, number) is some(ended) and keeps_words(asked, ended.request)
+    }
+  }))
+}
+
+fn keeps_words(was: Corrections, now: Corrections) -> Bool {
+  now.comment == was.comment
+    and now.signature == was.signature
+    and now.sheets.keys() == was.sheets.keys()
 }
 
 // Whether every fee, payment and waiver is still there, as it was recorded.

@@ -105,6 +105,15 @@ pub fn object_as(
   reviewer.post("{path}/reviews/{department}/corrections", body)
 }
 
+// The department, number and status of each request on a page of the list of corrections.
+pub fn listed(page: Reply) -> List<Text> {
+  List.filled_by(page.int_at("requests.size"), at => {
+    request = "requests.{at}"
+    number = page.int_at("{request}.number")
+    "{page.text_at("{request}.department")} {number} {page.text_at("{request}.status")}"
+  })
+}
+
 pub fn status_of(path: Str, department: Str) -> Text {
   clerk().get(path).text_at("reviews.{department}.status")
 }

@@ -8,6 +8,8 @@ import server/saved_state { Tx }
 import server/store
 import ./action { Action, Event, Submission }
 import ./application { Application }
+import ./corrections { End, Ended }
+import ./corrections_list { Listed }
 import ./department { Department, DepartmentName, max_departments }
 import ./paging { Paging }
 import ./permissions { Author }
@@ -101,6 +103,9 @@ pub type State {
   applications: store.Table<Text, Application, store.InMemory, ApplicationIndexes> = store.Table(),
   // by application, and then in order
   history: store.Table<(Text, Text), Event, store.InMemory, EventIndexes> = store.Table(),
+  // The requests for corrections that have ended, by application, department and number. Nothing
+  // limits how many there are, so they aren't in the application, which each step saves again.
+  ended_requests: store.Table<(Text, Text, Int), Ended> = store.Table(),
 }
 
 pub State is store.Tables
@@ -118,7 +123,7 @@ pub State is saved_state.Stored {
   // It's also proved that no route breaks a `keeps_rule`.
   fn rules(before: State, after: State, edit tx: Tx) {
     // A new table won't compile until it's listed here.
-    State { departments, users, applications, history } = after
+    State { departments, users, applications, history, ended_requests } = after
     is_clerk = tx.role == clerk_role
 
     set_by_clerk = is_clerk or departments.all_changes(before.departments, (_, _, _) => false)
@@ -174,6 +179,21 @@ pub State is saved_state.Stored {
 
     kept_clocks = tx.keeps_rule("no change alters the time that a review has used", clocks_are_kept)
     proved require kept_clocks
+
+    requests_are_kept = applications.all_changes(before.applications, (id, was, now) => {
+      earlier = was else return true
+      now is some(later) and permissions.keeps_requests(earlier, later, (name, number) => {
+        ended_requests.get((id, name, number))
+      })
+    })
+
+    kept_requests =
+      tx.keeps_rule("no request for corrections is dropped or reworded", requests_are_kept)
+    proved require kept_requests
+
+    ends_are_final = ended_requests.all_old_rows(before.ended_requests, _ => false)
+    kept_ends = tx.keeps_rule("a request that has ended never changes", ends_are_final)
+    proved require kept_ends
 
     is_recorded = applications.all_changes(before.applications, (id, _, _) => {
       history.count_under(id) > before.history.count_under(id)

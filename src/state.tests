@@ -137,6 +137,32 @@ test "nobody drops one of a department's requests, or makes it use a number agai
   expect who_may_swap([objection("No."), revision(2)], [revision(2)]) == []
 }
 
+test "not even its own department rewords a request, or ends it without a record" {
+  state = state_after([objection("No.")])
+  ask_again = Objection { department: "fire", revisions: first_revision(), comment: "Nor this." }
+
+  // These have a new decision of fire's, which the rule on roles lets through.
+  var reworded =
+    state_after([objection("Fine.")]).applications.get("porch") else panic("it's there")
+  reworded.apply(:request_corrections(ask_again), Signature { by: "fire", at: time_of_edit })
+  expect who_may(state, (after, tx) => after.save(edit tx, "porch", reworded, :issue_permit)) == []
+
+  withdrawal: Action = :request_corrections(Objection { ..ask_again, withdraws: Set.of([1]) })
+  expect who_may_take(state, withdrawal) == ["fire"]
+  expect who_may(state, (after, tx) => {
+    force(edit after, edit tx, withdrawal)
+    after.ended_requests.clear()
+  }) == []
+}
+
+test "a request that has ended is never dropped or edited" {
+  before = state_after([objection("No."), revision(2)])
+  expect who_may(before, (state, _) => state.ended_requests.clear()) == []
+  expect who_may(before, (state, _) => {
+    _ = state.ended_requests.update(("porch", "fire", 1), row => { row.end.ending = :withdrawn })
+  }) == []
+}
+
 test "nobody moves an application to another address" {
   var before = state_after([])
   before.applications.put("shed", new_application("ann"))

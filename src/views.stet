@@ -2,6 +2,8 @@
 // stored field isn't sent by accident.
 import json { Json }
 import ./application { Application }
+import ./corrections { End }
+import ./corrections_list { Listed }
 import ./fee { Fee }
 import ./refusal { Refusal }
 import ./review { Review, Stage }
@@ -46,6 +48,43 @@ fn corrections_view(review: Review) -> CorrectionsView? {
     comment: newest.comment,
     requested: newest.requested,
     requests,
+  }
+}
+
+pub type RequestStatus = waiting | revised | withdrawn | removed
+
+fn request_status(end: End?) -> RequestStatus {
+  match end?.ending {
+    none => :waiting
+    some(:revised) => :revised
+    some(:withdrawn) => :withdrawn
+    some(:removed) => :removed
+  }
+}
+
+// A request in the list of corrections.
+pub data ListedView {
+  department: Text,
+  number: Int,
+  sheets: List<Text>,  // all that it named
+  comment: Text,
+  requested: Signature,
+  status: RequestStatus,
+  ended: Signature?,
+}
+
+pub ListedView is Json
+
+pub fn listed_view(listed: Listed) -> ListedView {
+  Listed { place, request, end } = listed
+  ListedView {
+    department: place.0,
+    number: place.1,
+    sheets: request.sheets.map((sheet, _) => "{sheet}"),
+    comment: request.comment,
+    requested: request.signature,
+    status: request_status(end),
+    ended: end?.signature,
   }
 }
 

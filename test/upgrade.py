@@ -96,8 +96,13 @@ def upgrade_from_before_answers():
     was, history = unpack("before_answers")
     path = f"/applications/{was['id']}"
 
+    request = was["reviews"]["fire"]["corrections"]["requests"][0]
+    listed = {**request, "department": "fire", "sheets": ["A-2"], "status": "waiting"}
+    del listed["outstanding"]
+
     with serving("before_answers"):
         expect_same(path, was, history)
+        assert call(CLERK, "GET", f"{path}/corrections") == {"requests": [listed]}
 
 
 upgrade_from_before_numbers()

@@ -1,0 +1,43 @@
+// The list of an application's requests for corrections. The open ones are in the application and
+// those that have ended are in a table, so the store can't cut its pages.
+import server/store
+import ./application { Application }
+import ./corrections { Corrections, End }
+import ./paging { Paging }
+
+// A department's name and a request's number, which is the list's order.
+pub type Place = (Text, Int)
+
+pub data Listed { place: Place, request: Frozen<Corrections>, end: End? }
+
+fn cursor(id: Str, place: Place) -> Text { "{id}.{place.0}.{place.1}" }
+
+// The last place on the page before. As in the store's lists, anything but one of this list's own
+// cursors gets the first page.
+pub fn page_follows(id: Str, paging: Paging) -> Place? {
+  (department, number) = (try paging.from.strip_prefix("{id}.")).cut('.')
+  ("{department}", try (try number).to_int())
+}
+
+// The application's open requests that come after a place.
+pub fn open_after(application: Application, after: Place?) -> List<Listed> {
+  var open = List<Listed>()
+  for department, review in application.reviews {
+    for number, request in review.requests {
+      place: Place = (department, number)
+      if after is some(last) and place <= last { continue }
+      open.push(Listed { place, request, end: none })
+    }
+  }
+
+  open
+}
+
+// The first page of these requests.
+pub fn page(id: Str, take requests: List<Listed>, paging: Paging) -> store.Page<Listed> {
+  requests.sort_by(listed => listed.place)
+  if requests.size <= paging.limit { return store.Page { items: requests } }
+
+  requests.truncate(paging.limit)
+  store.Page { next: cursor(id, requests[paging.limit - 1].place), items: requests }
+}
