@@ -45,7 +45,7 @@ fn Viewer.may_take(self, action: Action) -> Bool {
     :assign(_) | :charge(_) | :pay(_) | :waive(_) | :issue_permit => @standing is :clerk
     :approve(sign_off) => @standing == :reviewer(sign_off.department)
     :request_corrections(objection) => @standing == :reviewer(objection.department)
-    :submit_sheets(_) => @standing is :applicant
+    :answer(_) | :submit_sheets(_) => @standing is :applicant
   }
 }
 
@@ -232,7 +232,7 @@ fn State.attempt(
         viewer.standing is :clerk and @departments.row(assignment.department) is not none
       :approve(_) | :request_corrections(_) =>
         viewer.standing is :reviewer(own) and action.decided_by() == own
-      :submit_sheets(_) => viewer.standing is :applicant and viewer.id == was.applicant
+      :answer(_) | :submit_sheets(_) => viewer.standing is :applicant and viewer.id == was.applicant
       :charge(_) | :pay(_) | :waive(_) | :issue_permit => viewer.standing is :clerk
     })
 
@@ -259,7 +259,7 @@ fn State.save(edit self, edit tx: Tx, id: Str, application: Application, action:
 fn State.keep_ended(edit self, id: Str, was: Application, now: Application, end: End) {
   for department, review in was.reviews {
     for number, request in review.requests {
-      if not now.has_open(department, number) {
+      if now.request(department, number) is none {
         @ended_requests.insert((id, department, number), Ended { request, end })
       }
     }

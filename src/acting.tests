@@ -35,6 +35,7 @@ fn every_step(owner: TestClient, numbers: [Str]) -> List<Step> {
   steps = [
     step(clerk(), "PUT", "/reviews/fire", all_sheets),
     step(fire, "POST", "/reviews/fire/corrections", `{"revisions":{"A1":1},"comment":"No."}`),
+    step(owner, "POST", "/reviews/fire/corrections/1/answer", `{"comment":"See note 4."}`),
     step(owner, "POST", "/sheets", "\{\"sheets\":{drawings(["A1"], 2)}}"),
     step(fire, "POST", "/reviews/fire/approval", "\{\"revisions\":{seen}}"),
     step(clerk(), "PUT", "/reviews/fire", `{"sheets":[]}`),
@@ -49,7 +50,7 @@ fn every_step(owner: TestClient, numbers: [Str]) -> List<Step> {
   // A route that's added later has to be added above.
   for (method, pattern) in served_routes() {
     route = pattern.strip_prefix("/applications/:id") else continue
-    example = route.replace(":department", "fire").replace(":fee", "1")
+    example = route.replace(":department", "fire").replace(":fee", "1").replace(":number", "1")
     expect method is "GET" | "HEAD" or steps.any(it => it.method == method and it.route == example)
   }
 

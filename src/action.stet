@@ -1,7 +1,7 @@
 // The steps that people take on an application. Each is saved in its history, and shown there as
 // it is here.
 import json { Json }
-import ./corrections { Ending }
+import ./corrections { Cited, Ending }
 import ./department { DepartmentName }
 import ./fee { Cents }
 import ./sheet { Drawings, Revisions, SheetNumber }
@@ -12,6 +12,7 @@ pub type Action =
   | assign(Assignment)
   | approve(SignOff)
   | request_corrections(Objection)
+  | answer(Explanation)
   | submit_sheets(Submission)
   | charge(Charge)
   | pay(Receipt)
@@ -25,7 +26,13 @@ pub spec fn Action.decided_by(self) -> DepartmentName? {
   match self {
     :approve(sign_off) => sign_off.department
     :request_corrections(objection) => objection.department
-    :assign(_) | :submit_sheets(_) | :charge(_) | :pay(_) | :waive(_) | :issue_permit => none
+    :assign(_)
+      | :answer(_)
+      | :submit_sheets(_)
+      | :charge(_)
+      | :pay(_)
+      | :waive(_)
+      | :issue_permit => none
   }
 }
 
@@ -34,7 +41,13 @@ pub spec fn Action.withdraws(self, department: DepartmentName, number: Int) -> B
   @decided_by() == department and match self {
     :approve(sign_off) => sign_off.withdraws is some(numbers) and numbers.has(number)
     :request_corrections(objection) => objection.withdraws is some(numbers) and numbers.has(number)
-    :assign(_) | :submit_sheets(_) | :charge(_) | :pay(_) | :waive(_) | :issue_permit => false
+    :assign(_)
+      | :answer(_)
+      | :submit_sheets(_)
+      | :charge(_)
+      | :pay(_)
+      | :waive(_)
+      | :issue_permit => false
   }
 }
 
@@ -44,7 +57,7 @@ pub fn Action.ending(self) -> Ending? {
     :assign(_) => :removed
     :approve(_) | :request_corrections(_) => :withdrawn
     :submit_sheets(_) => :revised
-    :charge(_) | :pay(_) | :waive(_) | :issue_permit => none
+    :answer(_) | :charge(_) | :pay(_) | :waive(_) | :issue_permit => none
   }
 }
 
@@ -63,6 +76,14 @@ pub data Objection {
   revisions: Revisions,
   comment: Remark,
   withdraws: Set<Int>? = none,
+}
+
+// The applicant's answer to the department's request with this number.
+pub data Explanation {
+  department: DepartmentName,
+  request: Int,
+  comment: Remark,
+  sheets: Cited? = none,
 }
 
 // Sheets that are new or revised. It may repeat unchanged ones too.

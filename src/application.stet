@@ -1,8 +1,8 @@
 // An application for a permit, and every step that it can take. Nothing here asks who the caller
 // is or reads the clock.
 import server/store
-import ./action { Action, Assignment, Charge, Exemption, Objection, Receipt, SignOff }
-import ./corrections { Corrections }
+import ./action { Action, Assignment, Charge, Exemption, Explanation, Objection, Receipt, SignOff }
+import ./corrections { Answer, Corrections }
 import ./department { DepartmentName }
 import ./fee { Fee, Payment, Waiver }
 import ./refusal { Refusal }
@@ -14,6 +14,7 @@ import ./words { Label, Remark }
 
 const max_fees = 100
 const max_open_requests = 20  // in each review
+const max_answers = 3         // to each request
 
 pub type Application {
   pub readonly applicant: Text,  // a user's id
@@ -71,9 +72,10 @@ pub fn Application.concerns(self, department: DepartmentName) -> Bool {
   @reviews.get(department) is some(review) and review.stage is not :not_required
 }
 
-// Whether the department's request for corrections with this number is open.
-pub fn Application.has_open(self, department: DepartmentName, number: Int) -> Bool {
-  @reviews.get(department) is some(review) and review.requests.has(number)
+// The department's request for corrections with this number, if it's open.
+pub fn Application.request(self, department: DepartmentName, number: Int) -> Frozen<Corrections>? {
+  review = try @reviews.get(department)
+  review.requests.get(number)
 }
 
 // Whether the step names the department, or revises one of its sheets.
@@ -82,6 +84,7 @@ spec fn Application.involves(self, action: Action, department: DepartmentName) -
     :assign(assignment) => assignment.department == department
     :approve(sign_off) => sign_off.department == department
     :request_corrections(objection) => objection.department == department
+    :answer(explanation) => explanation.department == department
     :submit_sheets(submission) =>
       @reviews.get(department) is some(review) and @is_affected(review, submission.sheets)
     :charge(_) | :pay(_) | :waive(_) | :issue_permit => false
@@ -115,6 +118,7 @@ spec fn Application.has_recorded(self, objection: Objection, signature: Signatur
     and review.requests.get(review.requests_made) is some(asked)
     and asked.comment == objection.comment
     and asked.signature == signature
+    and asked.answers.is_empty()
     and every number: SheetNumber {
       asked.sheets.has(number) == objection.revisions.has(number)
         and asked.is_outstanding(number) == objection.revisions.has(number)
@@ -145,6 +149,7 @@ pub spec fn Application.allows(self, action: Action) -> Bool {
         not action.withdraws(objection.department, number) or review.requests.has(number)
       })
       and review.requests.size - (objection.withdraws?.size else 0) + 1 <= 20
+    :answer(explanation) => @allows_answer(explanation)
     :submit_sheets(submission) => @allows_revision(submission.sheets)
     :charge(_) => @fees.size < 100
     :pay(receipt) => @fees.get(receipt.fee - 1) is some(fee)
@@ -240,6 +245,36 @@ pub fn Application.apply(edit self, action: Action, signature: Signature) {
     @has_recorded(objection, signature)
   }
 
+  // An answer alone never ends a request, or changes any approval.
+  claim if action is :answer(_) {
+    every department, was in old @reviews {
+      @reviews.get(department) is some(review)
+        and (review.stage == was.stage
+          or (was.stage is :awaiting_applicant and review.stage is :in_review))
+        and every number, _ in was.requests { review.requests.has(number) }
+    }
+  }
+
+  // An answer is added to the request that it names, as it was given, and no other step changes an
+  // open request's answers.
+  claim every department: DepartmentName {
+    every number: Int {
+      if @request(department, number) is some(request) {
+        earlier = (old self).request(department, number)?.answers else []
+        if succeeds
+            and action is :answer(sent)
+            and sent.department == department
+            and sent.request == number {
+          request.answers.size == earlier.size + 1
+            and identical(request.answers[..earlier.size], earlier[..])
+            and is_answer_for(request.answers[earlier.size], sent, signature)
+        } else {
+          identical(request.answers, earlier)
+        }
+      }
+    }
+  }
+
   // A step leaves a department's review just as it was, unless it's about that department.
   claim every department: DepartmentName {
     (old self).involves(action, department)
@@ -316,6 +351,7 @@ pub fn Application.apply(edit self, action: Action, signature: Signature) {
     :assign(assignment) => @assign(assignment, signature.at)
     :approve(sign_off) => @approve(sign_off, signature)
     :request_corrections(objection) => @request_corrections(objection, signature)
+    :answer(explanation) => @answer(explanation, signature)
     :submit_sheets(submission) => @revise(submission.sheets, signature.at)
     :charge(charge) => @charge(charge)
     :pay(receipt) => @pay(receipt, signature)
@@ -419,6 +455,36 @@ fn Application.request_corrections(edit self, objection: Objection, signature: S
   review.request_corrections(Corrections(Set.of(revisions.keys()), comment, signature), withdrawn)
 }
 
+spec fn Application.allows_answer(self, explanation: Explanation) -> Bool {
+  @request(explanation.department, explanation.request) is some(request)
+    and request.is_waiting()
+    and request.answers.size < 3
+    and if explanation.sheets is some(cited) {
+      every sheet in cited { @sheets.has(sheet) }
+    } else {
+      true
+    }
+}
+
+spec fn is_answer_for(answer: Answer, sent: Explanation, signature: Signature) -> Bool {
+  answer.comment == sent.comment and answer.signature == signature and every sheet: SheetNumber {
+    answer.sheets.has(sheet) == (sent.sheets is some(cited) and cited.has(sheet))
+  }
+}
+
+fn Application.answer(edit self, explanation: Explanation, signature: Signature) {
+  require @permit is none
+
+  Explanation { department, request: number, comment, sheets } = explanation
+  request = @request(department, number) else fail Refusal.unknown_request
+  if not request.is_waiting() { fail Refusal.already_answered }
+
+  cited = sheets else Set()
+  if not cited.all(sheet => @sheets.has(sheet)) { fail Refusal.unknown_sheet }
+  if request.answers.size >= max_answers { fail Refusal.too_many_answers }
+  @reviews[department].answer(number, Answer { comment, sheets: cited, signature })
+}
+
 // Whether `drawings` has a different drawing for this sheet.
 spec fn Application.is_revised(self, number: SheetNumber, drawings: Drawings) -> Bool {
   drawings.has(number) and drawings.get(number) != @sheets.get(number)?.drawing
@@ -509,12 +575,12 @@ fn Application.revise(edit self, drawings: Drawings, now: Moment) {
     }
   }
 
-  // A department that asked for corrections waits until the last of them has been sent.
+  // A department waits until the last of the corrections that have no answer has been sent.
   claim if succeeds {
     every department, was in old @reviews {
       if was.stage is :awaiting_applicant {
         (@reviews.get(department)?.stage is some(:in_review)) == every _, asked in was.requests {
-          every number, is_outstanding in asked.sheets {
+          not asked.is_waiting() or every number, is_outstanding in asked.sheets {
             not is_outstanding or (old self).is_revised(number, drawings)
           }
         }

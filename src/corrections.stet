@@ -1,8 +1,13 @@
-// One request for corrections, and what became of it.
+// One request for corrections, its answers, and what became of it.
 import server/store
 import ./sheet { SheetNumber }
 import ./signature { Signature }
 import ./words { Remark }
+
+// The sheets that an answer refers to.
+pub type Cited = Set<SheetNumber> where it.size <= 20, "must have at most 20 sheets"
+
+pub data Answer { comment: Remark, sheets: Cited, signature: Signature }
 
 pub data Corrections {
   // Each sheet that it named, and whether the applicant has yet to revise it. With a second set for
@@ -10,6 +15,7 @@ pub data Corrections {
   sheets: Map<SheetNumber, Bool>,
   comment: Remark,
   signature: Signature,
+  answers: List<Answer> = [],  // They're numbered from 1.
 }
 
 pub Corrections is store.Row {
@@ -47,6 +53,9 @@ pub fn Corrections.new(
 
   Corrections { sheets, comment, signature }
 }
+
+// Whether the next move is the applicant's.
+pub fn Corrections.is_waiting(self) -> Bool { @answers.is_empty() }
 
 pub fn Corrections.is_outstanding(self, sheet: SheetNumber) -> Bool { @sheets.get(sheet) == true }
 

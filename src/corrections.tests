@@ -2,8 +2,8 @@
 import tasks
 import server/scenarios { Reply, TestClient, day, move_clock }
 import ./scenes {
-  applicant, application_body, apply_for_permit, approve_as, assign_sheets, days_used, drawings,
-  issue, object_as, reviewer, send_sheets, send_versions, with_server,
+  answer_as, request_path, applicant, application_body, apply_for_permit, approve_as, assign_sheets,
+  days_used, drawings, issue, object_as, reviewer, send_sheets, send_versions, with_server,
 }
 
 with scenarios
@@ -73,7 +73,8 @@ test "a colleague's request doesn't replace an earlier one" {
     expect both.text_at("reviews.fire.corrections.comment") == "Add sprinklers."
     expect both.json_at("reviews.fire.corrections.requested") != freds
     expect both.json_at("reviews.fire.corrections.requests.0")
-      == "\{\"number\":1,\"outstanding\":[\"A-1\"],\"comment\":\"Widen the exit.\",\"requested\":{freds}}"
+      == "\{\"number\":1,\"outstanding\":[\"A-1\"],\"comment\":\"Widen the exit.\",\"requested\":{freds},"
+        + `"status":"waiting","answers":[]}`
 
     revised = send_sheets(plan.ann, plan.path, ["A-2"], 2)
     expect revised.text_at("reviews.fire.status") == "awaiting_applicant"
@@ -282,8 +283,9 @@ test "an applicant who has sent 100,000 sheets can answer a request, and send no
     expect_over_quota(send_sheets(ann, path, ["A-1"], 3))
     expect_over_quota(ann.post("/applications", application_body(drawings(["A-1"], 3))))
 
-    // Being past the quota doesn't stop the next answer, or a repeat of it.
+    // Being past the quota doesn't stop a written answer, a correction after it, or a repeat.
     expect plan.ask(plan.fred, `{"A-1":2}`, "Wider still.").status() == 200
+    expect answer_as(ann, request_path(path, "fire", 2), ["A-2"]).status() == 200
     keyed = ann.with_header("idempotency-key", "once")
     for _ in 0..2 {
       expect send_sheets(keyed, path, ["A-1"], 3).int_at("sheets.A-1.revision") == 3

@@ -19,7 +19,7 @@ test "an ended request is listed with all that it named, after the step that end
     requested = asked.json_at("reviews.fire.corrections.requested")
     expect ann.get("{path}/corrections").json_at("requests.0")
       == `{"department":"fire","number":1,"sheets":["A2","A1"],"comment":"Widen the exit.",`
-        + "\"requested\":{requested},\"status\":\"waiting\"}"
+        + "\"requested\":{requested},\"answers\":[],\"status\":\"waiting\"}"
 
     _ = assign_sheets(path, "fire", ["A1", "A3"], "It's zoning's.")
     _ = send_sheets(ann, path, ["A3"], 2)

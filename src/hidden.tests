@@ -3,8 +3,8 @@
 import server/scenarios { Reply, TestClient, anonymous, day, move_clock }
 import server/two_worlds
 import ./scenes {
-  applicant, application_body, apply_for_permit, approve_as, assign_sheets, charge_fee, drawings,
-  object_as, reviewer, send_sheets, with_server,
+  answer_as, request_path, applicant, application_body, apply_for_permit, approve_as, assign_sheets,
+  charge_fee, drawings, object_as, reviewer, send_sheets, with_server,
 }
 
 with scenarios
@@ -25,6 +25,7 @@ fn pry(outsider: TestClient, secret: Reply) {
   for version in [1, 2] { _ = send_sheets(outsider, path, ["A1"], version) }
   for department in ["fire", "zoning"] {
     _ = object_as(outsider, path, department, `{"A1":1}`)
+    _ = answer_as(outsider, request_path(path, department, 1))
     _ = approve_as(outsider, path, department, `{"A1":1}`)
   }
 

@@ -4,8 +4,8 @@ import server/access_test { Customer }
 import server/request_search
 import server/scenarios { anonymous, checkpoint, fill_in_path, served_routes }
 import ./scenes {
-  apply_for_permit, approve_as, assign_sheets, charge_fee, clerk, issue, object_as, pay_fee,
-  reviewer, send_sheets, waive_fee, with_server,
+  answer_as, request_path, apply_for_permit, approve_as, assign_sheets, charge_fee, clerk, issue,
+  object_as, pay_fee, reviewer, send_sheets, waive_fee, with_server,
 }
 
 with scenarios
@@ -22,6 +22,7 @@ fn set_up_customer(name: Str) -> Customer {
     path = apply_for_permit(applicant, ["A1", "A2"], address: "{name} Street")
     _ = assign_sheets(path, "fire", ["A1", "A2"])
     _ = object_as(fire, path, "fire", `{"A1":1}`)
+    _ = answer_as(applicant, request_path(path, "fire", 1), ["A2"])
     _ = send_sheets(applicant, path, ["A1", "A2"], 2)
     _ = charge_fee(path, 2)
     _ = pay_fee(path, 1, 1, "R1")
@@ -40,7 +41,9 @@ fn set_up_customer(name: Str) -> Customer {
       "/users/*",
       "/reviews/*",
       "PUT /departments/*",
-      "/applications/:id/reviews/*",
+      "PUT {reviews}",
+      "{reviews}/approval",
+      "{reviews}/corrections",
       "/applications/:id/fees/*",
       "/applications/:id/permit",
     ],

@@ -18,6 +18,7 @@ pub fn may_change(author: Author, was: Application, now: Application) -> Bool {
     and (author.is_clerk or clerks_part_is_same(was, now))
     and (author.id == was.applicant or now.sheets == was.sheets)
     and decides_for_no_other(author, was, now)
+    and answers_for_no_other(author, was, now)
 }
 
 fn is_same_project(was: Application, now: Application) -> Bool {
@@ -51,6 +52,14 @@ fn decides_for_no_other(author: Author, was: Application, now: Application) -> B
         else return review.stage is not :approved(_) and review.requests_made == 0
       keeps_decision(earlier, review, revised)
     })
+}
+
+// Only the applicant adds an answer.
+fn answers_for_no_other(author: Author, was: Application, now: Application) -> Bool {
+  now.reviews.all((department, review) => review.requests.all((number, request) => {
+    earlier = was.request(department, number)?.answers else []
+    author.id == was.applicant or request.answers.size == earlier.size
+  }))
 }
 
 fn revised_sheets(was: Application, now: Application) -> Set<SheetNumber> {
@@ -102,19 +111,18 @@ fn keeps_request(was: Review, now: Review, number: Int, revised: Set<SheetNumber
     })
 }
 
-// Whether every request for corrections that was open is still on record, in the application or
-// among those that have ended.
+// Whether every request for corrections that was open is still on record with its answers, in the
+// application or among those that have ended.
 pub fn keeps_requests(
   was: Application,
   now: Application,
   find_ended: fn(DepartmentName, Int) -> Ended?,
 ) -> Bool {
   was.reviews.all((department, review) => review.requests.all((number, asked) => {
-    if now.reviews.get(department) is some(later) and later.requests.get(number) is some(left) {
-      keeps_words(asked, left)
-    } else {
-      find_ended(department, number) is some(ended) and keeps_words(asked, ended.request)
-    }
+    if now.request(department, number) is some(left) { return keeps_words(asked, left) }
+    find_ended(department, number) is some(ended)
+      and keeps_words(asked, ended.request)
+      and ended.request.answers == asked.answers
   }))
 }
 
@@ -122,6 +130,7 @@ fn keeps_words(was: Corrections, now: Corrections) -> Bool {
   now.comment == was.comment
     and now.signature == was.signature
     and now.sheets.keys() == was.sheets.keys()
+    and now.answers.first_items(was.answers.size) == was.answers
 }
 
 // Whether every fee, payment and waiver is still there, as it was recorded.

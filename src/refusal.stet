@@ -11,6 +11,8 @@ pub table Refusal       | message: Literal {
   unknown_request       | "This department has no open request for corrections with that number."
   corrections_open      | "A reviewer has to withdraw the open request, or a clerk give a reason."
   too_many_corrections  | "This department would have too many open requests for corrections."
+  already_answered      | "That request has an answer that the department hasn't ruled on."
+  too_many_answers      | "That request has had too many answers."
   nothing_revised       | "Those sheets are the same as the current ones."
   too_many_sheets       | "The application would have too many sheets."
   too_many_revisions    | "A sheet has had too many revisions."

@@ -1,6 +1,6 @@
 // One department's review of one application.
 import server/store
-import ./corrections { Corrections, CorrectionsV1 }
+import ./corrections { Answer, Corrections, CorrectionsV1 }
 import ./review_clock { ReviewClock }
 import ./sheet { Revision, SheetNumber }
 import ./signature { Signature }
@@ -31,7 +31,8 @@ pub type Review {
   // The clock runs exactly while the next move is the department's.
   claim @clock.is_running() == (@stage is :in_review)
   claim @sheets.is_empty() == (@stage is :not_required)
-  claim @requests.is_empty() == (@stage is not :awaiting_applicant)
+  claim (@stage is :awaiting_applicant) == any _, request in @requests { request.is_waiting() }
+  claim if @stage is :approved(_) { @requests.is_empty() }
   // A request is only open while there's a sheet of the department's for the applicant to revise.
   claim every _, request in @requests {
     (any _, is_outstanding in request.sheets { is_outstanding })
@@ -149,6 +150,11 @@ pub spec fn Review.follows_from(self, was: Review, is_revised: fn(SheetNumber) -
     and if approval_applies { @stage == was.stage } else { @stage is not :approved(_) }
 }
 
+// The stage of a review that has sheets and no approval.
+fn stage_for(requests: Requests) -> Stage {
+  if requests.any((_, request) => request.is_waiting()) { :awaiting_applicant } else { :in_review }
+}
+
 // The clock as it should be once a review has entered `stage`.
 fn clock_for(stage: Stage, take clock: ReviewClock, now: Moment) -> ReviewClock {
   if stage is :in_review { clock.run(now) } else { clock.stop(now) }
@@ -161,6 +167,7 @@ fn still_open(requests: Requests, is_wanted: fn(SheetNumber) -> Bool) -> Request
     requests.get(number) is some(asked)
       and left.comment == asked.comment
       and left.signature == asked.signature
+      and identical(left.answers, asked.answers)
       and (any _, is_outstanding in left.sheets { is_outstanding })
       and every sheet: SheetNumber {
         left.sheets.has(sheet) == asked.sheets.has(sheet)
@@ -194,9 +201,8 @@ pub fn Review.assign(edit self, sheets: Set<SheetNumber>, now: Moment) {
   requests = still_open(@requests, sheet => sheets.has(sheet))
   stage: Stage = match @stage {
     _ if sheets.is_empty() => :not_required
-    _ if not requests.is_empty() => :awaiting_applicant
     :approved(approval) if @sheets.has_all(sheets) => :approved(approval)
-    :approved(_) | :awaiting_applicant | :in_review | :not_required => :in_review
+    :approved(_) | :awaiting_applicant | :in_review | :not_required => stage_for(requests)
   }
 
   self = Review { ..self, sheets, stage, requests, clock: clock_for(stage, @clock, now) }
@@ -213,7 +219,7 @@ pub fn Review.approve(edit self, approval: Approval) {
 
 // Adds a request to those that are open and aren't `withdrawn`. This ends an approval.
 pub fn Review.request_corrections(edit self, request: Corrections, withdrawn: Set<Int>) {
-  proved require not request.sheets.is_empty()
+  proved require request.answers.is_empty() and not request.sheets.is_empty()
   proved require every sheet, is_outstanding in request.sheets {
     is_outstanding and @sheets.has(sheet)
   }
@@ -238,6 +244,14 @@ pub fn Review.request_corrections(edit self, request: Corrections, withdrawn: Se
   @requests[@requests_made] = Frozen.of(request)
 }
 
+pub fn Review.answer(edit self, number: Int, answer: Answer) {
+  require @requests.has(number)
+
+  @requests[number].edit_value(request => request.answers.push(answer))
+  @stage = stage_for(@requests)
+  @clock = clock_for(@stage, @clock, answer.signature.at)
+}
+
 // Takes in that the applicant has revised these sheets.
 pub fn Review.note_revised(edit self, revised: Set<SheetNumber>, now: Moment) {
   claim identical(@sheets, old @sheets)
@@ -249,27 +263,35 @@ pub fn Review.note_revised(edit self, revised: Set<SheetNumber>, now: Moment) {
     @stage is :in_review
   }
 
-  // The wait ends once every sheet that the department asked about has been revised.
+  // The wait ends once every sheet of the waiting requests has been revised.
   claim if old @stage is :awaiting_applicant {
     (@stage is :in_review) == every _, asked in old @requests {
-      every sheet, is_outstanding in asked.sheets { not is_outstanding or revised.has(sheet) }
+      not asked.is_waiting()
+        or every sheet, is_outstanding in asked.sheets { not is_outstanding or revised.has(sheet) }
     }
   }
 
   if not @sheets.has_any(revised) { return }
 
   @requests = still_open(@requests, sheet => not revised.has(sheet))
-  if @requests.is_empty() {
-    @stage = :in_review
-    @clock.run(now)
-  }
+  @stage = stage_for(@requests)
+  @clock = clock_for(@stage, @clock, now)
 }
 
-// However long a department waits, as it does while any of its requests is open, it isn't charged
-// for that and doesn't become overdue.
+// However long a department waits, as it does while any of its requests is waiting, it isn't
+// charged for that and doesn't become overdue.
 pub proof fn waiting_is_free(review: Review, allowed: ReviewDays, now: Moment, later: Moment) {
-  require review.stage is not :in_review or not review.requests.is_empty()
+  require review.stage is not :in_review
+    or any _, request in review.requests { request.is_waiting() }
 
   claim review.clock.used(later) == review.clock.used(now)
   claim not review.clock.is_overdue(allowed, later)
+}
+
+// A department whose open requests have all been answered can't put off its ruling for free.
+pub proof fn answers_run_the_clock(review: Review) {
+  require not review.requests.is_empty()
+  require every _, request in review.requests { not request.is_waiting() }
+
+  claim review.stage is :in_review and review.clock.is_running()
 }

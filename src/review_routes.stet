@@ -1,9 +1,11 @@
-// A clerk assigns sheets to departments, which then review them.
+// A clerk assigns sheets to departments, which then review them. The applicant may answer their
+// requests for corrections.
 import json { Json }
 import server/http { Request, Response, SignedIn, Staff }
 import server/verbs { Verbs }
 import ./acting { act, act_as_clerk }
-import ./action { Assignment, Objection, SignOff }
+import ./action { Assignment, Explanation, Objection, SignOff }
+import ./corrections { Cited }
 import ./department { DepartmentName }
 import ./sheet { Revisions, SheetNumber }
 import ./words { Remark }
@@ -12,6 +14,7 @@ pub fn add_routes(edit router: http.Router<Text>) {
   router.write("PUT /applications/:id/reviews/:department", assign)
   router.write("POST /applications/:id/reviews/:department/approval", approve)
   router.write("POST /applications/:id/reviews/:department/corrections", request_corrections)
+  router.write("POST /applications/:id/reviews/:department/corrections/:number/answer", answer)
 }
 
 data SheetList is Json { sheets: Set<SheetNumber>, reason: Remark? }
@@ -55,4 +58,18 @@ fn request_corrections(
   NewCorrections { revisions, comment, withdraws } = new
   objection = Objection { department, revisions, comment, withdraws }
   act(caller, request, id, :request_corrections(objection))
+}
+
+data NewAnswer is Json { comment: Remark, sheets: Cited? }
+
+fn answer(
+  caller: SignedIn<Text>,
+  request: Request,
+  id: Str,
+  department: DepartmentName,
+  number: Int,
+  new: NewAnswer,
+) -> Response {
+  NewAnswer { comment, sheets } = new
+  act(caller, request, id, :answer(Explanation { department, request: number, comment, sheets }))
 }

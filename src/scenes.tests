@@ -105,6 +105,22 @@ pub fn object_as(
   reviewer.post("{path}/reviews/{department}/corrections", body)
 }
 
+// The path of a department's request for corrections.
+pub fn request_path(path: Str, department: Str, number: Int) -> Text {
+  "{path}/reviews/{department}/corrections/{number}"
+}
+
+pub fn answer_as(
+  applicant: TestClient,
+  request: Str,
+  cited: [Str] = [],
+  comment: Str = "It's in note 4.",
+) -> Reply {
+  var body = json.object().put("comment", comment)
+  if not cited.is_empty() { body = body.put("sheets", cited.map(it => "{it}")) }
+  applicant.post("{request}/answer", body.finish())
+}
+
 // The department, number and status of each request on a page of the list of corrections.
 pub fn listed(page: Reply) -> List<Text> {
   List.filled_by(page.int_at("requests.size"), at => {

@@ -188,7 +188,7 @@ pub State is saved_state.Stored {
     })
 
     kept_requests =
-      tx.keeps_rule("no request for corrections is dropped or reworded", requests_are_kept)
+      tx.keeps_rule("no request, answer or ruling is dropped or reworded", requests_are_kept)
     proved require kept_requests
 
     ends_are_final = ended_requests.all_old_rows(before.ended_requests, _ => false)

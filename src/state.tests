@@ -1,6 +1,6 @@
 // These tests break each rule in `State.rules` on purpose. The routes never do, so nothing else
 // would notice if a rule were weakened or removed.
-import ./action { Assignment, Charge, Exemption, Objection, Receipt, SignOff }
+import ./action { Assignment, Charge, Exemption, Explanation, Objection, Receipt, SignOff }
 import ./fee { Cents }
 import ./sheet { Drawing, Revisions, SheetNumber }
 
@@ -48,6 +48,10 @@ fn approval() -> Action {
 
 fn objection(comment: Remark) -> Action {
   :request_corrections(Objection { department: "fire", revisions: first_revision(), comment })
+}
+
+fn answer(comment: Remark) -> Action {
+  :answer(Explanation { department: "fire", request: 1, comment })
 }
 
 fn revision(version: Int) -> Action { :submit_sheets(Submission { sheets: drawings(1, version) }) }
@@ -153,6 +157,13 @@ test "not even its own department rewords a request, or ends it without a record
     force(edit after, edit tx, withdrawal)
     after.ended_requests.clear()
   }) == []
+}
+
+test "only the applicant answers a request, and nobody drops or rewords an answer" {
+  asked = objection("No.")
+  expect who_may_take(state_after([asked]), answer("Yes.")) == ["ann"]
+  expect who_may_swap([asked, answer("Yes.")], [asked]) == []
+  expect who_may_swap([asked, answer("Yes.")], [asked, answer("Maybe.")]) == []
 }
 
 test "a request that has ended is never dropped or edited" {

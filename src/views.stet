@@ -2,7 +2,7 @@
 // stored field isn't sent by accident.
 import json { Json }
 import ./application { Application }
-import ./corrections { End }
+import ./corrections { Corrections, End }
 import ./corrections_list { Listed }
 import ./fee { Fee }
 import ./refusal { Refusal }
@@ -23,7 +23,39 @@ fn status(stage: Stage) -> Status {
   }
 }
 
-pub data RequestView { number: Int, outstanding: List<Text>, comment: Text, requested: Signature }
+pub type RequestStatus = waiting | answered | revised | withdrawn | removed
+
+fn request_status(request: Corrections, end: End?) -> RequestStatus {
+  match end?.ending {
+    none => if request.is_waiting() { :waiting } else { :answered }
+    some(:revised) => :revised
+    some(:withdrawn) => :withdrawn
+    some(:removed) => :removed
+  }
+}
+
+pub data AnswerView { number: Int, comment: Text, sheets: List<Text>, answered: Signature }
+
+fn answer_views(request: Corrections) -> List<AnswerView> {
+  List.filled_by(request.answers.size, at => {
+    answer = request.answers[at]
+    AnswerView {
+      number: at + 1,
+      comment: answer.comment,
+      sheets: answer.sheets.map(sheet => "{sheet}"),
+      answered: answer.signature,
+    }
+  })
+}
+
+pub data RequestView {
+  number: Int,
+  outstanding: List<Text>,
+  comment: Text,
+  requested: Signature,
+  status: RequestStatus,
+  answers: List<AnswerView>,
+}
 
 pub data CorrectionsView {
   outstanding: List<Text>,  // of all the open requests
@@ -40,6 +72,8 @@ fn corrections_view(review: Review) -> CorrectionsView? {
     }),
     comment: request.comment,
     requested: request.signature,
+    status: request_status(request, none),
+    answers: answer_views(request),
   })
 
   newest = try requests.last()
@@ -51,17 +85,6 @@ fn corrections_view(review: Review) -> CorrectionsView? {
   }
 }
 
-pub type RequestStatus = waiting | revised | withdrawn | removed
-
-fn request_status(end: End?) -> RequestStatus {
-  match end?.ending {
-    none => :waiting
-    some(:revised) => :revised
-    some(:withdrawn) => :withdrawn
-    some(:removed) => :removed
-  }
-}
-
 // A request in the list of corrections.
 pub data ListedView {
   department: Text,
@@ -69,6 +92,7 @@ pub data ListedView {
   sheets: List<Text>,  // all that it named
   comment: Text,
   requested: Signature,
+  answers: List<AnswerView>,
   status: RequestStatus,
   ended: Signature?,
 }
@@ -83,7 +107,8 @@ pub fn listed_view(listed: Listed) -> ListedView {
     sheets: request.sheets.map((sheet, _) => "{sheet}"),
     comment: request.comment,
     requested: request.signature,
-    status: request_status(end),
+    answers: answer_views(request),
+    status: request_status(request, end),
     ended: end?.signature,
   }
 }

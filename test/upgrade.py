@@ -12,6 +12,7 @@ from contextlib import contextmanager
 from pathlib import Path
 
 CLERK = "the-clerks-token-for-this-script"
+WAITING = {"status": "waiting", "answers": []}
 
 
 def unpack(name):
@@ -70,7 +71,7 @@ def upgrade_from_before_numbers():
     was, history = unpack("before_numbers")
     path = f"/applications/{was['id']}"
     corrections = was["reviews"]["fire"]["corrections"]
-    corrections["requests"] = [{"number": 1, **corrections}]
+    corrections["requests"] = [{"number": 1, **corrections, **WAITING}]
     next_requests = [
         ("fire", {"A-2": 1}, [1, 2]),
         ("zoning", {"Z-1": 2}, [1]),
@@ -97,12 +98,20 @@ def upgrade_from_before_answers():
     path = f"/applications/{was['id']}"
 
     request = was["reviews"]["fire"]["corrections"]["requests"][0]
-    listed = {**request, "department": "fire", "sheets": ["A-2"], "status": "waiting"}
+    request.update(WAITING)
+    listed = {**request, "department": "fire", "sheets": ["A-2"]}
     del listed["outstanding"]
 
     with serving("before_answers"):
         expect_same(path, was, history)
         assert call(CLERK, "GET", f"{path}/corrections") == {"requests": [listed]}
+        ann = call(CLERK, "POST", f"/users/{was['applicant']}/token")["token"]
+        call(ann, "POST", f"{path}/reviews/fire/corrections/2/answer", {"comment": "See note 4."})
+
+    with serving("before_answers"):
+        assert call(ann, "GET", path)["reviews"]["fire"]["status"] == "in_review"
+        [answered] = call(ann, "GET", f"{path}/corrections")["requests"]
+        assert (answered["status"], answered["sheets"]) == ("answered", ["A-2"]), answered
 
 
 upgrade_from_before_numbers()

@@ -1,0 +1,138 @@
+// Written answers to requests for corrections, and the rulings on them, through the routes.
+import server/scenarios { Reply, TestClient, day, move_clock }
+import ./scenes {
+  answer_as, applicant, apply_for_permit, approve_as, assign_sheets, clerk, days_used, listed,
+  object_as, request_path, reviewer, send_sheets, with_server,
+}
+
+with scenarios
+
+// Fred and Gina both review for fire, and Zoe for zoning.
+data Plan { path: Text, ann: TestClient, fred: TestClient, gina: TestClient, zoe: TestClient }
+
+// Zoning has approved A-1. Fire has A-1 and A-2, and after nine of its ten days Fred has made
+// request 1 on A-1.
+fn plan_with_freds_request() -> Plan {
+  (ann, fred, gina, zoe) =
+    (applicant("ann"), reviewer("fire"), reviewer("fire"), reviewer("zoning"))
+  path = apply_for_permit(ann, ["A-1", "A-2"])
+  _ = assign_sheets(path, "zoning", ["A-1"])
+  expect approve_as(zoe, path, "zoning", `{"A-1":1}`).status() == 200
+
+  _ = assign_sheets(path, "fire", ["A-1", "A-2"])
+  move_clock(day * 9)
+  asked = object_as(fred, path, "fire", `{"A-1":1}`, comment: "Show the occupant load.")
+  expect asked.status() == 200
+  Plan { path, ann, fred, gina, zoe }
+}
+
+fn Plan.request(self, number: Int) -> Text { request_path(@path, "fire", number) }
+
+fn Plan.answer(self, number: Int, cited: [Str] = []) -> Reply {
+  answer_as(@ann, @request(number), cited)
+}
+
+fn Plan.list(self) -> Reply { @ann.get("{@path}/corrections") }
+
+// The latest step, as the history shows it.
+fn Plan.last_step(self) -> Text {
+  history = @ann.get("{@path}/history")
+  history.json_at("events.{history.int_at("events.size") - 1}.action")
+}
+
+// Who took the latest step, and when, as a signature.
+fn Plan.last_signature(self) -> Text {
+  history = @ann.get("{@path}/history")
+  event = "events.{history.int_at("events.size") - 1}"
+  "\{\"by\":{history.json_at("{event}.by")},\"at\":{history.json_at("{event}.at")}}"
+}
+
+fn fire_status(reply: Reply) -> Text { reply.text_at("reviews.fire.status") }
+
+fn is_queued(list: Str) -> Bool { clerk().get("/reviews/{list}").contains(`"fire"`) }
+
+fn expect_refused(reply: Reply, code: Str) {
+  expect reply.status() == 409 and reply.text_at("error") == code
+}
+
+const first_request = "reviews.fire.corrections.requests.0"
+
+test "an answer resumes the department's clock, and leaves the request open" {
+  with_server(() => {
+    plan = plan_with_freds_request()
+    zoning = plan.ann.get(plan.path).json_at("reviews.zoning")
+    move_clock(day * 30)
+    answered = plan.answer(1)
+    expect fire_status(answered) == "in_review" and days_used(answered, "fire") == 9
+    expect is_queued("open") and not is_queued("overdue")
+    expect answered.json_at("reviews.zoning") == zoning
+    expect answered.text_at("{first_request}.status") == "answered"
+    expect answered.json_at("reviews.fire.corrections.outstanding") == `["A-1"]`
+    expect answered.json_at("{first_request}.answers")
+      == `[{"number":1,"comment":"It's in note 4.","sheets":[],"answered":`
+        + "{plan.last_signature()}}]"
+    expect plan.last_step()
+      == `{"type":"answer","department":"fire","request":1,"comment":"It's in note 4."}`
+
+    approval = approve_as(plan.gina, plan.path, "fire", `{"A-1":1,"A-2":1}`)
+    expect_refused(approval, "corrections_open")
+    expect_refused(plan.answer(1, ["Z-9"]), "already_answered")
+  })
+}
+
+test "an answered request ends when its sheet is taken away with a reason, or it's withdrawn" {
+  with_server(() => {
+    plan = plan_with_freds_request()
+    _ = plan.answer(1)
+    expect_refused(assign_sheets(plan.path, "fire", ["A-2"]), "corrections_open")
+    expect assign_sheets(plan.path, "fire", ["A-2"], "It's zoning's.").status() == 200
+    expect listed(plan.list()) == ["fire 1 removed"]
+    expect plan.list().int_at("requests.0.answers.size") == 1
+
+    _ = object_as(plan.fred, plan.path, "fire", `{"A-2":1}`)
+    _ = plan.answer(2)
+    expect fire_status(approve_as(plan.gina, plan.path, "fire", `{"A-2":1}`, [2])) == "approved"
+    expect listed(plan.list()) == ["fire 1 removed", "fire 2 withdrawn"]
+    expect not plan.list().contains("accepted") and not plan.list().contains("rejected")
+  })
+}
+
+test "an answered request counts toward the 20" {
+  with_server(() => {
+    plan = plan_with_freds_request()
+    for _ in 2..=20 { _ = object_as(plan.fred, plan.path, "fire", `{"A-1":1}`) }
+    for number in 1..=20 {
+      expect (fire_status(plan.answer(number)) == "in_review") == (number == 20)
+    }
+
+    expect_refused(object_as(plan.fred, plan.path, "fire", `{"A-1":1}`), "too_many_corrections")
+  })
+}
+
+test "only the applicant answers, and only an open request, citing sheets that exist" {
+  with_server(() => {
+    plan = plan_with_freds_request()
+    for other in [clerk(), plan.fred] { expect answer_as(other, plan.request(1)).status() == 403 }
+    expect answer_as(applicant("bo"), plan.request(1)).status() == 404
+
+    for comment in ["", " ", "x".repeat(4_001)] {
+      expect answer_as(plan.ann, plan.request(1), comment: comment).status() == 400
+    }
+
+    expect plan.answer(1, ["A-1", "A-1"]).status() == 400
+    expect_refused(plan.answer(1, ["Z-9"]), "unknown_sheet")
+    for number in [2, 0, -1] {
+      expect_refused(plan.answer(number, ["Z-9"]), "unknown_request")
+    }
+
+    for department in ["zoning", "parks"] {
+      expect_refused(answer_as(plan.ann, request_path(plan.path, department, 1)), "unknown_request")
+    }
+
+    numbers = List.filled_by(21, at => "B-{at}")
+    cited = numbers.map(it => it[..])
+    _ = send_sheets(plan.ann, plan.path, cited, 1)
+    expect plan.answer(1, cited).status() == 400
+    expect plan.answer(1, cited[..20]).int_at("{first_request}.answers.0.sheets.size") == 20
+  })
+}
