@@ -13,6 +13,7 @@ pub type Action =
   | approve(SignOff)
   | request_corrections(Objection)
   | answer(Explanation)
+  | reject_answer(Rebuttal)
   | submit_sheets(Submission)
   | charge(Charge)
   | pay(Receipt)
@@ -21,11 +22,12 @@ pub type Action =
 
 pub Action is Json { tag = :member("type") }
 
-// The department whose decision this is, if it's one.
+// The department whose decision or ruling this is, if it's one.
 pub spec fn Action.decided_by(self) -> DepartmentName? {
   match self {
     :approve(sign_off) => sign_off.department
     :request_corrections(objection) => objection.department
+    :reject_answer(rebuttal) => rebuttal.department
     :assign(_)
       | :answer(_)
       | :submit_sheets(_)
@@ -47,6 +49,7 @@ pub spec fn Action.withdraws(self, department: DepartmentName, number: Int) -> B
       | :charge(_)
       | :pay(_)
       | :waive(_)
+      | :reject_answer(_)
       | :issue_permit => false
   }
 }
@@ -57,7 +60,7 @@ pub fn Action.ending(self) -> Ending? {
     :assign(_) => :removed
     :approve(_) | :request_corrections(_) => :withdrawn
     :submit_sheets(_) => :revised
-    :answer(_) | :charge(_) | :pay(_) | :waive(_) | :issue_permit => none
+    :answer(_) | :reject_answer(_) | :charge(_) | :pay(_) | :waive(_) | :issue_permit => none
   }
 }
 
@@ -85,6 +88,9 @@ pub data Explanation {
   comment: Remark,
   sheets: Cited? = none,
 }
+
+// `answer` is the number of the answer that the reviewer read.
+pub data Rebuttal { department: DepartmentName, request: Int, answer: Int, reason: Remark }
 
 // Sheets that are new or revised. It may repeat unchanged ones too.
 pub data Submission { sheets: Drawings }

@@ -1,8 +1,9 @@
 // Written answers to requests for corrections, and the rulings on them, through the routes.
+import time
 import server/scenarios { Reply, TestClient, day, move_clock }
 import ./scenes {
-  answer_as, applicant, apply_for_permit, approve_as, assign_sheets, clerk, days_used, listed,
-  object_as, request_path, reviewer, send_sheets, with_server,
+  answer_as, reject_as, applicant, apply_for_permit, approve_as, assign_sheets, clerk, days_used,
+  listed, object_as, request_path, reviewer, send_sheets, with_server,
 }
 
 with scenarios
@@ -134,5 +135,86 @@ test "only the applicant answers, and only an open request, citing sheets that e
     _ = send_sheets(plan.ann, plan.path, cited, 1)
     expect plan.answer(1, cited).status() == 400
     expect plan.answer(1, cited[..20]).int_at("{first_request}.answers.0.sheets.size") == 20
+  })
+}
+
+test "a rejection makes the request wait again, for up to three answers" {
+  with_server(() => {
+    plan = plan_with_freds_request()
+    request = plan.request(1)
+    expect_refused(reject_as(plan.fred, request, each(0, 1)), "unknown_answer")
+    _ = plan.answer(1)
+    expect_refused(plan.answer(1), "already_answered")
+
+    rejected = reject_as(plan.fred, request, 1)
+    expect fire_status(rejected) == "awaiting_applicant"
+    expect not rejected.json_at("reviews.fire").contains("due_at")
+    expect rejected.text_at("{first_request}.status") == "waiting"
+    expect rejected.int_at("{first_request}.number") == 1
+    expect rejected.json_at("{first_request}.outstanding") == `["A-1"]`
+    expect rejected.json_at("{first_request}.answers.0.rejected") == plan.last_signature()
+    expect rejected.text_at("{first_request}.answers.0.reason") == "Note 4 is for the old layout."
+    expect plan.last_step()
+      == `{"type":"reject_answer","department":"fire","request":1,"answer":1,`
+        + `"reason":"Note 4 is for the old layout."}`
+    expect_refused(reject_as(plan.gina, request, 1), "unknown_answer")
+
+    for number in 2..=3 {
+      expect fire_status(plan.answer(1)) == "in_review"
+      for other in [number - 1, number + 1] {
+        expect_refused(reject_as(plan.gina, request, other), "unknown_answer")
+      }
+
+      expect fire_status(reject_as(plan.fred, request, number)) == "awaiting_applicant"
+    }
+
+    expect_refused(plan.answer(1, ["Z-9"]), "unknown_sheet")
+    expect_refused(plan.answer(1), "too_many_answers")
+
+    answers = plan.list().json_at("requests.0.answers")
+    revised = send_sheets(plan.ann, plan.path, ["A-1"], 2)
+    expect fire_status(revised) == "in_review"
+    expect revised.text_at("reviews.zoning.status") == "in_review"
+    expect listed(plan.list()) == ["fire 1 revised"]
+    expect plan.list().json_at("requests.0.answers") == answers
+    expect answers.count(`"rejected"`) == 3
+    expect_refused(reject_as(plan.fred, request, 3), "unknown_request")
+  })
+}
+
+test "a department that doesn't rule becomes overdue, and a rejection stops its clock" {
+  with_server(() => {
+    plan = plan_with_freds_request()
+    move_clock(day * 30)
+    answered = plan.answer(1)
+    due = time.parse(answered.text_at("reviews.fire.time.due_at")) else panic("it's a time")
+    expect days_used(answered, "fire") == 9 and day - 1m < due - Clock.now() <= day
+
+    move_clock(day * 2)
+    expect is_queued("overdue")
+    expect days_used(reject_as(plan.fred, plan.request(1), 1), "fire") == 11
+    expect not is_queued("open") and not is_queued("overdue")
+
+    move_clock(day * 5)
+    expect days_used(plan.answer(1), "fire") == 11 and is_queued("overdue")
+  })
+}
+
+test "only the department's own reviewers rule, and a rejection has a reason" {
+  with_server(() => {
+    plan = plan_with_freds_request()
+    _ = plan.answer(1)
+    request = plan.request(1)
+    for other in [plan.ann, clerk(), plan.zoe] {
+      expect reject_as(other, request, 1).status() == 403
+    }
+
+    expect plan.fred.post("{request}/rejection", `{"answer":1}`).status() == 400
+    expect plan.fred.post("{request}/rejection", `{"reason":"No."}`).status() == 400
+    for reason in ["", " ", "x".repeat(4_001)] {
+      expect reject_as(plan.fred, request, 1, reason).status() == 400
+    }
+
+    expect listed(plan.list()) == ["fire 1 answered"]
   })
 }

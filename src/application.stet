@@ -1,8 +1,10 @@
 // An application for a permit, and every step that it can take. Nothing here asks who the caller
 // is or reads the clock.
 import server/store
-import ./action { Action, Assignment, Charge, Exemption, Explanation, Objection, Receipt, SignOff }
-import ./corrections { Answer, Corrections }
+import ./action {
+  Action, Assignment, Charge, Exemption, Explanation, Objection, Rebuttal, Receipt, SignOff,
+}
+import ./corrections { Answer, Corrections, Rejection }
 import ./department { DepartmentName }
 import ./fee { Fee, Payment, Waiver }
 import ./refusal { Refusal }
@@ -85,6 +87,7 @@ spec fn Application.involves(self, action: Action, department: DepartmentName) -
     :approve(sign_off) => sign_off.department == department
     :request_corrections(objection) => objection.department == department
     :answer(explanation) => explanation.department == department
+    :reject_answer(rebuttal) => rebuttal.department == department
     :submit_sheets(submission) =>
       @reviews.get(department) is some(review) and @is_affected(review, submission.sheets)
     :charge(_) | :pay(_) | :waive(_) | :issue_permit => false
@@ -150,6 +153,8 @@ pub spec fn Application.allows(self, action: Action) -> Bool {
       })
       and review.requests.size - (objection.withdraws?.size else 0) + 1 <= 20
     :answer(explanation) => @allows_answer(explanation)
+    :reject_answer(rebuttal) =>
+      @awaits_ruling(rebuttal.department, rebuttal.request, rebuttal.answer)
     :submit_sheets(submission) => @allows_revision(submission.sheets)
     :charge(_) => @fees.size < 100
     :pay(receipt) => @fees.get(receipt.fee - 1) is some(fee)
@@ -255,21 +260,19 @@ pub fn Application.apply(edit self, action: Action, signature: Signature) {
     }
   }
 
-  // An answer is added to the request that it names, as it was given, and no other step changes an
-  // open request's answers.
+  // An answer or a rejection is recorded as it was given, on the request that it names, and no
+  // other step changes an open request's answers.
   claim every department: DepartmentName {
     every number: Int {
       if @request(department, number) is some(request) {
         earlier = (old self).request(department, number)?.answers else []
-        if succeeds
-            and action is :answer(sent)
-            and sent.department == department
-            and sent.request == number {
-          request.answers.size == earlier.size + 1
-            and identical(request.answers[..earlier.size], earlier[..])
-            and is_answer_for(request.answers[earlier.size], sent, signature)
-        } else {
-          identical(request.answers, earlier)
+        match action {
+          :answer(sent) if succeeds and sent.department == department and sent.request == number =>
+            adds_answer(earlier, request.answers, sent, signature)
+          :reject_answer(sent)
+            if succeeds and sent.department == department and sent.request == number =>
+              adds_rejection(earlier, request.answers, sent, signature)
+          else => identical(request.answers, earlier)
         }
       }
     }
@@ -352,6 +355,7 @@ pub fn Application.apply(edit self, action: Action, signature: Signature) {
     :approve(sign_off) => @approve(sign_off, signature)
     :request_corrections(objection) => @request_corrections(objection, signature)
     :answer(explanation) => @answer(explanation, signature)
+    :reject_answer(rebuttal) => @reject_answer(rebuttal, signature)
     :submit_sheets(submission) => @revise(submission.sheets, signature.at)
     :charge(charge) => @charge(charge)
     :pay(receipt) => @pay(receipt, signature)
@@ -466,10 +470,16 @@ spec fn Application.allows_answer(self, explanation: Explanation) -> Bool {
     }
 }
 
-spec fn is_answer_for(answer: Answer, sent: Explanation, signature: Signature) -> Bool {
-  answer.comment == sent.comment and answer.signature == signature and every sheet: SheetNumber {
-    answer.sheets.has(sheet) == (sent.sheets is some(cited) and cited.has(sheet))
-  }
+spec fn adds_answer(was: [Answer], now: [Answer], sent: Explanation, signature: Signature) -> Bool {
+  now.size == was.size + 1
+    and (every at, earlier in was { identical(now[at], earlier) })
+    and now.last() is some(answer)
+    and answer.comment == sent.comment
+    and answer.signature == signature
+    and answer.rejection is none
+    and every sheet: SheetNumber {
+      answer.sheets.has(sheet) == (sent.sheets is some(cited) and cited.has(sheet))
+    }
 }
 
 fn Application.answer(edit self, explanation: Explanation, signature: Signature) {
@@ -483,6 +493,52 @@ fn Application.answer(edit self, explanation: Explanation, signature: Signature)
   if not cited.all(sheet => @sheets.has(sheet)) { fail Refusal.unknown_sheet }
   if request.answers.size >= max_answers { fail Refusal.too_many_answers }
   @reviews[department].answer(number, Answer { comment, sheets: cited, signature })
+}
+
+// Whether the request is open, and this is its latest answer, which hasn't been rejected.
+spec fn Application.awaits_ruling(
+  self,
+  department: DepartmentName,
+  number: Int,
+  answer: Int,
+) -> Bool {
+  @request(department, number) is some(request)
+    and answer == request.answers.size
+    and request.answers.last() is some(latest)
+    and latest.rejection is none
+}
+
+// The answer that a reviewer has read. It's refused unless that's the one that awaits a ruling.
+fn Application.answer_to_rule_on(
+  self,
+  department: DepartmentName,
+  number: Int,
+  seen: Int,
+) -> Answer {
+  request = @request(department, number) else fail Refusal.unknown_request
+  if request.is_waiting() or seen != request.answers.size { fail Refusal.unknown_answer }
+  request.answers[seen - 1]
+}
+
+spec fn adds_rejection(was: [Answer], now: [Answer], sent: Rebuttal, signature: Signature) -> Bool {
+  now.size == was.size and every at, earlier in was {
+    if at + 1 == sent.answer {
+      identical(now[at], Answer {
+        ..earlier,
+        rejection: Rejection { reason: sent.reason, signature },
+      })
+    } else {
+      identical(now[at], earlier)
+    }
+  }
+}
+
+fn Application.reject_answer(edit self, rebuttal: Rebuttal, signature: Signature) {
+  require @permit is none
+
+  Rebuttal { department, request, answer, reason } = rebuttal
+  _ = @answer_to_rule_on(department, request, answer)
+  @reviews[department].reject_answer(request, Rejection { reason, signature })
 }
 
 // Whether `drawings` has a different drawing for this sheet.

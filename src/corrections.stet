@@ -7,7 +7,14 @@ import ./words { Remark }
 // The sheets that an answer refers to.
 pub type Cited = Set<SheetNumber> where it.size <= 20, "must have at most 20 sheets"
 
-pub data Answer { comment: Remark, sheets: Cited, signature: Signature }
+pub data Rejection { reason: Remark, signature: Signature }
+
+pub data Answer {
+  comment: Remark,
+  sheets: Cited,
+  signature: Signature,
+  rejection: Rejection? = none,
+}
 
 pub data Corrections {
   // Each sheet that it named, and whether the applicant has yet to revise it. With a second set for
@@ -55,7 +62,10 @@ pub fn Corrections.new(
 }
 
 // Whether the next move is the applicant's.
-pub fn Corrections.is_waiting(self) -> Bool { @answers.is_empty() }
+pub fn Corrections.is_waiting(self) -> Bool {
+  answer = @answers.last() else return true
+  answer.rejection is not none
+}
 
 pub fn Corrections.is_outstanding(self, sheet: SheetNumber) -> Bool { @sheets.get(sheet) == true }
 

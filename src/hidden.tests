@@ -3,8 +3,8 @@
 import server/scenarios { Reply, TestClient, anonymous, day, move_clock }
 import server/two_worlds
 import ./scenes {
-  answer_as, request_path, applicant, application_body, apply_for_permit, approve_as, assign_sheets,
-  charge_fee, drawings, object_as, reviewer, send_sheets, with_server,
+  answer_as, reject_as, request_path, applicant, application_body, apply_for_permit, approve_as,
+  assign_sheets, charge_fee, drawings, object_as, reviewer, send_sheets, with_server,
 }
 
 with scenarios
@@ -26,6 +26,7 @@ fn pry(outsider: TestClient, secret: Reply) {
   for department in ["fire", "zoning"] {
     _ = object_as(outsider, path, department, `{"A1":1}`)
     _ = answer_as(outsider, request_path(path, department, 1))
+    _ = reject_as(outsider, request_path(path, department, 1), 1)
     _ = approve_as(outsider, path, department, `{"A1":1}`)
   }
 

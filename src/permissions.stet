@@ -54,11 +54,13 @@ fn decides_for_no_other(author: Author, was: Application, now: Application) -> B
     })
 }
 
-// Only the applicant adds an answer.
+// Only the applicant adds an answer, and only the request's own department rejects one.
 fn answers_for_no_other(author: Author, was: Application, now: Application) -> Bool {
   now.reviews.all((department, review) => review.requests.all((number, request) => {
     earlier = was.request(department, number)?.answers else []
-    author.id == was.applicant or request.answers.size == earlier.size
+    (author.id == was.applicant or request.answers.size == earlier.size)
+      and (author.department == department
+        or every at, answer in request.answers { answer.rejection == earlier.get(at)?.rejection })
   }))
 }
 
@@ -130,7 +132,13 @@ fn keeps_words(was: Corrections, now: Corrections) -> Bool {
   now.comment == was.comment
     and now.signature == was.signature
     and now.sheets.keys() == was.sheets.keys()
-    and now.answers.first_items(was.answers.size) == was.answers
+    and every at, earlier in was.answers {
+      now.answers.get(at) is some(answer)
+        and answer.comment == earlier.comment
+        and answer.sheets == earlier.sheets
+        and answer.signature == earlier.signature
+        and (earlier.rejection is none or answer.rejection == earlier.rejection)
+    }
 }
 
 // Whether every fee, payment and waiver is still there, as it was recorded.

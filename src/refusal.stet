@@ -13,6 +13,7 @@ pub table Refusal       | message: Literal {
   too_many_corrections  | "This department would have too many open requests for corrections."
   already_answered      | "That request has an answer that the department hasn't ruled on."
   too_many_answers      | "That request has had too many answers."
+  unknown_answer        | "That request has no answer with that number that awaits a ruling."
   nothing_revised       | "Those sheets are the same as the current ones."
   too_many_sheets       | "The application would have too many sheets."
   too_many_revisions    | "A sheet has had too many revisions."

@@ -1,6 +1,6 @@
 // One department's review of one application.
 import server/store
-import ./corrections { Answer, Corrections, CorrectionsV1 }
+import ./corrections { Answer, Corrections, CorrectionsV1, Rejection }
 import ./review_clock { ReviewClock }
 import ./sheet { Revision, SheetNumber }
 import ./signature { Signature }
@@ -250,6 +250,18 @@ pub fn Review.answer(edit self, number: Int, answer: Answer) {
   @requests[number].edit_value(request => request.answers.push(answer))
   @stage = stage_for(@requests)
   @clock = clock_for(@stage, @clock, answer.signature.at)
+}
+
+// Rejects the latest answer to a request, which is then waiting again.
+pub fn Review.reject_answer(edit self, number: Int, rejection: Rejection) {
+  require @requests.get(number) is some(request) and not request.is_waiting()
+
+  @requests[number].edit_value(request => {
+    request.answers[request.answers.size - 1].rejection = rejection
+  })
+
+  @stage = :awaiting_applicant
+  @clock.stop(rejection.signature.at)
 }
 
 // Takes in that the applicant has revised these sheets.

@@ -1,10 +1,10 @@
 // A clerk assigns sheets to departments, which then review them. The applicant may answer their
-// requests for corrections.
+// requests for corrections, and they rule on each answer.
 import json { Json }
 import server/http { Request, Response, SignedIn, Staff }
 import server/verbs { Verbs }
 import ./acting { act, act_as_clerk }
-import ./action { Assignment, Explanation, Objection, SignOff }
+import ./action { Assignment, Explanation, Objection, Rebuttal, SignOff }
 import ./corrections { Cited }
 import ./department { DepartmentName }
 import ./sheet { Revisions, SheetNumber }
@@ -15,6 +15,7 @@ pub fn add_routes(edit router: http.Router<Text>) {
   router.write("POST /applications/:id/reviews/:department/approval", approve)
   router.write("POST /applications/:id/reviews/:department/corrections", request_corrections)
   router.write("POST /applications/:id/reviews/:department/corrections/:number/answer", answer)
+  router.write("POST /applications/:id/reviews/:department/corrections/:number/rejection", reject)
 }
 
 data SheetList is Json { sheets: Set<SheetNumber>, reason: Remark? }
@@ -72,4 +73,18 @@ fn answer(
 ) -> Response {
   NewAnswer { comment, sheets } = new
   act(caller, request, id, :answer(Explanation { department, request: number, comment, sheets }))
+}
+
+data NewRejection is Json { answer: Int, reason: Remark }
+
+fn reject(
+  caller: SignedIn<Text>,
+  request: Request,
+  id: Str,
+  department: DepartmentName,
+  number: Int,
+  new: NewRejection,
+) -> Response {
+  rebuttal = Rebuttal { department, request: number, answer: new.answer, reason: new.reason }
+  act(caller, request, id, :reject_answer(rebuttal))
 }

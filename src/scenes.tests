@@ -121,6 +121,16 @@ pub fn answer_as(
   applicant.post("{request}/answer", body.finish())
 }
 
+pub fn reject_as(
+  reviewer: TestClient,
+  request: Str,
+  answer: Int,
+  reason: Str = "Note 4 is for the old layout.",
+) -> Reply {
+  body = json.object().put("answer", answer).put("reason", reason)
+  reviewer.post("{request}/rejection", body.finish())
+}
+
 // The department, number and status of each request on a page of the list of corrections.
 pub fn listed(page: Reply) -> List<Text> {
   List.filled_by(page.int_at("requests.size"), at => {

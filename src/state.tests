@@ -1,6 +1,8 @@
 // These tests break each rule in `State.rules` on purpose. The routes never do, so nothing else
 // would notice if a rule were weakened or removed.
-import ./action { Assignment, Charge, Exemption, Explanation, Objection, Receipt, SignOff }
+import ./action {
+  Assignment, Charge, Exemption, Explanation, Objection, Rebuttal, Receipt, SignOff,
+}
 import ./fee { Cents }
 import ./sheet { Drawing, Revisions, SheetNumber }
 
@@ -52,6 +54,10 @@ fn objection(comment: Remark) -> Action {
 
 fn answer(comment: Remark) -> Action {
   :answer(Explanation { department: "fire", request: 1, comment })
+}
+
+fn rejection(reason: Remark) -> Action {
+  :reject_answer(Rebuttal { department: "fire", request: 1, answer: 1, reason })
 }
 
 fn revision(version: Int) -> Action { :submit_sheets(Submission { sheets: drawings(1, version) }) }
@@ -164,6 +170,13 @@ test "only the applicant answers a request, and nobody drops or rewords an answe
   expect who_may_take(state_after([asked]), answer("Yes.")) == ["ann"]
   expect who_may_swap([asked, answer("Yes.")], [asked]) == []
   expect who_may_swap([asked, answer("Yes.")], [asked, answer("Maybe.")]) == []
+}
+
+test "only its own department rejects an answer, and nobody drops or rewords a rejection" {
+  answered: List<Action> = [objection("No."), answer("Yes.")]
+  expect who_may_take(state_after(answered), rejection("Wrong.")) == ["fire"]
+  expect who_may_swap(answered + [rejection("Wrong.")], answered) == []
+  expect who_may_swap(answered + [rejection("Wrong.")], answered + [rejection("Close.")]) == []
 }
 
 test "a request that has ended is never dropped or edited" {

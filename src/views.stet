@@ -34,7 +34,14 @@ fn request_status(request: Corrections, end: End?) -> RequestStatus {
   }
 }
 
-pub data AnswerView { number: Int, comment: Text, sheets: List<Text>, answered: Signature }
+pub data AnswerView {
+  number: Int,
+  comment: Text,
+  sheets: List<Text>,
+  answered: Signature,
+  rejected: Signature?,
+  reason: Text?,
+}
 
 fn answer_views(request: Corrections) -> List<AnswerView> {
   List.filled_by(request.answers.size, at => {
@@ -44,6 +51,8 @@ fn answer_views(request: Corrections) -> List<AnswerView> {
       comment: answer.comment,
       sheets: answer.sheets.map(sheet => "{sheet}"),
       answered: answer.signature,
+      rejected: answer.rejection?.signature,
+      reason: answer.rejection?.reason,
     }
   })
 }
