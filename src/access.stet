@@ -45,6 +45,7 @@ fn Viewer.may_take(self, action: Action) -> Bool {
     :assign(_) | :charge(_) | :pay(_) | :waive(_) | :issue_permit => @standing is :clerk
     :approve(sign_off) => @standing == :reviewer(sign_off.department)
     :request_corrections(objection) => @standing == :reviewer(objection.department)
+    :accept_answer(acceptance) => @standing == :reviewer(acceptance.department)
     :reject_answer(rebuttal) => @standing == :reviewer(rebuttal.department)
     :answer(_) | :submit_sheets(_) => @standing is :applicant
   }
@@ -231,7 +232,7 @@ fn State.attempt(
     == (@visible_row(viewer, id) is some(was) and was.allows(action) and match action {
       :assign(assignment) =>
         viewer.standing is :clerk and @departments.row(assignment.department) is not none
-      :approve(_) | :request_corrections(_) | :reject_answer(_) =>
+      :approve(_) | :request_corrections(_) | :accept_answer(_) | :reject_answer(_) =>
         viewer.standing is :reviewer(own) and action.decided_by() == own
       :answer(_) | :submit_sheets(_) => viewer.standing is :applicant and viewer.id == was.applicant
       :charge(_) | :pay(_) | :waive(_) | :issue_permit => viewer.standing is :clerk

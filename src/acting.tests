@@ -37,6 +37,9 @@ fn every_step(owner: TestClient, numbers: [Str]) -> List<Step> {
     step(fire, "POST", "/reviews/fire/corrections", `{"revisions":{"A1":1},"comment":"No."}`),
     step(owner, "POST", "/reviews/fire/corrections/1/answer", `{"comment":"See note 4."}`),
     step(fire, "POST", "/reviews/fire/corrections/1/rejection", `{"answer":1,"reason":"No."}`),
+    step(owner, "POST", "/reviews/fire/corrections/1/answer", `{"comment":"See note 5."}`),
+    step(fire, "POST", "/reviews/fire/corrections/1/acceptance", `{"answer":2}`),
+    step(fire, "POST", "/reviews/fire/corrections", `{"revisions":{"A1":1},"comment":"Nor this."}`),
     step(owner, "POST", "/sheets", "\{\"sheets\":{drawings(["A1"], 2)}}"),
     step(fire, "POST", "/reviews/fire/approval", "\{\"revisions\":{seen}}"),
     step(clerk(), "PUT", "/reviews/fire", `{"sheets":[]}`),

@@ -13,6 +13,7 @@ pub type Action =
   | approve(SignOff)
   | request_corrections(Objection)
   | answer(Explanation)
+  | accept_answer(Acceptance)
   | reject_answer(Rebuttal)
   | submit_sheets(Submission)
   | charge(Charge)
@@ -27,6 +28,7 @@ pub spec fn Action.decided_by(self) -> DepartmentName? {
   match self {
     :approve(sign_off) => sign_off.department
     :request_corrections(objection) => objection.department
+    :accept_answer(acceptance) => acceptance.department
     :reject_answer(rebuttal) => rebuttal.department
     :assign(_)
       | :answer(_)
@@ -38,20 +40,28 @@ pub spec fn Action.decided_by(self) -> DepartmentName? {
   }
 }
 
-// Whether this is the department's own decision, and it ends the request with this number.
+// Whether this is the department's own decision, and it withdraws the request with this number.
 pub spec fn Action.withdraws(self, department: DepartmentName, number: Int) -> Bool {
   @decided_by() == department and match self {
     :approve(sign_off) => sign_off.withdraws is some(numbers) and numbers.has(number)
     :request_corrections(objection) => objection.withdraws is some(numbers) and numbers.has(number)
     :assign(_)
       | :answer(_)
+      | :accept_answer(_)
+      | :reject_answer(_)
       | :submit_sheets(_)
       | :charge(_)
       | :pay(_)
       | :waive(_)
-      | :reject_answer(_)
       | :issue_permit => false
   }
+}
+
+// Whether this accepts an answer to the department's request with this number.
+pub spec fn Action.accepts(self, department: DepartmentName, number: Int) -> Bool {
+  self is :accept_answer(acceptance)
+    and acceptance.department == department
+    and acceptance.request == number
 }
 
 // What becomes of a request for corrections that this step ends, if it can end one.
@@ -59,6 +69,7 @@ pub fn Action.ending(self) -> Ending? {
   match self {
     :assign(_) => :removed
     :approve(_) | :request_corrections(_) => :withdrawn
+    :accept_answer(_) => :accepted
     :submit_sheets(_) => :revised
     :answer(_) | :reject_answer(_) | :charge(_) | :pay(_) | :waive(_) | :issue_permit => none
   }
@@ -89,7 +100,16 @@ pub data Explanation {
   sheets: Cited? = none,
 }
 
-// `answer` is the number of the answer that the reviewer read.
+// `answer` is the number of the answer that the reviewer read. `revisions` has just the sheets that
+// it cites, if there are any.
+pub data Acceptance {
+  department: DepartmentName,
+  request: Int,
+  answer: Int,
+  revisions: Revisions? = none,
+}
+
+// `answer` is as in an Acceptance.
 pub data Rebuttal { department: DepartmentName, request: Int, answer: Int, reason: Remark }
 
 // Sheets that are new or revised. It may repeat unchanged ones too.

@@ -1,9 +1,10 @@
 // Written answers to requests for corrections, and the rulings on them, through the routes.
+import tasks
 import time
 import server/scenarios { Reply, TestClient, day, move_clock }
 import ./scenes {
-  answer_as, reject_as, applicant, apply_for_permit, approve_as, assign_sheets, clerk, days_used,
-  listed, object_as, request_path, reviewer, send_sheets, with_server,
+  accept_as, issue, answer_as, reject_as, applicant, apply_for_permit, approve_as, assign_sheets,
+  clerk, days_used, listed, object_as, request_path, reviewer, send_sheets, with_server,
 }
 
 with scenarios
@@ -89,6 +90,7 @@ test "an answered request ends when its sheet is taken away with a reason, or it
     expect assign_sheets(plan.path, "fire", ["A-2"], "It's zoning's.").status() == 200
     expect listed(plan.list()) == ["fire 1 removed"]
     expect plan.list().int_at("requests.0.answers.size") == 1
+    expect_refused(accept_as(plan.fred, plan.request(1), 1), "unknown_request")
 
     _ = object_as(plan.fred, plan.path, "fire", `{"A-2":1}`)
     _ = plan.answer(2)
@@ -163,6 +165,7 @@ test "a rejection makes the request wait again, for up to three answers" {
       expect fire_status(plan.answer(1)) == "in_review"
       for other in [number - 1, number + 1] {
         expect_refused(reject_as(plan.gina, request, other), "unknown_answer")
+        expect_refused(accept_as(plan.gina, request, other), "unknown_answer")
       }
 
       expect fire_status(reject_as(plan.fred, request, number)) == "awaiting_applicant"
@@ -207,6 +210,7 @@ test "only the department's own reviewers rule, and a rejection has a reason" {
     request = plan.request(1)
     for other in [plan.ann, clerk(), plan.zoe] {
       expect reject_as(other, request, 1).status() == 403
+      expect accept_as(other, request, 1).status() == 403
     }
 
     expect plan.fred.post("{request}/rejection", `{"answer":1}`).status() == 400
@@ -216,5 +220,106 @@ test "only the department's own reviewers rule, and a rejection has a reason" {
     }
 
     expect listed(plan.list()) == ["fire 1 answered"]
+  })
+}
+
+test "an acceptance ends the request, and approves nothing" {
+  with_server(() => {
+    plan = plan_with_freds_request()
+    zoning = plan.ann.get(plan.path).json_at("reviews.zoning")
+    due = plan.answer(1).text_at("reviews.fire.time.due_at")
+    move_clock(1h)
+    expect_refused(accept_as(plan.gina, plan.request(1), 1, `{"A-1":1}`), "out_of_date")
+
+    accepted = accept_as(plan.gina, plan.request(1), 1)
+    ginas = plan.last_signature()
+    expect fire_status(accepted) == "in_review" and not accepted.contains("corrections")
+    expect accepted.text_at("reviews.fire.time.due_at") == due
+    expect plan.last_step() == `{"type":"accept_answer","department":"fire","request":1,"answer":1}`
+    expect_refused(issue(plan.path), "approvals_outstanding")
+
+    expect approve_as(plan.gina, plan.path, "fire", `{"A-1":1,"A-2":1}`).status() == 200
+    issued = issue(plan.path)
+    expect issued.status() == 200 and issued.json_at("reviews.zoning") == zoning
+    expect listed(plan.list()) == ["fire 1 accepted"]
+    expect plan.list().json_at("requests.0.ended") == ginas
+    expect plan.list().json_at("requests.0.answers.0.accepted") == ginas
+    expect_refused(plan.answer(1), "already_issued")
+    expect_refused(accept_as(plan.gina, plan.request(1), 1), "already_issued")
+  })
+}
+
+test "an acceptance has just the cited sheets, which are the department's and are current" {
+  with_server(() => {
+    plan = plan_with_freds_request()
+    request = plan.request(1)
+    _ = send_sheets(plan.ann, plan.path, ["A-3"], 1)
+    _ = answer_as(plan.ann, request, ["A-3"], "See A-3.")
+    expect plan.last_step()
+      == `{"type":"answer","department":"fire","request":1,"comment":"See A-3.","sheets":["A-3"]}`
+    expect_refused(accept_as(plan.fred, request, 2, `{"A-3":1}`), "unknown_answer")
+    expect_refused(accept_as(plan.fred, request, 1, `{"A-3":1}`), "not_assigned")
+    expect_refused(accept_as(plan.fred, request, 1), "not_assigned")
+
+    _ = assign_sheets(plan.path, "fire", ["A-1", "A-2", "A-3"])
+    _ = send_sheets(plan.ann, plan.path, ["A-3"], 2)
+    expect_refused(accept_as(plan.fred, request, 1), "out_of_date")
+    for seen in [`{"A-3":1}`, `{"A-1":1}`, `{"A-3":2,"A-1":1}`, `{"A-3":2,"Z-9":1}`] {
+      expect_refused(accept_as(plan.fred, request, 1, seen), "out_of_date")
+    }
+
+    expect accept_as(plan.fred, request, 1, `{}`).status() == 400
+    expect accept_as(plan.fred, request, 1, `{"A-3":2}`).status() == 200
+    expect plan.last_step()
+      == `{"type":"accept_answer","department":"fire","request":1,"answer":1,"revisions":{"A-3":2}}`
+  })
+}
+
+test "a department waits just while one of its requests is waiting" {
+  with_server(() => {
+    plan = plan_with_freds_request()
+    _ = object_as(plan.gina, plan.path, "fire", `{"A-2":1}`)
+    expect fire_status(plan.answer(1)) == "awaiting_applicant"
+
+    revised = send_sheets(plan.ann, plan.path, ["A-2"], 2)
+    expect fire_status(revised) == "in_review"
+    expect revised.int_at("reviews.fire.corrections.requests.size") == 1
+    expect revised.int_at("{first_request}.number") == 1
+    expect revised.text_at("{first_request}.status") == "answered"
+
+    expect fire_status(object_as(plan.gina, plan.path, "fire", `{"A-2":2}`)) == "awaiting_applicant"
+    expect fire_status(accept_as(plan.fred, plan.request(1), 1)) == "awaiting_applicant"
+
+    page = plan.ann.get("{plan.path}/corrections?limit=2")
+    expect listed(page) == ["fire 1 accepted", "fire 2 revised"]
+    next = plan.ann.get("{plan.path}/corrections?limit=2&from={page.text_at("next")}")
+    expect listed(next) == ["fire 3 waiting"]
+  })
+}
+
+test "of rulings that race each other and a new answer, one stands, on the answer that was read" {
+  with_server(() => {
+    plan = plan_with_freds_request()
+    _ = plan.answer(1)
+    (acceptance, rejection, second) = simulate(
+      only: [],
+      () => tasks.all(
+        () => accept_as(plan.gina, plan.request(1), 1),
+        () => reject_as(plan.fred, plan.request(1), 1),
+        () => plan.answer(1),
+      ),
+    )
+
+    expect [acceptance.status(), rejection.status()].sorted() == [200, 409]
+    status = if acceptance.status() == 200 {
+      "accepted"
+    } else if second.status() == 200 {
+      "answered"
+    } else {
+      "waiting"
+    }
+
+    expect listed(plan.list()) == ["fire 1 {status}"]
+    expect plan.list().int_at("requests.0.answers.size") == if status == "answered" { 2 } else { 1 }
   })
 }

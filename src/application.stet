@@ -2,7 +2,8 @@
 // is or reads the clock.
 import server/store
 import ./action {
-  Action, Assignment, Charge, Exemption, Explanation, Objection, Rebuttal, Receipt, SignOff,
+  Acceptance, Action, Assignment, Charge, Exemption, Explanation, Objection, Rebuttal, Receipt,
+  SignOff,
 }
 import ./corrections { Answer, Corrections, Rejection }
 import ./department { DepartmentName }
@@ -87,6 +88,7 @@ spec fn Application.involves(self, action: Action, department: DepartmentName) -
     :approve(sign_off) => sign_off.department == department
     :request_corrections(objection) => objection.department == department
     :answer(explanation) => explanation.department == department
+    :accept_answer(acceptance) => acceptance.department == department
     :reject_answer(rebuttal) => rebuttal.department == department
     :submit_sheets(submission) =>
       @reviews.get(department) is some(review) and @is_affected(review, submission.sheets)
@@ -153,6 +155,7 @@ pub spec fn Application.allows(self, action: Action) -> Bool {
       })
       and review.requests.size - (objection.withdraws?.size else 0) + 1 <= 20
     :answer(explanation) => @allows_answer(explanation)
+    :accept_answer(acceptance) => @allows_acceptance(acceptance)
     :reject_answer(rebuttal) =>
       @awaits_ruling(rebuttal.department, rebuttal.request, rebuttal.answer)
     :submit_sheets(submission) => @allows_revision(submission.sheets)
@@ -202,12 +205,13 @@ pub fn Application.apply(edit self, action: Action, signature: Signature) {
 
   // No other step makes a department's decision, or ends it while it still applies.
   claim every department, _ in @reviews {
-    action.decided_by() == department or @keeps_decision(old self, department)
+    (action.decided_by() == department and action is not :reject_answer(_))
+      or @keeps_decision(old self, department)
   }
 
   // Nothing that was asked of the applicant is lost. A request goes on waiting for a sheet until
   // it's revised or taken away with a reason, or the department withdraws the request by its
-  // number.
+  // number or accepts its answer.
   claim every department: DepartmentName {
     every number: Int {
       every sheet: SheetNumber {
@@ -219,6 +223,7 @@ pub fn Application.apply(edit self, action: Action, signature: Signature) {
             and not assignment.sheets.has(sheet)
             and assignment.reason is not none)
           or action.withdraws(department, number)
+          or action.accepts(department, number)
       }
     }
   }
@@ -258,6 +263,13 @@ pub fn Application.apply(edit self, action: Action, signature: Signature) {
           or (was.stage is :awaiting_applicant and review.stage is :in_review))
         and every number, _ in was.requests { review.requests.has(number) }
     }
+  }
+
+  // An acceptance ends just its own request, and approves nothing.
+  claim if succeeds and action is :accept_answer(acceptance) {
+    @reviews.get(acceptance.department) is some(review)
+      and (old @reviews).get(acceptance.department) is some(was)
+      and review.accepted_just(was, acceptance.request)
   }
 
   // An answer or a rejection is recorded as it was given, on the request that it names, and no
@@ -355,6 +367,7 @@ pub fn Application.apply(edit self, action: Action, signature: Signature) {
     :approve(sign_off) => @approve(sign_off, signature)
     :request_corrections(objection) => @request_corrections(objection, signature)
     :answer(explanation) => @answer(explanation, signature)
+    :accept_answer(acceptance) => @accept_answer(acceptance, signature.at)
     :reject_answer(rebuttal) => @reject_answer(rebuttal, signature)
     :submit_sheets(submission) => @revise(submission.sheets, signature.at)
     :charge(charge) => @charge(charge)
@@ -518,6 +531,34 @@ fn Application.answer_to_rule_on(
   request = @request(department, number) else fail Refusal.unknown_request
   if request.is_waiting() or seen != request.answers.size { fail Refusal.unknown_answer }
   request.answers[seen - 1]
+}
+
+// The reviewer has seen the latest answer, and the current revision of each sheet that it cites.
+spec fn Application.allows_acceptance(self, acceptance: Acceptance) -> Bool {
+  @awaits_ruling(acceptance.department, acceptance.request, acceptance.answer)
+    and @reviews.get(acceptance.department) is some(review)
+    and @request(acceptance.department, acceptance.request) is some(request)
+    and request.answers.last() is some(answer)
+    and if acceptance.revisions is some(seen) {
+      @is_current_for(review, seen)
+        and every sheet: SheetNumber { seen.has(sheet) == answer.sheets.has(sheet) }
+    } else {
+      answer.sheets.is_empty()
+    }
+}
+
+fn Application.accept_answer(edit self, acceptance: Acceptance, now: Moment) {
+  require @permit is none
+
+  Acceptance { department, request, answer, revisions } = acceptance
+  cited = @answer_to_rule_on(department, request, answer).sheets
+  if not @reviews[department].sheets.has_all(cited) { fail Refusal.not_assigned }
+
+  seen: Map<SheetNumber, Revision> = revisions else Map()
+  has_seen_just_those = seen.all((sheet, _) => cited.has(sheet))
+    and cited.all(sheet => seen.get(sheet) == @sheets[sheet].revision)
+  if not has_seen_just_those { fail Refusal.out_of_date }
+  @reviews[department].accept_answer(request, now)
 }
 
 spec fn adds_rejection(was: [Answer], now: [Answer], sent: Rebuttal, signature: Signature) -> Bool {

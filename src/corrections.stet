@@ -9,6 +9,7 @@ pub type Cited = Set<SheetNumber> where it.size <= 20, "must have at most 20 she
 
 pub data Rejection { reason: Remark, signature: Signature }
 
+// An acceptance isn't recorded here, since it's the request's End.
 pub data Answer {
   comment: Remark,
   sheets: Cited,
@@ -38,7 +39,7 @@ pub Corrections is store.Row {
 pub data CorrectionsV1 { outstanding: Set<SheetNumber>, comment: Remark, signature: Signature }
 pub CorrectionsV1 is store.Row
 
-pub type Ending = revised | withdrawn | removed
+pub type Ending = accepted | revised | withdrawn | removed
 
 // `signature` is that of the step that ended the request.
 pub data End { ending: Ending, signature: Signature }

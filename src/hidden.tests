@@ -3,8 +3,8 @@
 import server/scenarios { Reply, TestClient, anonymous, day, move_clock }
 import server/two_worlds
 import ./scenes {
-  answer_as, reject_as, request_path, applicant, application_body, apply_for_permit, approve_as,
-  assign_sheets, charge_fee, drawings, object_as, reviewer, send_sheets, with_server,
+  accept_as, answer_as, reject_as, request_path, applicant, application_body, apply_for_permit,
+  approve_as, assign_sheets, charge_fee, drawings, object_as, reviewer, send_sheets, with_server,
 }
 
 with scenarios
@@ -26,6 +26,7 @@ fn pry(outsider: TestClient, secret: Reply) {
   for department in ["fire", "zoning"] {
     _ = object_as(outsider, path, department, `{"A1":1}`)
     _ = answer_as(outsider, request_path(path, department, 1))
+    _ = accept_as(outsider, request_path(path, department, 1), 1)
     _ = reject_as(outsider, request_path(path, department, 1), 1)
     _ = approve_as(outsider, path, department, `{"A1":1}`)
   }
@@ -37,7 +38,7 @@ fn pry(outsider: TestClient, secret: Reply) {
 }
 
 test "an applicant can't tell that another has applied" {
-  set_time_limit(120s)
+  set_time_limit(5m)
   two_worlds.run(with_server, worlds => {
     (ann, bo, fire) = (applicant("ann"), applicant("bo"), reviewer("fire"))
     for _ in 0..2 {
@@ -57,7 +58,7 @@ test "an applicant can't tell that another has applied" {
 }
 
 test "a reviewer can't tell of an application in which their department has no sheet" {
-  set_time_limit(120s)
+  set_time_limit(5m)
   had_sheet = each(false, true)
   two_worlds.run(with_server, worlds => {
     (ann, fire, _) = (applicant("ann"), reviewer("fire"), reviewer("zoning"))

@@ -4,8 +4,8 @@ import server/access_test { Customer }
 import server/request_search
 import server/scenarios { anonymous, checkpoint, fill_in_path, served_routes }
 import ./scenes {
-  answer_as, reject_as, request_path, apply_for_permit, approve_as, assign_sheets, charge_fee,
-  clerk, issue, object_as, pay_fee, reviewer, send_sheets, waive_fee, with_server,
+  accept_as, answer_as, reject_as, request_path, apply_for_permit, approve_as, assign_sheets,
+  charge_fee, clerk, issue, object_as, pay_fee, reviewer, send_sheets, waive_fee, with_server,
 }
 
 with scenarios
@@ -24,6 +24,9 @@ fn set_up_customer(name: Str) -> Customer {
     _ = object_as(fire, path, "fire", `{"A1":1}`)
     _ = answer_as(applicant, request_path(path, "fire", 1), ["A2"])
     _ = reject_as(fire, request_path(path, "fire", 1), 1)
+    _ = answer_as(applicant, request_path(path, "fire", 1))
+    _ = accept_as(fire, request_path(path, "fire", 1), 2)
+    _ = object_as(fire, path, "fire", `{"A1":1}`)
     _ = send_sheets(applicant, path, ["A1", "A2"], 2)
     _ = charge_fee(path, 2)
     _ = pay_fee(path, 1, 1, "R1")
@@ -35,7 +38,9 @@ fn set_up_customer(name: Str) -> Customer {
   }
 
   reviews = "/applications/:id/reviews/:department"
+  acceptance = "{reviews}/corrections/:number/acceptance"
   rejection = "{reviews}/corrections/:number/rejection"
+  decisions = "{reviews}/approval {reviews}/corrections {acceptance} {rejection}"
   Customer {
     people: [applicant],
     staff: [clerk(), fire, colleague],
@@ -46,13 +51,12 @@ fn set_up_customer(name: Str) -> Customer {
       "PUT {reviews}",
       "{reviews}/approval",
       "{reviews}/corrections",
+      acceptance,
       rejection,
       "/applications/:id/fees/*",
       "/applications/:id/permit",
     ],
-    refused: [
-      (colleague, "POST PUT DELETE /* except {reviews}/approval {reviews}/corrections {rejection}"),
-    ],
+    refused: [(colleague, "POST PUT DELETE /* except {decisions}")],
   }
 }
 

@@ -41,13 +41,17 @@ fn decides_for_no_other(author: Author, was: Application, now: Application) -> B
     now.keeps_decision(was, department)
       or (author.department == department
         and now.reviews.get(department) is some(review)
-        and decision(review)?.by == author.id)
+        and is_own_move(author, was.reviews.get(department), review))
   }
 
   revised = revised_sheets(was, now)
   was.reviews.all((department, _) => now.reviews.has(department))
     and now.reviews.all((department, review) => {
-      if author.department == department and decision(review)?.by == author.id { return true }
+      if author.department == department
+          and is_own_move(author, was.reviews.get(department), review) {
+        return true
+      }
+
       earlier = was.reviews.get(department)
         else return review.stage is not :approved(_) and review.requests_made == 0
       keeps_decision(earlier, review, revised)
@@ -70,6 +74,20 @@ fn revised_sheets(was: Application, now: Application) -> Set<SheetNumber> {
   }
 
   Set.of(now.sheets.keys().filter(number => now.sheets.get(number) != was.sheets.get(number)))
+}
+
+// Whether the review's latest decision is the author's, or else it has only lost requests that were
+// answered, as it does by an acceptance.
+fn is_own_move(author: Author, was: Review?, now: Review) -> Bool {
+  if decision(now)?.by == author.id { return true }
+  earlier = was else return false
+  now.stage is not :approved(_)
+    and earlier.stage is not :approved(_)
+    and now.requests_made == earlier.requests_made
+    and now.requests.all(
+      (number, left) => earlier.requests.get(number) is some(asked) and left.sheets == asked.sheets
+    )
+    and earlier.requests.all((number, asked) => now.requests.has(number) or not asked.is_waiting())
 }
 
 // Who made the review's latest decision, if that still stands.

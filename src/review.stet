@@ -138,6 +138,18 @@ pub spec fn Review.withdrew_just(self, was: Review, withdrawn: Set<Int>?) -> Boo
   }
 }
 
+// Whether this is `was` without one request that had been answered, and with no approval.
+pub spec fn Review.accepted_just(self, was: Review, accepted: Int) -> Bool {
+  @stage is not :approved(_)
+    and @requests_made == was.requests_made
+    and was.requests.get(accepted) is some(request)
+    and not request.is_waiting()
+    and not @requests.has(accepted)
+    and every number: Int {
+      number == accepted or identical(@requests.get(number), was.requests.get(number))
+    }
+}
+
 // Whether this is what becomes of the review `was` when its department makes no new decision. An
 // approval stands just while it covers all of the sheets.
 pub spec fn Review.follows_from(self, was: Review, is_revised: fn(SheetNumber) -> Bool) -> Bool {
@@ -250,6 +262,15 @@ pub fn Review.answer(edit self, number: Int, answer: Answer) {
   @requests[number].edit_value(request => request.answers.push(answer))
   @stage = stage_for(@requests)
   @clock = clock_for(@stage, @clock, answer.signature.at)
+}
+
+// Ends a request whose answer has been accepted. This approves nothing.
+pub fn Review.accept_answer(edit self, accepted: Int, now: Moment) {
+  require @requests.has(accepted)
+
+  @requests.retain((number, _) => number != accepted)
+  @stage = stage_for(@requests)
+  @clock = clock_for(@stage, @clock, now)
 }
 
 // Rejects the latest answer to a request, which is then waiting again.

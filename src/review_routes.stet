@@ -4,7 +4,7 @@ import json { Json }
 import server/http { Request, Response, SignedIn, Staff }
 import server/verbs { Verbs }
 import ./acting { act, act_as_clerk }
-import ./action { Assignment, Explanation, Objection, Rebuttal, SignOff }
+import ./action { Acceptance, Assignment, Explanation, Objection, Rebuttal, SignOff }
 import ./corrections { Cited }
 import ./department { DepartmentName }
 import ./sheet { Revisions, SheetNumber }
@@ -15,6 +15,7 @@ pub fn add_routes(edit router: http.Router<Text>) {
   router.write("POST /applications/:id/reviews/:department/approval", approve)
   router.write("POST /applications/:id/reviews/:department/corrections", request_corrections)
   router.write("POST /applications/:id/reviews/:department/corrections/:number/answer", answer)
+  router.write("POST /applications/:id/reviews/:department/corrections/:number/acceptance", accept)
   router.write("POST /applications/:id/reviews/:department/corrections/:number/rejection", reject)
 }
 
@@ -73,6 +74,26 @@ fn answer(
 ) -> Response {
   NewAnswer { comment, sheets } = new
   act(caller, request, id, :answer(Explanation { department, request: number, comment, sheets }))
+}
+
+data NewAcceptance is Json { answer: Int, revisions: Revisions? }
+
+fn accept(
+  caller: SignedIn<Text>,
+  request: Request,
+  id: Str,
+  department: DepartmentName,
+  number: Int,
+  new: NewAcceptance,
+) -> Response {
+  acceptance = Acceptance {
+    department,
+    request: number,
+    answer: new.answer,
+    revisions: new.revisions,
+  }
+
+  act(caller, request, id, :accept_answer(acceptance))
 }
 
 data NewRejection is Json { answer: Int, reason: Remark }

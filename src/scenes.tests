@@ -121,6 +121,12 @@ pub fn answer_as(
   applicant.post("{request}/answer", body.finish())
 }
 
+// `revisions` is as in a decision.
+pub fn accept_as(reviewer: TestClient, request: Str, answer: Int, revisions: Str? = none) -> Reply {
+  seen = revisions.map(it => ",\"revisions\":{it}") else ""
+  reviewer.post("{request}/acceptance", "\{\"answer\":{answer}{seen}}")
+}
+
 pub fn reject_as(
   reviewer: TestClient,
   request: Str,

@@ -1,7 +1,7 @@
 // These tests break each rule in `State.rules` on purpose. The routes never do, so nothing else
 // would notice if a rule were weakened or removed.
 import ./action {
-  Assignment, Charge, Exemption, Explanation, Objection, Rebuttal, Receipt, SignOff,
+  Acceptance, Assignment, Charge, Exemption, Explanation, Objection, Rebuttal, Receipt, SignOff,
 }
 import ./fee { Cents }
 import ./sheet { Drawing, Revisions, SheetNumber }
@@ -177,6 +177,16 @@ test "only its own department rejects an answer, and nobody drops or rewords a r
   expect who_may_take(state_after(answered), rejection("Wrong.")) == ["fire"]
   expect who_may_swap(answered + [rejection("Wrong.")], answered) == []
   expect who_may_swap(answered + [rejection("Wrong.")], answered + [rejection("Close.")]) == []
+}
+
+test "only its own department accepts an answer, and only if there is one" {
+  acceptance: Action = :accept_answer(Acceptance { department: "fire", request: 1, answer: 1 })
+  answered: List<Action> = [objection("No."), answer("Yes.")]
+  expect who_may_take(state_after(answered), acceptance) == ["fire"]
+
+  ended = state_after(answered + [acceptance]).applications.get("porch") else panic("it's there")
+  unanswered = state_after(each([objection("No.")], answered + [rejection("Wrong.")]))
+  expect who_may(unanswered, (state, tx) => state.save(edit tx, "porch", ended, acceptance)) == []
 }
 
 test "a request that has ended is never dropped or edited" {

@@ -23,11 +23,12 @@ fn status(stage: Stage) -> Status {
   }
 }
 
-pub type RequestStatus = waiting | answered | revised | withdrawn | removed
+pub type RequestStatus = waiting | answered | accepted | revised | withdrawn | removed
 
 fn request_status(request: Corrections, end: End?) -> RequestStatus {
   match end?.ending {
     none => if request.is_waiting() { :waiting } else { :answered }
+    some(:accepted) => :accepted
     some(:revised) => :revised
     some(:withdrawn) => :withdrawn
     some(:removed) => :removed
@@ -39,18 +40,21 @@ pub data AnswerView {
   comment: Text,
   sheets: List<Text>,
   answered: Signature,
+  accepted: Signature?,
   rejected: Signature?,
   reason: Text?,
 }
 
-fn answer_views(request: Corrections) -> List<AnswerView> {
+fn answer_views(request: Corrections, end: End?) -> List<AnswerView> {
   List.filled_by(request.answers.size, at => {
     answer = request.answers[at]
+    is_accepted = end?.ending == :accepted and at + 1 == request.answers.size
     AnswerView {
       number: at + 1,
       comment: answer.comment,
       sheets: answer.sheets.map(sheet => "{sheet}"),
       answered: answer.signature,
+      accepted: if is_accepted { end?.signature } else { none },
       rejected: answer.rejection?.signature,
       reason: answer.rejection?.reason,
     }
@@ -82,7 +86,7 @@ fn corrections_view(review: Review) -> CorrectionsView? {
     comment: request.comment,
     requested: request.signature,
     status: request_status(request, none),
-    answers: answer_views(request),
+    answers: answer_views(request, none),
   })
 
   newest = try requests.last()
@@ -116,7 +120,7 @@ pub fn listed_view(listed: Listed) -> ListedView {
     sheets: request.sheets.map((sheet, _) => "{sheet}"),
     comment: request.comment,
     requested: request.signature,
-    answers: answer_views(request),
+    answers: answer_views(request, end),
     status: request_status(request, end),
     ended: end?.signature,
   }
