@@ -249,8 +249,16 @@ fn State.attempt(
 }
 
 fn State.save(edit self, edit tx: Tx, id: Str, application: Application, action: Action) {
+  claim if (old @applications).row(id) is some(was)
+      and (action.ending() is not none or ends_none(was.reviews, application.reviews)) {
+    holds_ended(@ended_requests, id, was.reviews, application.reviews)
+  }
+
   if action.ending() is some(ending) and @applications.get(id) is some(was) {
-    @keep_ended(id, was, application, End { ending, signature: signature_of(tx) })
+    keep_ended(edit @ended_requests, id, was, application, End {
+      ending,
+      signature: signature_of(tx),
+    })
   }
 
   @applications.put(id, application)
@@ -258,13 +266,64 @@ fn State.save(edit self, edit tx: Tx, id: Str, application: Application, action:
 }
 
 // Keeps the requests for corrections that were open in `was`, and aren't `now`.
-fn State.keep_ended(edit self, id: Str, was: Application, now: Application, end: End) {
+fn keep_ended(edit ended: EndedRequests, id: Str, was: Application, now: Application, end: End) {
+  claim only_adds(old ended, ended)
+  claim every department, review in was.reviews {
+    has_ended(ended, id, department, review, now, end)
+  }
+
   for department, review in was.reviews {
-    for number, request in review.requests {
-      if now.request(department, number) is none {
-        @ended_requests.insert((id, department, number), Ended { request, end })
-      }
+    invariant only_adds(old ended, ended)
+    invariant every name, done in was.reviews {
+      _rest.has(name) or has_ended(ended, id, name, done, now, end)
     }
+
+    keep_ended_of(edit ended, id, department, review, now, end)
+  }
+}
+
+fn keep_ended_of(
+  edit ended: EndedRequests,
+  id: Str,
+  department: DepartmentName,
+  was: Review,
+  now: Application,
+  end: End,
+) {
+  claim only_adds(old ended, ended)
+  claim has_ended(ended, id, department, was, now, end)
+
+  for number, request in was.requests {
+    invariant only_adds(old ended, ended)
+    invariant every done, asked in was.requests {
+      _rest.has(done)
+        or now.request(department, done) is not none
+        or identical(ended.row((id, department, done)), some(Ended { request: asked, end }))
+    }
+
+    if now.request(department, number) is none {
+      ended.insert((id, department, number), Ended { request, end })
+    }
+  }
+}
+
+spec fn only_adds(was: EndedRequests, now: EndedRequests) -> Bool {
+  every key: (Text, Text, Int) {
+    was.row(key) is none or identical(now.row(key), was.row(key))
+  }
+}
+
+spec fn has_ended(
+  ended: EndedRequests,
+  id: Str,
+  department: DepartmentName,
+  was: Review,
+  now: Application,
+  end: End,
+) -> Bool {
+  every number, request in was.requests {
+    now.request(department, number) is not none
+      or identical(ended.row((id, department, number)), some(Ended { request, end }))
   }
 }
 

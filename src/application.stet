@@ -8,8 +8,11 @@ import ./action {
 import ./corrections { Answer, Corrections, Rejection }
 import ./department { DepartmentName }
 import ./fee { Fee, Payment, Waiver }
+import ./record_of_requests {
+  ends_none, keeps_answers, keeps_records, no_change_keeps_all, only_rules_for, rejects_none,
+}
 import ./refusal { Refusal }
-import ./review { Approval, Review }
+import ./review { Approval, Review, adds_rejection }
 import ./review_clock { ReviewClock }
 import ./sheet { Drawing, Drawings, Revision, Revisions, Sheet, SheetNumber, max_sheets }
 import ./signature { Signature }
@@ -105,6 +108,13 @@ pub spec fn Application.keeps_decision(self, was: Application, department: Depar
   review.follows_from(earlier, number => @sheets.get(number) != was.sheets.get(number))
 }
 
+proof fn untouched_keeps_decision(was: Application, now: Application, department: DepartmentName) {
+  claim if identical(now.sheets, was.sheets)
+      and identical(now.reviews.get(department), was.reviews.get(department)) {
+    now.keeps_decision(was, department)
+  }
+}
+
 // Whether the department's request with this number is open, and is still waiting for this sheet.
 spec fn Application.waits_for(
   self,
@@ -130,6 +140,35 @@ spec fn Application.has_recorded(self, objection: Objection, signature: Signatur
     }
 }
 
+// Whether a step at `now` has left all of the reviews alone but for one open request.
+spec fn Application.changed_just(
+  self,
+  was: Application,
+  department: DepartmentName,
+  number: Int,
+  now: Moment,
+) -> Bool {
+  @reviews.get(department) is some(review)
+    and was.reviews.get(department) is some(earlier)
+    and review.changed_just(earlier, number, now)
+    and every other: DepartmentName {
+      other == department or identical(@reviews.get(other), was.reviews.get(other))
+    }
+}
+
+spec fn Application.has_accepted(
+  self,
+  was: Application,
+  acceptance: Acceptance,
+  now: Moment,
+) -> Bool {
+  @changed_just(was, acceptance.department, acceptance.request, now)
+    and @request(acceptance.department, acceptance.request) is none
+    and @reviews.get(acceptance.department) is some(review)
+    and was.reviews.get(acceptance.department) is some(earlier)
+    and review.lost_only_answered(earlier)
+}
+
 // Whether each of these sheets is the department's, at its current revision.
 spec fn Application.is_current_for(self, review: Review, seen: Revisions) -> Bool {
   every number, revision in seen {
@@ -141,19 +180,8 @@ spec fn Application.is_current_for(self, review: Review, seen: Revisions) -> Boo
 pub spec fn Application.allows(self, action: Action) -> Bool {
   @permit is none and match action {
     :assign(assignment) => @allows_assignment(assignment)
-    :approve(sign_off) => @reviews.get(sign_off.department) is some(review)
-      and review.stage is not :approved(_)
-      and @is_current_for(review, sign_off.revisions)
-      and (every number in review.sheets { sign_off.revisions.has(number) })
-      and every number: Int {
-        action.withdraws(sign_off.department, number) == review.requests.has(number)
-      }
-    :request_corrections(objection) => @reviews.get(objection.department) is some(review)
-      and @is_current_for(review, objection.revisions)
-      and (every number: Int {
-        not action.withdraws(objection.department, number) or review.requests.has(number)
-      })
-      and review.requests.size - (objection.withdraws?.size else 0) + 1 <= 20
+    :approve(sign_off) => @allows_approval(sign_off)
+    :request_corrections(objection) => @allows_objection(objection)
     :answer(explanation) => @allows_answer(explanation)
     :accept_answer(acceptance) => @allows_acceptance(acceptance)
     :reject_answer(rebuttal) =>
@@ -207,6 +235,8 @@ pub fn Application.apply(edit self, action: Action, signature: Signature) {
   claim every department, _ in @reviews {
     (action.decided_by() == department and action is not :reject_answer(_))
       or @keeps_decision(old self, department)
+  } by {
+    untouched_keeps_decision(old self, self, department)
   }
 
   // Nothing that was asked of the applicant is lost. A request goes on waiting for a sheet until
@@ -257,37 +287,31 @@ pub fn Application.apply(edit self, action: Action, signature: Signature) {
 
   // An answer alone never ends a request, or changes any approval.
   claim if action is :answer(_) {
-    every department, was in old @reviews {
+    (every department, was in old @reviews {
       @reviews.get(department) is some(review)
         and (review.stage == was.stage
           or (was.stage is :awaiting_applicant and review.stage is :in_review))
-        and every number, _ in was.requests { review.requests.has(number) }
-    }
+    }) and ends_none(old @reviews, @reviews)
   }
 
   // An acceptance ends just its own request, and approves nothing.
   claim if succeeds and action is :accept_answer(acceptance) {
-    @reviews.get(acceptance.department) is some(review)
-      and (old @reviews).get(acceptance.department) is some(was)
-      and review.accepted_just(was, acceptance.request)
+    @has_accepted(old self, acceptance, signature.at)
   }
+
+  // A request that stays open keeps its words, its answers and their rulings. One that ends has an
+  // ending to be kept with.
+  claim keeps_records(old @reviews, @reviews)
+  claim action.ending() is not none or ends_none(old @reviews, @reviews)
 
   // An answer or a rejection is recorded as it was given, on the request that it names, and no
   // other step changes an open request's answers.
-  claim every department: DepartmentName {
-    every number: Int {
-      if @request(department, number) is some(request) {
-        earlier = (old self).request(department, number)?.answers else []
-        match action {
-          :answer(sent) if succeeds and sent.department == department and sent.request == number =>
-            adds_answer(earlier, request.answers, sent, signature)
-          :reject_answer(sent)
-            if succeeds and sent.department == department and sent.request == number =>
-              adds_rejection(earlier, request.answers, sent, signature)
-          else => identical(request.answers, earlier)
-        }
-      }
-    }
+  claim match action {
+    :answer(sent) if succeeds =>
+      @has_answered(old self, sent, signature) and rejects_none(old @reviews, @reviews)
+    :reject_answer(sent) if succeeds => @has_rejected(old self, sent, signature)
+      and only_rules_for(sent.department, old @reviews, @reviews)
+    else => keeps_answers(old @reviews, @reviews)
   }
 
   // A step leaves a department's review just as it was, unless it's about that department.
@@ -361,6 +385,7 @@ pub fn Application.apply(edit self, action: Action, signature: Signature) {
   // A step that's refused changes nothing.
   claim if fails { identical(self, old self) }
 
+  proof no_change_keeps_all(@reviews)
   if @permit is not none { fail Refusal.already_issued }
   match action {
     :assign(assignment) => @assign(assignment, signature.at)
@@ -390,6 +415,8 @@ fn Application.assign(edit self, assignment: Assignment, now: Moment) {
   require @permit is none
 
   claim succeeds == (old self).allows_assignment(assignment)
+  claim keeps_answers(old @reviews, @reviews)
+  claim keeps_records(old @reviews, @reviews)
   claim every each, _ in @reviews { @keeps_decision(old self, each) }
   claim every each: DepartmentName {
     every number: Int {
@@ -426,8 +453,57 @@ fn check_open(review: Review, withdrawn: Set<Int>) {
   if not withdrawn.all(number => review.requests.has(number)) { fail Refusal.unknown_request }
 }
 
+spec fn Application.allows_approval(self, sign_off: SignOff) -> Bool {
+  @reviews.get(sign_off.department) is some(review)
+    and review.stage is not :approved(_)
+    and @is_current_for(review, sign_off.revisions)
+    and (every number in review.sheets { sign_off.revisions.has(number) })
+    and every number: Int {
+      (sign_off.withdraws is some(numbers) and numbers.has(number)) == review.requests.has(number)
+    }
+}
+
 fn Application.approve(edit self, sign_off: SignOff, signature: Signature) {
   require @permit is none
+
+  claim succeeds == (old self).allows_approval(sign_off)
+  claim if fails { identical(self, old self) }
+  claim keeps_answers(old @reviews, @reviews)
+  claim keeps_records(old @reviews, @reviews)
+  claim every each, _ in @reviews {
+    each == sign_off.department or @keeps_decision(old self, each)
+  } by {
+    untouched_keeps_decision(old self, self, each)
+  }
+
+  claim if succeeds {
+    @reviews.get(sign_off.department) is some(review)
+      and (old @reviews).get(sign_off.department) is some(was)
+      and review.stage is :approved(approval)
+      and approval.revisions == sign_off.revisions
+      and approval.signature == signature
+      and not review.clock.is_running()
+      and review.clock.used(signature.at) == was.clock.used(signature.at)
+      and identical(review.sheets, was.sheets)
+      and review.requests_made == was.requests_made
+      and review.withdrew_just(was, sign_off.withdraws)
+  }
+
+  claim every other: DepartmentName {
+    other == sign_off.department or identical(@reviews.get(other), (old @reviews).get(other))
+  }
+
+  claim every each: DepartmentName {
+    every open: Int {
+      every sheet: SheetNumber {
+        not (old self).waits_for(each, open, sheet)
+          or @waits_for(each, open, sheet)
+          or (each == sign_off.department
+            and sign_off.withdraws is some(numbers)
+            and numbers.has(open))
+      }
+    }
+  }
 
   SignOff { department, revisions, withdraws } = sign_off
   @check_seen(department, revisions)
@@ -442,21 +518,55 @@ fn Application.approve(edit self, sign_off: SignOff, signature: Signature) {
   review.approve(Approval { revisions, signature })
 }
 
+spec fn Application.allows_objection(self, objection: Objection) -> Bool {
+  @reviews.get(objection.department) is some(review)
+    and @is_current_for(review, objection.revisions)
+    and (every number: Int {
+      not (objection.withdraws is some(numbers) and numbers.has(number))
+        or review.requests.has(number)
+    })
+    and review.requests.size - (objection.withdraws?.size else 0) + 1 <= 20
+}
+
 fn Application.request_corrections(edit self, objection: Objection, signature: Signature) {
   require @permit is none
 
+  claim succeeds == (old self).allows_objection(objection)
   claim if fails { identical(self, old self) }
   claim if succeeds { @has_recorded(objection, signature) }
+  claim keeps_answers(old @reviews, @reviews)
+  claim keeps_records(old @reviews, @reviews)
   claim if succeeds {
     @reviews.get(objection.department) is some(review)
       and (old @reviews).get(objection.department) is some(was)
       and identical(review.sheets, was.sheets)
+      and review.stage is :awaiting_applicant
+      and not review.clock.is_running()
+      and review.clock.used(signature.at) == was.clock.used(signature.at)
       and review.requests_made == was.requests_made + 1
       and review.withdrew_just(was, objection.withdraws)
   }
 
   claim every other: DepartmentName {
     other == objection.department or identical(@reviews.get(other), (old @reviews).get(other))
+  }
+
+  claim every each, _ in @reviews {
+    each == objection.department or @keeps_decision(old self, each)
+  } by {
+    untouched_keeps_decision(old self, self, each)
+  }
+
+  claim every each: DepartmentName {
+    every open: Int {
+      every sheet: SheetNumber {
+        not (old self).waits_for(each, open, sheet)
+          or @waits_for(each, open, sheet)
+          or (each == objection.department
+            and objection.withdraws is some(numbers)
+            and numbers.has(open))
+      }
+    }
   }
 
   Objection { department, revisions, comment, withdraws } = objection
@@ -495,8 +605,50 @@ spec fn adds_answer(was: [Answer], now: [Answer], sent: Explanation, signature: 
     }
 }
 
+spec fn Application.has_answered(
+  self,
+  was: Application,
+  sent: Explanation,
+  signature: Signature,
+) -> Bool {
+  opaque
+  @changed_just(was, sent.department, sent.request, signature.at)
+    and @request(sent.department, sent.request) is some(answered)
+    and was.request(sent.department, sent.request) is some(asked)
+    and answered.asks_the_same(asked)
+    and adds_answer(asked.answers, answered.answers, sent, signature)
+}
+
 fn Application.answer(edit self, explanation: Explanation, signature: Signature) {
   require @permit is none
+
+  claim succeeds == (old self).allows_answer(explanation)
+  claim if fails { identical(self, old self) }
+  claim every each, _ in @reviews { @keeps_decision(old self, each) } by {
+    untouched_keeps_decision(old self, self, each)
+  }
+
+  claim keeps_records(old @reviews, @reviews)
+  claim ends_none(old @reviews, @reviews)
+  claim if succeeds {
+    @changed_just(old self, explanation.department, explanation.request, signature.at)
+  }
+
+  claim if succeeds { @has_answered(old self, explanation, signature) }
+  claim if succeeds { rejects_none(old @reviews, @reviews) }
+  claim every each, was in old @reviews {
+    @reviews.get(each) is some(review)
+      and (review.stage == was.stage
+        or (was.stage is :awaiting_applicant and review.stage is :in_review))
+  }
+
+  claim every each: DepartmentName {
+    every open: Int {
+      every sheet: SheetNumber {
+        not (old self).waits_for(each, open, sheet) or @waits_for(each, open, sheet)
+      }
+    }
+  }
 
   Explanation { department, request: number, comment, sheets } = explanation
   request = @request(department, number) else fail Refusal.unknown_request
@@ -550,32 +702,82 @@ spec fn Application.allows_acceptance(self, acceptance: Acceptance) -> Bool {
 fn Application.accept_answer(edit self, acceptance: Acceptance, now: Moment) {
   require @permit is none
 
+  claim succeeds == (old self).allows_acceptance(acceptance)
+  claim if fails { identical(self, old self) } else { @has_accepted(old self, acceptance, now) }
+  claim keeps_answers(old @reviews, @reviews)
+  claim keeps_records(old @reviews, @reviews)
+  claim every each, _ in @reviews {
+    each == acceptance.department or @keeps_decision(old self, each)
+  } by {
+    untouched_keeps_decision(old self, self, each)
+  }
+
+  claim every each: DepartmentName {
+    every open: Int {
+      every sheet: SheetNumber {
+        not (old self).waits_for(each, open, sheet)
+          or @waits_for(each, open, sheet)
+          or (each == acceptance.department and open == acceptance.request)
+      }
+    }
+  }
+
   Acceptance { department, request, answer, revisions } = acceptance
   cited = @answer_to_rule_on(department, request, answer).sheets
   if not @reviews[department].sheets.has_all(cited) { fail Refusal.not_assigned }
 
-  seen: Map<SheetNumber, Revision> = revisions else Map()
-  has_seen_just_those = seen.all((sheet, _) => cited.has(sheet))
-    and cited.all(sheet => seen.get(sheet) == @sheets[sheet].revision)
-  if not has_seen_just_those { fail Refusal.out_of_date }
+  if revisions is some(seen) {
+    if not seen.all((sheet, _) => cited.has(sheet)) { fail Refusal.out_of_date }
+    if not cited.all(sheet => seen.has(sheet)) { fail Refusal.out_of_date }
+    @check_seen(department, seen)
+  } else if not cited.is_empty() {
+    fail Refusal.out_of_date
+  }
+
   @reviews[department].accept_answer(request, now)
 }
 
-spec fn adds_rejection(was: [Answer], now: [Answer], sent: Rebuttal, signature: Signature) -> Bool {
-  now.size == was.size and every at, earlier in was {
-    if at + 1 == sent.answer {
-      identical(now[at], Answer {
-        ..earlier,
-        rejection: Rejection { reason: sent.reason, signature },
-      })
-    } else {
-      identical(now[at], earlier)
-    }
-  }
+spec fn Application.has_rejected(
+  self,
+  was: Application,
+  sent: Rebuttal,
+  signature: Signature,
+) -> Bool {
+  opaque
+  @changed_just(was, sent.department, sent.request, signature.at)
+    and @request(sent.department, sent.request) is some(rejected)
+    and was.request(sent.department, sent.request) is some(asked)
+    and rejected.asks_the_same(asked)
+    and adds_rejection(asked.answers, rejected.answers, Rejection {
+      reason: sent.reason,
+      signature,
+    })
 }
 
 fn Application.reject_answer(edit self, rebuttal: Rebuttal, signature: Signature) {
   require @permit is none
+
+  claim succeeds == (old self).awaits_ruling(rebuttal.department, rebuttal.request, rebuttal.answer)
+  claim if fails { identical(self, old self) }
+  claim every each, _ in @reviews { @keeps_decision(old self, each) } by {
+    untouched_keeps_decision(old self, self, each)
+  }
+
+  claim keeps_records(old @reviews, @reviews)
+  claim ends_none(old @reviews, @reviews)
+  claim if succeeds {
+    @changed_just(old self, rebuttal.department, rebuttal.request, signature.at)
+  }
+
+  claim if succeeds { @has_rejected(old self, rebuttal, signature) }
+  claim if succeeds { only_rules_for(rebuttal.department, old @reviews, @reviews) }
+  claim every each: DepartmentName {
+    every open: Int {
+      every sheet: SheetNumber {
+        not (old self).waits_for(each, open, sheet) or @waits_for(each, open, sheet)
+      }
+    }
+  }
 
   Rebuttal { department, request, answer, reason } = rebuttal
   _ = @answer_to_rule_on(department, request, answer)
@@ -622,6 +824,8 @@ fn Application.revise(edit self, drawings: Drawings, now: Moment) {
   require @permit is none
 
   claim succeeds == (old self).allows_revision(drawings)
+  claim keeps_answers(old @reviews, @reviews)
+  claim keeps_records(old @reviews, @reviews)
   claim if fails { identical(self, old self) }
   claim every number: SheetNumber {
     if succeeds and (old self).is_revised(number, drawings) {

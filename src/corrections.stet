@@ -47,6 +47,9 @@ pub data End { ending: Ending, signature: Signature }
 // `request` is as it was just before its end.
 pub data Ended { request: Frozen<Corrections>, end: End }
 
+// By application, department and number.
+pub type EndedRequests = store.Table<(Text, Text, Int), Ended>
+
 pub fn Corrections.new(
   named: Set<SheetNumber>,
   comment: Remark,
@@ -72,11 +75,15 @@ pub fn Corrections.is_outstanding(self, sheet: SheetNumber) -> Bool { @sheets.ge
 
 // Whether any of its outstanding sheets passes the test.
 pub fn Corrections.any_outstanding(self, test: fn(SheetNumber) -> Bool) -> Bool {
+  claim result == any sheet, is_outstanding in @sheets { is_outstanding and test(sheet) }
+
   @sheets.any((sheet, is_outstanding) => is_outstanding and test(sheet))
 }
 
 // The same request, with only those of its outstanding sheets still outstanding that are wanted.
 pub fn Corrections.narrowed(self, is_wanted: fn(SheetNumber) -> Bool) -> Corrections {
+  claim result.comment == @comment and result.signature == @signature
+  claim identical(result.answers, @answers)
   claim every sheet: SheetNumber {
     result.sheets.has(sheet) == @sheets.has(sheet)
       and result.is_outstanding(sheet) == (@is_outstanding(sheet) and is_wanted(sheet))
@@ -88,4 +95,23 @@ pub fn Corrections.narrowed(self, is_wanted: fn(SheetNumber) -> Bool) -> Correct
   }
 
   request
+}
+
+// Whether this is the request `was`, apart from its answers.
+pub spec fn Corrections.asks_the_same(self, was: Corrections) -> Bool {
+  identical(@sheets, was.sheets) and @comment == was.comment and @signature == was.signature
+}
+
+// Whether this has all of the words that `was` had, in the request, its answers and their rulings.
+pub spec fn Corrections.keeps_records_of(self, was: Corrections) -> Bool {
+  @comment == was.comment
+    and @signature == was.signature
+    and (every sheet: SheetNumber { @sheets.has(sheet) == was.sheets.has(sheet) })
+    and every at, earlier in was.answers {
+      @answers.get(at) is some(answer)
+        and answer.comment == earlier.comment
+        and answer.sheets == earlier.sheets
+        and answer.signature == earlier.signature
+        and (earlier.rejection is none or answer.rejection == earlier.rejection)
+    }
 }

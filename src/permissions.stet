@@ -4,8 +4,11 @@
 // access.stet refuses the wrong caller first. This is for the day that a route gets past it, so it
 // shares no code with that file.
 import ./application { Application }
-import ./corrections { Corrections, Ended }
+import ./corrections { Corrections, EndedRequests }
 import ./department { DepartmentName }
+import ./record_of_requests {
+  holds_ended, keeps_answers, keeps_records, only_rules_for, rejects_none,
+}
 import ./review { Review }
 import ./sheet { SheetNumber }
 import ./signature { Signature }
@@ -18,7 +21,6 @@ pub fn may_change(author: Author, was: Application, now: Application) -> Bool {
     and (author.is_clerk or clerks_part_is_same(was, now))
     and (author.id == was.applicant or now.sheets == was.sheets)
     and decides_for_no_other(author, was, now)
-    and answers_for_no_other(author, was, now)
 }
 
 fn is_same_project(was: Application, now: Application) -> Bool {
@@ -41,25 +43,32 @@ fn decides_for_no_other(author: Author, was: Application, now: Application) -> B
     now.keeps_decision(was, department)
       or (author.department == department
         and now.reviews.get(department) is some(review)
-        and is_own_move(author, was.reviews.get(department), review))
+        and decision(review)?.by == author.id)
+      or (author.department == department
+        and now.reviews.get(department) is some(review)
+        and was.reviews.get(department) is some(earlier)
+        and review.lost_only_answered(earlier))
   }
 
   revised = revised_sheets(was, now)
   was.reviews.all((department, _) => now.reviews.has(department))
     and now.reviews.all((department, review) => {
-      if author.department == department
-          and is_own_move(author, was.reviews.get(department), review) {
-        return true
-      }
-
+      if author.department == department and decision(review)?.by == author.id { return true }
       earlier = was.reviews.get(department)
         else return review.stage is not :approved(_) and review.requests_made == 0
-      keeps_decision(earlier, review, revised)
+      (author.department == department and lost_only_answered(earlier, review))
+        or keeps_decision(earlier, review, revised)
     })
 }
 
 // Only the applicant adds an answer, and only the request's own department rejects one.
-fn answers_for_no_other(author: Author, was: Application, now: Application) -> Bool {
+pub fn answers_for_no_other(author: Author, was: Application, now: Application) -> Bool {
+  claim if keeps_answers(was.reviews, now.reviews) { result }
+  claim if author.id == was.applicant and rejects_none(was.reviews, now.reviews) { result }
+  claim if author.department is some(own) and only_rules_for(own, was.reviews, now.reviews) {
+    result
+  }
+
   now.reviews.all((department, review) => review.requests.all((number, request) => {
     earlier = was.request(department, number)?.answers else []
     (author.id == was.applicant or request.answers.size == earlier.size)
@@ -76,18 +85,17 @@ fn revised_sheets(was: Application, now: Application) -> Set<SheetNumber> {
   Set.of(now.sheets.keys().filter(number => now.sheets.get(number) != was.sheets.get(number)))
 }
 
-// Whether the review's latest decision is the author's, or else it has only lost requests that were
-// answered, as it does by an acceptance.
-fn is_own_move(author: Author, was: Review?, now: Review) -> Bool {
-  if decision(now)?.by == author.id { return true }
-  earlier = was else return false
+// An acceptance leaves no signature in the review, so this is how it's told.
+fn lost_only_answered(was: Review, now: Review) -> Bool {
+  claim result == now.lost_only_answered(was)
+
   now.stage is not :approved(_)
-    and earlier.stage is not :approved(_)
-    and now.requests_made == earlier.requests_made
+    and was.stage is not :approved(_)
+    and now.requests_made == was.requests_made
     and now.requests.all(
-      (number, left) => earlier.requests.get(number) is some(asked) and left.sheets == asked.sheets
+      (number, left) => was.requests.get(number) is some(asked) and left.sheets == asked.sheets
     )
-    and earlier.requests.all((number, asked) => now.requests.has(number) or not asked.is_waiting())
+    and was.requests.all((number, asked) => now.requests.has(number) or not asked.is_waiting())
 }
 
 // Who made the review's latest decision, if that still stands.
@@ -133,23 +141,25 @@ fn keeps_request(was: Review, now: Review, number: Int, revised: Set<SheetNumber
 
 // Whether every request for corrections that was open is still on record with its answers, in the
 // application or among those that have ended.
-pub fn keeps_requests(
-  was: Application,
-  now: Application,
-  find_ended: fn(DepartmentName, Int) -> Ended?,
-) -> Bool {
+pub fn keeps_requests(was: Application, now: Application, id: Str, ended: EndedRequests) -> Bool {
+  claim if keeps_records(was.reviews, now.reviews)
+      and holds_ended(ended, id, was.reviews, now.reviews) {
+    result
+  }
+
   was.reviews.all((department, review) => review.requests.all((number, asked) => {
     if now.request(department, number) is some(left) { return keeps_words(asked, left) }
-    find_ended(department, number) is some(ended)
-      and keeps_words(asked, ended.request)
-      and ended.request.answers == asked.answers
+    ended.get((id, department, number)) is some(row) and row.request.value == asked.value
   }))
 }
 
 fn keeps_words(was: Corrections, now: Corrections) -> Bool {
+  claim result == now.keeps_records_of(was)
+
   now.comment == was.comment
     and now.signature == was.signature
-    and now.sheets.keys() == was.sheets.keys()
+    and now.sheets.all((sheet, _) => was.sheets.has(sheet))
+    and was.sheets.all((sheet, _) => now.sheets.has(sheet))
     and every at, earlier in was.answers {
       now.answers.get(at) is some(answer)
         and answer.comment == earlier.comment

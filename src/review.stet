@@ -138,16 +138,37 @@ pub spec fn Review.withdrew_just(self, was: Review, withdrawn: Set<Int>?) -> Boo
   }
 }
 
-// Whether this is `was` without one request that had been answered, and with no approval.
-pub spec fn Review.accepted_just(self, was: Review, accepted: Int) -> Bool {
-  @stage is not :approved(_)
+// Whether a step at `now` has left all of `was` alone but one open request, and the wait for it.
+pub spec fn Review.changed_just(self, was: Review, changed: Int, now: Moment) -> Bool {
+  identical(@sheets, was.sheets)
     and @requests_made == was.requests_made
-    and was.requests.get(accepted) is some(request)
-    and not request.is_waiting()
-    and not @requests.has(accepted)
+    and was.stage is not :approved(_)
+    and @stage is not :approved(_)
+    and @clock.used(now) == was.clock.used(now)
+    and @clock.counts_on_from(was.clock, now)
+    and was.requests.has(changed)
     and every number: Int {
-      number == accepted or identical(@requests.get(number), was.requests.get(number))
+      number == changed or identical(@requests.get(number), was.requests.get(number))
     }
+}
+
+// Whether this has no new decision since `was`, and has lost no request but answered ones.
+pub spec fn Review.lost_only_answered(self, was: Review) -> Bool {
+  opaque
+  @stage is not :approved(_)
+    and was.stage is not :approved(_)
+    and @requests_made == was.requests_made
+    and (every number, left in @requests {
+      was.requests.get(number) is some(asked) and left.sheets == asked.sheets
+    })
+    and every number, asked in was.requests { @requests.has(number) or not asked.is_waiting() }
+}
+
+// Whether each open request was open in `was`, with the same answers.
+pub spec fn Review.has_answers_of(self, was: Review) -> Bool {
+  every number, left in @requests {
+    was.requests.get(number) is some(asked) and identical(left.answers, asked.answers)
+  }
 }
 
 // Whether this is what becomes of the review `was` when its department makes no new decision. An
@@ -173,18 +194,25 @@ fn clock_for(stage: Stage, take clock: ReviewClock, now: Moment) -> ReviewClock 
   clock
 }
 
+spec fn is_left_of(
+  left: Corrections,
+  asked: Corrections,
+  is_wanted: fn(SheetNumber) -> Bool,
+) -> Bool {
+  left.comment == asked.comment
+    and left.signature == asked.signature
+    and identical(left.answers, asked.answers)
+    and (any _, is_outstanding in left.sheets { is_outstanding })
+    and every sheet: SheetNumber {
+      left.sheets.has(sheet) == asked.sheets.has(sheet)
+        and left.is_outstanding(sheet) == (asked.is_outstanding(sheet) and is_wanted(sheet))
+    }
+}
+
 // What's left of the requests when only some sheets are still wanted.
 fn still_open(requests: Requests, is_wanted: fn(SheetNumber) -> Bool) -> Requests {
   claim every number, left in result {
-    requests.get(number) is some(asked)
-      and left.comment == asked.comment
-      and left.signature == asked.signature
-      and identical(left.answers, asked.answers)
-      and (any _, is_outstanding in left.sheets { is_outstanding })
-      and every sheet: SheetNumber {
-        left.sheets.has(sheet) == asked.sheets.has(sheet)
-          and left.is_outstanding(sheet) == (asked.is_outstanding(sheet) and is_wanted(sheet))
-      }
+    requests.get(number) is some(asked) and is_left_of(left, asked, is_wanted)
   }
 
   claim every number, asked in requests {
@@ -194,7 +222,16 @@ fn still_open(requests: Requests, is_wanted: fn(SheetNumber) -> Bool) -> Request
 
   var open = Requests()
   for number, request in requests {
-    if request.any_outstanding(is_wanted) { open[number] = Frozen.of(request.narrowed(is_wanted)) }
+    invariant every done, left in open {
+      requests.get(done) is some(asked) and is_left_of(left, asked, is_wanted)
+    }
+
+    if request.any_outstanding(is_wanted) {
+      narrowed = request.narrowed(is_wanted)
+      prove any sheet, _ in request.sheets { narrowed.is_outstanding(sheet) }
+      prove is_left_of(narrowed, request, is_wanted)
+      open[number] = Frozen.of(narrowed)
+    }
   }
 
   open
@@ -205,6 +242,7 @@ fn still_open(requests: Requests, is_wanted: fn(SheetNumber) -> Bool) -> Request
 pub fn Review.assign(edit self, sheets: Set<SheetNumber>, now: Moment) {
   claim @sheets == sheets
   claim @follows_from(old self, _ => false)
+  claim @has_answers_of(old self)
   claim @clock.used(now) == (old @clock).used(now)
   claim @clock.counts_on_from(old @clock, now)
   claim (@stage is :approved(_))
@@ -237,6 +275,8 @@ pub fn Review.request_corrections(edit self, request: Corrections, withdrawn: Se
   }
 
   claim @requests_made == old @requests_made + 1
+  claim @stage is :awaiting_applicant
+  claim @clock.used(request.signature.at) == (old @clock).used(request.signature.at)
   claim identical(@sheets, old @sheets)
   claim @requests.get(@requests_made) is some(added) and identical(added.value, request)
 
@@ -259,6 +299,14 @@ pub fn Review.request_corrections(edit self, request: Corrections, withdrawn: Se
 pub fn Review.answer(edit self, number: Int, answer: Answer) {
   require @requests.has(number)
 
+  claim @changed_just(old self, number, answer.signature.at)
+  claim @follows_from(old self, _ => false)
+  claim @requests.get(number) is some(request)
+    and (old @requests).get(number) is some(was)
+    and request.asks_the_same(was)
+    and request.keeps_records_of(was)
+    and identical(request.answers, was.answers + [answer])
+
   @requests[number].edit_value(request => request.answers.push(answer))
   @stage = stage_for(@requests)
   @clock = clock_for(@stage, @clock, answer.signature.at)
@@ -268,14 +316,34 @@ pub fn Review.answer(edit self, number: Int, answer: Answer) {
 pub fn Review.accept_answer(edit self, accepted: Int, now: Moment) {
   require @requests.has(accepted)
 
+  claim @changed_just(old self, accepted, now) and not @requests.has(accepted)
+
   @requests.retain((number, _) => number != accepted)
   @stage = stage_for(@requests)
   @clock = clock_for(@stage, @clock, now)
 }
 
+pub spec fn adds_rejection(was: [Answer], now: [Answer], rejection: Rejection) -> Bool {
+  now.size == was.size and every at, earlier in was {
+    if at + 1 == was.size {
+      earlier.rejection is none and identical(now[at], Answer { ..earlier, rejection })
+    } else {
+      identical(now[at], earlier)
+    }
+  }
+}
+
 // Rejects the latest answer to a request, which is then waiting again.
 pub fn Review.reject_answer(edit self, number: Int, rejection: Rejection) {
   require @requests.get(number) is some(request) and not request.is_waiting()
+
+  claim @changed_just(old self, number, rejection.signature.at)
+  claim @follows_from(old self, _ => false)
+  claim @requests.get(number) is some(rejected)
+    and (old @requests).get(number) is some(was)
+    and rejected.asks_the_same(was)
+    and rejected.keeps_records_of(was)
+    and adds_rejection(was.answers, rejected.answers, rejection)
 
   @requests[number].edit_value(request => {
     request.answers[request.answers.size - 1].rejection = rejection
@@ -289,6 +357,7 @@ pub fn Review.reject_answer(edit self, number: Int, rejection: Rejection) {
 pub fn Review.note_revised(edit self, revised: Set<SheetNumber>, now: Moment) {
   claim identical(@sheets, old @sheets)
   claim @follows_from(old self, sheet => revised.has(sheet))
+  claim @has_answers_of(old self)
   claim @clock.used(now) == (old @clock).used(now)
   claim @clock.counts_on_from(old @clock, now)
   claim if not @sheets.has_any(revised) { identical(self, old self) }

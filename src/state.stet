@@ -8,12 +8,14 @@ import server/saved_state { Tx }
 import server/store
 import ./action { Action, Event, Submission }
 import ./application { Application }
-import ./corrections { End, Ended }
+import ./corrections { End, Ended, EndedRequests }
 import ./corrections_list { Listed }
 import ./department { Department, DepartmentName, max_departments }
 import ./paging { Paging }
 import ./permissions { Author }
+import ./record_of_requests { ends_none, holds_ended }
 import ./refusal { Refusal }
+import ./review { Review }
 import ./sheet { Drawings }
 import ./signature { Signature }
 import ./user { User }
@@ -105,7 +107,7 @@ pub type State {
   history: store.Table<(Text, Text), Event, store.InMemory, EventIndexes> = store.Table(),
   // The requests for corrections that have ended, by application, department and number. Nothing
   // limits how many there are, so they aren't in the application, which each step saves again.
-  ended_requests: store.Table<(Text, Text, Int), Ended> = store.Table(),
+  ended_requests: EndedRequests = store.Table(),
 }
 
 pub State is store.Tables
@@ -180,11 +182,18 @@ pub State is saved_state.Stored {
     kept_clocks = tx.keeps_rule("no change alters the time that a review has used", clocks_are_kept)
     proved require kept_clocks
 
+    own_answers = applications.all_changes(before.applications, (_, was, now) => {
+      earlier = was else return true
+      now is some(later) and permissions.answers_for_no_other(author, earlier, later)
+    })
+
+    kept_own_answers =
+      tx.keeps_rule("only the applicant answers, and only the department rejects", own_answers)
+    proved require kept_own_answers
+
     requests_are_kept = applications.all_changes(before.applications, (id, was, now) => {
       earlier = was else return true
-      now is some(later) and permissions.keeps_requests(earlier, later, (name, number) => {
-        ended_requests.get((id, name, number))
-      })
+      now is some(later) and permissions.keeps_requests(earlier, later, id, ended_requests)
     })
 
     kept_requests =
