@@ -4,8 +4,9 @@ import json
 import time
 import server/scenarios { Reply, TestClient, day, kill, move_clock, start }
 import ./scenes {
-  applicant, apply_for_permit, approve_as, assign_sheets, charge_fee, clerk, days_used, issue,
-  object_as, pay_fee, reviewer, send_versions, set_review_days, waive_fee, with_server,
+  accept_as, answer_as, reject_as, request_path, applicant, apply_for_permit, approve_as,
+  assign_sheets, charge_fee, clerk, days_used, issue, object_as, pay_fee, reviewer, send_versions,
+  set_review_days, waive_fee, with_server,
 }
 
 with scenarios
@@ -37,12 +38,18 @@ type Withdrawal = nothing | every_open | numbered(Few)
 
 type Reason = no_reason | with_reason
 
+// How a reviewer's acceptance differs from the right one, if it does.
+type Slip = no_slip | other_answer | stale_drawings
+
 // What's done to one application.
 type Move =
   | assign(Office, List<Page>, Reason)
   | approve(Office, Withdrawal)
   | approve_stale(Office)
   | object(Office, Page, Page, Withdrawal)
+  | answer(Office, Few, List<Page>)  // a request's number, and the cited pages
+  | accept(Office, Few, Slip)
+  | reject(Office, Few)
   | revise(Sent)
   | charge(Few)
   | pay(Few, Few)  // a fee's number, and cents
@@ -60,12 +67,21 @@ fn by_page(sent: Sent) -> Map<Page, Choice> {
 
 const first_review_days = 3
 
-// An open request for corrections, and the pages that it's waiting for.
-data Asked { number: Int, pages: List<Page> }
+// A request for corrections. `pages` is those that are outstanding, and `cited` has an item for
+// each answer.
+data Asked {
+  number: Int,
+  named: List<Page>,
+  pages: List<Page>,
+  cited: List<List<Page>> = [],
+  rejections: Int = 0,
+  status: Text = "waiting",
+}
 
 data Desk {
   pages: List<Page> = [],
-  asked: List<Asked> = [],
+  asked: List<Asked> = [],  // the open requests
+  ended: List<Asked> = [],
   last_number: Int = 0,
   has_approved: Bool = false,
   days: Int = 0,
@@ -74,12 +90,28 @@ data Desk {
 fn Desk.status(self) -> Text {
   if @pages.is_empty() { return "not_required" }
   if @has_approved { return "approved" }
-  if @asked.is_empty() { "in_review" } else { "awaiting_applicant" }
+  if @asked.any(request => request.status == "waiting") {
+    "awaiting_applicant"
+  } else {
+    "in_review"
+  }
 }
 
-fn Desk.stop_waiting_for(edit self, page: Page) {
+fn Desk.end(edit self, numbers: List<Int>, status: Text) {
+  @ended += @asked
+    .filter(request => numbers.has(request.number))
+    .map(request => Asked { ..request, status })
+  @asked.retain(request => not numbers.has(request.number))
+}
+
+fn Desk.stop_waiting_for(edit self, page: Page, status: Text) {
   for edit request in @asked { request.pages.retain(other => other != page) }
-  @asked.retain(request => not request.pages.is_empty())
+  @end(@asked.filter(request => request.pages.is_empty()).map(request => request.number), status)
+}
+
+// The pages that each answer to an open request has cited.
+fn Desk.answers(self, number: Int) -> List<List<Page>> {
+  @asked.first_where(request => request.number == number)?.cited else []
 }
 
 fn Desk.numbers(self, withdrawal: Withdrawal) -> List<Int> {
@@ -126,7 +158,10 @@ fn Plan.follow(edit self, move: Move) -> Bool {
         desk.has_approved = false
       }
 
-      for page in Page.all.filter(page => not pages.has(page)) { desk.stop_waiting_for(page) }
+      for page in Page.all.filter(page => not pages.has(page)) {
+        desk.stop_waiting_for(page, "removed")
+      }
+
       desk.pages = pages
     }
     :approve(office, withdrawal) => {
@@ -134,7 +169,7 @@ fn Plan.follow(edit self, move: Move) -> Bool {
       if desk.pages.is_empty() or desk.has_approved { return false }
       if desk.left_after(withdrawal) is not some([]) { return false }
       desk.has_approved = true
-      desk.asked = []
+      desk.end(desk.numbers(withdrawal), "withdrawn")
     }
     :approve_stale(_) => return false
     :object(office, one, other, withdrawal) => {
@@ -142,11 +177,37 @@ fn Plan.follow(edit self, move: Move) -> Bool {
       if not (desk.pages.has(one) and desk.pages.has(other)) { return false }
       left = desk.left_after(withdrawal) else return false
       if left.size == 20 { return false }
-      desk.asked = left
+      desk.end(desk.numbers(withdrawal), "withdrawn")
       desk.has_approved = false
       desk.last_number += 1
       pages = Page.all.filter(page => page == one or page == other)
-      desk.asked.push(Asked { number: desk.last_number, pages })
+      desk.asked.push(Asked { number: desk.last_number, named: pages, pages })
+    }
+    :answer(office, number, pages) => {
+      if pages.any(page => @revision(page) == 0) { return false }
+      edit request =
+        @desks[Int(office)].asked.first_where(it => it.number == number) else return false
+      if request.status != "waiting" or request.cited.size == 3 { return false }
+      request.cited.push(Page.all.filter(page => pages.has(page)))
+      request.status = "answered"
+    }
+    :accept(office, number, slip) => {
+      edit desk = @desks[Int(office)]
+      if not desk.asked.any(it => it.number == number and it.status == "answered") { return false }
+      cited = desk.answers(number).last() else []
+      if cited.any(page => not desk.pages.has(page)) { return false }
+      if slip is :other_answer or (slip is :stale_drawings and not cited.is_empty()) {
+        return false
+      }
+
+      desk.end([number], "accepted")
+    }
+    :reject(office, number) => {
+      edit request =
+        @desks[Int(office)].asked.first_where(it => it.number == number) else return false
+      if request.status != "answered" { return false }
+      request.rejections += 1
+      request.status = "waiting"
     }
     :revise(sent) => {
       changed = by_page(sent).filter((page, drawing) => @drawings[Int(page)].last() != drawing)
@@ -155,7 +216,7 @@ fn Plan.follow(edit self, move: Move) -> Bool {
         @drawings[Int(page)].push(drawing)
         for edit desk in @desks {
           if desk.pages.has(page) { desk.has_approved = false }
-          desk.stop_waiting_for(page)
+          desk.stop_waiting_for(page, "revised")
         }
       }
     }
@@ -229,6 +290,25 @@ fn Client.send(self, site: Site, plan: Plan, move: Move, reference: Str) -> Bool
       numbers = plan.desks[Int(office)].numbers(withdrawal)
       object_as(@reviewers[Int(office)], path, office.name, plan.revisions([one, other]), numbers)
     }
+    :answer(office, number, pages) => {
+      cited = Page.all.filter(page => pages.has(page)).map(page => page.number)
+      answer_as(@owners[Int(site.owner)], request_path(path, office.name, number), cited)
+    }
+    :accept(office, number, slip) => {
+      answers = plan.desks[Int(office)].answers(number)
+      cited = answers.last() else []
+      seen = plan.revisions(cited, back: if slip is :stale_drawings { 1 } else { 0 })
+      accept_as(
+        @reviewers[Int(office)],
+        request_path(path, office.name, number),
+        if slip is :other_answer { answers.size - 1 } else { answers.size },
+        if cited.is_empty() { none } else { seen[..] },
+      )
+    }
+    :reject(office, number) => {
+      latest = plan.desks[Int(office)].answers(number).size
+      reject_as(@reviewers[Int(office)], request_path(path, office.name, number), latest)
+    }
     :revise(sent) => {
       versions = by_page(sent).map((page, drawing) => ("{page.number}", Int(drawing)))
       send_versions(@owners[Int(site.owner)], path, versions)
@@ -298,9 +378,10 @@ fn Client.expect_same_plan(self, model: Model, site: Site) {
   for at, cents in plan.owed { expect shown.int_at("fees.{at}.cents_owed") == cents }
   expect shown.contains("\"permit_withheld\"") != plan.is_ready()
   expect shown.contains("\"permit\"") == plan.is_issued
+  expect_same_list(plan, clerk().get("{@paths[Int(site)]}/corrections?limit=100"))
 }
 
-data ShownRequest is json.Json { number: Int, outstanding: List<Text> }
+data ShownRequest is json.Json { number: Int, outstanding: List<Text>, status: Text }
 
 fn expect_same_requests(desk: Desk, corrections: json.Node) {
   expect (corrections.at("comment").opt_text() is none) == desk.asked.is_empty()
@@ -308,12 +389,46 @@ fn expect_same_requests(desk: Desk, corrections: json.Node) {
 
   expected = desk.asked.map(request => ShownRequest {
     number: request.number,
-    outstanding: request.pages.map(page => "{page.number}"),
+    outstanding: numbers_of(request.pages),
+    status: request.status,
   })
 
   expect corrections.at("requests").decode<List<ShownRequest>>() == expected
   expect corrections.at("outstanding").decode<List<Text>>().sorted()
     == Set.of(expected.flat_map(request => request.outstanding)).keys().sorted()
+}
+
+fn numbers_of(pages: [Page]) -> List<Text> { pages.map(page => "{page.number}") }
+
+data ListedAnswer { sheets: List<Text>, accepted: json.RawJson?, rejected: json.RawJson? }
+
+data ListedRequest is json.Json {
+  department: Text,
+  number: Int,
+  sheets: List<Text>,
+  status: Text,
+  answers: List<ListedAnswer>,
+}
+
+fn expect_same_list(plan: Plan, list: Reply) {
+  expected = Office.all.flat_map(office => {
+    desk = plan.desks[Int(office)]
+    (desk.asked + desk.ended).sorted_by(request => request.number).map(request => (office, request))
+  })
+
+  shown = json.parse(list.body).at("requests").decode<List<ListedRequest>>()
+  expect shown.size == expected.size
+  for at, (office, request) in expected {
+    ListedRequest { department, number, sheets, status, answers } = shown[at]
+    expect department == office.name and number == request.number and status == request.status
+    expect sheets == numbers_of(request.named)
+    expect answers.map(answer => answer.sheets) == request.cited.map(pages => numbers_of(pages))
+    for earlier, answer in answers {
+      expect (answer.rejected is not none) == (earlier < request.rejections)
+      expect (answer.accepted is not none)
+        == (status == "accepted" and earlier == request.rejections)
+    }
+  }
 }
 
 // To the nearest day.
@@ -385,7 +500,8 @@ fn opening(site: Site) -> List<Move> {
     :porch => assignments + [:approve(:fire, :nothing), :approve(:zoning, :nothing)]
     :garage =>
       assignments + [:object(:fire, :first, :second, :nothing), :approve(:zoning, :nothing)]
-    :shed => assignments
+    :shed =>
+      assignments + [:object(:zoning, :second, :second, :nothing), :answer(:zoning, 1, [:second])]
   }
 }
 
