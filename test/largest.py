@@ -2,6 +2,7 @@
 """Takes the largest application that the limits allow through every route, and then a restart.
 
 Only one department has the most requests for corrections, unless an argument says how many do.
+Only two requests have the most answers, since the applicant's pace would make more take days.
 """
 import http.client
 import json
@@ -13,6 +14,7 @@ import time
 CLERK = "the-clerks-token-for-this-script"
 SHEETS, DEPARTMENTS, FEES, PARTIAL_PAYMENTS, OPEN_REQUESTS = 1000, 50, 100, 100, 20
 OBJECTORS = int(sys.argv[1]) if len(sys.argv) > 1 else 1
+ANSWERS, CITED = 3, 20
 LABEL, REMARK = "x" * 200, "x" * 4000
 slowest = {}
 
@@ -34,6 +36,9 @@ def call(name, token, method, path, body=None, expected=(200, 201)):
     text = reply.read()
     connection.close()
     slowest[name] = max(slowest.get(name, 0), time.monotonic() - began)
+    if reply.status == 429 and OBJECTORS > 1:  # That size uses up the applicant's allowance.
+        time.sleep(int(reply.getheader("retry-after")))
+        return call(name, token, method, path, body, expected)
     assert reply.status in expected, (name, reply.status, text[:200])
     return text
 
@@ -67,11 +72,50 @@ def decide(name, department, path, body, expected=(200,)):
     call(name, token, "POST", f"{path}/reviews/{department}/{route}", body, expected)
 
 
-def make_the_most_requests(path, departments, numbers):
+def answer(path, department, request, ann, numbers):
+    route = f"{path}/reviews/{department}/corrections/{request}/answer"
+    call("answer", ann, "POST", route, {"comment": REMARK, "sheets": numbers[:CITED]})
+
+
+def rule(ruling, path, department, request, body):
+    token = register(role="reviewer", department=department)
+    call(ruling, token, "POST", f"{path}/reviews/{department}/corrections/{request}/{ruling}", body)
+
+
+def give_the_most_answers(path, department, ann, numbers):
+    """Leaves requests 2 and 3 with their last answers awaiting a ruling."""
+    for request in [2, 3]:
+        for number in range(1, ANSWERS + 1):
+            answer(path, department, request, ann, numbers)
+            if number < ANSWERS:
+                rule("rejection", path, department, request, {"answer": number, "reason": REMARK})
+
+
+def rule_on_the_answers(path, department, ann, numbers):
+    """Accepts request 3's, and then makes another request in its place."""
+    answer(path, department, 4, ann, numbers)
+    rule("rejection", path, department, 2, {"answer": ANSWERS, "reason": REMARK})
+    seen = {"answer": ANSWERS, "revisions": dict.fromkeys(numbers[:CITED], 1)}
+    rule("acceptance", path, department, 3, seen)
+    decide("object", department, path, {"revisions": dict.fromkeys(numbers, 1), "comment": REMARK})
+
+
+def all_requests(path):
+    requests, page = [], {"next": ""}
+    while "next" in page:
+        query = f"limit=100&from={page['next']}"
+        page = json.loads(call("corrections", CLERK, "GET", f"{path}/corrections?{query}"))
+        requests += page["requests"]
+    return requests
+
+
+def make_the_most_requests(path, departments, ann, numbers):
     objection = {"revisions": dict.fromkeys(numbers, 1), "comment": REMARK}
     for department in departments:
         for _ in range(OPEN_REQUESTS):
             decide("object", department, path, objection)
+        if department == departments[0]:
+            give_the_most_answers(path, department, ann, numbers)
     decide("object", department, path, objection, expected=(409,))
     decide("object", department, path, {**objection, "withdraws": [1]})
 
@@ -85,7 +129,12 @@ def end_the_requests(path, department, ann, numbers):
         call("assign", CLERK, "PUT", f"{path}/reviews/{department}", assignment)
 
     revisions = {**dict.fromkeys(numbers, 1), numbers[0]: 2}
-    withdraws = list(range(2, OPEN_REQUESTS + 2))
+    withdraws = [
+        request["number"]
+        for request in all_requests(path)
+        if request["department"] == department and "ended" not in request
+    ]
+    assert len(withdraws) == OPEN_REQUESTS
     decide("approve", department, path, {"revisions": revisions, "withdraws": withdraws})
     call("revise", ann, "POST", f"{path}/sheets", {"sheets": drawings(numbers, 2)})
 
@@ -112,7 +161,8 @@ def build_the_largest():
     for name in reviewers:
         call("assign", CLERK, "PUT", f"{path}/reviews/{name}", {"sheets": numbers})
     objectors = list(reviewers)[:OBJECTORS]
-    make_the_most_requests(path, objectors, numbers)
+    make_the_most_requests(path, objectors, ann, numbers)
+    rule_on_the_answers(path, objectors[0], ann, numbers)
     end_the_requests(path, objectors[-1], ann, numbers)
     for listing in ["/applications", "/reviews/open", "/reviews/overdue", "/users"]:
         call("list", CLERK, "GET", f"{listing}?limit=100")
@@ -141,6 +191,9 @@ try:
     server = start()
     assert call("show", CLERK, "GET", path) == issued, "the restart changed the application"
     assert last_event(path)["action"]["type"] == "issue_permit"
+    requests = all_requests(path)
+    assert len(requests) == OBJECTORS * OPEN_REQUESTS + 2
+    assert all(len(request["sheets"]) == SHEETS and "ended" in request for request in requests)
     print(", ".join(f"{name} {seconds * 1000:.0f} ms" for name, seconds in slowest.items()))
 finally:
     server.kill()
