@@ -23,8 +23,9 @@ fn add_routes(edit router: http.Router<Text>) {
   queue_routes.add_routes(edit router)
   router.health("/healthz", () => true)
 
-  // A change to the largest application takes about 800 ms, if every review has the most requests.
-  router.with(http.Options { cpu: 5s }, group => {
+  // A change to the largest application takes about 1.3 s, if every review has the most requests
+  // and answers. Its reply is 57 MB, or 200 MB if all of their text has to be escaped.
+  router.with(http.Options { cpu: 5s, memory: 1 << 30 }, group => {
     application_routes.add_routes(edit group)
     review_routes.add_routes(edit group)
     fee_routes.add_routes(edit group)
