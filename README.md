@@ -4,6 +4,7 @@ An HTTP service that routes building plans among reviewing departments, reopens 
 
 - **A sheet** has a number such as `A-101`, and a drawing: a title, an https link and the file's SHA-256. The service doesn't store or fetch the file, so a reviewer should check it against the hash. Each changed drawing is the sheet's next revision.
 - **A request for corrections** has a number. A review's `corrections.requests` lists the open ones, oldest first. `corrections.outstanding` has all the sheets that they wait for, and `comment` and `requested` are the newest one's.
+- **An answer** is the applicant's written reply to a request, which is `waiting` until then and `answered` afterward. One of the department's reviewers accepts it, which ends the request, or rejects it, and the request is waiting again. Each request shows its `status` and its `answers`, oldest first.
 - **A day** is any 24 hours, including on weekends. A department's clock runs only while its review is `in_review`.
 - **Money** is in whole cents.
 
@@ -46,10 +47,14 @@ This takes one plan to its permit:
 | `POST /applications` | applicant | `address`, `description`, `sheets` |
 | `GET /applications`, `/applications/:id` | its applicant, its departments' reviewers, clerk | Sheets, reviews, fees, and the `permit` or why it's withheld |
 | `GET /applications/:id/history` | the same | Every step, with earlier drawings and comments |
+| `GET /applications/:id/corrections` | the same | Every request for corrections, open or ended, by department and number, with its `answers` and `status` |
 | `POST /applications/:id/sheets` | its applicant | `sheets` that are new or revised |
 | `PUT /applications/:id/reviews/:department` | clerk | All of the department's `sheets`. With none, its approval isn't required. It takes a `reason` to remove one that's outstanding |
 | `POST …/reviews/:department/approval` | its reviewer | The `revisions` they saw of all its sheets, as the review shows them. `withdraws` has the numbers of its open requests, if there are any |
 | `POST …/reviews/:department/corrections` | its reviewer | The `revisions` that need correcting, and a `comment`. `withdraws` may end some of its open requests |
+| `POST …/corrections/:number/answer` | its applicant | A `comment`, and any `sheets` that it cites |
+| `POST …/corrections/:number/acceptance` | its reviewer | The number of the `answer` they read, and the `revisions` of just the sheets that it cites, if any |
+| `POST …/corrections/:number/rejection` | its reviewer | The number of the `answer` they read, and a `reason` |
 | `GET /reviews/open`, `/reviews/overdue` | clerk, or a reviewer for their department | Running reviews by application, with time used and due dates |
 | `POST /applications/:id/fees` | clerk | `description`, `cents` |
 | `POST …/fees/:fee/payments` | clerk | `cents`, `reference` |
@@ -67,8 +72,9 @@ The numbers are those of the rules in NOTES.md. The proofs take the store's tabl
 These claims are in src/application.stet and the modules that it uses, and in src/access.stet.
 - A standing approval comes from that department's sign-off, and names the current revision of every sheet that it's assigned. A drawing only changes along with its revision. (1)
 - A revision reopens the approvals that covered its changed sheets. No step touches a department's review unless it names that department or revises one of its sheets. (2)
-- A department's clock starts from nothing, counts all of the time that its review is `in_review`, and stands still otherwise. No review is `in_review` while one of its requests for corrections is open, and a revision ends the wait exactly when it leaves none open. (3)
-- A request for corrections keeps its comment and signature, and waits for each sheet that it named until that's revised or taken away with a reason, or its own department withdraws the request by number. Each request takes its review's next number, so none is used twice. (10)
+- A department's clock starts from nothing, counts all of the time that its review is `in_review`, and stands still otherwise. A review is `awaiting_applicant` exactly while one of its requests for corrections is waiting, and is `in_review` while it has open ones and all are answered. (3)
+- A request for corrections keeps its comment and signature, and each sheet that it named stays outstanding until that's revised or taken away with a reason, or its own department withdraws the request by number or accepts its answer. Each request takes its review's next number, so none is used twice. (10)
+- An answer ends no request and changes no approval. An answer or a rejection is recorded as given, on the request that it names and no other. A ruling has to name the answer that awaits one, and an acceptance the current revision of just the sheets that it cites, all of them the department's. An acceptance ends just that request, and approves nothing. (12)
 - A permit is issued only when it's asked for, every sheet is assigned, every department with sheets has approved, and every fee is paid or waived. No step is accepted afterward. (4, 5)
 - A charge adds its fee, unpaid. A payment or a waiver is recorded as given, on the fee that it names and no other. No fee is overpaid. (4, 8)
 - A step is accepted exactly when it's a fair one, as `Application.allows` spells out, and comes from the right role. It can still be turned away by a full disk, an applicant's quota or the limit on a caller's pace. (6)
@@ -77,8 +83,9 @@ Turning a request into its step, and an application into its reply, is only test
 
 ### Proved for every route, and checked on every save too
 These are in `State.rules`, so they cover a route that's added later.
-- Only a department's own reviewers decide for it. Nobody else ends its approval, except by revising or adding a sheet of its own, or by taking them all away. Nobody else rewords its requests for corrections, or ends one before its sheets are revised or taken away. No review is dropped. (2, 6)
-- Only the applicant changes the sheets, and only a clerk assigns them, records money or issues a permit. (6)
+- Only a department's own reviewers decide for it. Nobody else ends its approval, except by revising or adding a sheet of its own, or by taking them all away. Nobody else rewords its requests for corrections, ends one before its sheets are revised or taken away, or rejects an answer to one. No review is dropped. (2, 6, 12)
+- A request that was open is still open, with its words, its answers and their rulings, or is kept among the ended ones just as it was. An ended one never changes. Which status and signature it's given at its end is only tested. (13)
+- Only the applicant changes the sheets or adds an answer, and only a clerk assigns them, records money or issues a permit. (6)
 - No change alters the time that a review has used so far. (3)
 - No fee, payment or waiver is dropped or edited. (8)
 - An application is never removed, keeps its applicant, address and description, and doesn't change once it has its permit. (5)
@@ -87,13 +94,13 @@ These are in `State.rules`, so they cover a route that's added later.
 These start from who is signed in. Signing in is only tested, and a clerk, who hands out the tokens, could keep one and use it.
 
 ### Proved about what's shown
-- An application and its history can be read by just its applicant, the clerks, and the reviewers whose department has a sheet in it. Its history has no other application's events. (7)
+- An application, its history and its list of corrections can be read by just its applicant, the clerks, and the reviewers whose department has a sheet in it. Its history has no other application's events. (7)
 - Reading an application, or taking a step on one, finds the same application or the same refusal whatever the hidden ones hold, even whether they exist. (7)
 - The list of applications has only those that the caller may see, and the rows that its pages are cut from are exactly those. (7)
 - A review is shown as overdue exactly when its clock runs and it has used more than its department's present days. At any time from 1970 on, that's exactly when its `due_at` has passed. (9)
 - The open and overdue lists are cut from exactly the applications that have a running review, of any department for a clerk or their own for a reviewer. An application's entry has all such reviews, or all the overdue ones, and no others. (9)
 
-These proofs stop at the store's `page`. That the pages together miss nothing, and that a `next` gives nothing away, is only tested. So is the last stretch of each handler, which passes in the caller and sends the reply. Timing isn't hidden: someone who already has a hidden application's id could tell that it exists from a slower 404. An id also shows when it was made, and how many others were made in that millisecond.
+The list of corrections is put together from the open requests and the ended ones, and what's on its pages is only tested. The other lists' proofs stop at the store's `page`. That the pages together miss nothing, and that a `next` gives nothing away, is only tested. So is the last stretch of each handler, which passes in the caller and sends the reply. Timing isn't hidden: someone who already has a hidden application's id could tell that it exists from a slower 404. An id also shows when it was made, and how many others were made in that millisecond.
 
 ### Only checked on every save
 Only a clerk changes departments, users and tokens, and the limits on departments and on the sheets that an applicant sends. It's proved that sheets count as corrections exactly when all of them are changed and outstanding, but that the quota lets those through is only tested. (11)
@@ -101,7 +108,7 @@ Only a clerk changes departments, users and tokens, and the limits on department
 ### The tests
 - src/model.tests compares the server with a plain model, on three applications of two applicants. It changes review days, revises several sheets at once and crashes, and after each step it reads everyone's lists page by page.
 - src/hidden.tests runs the server with a hidden application and without it. Another applicant, or a reviewer with no sheet in it, has to be sent the same bytes by every route.
-- src/corrections.tests takes requests for corrections through the routes, including two at once and past the quota.
+- src/corrections.tests takes requests for corrections through the routes, including two at once and past the quota. src/answers.tests does that for answers and for rulings that race, and src/corrections_list.tests for the list and its pages.
 - src/state.tests breaks each rule on a save on purpose, and tries the quota on drawn batches of sheets. src/main.tests tries each route as each kind of caller.
 - src/acting.tests repeats every kind of step, and checks what the repeat shows and what was stored for it. test/rewrites.py floods the built server with small steps on large applications.
-- Others cover signing in, races, the log and disk failures. test/largest.py takes an application with the most sheets, departments and fees through the built server, though only two of its fees have the most payments, and one review the most requests. slow/most_requests.sh gives every review that many, and isn't in the gate. test/upgrade.py starts the server on data from before requests had numbers.
+- Others cover signing in, races, the log and disk failures. test/largest.py takes an application with the most sheets, departments and fees through the built server, though only two of its fees have the most payments, one review the most requests, and two requests the most answers. slow/most_requests.sh gives every review the most requests, and isn't in the gate. test/upgrade.py starts the server on data from before requests had numbers, and from before they had answers.
