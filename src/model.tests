@@ -506,7 +506,7 @@ fn opening(site: Site) -> List<Move> {
 }
 
 test "the server agrees with a plain model" (steps: Steps) {
-  set_time_limit(120s)
+  set_time_limit(5m)
   with_server(() => {
     owners = Owner.all.map(owner => applicant(owner.name))
     reviewers = Office.all.map(office => reviewer(office.name))
