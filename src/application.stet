@@ -134,6 +134,7 @@ spec fn Application.has_recorded(self, objection: Objection, signature: Signatur
     and asked.comment == objection.comment
     and asked.signature == signature
     and asked.answers.is_empty()
+    and asked.is_waiting()
     and every number: SheetNumber {
       asked.sheets.has(number) == objection.revisions.has(number)
         and asked.is_outstanding(number) == objection.revisions.has(number)
@@ -615,6 +616,7 @@ spec fn Application.has_answered(
   @changed_just(was, sent.department, sent.request, signature.at)
     and @request(sent.department, sent.request) is some(answered)
     and was.request(sent.department, sent.request) is some(asked)
+    and not answered.is_waiting()
     and answered.asks_the_same(asked)
     and adds_answer(asked.answers, answered.answers, sent, signature)
 }
@@ -747,6 +749,7 @@ spec fn Application.has_rejected(
   @changed_just(was, sent.department, sent.request, signature.at)
     and @request(sent.department, sent.request) is some(rejected)
     and was.request(sent.department, sent.request) is some(asked)
+    and rejected.is_waiting()
     and rejected.asks_the_same(asked)
     and adds_rejection(asked.answers, rejected.answers, Rejection {
       reason: sent.reason,
