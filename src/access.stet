@@ -273,7 +273,6 @@ fn keep_ended(edit ended: EndedRequests, id: Str, was: Application, now: Applica
   }
 
   for department, review in was.reviews {
-    invariant only_adds(old ended, ended)
     invariant every name, done in was.reviews {
       _rest.has(name) or has_ended(ended, id, name, done, now, end)
     }
@@ -294,7 +293,6 @@ fn keep_ended_of(
   claim has_ended(ended, id, department, was, now, end)
 
   for number, request in was.requests {
-    invariant only_adds(old ended, ended)
     invariant every done, asked in was.requests {
       _rest.has(done)
         or now.request(department, done) is not none

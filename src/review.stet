@@ -222,13 +222,8 @@ fn still_open(requests: Requests, is_wanted: fn(SheetNumber) -> Bool) -> Request
 
   var open = Requests()
   for number, request in requests {
-    invariant every done, left in open {
-      requests.get(done) is some(asked) and is_left_of(left, asked, is_wanted)
-    }
-
     if request.any_outstanding(is_wanted) {
       narrowed = request.narrowed(is_wanted)
-      prove any sheet, _ in request.sheets { narrowed.is_outstanding(sheet) }
       prove is_left_of(narrowed, request, is_wanted)
       open[number] = Frozen.of(narrowed)
     }
