@@ -1,12 +1,15 @@
 # Notes
 
+## Open questions
+- May an applicant withdraw a sheet that a request for corrections is still waiting for? The ticket on withdrawals doesn't except one, but rule 10 doesn't let the applicant end a request that way. So it gets 409 `corrections_open` until it's no longer outstanding. To drop such a sheet, the applicant can say so in an answer, and withdraw it once that's accepted.
+
 ## Rules that must always hold
 1. Nobody's sign-off carries over to a drawing that they haven't seen.
 2. A revised sheet reopens exactly the approvals that covered it. Other departments' approvals stand.
 3. A department's clock stands still while any of its requests for corrections is waiting, and runs while all of its open ones are answered. It resumes from the time already used.
 4. No permit is issued until every required approval is current, and every fee is paid or formally waived.
 5. What a permit was issued for never changes afterward.
-6. Only a department's own reviewers decide for it, only the applicant changes the sheets or answers a request, and only a clerk assigns sheets, records money or issues a permit.
+6. Only a department's own reviewers decide for it, only the applicant changes the sheets or answers a request, and only a clerk assigns sheets, records money or issues a permit. A sheet that's withdrawn leaves its departments without a clerk.
 7. No applicant sees another's application, and a reviewer sees only those in which their department has a sheet. No list or refusal gives a hidden one away.
 8. A fee, a payment or a waiver is never dropped or edited.
 9. A review is overdue exactly when its due time has passed, and the clerk's overdue list has every such review.
@@ -14,10 +17,16 @@
 11. The quota never stops an applicant from sending just the corrected sheets that were asked for.
 12. An answer alone never ends a request or changes any approval. Only the request's own department accepts it, and never for an answer or a cited drawing that the reviewer hasn't seen.
 13. No request, answer or ruling is ever dropped from the list of corrections, or reworded.
+14. A withdrawn sheet is in no department's review and in no permit, unless it's sent again.
+15. Withdrawing a sheet reopens exactly the approvals that covered it.
+16. No withdrawal leaves an application, or a department that had sheets, with none.
 
 ## Other rules
 - A change to a sheet's title, link or hash is a revision, even back to an earlier drawing. A sheet that's sent unchanged is left alone, and a request that changes nothing is refused.
-- A sheet can't be withdrawn, only revised. Nor can an application, though a clerk can take its sheets from every department.
+- A withdrawal's refusals are `already_issued`, `unknown_sheet`, `last_sheet`, and then `corrections_open` if the sheet is outstanding in any open request, even an answered one. A path with something that can't be a sheet's number, such as `a-1`, gets 404.
+- A withdrawal uses no quota and gives none back, but makes room among the application's 1,000 sheets. It changes no request or answer, so an answer that cites the sheet can't be accepted unless the department gets that sheet again.
+- A withdrawn sheet that's sent again is unassigned, and takes its next revision, even with the drawing that it had. So a decision on an earlier drawing never fits it (rule 1), and one that has had its 1,000 revisions gets `too_many_revisions`.
+- An application can't be withdrawn, though a clerk can take its sheets from every department.
 - Every sheet needs a review before the permit, even a cover sheet. Plans are final once permitted, so a later change takes a new application.
 - A department's clock starts when it's first assigned sheets. Taking them all away stops it, and doesn't reset it. A reopened approval resumes its clock from the time already used.
 - Allowed days are set for each department, and a change applies at once to the reviews that are under way.
