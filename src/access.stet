@@ -47,7 +47,7 @@ fn Viewer.may_take(self, action: Action) -> Bool {
     :request_corrections(objection) => @standing == :reviewer(objection.department)
     :accept_answer(acceptance) => @standing == :reviewer(acceptance.department)
     :reject_answer(rebuttal) => @standing == :reviewer(rebuttal.department)
-    :answer(_) | :submit_sheets(_) => @standing is :applicant
+    :answer(_) | :submit_sheets(_) | :withdraw_sheet(_) => @standing is :applicant
   }
 }
 
@@ -234,7 +234,8 @@ fn State.attempt(
         viewer.standing is :clerk and @departments.row(assignment.department) is not none
       :approve(_) | :request_corrections(_) | :accept_answer(_) | :reject_answer(_) =>
         viewer.standing is :reviewer(own) and action.decided_by() == own
-      :answer(_) | :submit_sheets(_) => viewer.standing is :applicant and viewer.id == was.applicant
+      :answer(_) | :submit_sheets(_) | :withdraw_sheet(_) =>
+        viewer.standing is :applicant and viewer.id == was.applicant
       :charge(_) | :pay(_) | :waive(_) | :issue_permit => viewer.standing is :clerk
     })
 

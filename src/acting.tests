@@ -41,6 +41,8 @@ fn every_step(owner: TestClient, numbers: [Str]) -> List<Step> {
     step(fire, "POST", "/reviews/fire/corrections/1/acceptance", `{"answer":2}`),
     step(fire, "POST", "/reviews/fire/corrections", `{"revisions":{"A1":1},"comment":"Nor this."}`),
     step(owner, "POST", "/sheets", "\{\"sheets\":{drawings(["A1"], 2)}}"),
+    step(owner, "POST", "/sheets", "\{\"sheets\":{drawings(["Z9"], 1)}}"),
+    step(owner, "DELETE", "/sheets/Z9", ""),
     step(fire, "POST", "/reviews/fire/approval", "\{\"revisions\":{seen}}"),
     step(clerk(), "PUT", "/reviews/fire", `{"sheets":[]}`),
     step(clerk(), "PUT", "/reviews/zoning", all_sheets),
@@ -54,7 +56,11 @@ fn every_step(owner: TestClient, numbers: [Str]) -> List<Step> {
   // A route that's added later has to be added above.
   for (method, pattern) in served_routes() {
     route = pattern.strip_prefix("/applications/:id") else continue
-    example = route.replace(":department", "fire").replace(":fee", "1").replace(":number", "1")
+    example = route
+      .replace("sheets/:number", "sheets/Z9")
+      .replace(":department", "fire")
+      .replace(":fee", "1")
+      .replace(":number", "1")
     expect method is "GET" | "HEAD" or steps.any(it => it.method == method and it.route == example)
   }
 

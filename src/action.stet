@@ -16,6 +16,7 @@ pub type Action =
   | accept_answer(Acceptance)
   | reject_answer(Rebuttal)
   | submit_sheets(Submission)
+  | withdraw_sheet(Withdrawal)
   | charge(Charge)
   | pay(Receipt)
   | waive(Exemption)
@@ -33,6 +34,7 @@ pub spec fn Action.decided_by(self) -> DepartmentName? {
     :assign(_)
       | :answer(_)
       | :submit_sheets(_)
+      | :withdraw_sheet(_)
       | :charge(_)
       | :pay(_)
       | :waive(_)
@@ -50,6 +52,7 @@ pub spec fn Action.withdraws(self, department: DepartmentName, number: Int) -> B
       | :accept_answer(_)
       | :reject_answer(_)
       | :submit_sheets(_)
+      | :withdraw_sheet(_)
       | :charge(_)
       | :pay(_)
       | :waive(_)
@@ -71,7 +74,13 @@ pub fn Action.ending(self) -> Ending? {
     :approve(_) | :request_corrections(_) => :withdrawn
     :accept_answer(_) => :accepted
     :submit_sheets(_) => :revised
-    :answer(_) | :reject_answer(_) | :charge(_) | :pay(_) | :waive(_) | :issue_permit => none
+    :answer(_)
+      | :reject_answer(_)
+      | :withdraw_sheet(_)
+      | :charge(_)
+      | :pay(_)
+      | :waive(_)
+      | :issue_permit => none
   }
 }
 
@@ -114,6 +123,8 @@ pub data Rebuttal { department: DepartmentName, request: Int, answer: Int, reaso
 
 // Sheets that are new or revised. It may repeat unchanged ones too.
 pub data Submission { sheets: Drawings }
+
+pub data Withdrawal { sheet: SheetNumber }
 
 // An application's fees are numbered from 1, in the order that they were charged.
 pub type FeeNumber = Int where it >= 1

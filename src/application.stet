@@ -84,7 +84,7 @@ pub fn Application.request(self, department: DepartmentName, number: Int) -> Fro
   review.requests.get(number)
 }
 
-// Whether the step names the department, or revises one of its sheets.
+// Whether the step names the department, or revises or withdraws one of its sheets.
 spec fn Application.involves(self, action: Action, department: DepartmentName) -> Bool {
   match action {
     :assign(assignment) => assignment.department == department
@@ -95,6 +95,8 @@ spec fn Application.involves(self, action: Action, department: DepartmentName) -
     :reject_answer(rebuttal) => rebuttal.department == department
     :submit_sheets(submission) =>
       @reviews.get(department) is some(review) and @is_affected(review, submission.sheets)
+    :withdraw_sheet(withdrawal) =>
+      @reviews.get(department) is some(review) and review.sheets.has(withdrawal.sheet)
     :charge(_) | :pay(_) | :waive(_) | :issue_permit => false
   }
 }
@@ -188,6 +190,7 @@ pub spec fn Application.allows(self, action: Action) -> Bool {
     :reject_answer(rebuttal) =>
       @awaits_ruling(rebuttal.department, rebuttal.request, rebuttal.answer)
     :submit_sheets(submission) => @allows_revision(submission.sheets)
+    :withdraw_sheet(withdrawal) => @allows_withdrawal(withdrawal.sheet)
     :charge(_) => @fees.size < 100
     :pay(receipt) => @fees.get(receipt.fee - 1) is some(fee)
       and fee.allows_payment(receipt.cents, receipt.reference)
@@ -396,6 +399,7 @@ pub fn Application.apply(edit self, action: Action, signature: Signature) {
     :accept_answer(acceptance) => @accept_answer(acceptance, signature.at)
     :reject_answer(rebuttal) => @reject_answer(rebuttal, signature)
     :submit_sheets(submission) => @revise(submission.sheets, signature.at)
+    :withdraw_sheet(withdrawal) => @withdraw(withdrawal.sheet, signature.at)
     :charge(charge) => @charge(charge)
     :pay(receipt) => @pay(receipt, signature)
     :waive(exemption) => @waive(exemption, signature)
@@ -801,9 +805,8 @@ pub fn Application.are_corrections(self, drawings: Drawings) -> Bool {
   }
 
   drawings.all((sheet, drawing) => {
-    @sheets.get(sheet)?.drawing != drawing and @reviews.any((_, review) => {
-      review.requests.any((_, request) => request.is_outstanding(sheet))
-    })
+    @sheets.get(sheet)?.drawing != drawing
+      and @reviews.any((_, review) => review.is_outstanding(sheet))
   })
 }
 
@@ -946,6 +949,31 @@ fn with_revisions(
   }
 
   next
+}
+
+spec fn Application.allows_withdrawal(self, sheet: SheetNumber) -> Bool {
+  @sheets.has(sheet)
+    and (any other, _ in @sheets { other != sheet })
+    and (every _, review in @reviews {
+      review.sheets.is_empty() or any other in review.sheets { other != sheet }
+    })
+    and every department: DepartmentName {
+      every number: Int { not @waits_for(department, number, sheet) }
+    }
+}
+
+fn Application.withdraw(edit self, sheet: SheetNumber, now: Moment) {
+  require @permit is none
+
+  if not @sheets.has(sheet) { fail Refusal.unknown_sheet }
+  if @sheets.all((other, _) => other == sheet) { fail Refusal.last_sheet }
+  if @reviews.any((_, review) => review.has_only(sheet)) { fail Refusal.last_sheet }
+
+  // Otherwise the applicant could end a request for corrections without meeting it.
+  if @reviews.any((_, review) => review.is_outstanding(sheet)) { fail Refusal.corrections_open }
+
+  @sheets.retain((other, _) => other != sheet)
+  for _, edit review in @reviews { review.note_withdrawn(sheet, now) }
 }
 
 fn Application.charge(edit self, charge: Charge) {

@@ -1,11 +1,12 @@
-// Submitting an application, revising its sheets, reading it, and issuing its permit.
+// Submitting an application, revising or withdrawing its sheets, reading it, and issuing its
+// permit.
 import json { Json }
 import server/http { Request, Response, SignedIn, Staff }
 import server/verbs { Verbs }
 import ./acting { act, act_as_clerk, show }
-import ./action { Action, Submission }
+import ./action { Action, Submission, Withdrawal }
 import ./paging { Paging }
-import ./sheet { Drawings }
+import ./sheet { Drawings, SheetNumber }
 import ./state { database }
 import ./views { ListedView, Summary }
 import ./words { Label, Remark }
@@ -15,6 +16,7 @@ pub fn add_routes(edit router: http.Router<Text>) {
   router.read("GET /applications/:id", show)
   router.read("GET /applications/:id/history", show_history)
   router.read("GET /applications/:id/corrections", list_corrections)
+  router.write("DELETE /applications/:id/sheets/:number", withdraw_sheet)
   router.write("POST /applications/:id/permit", issue_permit)
 
   // This leaves room for the most sheets, each at its longest.
@@ -80,6 +82,15 @@ data NewSheets is Json { sheets: Drawings }
 
 fn revise(caller: SignedIn<Text>, request: Request, id: Str, new: NewSheets) -> Response {
   act(caller, request, id, :submit_sheets(Submission { sheets: new.sheets }))
+}
+
+fn withdraw_sheet(
+  caller: SignedIn<Text>,
+  request: Request,
+  id: Str,
+  number: SheetNumber,
+) -> Response {
+  act(caller, request, id, :withdraw_sheet(Withdrawal { sheet: number }))
 }
 
 fn issue_permit(clerk: Staff<Text>, request: Request, id: Str) -> Response {

@@ -5,6 +5,7 @@ import server/two_worlds
 import ./scenes {
   accept_as, answer_as, reject_as, request_path, applicant, application_body, apply_for_permit,
   approve_as, assign_sheets, charge_fee, drawings, object_as, reviewer, send_sheets, with_server,
+  withdraw_as,
 }
 
 with scenarios
@@ -23,6 +24,7 @@ fn short_pages() -> List<Text> {
 fn pry(outsider: TestClient, secret: Reply) {
   path = "/applications/{secret.text_at("id")}"
   for version in [1, 2] { _ = send_sheets(outsider, path, ["A1"], version) }
+  for number in ["A1", "Z9"] { _ = withdraw_as(outsider, path, number) }
   for department in ["fire", "zoning"] {
     _ = object_as(outsider, path, department, `{"A1":1}`)
     _ = answer_as(outsider, request_path(path, department, 1))

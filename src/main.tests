@@ -6,6 +6,7 @@ import server/scenarios { anonymous, checkpoint, fill_in_path, served_routes }
 import ./scenes {
   accept_as, answer_as, reject_as, request_path, apply_for_permit, approve_as, assign_sheets,
   charge_fee, clerk, issue, object_as, pay_fee, reviewer, send_sheets, waive_fee, with_server,
+  withdraw_as,
 }
 
 with scenarios
@@ -19,7 +20,8 @@ fn set_up_customer(name: Str) -> Customer {
   colleague = scenarios.TestClient { ..reviewer("fire"), name: "colleague" }
 
   for is_finished in [true, false] {
-    path = apply_for_permit(applicant, ["A1", "A2"], address: "{name} Street")
+    path = apply_for_permit(applicant, ["A1", "A2", "A3"], address: "{name} Street")
+    _ = withdraw_as(applicant, path, "A3")
     _ = assign_sheets(path, "fire", ["A1", "A2"])
     _ = object_as(fire, path, "fire", `{"A1":1}`)
     _ = answer_as(applicant, request_path(path, "fire", 1), ["A2"])

@@ -30,10 +30,18 @@ fn is_same_project(was: Application, now: Application) -> Bool {
 }
 
 fn clerks_part_is_same(was: Application, now: Application) -> Bool {
-  now.fees == was.fees
-    and now.permit == was.permit
-    and now.reviews.all(
-      (department, review) => review.sheets == was.reviews.get(department)?.sheets
+  now.fees == was.fees and now.permit == was.permit and now.reviews.all((department, review) => {
+    was.reviews.get(department) is some(earlier) and lost_only_withdrawn(earlier, review, now)
+  })
+}
+
+// Whether the department has the sheets that it had, but for those that have left the application.
+// It takes a clerk to remove its last sheet, or one that's outstanding.
+fn lost_only_withdrawn(was: Review, now: Review, application: Application) -> Bool {
+  was.sheets.has_all(now.sheets)
+    and was.sheets.all(
+      sheet => now.sheets.has(sheet)
+        or not (application.sheets.has(sheet) or now.sheets.is_empty() or was.is_outstanding(sheet))
     )
 }
 
@@ -77,12 +85,14 @@ pub fn answers_for_no_other(author: Author, was: Application, now: Application) 
   }))
 }
 
+// This includes the sheets that are new, and those that have been withdrawn.
 fn revised_sheets(was: Application, now: Application) -> Set<SheetNumber> {
-  claim every number, _ in now.sheets {
+  claim every number: SheetNumber {
     result.has(number) == (now.sheets.get(number) != was.sheets.get(number))
   }
 
-  Set.of(now.sheets.keys().filter(number => now.sheets.get(number) != was.sheets.get(number)))
+  numbers = was.sheets.keys() + now.sheets.keys()
+  Set.of(numbers.filter(number => now.sheets.get(number) != was.sheets.get(number)))
 }
 
 // An acceptance leaves no signature in the review, so this is how it's told.
@@ -114,7 +124,7 @@ fn keeps_decision(was: Review, now: Review, revised: Set<SheetNumber>) -> Bool {
   approval_applies = was.stage is :approved(_)
     and not now.sheets.is_empty()
     and was.sheets.has_all(now.sheets)
-    and not now.sheets.has_any(revised)
+    and not was.sheets.has_any(revised)
 
   now.requests_made == was.requests_made
     and now.requests.all((number, _) => was.requests.has(number))

@@ -15,6 +15,7 @@ pub table Refusal       | message: Literal {
   too_many_answers      | "That request has had too many answers."
   unknown_answer        | "That request has no answer with that number that awaits a ruling."
   nothing_revised       | "Those sheets are the same as the current ones."
+  last_sheet            | "That's the only sheet of the application, or of a department."
   too_many_sheets       | "The application would have too many sheets."
   too_many_revisions    | "A sheet has had too many revisions."
   unknown_fee           | "The application has no such fee."

@@ -101,6 +101,15 @@ pub fn Review.outstanding(self) -> Set<SheetNumber> {
   sheets
 }
 
+pub fn Review.has_only(self, sheet: SheetNumber) -> Bool {
+  @sheets.has(sheet) and @sheets.all(other => other == sheet)
+}
+
+// Whether any open request is waiting for this sheet.
+pub fn Review.is_outstanding(self, sheet: SheetNumber) -> Bool {
+  @requests.any((_, request) => request.is_outstanding(sheet))
+}
+
 // Whether the request with this number is what became of the one in `was`. It keeps its words, and
 // waits for each of its sheets until that's revised or taken away.
 pub spec fn Review.keeps_request(
@@ -172,11 +181,13 @@ pub spec fn Review.has_answers_of(self, was: Review) -> Bool {
 }
 
 // Whether this is what becomes of the review `was` when its department makes no new decision. An
-// approval stands just while it covers all of the sheets.
+// approval stands just while it covers all of the sheets, and none that it covered has changed. A
+// sheet that's withdrawn counts as revised.
 pub spec fn Review.follows_from(self, was: Review, is_revised: fn(SheetNumber) -> Bool) -> Bool {
   approval_applies = was.stage is :approved(_)
     and not @sheets.is_empty()
-    and every sheet in @sheets { was.sheets.has(sheet) and not is_revised(sheet) }
+    and (every sheet in @sheets { was.sheets.has(sheet) })
+    and every sheet in was.sheets { not is_revised(sheet) }
 
   @requests_made == was.requests_made
     and (every number: Int { @keeps_request(was, number, is_revised) })
@@ -371,6 +382,15 @@ pub fn Review.note_revised(edit self, revised: Set<SheetNumber>, now: Moment) {
   if not @sheets.has_any(revised) { return }
 
   @requests = still_open(@requests, sheet => not revised.has(sheet))
+  @stage = stage_for(@requests)
+  @clock = clock_for(@stage, @clock, now)
+}
+
+// Takes in that the applicant has withdrawn this sheet. An approval that covered it is reopened.
+pub fn Review.note_withdrawn(edit self, withdrawn: SheetNumber, now: Moment) {
+  if not @sheets.has(withdrawn) { return }
+
+  @sheets.retain(sheet => sheet != withdrawn)
   @stage = stage_for(@requests)
   @clock = clock_for(@stage, @clock, now)
 }

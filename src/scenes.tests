@@ -159,6 +159,10 @@ pub fn send_versions(applicant: TestClient, path: Str, versions: [(Text, Int)]) 
   applicant.post("{path}/sheets", "\{\"sheets\":{drawings_at(versions)}}")
 }
 
+pub fn withdraw_as(applicant: TestClient, path: Str, number: Str) -> Reply {
+  applicant.delete("{path}/sheets/{number}")
+}
+
 pub fn charge_fee(path: Str, cents: Int) -> Reply {
   clerk().post(
     "{path}/fees",

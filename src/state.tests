@@ -2,6 +2,7 @@
 // would notice if a rule were weakened or removed.
 import ./action {
   Acceptance, Assignment, Charge, Exemption, Explanation, Objection, Rebuttal, Receipt, SignOff,
+  Withdrawal,
 }
 import ./fee { Cents }
 import ./sheet { Drawing, Revisions, SheetNumber }
@@ -130,6 +131,40 @@ test "a decision lapses when the applicant revises its sheet, or a clerk takes t
   expect who_may_take(state, revision(2)) == ["ann"]
   removal = Assignment { department: "fire", sheets: Set(), reason: "It's zoning's." }
   expect who_may_take(state, :assign(removal)) == ["clerk"]
+}
+
+// Gives the application A2 as well, and gives fire these sheets.
+fn with_second_sheet(assigned: List<SheetNumber>) -> List<Action> {
+  [
+    :submit_sheets(Submission { sheets: drawings(2, 1) }),
+    :assign(Assignment { department: "fire", sheets: Set.of(assigned) }),
+  ]
+}
+
+fn withdrawal_of(sheet: SheetNumber) -> Action { :withdraw_sheet(Withdrawal { sheet }) }
+
+test "only the applicant withdraws a sheet, and takes none from a department in any other way" {
+  both = with_second_sheet(["A1", "A2"])
+  expect who_may_take(state_after(both), withdrawal_of("A2")) == ["ann"]
+  expect who_may_swap(both, with_second_sheet(["A1"])) == ["clerk"]
+}
+
+test "nobody withdraws a sheet from under an approval" {
+  revisions = Map.of(drawings(2, 1).keys(), number => (number, sheet.Revision(1)))
+  approved = with_second_sheet(["A1", "A2"]) + [:approve(SignOff { department: "fire", revisions })]
+  taken: Action = :assign(Assignment { department: "fire", sheets: Set.of(drawings(1, 1).keys()) })
+  expect who_may_swap(approved, approved + [withdrawal_of("A2")]) == ["ann"]
+  expect who_may_swap(approved, approved + [taken, withdrawal_of("A2")]) == []
+}
+
+test "nobody withdraws a department's last sheet, or one that's outstanding" {
+  left: List<SheetNumber> = each([], ["A2"])
+  steps = with_second_sheet(left + ["A1"]) + if left.is_empty() { [] } else { [objection("No.")] }
+  taken: Action = :assign(Assignment { department: "fire", sheets: Set.of(left), reason: "Gone." })
+  forged = state_after(steps + [taken, withdrawal_of("A1")]).applications.get("porch")
+    else panic("it's there")
+  expect who_may(state_after(steps), (state, tx) => state.save(edit tx, "porch", forged, taken))
+    == []
 }
 
 test "nobody slips another drawing under an approval" {

@@ -1,0 +1,171 @@
+// Withdrawing a sheet, through the routes.
+import json
+import time
+import server/scenarios { Reply, TestClient, anonymous, day, move_clock }
+import ./scenes {
+  accept_as, answer_as, applicant, apply_for_permit, approve_as, assign_sheets, clerk, days_used,
+  issue, listed, object_as, request_path, reviewer, send_sheets, with_server, withdraw_as,
+}
+
+with scenarios
+
+data Plan { path: Text, ann: TestClient, fire: TestClient, zoning: TestClient }
+
+// Fire has A-1 and A-2, and zoning has A-1. Both have approved, after four of their ten days. A-3
+// is unassigned.
+fn approved_plan() -> Plan {
+  (ann, fire, zoning) = (applicant("ann"), reviewer("fire"), reviewer("zoning"))
+  path = apply_for_permit(ann, ["A-1", "A-2", "A-3"])
+  _ = assign_sheets(path, "fire", ["A-1", "A-2"])
+  _ = assign_sheets(path, "zoning", ["A-1"])
+  move_clock(day * 4)
+  expect approve_as(fire, path, "fire", `{"A-1":1,"A-2":1}`).status() == 200
+  expect approve_as(zoning, path, "zoning", `{"A-1":1}`).status() == 200
+  Plan { path, ann, fire, zoning }
+}
+
+fn Plan.withdraw(self, number: Str) -> Reply { withdraw_as(@ann, @path, number) }
+fn Plan.shown(self) -> Reply { @ann.get(@path) }
+fn Plan.history(self) -> Reply { @ann.get("{@path}/history") }
+
+fn sheets_of(reply: Reply) -> List<Text> {
+  json.parse(reply.body).at("sheets").decode<Map<Text, json.RawJson>>().keys()
+}
+
+fn expect_in_review(reply: Reply, department: Str, revisions: Str) {
+  expect reply.text_at("reviews.{department}.status") == "in_review"
+  expect reply.json_at("reviews.{department}.revisions") == revisions
+}
+
+fn expect_refused(reply: Reply, code: Str) {
+  expect reply.status() == 409 and reply.text_at("error") == code
+}
+
+test "a sheet that's withdrawn no longer holds up the permit, and stays in the history" {
+  with_server(() => {
+    plan = approved_plan()
+    expect_refused(issue(plan.path), "sheets_unassigned")
+
+    before = plan.shown()
+    after = plan.withdraw("A-3")
+    expect sheets_of(after) == ["A-1", "A-2"] and after.json_at("unassigned_sheets") == "[]"
+    expect after.json_at("reviews") == before.json_at("reviews")
+
+    history = plan.history()
+    expect history.json_at("events.{history.int_at("events.size") - 1}.action")
+      == `{"type":"withdraw_sheet","sheet":"A-3"}`
+    expect history.text_at("events.0.action.sheets.A-3.title") == "Sheet A-3"
+
+    expect sheets_of(issue(plan.path)) == ["A-1", "A-2"]
+    for number in ["A-1", "A-2", "Z-9"] { expect_refused(plan.withdraw(number), "already_issued") }
+  })
+}
+
+test "a withdrawal reopens the approval that covered the sheet, and its clock resumes" {
+  with_server(() => {
+    plan = approved_plan()
+    Plan { path, fire, .. } = plan
+    zoning = plan.shown().json_at("reviews.zoning")
+    move_clock(day * 7)
+    _ = plan.withdraw("A-3")
+    after = plan.withdraw("A-2")
+    expect_in_review(after, "fire", `{"A-1":1}`)
+    expect days_used(after, "fire") == 4 and after.json_at("reviews.zoning") == zoning
+
+    due = time.parse(after.text_at("reviews.fire.time.due_at")) else panic("it's a time")
+    expect day * 6 - 1m < due - Clock.now() <= day * 6
+    expect clerk().get("/reviews/open").contains(`"fire"`)
+
+    expect_refused(issue(path), "approvals_outstanding")
+    expect_refused(approve_as(fire, path, "fire", `{"A-1":1,"A-2":1}`), "not_assigned")
+    expect approve_as(fire, path, "fire", `{"A-1":1}`).status() == 200
+    expect issue(path).status() == 200
+  })
+}
+
+test "an approval stands if a clerk had already taken the sheet from its department" {
+  with_server(() => {
+    plan = approved_plan()
+    before = assign_sheets(plan.path, "fire", ["A-1"])
+    expect plan.withdraw("A-2").json_at("reviews") == before.json_at("reviews")
+  })
+}
+
+test "the only sheet of a department or an application can't be withdrawn" {
+  with_server(() => {
+    plan = approved_plan()
+    Plan { path, ann, zoning, .. } = plan
+    (shown, history) = (plan.shown().body, plan.history().body)
+    expect_refused(plan.withdraw("A-1"), "last_sheet")
+    expect plan.shown().body == shown and plan.history().body == history
+
+    _ = assign_sheets(path, "zoning", ["A-1", "A-3"])
+    expect approve_as(zoning, path, "zoning", `{"A-1":1,"A-3":1}`).status() == 200
+    after = plan.withdraw("A-1")
+    expect sheets_of(after) == ["A-2", "A-3"]
+    expect_in_review(after, "fire", `{"A-2":1}`)
+    expect_in_review(after, "zoning", `{"A-3":1}`)
+
+    other = apply_for_permit(ann, ["A-1"])
+    expect_refused(withdraw_as(ann, other, "A-1"), "last_sheet")
+    expect_refused(withdraw_as(ann, other, "Z-9"), "unknown_sheet")
+  })
+}
+
+test "a withdrawal can be repeated under its key, and otherwise the sheet is unknown" {
+  with_server(() => {
+    plan = approved_plan()
+    keyed = plan.ann.with_header("idempotency-key", "once")
+    for _ in 0..2 { expect withdraw_as(keyed, plan.path, "A-3").status() == 200 }
+    expect plan.history().body.count("withdraw_sheet") == 1
+
+    for number in ["A-3", "Z-9"] { expect_refused(plan.withdraw(number), "unknown_sheet") }
+    expect_refused(assign_sheets(plan.path, "zoning", ["A-1", "A-3"]), "unknown_sheet")
+    expect plan.withdraw("a-1").status() == 404
+  })
+}
+
+test "only the applicant withdraws a sheet" {
+  with_server(() => {
+    plan = approved_plan()
+    before = plan.shown().body
+    callers = [clerk(), plan.fire, applicant("bo"), anonymous()]
+    expect callers.map(caller => withdraw_as(caller, plan.path, "A-3").status())
+      == [403, 403, 404, 401]
+    expect plan.shown().body == before
+  })
+}
+
+test "an outstanding sheet can't be withdrawn until its request has ended" {
+  asked = each(`{"A-2":1}`, `{"A-1":1,"A-2":1}`)
+  with_server(() => {
+    plan = approved_plan()
+    Plan { path, ann, fire, .. } = plan
+    before = object_as(fire, path, "fire", asked).body
+    expect_refused(plan.withdraw("A-2"), "corrections_open")
+    expect_refused(plan.withdraw("A-1"), "last_sheet")
+    expect plan.shown().body == before
+
+    request = request_path(path, "fire", 1)
+    expect answer_as(ann, request, comment: "We're dropping the deck.").status() == 200
+    expect_refused(plan.withdraw("A-2"), "corrections_open")
+
+    expect accept_as(fire, request, 1).status() == 200
+    expect_in_review(plan.withdraw("A-2"), "fire", `{"A-1":1}`)
+    expect listed(ann.get("{path}/corrections")) == ["fire 1 accepted"]
+  })
+}
+
+test "withdrawing a sheet that isn't outstanding leaves a request waiting, and its clock stopped" {
+  with_server(() => {
+    plan = approved_plan()
+    Plan { path, ann, fire, .. } = plan
+    _ = object_as(fire, path, "fire", `{"A-1":1,"A-2":1}`)
+    _ = send_sheets(ann, path, ["A-2"], 2)
+    requests = ann.get("{path}/corrections").body
+    expect plan.withdraw("A-2").text_at("reviews.fire.status") == "awaiting_applicant"
+
+    move_clock(day * 7)
+    expect days_used(plan.shown(), "fire") == 4 and ann.get("{path}/corrections").body == requests
+  })
+}
