@@ -31,6 +31,9 @@ pub type Application {
   pub readonly reviews: Map<DepartmentName, Review> = Map(),
   pub readonly fees: List<Fee> = [],
   pub readonly permit: Signature? = none,
+  // The revision that each sheet had when it was last withdrawn. One that's sent again counts on
+  // from there, or a decision on its old drawing would fit the new one.
+  pub readonly withdrawn_revisions: Map<SheetNumber, Revision> = Map(),
 }
   claim every _, review in @reviews {
     every number in review.sheets { @sheets.has(number) }
@@ -71,6 +74,15 @@ pub fn Application.new(
   for number, drawing in drawings { sheets[number] = Sheet { revision: 1, drawing } }
 
   Application { applicant, address, description, submitted_at: now, sheets }
+}
+
+// The sheet's latest revision, even if it has been withdrawn. It's 0 if it was never sent.
+pub fn Application.latest_revision(self, number: SheetNumber) -> Int {
+  if @sheets.get(number) is some(sheet) {
+    sheet.revision
+  } else {
+    @withdrawn_revisions.get(number) else 0
+  }
 }
 
 // Whether the department has any sheets to approve.
@@ -816,8 +828,8 @@ spec fn Application.is_affected(self, review: Review, drawings: Drawings) -> Boo
 
 spec fn Application.allows_revision(self, drawings: Drawings) -> Bool {
   (any number, _ in drawings { @is_revised(number, drawings) })
-    and (every number, sheet in @sheets {
-      sheet.revision < 1_000 or not @is_revised(number, drawings)
+    and (every number, _ in drawings {
+      @latest_revision(number) < 1_000 or not @is_revised(number, drawings)
     })
     and @sheets.size + count_new(@sheets, drawings) <= 1_000
 }
@@ -835,7 +847,7 @@ fn Application.revise(edit self, drawings: Drawings, now: Moment) {
   claim if fails { identical(self, old self) }
   claim every number: SheetNumber {
     if succeeds and (old self).is_revised(number, drawings) {
-      @sheets.get(number)?.revision == ((old @sheets).get(number)?.revision else 0) + 1
+      @sheets.get(number)?.revision == (old self).latest_revision(number) + 1
     } else {
       @sheets.get(number) == (old @sheets).get(number)
     }
@@ -900,7 +912,7 @@ fn Application.revise(edit self, drawings: Drawings, now: Moment) {
 
   prove every number: SheetNumber { changed.has(number) == @is_revised(number, drawings) }
   prove count_new(@sheets, changed) == count_new(@sheets, drawings)
-  sheets = with_revisions(@sheets, changed)
+  sheets = @with_revisions(changed)
   if sheets.size > max_sheets { fail Refusal.too_many_sheets }
 
   revised = Set.of(changed.keys())
@@ -911,40 +923,36 @@ fn Application.revise(edit self, drawings: Drawings, now: Moment) {
 }
 
 // Returns the sheets with each of these drawings as a next revision, or as a new sheet.
-fn with_revisions(
-  sheets: Map<SheetNumber, Sheet>,
-  changed: Map<SheetNumber, Drawing>,
-) -> Map<SheetNumber, Sheet> {
-  claim fails == any number, _ in changed { sheets.get(number)?.revision == 1_000 }
-  claim if succeeds { result.size == sheets.size + count_new(sheets, changed) }
+fn Application.with_revisions(self, changed: Map<SheetNumber, Drawing>) -> Map<SheetNumber, Sheet> {
+  claim fails == any number, _ in changed { @latest_revision(number) == 1_000 }
+  claim if succeeds { result.size == @sheets.size + count_new(@sheets, changed) }
   claim if succeeds {
     every number: SheetNumber {
       if changed.get(number) is some(drawing) {
         result.get(number) is some(sheet)
           and sheet.drawing == drawing
-          and sheet.revision == (sheets.get(number)?.revision else 0) + 1
+          and sheet.revision == @latest_revision(number) + 1
       } else {
-        result.get(number) == sheets.get(number)
+        result.get(number) == @sheets.get(number)
       }
     }
   }
 
-  var next = copy sheets
+  var next = copy @sheets
   for number, drawing in changed {
     invariant every other: SheetNumber {
       if changed.has(other) and not _rest.has(other) {
         next.get(other)?.drawing == changed.get(other)
-          and next.get(other)?.revision == (sheets.get(other)?.revision else 0) + 1
+          and next.get(other)?.revision == @latest_revision(other) + 1
       } else {
-        next.get(other) == sheets.get(other)
+        next.get(other) == @sheets.get(other)
       }
     }
 
-    invariant next.size + _rest.entry_list().count(entry => not sheets.has(entry.key))
-      == sheets.size + count_new(sheets, changed)
+    invariant next.size + _rest.entry_list().count(entry => not @sheets.has(entry.key))
+      == @sheets.size + count_new(@sheets, changed)
 
-    previous = sheets.get(number)?.revision else 0
-    revision = Revision.of(previous + 1) else fail Refusal.too_many_revisions
+    revision = Revision.of(@latest_revision(number) + 1) else fail Refusal.too_many_revisions
     next[number] = Sheet { revision, drawing }
   }
 
@@ -972,6 +980,7 @@ fn Application.withdraw(edit self, sheet: SheetNumber, now: Moment) {
   // Otherwise the applicant could end a request for corrections without meeting it.
   if @reviews.any((_, review) => review.is_outstanding(sheet)) { fail Refusal.corrections_open }
 
+  @withdrawn_revisions[sheet] = @sheets[sheet].revision
   @sheets.retain((other, _) => other != sheet)
   for _, edit review in @reviews { review.note_withdrawn(sheet, now) }
 }

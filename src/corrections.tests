@@ -4,6 +4,7 @@ import server/scenarios { Reply, TestClient, day, move_clock }
 import ./scenes {
   answer_as, request_path, applicant, application_body, apply_for_permit, approve_as, assign_sheets,
   days_used, drawings, issue, object_as, reviewer, send_sheets, send_versions, with_server,
+  withdraw_as,
 }
 
 with scenarios
@@ -267,6 +268,20 @@ fn use_quota(sender: TestClient, count: Size) {
 
 fn expect_over_quota(reply: Reply) {
   expect reply.status() == 409 and reply.text_at("message") == "You have sent too many sheets."
+}
+
+test "a withdrawal uses no quota, and gives none back" {
+  set_time_limit(120s)
+  with_server(() => {
+    ann = applicant("ann")
+    path = apply_for_permit(ann, ["A-1", "A-2", "A-3"])
+    use_quota(ann, 100_000 - 4)
+    expect withdraw_as(ann, path, "A-3").status() == 200
+    expect send_sheets(ann, path, ["A-3"], 1).status() == 200
+
+    expect withdraw_as(ann, path, "A-3").status() == 200
+    expect_over_quota(send_sheets(ann, path, ["A-3"], 1))
+  })
 }
 
 test "an applicant who has sent 100,000 sheets can answer a request, and send nothing else" {

@@ -19,7 +19,7 @@ pub data Author { id: Text, is_clerk: Bool, department: DepartmentName? }
 pub fn may_change(author: Author, was: Application, now: Application) -> Bool {
   is_same_project(was, now)
     and (author.is_clerk or clerks_part_is_same(was, now))
-    and (author.id == was.applicant or now.sheets == was.sheets)
+    and (author.id == was.applicant or applicants_part_is_same(was, now))
     and decides_for_no_other(author, was, now)
 }
 
@@ -27,6 +27,10 @@ fn is_same_project(was: Application, now: Application) -> Bool {
   now.address == was.address
     and now.description == was.description
     and now.submitted_at == was.submitted_at
+}
+
+fn applicants_part_is_same(was: Application, now: Application) -> Bool {
+  now.sheets == was.sheets and now.withdrawn_revisions == was.withdrawn_revisions
 }
 
 fn clerks_part_is_same(was: Application, now: Application) -> Bool {

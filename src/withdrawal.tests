@@ -1,7 +1,8 @@
 // Withdrawing a sheet, through the routes.
 import json
+import tasks
 import time
-import server/scenarios { Reply, TestClient, anonymous, day, move_clock }
+import server/scenarios { Reply, TestClient, anonymous, day, kill, move_clock, start }
 import ./scenes {
   accept_as, answer_as, applicant, apply_for_permit, approve_as, assign_sheets, clerk, days_used,
   issue, listed, object_as, request_path, reviewer, send_sheets, with_server, withdraw_as,
@@ -167,5 +168,79 @@ test "withdrawing a sheet that isn't outstanding leaves a request waiting, and i
 
     move_clock(day * 7)
     expect days_used(plan.shown(), "fire") == 4 and ann.get("{path}/corrections").body == requests
+  })
+}
+
+test "a withdrawn sheet stays gone after a restart, and is unassigned when it's sent again" {
+  with_server(() => {
+    plan = approved_plan()
+    expect plan.withdraw("A-2").status() == 200
+    kill()
+    start([])
+    expect sheets_of(plan.shown()) == ["A-1", "A-3"]
+
+    again = send_sheets(plan.ann, plan.path, ["A-2"], 1)
+    expect sheets_of(again) == ["A-1", "A-3", "A-2"] and again.int_at("sheets.A-2.revision") == 2
+    expect again.json_at("unassigned_sheets") == `["A-3","A-2"]`
+    expect_in_review(again, "fire", `{"A-1":1}`)
+  })
+}
+
+test "a decision or a ruling on a withdrawn drawing doesn't fit the one that takes its number" {
+  with_server(() => {
+    plan = approved_plan()
+    Plan { path, ann, fire, .. } = plan
+    request = request_path(path, "fire", 1)
+    _ = object_as(fire, path, "fire", `{"A-1":1}`)
+    _ = answer_as(ann, request, ["A-2"])
+    for seen in 1..=2 {
+      expect plan.withdraw("A-2").status() == 200
+      cited = "\{\"A-2\":{seen}}"
+      expect_refused(accept_as(fire, request, 1, cited), "not_assigned")
+
+      _ = send_sheets(ann, path, ["A-2"], seen + 1)
+      _ = assign_sheets(path, "fire", ["A-1", "A-2"])
+      expect_refused(accept_as(fire, request, 1, cited), "out_of_date")
+      both = "\{\"A-1\":1,\"A-2\":{seen}}"
+      expect_refused(approve_as(fire, path, "fire", both, withdraws: [1]), "out_of_date")
+    }
+
+    expect accept_as(fire, request, 1, `{"A-2":3}`).status() == 200
+    expect approve_as(fire, path, "fire", `{"A-1":1,"A-2":3}`).status() == 200
+  })
+}
+
+test "two withdrawals at once leave a department one of its two sheets" {
+  with_server(() => {
+    plan = approved_plan()
+    _ = assign_sheets(plan.path, "fire", ["A-2", "A-3"])
+    (second, third) =
+      simulate(only: [], () => tasks.all(() => plan.withdraw("A-2"), () => plan.withdraw("A-3")))
+
+    (refused, left) = if second.status() == 200 {
+      (third, `{"A-3":1}`)
+    } else {
+      (second, `{"A-2":1}`)
+    }
+
+    expect_refused(refused, "last_sheet")
+    expect_in_review(plan.shown(), "fire", left)
+  })
+}
+
+test "a withdrawal that races a permit either reopens the approval or comes too late" {
+  with_server(() => {
+    plan = approved_plan()
+    _ = plan.withdraw("A-3")
+    (permit, withdrawal) =
+      simulate(only: [], () => tasks.all(() => issue(plan.path), () => plan.withdraw("A-2")))
+
+    if permit.status() == 200 {
+      expect_refused(withdrawal, "already_issued")
+      expect sheets_of(plan.shown()) == ["A-1", "A-2"]
+    } else {
+      expect_refused(permit, "approvals_outstanding")
+      expect_in_review(plan.shown(), "fire", `{"A-1":1}`)
+    }
   })
 }
