@@ -6,7 +6,7 @@ import server/scenarios { Reply, TestClient, day, kill, move_clock, start }
 import ./scenes {
   accept_as, answer_as, reject_as, request_path, applicant, apply_for_permit, approve_as,
   assign_sheets, charge_fee, clerk, days_used, issue, object_as, pay_fee, reviewer, send_versions,
-  set_review_days, waive_fee, with_server,
+  set_review_days, waive_fee, with_server, withdraw_as,
 }
 
 with scenarios
@@ -51,6 +51,7 @@ type Move =
   | accept(Office, Few, Slip)
   | reject(Office, Few)
   | revise(Sent)
+  | withdraw_page(Page)
   | charge(Few)
   | pay(Few, Few)  // a fee's number, and cents
   | waive(Few)
@@ -131,6 +132,7 @@ fn Desk.left_after(self, withdrawal: Withdrawal) -> List<Asked>? {
 
 data Plan {
   drawings: List<List<Int>> = [[1], [1], []],  // every drawing that each page has had
+  withdrawn: List<Page> = [],
   desks: List<Desk> = [Desk {}, Desk {}],
   owed: List<Int> = [],
   is_issued: Bool = false,
@@ -138,8 +140,10 @@ data Plan {
 
 fn Plan.revision(self, page: Page) -> Int { @drawings[Int(page)].size }
 
+fn Plan.has(self, page: Page) -> Bool { @revision(page) > 0 and not @withdrawn.has(page) }
+
 fn Plan.is_ready(self) -> Bool {
-  Page.all.all(page => @revision(page) == 0 or @desks.any(desk => desk.pages.has(page)))
+  Page.all.all(page => not @has(page) or @desks.any(desk => desk.pages.has(page)))
     and @desks.all(desk => desk.pages.is_empty() or desk.has_approved)
     and @owed.sum() == 0
 }
@@ -150,7 +154,7 @@ fn Plan.follow(edit self, move: Move) -> Bool {
 
   match move {
     :assign(office, pages, reason) => {
-      if pages.any(page => @revision(page) == 0) { return false }
+      if pages.any(page => not @has(page)) { return false }
       edit desk = @desks[Int(office)]
       takes_outstanding = desk.asked.any(request => request.pages.any(page => not pages.has(page)))
       if takes_outstanding and reason is :no_reason { return false }
@@ -184,7 +188,7 @@ fn Plan.follow(edit self, move: Move) -> Bool {
       desk.asked.push(Asked { number: desk.last_number, named: pages, pages })
     }
     :answer(office, number, pages) => {
-      if pages.any(page => @revision(page) == 0) { return false }
+      if pages.any(page => not @has(page)) { return false }
       edit request =
         @desks[Int(office)].asked.first_where(it => it.number == number) else return false
       if request.status != "waiting" or request.cited.size == 3 { return false }
@@ -210,14 +214,26 @@ fn Plan.follow(edit self, move: Move) -> Bool {
       request.status = "waiting"
     }
     :revise(sent) => {
-      changed = by_page(sent).filter((page, drawing) => @drawings[Int(page)].last() != drawing)
+      changed = by_page(sent)
+        .filter((page, drawing) => not @has(page) or @drawings[Int(page)].last() != drawing)
       if changed.is_empty() { return false }
       for page, drawing in changed {
         @drawings[Int(page)].push(drawing)
+        @withdrawn.retain(other => other != page)
         for edit desk in @desks {
           if desk.pages.has(page) { desk.has_approved = false }
           desk.stop_waiting_for(page, "revised")
         }
+      }
+    }
+    :withdraw_page(page) => {
+      if not @has(page) or Page.all.count(other => @has(other)) == 1 { return false }
+      if @desks.any(desk => Set.of(desk.pages).keys() == [page]) { return false }
+      if @desks.any(desk => desk.asked.any(request => request.pages.has(page))) { return false }
+      @withdrawn.push(page)
+      for edit desk in @desks {
+        if desk.pages.has(page) { desk.has_approved = false }
+        desk.pages.retain(other => other != page)
       }
     }
     :charge(cents) => @owed.push(cents)
@@ -313,6 +329,7 @@ fn Client.send(self, site: Site, plan: Plan, move: Move, reference: Str) -> Bool
       versions = by_page(sent).map((page, drawing) => ("{page.number}", Int(drawing)))
       send_versions(@owners[Int(site.owner)], path, versions)
     }
+    :withdraw_page(page) => withdraw_as(@owners[Int(site.owner)], path, page.number)
     :charge(cents) => charge_fee(path, cents)
     :pay(fee, cents) => pay_fee(path, fee, cents, reference)
     :waive(fee) => waive_fee(path, fee)
@@ -358,6 +375,7 @@ fn Client.expect_same_plan(self, model: Model, site: Site) {
   for office in Office.all {
     desk = plan.desks[Int(office)]
     expect shown.text_at("reviews.{office}.status") == desk.status()
+    expect shown.json_at("reviews.{office}.revisions") == plan.revisions(desk.pages)
     expect days_used(shown, office.name) == desk.days
 
     expect_same_requests(desk, body.at("reviews").at(office.name).at("corrections"))
@@ -368,8 +386,12 @@ fn Client.expect_same_plan(self, model: Model, site: Site) {
       == model.days_left(site, office)
   }
 
-  for page in Page.all {
-    drawing = plan.drawings[Int(page)].last() else continue
+  pages = Page.all.filter(page => plan.has(page))
+  expect body.at("sheets").decode<Map<Text, json.RawJson>>().keys().sorted() == numbers_of(pages)
+  expect body.at("unassigned_sheets").decode<List<Text>>().sorted()
+    == numbers_of(pages.filter(page => not plan.desks.any(desk => desk.pages.has(page))))
+  for page in pages {
+    drawing = plan.drawings[Int(page)].last() else panic("it was sent")
     expect shown.int_at("sheets.{page.number}.revision") == plan.revision(page)
     expect shown.text_at("sheets.{page.number}.sha256") == drawing.hex(64)
   }
@@ -490,14 +512,20 @@ fn Client.expect_agreement(self, model: Model) {
   }
 }
 
-// Each application starts at a different stage, which makes reopening, resuming and issuing common.
+// Each application starts at a different stage, which makes reopening, resuming, sending again and
+// issuing common.
 fn opening(site: Site) -> List<Move> {
   assignments: List<Move> = [
     :assign(:fire, [:first, :second], :no_reason),
     :assign(:zoning, [:second], :no_reason),
   ]
   match site {
-    :porch => assignments + [:approve(:fire, :nothing), :approve(:zoning, :nothing)]
+    :porch => assignments + [
+      :approve(:fire, :nothing),
+      :approve(:zoning, :nothing),
+      :revise(Sent { first: 0, second: 0, third: 1 }),
+      :withdraw_page(:third),
+    ]
     :garage =>
       assignments + [:object(:fire, :first, :second, :nothing), :approve(:zoning, :nothing)]
     :shed =>
