@@ -120,15 +120,25 @@ def make_the_most_requests(path, departments, ann, numbers):
     decide("object", department, path, {**objection, "withdraws": [1]})
 
 
-def end_the_requests(path, department, ann, numbers):
+def withdraw_and_send_again(path, departments, ann, numbers):
+    """The first sheet has been revised, so it's the only one that isn't outstanding."""
+    call("withdraw", ann, "DELETE", f"{path}/sheets/{numbers[-1]}", expected=(409,))
+    call("withdraw", ann, "DELETE", f"{path}/sheets/{numbers[0]}")
+    call("revise", ann, "POST", f"{path}/sheets", {"sheets": drawings(numbers[:1], 2)})
+    for name in departments:
+        call("assign", CLERK, "PUT", f"{path}/reviews/{name}", {"sheets": numbers})
+
+
+def end_the_requests(path, department, departments, ann, numbers):
     """Takes each kind of step that changes a request, while the application is near its largest."""
     call("show", ann, "GET", path)
     call("revise", ann, "POST", f"{path}/sheets", {"sheets": drawings(numbers[:1], 2)})
+    withdraw_and_send_again(path, departments, ann, numbers)
     for sheets in [numbers[:-1], numbers]:
         assignment = {"sheets": sheets, "reason": REMARK}
         call("assign", CLERK, "PUT", f"{path}/reviews/{department}", assignment)
 
-    revisions = {**dict.fromkeys(numbers, 1), numbers[0]: 2}
+    revisions = {**dict.fromkeys(numbers, 1), numbers[0]: 3}
     withdraws = [
         request["number"]
         for request in all_requests(path)
@@ -163,12 +173,12 @@ def build_the_largest():
     objectors = list(reviewers)[:OBJECTORS]
     make_the_most_requests(path, objectors, ann, numbers)
     rule_on_the_answers(path, objectors[0], ann, numbers)
-    end_the_requests(path, objectors[-1], ann, numbers)
+    end_the_requests(path, objectors[-1], list(reviewers), ann, numbers)
     for listing in ["/applications", "/reviews/open", "/reviews/overdue", "/users"]:
         call("list", CLERK, "GET", f"{listing}?limit=100")
 
     for name, token in reviewers.items():
-        approval = {"revisions": dict.fromkeys(numbers, 2)}
+        approval = {"revisions": {**dict.fromkeys(numbers, 2), numbers[0]: 3}}
         call("approve", token, "POST", f"{path}/reviews/{name}/approval", approval)
     rest = {"cents": 100_000_000_000 - PARTIAL_PAYMENTS, "reference": "the rest"}
     call("pay", CLERK, "POST", f"{path}/fees/{FEES}/payments", rest)

@@ -113,6 +113,16 @@ def upgrade_from_before_answers():
         [answered] = call(ann, "GET", f"{path}/corrections")["requests"]
         assert (answered["status"], answered["sheets"]) == ("answered", ["A-2"]), answered
 
+        # A-1 was at its third revision.
+        drawing = {**was["sheets"]["A-1"]}
+        del drawing["revision"]
+        call(CLERK, "PUT", f"{path}/reviews/zoning", {"sheets": ["A-1", "A-2"]})
+        assert "A-1" not in call(ann, "DELETE", f"{path}/sheets/A-1")["sheets"]
+
+    with serving("before_answers"):
+        again = call(ann, "POST", f"{path}/sheets", {"sheets": {"A-1": drawing}})
+        assert again["sheets"]["A-1"]["revision"] == 4, again
+
 
 upgrade_from_before_numbers()
 upgrade_from_before_answers()
