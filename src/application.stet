@@ -232,9 +232,31 @@ pub fn Application.apply(edit self, action: Action, signature: Signature) {
     review.clock.counts_on_from(was, signature.at)
   }
 
-  // A sheet is never dropped, and its drawing only changes along with its revision.
+  // A sheet is only dropped by its withdrawal, and its drawing only changes along with its
+  // revision.
   claim every number, was in old @sheets {
-    @sheets.get(number) is some(sheet) and (sheet == was or sheet.revision == was.revision + 1)
+    if @sheets.get(number) is some(sheet) {
+      sheet == was or sheet.revision == was.revision + 1
+    } else {
+      action is :withdraw_sheet(withdrawal) and withdrawal.sheet == number
+    }
+  }
+
+  // No revision of a sheet is used twice, even if it's withdrawn and sent again.
+  claim every number: SheetNumber {
+    if @sheets.get(number) is some(sheet) and (old @sheets).get(number) != sheet {
+      sheet.revision == (old self).latest_revision(number) + 1
+    } else {
+      @latest_revision(number) == (old self).latest_revision(number)
+    }
+  }
+
+  // Only a withdrawal changes the record of withdrawn sheets.
+  claim action is :withdraw_sheet(_) or identical(@withdrawn_revisions, old @withdrawn_revisions)
+
+  // A withdrawal reopens exactly the approvals that covered its sheet, and takes nobody's last one.
+  claim if succeeds and action is :withdraw_sheet(withdrawal) {
+    not @sheets.is_empty() and @has_withdrawn(old self, withdrawal.sheet)
   }
 
   // An approval only ever comes from its department's sign-off, for the revisions that it named.
@@ -263,7 +285,8 @@ pub fn Application.apply(edit self, action: Action, signature: Signature) {
       every sheet: SheetNumber {
         not (old self).waits_for(department, number, sheet)
           or @waits_for(department, number, sheet)
-          or @sheets.get(sheet)?.drawing != (old @sheets).get(sheet)?.drawing
+          or (action is :submit_sheets(_)
+            and @sheets.get(sheet)?.drawing != (old @sheets).get(sheet)?.drawing)
           or (action is :assign(assignment)
             and assignment.department == department
             and not assignment.sheets.has(sheet)
@@ -336,20 +359,24 @@ pub fn Application.apply(edit self, action: Action, signature: Signature) {
       or identical(@reviews.get(department), (old @reviews).get(department))
   }
 
-  // Only an assignment changes which sheets a department has, and it gives just those that it
-  // names.
+  // Apart from a withdrawal, only an assignment changes which sheets a department has, and it gives
+  // just those that it names.
   claim every department: DepartmentName {
     if succeeds and action is :assign(assignment) and assignment.department == department {
       @reviews.get(department)?.sheets == assignment.sheets
     } else {
-      identical(@reviews.get(department)?.sheets, (old @reviews).get(department)?.sheets)
+      action is :withdraw_sheet(_)
+        or identical(@reviews.get(department)?.sheets, (old @reviews).get(department)?.sheets)
     }
   }
 
-  // A sheet changes just when a different drawing is sent for it, and it then has that drawing.
+  // A sheet changes just when a different drawing is sent for it, and it then has that drawing. It
+  // goes just when it's withdrawn.
   claim every number: SheetNumber {
     if succeeds and action is :submit_sheets(sent) and (old self).is_revised(number, sent.sheets) {
       @sheets.get(number)?.drawing == sent.sheets.get(number)
+    } else if succeeds and action is :withdraw_sheet(withdrawal) and withdrawal.sheet == number {
+      not @sheets.has(number)
     } else {
       @sheets.get(number) == (old @sheets).get(number)
     }
@@ -959,7 +986,7 @@ fn Application.with_revisions(self, changed: Map<SheetNumber, Drawing>) -> Map<S
   next
 }
 
-spec fn Application.allows_withdrawal(self, sheet: SheetNumber) -> Bool {
+pub spec fn Application.allows_withdrawal(self, sheet: SheetNumber) -> Bool {
   @sheets.has(sheet)
     and (any other, _ in @sheets { other != sheet })
     and (every _, review in @reviews {
@@ -970,8 +997,52 @@ spec fn Application.allows_withdrawal(self, sheet: SheetNumber) -> Bool {
     }
 }
 
+// Whether each department has lost just this sheet, and any approval that covered it. One that had
+// sheets still has some, and its requests for corrections are as they were.
+pub spec fn Application.has_withdrawn(self, was: Application, sheet: SheetNumber) -> Bool {
+  opaque
+  every department: DepartmentName {
+    if was.reviews.get(department) is some(earlier) and earlier.sheets.has(sheet) {
+      @reviews.get(department) is some(review)
+        and (every other: SheetNumber {
+          review.sheets.has(other) == (earlier.sheets.has(other) and other != sheet)
+        })
+        and not review.sheets.is_empty()
+        and review.stage == (if earlier.stage is :approved(_) { :in_review } else { earlier.stage })
+        and identical(review.requests, earlier.requests)
+    } else {
+      identical(@reviews.get(department), was.reviews.get(department))
+    }
+  }
+}
+
 fn Application.withdraw(edit self, sheet: SheetNumber, now: Moment) {
   require @permit is none
+
+  claim succeeds == (old self).allows_withdrawal(sheet)
+  claim if fails { identical(self, old self) }
+  claim if succeeds { not @sheets.is_empty() and @has_withdrawn(old self, sheet) }
+  claim keeps_answers(old @reviews, @reviews)
+  claim keeps_records(old @reviews, @reviews)
+  claim ends_none(old @reviews, @reviews)
+  claim every each, _ in @reviews { @keeps_decision(old self, each) }
+  claim every number: SheetNumber {
+    @latest_revision(number) == (old self).latest_revision(number)
+      and @sheets.get(number)
+        == if succeeds and number == sheet { none } else { (old @sheets).get(number) }
+  }
+
+  claim every department: DepartmentName {
+    if (old @reviews).get(department) is some(was) {
+      @reviews.get(department) is some(review)
+        and identical(review.requests, was.requests)
+        and review.clock.used(now) == was.clock.used(now)
+        and review.clock.counts_on_from(was.clock, now)
+        and (identical(review, was) or (was.sheets.has(sheet) and review.stage is not :approved(_)))
+    } else {
+      not @reviews.has(department)
+    }
+  }
 
   if not @sheets.has(sheet) { fail Refusal.unknown_sheet }
   if @sheets.all((other, _) => other == sheet) { fail Refusal.last_sheet }
@@ -982,7 +1053,15 @@ fn Application.withdraw(edit self, sheet: SheetNumber, now: Moment) {
 
   @withdrawn_revisions[sheet] = @sheets[sheet].revision
   @sheets.retain((other, _) => other != sheet)
+  prove every number: SheetNumber {
+    @sheets.get(number) == if number == sheet { none } else { (old @sheets).get(number) }
+  }
+
   for _, edit review in @reviews { review.note_withdrawn(sheet, now) }
+  prove every department, review in @reviews {
+    (old @reviews).get(department) is some(was)
+      and every number in review.sheets { was.sheets.has(number) and number != sheet }
+  }
 }
 
 fn Application.charge(edit self, charge: Charge) {

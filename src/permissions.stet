@@ -34,7 +34,25 @@ fn applicants_part_is_same(was: Application, now: Application) -> Bool {
 }
 
 fn clerks_part_is_same(was: Application, now: Application) -> Bool {
-  now.fees == was.fees and now.permit == was.permit and now.reviews.all((department, review) => {
+  now.fees == was.fees and now.permit == was.permit and keeps_assignments(was, now)
+}
+
+fn keeps_assignments(was: Application, now: Application) -> Bool {
+  claim if every department, review in now.reviews {
+    identical(some(review.sheets), was.reviews.get(department)?.sheets)
+  } {
+    result
+  }
+
+  claim every sheet: SheetNumber {
+    if was.allows_withdrawal(sheet)
+        and now.has_withdrawn(was, sheet)
+        and not now.sheets.has(sheet) {
+      result
+    }
+  }
+
+  now.reviews.all((department, review) => {
     was.reviews.get(department) is some(earlier) and lost_only_withdrawn(earlier, review, now)
   })
 }
@@ -42,6 +60,8 @@ fn clerks_part_is_same(was: Application, now: Application) -> Bool {
 // Whether the department has the sheets that it had, but for those that have left the application.
 // It takes a clerk to remove its last sheet, or one that's outstanding.
 fn lost_only_withdrawn(was: Review, now: Review, application: Application) -> Bool {
+  claim if identical(now.sheets, was.sheets) { result }
+
   was.sheets.has_all(now.sheets)
     and was.sheets.all(
       sheet => now.sheets.has(sheet)

@@ -102,6 +102,9 @@ pub fn Review.outstanding(self) -> Set<SheetNumber> {
 }
 
 pub fn Review.has_only(self, sheet: SheetNumber) -> Bool {
+  claim (result or @sheets.is_empty()) == not any other in @sheets { other != sheet }
+  claim if result { @sheets.has(sheet) }
+
   @sheets.has(sheet) and @sheets.all(other => other == sheet)
 }
 
@@ -388,6 +391,22 @@ pub fn Review.note_revised(edit self, revised: Set<SheetNumber>, now: Moment) {
 
 // Takes in that the applicant has withdrawn this sheet. An approval that covered it is reopened.
 pub fn Review.note_withdrawn(edit self, withdrawn: SheetNumber, now: Moment) {
+  require not @has_only(withdrawn) and not @is_outstanding(withdrawn)
+
+  claim every sheet: SheetNumber {
+    @sheets.has(sheet) == ((old @sheets).has(sheet) and sheet != withdrawn)
+  }
+
+  claim @follows_from(old self, sheet => sheet == withdrawn)
+  claim identical(@requests, old @requests) and @requests_made == old @requests_made
+  claim @clock.used(now) == (old @clock).used(now)
+  claim @clock.counts_on_from(old @clock, now)
+  claim if (old @sheets).has(withdrawn) {
+    @stage == if old @stage is :approved(_) { :in_review } else { old @stage }
+  } else {
+    identical(self, old self)
+  }
+
   if not @sheets.has(withdrawn) { return }
 
   @sheets.retain(sheet => sheet != withdrawn)
