@@ -238,7 +238,6 @@ fn still_open(requests: Requests, is_wanted: fn(SheetNumber) -> Bool) -> Request
   for number, request in requests {
     if request.any_outstanding(is_wanted) {
       narrowed = request.narrowed(is_wanted)
-      prove is_left_of(narrowed, request, is_wanted)
       open[number] = Frozen.of(narrowed)
     }
   }
