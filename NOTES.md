@@ -2,6 +2,7 @@
 
 ## Open questions
 - May an applicant withdraw a sheet that a request for corrections is still waiting for? The ticket on withdrawals doesn't except one, but rule 10 doesn't let the applicant end a request that way. So it gets 409 `corrections_open` until it's no longer outstanding. To drop such a sheet, the applicant can say so in an answer, and withdraw it once that's accepted.
+- Should `.` and `..` be refused as sheet numbers? They're accepted, but can't be withdrawn, since the server gives 400 to a path with such a segment. Accepting those paths would loosen that check on every route.
 
 ## Rules that must always hold
 1. Nobody's sign-off carries over to a drawing that they haven't seen.

@@ -2,7 +2,7 @@
 
 An HTTP service that routes building plans among reviewing departments, reopens only the approvals that a revision affects, tracks review time, and withholds a permit until its fees are settled. NOTES.md has the choices made where SPEC.md is silent.
 
-- **A sheet** has a number such as `A-101`, and a drawing: a title, an https link and the file's SHA-256. The service doesn't store or fetch the file, so a reviewer should check it against the hash. Each changed drawing is the sheet's next revision.
+- **A sheet** has a number such as `A-101`, and a drawing: a title, an https link and the file's SHA-256. The service doesn't store or fetch the file, so a reviewer should check it against the hash. Each changed drawing is the sheet's next revision. The applicant may withdraw a sheet, which reopens the approvals that covered it. If it's sent again, its revisions count on from where they were, and a clerk has to assign it again.
 - **A request for corrections** has a number. A review's `corrections.requests` lists the open ones, oldest first. `corrections.outstanding` has all the sheets that they wait for, and `comment` and `requested` are the newest one's.
 - **An answer** is the applicant's written reply to a request, which is `waiting` until then and `answered` afterward. One of the department's reviewers accepts it, which ends the request, or rejects it, and the request is waiting again. Each request shows its `status` and its `answers`, oldest first.
 - **A day** is any 24 hours, including on weekends. A department's clock runs only while its review is `in_review`.
@@ -49,6 +49,7 @@ This takes one plan to its permit:
 | `GET /applications/:id/history` | the same | Every step, with earlier drawings and comments |
 | `GET /applications/:id/corrections` | the same | Every request for corrections, open or ended, by department and number, with its `answers` and `status` |
 | `POST /applications/:id/sheets` | its applicant | `sheets` that are new or revised |
+| `DELETE /applications/:id/sheets/:number` | its applicant | Withdraws a sheet, unless it's outstanding, or the only one of the application or of a department |
 | `PUT /applications/:id/reviews/:department` | clerk | All of the department's `sheets`. With none, its approval isn't required. It takes a `reason` to remove one that's outstanding |
 | `POST …/reviews/:department/approval` | its reviewer | The `revisions` they saw of all its sheets, as the review shows them. `withdraws` has the numbers of its open requests, if there are any |
 | `POST …/reviews/:department/corrections` | its reviewer | The `revisions` that need correcting, and a `comment`. `withdraws` may end some of its open requests |
@@ -70,8 +71,10 @@ The numbers are those of the rules in NOTES.md. The proofs take the store's tabl
 
 ### Proved for every step on an application
 These claims are in src/application.stet and the modules that it uses, and in src/access.stet.
-- A standing approval comes from that department's sign-off, and names the current revision of every sheet that it's assigned. A drawing only changes along with its revision. (1)
-- A revision reopens the approvals that covered its changed sheets. No step touches a department's review unless it names that department or revises one of its sheets. (2)
+- A standing approval comes from that department's sign-off, and names the current revision of every sheet that it's assigned. A drawing only changes along with its revision, and no revision of a sheet is used twice, even if it's withdrawn and sent again. (1)
+- A revision reopens the approvals that covered its changed sheets. No step touches a department's review unless it names that department or revises or withdraws one of its sheets. (2)
+- A withdrawn sheet leaves the application and every department that had it, and no other sheet does. It only comes back by being sent, and then only an assignment gives it to a department. (14)
+- A withdrawal reopens the approval of each department that had the sheet, and leaves every other review, and every request for corrections, as it was. It never leaves the application, or a department that had sheets, with none. (10, 15, 16)
 - A department's clock starts from nothing, counts all of the time that its review is `in_review`, and stands still otherwise. A review is `awaiting_applicant` exactly while one of its requests for corrections is waiting, and is `in_review` while it has open ones and all are answered. (3)
 - A request for corrections keeps its comment and signature, and each sheet that it named stays outstanding until that's revised or taken away with a reason, or its own department withdraws the request by number or accepts its answer. Each request takes its review's next number, so none is used twice. (10)
 - An answer ends no request and changes no approval. An answer or a rejection is recorded as given, on the request that it names and no other. A ruling has to name the answer that awaits one, and an acceptance the current revision of just the sheets that it cites, all of them the department's. An acceptance ends just that request, and approves nothing. (12)
@@ -83,9 +86,9 @@ Turning a request into its step, and an application into its reply, is only test
 
 ### Proved for every route, and checked on every save too
 These are in `State.rules`, so they cover a route that's added later.
-- Only a department's own reviewers decide for it. Nobody else ends its approval, except by revising or adding a sheet of its own, or by taking them all away. Nobody else rewords its requests for corrections, ends one before its sheets are revised or taken away, or rejects an answer to one. No review is dropped. (2, 6, 12)
+- Only a department's own reviewers decide for it. Nobody else ends its approval, except by revising, withdrawing or adding a sheet of its own, or by taking them all away. Nobody else rewords its requests for corrections, ends one before its sheets are revised or taken away, or rejects an answer to one. No review is dropped. (2, 6, 12)
 - A request that was open is still open, with its words, its answers and their rulings, or is kept among the ended ones just as it was. An ended one never changes. Which status and signature it's given at its end is only tested. (13)
-- Only the applicant changes the sheets or adds an answer, and only a clerk assigns them, records money or issues a permit. (6)
+- Only the applicant changes the sheets or adds an answer, and only a clerk assigns them, records money or issues a permit. Without a clerk, a department only loses a sheet that has left the application, and never its last one or one that's outstanding. (6, 10, 16)
 - No change alters the time that a review has used so far. (3)
 - No fee, payment or waiver is dropped or edited. (8)
 - An application is never removed, keeps its applicant, address and description, and doesn't change once it has its permit. (5)
@@ -103,12 +106,13 @@ These start from who is signed in. Signing in is only tested, and a clerk, who h
 The list of corrections is put together from the open requests and the ended ones, and what's on its pages is only tested. The other lists' proofs stop at the store's `page`. That the pages together miss nothing, and that a `next` gives nothing away, is only tested. So is the last stretch of each handler, which passes in the caller and sends the reply. Timing isn't hidden: someone who already has a hidden application's id could tell that it exists from a slower 404. An id also shows when it was made, and how many others were made in that millisecond.
 
 ### Only checked on every save
-Only a clerk changes departments, users and tokens, and the limits on departments and on the sheets that an applicant sends. It's proved that sheets count as corrections exactly when all of them are changed and outstanding, but that the quota lets those through is only tested. (11)
+Only a clerk changes departments, users and tokens, and the limits on departments and on the sheets that an applicant sends. It's proved that sheets count as corrections exactly when all of them are changed and outstanding, but that the quota lets those through is only tested. So is that a withdrawal uses no quota, and gives none back. (11)
 
 ### The tests
-- src/model.tests compares the server with a plain model, on three applications of two applicants. It changes review days, revises several sheets at once and crashes, and after each step it reads everyone's lists page by page.
+- src/model.tests compares the server with a plain model, on three applications of two applicants. It changes review days, revises several sheets at once, withdraws sheets and sends them again, and crashes, and after each step it reads everyone's lists page by page.
 - src/hidden.tests runs the server with a hidden application and without it. Another applicant, or a reviewer with no sheet in it, has to be sent the same bytes by every route.
 - src/corrections.tests takes requests for corrections through the routes, including two at once and past the quota. src/answers.tests does that for answers and for rulings that race, and src/corrections_list.tests for the list and its pages.
+- src/withdrawal.tests takes withdrawals through the routes, including two at once and one that races a permit.
 - src/state.tests breaks each rule on a save on purpose, and tries the quota on drawn batches of sheets. src/main.tests tries each route as each kind of caller.
 - src/acting.tests repeats every kind of step, and checks what the repeat shows and what was stored for it. test/rewrites.py floods the built server with small steps on large applications.
 - Others cover signing in, races, the log and disk failures. test/largest.py takes an application with the most sheets, departments and fees through the built server, though only two of its fees have the most payments, one review the most requests, and two requests the most answers. slow/most_requests.sh gives every review the most requests, and isn't in the gate. test/upgrade.py starts the server on data from before requests had numbers, and from before they had answers.
