@@ -390,7 +390,7 @@ pub fn Review.note_revised(edit self, revised: Set<SheetNumber>, now: Moment) {
 
 // Takes in that the applicant has withdrawn this sheet. An approval that covered it is reopened.
 pub fn Review.note_withdrawn(edit self, withdrawn: SheetNumber, now: Moment) {
-  require not @has_only(withdrawn) and not @is_outstanding(withdrawn)
+  proved require not @has_only(withdrawn) and not @is_outstanding(withdrawn)
 
   claim every sheet: SheetNumber {
     @sheets.has(sheet) == ((old @sheets).has(sheet) and sheet != withdrawn)
