@@ -67,46 +67,56 @@ A step on an application replies with the application as it then is. A refusal i
 
 ## What's proved, and what isn't
 
-The numbers are those of the rules in NOTES.md. The proofs take the store's tables and indexes on trust, and don't rule out a panic, which fails one request and saves nothing.
+The numbers are those of the rules in NOTES.md. A *step* is any change to an application after it's submitted, such as an assignment, a decision or a payment.
+
+The proofs are about what's stored and decided, and they all stop at the same places:
+- Signing in, reading a request, and building and sending its reply are only tested. A clerk, who hands out the tokens, could also keep one and use it.
+- A drawing is its title, link and hash, and a change to any of them is a revision. Nothing checks the file behind the link.
+- The store's tables and indexes, and the machine's clock, are taken on trust.
+- A panic isn't ruled out. It fails one request and saves nothing.
 
 ### Proved for every step on an application
 These claims are in src/application.stet and the modules that it uses, and in src/access.stet.
-- A standing approval comes from that department's sign-off, and names the current revision of every sheet that it's assigned. A drawing only changes along with its revision, and no revision of a sheet is used twice, even if it's withdrawn and sent again. (1)
-- A revision reopens the approvals that covered its changed sheets. No step touches a department's review unless it names that department or revises or withdraws one of its sheets. (2)
+- An approval comes from its department's sign-off, and stands only while it names the current revision of every sheet that the department has. A changed drawing always gets a new revision, even if its sheet was withdrawn and sent again. (1)
+- A revision reopens the approval of each department that has a changed sheet. No step touches a department's review unless it names that department, or revises or withdraws one of its sheets. (2)
 - A withdrawn sheet leaves the application and every department that had it, and no other sheet does. It only comes back by being sent, and then only an assignment gives it to a department. (14)
-- A withdrawal reopens the approval of each department that had the sheet, and leaves every other review, and every request for corrections, as it was. It never leaves the application, or a department that had sheets, with none. (10, 15, 16)
+- A withdrawal reopens the approval of each department that has the sheet at the time. It leaves every other review, and every request for corrections, as it was. It never leaves the application, or a department that had sheets, with none. (10, 15, 16)
 - A department's clock starts from nothing, counts all of the time that its review is `in_review`, and stands still otherwise. A review is `awaiting_applicant` exactly while one of its requests for corrections is waiting, and is `in_review` while it has open ones and all are answered. (3)
-- A request for corrections keeps its comment and signature, and each sheet that it named stays outstanding until that's revised or taken away with a reason, or its own department withdraws the request by number or accepts its answer. Each request takes its review's next number, so none is used twice. (10)
-- An answer ends no request and changes no approval. An answer or a rejection is recorded as given, on the request that it names and no other. A ruling has to name the answer that awaits one, and an acceptance the current revision of just the sheets that it cites, all of them the department's. An acceptance ends just that request, and approves nothing. (12)
+- A request for corrections keeps its comment, and who made it and when. Each sheet that it named stays outstanding until that sheet is revised or taken away with a reason, or until the department withdraws the request by number or accepts its answer. No review uses a request's number twice. (10)
+- An answer ends no request and changes no approval. An answer or a rejection is recorded as given, on the request that it names and no other. (12)
+- A reviewer can only accept or reject the latest answer, and has to name it. To accept it, they also have to name the current revision of each sheet that it cites, and those have to be their department's. That ends just the one request, and approves nothing. (12)
 - A permit is issued only when it's asked for, every sheet is assigned, every department with sheets has approved, and every fee is paid or waived. No step is accepted afterward. (4, 5)
 - A charge adds its fee, unpaid. A payment or a waiver is recorded as given, on the fee that it names and no other. No fee is overpaid. (4, 8)
-- A step is accepted exactly when it's a fair one, as `Application.allows` spells out, and comes from the right role. It can still be turned away by a full disk, an applicant's quota or the limit on a caller's pace. (6)
+- A step passes its checks exactly when it comes from the right person and the rules allow it, as `Application.allows` spells them out. That it's then saved is only tested. It can still be turned away by a full disk or memory, an applicant's quota or the limit on a caller's pace. (6)
 
-Turning a request into its step, and an application into its reply, is only tested. So are the order in which requests are listed, which refusal comes first, the upgrade of older data, repeats under an `Idempotency-Key`, the limit on a caller's pace, and what's logged.
+These are only tested: the order in which requests for corrections are listed, which refusal comes first, the upgrade of older data, repeats under an `Idempotency-Key`, the limit on a caller's pace, and what's logged.
 
 ### Proved for every route, and checked on every save too
 These are in `State.rules`, so they cover a route that's added later.
-- Only a department's own reviewers decide for it. Nobody else ends its approval, except by revising, withdrawing or adding a sheet of its own, or by taking them all away. Nobody else rewords its requests for corrections, ends one before its sheets are revised or taken away, or rejects an answer to one. No review is dropped. (2, 6, 12)
-- A request that was open is still open, with its words, its answers and their rulings, or is kept among the ended ones just as it was. An ended one never changes. Which status and signature it's given at its end is only tested. (13)
-- Only the applicant changes the sheets or adds an answer, and only a clerk assigns them, records money or issues a permit. Without a clerk, a department only loses a sheet that has left the application, and never its last one or one that's outstanding. (6, 10, 16)
+- Only a department's own reviewers decide for it. Nobody else ends its approval, except by revising, withdrawing or adding one of its sheets, or by taking them all away. No review is dropped. (2, 6)
+- Nobody outside a department rejects an answer to its request for corrections, or ends that request before its sheets are revised or taken away. (6, 12)
+- No request for corrections is lost or reworded, and nor are its answers or their rejections. One that has ended is kept, and never changes. That it records the right way of ending, and who ended it, is only tested. (13)
+- Only the applicant changes the sheets or adds an answer. Only a clerk assigns sheets, records money or issues a permit. Without a clerk, a department only loses a sheet that has left the application, and never its last one or one that's outstanding. (6, 10, 16)
 - No change alters the time that a review has used so far. (3)
 - No fee, payment or waiver is dropped or edited. (8)
 - An application is never removed, keeps its applicant, address and description, and doesn't change once it has its permit. (5)
 - Every change to an application adds to its history, which is never rewritten. What the entry says is only tested.
 
-These start from who is signed in. Signing in is only tested, and a clerk, who hands out the tokens, could keep one and use it.
-
 ### Proved about what's shown
-- An application, its history and its list of corrections can be read by just its applicant, the clerks, and the reviewers whose department has a sheet in it. Its history has no other application's events. (7)
-- Reading an application, or taking a step on one, finds the same application or the same refusal whatever the hidden ones hold, even whether they exist. (7)
-- The list of applications has only those that the caller may see, and the rows that its pages are cut from are exactly those. (7)
-- A review is shown as overdue exactly when its clock runs and it has used more than its department's present days. At any time from 1970 on, that's exactly when its `due_at` has passed. (9)
-- The open and overdue lists are cut from exactly the applications that have a running review, of any department for a clerk or their own for a reviewer. An application's entry has all such reviews, or all the overdue ones, and no others. (9)
+- Only an application's applicant, the clerks, and the reviewers whose department has a sheet in it can read it, its history or its list of corrections. Its history has no other application's events. What's in its list of corrections is only tested, including that it has no other application's requests. (7)
+- When someone reads an application or takes a step on one, the checks come out the same whatever the applications that are hidden from them hold, and even whether those exist. (7)
+- The list of applications draws on all that the caller may see, and shows no others. (7)
+- A review counts as overdue exactly when its clock runs and it has used more days than its department is now allowed. That's exactly when its `due_at` has passed, at any time from 1970 on. Beyond that, the figures in `due_at` and `seconds_used` are only tested. (9)
+- The open and overdue lists draw on every application that has a running review, in any department for a clerk, and in their own for a reviewer. An application's entry has all such reviews, or all the overdue ones, and no others. (9)
 
-The list of corrections is put together from the open requests and the ended ones, and what's on its pages is only tested. The other lists' proofs stop at the store's `page`. That the pages together miss nothing, and that a `next` gives nothing away, is only tested. So is the last stretch of each handler, which passes in the caller and sends the reply. Timing isn't hidden: someone who already has a hidden application's id could tell that it exists from a slower 404. An id also shows when it was made, and how many others were made in that millisecond.
+Cutting a list into pages is only tested. So it isn't proved that the pages together miss nothing, such as an overdue review, or that a `next` gives nothing away.
+
+Timing isn't hidden: someone who already has a hidden application's id could tell that it exists from a slower 404. An id also shows when it was made, and how many others were made in that millisecond.
 
 ### Only checked on every save
-Only a clerk changes departments, users and tokens, and the limits on departments and on the sheets that an applicant sends. It's proved that sheets count as corrections exactly when all of them are changed and outstanding, but that the quota lets those through is only tested. So is that a withdrawal uses no quota, and gives none back. (11)
+- Only a clerk changes departments, users and tokens.
+- There are at most 50 departments.
+- An applicant stays within their quota of sheets, except to send corrections. It's proved that sheets count as corrections exactly when all of them are changed and outstanding. That the quota lets those through is only tested, and so is that a withdrawal uses no quota and gives none back. (11)
 
 ### The tests
 - src/model.tests compares the server with a plain model, on three applications of two applicants. It changes review days, revises several sheets at once, withdraws sheets and sends them again, and crashes, and after each step it reads everyone's lists page by page.
