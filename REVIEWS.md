@@ -23,3 +23,29 @@ Each of these was seen, and breaks no stated rule. The one that could hurt most 
 6. **A sheet numbered `.` or `..` can't be withdrawn.** It's accepted, its `DELETE` gets 400 `odd_path`, and the permit gets `sheets_unassigned` until a department takes it. This is the second open question in NOTES.md.
 7. **A repeated submission may not give its id.** Repeating `POST /applications` under its key, with 1,000 sheets at their longest, got 409 `already_done`, so the caller has to find it in the list. With 1,000 ordinary sheets it got the first reply. That reply is never brought up to date, so it still shows a sheet that has since been withdrawn.
 8. **A hidden application's 404 is slower,** at about 0.7 ms for one of 1,000 sheets, against 0.4 ms for an id that doesn't exist. It only tells someone who already has the id.
+
+## 2027-01-07, at b3fc56d
+
+**No bug found.** This review went where the one above didn't. It ran the built server, with a wrapper that moved its clock or failed its writes where that was needed.
+
+- Reviews that are really overdue: either side of a due time, and 2,900 random steps over 436 days, with restarts and changes of allowed days. Each review's status, `seconds_used` and `due_at`, and everyone's open and overdue pages, matched a separate tally. With 20,000 applications in 8 departments, the overdue pages missed none.
+- The clock set back, as far as 1969, with restarts. The history and the list of applications kept their order.
+- A disk that refuses every write. Steps got 507 and saved nothing, reads went on, and a retry under the same key was done once when there was room again. Stopping or killing the server while it rewrote its journal lost nothing that it had acknowledged.
+- slow/most_requests.sh, which passed in 14 minutes.
+- The most answers on every request, with the most payments, 98,000 withdrawn sheets, and text that JSON has to escape. A scratch build filled that in, and the real one took the steps. Each took under 2 s, including the revision that ended all 1,000 requests.
+- Keys just inside and outside their day, reused for another request or by another clerk, and sent 12 times at once. Rulings that race each other, a revision and a withdrawal.
+- 699 requests in one review across restarts, pages of corrections for departments named `a`, `a-` and `a-b`, and very long paths and cursors.
+- Both archives of old data in test/, taken on to their permits, and the example in README.md.
+
+Not tried: a disk that fills gradually, so the reserve that lets a clerk revoke a token wasn't used; a real power failure; and restoring a backup.
+
+### For the owner to decide
+These are besides the eight above. Each was seen, and breaks no stated rule. The one that could hurt most is first.
+
+1. **A new sheet can wait for ever, and no list says so.** Fire approves, and the applicant then sends a new sheet. After 60 days the application was in neither `/reviews/open` nor `/reviews/overdue`, and its entry in `GET /applications` hadn't changed, showing just fire's approval. A clerk only learns of `sheets_unassigned` by reading that application. A withdrawn sheet that's sent again is unassigned too. Should clerks have a list of what waits for them?
+2. **A forgotten fee can't be charged.** A permit was issued with no fee, as NOTES.md allows, and the charge then got 409 `already_issued`. No step is accepted after the permit, so a payment that bounces later can't take the new fee that NOTES.md calls for either. Should a permit need at least one fee, paid or waived?
+3. **A wrong clock spoils a review's time for good.** The clock was set back a year, and put right a moment later. A review that was assigned in that moment had then used 365 days, and was overdue. One that had used 9 days, and asked for corrections in that moment, was left with 0. No route corrects either. NOTES.md only mentions rounds getting shorter. Should a step be refused when the clock is well before the last one saved?
+4. **An overdue review's `due_at` moves later after each pause.** Fire was due on January 17, asked for corrections on the 19th, and got them on February 18. It was rightly still overdue by 2 days, but `due_at` then said February 16, when its clock wasn't running. Nothing shows the deadline that it really missed.
+5. **Raising the allowed days clears an overdue review, and leaves little trace.** Zoning had used 12 of 10 days, a clerk allowed 30, and it left the overdue list. The application's history has nothing about it, and the log names the clerk, but not the department or either number.
+6. **A sheet's link can mislead a reviewer.** `https://plans.city.example@evil.example/a.pdf`, which leads to evil.example, was accepted. So were `https:///` and `https://"><script>alert(1)</script>`. Any page that shows these links has to check and escape them itself.
+7. **The very largest application needs more than 1 GB.** With the most of everything, as above, its reply is 213 MB. With `STET_MEMORY=1G`, a clerk's step on it got 500 `unsure`, and wasn't saved. With 2G it worked. README.md doesn't say how much memory to give the server.
