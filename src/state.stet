@@ -3,6 +3,7 @@
 part access, privacy
 
 import error
+import time
 import server/http
 import server/saved_state { Tx }
 import server/store
@@ -35,10 +36,14 @@ pub UserIndexes is store.Indexes<Text, User> {
   }
 }
 
+// Whose daily limit something counts toward, and on which day in UTC.
+type CallersDay = (Text, time.Date)
+
 data ApplicationIndexes {
   applicant: store.Index<Text>,
   department: store.Index<Text>,  // each one that has sheets to approve
   waiting_on: store.Index<Text>,  // each department whose clock is running, and `any_department`
+  submitted: store.Index<CallersDay>,
 }
 
 const any_department = "*"  // No department can have this name.
@@ -63,7 +68,14 @@ ApplicationIndexes is store.Indexes<Text, Application> {
         })
     }
 
+    claim every key: CallersDay {
+      @submitted.has(key)
+        == ((old @submitted).has(key)
+          or key == (application.applicant, time.date(application.submitted_at)))
+    }
+
     @applicant.add(application.applicant)
+    @submitted.add((application.applicant, time.date(application.submitted_at)))
     for department, review in application.reviews {
       invariant every key: Text {
         @department.has(key)
@@ -89,12 +101,19 @@ ApplicationIndexes is store.Indexes<Text, Application> {
   }
 }
 
-data EventIndexes { sheets_sent: store.Index<Text> }  // counted for each applicant
+data EventIndexes {
+  sheets_sent: store.Index<Text>,      // counted for each applicant
+  requested: store.Index<CallersDay>,  // each request for corrections
+}
 
 EventIndexes is store.Indexes<(Text, Text), Event> {
   fn add_keys(edit self, _key: (Text, Text), event: Event) {
     if event.action is :submit_sheets(submission) {
       @sheets_sent.add_amount(event.signature.by, submission.sheets.size)
+    }
+
+    if event.action is :request_corrections(_) {
+      @requested.add((event.signature.by, time.date(event.signature.at)))
     }
   }
 }
@@ -215,6 +234,26 @@ pub State is saved_state.Stored {
     only_grows = history.all_old_rows(before.history, _ => false)
     kept_only_grows = tx.keeps_rule("the history is never rewritten", only_grows)
     proved require kept_only_grows
+
+    // These limits are written out from NOTES.md, and aren't the code's.
+    few_applications = applications.all_changes(before.applications, (_, was, now) => {
+      (none, some(new)) = (was, now) else return true
+      day: CallersDay = (new.applicant, time.date(new.submitted_at))
+      applications.count_by(it => it.submitted, day) <= 1_000
+    })
+
+    kept_few_applications =
+      tx.keeps_rule("nobody submits over 1,000 applications in a day", few_applications)
+    proved require kept_few_applications
+
+    few_requests = history.all_changes(before.history, (_, _, now) => {
+      some(Event { signature, action: :request_corrections(_) }) = now else return true
+      history.count_by(it => it.requested, (signature.by, time.date(signature.at))) <= 1_000
+    })
+
+    kept_few_requests =
+      tx.keeps_rule("nobody makes over 1,000 requests for corrections in a day", few_requests)
+    proved require kept_few_requests
 
     // Corrections count toward the limit, but aren't refused for it.
     sheets_are_limited = history.sum_by(it => it.sheets_sent, tx.user_id) <= max_sheets_sent_each

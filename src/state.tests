@@ -386,3 +386,22 @@ test "the quota refuses just the sheets that exceed it and aren't all correction
   expect (tx.broken_rule is none) == (are_corrections or batch.size <= left)
   expect after.history.sum_by(it => it.sheets_sent, "ann") == 100_000 - left + batch.size
 }
+
+test "nobody saves a 1,001st application, or request for corrections, in a UTC day" {
+  (count, at) = (each(999, 1_000), each(Moment.epoch() - 1ms, Moment.epoch()))
+  var before = state_after([])
+  for number in 0..count {
+    earlier = Application("bo", "1 Oak Street", "A shed", drawings(1, 1), at)
+    before.applications.insert("old {number}", earlier)
+    before.history.insert(("old", "{number}"), Event {
+      signature: Signature { by: "fire", at },
+      action: objection("No."),
+    })
+  }
+
+  has_room = count < 1_000 or at < Moment.epoch()
+  expect who_may_take(before, objection("No.")) == if has_room { ["fire"] } else { [] }
+  expect who_may(before, (state, tx) => {
+    state.save(edit tx, "shed", new_application("bo"), revision(1))
+  }) == if has_room { ["bo"] } else { [] }
+}
