@@ -21,6 +21,7 @@
 14. A withdrawn sheet is in no department's review and in no permit, unless it's sent again.
 15. Withdrawing a sheet reopens exactly the approvals that covered it.
 16. No withdrawal leaves an application, or a department that had sheets, with none.
+17. Nobody gets more than their 1,000 applications or requests for corrections saved in a UTC day, and that limit stops nothing else.
 
 ## Other rules
 - A change to a sheet's title, link or hash is a revision, even back to an earlier drawing. A sheet that's sent unchanged is left alone, and a request that changes nothing is refused.
@@ -50,6 +51,7 @@
 - A fee that's wrong has to be waived, and a payment that bounced takes a new fee.
 - The limits are 50 departments; 1,000 sheets and 100 fees for each application; 1,000 revisions for each sheet; 20 open requests for corrections in each review; 3 answers to each request, each citing up to 20 sheets; 100 partial payments for each fee; and 100,000 sheets sent by each applicant, counting those sent again.
 - Those 100,000 sheets are the applicant's quota, which never renews. Sheets that are sent together aren't refused for it if every one is both changed and outstanding in an open request on that application. They still count toward it.
+- The daily limit counts what's saved, by the UTC day of its saved time, including what was saved before there was a limit. Its 429 `daily_limit` comes after every other refusal, including the quota's.
 - Each step by an applicant or a reviewer, even a refused one, uses up its application's size from that caller's allowance, which is 250 MB and refills at 1 MB a second. That's enough to send 1,000 ordinary sheets one at a time. Past it they get 429, and wait some seconds. Clerks have no such limit.
 - Clerks are trusted with tokens. One can replace a reviewer's and act in their name, and only the log shows the replacement.
 - The id in a request's path is logged only once its change is saved, so a token that's sent in place of an id isn't logged.

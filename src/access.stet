@@ -197,8 +197,10 @@ pub fn State.submit(
 
   id = tx.new_id()
   application = Application(tx.user_id, address, description, sheets, tx.now)
+  submission: Action = :submit_sheets(Submission { sheets })
+  @check_limits(id, submission, signature_of(tx))
   @applications.insert(id, application)
-  @record(edit tx, id, :submit_sheets(Submission { sheets }))
+  @record(edit tx, id, submission)
   (id, application)
 }
 
@@ -215,6 +217,7 @@ pub fn State.act(edit self, edit tx: Tx, id: Str, action: Action) -> Application
   }
 
   application = @attempt(@writer(tx), id, action, signature_of(tx))
+  @check_limits(id, action, signature_of(tx))
   @save(edit tx, id, application, action)
   application
 }

@@ -13,9 +13,10 @@ fn submit(sender: TestClient) -> Reply {
   sender.post("/applications", application_body(drawings(["A-1"], 1)))
 }
 
-// A scene begins on 2027-03-01, at 09:00.
+// A scene begins on 2027-03-01, at 09:00. Its clock moves by whole milliseconds.
 fn set_clock(timestamp: Str) {
-  move_clock((time.parse(timestamp) else panic("it's a time")) - Clock.now())
+  wanted = time.parse(timestamp) else panic("it's a time")
+  move_clock(Duration.from_ms(wanted.ms() - Clock.now().ms()))
 }
 
 fn expect_limited(reply: Reply) {

@@ -1,6 +1,6 @@
 // The stored data, and the rules that every change to it follows. access.stet says who may see
 // and do what. This module alone can reach the applications, so keep handlers out of it.
-part access, privacy
+part access, limits, privacy
 
 import error
 import time
@@ -24,9 +24,6 @@ import ./words { Label, Remark }
 
 // The role that signing in gives a clerk. Everyone else has 0.
 pub const clerk_role = 1
-
-// The history keeps every sheet that was ever sent, so this is what limits an applicant's data.
-const max_sheets_sent_each = 100_000
 
 pub data UserIndexes { token_hash: store.Index<Text> }
 
@@ -262,10 +259,6 @@ pub State is saved_state.Stored {
         before.applications.get(id) is some(was) and was.are_corrections(sent.sheets)
       })
 
-    tx.guard_rule(
-      "the sheets that one applicant sends are limited",
-      sheets_are_limited,
-      message: "You have sent too many sheets.",
-    )
+    tx.guard_rule("the sheets that one applicant sends are limited", sheets_are_limited)
   }
 }

@@ -378,12 +378,19 @@ test "the quota refuses just the sheets that exceed it and aren't all correction
   var before = state_after(steps)
   use_quota(edit before, 100_000 - left)
 
-  var after = copy before, tx = tx_of("ann")
-  _ = after.act(edit tx, "porch", :submit_sheets(Submission { sheets }))
-  saved_state.run_rules(before, after, edit tx)
+  sending: Action = :submit_sheets(Submission { sheets })
+  is_allowed = batch.all(it => it.is_changed and it.past.is_outstanding) or batch.size <= left
 
-  are_corrections = batch.all(it => it.is_changed and it.past.is_outstanding)
-  expect (tx.broken_rule is none) == (are_corrections or batch.size <= left)
+  var after = copy before, tx = tx_of("ann")
+  if is_allowed {
+    _ = after.act(edit tx, "porch", sending)
+  } else {
+    expect after.act(edit tx, "porch", sending) fails error.Error { status: 409, .. }
+    force(edit after, edit tx, sending)
+  }
+
+  saved_state.run_rules(before, after, edit tx)
+  expect (tx.broken_rule is none) == is_allowed
   expect after.history.sum_by(it => it.sheets_sent, "ann") == 100_000 - left + batch.size
 }
 

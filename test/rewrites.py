@@ -72,6 +72,7 @@ def flood(token, route, paths, body_for):
             reply, text = send(token, "POST", f"{path}/{route}", body_for(count))
             if reply.status != 200:
                 assert reply.status == 429 and reply.getheader("retry-after"), text[:200]
+                assert json.loads(text)["error"] != "daily_limit", "only the daily limit stopped it"
                 return
             sizes.append(len(text))  # A reply is about the size of what its step wrote.
             allowed = (300 + 2 * (time.monotonic() - began)) * MB

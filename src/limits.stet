@@ -1,0 +1,47 @@
+// What can stop a submission or a step that has passed all of its own checks.
+part of state
+
+// The history keeps every sheet that was ever sent, so this is what limits an applicant's data.
+const max_sheets_sent_each = 100_000
+
+// An applicant's applications, or a reviewer's requests for corrections.
+const max_each_day = 1_000
+
+// `id` is that of a new application if the action is its submission. The quota comes first, since
+// waiting won't lift it.
+fn State.check_limits(self, id: Str, action: Action, signature: Signature) {
+  if action is :submit_sheets(sent) { @check_quota(id, sent.sheets, signature.by) }
+  @check_daily_limit(id, action, signature)
+}
+
+fn State.check_quota(self, id: Str, sheets: Drawings, sender: Text) {
+  if sheets.size <= max_sheets_sent_each - @history.sum_by(it => it.sheets_sent, sender) { return }
+  if @applications.get(id) is some(application) and application.are_corrections(sheets) { return }
+  fail error.conflict("You have sent too many sheets.")
+}
+
+fn State.check_daily_limit(self, id: Str, action: Action, signature: Signature) {
+  // It stops the 1,001st of a caller's day, and nothing else.
+  claim fails
+    == if @applications.row(id) is none {
+      @applications.rows_with(it => it.submitted, callers_day(signature)).size() >= 1_000
+    } else {
+      action is :request_corrections(_)
+        and @history.rows_with(it => it.requested, callers_day(signature)).size() >= 1_000
+    }
+
+  today = callers_day(signature)
+  saved = if not @applications.has(id) {
+    @applications.count_by(it => it.submitted, today)
+  } else if action is :request_corrections(_) {
+    @history.count_by(it => it.requested, today)
+  } else {
+    return
+  }
+
+  if saved < max_each_day { return }
+  refusal = error.new(429, "You have reached the limit for one day.", code: "daily_limit")
+  fail error.with_retry_after(refusal, today.1.start_of_day() + 24h - signature.at)
+}
+
+fn callers_day(signature: Signature) -> CallersDay { (signature.by, time.date(signature.at)) }
