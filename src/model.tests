@@ -142,8 +142,12 @@ fn Plan.revision(self, page: Page) -> Int { @drawings[Int(page)].size }
 
 fn Plan.has(self, page: Page) -> Bool { @revision(page) > 0 and not @withdrawn.has(page) }
 
+fn Plan.unassigned(self) -> List<Page> {
+  Page.all.filter(page => @has(page) and not @desks.any(desk => desk.pages.has(page)))
+}
+
 fn Plan.is_ready(self) -> Bool {
-  Page.all.all(page => not @has(page) or @desks.any(desk => desk.pages.has(page)))
+  @unassigned().is_empty()
     and @desks.all(desk => desk.pages.is_empty() or desk.has_approved)
     and @owed.sum() == 0
 }
@@ -388,8 +392,7 @@ fn Client.expect_same_plan(self, model: Model, site: Site) {
 
   pages = Page.all.filter(page => plan.has(page))
   expect body.at("sheets").decode<Map<Text, json.RawJson>>().keys().sorted() == numbers_of(pages)
-  expect body.at("unassigned_sheets").decode<List<Text>>().sorted()
-    == numbers_of(pages.filter(page => not plan.desks.any(desk => desk.pages.has(page))))
+  expect body.at("unassigned_sheets").decode<List<Text>>().sorted() == numbers_of(plan.unassigned())
   for page in pages {
     drawing = plan.drawings[Int(page)].last() else panic("it was sent")
     expect shown.int_at("sheets.{page.number}.revision") == plan.revision(page)
@@ -459,8 +462,14 @@ fn days_until(timestamp: Str) -> Int {
   (moment - Clock.now() + 12h).seconds().floor_div(86_400)
 }
 
-// An application in a list, and the departments whose reviews are shown with it.
-data Listed { path: Text, offices: List<Text> }
+// An application in a list, and the departments or the unassigned sheets that are shown with it.
+data Listed { path: Text, offices: List<Text> = [], unassigned: List<Text> = [] }
+
+data ShownEntry is json.Json {
+  id: Text,
+  reviews: Map<Text, json.RawJson> = Map(),
+  unassigned_sheets: List<Text> = [],
+}
 
 // Reads a list to its end, one item at a time.
 fn whole_list(reader: TestClient, list: Str) -> List<Listed> {
@@ -468,9 +477,12 @@ fn whole_list(reader: TestClient, list: Str) -> List<Listed> {
   loop {
     reply = reader.get("{list}?limit=1&from={from}")
     page = json.parse(reply.body)
-    for item in page.at("applications").items() {
-      offices = item.at("reviews").decode<Map<Text, json.RawJson>>().keys()
-      items.push(Listed { path: "/applications/{item.at("id").text()}", offices })
+    for entry in page.at("applications").decode<List<ShownEntry>>() {
+      items.push(Listed {
+        path: "/applications/{entry.id}",
+        offices: entry.reviews.keys(),
+        unassigned: entry.unassigned_sheets.sorted(),
+      })
     }
 
     expect items.size <= Site.all.size
@@ -499,6 +511,14 @@ fn Client.expect_agreement(self, model: Model) {
 
   expect whole_list(clerk(), "/applications") == @list_of((_, _) => true)
   @expect_same_queues(model, clerk(), Office.all)
+  expect whole_list(clerk(), "/reviews/unassigned")
+    == Site.all
+      .map(site => Listed {
+        path: @paths[Int(site)],
+        unassigned: numbers_of(model.plans[Int(site)].unassigned()),
+      })
+      .filter(listed => not listed.unassigned.is_empty())
+
   for owner in Owner.all {
     expect whole_list(@owners[Int(owner)], "/applications")
       == @list_of((site, _) => site.owner == owner)
