@@ -22,6 +22,7 @@
 15. Withdrawing a sheet reopens exactly the approvals that covered it.
 16. No withdrawal leaves an application, or a department that had sheets, with none.
 17. Nobody gets more than their 1,000 applications or requests for corrections saved in a UTC day, and that limit stops nothing else.
+18. An application is in the unassigned list exactly while it has a sheet that no department has.
 
 ## Other rules
 - A change to a sheet's title, link or hash is a revision, even back to an earlier drawing. A sheet that's sent unchanged is left alone, and a request that changes nothing is refused.

@@ -57,6 +57,7 @@ This takes one plan to its permit:
 | `POST …/corrections/:number/acceptance` | its reviewer | The number of the `answer` they read, and the `revisions` of just the sheets that it cites, if any |
 | `POST …/corrections/:number/rejection` | its reviewer | The number of the `answer` they read, and a `reason` |
 | `GET /reviews/open`, `/reviews/overdue` | clerk, or a reviewer for their department | Running reviews by application, with time used and due dates |
+| `GET /reviews/unassigned` | clerk | Applications that have a sheet which no department has, oldest first, with their `unassigned_sheets` |
 | `POST /applications/:id/fees` | clerk | `description`, `cents` |
 | `POST …/fees/:fee/payments` | clerk | `cents`, `reference` |
 | `POST …/fees/:fee/waiver` | clerk | `reason` |

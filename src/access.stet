@@ -156,6 +156,40 @@ fn State.open_rows(
   @applications.all_with_key(it => it.waiting_on, key)
 }
 
+// One page of the applications that have a sheet for a clerk to assign, oldest first.
+pub fn State.unassigned_applications<Item: Owned>(
+  self,
+  viewer: Viewer,
+  paging: Paging,
+  to_item: fn(Text, Application) -> Item,
+) -> store.Page<Item> {
+  @unassigned_rows(viewer).page(paging.from, paging.limit, (id, row) => to_item(id, row))
+}
+
+fn State.unassigned_rows(
+  self,
+  viewer: Viewer,
+) -> store.Iter<Text, Application, store.InMemory, store.ByIndex<Text>> {
+  claim succeeds == (viewer.standing is :clerk)
+  claim if succeeds {
+    not result.has_started and result.plan.is_exact and not result.plan.is_limited
+  }
+
+  // The walk has every application with a sheet that no department has, and no other.
+  claim if succeeds {
+    every id: Text {
+      if @applications.row(id) is some(row) and row.has_unassigned_sheet() {
+        identical(result.plan.rows.get(id), some(row))
+      } else {
+        not result.plan.rows.has(id)
+      }
+    }
+  }
+
+  if viewer.standing is not :clerk { fail not_allowed() }
+  @applications.all_with_key(it => it.needs_assigning, true)
+}
+
 // One page of what has happened to an application, oldest first.
 pub fn State.events(self, viewer: Viewer, id: Str, paging: Paging) -> store.Page<Event> {
   claim succeeds == (@visible_row(viewer, id) is not none)

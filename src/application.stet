@@ -1085,7 +1085,18 @@ fn Application.waive(edit self, exemption: Exemption, signature: Signature) {
   fee.waive(Waiver { reason: exemption.reason, signature })
 }
 
+pub spec fn Application.is_unassigned(self, number: SheetNumber) -> Bool {
+  @sheets.has(number) and every _, review in @reviews { not review.sheets.has(number) }
+}
+
+pub spec fn Application.has_unassigned_sheet(self) -> Bool {
+  any number, _ in @sheets { @is_unassigned(number) }
+}
+
 pub fn Application.unassigned_sheets(self) -> List<SheetNumber> {
+  claim every number: SheetNumber { result.has(number) == @is_unassigned(number) }
+  claim result.is_empty() != @has_unassigned_sheet()
+
   @sheets.keys().filter(number => not @reviews.any((_, review) => review.sheets.has(number)))
 }
 

@@ -58,7 +58,10 @@ fn set_up_customer(name: Str) -> Customer {
       "/applications/:id/fees/*",
       "/applications/:id/permit",
     ],
-    refused: [(colleague, "POST PUT DELETE /* except {decisions}")],
+    refused: [
+      (colleague, "POST PUT DELETE /* except {decisions}"),
+      (colleague, "GET /reviews/unassigned"),
+    ],
   }
 }
 

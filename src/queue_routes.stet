@@ -1,16 +1,37 @@
-// The reviews whose clocks are running. A clerk sees every department's, and a reviewer their own.
+// The lists of work that's waiting. A clerk sees the sheets that need assigning, and every
+// department's running reviews. A reviewer sees their own department's.
 import json { Json }
-import server/http { Request, SignedIn }
+import server/http { Request, SignedIn, Staff }
 import server/verbs { Verbs }
 import ./application { Application }
 import ./department { DepartmentName }
 import ./paging { Paging }
+import ./sheet { SheetNumber }
 import ./state { State, Viewer, database }
 import ./views { ReviewTime }
 
 pub fn add_routes(edit router: http.Router<Text>) {
   router.read("GET /reviews/open", list_open)
   router.read("GET /reviews/overdue", list_overdue)
+  router.read("GET /reviews/unassigned", list_unassigned)
+}
+
+data Unassigned { id: Text, address: Text, unassigned_sheets: List<SheetNumber> }
+data UnassignedList is Json { applications: List<Unassigned>, next: Text? }
+
+fn list_unassigned(clerk: Staff<Text>, request: Request, paging: Paging) -> UnassignedList {
+  caller = http.caller_of_staff(clerk)
+  database.read(request, state => {
+    page = state.unassigned_applications(state.viewer(caller), paging, (id, application) => {
+      Unassigned {
+        id,
+        address: application.address,
+        unassigned_sheets: application.unassigned_sheets(),
+      }
+    })
+
+    UnassignedList { applications: page.items, next: page.next }
+  })
 }
 
 data Entry { id: Text, address: Text, reviews: Map<DepartmentName, ReviewTime> }

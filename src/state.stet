@@ -41,6 +41,7 @@ data ApplicationIndexes {
   department: store.Index<Text>,  // each one that has sheets to approve
   waiting_on: store.Index<Text>,  // each department whose clock is running, and `any_department`
   submitted: store.Index<CallersDay>,
+  needs_assigning: store.Index<Bool>,  // whether it has a sheet that no department has
 }
 
 const any_department = "*"  // No department can have this name.
@@ -71,7 +72,13 @@ ApplicationIndexes is store.Indexes<Text, Application> {
           or key == (application.applicant, time.date(application.submitted_at)))
     }
 
+    claim every key: Bool {
+      @needs_assigning.has(key)
+        == ((old @needs_assigning).has(key) or key == application.has_unassigned_sheet())
+    }
+
     @applicant.add(application.applicant)
+    @needs_assigning.add(not application.unassigned_sheets().is_empty())
     @submitted.add((application.applicant, time.date(application.submitted_at)))
     for department, review in application.reviews {
       invariant every key: Text {

@@ -168,6 +168,9 @@ def build_the_largest():
     charge_the_most_fees(path)
     call("revise", ann, "POST", f"{path}/sheets", {"sheets": drawings(numbers, 1)})
 
+    unassigned = json.loads(call("list", CLERK, "GET", "/reviews/unassigned?limit=100"))
+    assert [it["unassigned_sheets"] for it in unassigned["applications"]] == [numbers] * 2
+
     for name in reviewers:
         call("assign", CLERK, "PUT", f"{path}/reviews/{name}", {"sheets": numbers})
     objectors = list(reviewers)[:OBJECTORS]
