@@ -1,7 +1,8 @@
 import tasks
 import server/scenarios { Reply }
 import ./scenes {
-  applicant, apply_for_permit, charge_fee, clerk, pay_fee, reviewer, waive_fee, with_server,
+  applicant, apply_for_permit, approve_as, assign_sheets, charge_fee, clerk, issue, pay_fee,
+  reviewer, waive_fee, with_server,
 }
 
 with scenarios
@@ -33,6 +34,27 @@ test "a receipt that's entered again doesn't pay the rest of its fee, however it
     _ = pay_fee(path, 1, 250, "R1")
     expect pay_fee(path, 1, 250, again).text_at("error") == "duplicate_payment"
     expect clerk().get(path).int_at("fees.0.cents_owed") == 250
+  })
+}
+
+test "a receipt that's pasted with an unseen difference doesn't earn the permit" {
+  with_server(() => {
+    (path, fire) = (apply_for_permit(applicant("ann"), ["A1"]), reviewer("fire"))
+    _ = assign_sheets(path, "fire", ["A1"])
+    _ = approve_as(fire, path, "fire", `{"A1":1}`)
+    _ = charge_fee(path, 30_000)
+    expect pay_fee(path, 1, 10_000, "R-1").status() == 200
+
+    for pasted in ["R-1\u{200b}", "R\u{2011}1", "Reçu 1"] {
+      expect pay_fee(path, 1, 10_000, pasted).status() == 400
+    }
+
+    expect pay_fee(path, 1, 10_000, "r-1 ").text_at("error") == "duplicate_payment"
+    expect issue(path).text_at("error") == "fees_outstanding"
+
+    expect pay_fee(path, 1, 10_000, "Check #2/7").int_at("fees.0.cents_owed") == 10_000
+    _ = charge_fee(path, 500)
+    expect pay_fee(path, 2, 500, "R-1").int_at("fees.1.cents_owed") == 0
   })
 }
 
