@@ -204,7 +204,8 @@ pub spec fn Application.allows(self, action: Action) -> Bool {
     :submit_sheets(submission) => @allows_revision(submission.sheets)
     :withdraw_sheet(withdrawal) => @allows_withdrawal(withdrawal.sheet)
     :charge(_) => @fees.size < 100
-    :pay(receipt) => @fees.get(receipt.fee - 1) is some(fee)
+    :pay(receipt) => (every byte in receipt.reference.bytes { 32 <= byte <= 126 })
+      and @fees.get(receipt.fee - 1) is some(fee)
       and fee.allows_payment(receipt.cents, receipt.reference)
     :waive(exemption) => @fees.get(exemption.fee - 1) is some(fee) and not fee.is_paid_or_waived()
     :issue_permit => @deserves_permit()

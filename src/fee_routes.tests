@@ -58,6 +58,24 @@ test "a receipt that's pasted with an unseen difference doesn't earn the permit"
   })
 }
 
+type Place = Int where 0 <= it <= 3
+
+test "a character that's added to a receipt's number only makes a new one if it shows" (
+  added: Char,
+  at: Place,
+) {
+  with_server(() => {
+    path = application_with_fee()
+    _ = pay_fee(path, 1, 250, "R-1")
+    status = pay_fee(path, 1, 250, "{"R-1"[..at]}{added}{"R-1"[at..]}").status()
+    expect status == match added {
+      '!'..='~' => 200
+      ' ' => if at is 0 | 3 { 409 } else { 200 }
+      else => 400
+    }
+  })
+}
+
 test "a waiver needs a reason, names its clerk, and forgives the rest of one fee" {
   with_server(() => {
     path = application_with_fee()
