@@ -47,7 +47,7 @@
 - A review is overdue once it has used more than its allowed days, and only while its clock runs.
 - Time is the machine's clock. Setting that back shortens the rounds that are running, but not those that have ended. A review whose time ran out in an earlier round stays overdue, and its due time stays in the past.
 - A reviewer sees the whole of an application, including its fees, while their department has a sheet in it.
-- A fee may be paid in parts, each with a reference that's new to that fee, ignoring case and any spaces at its ends. A waiver forgives the rest of one fee.
+- A fee may be paid in parts, each with a reference that's new to that fee, ignoring case and any spaces at its ends. A reference in older data may have any characters, and one that only looks like a new one isn't its duplicate. A waiver forgives the rest of one fee.
 - A permit needs no fee to have been charged, and one receipt may pay several fees.
 - A fee that's wrong has to be waived, and a payment that bounced takes a new fee.
 - The limits are 50 departments; 1,000 sheets and 100 fees for each application; 1,000 revisions for each sheet; 20 open requests for corrections in each review; 3 answers to each request, each citing up to 20 sheets; 100 partial payments for each fee; and 100,000 sheets sent by each applicant, counting those sent again.

@@ -59,7 +59,7 @@ This takes one plan to its permit:
 | `GET /reviews/open`, `/reviews/overdue` | clerk, or a reviewer for their department | Running reviews by application, with time used and due dates |
 | `GET /reviews/unassigned` | clerk | Applications that have a sheet which no department has, oldest first, with their `unassigned_sheets` |
 | `POST /applications/:id/fees` | clerk | `description`, `cents` |
-| `POST …/fees/:fee/payments` | clerk | `cents`, `reference` |
+| `POST …/fees/:fee/payments` | clerk | `cents`, and a `reference` in printable ASCII, which may have spaces |
 | `POST …/fees/:fee/waiver` | clerk | `reason` |
 | `POST /applications/:id/permit` | clerk | |
 | `GET /healthz` | anyone | |

@@ -430,6 +430,7 @@ pub fn Application.apply(edit self, action: Action, signature: Signature) {
   claim if fails { identical(self, old self) }
 
   proof no_change_keeps_all(@reviews)
+  @check_input(action)
   if @permit is not none { fail Refusal.already_issued }
   match action {
     :assign(assignment) => @assign(assignment, signature.at)
@@ -444,6 +445,14 @@ pub fn Application.apply(edit self, action: Action, signature: Signature) {
     :pay(receipt) => @pay(receipt, signature)
     :waive(exemption) => @waive(exemption, signature)
     :issue_permit => @issue_permit(signature)
+  }
+}
+
+// Refuses text that nothing new may have. Its type can't, since older data has such text.
+fn Application.check_input(self, action: Action) {
+  // Other characters can hide in pasted text, and make one receipt look like two.
+  if action is :pay(receipt) and not receipt.reference.bytes.all(byte => byte is ' '..='~') {
+    fail Refusal.odd_reference
   }
 }
 

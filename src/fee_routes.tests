@@ -28,11 +28,18 @@ test "a fee may be paid in parts, but not overpaid or by the same receipt twice"
 }
 
 test "a receipt that's entered again doesn't pay the rest of its fee, however it's typed" {
-  again = each("R1 ", " R1", "R1\n", "R1\u{a0}", "r1")
+  (again, code) = each(
+    ("R1 ", "duplicate_payment"),
+    (" R1", "duplicate_payment"),
+    ("r1", "duplicate_payment"),
+    ("R1\n", "bad_request"),
+    ("R1\u{a0}", "bad_request"),
+    ("R1\u{7f}", "bad_request"),
+  )
   with_server(() => {
     path = application_with_fee()
     _ = pay_fee(path, 1, 250, "R1")
-    expect pay_fee(path, 1, 250, again).text_at("error") == "duplicate_payment"
+    expect pay_fee(path, 1, 250, again).text_at("error") == code
     expect clerk().get(path).int_at("fees.0.cents_owed") == 250
   })
 }

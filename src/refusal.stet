@@ -1,8 +1,9 @@
-// The reasons why an application can't take a step. Each is sent as a 409, with its name as the
+// The reasons why an application can't take a step. Most are sent as a 409, with their name as the
 // code.
 import error
 
 pub table Refusal       | message: Literal {
+  odd_reference         | "must have only printable ASCII characters"
   unknown_department    | "There's no such department."
   unknown_sheet         | "The application has no such sheet."
   not_assigned          | "That sheet isn't assigned to this department."
@@ -30,4 +31,9 @@ pub table Refusal       | message: Literal {
   already_issued        | "The permit has been issued, so the application can't change."
 }
 
-pub fn Refusal.to_error(self) -> error.Error { error.conflict("{@message}", code: "{self}") }
+pub fn Refusal.to_error(self) -> error.Error {
+  match self {
+    :odd_reference => error.with_field(error.bad_request("{@message}"), "reference")
+    else => error.conflict("{@message}", code: "{self}")
+  }
+}
