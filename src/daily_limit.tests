@@ -4,14 +4,10 @@ import time
 import server/scenarios { Reply, TestClient, kill, move_clock, start }
 import ./scenes {
   applicant, application_body, apply_for_permit, approve_as, assign_sheets, clerk, drawings,
-  object_as, register_applicant, reviewer, send_sheets, with_server, with_token,
+  object_as, register_applicant, reviewer, send_sheets, submit, with_server, with_token,
 }
 
 with scenarios
-
-fn submit(sender: TestClient) -> Reply {
-  sender.post("/applications", application_body(drawings(["A-1"], 1)))
-}
 
 // A scene begins on 2027-03-01, at 09:00. Its clock moves by whole milliseconds.
 fn set_clock(timestamp: Str) {

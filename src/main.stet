@@ -14,7 +14,7 @@ import ./department_routes
 import ./fee_routes
 import ./queue_routes
 import ./review_routes
-import ./state { clerk_role, database }
+import ./state { ClockTrust, clerk_role, database }
 import ./user_routes
 
 fn add_routes(edit router: http.Router<Text>) {
@@ -49,11 +49,12 @@ fn main() {
   host = settings.host("HOST") else "127.0.0.1"
   port = settings.port("PORT") else 8080
   clerks = config.tokens_from_env("CLERK_TOKENS")
+  clock_trust = ClockTrust { is_trusted: settings.int("TRUST_CLOCK", 0, 1) == 1 }
   http_config = http.Config { max_body: 65_536, staff_role: clerk_role }
 
   // Check the settings first, since opening the data may upgrade it, and that can't be undone.
   http_config.validate(host)
-  with saved_state.Store = database.open() {
+  with settings.Given = settings.give(clock_trust), saved_state.Store = database.open() {
     cores.each(config.core_count(port), _ => {
       http.serve(
         host,

@@ -56,6 +56,11 @@ pub fn application_body(sheets: Str, address: Str = "12 Elm Street") -> Text {
   "\{\"address\":\"{address}\",\"description\":\"A new porch\",\"sheets\":{sheets}}"
 }
 
+// Submits an application with one sheet.
+pub fn submit(sender: TestClient) -> Reply {
+  sender.post("/applications", application_body(drawings(["A-1"], 1)))
+}
+
 // Returns the new application's path.
 pub fn apply_for_permit(
   applicant: TestClient,

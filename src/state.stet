@@ -3,6 +3,7 @@
 part access, limits, privacy
 
 import error
+import settings
 import time
 import server/http
 import server/saved_state { Tx }
@@ -105,13 +106,18 @@ ApplicationIndexes is store.Indexes<Text, Application> {
   }
 }
 
+// Whether the operator has said that the clock is right, even if it's behind what was last saved.
+pub data ClockTrust { is_trusted: Bool }
+
 data EventIndexes {
+  order: store.Index<Text>,            // by id, which is the order of saving whatever the clock did
   sheets_sent: store.Index<Text>,      // counted for each applicant
   requested: store.Index<CallersDay>,  // each request for corrections
 }
 
 EventIndexes is store.Indexes<(Text, Text), Event> {
-  fn add_keys(edit self, _key: (Text, Text), event: Event) {
+  fn add_keys(edit self, key: (Text, Text), event: Event) {
+    @order.add(key.1)
     if event.action is :submit_sheets(submission) {
       @sheets_sent.add_amount(event.signature.by, submission.sheets.size)
     }
@@ -134,6 +140,17 @@ pub type State {
 }
 
 pub State is store.Tables
+
+// The time of the submission or step that was saved last, which may not be the latest time.
+fn State.last_saved_at(self) -> Moment? {
+  claim every key: (Text, Text) {
+    @history.row(key) is none or any last: (Text, Text) {
+      last.1 >= key.1 and @history.row(last) is some(event) and result == event.signature.at
+    }
+  }
+
+  @history.all_by(it => it.order).reversed().limit(1).values().first()?.signature.at
+}
 
 pub const database = saved_state.Database<State>.new()
 
@@ -239,7 +256,17 @@ pub State is saved_state.Stored {
     kept_only_grows = tx.keeps_rule("the history is never rewritten", only_grows)
     proved require kept_only_grows
 
-    // These limits are written out from NOTES.md, and aren't the code's.
+    // This limit and the next two are written out from NOTES.md, and aren't the code's.
+    in_order = settings.Given<ClockTrust>.get().is_trusted
+      or history.all_changes(before.history, (_, _, now) => {
+        (some(event), some(last)) = (now, before.last_saved_at()) else return true
+        last - event.signature.at <= 1h
+      })
+
+    kept_in_order =
+      tx.keeps_rule("nothing is dated over an hour before what was last saved", in_order)
+    proved require kept_in_order
+
     few_applications = applications.all_changes(before.applications, (_, was, now) => {
       (none, some(new)) = (was, now) else return true
       day: CallersDay = (new.applicant, time.date(new.submitted_at))

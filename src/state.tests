@@ -7,6 +7,8 @@ import ./action {
 import ./fee { Cents }
 import ./sheet { Drawing, Revisions, SheetNumber }
 
+with settings.Given = settings.give(ClockTrust { is_trusted: false })
+
 const everyone: List<Text> = ["clerk", "ann", "bo", "fire", "zoning"]
 
 const time_of_edit = Moment.epoch() + 1h
@@ -411,4 +413,19 @@ test "nobody saves a 1,001st application, or request for corrections, in a UTC d
   expect who_may(before, (state, tx) => {
     state.save(edit tx, "shed", new_application("bo"), revision(1))
   }) == if has_room { ["bo"] } else { [] }
+}
+
+test "nothing is saved over an hour before the last thing that was, however late others were" {
+  var before = state_after([])
+  ahead = each(1h, 1h + 1ms)
+
+  // These ids sort after any that a change makes.
+  for (key, at) in [(("z", "x"), time_of_edit + 48h), (("a", "y"), time_of_edit + ahead)] {
+    before.history.insert(key, Event {
+      signature: Signature { by: "clerk", at },
+      action: charge(1),
+    })
+  }
+
+  expect who_may_take(before, charge(1)) == if ahead == 1h { ["clerk"] } else { [] }
 }

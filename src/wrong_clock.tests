@@ -1,8 +1,8 @@
 // What's refused while the machine's clock is behind the last thing that was saved.
 import server/scenarios { Reply, day, kill, move_clock, start }
 import ./scenes {
-  applicant, application_body, apply_for_permit, assign_sheets, charge_fee, clerk, days_used,
-  drawings, object_as, pay_fee, register_applicant, reviewer, set_review_days, with_server,
+  applicant, apply_for_permit, assign_sheets, charge_fee, clerk, days_used, object_as, pay_fee,
+  register_applicant, reviewer, send_sheets, set_review_days, submit, with_server,
 }
 
 with scenarios
@@ -27,7 +27,7 @@ test "a clock that's a year behind for a moment spoils no review's time" {
     for _ in 0..2 {
       expect_behind(assign_sheets(a, "fire", ["A-1"]))
       expect_behind(object_as(fred, b, "fire", `{"A-1":1}`))
-      expect_behind(ann.post("/applications", application_body(drawings(["A-1"], 1))))
+      expect_behind(submit(ann))
       kill()
       start([])
     }
@@ -68,6 +68,51 @@ test "after a clock that was ahead, what's saved under TRUST_CLOCK=1 is the most
   })
 }
 
+// The clock moves in units of 25 minutes, so it's never just an hour behind.
+type Units = Int where -4 <= it <= 4
+type Which = Int where 0 <= it <= 1
+type Happening = clock_moves(Units) | clock_jumps(Units) | restart(Bool) | step(Which) | submission
+type Happenings = List<Happening> where it.size <= 20
+
+test "a write is refused just when it's over an hour before the last, unless the clock is trusted" (
+  happenings: Happenings,
+) {
+  set_time_limit(120s)
+  with_server(() => {
+    ann = applicant("ann")
+    paths = List.filled_by(2, _ => apply_for_permit(ann, ["A-1"]))
+    var behind = 0s, is_trusted = false
+    for happening in happenings {
+      match happening {
+        :clock_moves(units) | :clock_jumps(units) => {
+          by = (if happening is :clock_moves(_) { 25m } else { day * 25 }) * units
+          move_clock(by)
+          behind -= by
+        }
+        :restart(trusts) => {
+          kill()
+          start([if trusts { "TRUST_CLOCK=1" } else { "TRUST_CLOCK=" }])
+          is_trusted = trusts
+        }
+        :step(_) | :submission => {
+          reply = if happening is :step(which) {
+            charge_fee(paths[which], 500)
+          } else {
+            submit(ann)
+          }
+
+          if behind > 1h and not is_trusted {
+            expect_behind(reply)
+          } else {
+            expect reply.status() is 200 | 201
+            behind = 0s
+          }
+        }
+      }
+    }
+  })
+}
+
 test "a step that wouldn't be saved gets its usual reply while the clock is behind" {
   with_server(() => {
     (ann, bob) = (applicant("ann"), applicant("bob"))
@@ -76,7 +121,7 @@ test "a step that wouldn't be saved gets its usual reply while the clock is behi
     move_clock(-2h)
     expect apply_for_permit(keyed, ["A-1"]) == path
     expect pay_fee(path, 1, 500, "R-1").text_at("error") == "unknown_fee"
-    expect scenes.send_sheets(bob, path, ["A-1"], 2).status() == 404
-    expect clerk().post("/applications", application_body(drawings(["A-1"], 1))).status() == 403
+    expect send_sheets(bob, path, ["A-1"], 2).status() == 404
+    expect submit(clerk()).status() == 403
   })
 }
