@@ -23,6 +23,7 @@
 16. No withdrawal leaves an application, or a department that had sheets, with none.
 17. Nobody gets more than their 1,000 applications or requests for corrections saved in a UTC day, and that limit stops nothing else.
 18. An application is in the unassigned list exactly while it has a sheet that no department has.
+19. Without `TRUST_CLOCK=1`, no submission or step is saved with a time more than an hour before that of the one saved just before it.
 
 ## Other rules
 - A change to a sheet's title, link or hash is a revision, even back to an earlier drawing. A sheet that's sent unchanged is left alone, and a request that changes nothing is refused.
@@ -45,7 +46,8 @@
 - Until the permit is issued, any of a department's reviewers may change its mind: a request replaces its approval, and either kind of decision may withdraw any of its open requests, even a colleague's.
 - After a decision's other refusals come `unknown_request`, for withdrawing a number that isn't open, and then `corrections_open`, for an approval that would leave a request open, or `too_many_corrections`, for a request that would leave more than 20. A number that's given twice gets 400.
 - A review is overdue once it has used more than its allowed days, and only while its clock runs.
-- Time is the machine's clock. Setting that back shortens the rounds that are running, but not those that have ended. A review whose time ran out in an earlier round stays overdue, and its due time stays in the past.
+- Time is the machine's clock. Setting that back, where it isn't refused, shortens the rounds that are running, but not those that have ended. A review whose time ran out in an earlier round stays overdue, and its due time stays in the past.
+- 503 `clock_behind` comes after every other refusal but `daily_limit`, and a repeat under a key isn't refused for it. `TRUST_CLOCK` may be 1, 0 or empty, and any other value stops the server from starting.
 - A reviewer sees the whole of an application, including its fees, while their department has a sheet in it.
 - A fee may be paid in parts, each with a reference that's new to that fee, ignoring case and any spaces at its ends. A reference in older data may have any characters, and one that only looks like a new one isn't its duplicate. A waiver forgives the rest of one fee.
 - A permit needs no fee to have been charged, and one receipt may pay several fees.

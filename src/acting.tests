@@ -1,5 +1,5 @@
 import json
-import server/scenarios { Reply, TestClient, served_routes, stored_rows }
+import server/scenarios { Reply, TestClient, move_clock, served_routes, stored_rows }
 import ./scenes {
   applicant, apply_for_permit, approve_as, assign_sheets, clerk, drawings, reviewer, send_sheets,
   with_server,
@@ -85,6 +85,22 @@ test "a repeat of any step isn't done again, and shows just what its caller coul
     }
 
     expect clerk().get("{path}/history").body == history
+  })
+}
+
+test "no kind of step is saved while the clock is behind, and each can be retried under its key" {
+  with_server(() => {
+    ann = applicant("ann")
+    path = apply_for_permit(ann, ["A1"])
+    for key, step in every_step(ann, ["A1"]) {
+      history = clerk().get("{path}/history").body
+      move_clock(-2h)
+      expect step.send(path, key).text_at("error") == "clock_behind"
+      expect clerk().get("{path}/history").body == history
+
+      move_clock(2h)
+      expect step.send(path, key).status() == 200
+    }
   })
 }
 

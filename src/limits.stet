@@ -7,10 +7,13 @@ const max_sheets_sent_each = 100_000
 // An applicant's applications, or a reviewer's requests for corrections.
 const max_each_day = 1_000
 
+const max_clock_behind = 1h
+
 // `id` is that of a new application if the action is its submission. The quota comes first, since
-// waiting won't lift it.
+// waiting won't lift it, and then the clock, since the daily limit goes by that.
 fn State.check_limits(self, id: Str, action: Action, signature: Signature) {
   if action is :submit_sheets(sent) { @check_quota(id, sent.sheets, signature.by) }
+  @check_clock(signature.at, settings.Given<ClockTrust>.get())
   @check_daily_limit(id, action, signature)
 }
 
@@ -18,6 +21,24 @@ fn State.check_quota(self, id: Str, sheets: Drawings, sender: Text) {
   if sheets.size <= max_sheets_sent_each - @history.sum_by(it => it.sheets_sent, sender) { return }
   if @applications.get(id) is some(application) and application.are_corrections(sheets) { return }
   fail error.conflict("You have sent too many sheets.")
+}
+
+// A wrong time would spoil a review's clock for good.
+fn State.check_clock(self, now: Moment, clock: ClockTrust) {
+  claim fails == (not clock.is_trusted and @last_saved_at() is some(last) and last - now > 1h)
+
+  if clock.is_trusted { return }
+  behind = (@last_saved_at() else return) - now
+  if behind <= max_clock_behind { return }
+
+  // Only the log says how far, since that step may be on an application that's hidden from the
+  // caller.
+  refusal = error.unavailable(
+    "the clock is {behind.seconds()} seconds behind what was last saved",
+    code: "clock_behind",
+  )
+
+  fail error.with_client_message(refusal, "The server's clock seems wrong, so nothing was saved.")
 }
 
 fn State.check_daily_limit(self, id: Str, action: Action, signature: Signature) {
