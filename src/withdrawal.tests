@@ -4,8 +4,9 @@ import tasks
 import time
 import server/scenarios { Reply, TestClient, anonymous, day, kill, move_clock, start }
 import ./scenes {
-  accept_as, answer_as, applicant, apply_for_permit, approve_as, assign_sheets, clerk, days_used,
-  issue, listed, object_as, request_path, reviewer, send_sheets, with_server, withdraw_as,
+  accept_as, answer_as, applicant, application_body, apply_for_permit, approve_as, assign_sheets,
+  clerk, days_used, drawings, issue, listed, object_as, request_path, reviewer, send_sheets,
+  with_server, withdraw_as,
 }
 
 with scenarios
@@ -123,6 +124,23 @@ test "a withdrawal can be repeated under its key, and otherwise the sheet is unk
     for number in ["A-3", "Z-9"] { expect_refused(plan.withdraw(number), "unknown_sheet") }
     expect_refused(assign_sheets(plan.path, "zoning", ["A-1", "A-3"]), "unknown_sheet")
     expect plan.withdraw("a-1").status() == 404
+  })
+}
+
+test "a new sheet can't be numbered . or .., since no path could withdraw it" {
+  dots = each(".", "..")
+  with_server(() => {
+    ann = applicant("ann")
+    expect ann.post("/applications", application_body(drawings(["A-1", dots], 1))).status() == 400
+    expect ann.get("/applications").int_at("applications.size") == 0
+
+    path = apply_for_permit(ann, ["A-1"])
+    before = ann.get(path).body
+    expect send_sheets(ann, path, ["A-1", dots], 2).status() == 400
+    expect ann.get(path).body == before
+
+    expect sheets_of(send_sheets(ann, path, ["..."], 1)) == ["A-1", "..."]
+    expect sheets_of(withdraw_as(ann, path, "...")) == ["A-1"]
   })
 }
 

@@ -124,5 +124,31 @@ def upgrade_from_before_answers():
         assert again["sheets"]["A-1"]["revision"] == 4, again
 
 
+def upgrade_from_before_dots():
+    """It has sheets numbered . and .., and a fee that was paid in full as "Reçu 1"."""
+    was, history = unpack("before_dots")
+    path = f"/applications/{was['id']}"
+    assert list(was["sheets"]) == ["A-1", ".", ".."]
+    assert was["fees"][0]["payments"][0]["reference"] == "Reçu 1"
+
+    with serving("before_dots"):
+        expect_same(path, was, history)
+        [listed] = call(CLERK, "GET", "/reviews/unassigned")["applications"]
+        assert listed["unassigned_sheets"] == [".", ".."], listed
+
+        ann = call(CLERK, "POST", f"/users/{was['applicant']}/token")["token"]
+        drawing = {"title": "Roof", "url": "https://plans.example/b.pdf", "sha256": "2" * 64}
+        call(ann, "POST", f"{path}/sheets", {"sheets": {"..": drawing}})
+        call(CLERK, "PUT", f"{path}/reviews/zoning", {"sheets": []})
+        call(CLERK, "PUT", f"{path}/reviews/fire", {"sheets": ["A-1", ".", ".."]})
+
+        fred = {"name": "Fred", "role": "reviewer", "department": "fire"}
+        token = call(CLERK, "POST", "/users", fred)["token"]
+        approval = {"revisions": {"A-1": 1, ".": 1, "..": 2}}
+        call(token, "POST", f"{path}/reviews/fire/approval", approval)
+        assert "permit" in call(CLERK, "POST", f"{path}/permit")
+
+
 upgrade_from_before_numbers()
 upgrade_from_before_answers()
+upgrade_from_before_dots()
