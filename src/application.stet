@@ -68,13 +68,19 @@ pub fn Application.new(
   drawings: Drawings,
   now: Moment,
 ) -> Application {
-  claim every number: SheetNumber { result.sheets.get(number)?.drawing == drawings.get(number) }
+  claim succeeds == every number, _ in drawings { can_be_in_path(number) }
+  claim if succeeds {
+    every number: SheetNumber { result.sheets.get(number)?.drawing == drawings.get(number) }
+  }
 
   var sheets = Map<SheetNumber, Sheet>()
   for number, drawing in drawings { sheets[number] = Sheet { revision: 1, drawing } }
 
   Application { applicant, address, description, submitted_at: now, sheets }
 }
+
+// A sheet is withdrawn by its number in a path, where these would mean a folder.
+spec fn can_be_in_path(number: SheetNumber) -> Bool { number != "." and number != ".." }
 
 // The sheet's latest revision, even if it has been withdrawn. It's 0 if it was never sent.
 pub fn Application.latest_revision(self, number: SheetNumber) -> Int {
@@ -202,6 +208,7 @@ pub spec fn Application.allows(self, action: Action) -> Bool {
     :reject_answer(rebuttal) =>
       @awaits_ruling(rebuttal.department, rebuttal.request, rebuttal.answer)
     :submit_sheets(submission) => @allows_revision(submission.sheets)
+      and every number, _ in submission.sheets { @sheets.has(number) or can_be_in_path(number) }
     :withdraw_sheet(withdrawal) => @allows_withdrawal(withdrawal.sheet)
     :charge(_) => @fees.size < 100
     :pay(receipt) => (every byte in receipt.reference.bytes { 32 <= byte <= 126 })

@@ -144,6 +144,23 @@ test "a new sheet can't be numbered . or .., since no path could withdraw it" {
   })
 }
 
+test "a sheet that's accepted can be withdrawn, whatever its number and however it came" {
+  letters: List<Text> = ["", ".", "-", "A", "0", "/", "%"]
+  first = each(letters[1..])
+  with_server(() => {
+    ann = applicant("ann")
+    for number in letters.flat_map(second => letters.map(third => first + second + third)) {
+      added = send_sheets(ann, apply_for_permit(ann, ["Z-9"]), [number], 1)
+      submitted = ann.post("/applications", application_body(drawings(["Z-9", number], 1)))
+      for reply in [added, submitted] {
+        if reply.status() == 400 { continue }
+        path = "/applications/{reply.text_at("id")}"
+        expect sheets_of(withdraw_as(ann, path, number)) == ["Z-9"]
+      }
+    }
+  })
+}
+
 test "only the applicant withdraws a sheet" {
   with_server(() => {
     plan = approved_plan()
