@@ -2,7 +2,7 @@
 
 An HTTP service that routes building plans among reviewing departments, reopens only the approvals that a revision affects, tracks review time, and withholds a permit until its fees are settled. NOTES.md has the choices made where SPEC.md is silent.
 
-- **A sheet** has a number such as `A-101`, and a drawing: a title, an https link and the file's SHA-256. The service doesn't store or fetch the file, so a reviewer should check it against the hash. Each changed drawing is the sheet's next revision. The applicant may withdraw a sheet, which reopens the approvals that covered it. If it's sent again, its revisions count on from where they were, and a clerk has to assign it again.
+- **A sheet** has a number such as `A-101`, which for a new sheet can't be `.` or `..`, and a drawing: a title, an https link and the file's SHA-256. The service doesn't store or fetch the file, so a reviewer should check it against the hash. Each changed drawing is the sheet's next revision. The applicant may withdraw a sheet, which reopens the approvals that covered it. If it's sent again, its revisions count on from where they were, and a clerk has to assign it again.
 - **A request for corrections** has a number. A review's `corrections.requests` lists the open ones, oldest first. `corrections.outstanding` has all the sheets that they wait for, and `comment` and `requested` are the newest one's.
 - **An answer** is the applicant's written reply to a request, which is `waiting` until then and `answered` afterward. One of the department's reviewers accepts it, which ends the request, or rejects it, and the request is waiting again. Each request shows its `status` and its `answers`, oldest first.
 - **A day** is any 24 hours, including on weekends. A department's clock runs only while its review is `in_review`.

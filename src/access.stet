@@ -230,7 +230,10 @@ pub fn State.submit(
   if @writer(tx).standing is not :applicant { fail not_allowed() }
 
   id = tx.new_id()
-  application = Application(tx.user_id, address, description, sheets, tx.now)
+  application = Application(tx.user_id, address, description, sheets, tx.now) catch refusal {
+    fail refusal.to_error()
+  }
+
   submission: Action = :submit_sheets(Submission { sheets })
   @check_limits(id, submission, signature_of(tx))
   @applications.insert(id, application)

@@ -73,6 +73,8 @@ pub fn Application.new(
     every number: SheetNumber { result.sheets.get(number)?.drawing == drawings.get(number) }
   }
 
+  if drawings.any((number, _) => is_dots(number)) { fail Refusal.odd_sheet_number }
+
   var sheets = Map<SheetNumber, Sheet>()
   for number, drawing in drawings { sheets[number] = Sheet { revision: 1, drawing } }
 
@@ -461,7 +463,14 @@ fn Application.check_input(self, action: Action) {
   if action is :pay(receipt) and not receipt.reference.bytes.all(byte => byte is ' '..='~') {
     fail Refusal.odd_reference
   }
+
+  if action is :submit_sheets(sent)
+      and sent.sheets.any((number, _) => is_dots(number) and not @sheets.has(number)) {
+    fail Refusal.odd_sheet_number
+  }
 }
+
+fn is_dots(number: SheetNumber) -> Bool { number is "." | ".." }
 
 spec fn Application.allows_assignment(self, assignment: Assignment) -> Bool {
   (every number in assignment.sheets { @sheets.has(number) })

@@ -4,6 +4,7 @@ import error
 
 pub table Refusal       | message: Literal {
   odd_reference         | "must have only printable ASCII characters"
+  odd_sheet_number      | "a new sheet can't be numbered . or .."
   unknown_department    | "There's no such department."
   unknown_sheet         | "The application has no such sheet."
   not_assigned          | "That sheet isn't assigned to this department."
@@ -34,6 +35,7 @@ pub table Refusal       | message: Literal {
 pub fn Refusal.to_error(self) -> error.Error {
   match self {
     :odd_reference => error.with_field(error.bad_request("{@message}"), "reference")
+    :odd_sheet_number => error.with_field(error.bad_request("{@message}"), "sheets")
     else => error.conflict("{@message}", code: "{self}")
   }
 }
