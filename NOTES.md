@@ -1,7 +1,7 @@
 # Notes
 
 ## Open questions
-- May an applicant withdraw a sheet that a request for corrections is still waiting for? The ticket on withdrawals doesn't except one, but rule 10 doesn't let the applicant end a request that way. So it gets 409 `corrections_open` until it's no longer outstanding. To drop such a sheet, the applicant can say so in an answer, and withdraw it once that's accepted.
+None.
 
 ## Rules that must always hold
 1. Nobody's sign-off carries over to a drawing that they haven't seen.
@@ -27,7 +27,7 @@
 ## Other rules
 - A change to a sheet's title, link or hash is a revision, even back to an earlier drawing. A sheet that's sent unchanged is left alone, and a request that changes nothing is refused.
 - The 400 for a new sheet's number of `.` or `..`, or for a reference that isn't printable ASCII, comes after 403 and 404, and before any 409. Such a sheet in older data can't be withdrawn, so a department has to review it.
-- A withdrawal's refusals are `already_issued`, `unknown_sheet`, `last_sheet`, and then `corrections_open` if the sheet is outstanding in any open request, even an answered one. A path with something that can't be a sheet's number, such as `a-1`, gets 404.
+- A withdrawal's refusals are `already_issued`, `unknown_sheet`, `last_sheet`, and then `corrections_open` if the sheet is outstanding in any open request, even an answered one. To drop such a sheet, the applicant can say so in an answer, and withdraw it once that's accepted. A path with something that can't be a sheet's number, such as `a-1`, gets 404.
 - A withdrawal uses no quota and gives none back, but makes room among the application's 1,000 sheets. It changes no request or answer, so an answer that cites the sheet can't be accepted unless the department gets that sheet again.
 - A withdrawn sheet that's sent again is unassigned, and takes its next revision, even with the drawing that it had. So a decision on an earlier drawing never fits it (rule 1), and one that has had its 1,000 revisions gets `too_many_revisions`.
 - An application can't be withdrawn, though a clerk can take its sheets from every department.

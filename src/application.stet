@@ -1075,7 +1075,7 @@ fn Application.withdraw(edit self, sheet: SheetNumber, now: Moment) {
   if @reviews.any((_, review) => review.has_only(sheet)) { fail Refusal.last_sheet }
 
   // Otherwise the applicant could end a request for corrections without meeting it.
-  if @reviews.any((_, review) => review.is_outstanding(sheet)) { fail Refusal.corrections_open }
+  if @reviews.any((_, review) => review.is_outstanding(sheet)) { fail Refusal.sheet_outstanding }
 
   @withdrawn_revisions[sheet] = @sheets[sheet].revision
   @sheets.retain((other, _) => other != sheet)

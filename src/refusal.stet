@@ -18,6 +18,7 @@ pub table Refusal       | message: Literal {
   unknown_answer        | "That request has no answer with that number that awaits a ruling."
   nothing_revised       | "Those sheets are the same as the current ones."
   last_sheet            | "That's the only sheet of the application, or of a department."
+  sheet_outstanding     | "That sheet is outstanding. You can answer the request for corrections."
   too_many_sheets       | "The application would have too many sheets."
   too_many_revisions    | "A sheet has had too many revisions."
   unknown_fee           | "The application has no such fee."
@@ -36,6 +37,7 @@ pub fn Refusal.to_error(self) -> error.Error {
   match self {
     :odd_reference => error.with_field(error.bad_request("{@message}"), "reference")
     :odd_sheet_number => error.with_field(error.bad_request("{@message}"), "sheets")
+    :sheet_outstanding => error.conflict("{@message}", code: "corrections_open")
     else => error.conflict("{@message}", code: "{self}")
   }
 }

@@ -178,7 +178,9 @@ test "an outstanding sheet can't be withdrawn until its request has ended" {
     plan = approved_plan()
     Plan { path, ann, fire, .. } = plan
     before = object_as(fire, path, "fire", asked).body
-    expect_refused(plan.withdraw("A-2"), "corrections_open")
+    refused = plan.withdraw("A-2")
+    expect_refused(refused, "corrections_open")
+    expect refused.text_at("message").contains("You can answer the request")
     expect_refused(plan.withdraw("A-1"), "last_sheet")
     expect plan.shown().body == before
 
