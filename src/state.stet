@@ -4,6 +4,7 @@ part access, limits, privacy
 
 import error
 import settings
+import system
 import time
 import server/http
 import server/saved_state { Tx }

@@ -61,3 +61,15 @@ test "the unassigned list is paged oldest first, and is for clerks alone" {
       == [403, 403, 401]
   })
 }
+
+test "a page has as many applications as its limit, even if each has the most sheets" {
+  set_time_limit(120s)
+  with_server(() => {
+    ann = applicant("ann")
+    numbers = List.filled_by(1_000, at => at.zero_pad(20))
+    for _ in 0..30 { _ = apply_for_permit(ann, numbers.map(it => it[..])) }
+
+    page = unassigned("?limit=30")
+    expect page.int_at("applications.size") == 30 and not page.contains("next")
+  })
+}
