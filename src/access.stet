@@ -164,7 +164,8 @@ pub fn State.unassigned_applications<Item: Owned>(
   to_item: fn(Text, Application) -> Item,
 ) -> store.Page<Item> {
   // A full page of the longest lists of sheets is only a few MB, so it isn't cut short.
-  @unassigned_rows(viewer).page(paging.from, paging.limit, (id, row) => to_item(id, row), max_bytes: system.no_limit)
+  @unassigned_rows(viewer)
+    .page(paging.from, paging.limit, (id, row) => to_item(id, row), max_bytes: system.no_limit)
 }
 
 fn State.unassigned_rows(

@@ -118,6 +118,13 @@ data EventIndexes {
 
 EventIndexes is store.Indexes<(Text, Text), Event> {
   fn add_keys(edit self, key: (Text, Text), event: Event) {
+    claim every day: CallersDay {
+      @requested.has(day)
+        == ((old @requested).has(day)
+          or (event.action is :request_corrections(_)
+            and day == (event.signature.by, time.date(event.signature.at))))
+    }
+
     @order.add(key.1)
     if event.action is :submit_sheets(submission) {
       @sheets_sent.add_amount(event.signature.by, submission.sheets.size)
