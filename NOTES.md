@@ -1,7 +1,7 @@
 # Notes
 
 ## Open questions
-None.
+- Is `clock_behind` within rule 7? It goes by the last step on any application, so it tells a caller that something was saved, perhaps on a hidden one, and they could time when the refusals stop. It names no application, person or time, so it's taken to give none away.
 
 ## Rules that must always hold
 1. Nobody's sign-off carries over to a drawing that they haven't seen.

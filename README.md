@@ -11,7 +11,7 @@ An HTTP service that routes building plans among reviewing departments, reopens 
 ## Running it
 
     stet build
-    CLERK_TOKENS=carla:replace-with-a-long-random-token tmp/main
+    STET_MEMORY=4G CLERK_TOKENS=carla:replace-with-a-long-random-token tmp/main
 
 `CLERK_TOKENS` lists the clerks, as `name:token` pairs with commas between them. `HOST`, `PORT` and `DATA` default to 127.0.0.1, 8080 and the folder data/. Every change is on disk before its reply.
 
@@ -34,6 +34,32 @@ This takes one plan to its permit:
     call $clerk POST $plan/fees '{"description": "Plan check", "cents": 25000}'
     call $clerk POST $plan/fees/1/payments '{"cents": 25000, "reference": "R-1"}'
     call $clerk POST $plan/permit
+
+### Memory and floods
+Give the server at least 4 GB, by `STET_MEMORY`, and raise that whenever its data nears half of it. All of the data is kept in memory, and none is ever removed. Once three quarters of the limit is in use, everyone's submissions and steps get 507. A step on the very largest application needs 2 GB.
+
+In one UTC day, an applicant may submit 1,000 applications, and a reviewer may make 1,000 requests for corrections. One more gets 429 `daily_limit`, with `Retry-After` until midnight UTC. **This only slows a flood.** A caller can go on the next day, and several callers add up, so watch the memory, and revoke the token of anyone who floods. With the longest texts, one caller was measured to add:
+
+| Caller | Memory |
+|-|-|
+| An applicant, with 1,000 applications of one sheet | 14 MB a day |
+| An applicant, with their whole quota of 100,000 sheets | 320 MB, once. It's 490 MB for a day if they send `Idempotency-Key`s |
+| A reviewer, with 1,000 requests that each name one sheet | 14 MB a day |
+| A reviewer, with 1,000 requests that each name 1,000 sheets | 200 MB a day |
+
+### A wrong clock
+A review's time comes from the machine's clock, and no route corrects it. So while the clock is more than an hour before the most recently saved submission or step, on any application, a new one gets 503 `clock_behind`, even after a restart. The log says how far behind it is. Reads, and changes to departments, users and tokens, go on.
+
+- **If the clock is wrong,** put it right, and the refusals stop.
+- **If the clock is right,** the last step was saved while it was ahead. Start the server with `TRUST_CLOCK=1`, which turns the refusal off. What's saved then is the most recent, so once one submission or step has been saved, start it again without that. Times that were saved wrongly stay as they are.
+
+These wrong clocks aren't caught, and can still spoil a review's time:
+- One that's ahead, by any amount. That only shows once it's put right.
+- One that's behind, but no more than an hour before the last save. After a quiet week, it can be a week behind.
+- One that goes back an hour or less at a time, with a save in between.
+- Any clock before the first submission, or under `TRUST_CLOCK=1`.
+
+A read shows the time used, and what's overdue, by the clock as it is, even if that's wrong.
 
 ## Routes
 
@@ -64,7 +90,7 @@ This takes one plan to its permit:
 | `POST /applications/:id/permit` | clerk | |
 | `GET /healthz` | anyone | |
 
-A step on an application replies with the application as it then is. A refusal is `{"error": code, "message": …}`, with 400 for bad input, 401 for a bad token, 403 for the wrong role, 404 for an application that the caller can't see, 409 for a step that isn't possible now (src/refusal.stet has the codes), and 429, with `Retry-After`, for too many steps on large applications. Long lists take `?limit=` and `?from=`, which is the `next` of the page before. A write that repeats an `Idempotency-Key` header within a day isn't done twice, and a repeated step gets the application as it is now, or 404 if the caller can no longer see it.
+A step on an application replies with the application as it then is. A refusal is `{"error": code, "message": …}`, with 400 for bad input, 401 for a bad token, 403 for the wrong role, 404 for an application that the caller can't see, 409 for a step that isn't possible now (src/refusal.stet has the codes), 429, with `Retry-After`, for too many steps on large applications or for the daily limit, and 503 for a clock that's behind. Long lists take `?limit=` and `?from=`, which is the `next` of the page before. A write that repeats an `Idempotency-Key` header within a day isn't done twice, and a repeated step gets the application as it is now, or 404 if the caller can no longer see it.
 
 ## What's proved, and what isn't
 
@@ -73,7 +99,7 @@ The numbers are those of the rules in NOTES.md. A *step* is any change to an app
 The proofs are about what's stored and decided, and they all stop at the same places:
 - Signing in, reading a request, and building and sending its reply are only tested. A clerk, who hands out the tokens, could also keep one and use it.
 - A drawing is its title, link and hash, and a change to any of them is a revision. Nothing checks the file behind the link.
-- The store's tables and indexes, and the machine's clock, are taken on trust.
+- The store's tables and indexes, the order of its ids, and the machine's clock, are taken on trust.
 - A panic isn't ruled out. It fails one request and saves nothing.
 
 ### Proved for every step on an application
@@ -88,7 +114,8 @@ These claims are in src/application.stet and the modules that it uses, and in sr
 - A reviewer can only accept or reject the latest answer, and has to name it. To accept it, they also have to name the current revision of each sheet that it cites, and those have to be their department's. That ends just the one request, and approves nothing. (12)
 - A permit is issued only when it's asked for, every sheet is assigned, every department with sheets has approved, and every fee is paid or waived. No step is accepted afterward. (4, 5)
 - A charge adds its fee, unpaid. A payment or a waiver is recorded as given, on the fee that it names and no other. No fee is overpaid. (4, 8)
-- A step passes its checks exactly when it comes from the right person and the rules allow it, as `Application.allows` spells them out. That it's then saved is only tested. It can still be turned away by a full disk or memory, an applicant's quota or the limit on a caller's pace. (6)
+- A step passes its checks exactly when it comes from the right person and the rules allow it, as `Application.allows` spells them out. That it's then saved is only tested. It can still be turned away by a full disk or memory, an applicant's quota, the daily limit, a clock that's behind or the limit on a caller's pace. (6)
+- No payment is accepted with a reference that isn't printable ASCII. No new sheet is accepted with the number `.` or `..`, even in a new application. That every other number can be withdrawn by its path is only tested.
 
 These are only tested: the order in which requests for corrections are listed, which refusal comes first, the upgrade of older data, repeats under an `Idempotency-Key`, the limit on a caller's pace, and what's logged.
 
@@ -102,13 +129,16 @@ These are in `State.rules`, so they cover a route that's added later.
 - No fee, payment or waiver is dropped or edited. (8)
 - An application is never removed, keeps its applicant, address and description, and doesn't change once it has its permit. (5)
 - Every change to an application adds to its history, which is never rewritten. What the entry says is only tested.
+- No applicant gets more than 1,000 applications saved with the same UTC date, and no reviewer gets more than 1,000 requests for corrections into the history with one. The check for that refuses just the 1,001st, and no other kind of step. Its `Retry-After` is only tested. (17)
+- Unless the clock is trusted, no entry in the history is dated more than an hour before the last one that was saved, on any application. The check for that refuses nothing else. Reading `TRUST_CLOCK` is only tested. (19)
 
 ### Proved about what's shown
 - Only an application's applicant, the clerks, and the reviewers whose department has a sheet in it can read it, its history or its list of corrections. Its history has no other application's events. What's in its list of corrections is only tested, including that it has no other application's requests. (7)
-- When someone reads an application or takes a step on one, the checks come out the same whatever the applications that are hidden from them hold, and even whether those exist. (7)
+- When someone reads an application or takes a step on one, the checks come out the same whatever the applications that are hidden from them hold, and even whether those exist. That leaves out the quota, the daily limit and `clock_behind`, which come after those checks. The last of them tells a caller that something was saved at a later time than the clock's, but not what or by whom. (7)
 - The list of applications draws on all that the caller may see, and shows no others. (7)
 - A review counts as overdue exactly when its clock runs and it has used more days than its department is now allowed. That's exactly when its `due_at` has passed, at any time from 1970 on. Beyond that, the figures in `due_at` and `seconds_used` are only tested. (9)
 - The open and overdue lists draw on every application that has a running review, in any department for a clerk, and in their own for a reviewer. An application's entry has all such reviews, or all the overdue ones, and no others. (9)
+- The unassigned list draws on exactly the applications that have a sheet which no department has, and only for a clerk. An application's unassigned sheets are exactly those. Putting them in its entry is only tested. (18)
 
 Cutting a list into pages is only tested. So it isn't proved that the pages together miss nothing, such as an overdue review, or that a `next` gives nothing away.
 
@@ -124,6 +154,7 @@ Timing isn't hidden: someone who already has a hidden application's id could tel
 - src/hidden.tests runs the server with a hidden application and without it. Another applicant, or a reviewer with no sheet in it, has to be sent the same bytes by every route.
 - src/corrections.tests takes requests for corrections through the routes, including two at once and past the quota. src/answers.tests does that for answers and for rulings that race, and src/corrections_list.tests for the list and its pages.
 - src/withdrawal.tests takes withdrawals through the routes, including two at once and one that races a permit.
+- src/daily_limit.tests takes an applicant and a reviewer to their limits, including with requests that race for the last place. src/wrong_clock.tests draws changes of the clock, and restarts with and without `TRUST_CLOCK`. src/unassigned.tests reads that list and its pages.
 - src/state.tests breaks each rule on a save on purpose, and tries the quota on drawn batches of sheets. src/main.tests tries each route as each kind of caller.
 - src/acting.tests repeats every kind of step, and checks what the repeat shows and what was stored for it. test/rewrites.py floods the built server with small steps on large applications.
-- Others cover signing in, races, the log and disk failures. test/largest.py takes an application with the most sheets, departments and fees through the built server, though only two of its fees have the most payments, one review the most requests, and two requests the most answers. slow/most_requests.sh gives every review the most requests, and isn't in the gate. test/upgrade.py starts the server on data from before requests had numbers, and from before they had answers.
+- Others cover signing in, races, the log and disk failures. test/largest.py takes an application with the most sheets, departments and fees through the built server, though only two of its fees have the most payments, one review the most requests, and two requests the most answers. slow/most_requests.sh gives every review the most requests, and isn't in the gate. test/upgrade.py starts the server on data from before requests had numbers, from before they had answers, and with sheet numbers and a reference that would now be refused.
