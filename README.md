@@ -106,12 +106,12 @@ The proofs are about what's stored and decided, and they all stop at the same pl
 These claims are in src/application.stet and the modules that it uses, and in src/access.stet.
 - An approval comes from its department's sign-off, and stands only while it names the current revision of every sheet that the department has. A changed drawing always gets a new revision, even if its sheet was withdrawn and sent again. (1)
 - A revision reopens the approval of each department that has a changed sheet. No step touches a department's review unless it names that department, or revises or withdraws one of its sheets. (2)
-- A withdrawn sheet leaves the application and every department that had it, and no other sheet does. It only comes back by being sent, and then only an assignment gives it to a department. (14)
-- A withdrawal reopens the approval of each department that has the sheet at the time. It leaves every other review, and every request for corrections, as it was. It never leaves the application, or a department that had sheets, with none. (10, 15, 16)
+- A withdrawn sheet leaves the application and every department that had it, and no other sheet does. It only comes back by being sent, and then only an assignment gives it to a department. (13)
+- A withdrawal reopens the approval of each department that has the sheet at the time. It leaves every other review, and every request for corrections, as it was. It never leaves the application, or a department that had sheets, with none. (2, 10, 13)
 - A department's clock starts from nothing, counts all of the time that its review is `in_review`, and stands still otherwise. A review is `awaiting_applicant` exactly while one of its requests for corrections is waiting, and is `in_review` while it has open ones and all are answered. (3)
 - A request for corrections keeps its comment, and who made it and when. Each sheet that it named stays outstanding until that sheet is revised or taken away with a reason, or until the department withdraws the request by number or accepts its answer. No review uses a request's number twice. (10)
-- An answer ends no request and changes no approval. An answer or a rejection is recorded as given, on the request that it names and no other. (12)
-- A reviewer can only accept or reject the latest answer, and has to name it. To accept it, they also have to name the current revision of each sheet that it cites, and those have to be their department's. That ends just the one request, and approves nothing. (12)
+- An answer ends no request and changes no approval. An answer or a rejection is recorded as given, on the request that it names and no other. (10, 12)
+- A reviewer can only accept or reject the latest answer, and has to name it. To accept it, they also have to name the current revision of each sheet that it cites, and those have to be their department's. That ends just the one request, and approves nothing. (1, 10)
 - A permit is issued only when it's asked for, every sheet is assigned, every department with sheets has approved, and every fee is paid or waived. No step is accepted afterward. (4, 5)
 - A charge adds its fee, unpaid. A payment or a waiver is recorded as given, on the fee that it names and no other. No fee is overpaid. (4, 8)
 - A step passes its checks exactly when it comes from the right person and the rules allow it, as `Application.allows` spells them out. That it's then saved is only tested. It can still be turned away by a full disk or memory, an applicant's quota, the daily limit, a clock that's behind or the limit on a caller's pace. (6)
@@ -122,15 +122,15 @@ These are only tested: the order in which requests for corrections are listed, w
 ### Proved for every route, and checked on every save too
 These are in `State.rules`, so they cover a route that's added later.
 - Only a department's own reviewers decide for it. Nobody else ends its approval, except by revising, withdrawing or adding one of its sheets, or by taking them all away. No review is dropped. (2, 6)
-- Nobody outside a department rejects an answer to its request for corrections, or ends that request before its sheets are revised or taken away. (6, 12)
-- No request for corrections is lost or reworded, and nor are its answers or their rejections. One that has ended is kept, and never changes. That it records the right way of ending, and who ended it, is only tested. (13)
-- Only the applicant changes the sheets or adds an answer. Only a clerk assigns sheets, records money or issues a permit. Without a clerk, a department only loses a sheet that has left the application, and never its last one or one that's outstanding. (6, 10, 16)
+- Nobody outside a department rejects an answer to its request for corrections, or ends that request before its sheets are revised or taken away. (6, 10)
+- No request for corrections is lost or reworded, and nor are its answers or their rejections. One that has ended is kept, and never changes. That it records the right way of ending, and who ended it, is only tested. (12)
+- Only the applicant changes the sheets or adds an answer. Only a clerk assigns sheets, records money or issues a permit. Without a clerk, a department only loses a sheet that has left the application, and never its last one or one that's outstanding. (6, 10, 13)
 - No change alters the time that a review has used so far. (3)
 - No fee, payment or waiver is dropped or edited. (8)
 - An application is never removed, keeps its applicant, address and description, and doesn't change once it has its permit. (5)
 - Every change to an application adds to its history, which is never rewritten. What the entry says is only tested.
-- No applicant gets more than 1,000 applications saved with the same UTC date, and no reviewer gets more than 1,000 requests for corrections into the history with one. The check for that refuses just the 1,001st, and no other kind of step. Its `Retry-After` is only tested. (17)
-- Unless the clock is trusted, no entry in the history is dated more than an hour before the last one that was saved, on any application. The check for that refuses nothing else. Reading `TRUST_CLOCK` is only tested. (19)
+- No applicant gets more than 1,000 applications saved with the same UTC date, and no reviewer gets more than 1,000 requests for corrections into the history with one. The check for that refuses just the 1,001st, and no other kind of step. Its `Retry-After` is only tested. (14)
+- Unless the clock is trusted, no entry in the history is dated more than an hour before the last one that was saved, on any application. The check for that refuses nothing else. Reading `TRUST_CLOCK` is only tested. (16)
 
 ### Proved about what's shown
 - Only an application's applicant, the clerks, and the reviewers whose department has a sheet in it can read it, its history or its list of corrections. Its history has no other application's events. What's in its list of corrections is only tested, including that it has no other application's requests. (7)
@@ -138,7 +138,7 @@ These are in `State.rules`, so they cover a route that's added later.
 - The list of applications draws on all that the caller may see, and shows no others. (7)
 - A review counts as overdue exactly when its clock runs and it has used more days than its department is now allowed. That's exactly when its `due_at` has passed, at any time from 1970 on. Beyond that, the figures in `due_at` and `seconds_used` are only tested. (9)
 - The open and overdue lists draw on every application that has a running review, in any department for a clerk, and in their own for a reviewer. An application's entry has all such reviews, or all the overdue ones, and no others. (9)
-- The unassigned list draws on exactly the applications that have a sheet which no department has, and only for a clerk. An application's unassigned sheets are exactly those. Putting them in its entry is only tested. (18)
+- The unassigned list draws on exactly the applications that have a sheet which no department has, and only for a clerk. An application's unassigned sheets are exactly those. Putting them in its entry is only tested. (15)
 
 Cutting a list into pages is only tested. So it isn't proved that the pages together miss nothing, such as an overdue review, or that a `next` gives nothing away.
 
