@@ -2,30 +2,26 @@
 import tasks
 import time
 import server/scenarios { Reply, TestClient, day, move_clock }
+import ./plans { Plan, submitted_plan }
 import ./scenes {
-  accept_as, issue, answer_as, reject_as, applicant, apply_for_permit, approve_as, assign_sheets,
-  clerk, days_used, listed, object_as, request_path, reviewer, send_sheets, with_server,
+  expect_refused, accept_as, issue, answer_as, reject_as, applicant, apply_for_permit, approve_as,
+  assign_sheets, clerk, days_used, listed, object_as, request_path, reviewer, send_sheets,
+  with_server,
 }
 
 with scenarios
 
-// Fred and Gina both review for fire, and Zoe for zoning.
-data Plan { path: Text, ann: TestClient, fred: TestClient, gina: TestClient, zoe: TestClient }
-
 // Zoning has approved A-1. Fire has A-1 and A-2, and after nine of its ten days Fred has made
 // request 1 on A-1.
-fn plan_with_freds_request() -> Plan {
-  (ann, fred, gina, zoe) =
-    (applicant("ann"), reviewer("fire"), reviewer("fire"), reviewer("zoning"))
-  path = apply_for_permit(ann, ["A-1", "A-2"])
-  _ = assign_sheets(path, "zoning", ["A-1"])
-  expect approve_as(zoe, path, "zoning", `{"A-1":1}`).status() == 200
+fn plan_with_late_request() -> Plan {
+  plan = submitted_plan(["A-1", "A-2"])
+  _ = assign_sheets(plan.path, "zoning", ["A-1"])
+  expect approve_as(plan.zoe, plan.path, "zoning", `{"A-1":1}`).status() == 200
 
-  _ = assign_sheets(path, "fire", ["A-1", "A-2"])
+  _ = assign_sheets(plan.path, "fire", ["A-1", "A-2"])
   move_clock(day * 9)
-  asked = object_as(fred, path, "fire", `{"A-1":1}`, comment: "Show the occupant load.")
-  expect asked.status() == 200
-  Plan { path, ann, fred, gina, zoe }
+  expect plan.ask(plan.fred, `{"A-1":1}`, "Show the occupant load.").status() == 200
+  plan
 }
 
 fn Plan.request(self, number: Int) -> Text { request_path(@path, "fire", number) }
@@ -34,34 +30,15 @@ fn Plan.answer(self, number: Int, cited: [Str] = []) -> Reply {
   answer_as(@ann, @request(number), cited)
 }
 
-fn Plan.list(self) -> Reply { @ann.get("{@path}/corrections") }
-
-// The latest step, as the history shows it.
-fn Plan.last_step(self) -> Text {
-  history = @ann.get("{@path}/history")
-  history.json_at("events.{history.int_at("events.size") - 1}.action")
-}
-
-// Who took the latest step, and when, as a signature.
-fn Plan.last_signature(self) -> Text {
-  history = @ann.get("{@path}/history")
-  event = "events.{history.int_at("events.size") - 1}"
-  "\{\"by\":{history.json_at("{event}.by")},\"at\":{history.json_at("{event}.at")}}"
-}
-
 fn fire_status(reply: Reply) -> Text { reply.text_at("reviews.fire.status") }
 
 fn is_queued(list: Str) -> Bool { clerk().get("/reviews/{list}").contains(`"fire"`) }
-
-fn expect_refused(reply: Reply, code: Str) {
-  expect reply.status() == 409 and reply.text_at("error") == code
-}
 
 const first_request = "reviews.fire.corrections.requests.0"
 
 test "an answer resumes the department's clock, and leaves the request open" {
   with_server(() => {
-    plan = plan_with_freds_request()
+    plan = plan_with_late_request()
     zoning = plan.ann.get(plan.path).json_at("reviews.zoning")
     move_clock(day * 30)
     answered = plan.answer(1)
@@ -84,7 +61,7 @@ test "an answer resumes the department's clock, and leaves the request open" {
 
 test "an answered request ends when its sheet is taken away with a reason, or it's withdrawn" {
   with_server(() => {
-    plan = plan_with_freds_request()
+    plan = plan_with_late_request()
     _ = plan.answer(1)
     expect_refused(assign_sheets(plan.path, "fire", ["A-2"]), "corrections_open")
     expect assign_sheets(plan.path, "fire", ["A-2"], "It's zoning's.").status() == 200
@@ -102,7 +79,7 @@ test "an answered request ends when its sheet is taken away with a reason, or it
 
 test "an answered request counts toward the 20" {
   with_server(() => {
-    plan = plan_with_freds_request()
+    plan = plan_with_late_request()
     for _ in 2..=20 { _ = object_as(plan.fred, plan.path, "fire", `{"A-1":1}`) }
     for number in 1..=20 {
       expect (fire_status(plan.answer(number)) == "in_review") == (number == 20)
@@ -114,7 +91,7 @@ test "an answered request counts toward the 20" {
 
 test "only the applicant answers, and only an open request, citing sheets that exist" {
   with_server(() => {
-    plan = plan_with_freds_request()
+    plan = plan_with_late_request()
     for other in [clerk(), plan.fred] { expect answer_as(other, plan.request(1)).status() == 403 }
     expect answer_as(applicant("bo"), plan.request(1)).status() == 404
 
@@ -142,7 +119,7 @@ test "only the applicant answers, and only an open request, citing sheets that e
 
 test "a rejection makes the request wait again, for up to three answers" {
   with_server(() => {
-    plan = plan_with_freds_request()
+    plan = plan_with_late_request()
     request = plan.request(1)
     expect_refused(reject_as(plan.fred, request, each(0, 1)), "unknown_answer")
     _ = plan.answer(1)
@@ -187,7 +164,7 @@ test "a rejection makes the request wait again, for up to three answers" {
 
 test "a department that doesn't rule becomes overdue, and a rejection stops its clock" {
   with_server(() => {
-    plan = plan_with_freds_request()
+    plan = plan_with_late_request()
     move_clock(day * 30)
     answered = plan.answer(1)
     due = time.parse(answered.text_at("reviews.fire.time.due_at")) else panic("it's a time")
@@ -205,7 +182,7 @@ test "a department that doesn't rule becomes overdue, and a rejection stops its 
 
 test "only the department's own reviewers rule, and a rejection has a reason" {
   with_server(() => {
-    plan = plan_with_freds_request()
+    plan = plan_with_late_request()
     _ = plan.answer(1)
     request = plan.request(1)
     for other in [plan.ann, clerk(), plan.zoe] {
@@ -225,7 +202,7 @@ test "only the department's own reviewers rule, and a rejection has a reason" {
 
 test "an acceptance ends the request, and approves nothing" {
   with_server(() => {
-    plan = plan_with_freds_request()
+    plan = plan_with_late_request()
     zoning = plan.ann.get(plan.path).json_at("reviews.zoning")
     due = plan.answer(1).text_at("reviews.fire.time.due_at")
     move_clock(1h)
@@ -251,7 +228,7 @@ test "an acceptance ends the request, and approves nothing" {
 
 test "an acceptance has just the cited sheets, which are the department's and are current" {
   with_server(() => {
-    plan = plan_with_freds_request()
+    plan = plan_with_late_request()
     request = plan.request(1)
     _ = send_sheets(plan.ann, plan.path, ["A-3"], 1)
     _ = answer_as(plan.ann, request, ["A-3"], "See A-3.")
@@ -277,7 +254,7 @@ test "an acceptance has just the cited sheets, which are the department's and ar
 
 test "a department waits just while one of its requests is waiting" {
   with_server(() => {
-    plan = plan_with_freds_request()
+    plan = plan_with_late_request()
     _ = object_as(plan.gina, plan.path, "fire", `{"A-2":1}`)
     expect fire_status(plan.answer(1)) == "awaiting_applicant"
 
@@ -299,7 +276,7 @@ test "a department waits just while one of its requests is waiting" {
 
 test "of rulings that race each other and a new answer, one stands, on the answer that was read" {
   with_server(() => {
-    plan = plan_with_freds_request()
+    plan = plan_with_late_request()
     _ = plan.answer(1)
     (acceptance, rejection, second) = simulate(
       only: [],

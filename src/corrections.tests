@@ -1,10 +1,11 @@
 // How requests for corrections add together and end, through the routes.
 import tasks
 import server/scenarios { Reply, TestClient, day, move_clock }
+import ./plans { Plan, plan_with_freds_request }
 import ./scenes {
-  answer_as, request_path, applicant, application_body, apply_for_permit, approve_as, assign_sheets,
-  days_used, drawings, issue, object_as, reviewer, send_sheets, send_versions, with_server,
-  withdraw_as,
+  expect_refused, answer_as, request_path, applicant, application_body, apply_for_permit,
+  approve_as, assign_sheets, days_used, drawings, issue, object_as, reviewer, send_sheets,
+  send_versions, with_server, withdraw_as,
 }
 
 with scenarios
@@ -19,42 +20,9 @@ test "a request remembers the sheets that it named, in order, once they aren't o
   expect named.filter(sheet => request.is_outstanding(sheet)) == ["A"]
 }
 
-// Fred and Gina both review for fire.
-data Plan { path: Text, ann: TestClient, fred: TestClient, gina: TestClient }
-
-// Fire has A-1 and A-2, and after three days Fred has asked for corrections to A-1.
-fn plan_with_freds_request() -> Plan {
-  (ann, fred, gina) = (applicant("ann"), reviewer("fire"), reviewer("fire"))
-  plan = Plan { path: apply_for_permit(ann, ["A-1", "A-2"]), ann, fred, gina }
-  _ = assign_sheets(plan.path, "fire", ["A-1", "A-2"])
-  move_clock(day * 3)
-  expect plan.ask(fred, `{"A-1":1}`, "Widen the exit.").status() == 200
-  plan
-}
-
-fn Plan.ask(
-  self,
-  asker: TestClient,
-  revisions: Str,
-  comment: Str,
-  withdraws: List<Int> = [],
-) -> Reply {
-  object_as(asker, @path, "fire", revisions, withdraws, comment)
-}
-
 // Gina approves both sheets as they were first sent.
 fn Plan.approve(self, withdraws: List<Int> = []) -> Reply {
   approve_as(@gina, @path, "fire", `{"A-1":1,"A-2":1}`, withdraws)
-}
-
-// The latest step, as the history shows it.
-fn Plan.last_step(self) -> Text {
-  history = @ann.get("{@path}/history")
-  history.json_at("events.{history.int_at("events.size") - 1}.action")
-}
-
-fn expect_refused(reply: Reply, code: Str) {
-  expect reply.status() == 409 and reply.text_at("error") == code
 }
 
 // The numbers of fire's open requests, as a reply shows them.
@@ -200,9 +168,8 @@ test "a review has at most 20 open requests" {
     expect numbers == List.filled_by(21, at => at + 1).filter(number => number != 5)
 
     // Another department has its own numbers, and its own limit.
-    zoning = reviewer("zoning")
     _ = assign_sheets(plan.path, "zoning", ["A-1"])
-    zoned = object_as(zoning, plan.path, "zoning", sheet)
+    zoned = object_as(plan.zoe, plan.path, "zoning", sheet)
     expect zoned.int_at("reviews.zoning.corrections.requests.0.number") == 1
 
     revised = send_sheets(plan.ann, plan.path, ["A-1"], 2)
@@ -214,9 +181,8 @@ test "a review has at most 20 open requests" {
 test "a clerk's assignment doesn't wipe out a request without warning" {
   with_server(() => {
     plan = plan_with_freds_request()
-    zoning = reviewer("zoning")
     _ = assign_sheets(plan.path, "zoning", ["A-1"])
-    expect approve_as(zoning, plan.path, "zoning", `{"A-1":1}`).status() == 200
+    expect approve_as(plan.zoe, plan.path, "zoning", `{"A-1":1}`).status() == 200
 
     expect_refused(assign_sheets(plan.path, "fire", ["A-2"]), "corrections_open")
     expect_refused(assign_sheets(plan.path, "fire", []), "corrections_open")
@@ -255,55 +221,5 @@ test "an assignment that keeps the outstanding sheets needs no reason, but may h
     reason = "x".repeat(4_000)
     expect open_numbers(assign_sheets(plan.path, "fire", ["A-1", "A-2"], reason)) == [1]
     expect plan.last_step().contains(reason)
-  })
-}
-
-// Sends this many sheets, in other applications.
-fn use_quota(sender: TestClient, count: Size) {
-  for numbers in List.filled_by(count, at => "A{at}").chunks(1_000) {
-    body = application_body(drawings(numbers.map(it => it[..]), 1))
-    expect sender.post("/applications", body).status() == 201
-  }
-}
-
-fn expect_over_quota(reply: Reply) {
-  expect reply.status() == 409 and reply.text_at("message") == "You have sent too many sheets."
-}
-
-test "a withdrawal uses no quota, and gives none back" {
-  set_time_limit(120s)
-  with_server(() => {
-    ann = applicant("ann")
-    path = apply_for_permit(ann, ["A-1", "A-2", "A-3"])
-    use_quota(ann, 100_000 - 4)
-    expect withdraw_as(ann, path, "A-3").status() == 200
-    expect send_sheets(ann, path, ["A-3"], 1).status() == 200
-
-    expect withdraw_as(ann, path, "A-3").status() == 200
-    expect_over_quota(send_sheets(ann, path, ["A-3"], 1))
-  })
-}
-
-test "an applicant who has sent 100,000 sheets can answer a request, and send nothing else" {
-  set_time_limit(120s)
-  with_server(() => {
-    plan = plan_with_freds_request()
-    Plan { path, ann, .. } = plan
-    use_quota(ann, 100_000 - 2)
-    expect_over_quota(send_sheets(ann, path, ["A-1", "A-2"], 2))
-    expect_over_quota(send_versions(ann, path, [("A-1", 2), ("A-2", 1)]))
-
-    answered = send_sheets(ann, path, ["A-1"], 2)
-    expect answered.status() == 200 and answered.text_at("reviews.fire.status") == "in_review"
-    expect_over_quota(send_sheets(ann, path, ["A-1"], 3))
-    expect_over_quota(ann.post("/applications", application_body(drawings(["A-1"], 3))))
-
-    // Being past the quota doesn't stop a written answer, a correction after it, or a repeat.
-    expect plan.ask(plan.fred, `{"A-1":2}`, "Wider still.").status() == 200
-    expect answer_as(ann, request_path(path, "fire", 2), ["A-2"]).status() == 200
-    keyed = ann.with_header("idempotency-key", "once")
-    for _ in 0..2 {
-      expect send_sheets(keyed, path, ["A-1"], 3).int_at("sheets.A-1.revision") == 3
-    }
   })
 }

@@ -4,7 +4,8 @@ import time
 import server/scenarios { Reply, TestClient, kill, move_clock, start }
 import ./scenes {
   applicant, application_body, apply_for_permit, approve_as, assign_sheets, clerk, drawings,
-  object_as, register_applicant, reviewer, send_sheets, submit, with_server, with_token,
+  expect_over_quota, object_as, register_applicant, reviewer, send_sheets, submit, with_server,
+  with_token,
 }
 
 with scenarios
@@ -114,8 +115,6 @@ test "an applicant whose quota is used up too isn't told to come back tomorrow" 
     body = application_body(drawings(numbers.map(it => it[..]), 1))
     for _ in 0..1_000 { expect ann.post("/applications", body).status() == 201 }
 
-    refused = submit(ann)
-    expect refused.status() == 409
-      and refused.text_at("message") == "You have sent too many sheets."
+    expect_over_quota(submit(ann))
   })
 }

@@ -1,6 +1,7 @@
 // When a permit is issued, through the routes.
 import tasks
 import server/scenarios { TestClient, kill, start }
+import ./plans { Plan, submitted_plan }
 import ./scenes {
   applicant, apply_for_permit, approve_as, assign_sheets, charge_fee, clerk, issue, object_as,
   pay_fee, reviewer, send_sheets, waive_fee, with_server,
@@ -8,14 +9,11 @@ import ./scenes {
 
 with scenarios
 
-data Plan { path: Text, ann: TestClient, fire: TestClient }
-
 fn plan_that_is_ready() -> Plan {
-  (ann, fire) = (applicant("ann"), reviewer("fire"))
-  path = apply_for_permit(ann, ["A1"])
-  _ = assign_sheets(path, "fire", ["A1"])
-  expect not approve_as(fire, path, "fire", `{"A1":1}`).contains("permit_withheld")
-  Plan { path, ann, fire }
+  plan = submitted_plan(["A1"])
+  _ = assign_sheets(plan.path, "fire", ["A1"])
+  expect not approve_as(plan.fred, plan.path, "fire", `{"A1":1}`).contains("permit_withheld")
+  plan
 }
 
 fn expect_withheld(path: Str, reason: Str) {
@@ -50,15 +48,15 @@ test "a permit waits for every sheet, every approval and every fee" {
 
 test "a late revision, sheet or objection holds the permit again" {
   with_server(() => {
-    Plan { path, ann, fire } = plan_that_is_ready()
+    Plan { path, ann, fred, .. } = plan_that_is_ready()
     _ = send_sheets(ann, path, ["A1"], 2)
     expect_withheld(path, "approvals_outstanding")
 
-    _ = approve_as(fire, path, "fire", `{"A1":2}`)
-    _ = object_as(fire, path, "fire", `{"A1":2}`)
+    _ = approve_as(fred, path, "fire", `{"A1":2}`)
+    _ = object_as(fred, path, "fire", `{"A1":2}`)
     expect_withheld(path, "approvals_outstanding")
 
-    _ = approve_as(fire, path, "fire", `{"A1":2}`, withdraws: [1])
+    _ = approve_as(fred, path, "fire", `{"A1":2}`, withdraws: [1])
     _ = send_sheets(ann, path, ["NEW"], 1)
     expect_withheld(path, "sheets_unassigned")
   })
@@ -66,14 +64,14 @@ test "a late revision, sheet or objection holds the permit again" {
 
 test "only a clerk issues a permit, and nothing changes afterward" {
   with_server(() => {
-    Plan { path, ann, fire } = plan_that_is_ready()
-    for other in [ann, fire] { expect other.post("{path}/permit", "").status() == 403 }
+    Plan { path, ann, fred, .. } = plan_that_is_ready()
+    for other in [ann, fred] { expect other.post("{path}/permit", "").status() == 403 }
 
     issued = issue(path)
     for reply in [
       issue(path),
       send_sheets(ann, path, ["A1"], 2),
-      object_as(fire, path, "fire", `{"A1":1}`),
+      object_as(fred, path, "fire", `{"A1":1}`),
       assign_sheets(path, "fire", []),
       charge_fee(path, 500),
     ] {

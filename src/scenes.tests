@@ -185,3 +185,11 @@ pub fn waive_fee(path: Str, fee: Int) -> Reply {
 }
 
 pub fn issue(path: Str) -> Reply { clerk().post("{path}/permit", "") }
+
+pub fn expect_refused(reply: Reply, code: Str) {
+  expect reply.status() == 409 and reply.text_at("error") == code
+}
+
+pub fn expect_over_quota(reply: Reply) {
+  expect reply.status() == 409 and reply.text_at("message") == "You have sent too many sheets."
+}

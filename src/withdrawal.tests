@@ -3,32 +3,28 @@ import json
 import tasks
 import time
 import server/scenarios { Reply, TestClient, anonymous, day, kill, move_clock, start }
+import ./plans { Plan, submitted_plan }
 import ./scenes {
-  accept_as, answer_as, applicant, application_body, apply_for_permit, approve_as, assign_sheets,
-  clerk, days_used, drawings, issue, listed, object_as, request_path, reviewer, send_sheets,
-  with_server, withdraw_as,
+  expect_refused, accept_as, answer_as, applicant, application_body, apply_for_permit, approve_as,
+  assign_sheets, clerk, days_used, drawings, issue, listed, object_as, request_path, reviewer,
+  send_sheets, with_server, withdraw_as,
 }
 
 with scenarios
 
-data Plan { path: Text, ann: TestClient, fire: TestClient, zoning: TestClient }
-
 // Fire has A-1 and A-2, and zoning has A-1. Both have approved, after four of their ten days. A-3
 // is unassigned.
-fn approved_plan() -> Plan {
-  (ann, fire, zoning) = (applicant("ann"), reviewer("fire"), reviewer("zoning"))
-  path = apply_for_permit(ann, ["A-1", "A-2", "A-3"])
-  _ = assign_sheets(path, "fire", ["A-1", "A-2"])
-  _ = assign_sheets(path, "zoning", ["A-1"])
+fn plan_with_spare_sheet() -> Plan {
+  plan = submitted_plan(["A-1", "A-2", "A-3"])
+  _ = assign_sheets(plan.path, "fire", ["A-1", "A-2"])
+  _ = assign_sheets(plan.path, "zoning", ["A-1"])
   move_clock(day * 4)
-  expect approve_as(fire, path, "fire", `{"A-1":1,"A-2":1}`).status() == 200
-  expect approve_as(zoning, path, "zoning", `{"A-1":1}`).status() == 200
-  Plan { path, ann, fire, zoning }
+  expect approve_as(plan.fred, plan.path, "fire", `{"A-1":1,"A-2":1}`).status() == 200
+  expect approve_as(plan.zoe, plan.path, "zoning", `{"A-1":1}`).status() == 200
+  plan
 }
 
 fn Plan.withdraw(self, number: Str) -> Reply { withdraw_as(@ann, @path, number) }
-fn Plan.shown(self) -> Reply { @ann.get(@path) }
-fn Plan.history(self) -> Reply { @ann.get("{@path}/history") }
 
 fn sheets_of(reply: Reply) -> List<Text> {
   json.parse(reply.body).at("sheets").decode<Map<Text, json.RawJson>>().keys()
@@ -39,13 +35,9 @@ fn expect_in_review(reply: Reply, department: Str, revisions: Str) {
   expect reply.json_at("reviews.{department}.revisions") == revisions
 }
 
-fn expect_refused(reply: Reply, code: Str) {
-  expect reply.status() == 409 and reply.text_at("error") == code
-}
-
 test "a sheet that's withdrawn no longer holds up the permit, and stays in the history" {
   with_server(() => {
-    plan = approved_plan()
+    plan = plan_with_spare_sheet()
     expect_refused(issue(plan.path), "sheets_unassigned")
 
     before = plan.shown()
@@ -53,10 +45,8 @@ test "a sheet that's withdrawn no longer holds up the permit, and stays in the h
     expect sheets_of(after) == ["A-1", "A-2"] and after.json_at("unassigned_sheets") == "[]"
     expect after.json_at("reviews") == before.json_at("reviews")
 
-    history = plan.history()
-    expect history.json_at("events.{history.int_at("events.size") - 1}.action")
-      == `{"type":"withdraw_sheet","sheet":"A-3"}`
-    expect history.text_at("events.0.action.sheets.A-3.title") == "Sheet A-3"
+    expect plan.last_step() == `{"type":"withdraw_sheet","sheet":"A-3"}`
+    expect plan.history().text_at("events.0.action.sheets.A-3.title") == "Sheet A-3"
 
     expect sheets_of(issue(plan.path)) == ["A-1", "A-2"]
     for number in ["A-1", "A-2", "Z-9"] { expect_refused(plan.withdraw(number), "already_issued") }
@@ -65,8 +55,8 @@ test "a sheet that's withdrawn no longer holds up the permit, and stays in the h
 
 test "a withdrawal reopens the approval that covered the sheet, and its clock resumes" {
   with_server(() => {
-    plan = approved_plan()
-    Plan { path, fire, .. } = plan
+    plan = plan_with_spare_sheet()
+    Plan { path, fred, .. } = plan
     zoning = plan.shown().json_at("reviews.zoning")
     move_clock(day * 7)
     _ = plan.withdraw("A-3")
@@ -79,15 +69,15 @@ test "a withdrawal reopens the approval that covered the sheet, and its clock re
     expect clerk().get("/reviews/open").contains(`"fire"`)
 
     expect_refused(issue(path), "approvals_outstanding")
-    expect_refused(approve_as(fire, path, "fire", `{"A-1":1,"A-2":1}`), "not_assigned")
-    expect approve_as(fire, path, "fire", `{"A-1":1}`).status() == 200
+    expect_refused(approve_as(fred, path, "fire", `{"A-1":1,"A-2":1}`), "not_assigned")
+    expect approve_as(fred, path, "fire", `{"A-1":1}`).status() == 200
     expect issue(path).status() == 200
   })
 }
 
 test "an approval stands if a clerk had already taken the sheet from its department" {
   with_server(() => {
-    plan = approved_plan()
+    plan = plan_with_spare_sheet()
     before = assign_sheets(plan.path, "fire", ["A-1"])
     expect plan.withdraw("A-2").json_at("reviews") == before.json_at("reviews")
   })
@@ -95,14 +85,14 @@ test "an approval stands if a clerk had already taken the sheet from its departm
 
 test "the only sheet of a department or an application can't be withdrawn" {
   with_server(() => {
-    plan = approved_plan()
-    Plan { path, ann, zoning, .. } = plan
+    plan = plan_with_spare_sheet()
+    Plan { path, ann, zoe, .. } = plan
     (shown, history) = (plan.shown().body, plan.history().body)
     expect_refused(plan.withdraw("A-1"), "last_sheet")
     expect plan.shown().body == shown and plan.history().body == history
 
     _ = assign_sheets(path, "zoning", ["A-1", "A-3"])
-    expect approve_as(zoning, path, "zoning", `{"A-1":1,"A-3":1}`).status() == 200
+    expect approve_as(zoe, path, "zoning", `{"A-1":1,"A-3":1}`).status() == 200
     after = plan.withdraw("A-1")
     expect sheets_of(after) == ["A-2", "A-3"]
     expect_in_review(after, "fire", `{"A-2":1}`)
@@ -116,7 +106,7 @@ test "the only sheet of a department or an application can't be withdrawn" {
 
 test "a withdrawal can be repeated under its key, and otherwise the sheet is unknown" {
   with_server(() => {
-    plan = approved_plan()
+    plan = plan_with_spare_sheet()
     keyed = plan.ann.with_header("idempotency-key", "once")
     for _ in 0..2 { expect withdraw_as(keyed, plan.path, "A-3").status() == 200 }
     expect plan.history().body.count("withdraw_sheet") == 1
@@ -163,9 +153,9 @@ test "a sheet that's accepted can be withdrawn, whatever its number and however 
 
 test "only the applicant withdraws a sheet" {
   with_server(() => {
-    plan = approved_plan()
+    plan = plan_with_spare_sheet()
     before = plan.shown().body
-    callers = [clerk(), plan.fire, applicant("bo"), anonymous()]
+    callers = [clerk(), plan.fred, applicant("bo"), anonymous()]
     expect callers.map(caller => withdraw_as(caller, plan.path, "A-3").status())
       == [403, 403, 404, 401]
     expect plan.shown().body == before
@@ -175,9 +165,9 @@ test "only the applicant withdraws a sheet" {
 test "an outstanding sheet can't be withdrawn until its request has ended" {
   asked = each(`{"A-2":1}`, `{"A-1":1,"A-2":1}`)
   with_server(() => {
-    plan = approved_plan()
-    Plan { path, ann, fire, .. } = plan
-    before = object_as(fire, path, "fire", asked).body
+    plan = plan_with_spare_sheet()
+    Plan { path, ann, fred, .. } = plan
+    before = object_as(fred, path, "fire", asked).body
     refused = plan.withdraw("A-2")
     expect_refused(refused, "corrections_open")
     expect refused.text_at("message").contains("You can answer the request")
@@ -188,7 +178,7 @@ test "an outstanding sheet can't be withdrawn until its request has ended" {
     expect answer_as(ann, request, comment: "We're dropping the deck.").status() == 200
     expect_refused(plan.withdraw("A-2"), "corrections_open")
 
-    expect accept_as(fire, request, 1).status() == 200
+    expect accept_as(fred, request, 1).status() == 200
     expect_in_review(plan.withdraw("A-2"), "fire", `{"A-1":1}`)
     expect listed(ann.get("{path}/corrections")) == ["fire 1 accepted"]
   })
@@ -196,9 +186,9 @@ test "an outstanding sheet can't be withdrawn until its request has ended" {
 
 test "withdrawing a sheet that isn't outstanding leaves a request waiting, and its clock stopped" {
   with_server(() => {
-    plan = approved_plan()
-    Plan { path, ann, fire, .. } = plan
-    _ = object_as(fire, path, "fire", `{"A-1":1,"A-2":1}`)
+    plan = plan_with_spare_sheet()
+    Plan { path, ann, fred, .. } = plan
+    _ = object_as(fred, path, "fire", `{"A-1":1,"A-2":1}`)
     _ = send_sheets(ann, path, ["A-2"], 2)
     requests = ann.get("{path}/corrections").body
     expect plan.withdraw("A-2").text_at("reviews.fire.status") == "awaiting_applicant"
@@ -210,7 +200,7 @@ test "withdrawing a sheet that isn't outstanding leaves a request waiting, and i
 
 test "a withdrawn sheet stays gone after a restart, and is unassigned when it's sent again" {
   with_server(() => {
-    plan = approved_plan()
+    plan = plan_with_spare_sheet()
     expect plan.withdraw("A-2").status() == 200
     kill()
     start([])
@@ -225,31 +215,31 @@ test "a withdrawn sheet stays gone after a restart, and is unassigned when it's 
 
 test "a decision or a ruling on a withdrawn drawing doesn't fit the one that takes its number" {
   with_server(() => {
-    plan = approved_plan()
-    Plan { path, ann, fire, .. } = plan
+    plan = plan_with_spare_sheet()
+    Plan { path, ann, fred, .. } = plan
     request = request_path(path, "fire", 1)
-    _ = object_as(fire, path, "fire", `{"A-1":1}`)
+    _ = object_as(fred, path, "fire", `{"A-1":1}`)
     _ = answer_as(ann, request, ["A-2"])
     for seen in 1..=2 {
       expect plan.withdraw("A-2").status() == 200
       cited = "\{\"A-2\":{seen}}"
-      expect_refused(accept_as(fire, request, 1, cited), "not_assigned")
+      expect_refused(accept_as(fred, request, 1, cited), "not_assigned")
 
       _ = send_sheets(ann, path, ["A-2"], seen + 1)
       _ = assign_sheets(path, "fire", ["A-1", "A-2"])
-      expect_refused(accept_as(fire, request, 1, cited), "out_of_date")
+      expect_refused(accept_as(fred, request, 1, cited), "out_of_date")
       both = "\{\"A-1\":1,\"A-2\":{seen}}"
-      expect_refused(approve_as(fire, path, "fire", both, withdraws: [1]), "out_of_date")
+      expect_refused(approve_as(fred, path, "fire", both, withdraws: [1]), "out_of_date")
     }
 
-    expect accept_as(fire, request, 1, `{"A-2":3}`).status() == 200
-    expect approve_as(fire, path, "fire", `{"A-1":1,"A-2":3}`).status() == 200
+    expect accept_as(fred, request, 1, `{"A-2":3}`).status() == 200
+    expect approve_as(fred, path, "fire", `{"A-1":1,"A-2":3}`).status() == 200
   })
 }
 
 test "two withdrawals at once leave a department one of its two sheets" {
   with_server(() => {
-    plan = approved_plan()
+    plan = plan_with_spare_sheet()
     _ = assign_sheets(plan.path, "fire", ["A-2", "A-3"])
     (second, third) =
       simulate(only: [], () => tasks.all(() => plan.withdraw("A-2"), () => plan.withdraw("A-3")))
@@ -267,7 +257,7 @@ test "two withdrawals at once leave a department one of its two sheets" {
 
 test "a withdrawal that races a permit either reopens the approval or comes too late" {
   with_server(() => {
-    plan = approved_plan()
+    plan = plan_with_spare_sheet()
     _ = plan.withdraw("A-3")
     (permit, withdrawal) =
       simulate(only: [], () => tasks.all(() => issue(plan.path), () => plan.withdraw("A-2")))
