@@ -30,11 +30,21 @@ fn new_application(applicant: Str) -> Application {
   Application(applicant, "12 Elm Street", "A porch", drawings(1, 1), Moment.epoch())
 }
 
+fn porch(state: State) -> Application {
+  state.applications.get("porch") else panic("it was submitted")
+}
+
+// Saves an application that no one step would have made. The history has to name some step, so a
+// permit stands in: it ends no request, and counts toward no limit.
+fn overwrite(edit state: State, edit tx: Tx, id: Str, application: Application) {
+  state.save(edit tx, id, application, :issue_permit)
+}
+
 // Takes an action on the application "porch", without asking who may. It's dated `time_of_edit`
 // even in the set-up, so that the rule on clocks doesn't refuse an edit that's meant to try
 // another.
 fn force(edit state: State, edit tx: Tx, action: Action) {
-  var application = state.applications.get("porch") else panic("it was submitted")
+  var application = porch(state)
   application.apply(action, Signature { by: tx.user_id, at: time_of_edit })
   state.save(edit tx, "porch", application, action)
 }
@@ -99,8 +109,8 @@ fn who_may_take(before: State, action: Action) -> List<Text> {
 // Those whom the rules let replace the application that's been through `steps` with one that's been
 // through `forged`. This makes changes that no step does.
 fn who_may_swap(steps: [Action], forged: [Action]) -> List<Text> {
-  other = state_after(forged).applications.get("porch") else panic("it was submitted")
-  who_may(state_after(steps), (state, tx) => state.save(edit tx, "porch", other, :issue_permit))
+  other = porch(state_after(forged))
+  who_may(state_after(steps), (state, tx) => overwrite(edit state, edit tx, "porch", other))
 }
 
 test "each role changes only its own part of an application" {
@@ -163,8 +173,7 @@ test "nobody withdraws a department's last sheet, or one that's outstanding" {
   left: List<SheetNumber> = each([], ["A2"])
   steps = with_second_sheet(left + ["A1"]) + if left.is_empty() { [] } else { [objection("No.")] }
   taken: Action = :assign(Assignment { department: "fire", sheets: Set.of(left), reason: "Gone." })
-  forged = state_after(steps + [taken, withdrawal_of("A1")]).applications.get("porch")
-    else panic("it's there")
+  forged = porch(state_after(steps + [taken, withdrawal_of("A1")]))
   expect who_may(state_after(steps), (state, tx) => state.save(edit tx, "porch", forged, taken))
     == []
 }
@@ -189,10 +198,9 @@ test "not even its own department rewords a request, or ends it without a record
   ask_again = Objection { department: "fire", revisions: first_revision(), comment: "Nor this." }
 
   // These have a new decision of fire's, which the rule on roles lets through.
-  var reworded =
-    state_after([objection("Fine.")]).applications.get("porch") else panic("it's there")
+  var reworded = porch(state_after([objection("Fine.")]))
   reworded.apply(:request_corrections(ask_again), Signature { by: "fire", at: time_of_edit })
-  expect who_may(state, (after, tx) => after.save(edit tx, "porch", reworded, :issue_permit)) == []
+  expect who_may(state, (after, tx) => overwrite(edit after, edit tx, "porch", reworded)) == []
 
   withdrawal: Action = :request_corrections(Objection { ..ask_again, withdraws: Set.of([1]) })
   expect who_may_take(state, withdrawal) == ["fire"]
@@ -221,7 +229,7 @@ test "only its own department accepts an answer, and only if there is one" {
   answered: List<Action> = [objection("No."), answer("Yes.")]
   expect who_may_take(state_after(answered), acceptance) == ["fire"]
 
-  ended = state_after(answered + [acceptance]).applications.get("porch") else panic("it's there")
+  ended = porch(state_after(answered + [acceptance]))
   unanswered = state_after(each([objection("No.")], answered + [rejection("Wrong.")]))
   expect who_may(unanswered, (state, tx) => state.save(edit tx, "porch", ended, acceptance)) == []
 }
@@ -238,7 +246,7 @@ test "nobody moves an application to another address" {
   var before = state_after([])
   before.applications.put("shed", new_application("ann"))
   moved = Application("ann", "1 Oak Street", "A porch", drawings(1, 1), Moment.epoch())
-  expect who_may(before, (state, tx) => state.save(edit tx, "shed", moved, :issue_permit)) == []
+  expect who_may(before, (state, tx) => overwrite(edit state, edit tx, "shed", moved)) == []
 }
 
 fn charge(cents: Cents) -> Action { :charge(Charge { description: "Fee", cents }) }
@@ -260,10 +268,8 @@ test "not even a clerk drops or edits a fee, a payment or a waiver" {
 test "nobody backdates a review's clock" {
   var backdated = new_application("ann")
   backdated.apply(assignment("fire"), Signature { by: "clerk", at: Moment.epoch() })
-  expect who_may(
-    state_after([]),
-    (state, tx) => state.save(edit tx, "porch", backdated, :issue_permit),
-  ) == []
+  expect who_may(state_after([]), (state, tx) => overwrite(edit state, edit tx, "porch", backdated))
+    == []
 }
 
 test "only a clerk changes departments and users" {
@@ -281,19 +287,19 @@ test "an application is its applicant's, and is never removed or handed on" {
   before = state_after([])
   expect who_may(
     before,
-    (state, tx) => state.save(edit tx, "shed", new_application("bo"), approval()),
+    (state, tx) => overwrite(edit state, edit tx, "shed", new_application("bo")),
   ) == ["bo"]
   expect who_may(
     before,
-    (state, tx) => state.save(edit tx, "porch", new_application("bo"), approval()),
+    (state, tx) => overwrite(edit state, edit tx, "porch", new_application("bo")),
   ) == []
   expect who_may(before, (state, _) => state.applications.remove("porch")) == []
 }
 
 test "a permit can't be taken back" {
-  unissued = state_after([approval()]).applications.get("porch") else panic("it was submitted")
+  unissued = porch(state_after([approval()]))
   before = state_after([approval(), :issue_permit])
-  expect who_may(before, (state, tx) => state.save(edit tx, "porch", unissued, :issue_permit)) == []
+  expect who_may(before, (state, tx) => overwrite(edit state, edit tx, "porch", unissued)) == []
 }
 
 test "the history can't be skipped or rewritten" {
