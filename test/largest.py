@@ -4,14 +4,12 @@
 Only one department has the most requests for corrections, unless an argument says how many do.
 Only two requests have the most answers, since the applicant's pace would make more take days.
 """
-import http.client
 import json
-import os
-import subprocess
 import sys
 import time
 
-CLERK = "the-clerks-token-for-this-script"
+from harness import CLERK, register, send, serving
+
 SHEETS, DEPARTMENTS, FEES, PARTIAL_PAYMENTS, OPEN_REQUESTS = 1000, 50, 100, 100, 20
 OBJECTORS = int(sys.argv[1]) if len(sys.argv) > 1 else 1
 ANSWERS, CITED = 3, 20
@@ -19,32 +17,16 @@ LABEL, REMARK = "x" * 200, "x" * 4000
 slowest = {}
 
 
-def start():
-    env = {**os.environ, "CLERK_TOKENS": f"carla:{CLERK}"}
-    server = subprocess.Popen([os.environ["PROGRAM"]], env=env, stdout=subprocess.PIPE)
-    assert server.stdout.readline(), "the server didn't start"
-    return server
-
-
-def call(name, token, method, path, body=None, expected=(200, 201)):
+def timed(name, token, method, path, body=None, expected=(200, 201)):
     """Returns the reply's bytes, since most are large and aren't looked at."""
-    connection = http.client.HTTPConnection("127.0.0.1", int(os.environ["PORT"]), timeout=60)
-    headers = {"authorization": f"Bearer {token}", "content-type": "application/json"}
     began = time.monotonic()
-    connection.request(method, path, None if body is None else json.dumps(body), headers)
-    reply = connection.getresponse()
-    text = reply.read()
-    connection.close()
+    reply, text = send(token, method, path, body)
     slowest[name] = max(slowest.get(name, 0), time.monotonic() - began)
     if reply.status == 429 and OBJECTORS > 1:  # That size uses up the applicant's allowance.
         time.sleep(int(reply.getheader("retry-after")))
-        return call(name, token, method, path, body, expected)
+        return timed(name, token, method, path, body, expected)
     assert reply.status in expected, (name, reply.status, text[:200])
     return text
-
-
-def register(**role):
-    return json.loads(call("register", CLERK, "POST", "/users", {"name": LABEL, **role}))["token"]
 
 
 def drawings(numbers, version):
@@ -56,30 +38,31 @@ def charge_the_most_fees(path):
     # Every payment rewrites the application, so only the last two fees have the most of them.
     for fee in range(1, FEES + 1):
         new_fee = {"description": LABEL, "cents": 100_000_000_000}
-        call("charge", CLERK, "POST", f"{path}/fees", new_fee)
+        timed("charge", CLERK, "POST", f"{path}/fees", new_fee)
         for number in range(PARTIAL_PAYMENTS if fee > FEES - 2 else 1):
             payment = {"cents": 1, "reference": str(number).ljust(200, "x")}
-            call("pay", CLERK, "POST", f"{path}/fees/{fee}/payments", payment)
+            timed("pay", CLERK, "POST", f"{path}/fees/{fee}/payments", payment)
         if fee < FEES:
-            call("waive", CLERK, "POST", f"{path}/fees/{fee}/waiver", {"reason": REMARK})
-    call("charge", CLERK, "POST", f"{path}/fees", new_fee, expected=(409,))
+            timed("waive", CLERK, "POST", f"{path}/fees/{fee}/waiver", {"reason": REMARK})
+    timed("charge", CLERK, "POST", f"{path}/fees", new_fee, expected=(409,))
 
 
 def decide(name, department, path, body, expected=(200,)):
     """Each decision has a new reviewer, so that none has to wait for their allowance."""
-    token = register(role="reviewer", department=department)
+    token = register(LABEL, role="reviewer", department=department)
     route = "approval" if name == "approve" else "corrections"
-    call(name, token, "POST", f"{path}/reviews/{department}/{route}", body, expected)
+    timed(name, token, "POST", f"{path}/reviews/{department}/{route}", body, expected)
 
 
 def answer(path, department, request, ann, numbers):
     route = f"{path}/reviews/{department}/corrections/{request}/answer"
-    call("answer", ann, "POST", route, {"comment": REMARK, "sheets": numbers[:CITED]})
+    timed("answer", ann, "POST", route, {"comment": REMARK, "sheets": numbers[:CITED]})
 
 
 def rule(ruling, path, department, request, body):
-    token = register(role="reviewer", department=department)
-    call(ruling, token, "POST", f"{path}/reviews/{department}/corrections/{request}/{ruling}", body)
+    token = register(LABEL, role="reviewer", department=department)
+    route = f"{path}/reviews/{department}/corrections/{request}/{ruling}"
+    timed(ruling, token, "POST", route, body)
 
 
 def give_the_most_answers(path, department, ann, numbers):
@@ -104,7 +87,7 @@ def all_requests(path):
     requests, page = [], {"next": ""}
     while "next" in page:
         query = f"limit=100&from={page['next']}"
-        page = json.loads(call("corrections", CLERK, "GET", f"{path}/corrections?{query}"))
+        page = json.loads(timed("corrections", CLERK, "GET", f"{path}/corrections?{query}"))
         requests += page["requests"]
     return requests
 
@@ -122,21 +105,21 @@ def make_the_most_requests(path, departments, ann, numbers):
 
 def withdraw_and_send_again(path, departments, ann, numbers):
     """The first sheet has been revised, so it's the only one that isn't outstanding."""
-    call("withdraw", ann, "DELETE", f"{path}/sheets/{numbers[-1]}", expected=(409,))
-    call("withdraw", ann, "DELETE", f"{path}/sheets/{numbers[0]}")
-    call("revise", ann, "POST", f"{path}/sheets", {"sheets": drawings(numbers[:1], 2)})
+    timed("withdraw", ann, "DELETE", f"{path}/sheets/{numbers[-1]}", expected=(409,))
+    timed("withdraw", ann, "DELETE", f"{path}/sheets/{numbers[0]}")
+    timed("revise", ann, "POST", f"{path}/sheets", {"sheets": drawings(numbers[:1], 2)})
     for name in departments:
-        call("assign", CLERK, "PUT", f"{path}/reviews/{name}", {"sheets": numbers})
+        timed("assign", CLERK, "PUT", f"{path}/reviews/{name}", {"sheets": numbers})
 
 
 def end_the_requests(path, department, departments, ann, numbers):
     """Takes each kind of step that changes a request, while the application is near its largest."""
-    call("show", ann, "GET", path)
-    call("revise", ann, "POST", f"{path}/sheets", {"sheets": drawings(numbers[:1], 2)})
+    timed("show", ann, "GET", path)
+    timed("revise", ann, "POST", f"{path}/sheets", {"sheets": drawings(numbers[:1], 2)})
     withdraw_and_send_again(path, departments, ann, numbers)
     for sheets in [numbers[:-1], numbers]:
         assignment = {"sheets": sheets, "reason": REMARK}
-        call("assign", CLERK, "PUT", f"{path}/reviews/{department}", assignment)
+        timed("assign", CLERK, "PUT", f"{path}/reviews/{department}", assignment)
 
     revisions = {**dict.fromkeys(numbers, 1), numbers[0]: 3}
     withdraws = [
@@ -146,7 +129,7 @@ def end_the_requests(path, department, departments, ann, numbers):
     ]
     assert len(withdraws) == OPEN_REQUESTS
     decide("approve", department, path, {"revisions": revisions, "withdraws": withdraws})
-    call("revise", ann, "POST", f"{path}/sheets", {"sheets": drawings(numbers, 2)})
+    timed("revise", ann, "POST", f"{path}/sheets", {"sheets": drawings(numbers, 2)})
 
 
 def build_the_largest():
@@ -155,59 +138,54 @@ def build_the_largest():
     reviewers = {}
     for number in range(DEPARTMENTS):
         name = str(number).ljust(40, "d")
-        call("set days", CLERK, "PUT", f"/departments/{name}", {"review_days": 3650})
-        reviewers[name] = register(role="reviewer", department=name)
+        timed("set days", CLERK, "PUT", f"/departments/{name}", {"review_days": 3650})
+        reviewers[name] = register(LABEL, role="reviewer", department=name)
 
-    ann = register(role="applicant")
+    ann = register(LABEL, role="applicant")
     new = {"address": LABEL, "description": REMARK, "sheets": drawings(numbers, 1)}
-    call("submit", ann, "POST", "/applications", new)
+    timed("submit", ann, "POST", "/applications", new)
 
     # This one gets its fees while it's still small.
     new["sheets"] = drawings(numbers[:1], 1)
-    path = "/applications/" + json.loads(call("submit", ann, "POST", "/applications", new))["id"]
+    path = "/applications/" + json.loads(timed("submit", ann, "POST", "/applications", new))["id"]
     charge_the_most_fees(path)
-    call("revise", ann, "POST", f"{path}/sheets", {"sheets": drawings(numbers, 1)})
+    timed("revise", ann, "POST", f"{path}/sheets", {"sheets": drawings(numbers, 1)})
 
-    unassigned = json.loads(call("list", CLERK, "GET", "/reviews/unassigned?limit=100"))
+    unassigned = json.loads(timed("list", CLERK, "GET", "/reviews/unassigned?limit=100"))
     assert [it["unassigned_sheets"] for it in unassigned["applications"]] == [numbers] * 2
 
     for name in reviewers:
-        call("assign", CLERK, "PUT", f"{path}/reviews/{name}", {"sheets": numbers})
+        timed("assign", CLERK, "PUT", f"{path}/reviews/{name}", {"sheets": numbers})
     objectors = list(reviewers)[:OBJECTORS]
     make_the_most_requests(path, objectors, ann, numbers)
     rule_on_the_answers(path, objectors[0], ann, numbers)
     end_the_requests(path, objectors[-1], list(reviewers), ann, numbers)
     for listing in ["/applications", "/reviews/open", "/reviews/overdue", "/users"]:
-        call("list", CLERK, "GET", f"{listing}?limit=100")
+        timed("list", CLERK, "GET", f"{listing}?limit=100")
 
     for name, token in reviewers.items():
         approval = {"revisions": {**dict.fromkeys(numbers, 2), numbers[0]: 3}}
-        call("approve", token, "POST", f"{path}/reviews/{name}/approval", approval)
+        timed("approve", token, "POST", f"{path}/reviews/{name}/approval", approval)
     rest = {"cents": 100_000_000_000 - PARTIAL_PAYMENTS, "reference": "the rest"}
-    call("pay", CLERK, "POST", f"{path}/fees/{FEES}/payments", rest)
-    return path, call("issue", CLERK, "POST", f"{path}/permit")
+    timed("pay", CLERK, "POST", f"{path}/fees/{FEES}/payments", rest)
+    return path, timed("issue", CLERK, "POST", f"{path}/permit")
 
 
 def last_event(path):
     page = {"next": ""}
     while "next" in page:
         query = f"limit=100&from={page['next']}"
-        page = json.loads(call("history", CLERK, "GET", f"{path}/history?{query}"))
+        page = json.loads(timed("history", CLERK, "GET", f"{path}/history?{query}"))
     return page["events"][-1]
 
 
-server = start()
-try:
+with serving():
     path, issued = build_the_largest()
-    server.kill()
-    server.wait()
-    server = start()
-    assert call("show", CLERK, "GET", path) == issued, "the restart changed the application"
+
+with serving():
+    assert timed("show", CLERK, "GET", path) == issued, "the restart changed the application"
     assert last_event(path)["action"]["type"] == "issue_permit"
     requests = all_requests(path)
     assert len(requests) == OBJECTORS * OPEN_REQUESTS + 2
     assert all(len(request["sheets"]) == SHEETS and "ended" in request for request in requests)
     print(", ".join(f"{name} {seconds * 1000:.0f} ms" for name, seconds in slowest.items()))
-finally:
-    server.kill()
-    server.wait()

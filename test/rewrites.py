@@ -1,37 +1,14 @@
 #!/usr/bin/env python3
 """Checks that small requests can't make the server write a large application without end."""
-import http.client
 import json
-import os
-import subprocess
 import time
 from concurrent.futures import ThreadPoolExecutor
 
-CLERK = "the-clerks-token-for-this-script"
+from harness import CLERK, call, register, send, serving
+
 NUMBERS = [f"A{number:019}" for number in range(1000)]
 DEPARTMENTS = [f"office-{number}" for number in range(20)]
 MB = 1_000_000
-
-
-def send(token, method, path, body):
-    """Returns the reply, and its bytes."""
-    connection = http.client.HTTPConnection("127.0.0.1", int(os.environ["PORT"]), timeout=60)
-    headers = {"authorization": f"Bearer {token}", "content-type": "application/json"}
-    connection.request(method, path, json.dumps(body), headers)
-    reply = connection.getresponse()
-    text = reply.read()
-    connection.close()
-    return reply, text
-
-
-def call(token, method, path, body):
-    reply, text = send(token, method, path, body)
-    assert reply.status in (200, 201), (path, reply.status, text[:200])
-    return text
-
-
-def register(**role):
-    return json.loads(call(CLERK, "POST", "/users", {"name": "Ann", **role}))["token"]
 
 
 def sheets(numbers, version, title="Floor plan", url="https://plans.example/a.pdf"):
@@ -41,7 +18,7 @@ def sheets(numbers, version, title="Floor plan", url="https://plans.example/a.pd
 
 def submit(applicant, sent):
     new = {"address": "12 Elm Street", "description": "A tower", **sent}
-    return "/applications/" + json.loads(call(applicant, "POST", "/applications", new))["id"]
+    return "/applications/" + call(applicant, "POST", "/applications", new)["id"]
 
 
 def with_long_sheets(applicant):
@@ -89,7 +66,8 @@ def next_objection(count):
 
 
 def flood_as_each_role(make_large):
-    ann, fred = register(role="applicant"), register(role="reviewer", department="fire")
+    ann = register("Ann", role="applicant")
+    fred = register("Fred", role="reviewer", department="fire")
     paths = [make_large(ann) for _ in range(2)]
     for path in paths:
         call(CLERK, "PUT", f"{path}/reviews/fire", {"sheets": NUMBERS[:1]})
@@ -110,21 +88,15 @@ def revise_after_waiting(applicant, path):
 
 def send_sheets_one_by_one():
     """The busiest honest caller is never made to wait."""
-    ann = register(role="applicant")
+    ann = register("Ann", role="applicant")
     path = submit(ann, sheets(NUMBERS[:1], 1))
     for number in NUMBERS[1:]:
         call(ann, "POST", f"{path}/sheets", sheets([number], 1))
 
 
-env = {**os.environ, "CLERK_TOKENS": f"carla:{CLERK}"}
-server = subprocess.Popen([os.environ["PROGRAM"]], env=env, stdout=subprocess.PIPE)
-try:
-    assert server.stdout.readline(), "the server didn't start"
+with serving():
     for department in ["fire", *DEPARTMENTS]:
         call(CLERK, "PUT", f"/departments/{department}", {"review_days": 10})
     for make_large in [with_long_sheets, with_many_reviews, with_long_waivers]:
         revise_after_waiting(*flood_as_each_role(make_large))
     send_sheets_one_by_one()
-finally:
-    server.kill()
-    server.wait()

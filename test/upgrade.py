@@ -3,15 +3,12 @@
 
 Each archive has that program's data folder, and its last replies about the one application there.
 """
-import http.client
 import json
-import os
-import subprocess
 import tarfile
-from contextlib import contextmanager
 from pathlib import Path
 
-CLERK = "the-clerks-token-for-this-script"
+from harness import CLERK, call, register, serving
+
 WAITING = {"status": "waiting", "answers": []}
 
 
@@ -20,29 +17,6 @@ def unpack(name):
     with tarfile.open(Path(__file__).with_name(f"{name}.tar.gz")) as archive:
         archive.extractall(name)
     return [json.loads(Path(name, f"{it}.json").read_text()) for it in ["application", "history"]]
-
-
-@contextmanager
-def serving(folder):
-    env = {**os.environ, "CLERK_TOKENS": f"carla:{CLERK}"}
-    server = subprocess.Popen([os.environ["PROGRAM"]], env=env, cwd=folder, stdout=subprocess.PIPE)
-    try:
-        assert server.stdout.readline(), "the server didn't start"
-        yield
-    finally:
-        server.kill()
-        server.wait()
-
-
-def call(token, method, path, body=None):
-    connection = http.client.HTTPConnection("127.0.0.1", int(os.environ["PORT"]), timeout=60)
-    headers = {"authorization": f"Bearer {token}", "content-type": "application/json"}
-    connection.request(method, path, None if body is None else json.dumps(body), headers)
-    reply = connection.getresponse()
-    text = reply.read()
-    connection.close()
-    assert reply.status in (200, 201), (path, reply.status, text[:200])
-    return json.loads(text)
 
 
 def expect_same(path, was, history):
@@ -58,8 +32,7 @@ def expect_same(path, was, history):
 
 def ask(path, department, revisions):
     """Has a new reviewer ask for corrections."""
-    gina = {"name": "Gina", "role": "reviewer", "department": department}
-    token = call(CLERK, "POST", "/users", gina)["token"]
+    token = register("Gina", role="reviewer", department=department)
     request = {"revisions": revisions, "comment": "Add sprinklers."}
     call(token, "POST", f"{path}/reviews/{department}/corrections", request)
 
@@ -142,8 +115,7 @@ def upgrade_from_before_dots():
         call(CLERK, "PUT", f"{path}/reviews/zoning", {"sheets": []})
         call(CLERK, "PUT", f"{path}/reviews/fire", {"sheets": ["A-1", ".", ".."]})
 
-        fred = {"name": "Fred", "role": "reviewer", "department": "fire"}
-        token = call(CLERK, "POST", "/users", fred)["token"]
+        token = register("Fred", role="reviewer", department="fire")
         approval = {"revisions": {"A-1": 1, ".": 1, "..": 2}}
         call(token, "POST", f"{path}/reviews/fire/approval", approval)
         assert "permit" in call(CLERK, "POST", f"{path}/permit")
