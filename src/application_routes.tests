@@ -1,7 +1,9 @@
 import server/scenarios { kill, start }
+import ./sheet
+import ./plans { plan_for_fire }
 import ./scenes {
-  applicant, application_body, clerk, drawings, reviewer, apply_for_permit, approve_as,
-  assign_sheets, issue, object_as, send_sheets, with_server,
+  expect_refused, withdraw_as, applicant, application_body, clerk, drawings, reviewer,
+  apply_for_permit, approve_as, assign_sheets, issue, object_as, send_sheets, with_server,
 }
 
 with scenarios
@@ -61,6 +63,30 @@ test "missing, misnumbered, repeated or unidentified sheets are refused" {
     }
 
     expect ann.get("/applications").int_at("applications.size") == 0
+  })
+}
+
+test "a repeated submission gets its first reply, unless that was very large" {
+  with_server(() => {
+    ann = plan_for_fire().ann
+    (keyed, body) =
+      (ann.with_header("idempotency-key", "small"), application_body(drawings(["A-1", "A-2"], 1)))
+    first = keyed.post("/applications", body)
+    expect withdraw_as(ann, "/applications/{first.text_at("id")}", "A-2").status() == 200
+    repeat = keyed.post("/applications", body)
+    expect repeat.status() == 201 and repeat.body == first.body and repeat.contains("A-2")
+
+    longest = sheet.Drawing {
+      title: "x".repeat(200),
+      url: "https://".pad_end(1_000, 'x'),
+      sha256: 1.hex(64),
+    }
+
+    sheets = json.encode(Map.of(List.filled_by(1_000, at => "A{at}"), it => (it, longest)))
+    rekeyed = ann.with_header("idempotency-key", "large")
+    expect rekeyed.post("/applications", application_body(sheets)).status() == 201
+    expect_refused(rekeyed.post("/applications", application_body(sheets)), "already_done")
+    expect ann.get("/applications").int_at("applications.size") == 3
   })
 }
 

@@ -2,6 +2,7 @@
 import tasks
 import time
 import server/scenarios { Reply, TestClient, kill, move_clock, start }
+import ./plans { plan_for_fire }
 import ./scenes {
   applicant, application_body, apply_for_permit, approve_as, assign_sheets, clerk, drawings,
   expect_over_quota, object_as, register_applicant, reviewer, send_sheets, submit, with_server,
@@ -17,7 +18,8 @@ fn set_clock(timestamp: Str) {
 }
 
 fn expect_limited(reply: Reply) {
-  expect reply.status() == 429 and reply.text_at("error") == "daily_limit"
+  expect reply.status() == 429
+  expect reply.body == `{"error":"daily_limit","message":"You have reached the limit for one day."}`
 }
 
 test "an applicant submits 1,000 applications in a UTC day, and their other steps go on" {
@@ -50,6 +52,22 @@ test "an applicant submits 1,000 applications in a UTC day, and their other step
     expect submit(renewed).header("retry-after") == "1"
     set_clock("2027-03-02T00:00:00Z")
     expect submit(renewed).status() == 201
+  })
+}
+
+test "a clock that's behind is refused before the daily limit, which goes by that clock" {
+  set_time_limit(120s)
+  with_server(() => {
+    ann = plan_for_fire().ann
+    for _ in 2..1_000 { expect submit(ann).status() == 201 }
+    set_clock("2027-03-01T12:00:00Z")
+    expect submit(ann).status() == 201
+
+    move_clock(-2h)
+    refused = submit(ann)
+    expect refused.status() == 503 and refused.text_at("error") == "clock_behind"
+    move_clock(2h)
+    expect_limited(submit(ann))
   })
 }
 

@@ -1,10 +1,10 @@
 // When a permit is issued, through the routes.
 import tasks
 import server/scenarios { TestClient, kill, start }
-import ./plans { Plan, submitted_plan }
+import ./plans { Plan, plan_for_fire, submitted_plan }
 import ./scenes {
-  applicant, apply_for_permit, approve_as, assign_sheets, charge_fee, clerk, issue, object_as,
-  pay_fee, reviewer, send_sheets, waive_fee, with_server,
+  expect_refused, applicant, apply_for_permit, approve_as, assign_sheets, charge_fee, clerk, issue,
+  object_as, pay_fee, reviewer, send_sheets, waive_fee, with_server,
 }
 
 with scenarios
@@ -79,6 +79,20 @@ test "only a clerk issues a permit, and nothing changes afterward" {
     }
 
     expect ann.get(path).body == issued.body
+  })
+}
+
+test "after the permit, an odd reference or sheet number gets its 400, and a stranger their 404" {
+  with_server(() => {
+    Plan { path, ann, fred, .. } = plan_for_fire()
+    _ = approve_as(fred, path, "fire", `{"A-1":1,"A-2":1}`)
+    expect issue(path).status() == 200
+
+    expect pay_fee(path, 1, 500, "Reçu 1").status() == 400
+    expect_refused(pay_fee(path, 1, 500, "R-1"), "already_issued")
+    expect send_sheets(ann, path, [".."], 1).status() == 400
+    expect_refused(send_sheets(ann, path, ["A-3"], 1), "already_issued")
+    expect send_sheets(applicant("bo"), path, [".."], 1).status() == 404
   })
 }
 

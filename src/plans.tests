@@ -1,4 +1,5 @@
 // One application and the people who work on it, for the tests that take it through the routes.
+import json
 import server/scenarios { Reply, TestClient, day, move_clock }
 import ./scenes { applicant, apply_for_permit, assign_sheets, object_as, reviewer }
 
@@ -36,6 +37,18 @@ pub fn Plan.ask(
   withdraws: List<Int> = [],
 ) -> Reply {
   object_as(asker, @path, "fire", revisions, withdraws, comment)
+}
+
+// Ann sends a sheet with the hash that it first had, and with this title or link if there is one.
+pub fn Plan.relabel(self, number: Str, title: Str? = none, url: Str? = none) -> Reply {
+  drawing = json.object()
+    .put("title", title else "Sheet {number}")
+    .put("url", url else "https://plans.example/{number}.pdf")
+    .put("sha256", 1.hex(64))
+  @ann.post(
+    "{@path}/sheets",
+    json.object().object("sheets", json.object().object(number, drawing)).finish(),
+  )
 }
 
 pub fn Plan.shown(self) -> Reply { @ann.get(@path) }

@@ -1,4 +1,5 @@
 import server/scenarios { TestClient, day, kill, move_clock, start }
+import ./plans { plan_for_fire }
 import ./scenes {
   applicant, apply_for_permit, approve_as, assign_sheets, clerk, object_as, reviewer, send_sheets,
   set_review_days, with_server,
@@ -40,6 +41,19 @@ test "a review is overdue once its own clock passes its department's days" {
     expect overdue() == ["zoning"]
     set_review_days("zoning", 30)
     expect overdue() == []
+  })
+}
+
+test "a change of allowed days applies at once, and is in no history" {
+  with_server(() => {
+    plan = plan_for_fire()
+    history = plan.history().body
+    move_clock(day * 12)
+    expect overdue() == ["fire"]
+    set_review_days("fire", 30)
+    expect overdue() == []
+    set_review_days("fire", 11)
+    expect overdue() == ["fire"] and plan.history().body == history
   })
 }
 

@@ -1,7 +1,7 @@
 // What a revised sheet does to the reviews, through the routes.
 import tasks
 import server/scenarios { TestClient, day, move_clock }
-import ./plans { Plan, submitted_plan }
+import ./plans { Plan, plan_for_fire, submitted_plan }
 import ./scenes {
   applicant, apply_for_permit, approve_as, assign_sheets, clerk, days_used, object_as, reviewer,
   send_sheets, status_of, with_server,
@@ -47,6 +47,38 @@ test "a sheet that's sent again unchanged reopens nothing" {
     reply = send_sheets(ann, path, ["A1", "NEW"], 1)
     expect reply.int_at("sheets.A1.revision") == 1 and reply.int_at("sheets.NEW.revision") == 1
     expect status_of(path, "fire") == "approved" and status_of(path, "zoning") == "approved"
+  })
+}
+
+test "a new title or link is a revision, even with the same hash" {
+  with_server(() => {
+    plan = plan_for_fire()
+    for seen, url in ["https://plans.example/A-1.pdf", "https://plans.example/moved.pdf"] {
+      approved = approve_as(plan.fred, plan.path, "fire", "\{\"A-1\":{seen + 1},\"A-2\":1}")
+      expect approved.text_at("reviews.fire.status") == "approved"
+
+      revised = plan.relabel("A-1", "Ground floor", url)
+      expect revised.int_at("sheets.A-1.revision") == seen + 2
+      expect revised.text_at("reviews.fire.status") == "in_review"
+    }
+  })
+}
+
+test "a link is only checked for https://, its length, and printable ASCII without spaces" {
+  with_server(() => {
+    plan = plan_for_fire()
+    for url in [
+      "http://plans.example/a.pdf",
+      "https://",
+      "https://plans.example/a b.pdf",
+      "https://plans.example/é.pdf",
+    ] {
+      expect plan.relabel("A-1", url: url).status() == 400
+    }
+
+    misleading = "https://plans.example@other.example/a.pdf"
+    expect plan.relabel("A-1", url: misleading).status() == 200
+    expect plan.shown().text_at("sheets.A-1.url") == misleading
   })
 }
 

@@ -191,5 +191,6 @@ pub fn expect_refused(reply: Reply, code: Str) {
 }
 
 pub fn expect_over_quota(reply: Reply) {
-  expect reply.status() == 409 and reply.text_at("message") == "You have sent too many sheets."
+  expect_refused(reply, "conflict")
+  expect reply.text_at("message") == "You have sent too many sheets."
 }

@@ -86,7 +86,8 @@ test "a request that signs in while its token's revocation is being saved saves 
       },
     )
 
-    expect revoked.status() == 204 and submitted.text_at("error") == "token_revoked"
+    expect revoked.status() == 204 and submitted.status() == 401
+    expect submitted.body == `{"error":"token_revoked","message":"token_revoked"}`
     expect clerk().get("/applications").int_at("applications.size") == 0
   })
 }

@@ -3,7 +3,7 @@ import json
 import tasks
 import time
 import server/scenarios { Reply, TestClient, anonymous, day, kill, move_clock, start }
-import ./plans { Plan, submitted_plan }
+import ./plans { Plan, plan_for_fire, submitted_plan }
 import ./scenes {
   expect_refused, accept_as, answer_as, applicant, application_body, apply_for_permit, approve_as,
   assign_sheets, clerk, days_used, drawings, issue, listed, object_as, request_path, reviewer,
@@ -181,6 +181,18 @@ test "an outstanding sheet can't be withdrawn until its request has ended" {
     expect accept_as(fred, request, 1).status() == 200
     expect_in_review(plan.withdraw("A-2"), "fire", `{"A-1":1}`)
     expect listed(ann.get("{path}/corrections")) == ["fire 1 accepted"]
+  })
+}
+
+test "a new title counts as a correction, so the sheet can then be withdrawn" {
+  with_server(() => {
+    plan = plan_for_fire()
+    _ = plan.ask(plan.fred, `{"A-2":1}`, "Widen the exit.")
+    _ = plan.relabel("A-2", "Deck")
+    expect listed(plan.list()) == ["fire 1 revised"]
+
+    expect_in_review(plan.withdraw("A-2"), "fire", `{"A-1":1}`)
+    expect_refused(issue(plan.path), "approvals_outstanding")
   })
 }
 

@@ -1,5 +1,5 @@
 // What's refused while the machine's clock is behind the last thing that was saved.
-import server/scenarios { Reply, day, kill, move_clock, start }
+import server/scenarios { Reply, day, kill, move_clock, run_command, start }
 import ./scenes {
   applicant, apply_for_permit, assign_sheets, charge_fee, clerk, days_used, object_as, pay_fee,
   register_applicant, reviewer, send_sheets, set_review_days, submit, with_server,
@@ -65,6 +65,15 @@ test "after a clock that was ahead, what's saved under TRUST_CLOCK=1 is the most
     expect charge_fee(path, 500).status() == 200
     move_clock(-2h)
     expect_behind(charge_fee(path, 500))
+  })
+}
+
+test "the server doesn't start with any other TRUST_CLOCK" {
+  value = each("yes", "2")
+  with_server(() => {
+    kill()
+    ended = run_command("TRUST_CLOCK={value}")
+    expect ended.exit_code == 2 and ended.stderr.contains("TRUST_CLOCK")
   })
 }
 
