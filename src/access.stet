@@ -43,10 +43,10 @@ fn Viewer.may_see(self, application: Application) -> Bool {
 fn Viewer.may_take(self, action: Action) -> Bool {
   match action {
     :assign(_) | :charge(_) | :pay(_) | :waive(_) | :issue_permit => @standing is :clerk
-    :approve(sign_off) => @standing == :reviewer(sign_off.department)
-    :request_corrections(objection) => @standing == :reviewer(objection.department)
+    :approve(sent) => @standing == :reviewer(sent.department)
+    :request_corrections(sent) => @standing == :reviewer(sent.department)
     :accept_answer(acceptance) => @standing == :reviewer(acceptance.department)
-    :reject_answer(rebuttal) => @standing == :reviewer(rebuttal.department)
+    :reject_answer(sent) => @standing == :reviewer(sent.department)
     :answer(_) | :submit_sheets(_) | :withdraw_sheet(_) => @standing is :applicant
   }
 }

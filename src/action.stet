@@ -1,5 +1,5 @@
 // The steps that people take on an application. Each is saved in its history, and shown there as
-// it is here.
+// it is here. A step's `NewAnswer` becomes the application's `Answer`, and so on for the others.
 import json { Json }
 import ./corrections { Cited, Ending }
 import ./department { DepartmentName }
@@ -10,16 +10,16 @@ import ./words { Label, Remark }
 
 pub type Action =
   | assign(Assignment)
-  | approve(SignOff)
-  | request_corrections(Objection)
-  | answer(Explanation)
+  | approve(NewApproval)
+  | request_corrections(NewCorrectionsRequest)
+  | answer(NewAnswer)
   | accept_answer(Acceptance)
-  | reject_answer(Rebuttal)
+  | reject_answer(NewRejection)
   | submit_sheets(Submission)
   | withdraw_sheet(Withdrawal)
   | charge(Charge)
-  | pay(Receipt)
-  | waive(Exemption)
+  | pay(NewPayment)
+  | waive(NewWaiver)
   | issue_permit
 
 pub Action is Json { tag = :member("type") }
@@ -27,10 +27,10 @@ pub Action is Json { tag = :member("type") }
 // The department whose decision or ruling this is, if it's one.
 pub spec fn Action.decided_by(self) -> DepartmentName? {
   match self {
-    :approve(sign_off) => sign_off.department
-    :request_corrections(objection) => objection.department
+    :approve(sent) => sent.department
+    :request_corrections(sent) => sent.department
     :accept_answer(acceptance) => acceptance.department
-    :reject_answer(rebuttal) => rebuttal.department
+    :reject_answer(sent) => sent.department
     :assign(_)
       | :answer(_)
       | :submit_sheets(_)
@@ -45,8 +45,8 @@ pub spec fn Action.decided_by(self) -> DepartmentName? {
 // Whether this is the department's own decision, and it withdraws the request with this number.
 pub spec fn Action.withdraws(self, department: DepartmentName, number: Int) -> Bool {
   @decided_by() == department and match self {
-    :approve(sign_off) => sign_off.withdraws is some(numbers) and numbers.has(number)
-    :request_corrections(objection) => objection.withdraws is some(numbers) and numbers.has(number)
+    :approve(sent) => sent.withdraws is some(numbers) and numbers.has(number)
+    :request_corrections(sent) => sent.withdraws is some(numbers) and numbers.has(number)
     :assign(_)
       | :answer(_)
       | :accept_answer(_)
@@ -91,10 +91,14 @@ pub data Assignment { department: DepartmentName, sheets: Set<SheetNumber>, reas
 
 // `revisions` has every sheet that's assigned to the department. `withdraws` has the numbers of its
 // requests for corrections that this ends.
-pub data SignOff { department: DepartmentName, revisions: Revisions, withdraws: Set<Int>? = none }
+pub data NewApproval {
+  department: DepartmentName,
+  revisions: Revisions,
+  withdraws: Set<Int>? = none,
+}
 
-// `revisions` has just the sheets that need correcting. `withdraws` is as in a SignOff.
-pub data Objection {
+// `revisions` has just the sheets that need correcting. `withdraws` is as in a NewApproval.
+pub data NewCorrectionsRequest {
   department: DepartmentName,
   revisions: Revisions,
   comment: Remark,
@@ -102,7 +106,7 @@ pub data Objection {
 }
 
 // The applicant's answer to the department's request with this number.
-pub data Explanation {
+pub data NewAnswer {
   department: DepartmentName,
   request: Int,
   comment: Remark,
@@ -119,7 +123,7 @@ pub data Acceptance {
 }
 
 // `answer` is as in an Acceptance.
-pub data Rebuttal { department: DepartmentName, request: Int, answer: Int, reason: Remark }
+pub data NewRejection { department: DepartmentName, request: Int, answer: Int, reason: Remark }
 
 // Sheets that are new or revised. It may repeat unchanged ones too.
 pub data Submission { sheets: Drawings }
@@ -130,5 +134,5 @@ pub data Withdrawal { sheet: SheetNumber }
 pub type FeeNumber = Int where it >= 1
 
 pub data Charge { description: Label, cents: Cents }
-pub data Receipt { fee: FeeNumber, cents: Cents, reference: Label }
-pub data Exemption { fee: FeeNumber, reason: Remark }
+pub data NewPayment { fee: FeeNumber, cents: Cents, reference: Label }
+pub data NewWaiver { fee: FeeNumber, reason: Remark }

@@ -5,8 +5,8 @@ import server/scenarios { Reply, TestClient, day, move_clock }
 import ./plans { Plan, submitted_plan }
 import ./scenes {
   expect_refused, accept_as, issue, answer_as, reject_as, applicant, apply_for_permit, approve_as,
-  assign_sheets, clerk, days_used, listed, object_as, request_path, reviewer, send_sheets,
-  with_server,
+  assign_sheets, clerk, days_used, listed, request_corrections_as, request_path, reviewer,
+  send_sheets, with_server,
 }
 
 with scenarios
@@ -69,7 +69,7 @@ test "an answered request ends when its sheet is taken away with a reason, or it
     expect plan.list().int_at("requests.0.answers.size") == 1
     expect_refused(accept_as(plan.fred, plan.request(1), 1), "unknown_request")
 
-    _ = object_as(plan.fred, plan.path, "fire", `{"A-2":1}`)
+    _ = request_corrections_as(plan.fred, plan.path, "fire", `{"A-2":1}`)
     _ = plan.answer(2)
     expect fire_status(approve_as(plan.gina, plan.path, "fire", `{"A-2":1}`, [2])) == "approved"
     expect listed(plan.list()) == ["fire 1 removed", "fire 2 withdrawn"]
@@ -80,12 +80,18 @@ test "an answered request ends when its sheet is taken away with a reason, or it
 test "an answered request counts toward the 20" {
   with_server(() => {
     plan = plan_with_late_request()
-    for _ in 2..=20 { _ = object_as(plan.fred, plan.path, "fire", `{"A-1":1}`) }
+    for _ in 2..=20 {
+      _ = request_corrections_as(plan.fred, plan.path, "fire", `{"A-1":1}`)
+    }
+
     for number in 1..=20 {
       expect (fire_status(plan.answer(number)) == "in_review") == (number == 20)
     }
 
-    expect_refused(object_as(plan.fred, plan.path, "fire", `{"A-1":1}`), "too_many_corrections")
+    expect_refused(
+      request_corrections_as(plan.fred, plan.path, "fire", `{"A-1":1}`),
+      "too_many_corrections",
+    )
   })
 }
 
@@ -255,7 +261,7 @@ test "an acceptance has just the cited sheets, which are the department's and ar
 test "a department waits just while one of its requests is waiting" {
   with_server(() => {
     plan = plan_with_late_request()
-    _ = object_as(plan.gina, plan.path, "fire", `{"A-2":1}`)
+    _ = request_corrections_as(plan.gina, plan.path, "fire", `{"A-2":1}`)
     expect fire_status(plan.answer(1)) == "awaiting_applicant"
 
     revised = send_sheets(plan.ann, plan.path, ["A-2"], 2)
@@ -264,7 +270,8 @@ test "a department waits just while one of its requests is waiting" {
     expect revised.int_at("{first_request}.number") == 1
     expect revised.text_at("{first_request}.status") == "answered"
 
-    expect fire_status(object_as(plan.gina, plan.path, "fire", `{"A-2":2}`)) == "awaiting_applicant"
+    expect fire_status(request_corrections_as(plan.gina, plan.path, "fire", `{"A-2":2}`))
+      == "awaiting_applicant"
     expect fire_status(accept_as(plan.fred, plan.request(1), 1)) == "awaiting_applicant"
 
     page = plan.ann.get("{plan.path}/corrections?limit=2")

@@ -2,14 +2,14 @@
 // is or reads the clock.
 import server/store
 import ./action {
-  Acceptance, Action, Assignment, Charge, Exemption, Explanation, Objection, Rebuttal, Receipt,
-  SignOff,
+  Acceptance, Action, Assignment, Charge, NewWaiver, NewAnswer, NewCorrectionsRequest, NewRejection,
+  NewPayment, NewApproval,
 }
-import ./corrections { Answer, Corrections, Rejection }
+import ./corrections { Answer, CorrectionsRequest, Rejection }
 import ./department { DepartmentName }
 import ./fee { Fee, Payment, Waiver }
 import ./record_of_requests {
-  ends_none, keeps_answers, keeps_records, no_change_keeps_all, only_rules_for, rejects_none,
+  ends_none, keeps_answers, keeps_records, no_change_keeps_all, rejects_only_for, rejects_none,
 }
 import ./refusal { Refusal }
 import ./review { Approval, Review, adds_rejection }
@@ -99,7 +99,11 @@ pub fn Application.concerns(self, department: DepartmentName) -> Bool {
 }
 
 // The department's request for corrections with this number, if it's open.
-pub fn Application.request(self, department: DepartmentName, number: Int) -> Frozen<Corrections>? {
+pub fn Application.request(
+  self,
+  department: DepartmentName,
+  number: Int,
+) -> Frozen<CorrectionsRequest>? {
   review = try @reviews.get(department)
   review.requests.get(number)
 }
@@ -108,11 +112,11 @@ pub fn Application.request(self, department: DepartmentName, number: Int) -> Fro
 spec fn Application.involves(self, action: Action, department: DepartmentName) -> Bool {
   match action {
     :assign(assignment) => assignment.department == department
-    :approve(sign_off) => sign_off.department == department
-    :request_corrections(objection) => objection.department == department
-    :answer(explanation) => explanation.department == department
+    :approve(sent) => sent.department == department
+    :request_corrections(sent) => sent.department == department
+    :answer(sent) => sent.department == department
     :accept_answer(acceptance) => acceptance.department == department
-    :reject_answer(rebuttal) => rebuttal.department == department
+    :reject_answer(sent) => sent.department == department
     :submit_sheets(submission) =>
       @reviews.get(department) is some(review) and @is_affected(review, submission.sheets)
     :withdraw_sheet(withdrawal) =>
@@ -150,16 +154,16 @@ spec fn Application.waits_for(
 }
 
 // Whether the department's newest request is this one, and is waiting for all that it named.
-spec fn Application.has_recorded(self, objection: Objection, signature: Signature) -> Bool {
-  @reviews.get(objection.department) is some(review)
+spec fn Application.has_requested(self, sent: NewCorrectionsRequest, signature: Signature) -> Bool {
+  @reviews.get(sent.department) is some(review)
     and review.requests.get(review.requests_made) is some(asked)
-    and asked.comment == objection.comment
+    and asked.comment == sent.comment
     and asked.signature == signature
     and asked.answers.is_empty()
     and asked.is_waiting()
     and every number: SheetNumber {
-      asked.sheets.has(number) == objection.revisions.has(number)
-        and asked.is_outstanding(number) == objection.revisions.has(number)
+      asked.sheets.has(number) == sent.revisions.has(number)
+        and asked.is_outstanding(number) == sent.revisions.has(number)
     }
 }
 
@@ -203,20 +207,19 @@ spec fn Application.is_current_for(self, review: Review, seen: Revisions) -> Boo
 pub spec fn Application.allows(self, action: Action) -> Bool {
   @permit is none and match action {
     :assign(assignment) => @allows_assignment(assignment)
-    :approve(sign_off) => @allows_approval(sign_off)
-    :request_corrections(objection) => @allows_objection(objection)
-    :answer(explanation) => @allows_answer(explanation)
+    :approve(sent) => @allows_approval(sent)
+    :request_corrections(sent) => @allows_request(sent)
+    :answer(sent) => @allows_answer(sent)
     :accept_answer(acceptance) => @allows_acceptance(acceptance)
-    :reject_answer(rebuttal) =>
-      @awaits_ruling(rebuttal.department, rebuttal.request, rebuttal.answer)
+    :reject_answer(sent) => @awaits_ruling(sent.department, sent.request, sent.answer)
     :submit_sheets(submission) => @allows_revision(submission.sheets)
       and every number, _ in submission.sheets { @sheets.has(number) or can_be_in_path(number) }
     :withdraw_sheet(withdrawal) => @allows_withdrawal(withdrawal.sheet)
     :charge(_) => @fees.size < 100
-    :pay(receipt) => (every byte in receipt.reference.bytes { 32 <= byte <= 126 })
-      and @fees.get(receipt.fee - 1) is some(fee)
-      and fee.allows_payment(receipt.cents, receipt.reference)
-    :waive(exemption) => @fees.get(exemption.fee - 1) is some(fee) and not fee.is_paid_or_waived()
+    :pay(sent) => (every byte in sent.reference.bytes { 32 <= byte <= 126 })
+      and @fees.get(sent.fee - 1) is some(fee)
+      and fee.allows_payment(sent.cents, sent.reference)
+    :waive(sent) => @fees.get(sent.fee - 1) is some(fee) and not fee.is_paid_or_waived()
     :issue_permit => @deserves_permit()
   }
 }
@@ -273,9 +276,9 @@ pub fn Application.apply(edit self, action: Action, signature: Signature) {
   claim every department, review in @reviews {
     if review.stage is :approved(approval) {
       (old @reviews).get(department)?.stage == review.stage
-        or (action is :approve(sign_off)
-          and sign_off.department == department
-          and sign_off.revisions == approval.revisions)
+        or (action is :approve(sent)
+          and sent.department == department
+          and sent.revisions == approval.revisions)
     }
   }
 
@@ -309,30 +312,28 @@ pub fn Application.apply(edit self, action: Action, signature: Signature) {
 
   // A decision ends the requests that it withdraws, and leaves the rest just as they were. A new
   // request takes the next number, and none is given back.
-  claim if succeeds and action is :approve(sign_off) {
-    @reviews.get(sign_off.department) is some(review)
-      and (old @reviews).get(sign_off.department) is some(was)
+  claim if succeeds and action is :approve(sent) {
+    @reviews.get(sent.department) is some(review)
+      and (old @reviews).get(sent.department) is some(was)
       and review.requests_made == was.requests_made
-      and review.withdrew_just(was, sign_off.withdraws)
+      and review.withdrew_just(was, sent.withdraws)
   }
 
-  claim if succeeds and action is :request_corrections(objection) {
-    @reviews.get(objection.department) is some(review)
-      and (old @reviews).get(objection.department) is some(was)
+  claim if succeeds and action is :request_corrections(sent) {
+    @reviews.get(sent.department) is some(review)
+      and (old @reviews).get(sent.department) is some(was)
       and review.requests_made == was.requests_made + 1
-      and review.withdrew_just(was, objection.withdraws)
+      and review.withdrew_just(was, sent.withdraws)
   }
 
   // A decision is recorded as it was given.
-  claim if succeeds and action is :approve(sign_off) {
-    @reviews.get(sign_off.department)?.stage is some(:approved(approval))
-      and approval.revisions == sign_off.revisions
+  claim if succeeds and action is :approve(sent) {
+    @reviews.get(sent.department)?.stage is some(:approved(approval))
+      and approval.revisions == sent.revisions
       and approval.signature == signature
   }
 
-  claim if succeeds and action is :request_corrections(objection) {
-    @has_recorded(objection, signature)
-  }
+  claim if succeeds and action is :request_corrections(sent) { @has_requested(sent, signature) }
 
   // An answer alone never ends a request, or changes any approval.
   claim if action is :answer(_) {
@@ -359,7 +360,7 @@ pub fn Application.apply(edit self, action: Action, signature: Signature) {
     :answer(sent) if succeeds =>
       @has_answered(old self, sent, signature) and rejects_none(old @reviews, @reviews)
     :reject_answer(sent) if succeeds => @has_rejected(old self, sent, signature)
-      and only_rules_for(sent.department, old @reviews, @reviews)
+      and rejects_only_for(sent.department, old @reviews, @reviews)
     else => keeps_answers(old @reviews, @reviews)
   }
 
@@ -410,10 +411,9 @@ pub fn Application.apply(edit self, action: Action, signature: Signature) {
   // A payment is added to the fee that it names, and no fee gains one in any other way.
   claim every at, was in old @fees {
     @fees.get(at) is some(fee)
-      and if succeeds and action is :pay(receipt) and receipt.fee == at + 1 {
+      and if succeeds and action is :pay(sent) and sent.fee == at + 1 {
         fee.payments
-          == was.payments
-            + [Payment { cents: receipt.cents, reference: receipt.reference, signature }]
+          == was.payments + [Payment { cents: sent.cents, reference: sent.reference, signature }]
       } else {
         fee.payments == was.payments
       }
@@ -422,8 +422,8 @@ pub fn Application.apply(edit self, action: Action, signature: Signature) {
   // The same goes for a waiver.
   claim every at, was in old @fees {
     @fees.get(at) is some(fee)
-      and if succeeds and action is :waive(exemption) and exemption.fee == at + 1 {
-        fee.waiver == Waiver { reason: exemption.reason, signature }
+      and if succeeds and action is :waive(sent) and sent.fee == at + 1 {
+        fee.waiver == Waiver { reason: sent.reason, signature }
       } else {
         fee.waiver == was.waiver
       }
@@ -443,16 +443,16 @@ pub fn Application.apply(edit self, action: Action, signature: Signature) {
   if @permit is not none { fail Refusal.already_issued }
   match action {
     :assign(assignment) => @assign(assignment, signature.at)
-    :approve(sign_off) => @approve(sign_off, signature)
-    :request_corrections(objection) => @request_corrections(objection, signature)
-    :answer(explanation) => @answer(explanation, signature)
+    :approve(sent) => @approve(sent, signature)
+    :request_corrections(sent) => @request_corrections(sent, signature)
+    :answer(sent) => @answer(sent, signature)
     :accept_answer(acceptance) => @accept_answer(acceptance, signature.at)
-    :reject_answer(rebuttal) => @reject_answer(rebuttal, signature)
+    :reject_answer(sent) => @reject_answer(sent, signature)
     :submit_sheets(submission) => @revise(submission.sheets, signature.at)
     :withdraw_sheet(withdrawal) => @withdraw(withdrawal.sheet, signature.at)
     :charge(charge) => @charge(charge)
-    :pay(receipt) => @pay(receipt, signature)
-    :waive(exemption) => @waive(exemption, signature)
+    :pay(sent) => @pay(sent, signature)
+    :waive(sent) => @waive(sent, signature)
     :issue_permit => @issue_permit(signature)
   }
 }
@@ -460,7 +460,7 @@ pub fn Application.apply(edit self, action: Action, signature: Signature) {
 // Refuses text that nothing new may have. Its type can't, since older data has such text.
 fn Application.check_input(self, action: Action) {
   // Other characters can hide in pasted text, and make one receipt look like two.
-  if action is :pay(receipt) and not receipt.reference.bytes.all(byte => byte is ' '..='~') {
+  if action is :pay(sent) and not sent.reference.bytes.all(byte => byte is ' '..='~') {
     fail Refusal.odd_reference
   }
 
@@ -523,44 +523,44 @@ fn check_open(review: Review, withdrawn: Set<Int>) {
   if not withdrawn.all(number => review.requests.has(number)) { fail Refusal.unknown_request }
 }
 
-spec fn Application.allows_approval(self, sign_off: SignOff) -> Bool {
-  @reviews.get(sign_off.department) is some(review)
+spec fn Application.allows_approval(self, sent: NewApproval) -> Bool {
+  @reviews.get(sent.department) is some(review)
     and review.stage is not :approved(_)
-    and @is_current_for(review, sign_off.revisions)
-    and (every number in review.sheets { sign_off.revisions.has(number) })
+    and @is_current_for(review, sent.revisions)
+    and (every number in review.sheets { sent.revisions.has(number) })
     and every number: Int {
-      (sign_off.withdraws is some(numbers) and numbers.has(number)) == review.requests.has(number)
+      (sent.withdraws is some(numbers) and numbers.has(number)) == review.requests.has(number)
     }
 }
 
-fn Application.approve(edit self, sign_off: SignOff, signature: Signature) {
+fn Application.approve(edit self, sent: NewApproval, signature: Signature) {
   require @permit is none
 
-  claim succeeds == (old self).allows_approval(sign_off)
+  claim succeeds == (old self).allows_approval(sent)
   claim if fails { identical(self, old self) }
   claim keeps_answers(old @reviews, @reviews)
   claim keeps_records(old @reviews, @reviews)
   claim every each, _ in @reviews {
-    each == sign_off.department or @keeps_decision(old self, each)
+    each == sent.department or @keeps_decision(old self, each)
   } by {
     untouched_keeps_decision(old self, self, each)
   }
 
   claim if succeeds {
-    @reviews.get(sign_off.department) is some(review)
-      and (old @reviews).get(sign_off.department) is some(was)
+    @reviews.get(sent.department) is some(review)
+      and (old @reviews).get(sent.department) is some(was)
       and review.stage is :approved(approval)
-      and approval.revisions == sign_off.revisions
+      and approval.revisions == sent.revisions
       and approval.signature == signature
       and not review.clock.is_running()
       and review.clock.used(signature.at) == was.clock.used(signature.at)
       and identical(review.sheets, was.sheets)
       and review.requests_made == was.requests_made
-      and review.withdrew_just(was, sign_off.withdraws)
+      and review.withdrew_just(was, sent.withdraws)
   }
 
   claim every other: DepartmentName {
-    other == sign_off.department or identical(@reviews.get(other), (old @reviews).get(other))
+    other == sent.department or identical(@reviews.get(other), (old @reviews).get(other))
   }
 
   claim every each: DepartmentName {
@@ -568,14 +568,12 @@ fn Application.approve(edit self, sign_off: SignOff, signature: Signature) {
       every sheet: SheetNumber {
         not (old self).waits_for(each, open, sheet)
           or @waits_for(each, open, sheet)
-          or (each == sign_off.department
-            and sign_off.withdraws is some(numbers)
-            and numbers.has(open))
+          or (each == sent.department and sent.withdraws is some(numbers) and numbers.has(open))
       }
     }
   }
 
-  SignOff { department, revisions, withdraws } = sign_off
+  NewApproval { department, revisions, withdraws } = sent
   @check_seen(department, revisions)
 
   edit review = @reviews[department]
@@ -588,41 +586,40 @@ fn Application.approve(edit self, sign_off: SignOff, signature: Signature) {
   review.approve(Approval { revisions, signature })
 }
 
-spec fn Application.allows_objection(self, objection: Objection) -> Bool {
-  @reviews.get(objection.department) is some(review)
-    and @is_current_for(review, objection.revisions)
+spec fn Application.allows_request(self, sent: NewCorrectionsRequest) -> Bool {
+  @reviews.get(sent.department) is some(review)
+    and @is_current_for(review, sent.revisions)
     and (every number: Int {
-      not (objection.withdraws is some(numbers) and numbers.has(number))
-        or review.requests.has(number)
+      not (sent.withdraws is some(numbers) and numbers.has(number)) or review.requests.has(number)
     })
-    and review.requests.size - (objection.withdraws?.size else 0) + 1 <= 20
+    and review.requests.size - (sent.withdraws?.size else 0) + 1 <= 20
 }
 
-fn Application.request_corrections(edit self, objection: Objection, signature: Signature) {
+fn Application.request_corrections(edit self, sent: NewCorrectionsRequest, signature: Signature) {
   require @permit is none
 
-  claim succeeds == (old self).allows_objection(objection)
+  claim succeeds == (old self).allows_request(sent)
   claim if fails { identical(self, old self) }
-  claim if succeeds { @has_recorded(objection, signature) }
+  claim if succeeds { @has_requested(sent, signature) }
   claim keeps_answers(old @reviews, @reviews)
   claim keeps_records(old @reviews, @reviews)
   claim if succeeds {
-    @reviews.get(objection.department) is some(review)
-      and (old @reviews).get(objection.department) is some(was)
+    @reviews.get(sent.department) is some(review)
+      and (old @reviews).get(sent.department) is some(was)
       and identical(review.sheets, was.sheets)
       and review.stage is :awaiting_applicant
       and not review.clock.is_running()
       and review.clock.used(signature.at) == was.clock.used(signature.at)
       and review.requests_made == was.requests_made + 1
-      and review.withdrew_just(was, objection.withdraws)
+      and review.withdrew_just(was, sent.withdraws)
   }
 
   claim every other: DepartmentName {
-    other == objection.department or identical(@reviews.get(other), (old @reviews).get(other))
+    other == sent.department or identical(@reviews.get(other), (old @reviews).get(other))
   }
 
   claim every each, _ in @reviews {
-    each == objection.department or @keeps_decision(old self, each)
+    each == sent.department or @keeps_decision(old self, each)
   } by {
     untouched_keeps_decision(old self, self, each)
   }
@@ -632,14 +629,12 @@ fn Application.request_corrections(edit self, objection: Objection, signature: S
       every sheet: SheetNumber {
         not (old self).waits_for(each, open, sheet)
           or @waits_for(each, open, sheet)
-          or (each == objection.department
-            and objection.withdraws is some(numbers)
-            and numbers.has(open))
+          or (each == sent.department and sent.withdraws is some(numbers) and numbers.has(open))
       }
     }
   }
 
-  Objection { department, revisions, comment, withdraws } = objection
+  NewCorrectionsRequest { department, revisions, comment, withdraws } = sent
   @check_seen(department, revisions)
 
   edit review = @reviews[department]
@@ -649,21 +644,24 @@ fn Application.request_corrections(edit self, objection: Objection, signature: S
     fail Refusal.too_many_corrections
   }
 
-  review.request_corrections(Corrections(Set.of(revisions.keys()), comment, signature), withdrawn)
+  review.request_corrections(
+    CorrectionsRequest(Set.of(revisions.keys()), comment, signature),
+    withdrawn,
+  )
 }
 
-spec fn Application.allows_answer(self, explanation: Explanation) -> Bool {
-  @request(explanation.department, explanation.request) is some(request)
+spec fn Application.allows_answer(self, sent: NewAnswer) -> Bool {
+  @request(sent.department, sent.request) is some(request)
     and request.is_waiting()
     and request.answers.size < 3
-    and if explanation.sheets is some(cited) {
+    and if sent.sheets is some(cited) {
       every sheet in cited { @sheets.has(sheet) }
     } else {
       true
     }
 }
 
-spec fn adds_answer(was: [Answer], now: [Answer], sent: Explanation, signature: Signature) -> Bool {
+spec fn adds_answer(was: [Answer], now: [Answer], sent: NewAnswer, signature: Signature) -> Bool {
   now.size == was.size + 1
     and (every at, earlier in was { identical(now[at], earlier) })
     and now.last() is some(answer)
@@ -678,7 +676,7 @@ spec fn adds_answer(was: [Answer], now: [Answer], sent: Explanation, signature: 
 spec fn Application.has_answered(
   self,
   was: Application,
-  sent: Explanation,
+  sent: NewAnswer,
   signature: Signature,
 ) -> Bool {
   opaque
@@ -690,10 +688,10 @@ spec fn Application.has_answered(
     and adds_answer(asked.answers, answered.answers, sent, signature)
 }
 
-fn Application.answer(edit self, explanation: Explanation, signature: Signature) {
+fn Application.answer(edit self, sent: NewAnswer, signature: Signature) {
   require @permit is none
 
-  claim succeeds == (old self).allows_answer(explanation)
+  claim succeeds == (old self).allows_answer(sent)
   claim if fails { identical(self, old self) }
   claim every each, _ in @reviews { @keeps_decision(old self, each) } by {
     untouched_keeps_decision(old self, self, each)
@@ -702,10 +700,10 @@ fn Application.answer(edit self, explanation: Explanation, signature: Signature)
   claim keeps_records(old @reviews, @reviews)
   claim ends_none(old @reviews, @reviews)
   claim if succeeds {
-    @changed_just(old self, explanation.department, explanation.request, signature.at)
+    @changed_just(old self, sent.department, sent.request, signature.at)
   }
 
-  claim if succeeds { @has_answered(old self, explanation, signature) }
+  claim if succeeds { @has_answered(old self, sent, signature) }
   claim if succeeds { rejects_none(old @reviews, @reviews) }
   claim every each, was in old @reviews {
     @reviews.get(each) is some(review)
@@ -721,7 +719,7 @@ fn Application.answer(edit self, explanation: Explanation, signature: Signature)
     }
   }
 
-  Explanation { department, request: number, comment, sheets } = explanation
+  NewAnswer { department, request: number, comment, sheets } = sent
   request = @request(department, number) else fail Refusal.unknown_request
   if not request.is_waiting() { fail Refusal.already_answered }
 
@@ -811,7 +809,7 @@ fn Application.accept_answer(edit self, acceptance: Acceptance, now: Moment) {
 spec fn Application.has_rejected(
   self,
   was: Application,
-  sent: Rebuttal,
+  sent: NewRejection,
   signature: Signature,
 ) -> Bool {
   opaque
@@ -826,10 +824,10 @@ spec fn Application.has_rejected(
     })
 }
 
-fn Application.reject_answer(edit self, rebuttal: Rebuttal, signature: Signature) {
+fn Application.reject_answer(edit self, sent: NewRejection, signature: Signature) {
   require @permit is none
 
-  claim succeeds == (old self).awaits_ruling(rebuttal.department, rebuttal.request, rebuttal.answer)
+  claim succeeds == (old self).awaits_ruling(sent.department, sent.request, sent.answer)
   claim if fails { identical(self, old self) }
   claim every each, _ in @reviews { @keeps_decision(old self, each) } by {
     untouched_keeps_decision(old self, self, each)
@@ -838,11 +836,12 @@ fn Application.reject_answer(edit self, rebuttal: Rebuttal, signature: Signature
   claim keeps_records(old @reviews, @reviews)
   claim ends_none(old @reviews, @reviews)
   claim if succeeds {
-    @changed_just(old self, rebuttal.department, rebuttal.request, signature.at)
+    @changed_just(old self, sent.department, sent.request, signature.at)
   }
 
-  claim if succeeds { @has_rejected(old self, rebuttal, signature) }
-  claim if succeeds { only_rules_for(rebuttal.department, old @reviews, @reviews) }
+  claim if succeeds { @has_rejected(old self, sent, signature) }
+  claim if succeeds { rejects_only_for(sent.department, old @reviews, @reviews) }
+
   claim every each: DepartmentName {
     every open: Int {
       every sheet: SheetNumber {
@@ -851,7 +850,7 @@ fn Application.reject_answer(edit self, rebuttal: Rebuttal, signature: Signature
     }
   }
 
-  Rebuttal { department, request, answer, reason } = rebuttal
+  NewRejection { department, request, answer, reason } = sent
   _ = @answer_to_rule_on(department, request, answer)
   @reviews[department].reject_answer(request, Rejection { reason, signature })
 }
@@ -1097,18 +1096,18 @@ fn Application.charge(edit self, charge: Charge) {
   @fees.push(Fee(charge.description, charge.cents))
 }
 
-fn Application.pay(edit self, receipt: Receipt, signature: Signature) {
+fn Application.pay(edit self, sent: NewPayment, signature: Signature) {
   require @permit is none
 
-  edit fee = @fees.get(receipt.fee - 1) else fail Refusal.unknown_fee
-  fee.pay(Payment { cents: receipt.cents, reference: receipt.reference, signature })
+  edit fee = @fees.get(sent.fee - 1) else fail Refusal.unknown_fee
+  fee.pay(Payment { cents: sent.cents, reference: sent.reference, signature })
 }
 
-fn Application.waive(edit self, exemption: Exemption, signature: Signature) {
+fn Application.waive(edit self, sent: NewWaiver, signature: Signature) {
   require @permit is none
 
-  edit fee = @fees.get(exemption.fee - 1) else fail Refusal.unknown_fee
-  fee.waive(Waiver { reason: exemption.reason, signature })
+  edit fee = @fees.get(sent.fee - 1) else fail Refusal.unknown_fee
+  fee.waive(Waiver { reason: sent.reason, signature })
 }
 
 pub spec fn Application.is_unassigned(self, number: SheetNumber) -> Bool {

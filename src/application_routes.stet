@@ -69,18 +69,18 @@ fn list_corrections(
   })
 }
 
-data NewApplication is Json { address: Label, description: Remark, sheets: Drawings }
+data ApplicationBody is Json { address: Label, description: Remark, sheets: Drawings }
 
-fn submit(caller: SignedIn<Text>, request: Request, new: NewApplication) -> Response {
+fn submit(caller: SignedIn<Text>, request: Request, new: ApplicationBody) -> Response {
   database.write(request, caller, (state, tx) => {
     (id, application) = state.submit(edit tx, new.address, new.description, new.sheets)
     http.json_of(201, views.in_full(state, id, application, tx.now))
   })
 }
 
-data NewSheets is Json { sheets: Drawings }
+data SheetsBody is Json { sheets: Drawings }
 
-fn revise(caller: SignedIn<Text>, request: Request, id: Str, new: NewSheets) -> Response {
+fn revise(caller: SignedIn<Text>, request: Request, id: Str, new: SheetsBody) -> Response {
   act(caller, request, id, :submit_sheets(Submission { sheets: new.sheets }))
 }
 

@@ -3,7 +3,8 @@ import ./sheet
 import ./plans { plan_for_fire }
 import ./scenes {
   expect_refused, withdraw_as, applicant, application_body, clerk, drawings, reviewer,
-  apply_for_permit, approve_as, assign_sheets, issue, object_as, send_sheets, with_server,
+  apply_for_permit, approve_as, assign_sheets, issue, request_corrections_as, send_sheets,
+  with_server,
 }
 
 with scenarios
@@ -95,7 +96,7 @@ test "the history keeps earlier drawings and comments, and leaves out what was r
     (ann, fire) = (applicant("ann"), reviewer("fire"))
     path = apply_for_permit(ann, ["A1"])
     _ = assign_sheets(path, "fire", ["A1"])
-    _ = object_as(fire, path, "fire", `{"A1":1}`)
+    _ = request_corrections_as(fire, path, "fire", `{"A1":1}`)
     expect issue(path).status() == 409
     _ = send_sheets(ann, path, ["A1"], 2)
     _ = approve_as(fire, path, "fire", `{"A1":2}`)

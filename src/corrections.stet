@@ -17,7 +17,7 @@ pub data Answer {
   rejection: Rejection? = none,
 }
 
-pub data Corrections {
+pub data CorrectionsRequest {
   // Each sheet that it named, and whether the applicant has yet to revise it. With a second set for
   // those, the largest application would be more than one change may write.
   sheets: Map<SheetNumber, Bool>,
@@ -26,18 +26,23 @@ pub data Corrections {
   answers: List<Answer> = [],  // They're numbered from 1.
 }
 
-pub Corrections is store.Row {
+pub CorrectionsRequest is store.Row {
   version = 2
 
   // The sheets that were still outstanding are taken as those that it named.
-  fn upgrade(take old: CorrectionsV1) -> Corrections {
-    Corrections(old.outstanding, old.comment, old.signature)
+  fn upgrade(take old: CorrectionsRequestV1) -> CorrectionsRequest {
+    CorrectionsRequest(old.outstanding, old.comment, old.signature)
   }
 }
 
 // A request as it was saved when it forgot each sheet that was no longer outstanding.
-pub data CorrectionsV1 { outstanding: Set<SheetNumber>, comment: Remark, signature: Signature }
-pub CorrectionsV1 is store.Row
+pub data CorrectionsRequestV1 {
+  outstanding: Set<SheetNumber>,
+  comment: Remark,
+  signature: Signature,
+}
+
+pub CorrectionsRequestV1 is store.Row
 
 pub type Ending = accepted | revised | withdrawn | removed
 
@@ -45,16 +50,16 @@ pub type Ending = accepted | revised | withdrawn | removed
 pub data End { ending: Ending, signature: Signature }
 
 // `request` is as it was just before its end.
-pub data Ended { request: Frozen<Corrections>, end: End }
+pub data Ended { request: Frozen<CorrectionsRequest>, end: End }
 
 // By application, department and number.
 pub type EndedRequests = store.Table<(Text, Text, Int), Ended>
 
-pub fn Corrections.new(
+pub fn CorrectionsRequest.new(
   named: Set<SheetNumber>,
   comment: Remark,
   signature: Signature,
-) -> Corrections {
+) -> CorrectionsRequest {
   claim every sheet: SheetNumber {
     result.sheets.get(sheet) == if named.has(sheet) { some(true) } else { none }
   }
@@ -62,26 +67,28 @@ pub fn Corrections.new(
   var sheets = Map<SheetNumber, Bool>()
   for sheet in named { sheets[sheet] = true }
 
-  Corrections { sheets, comment, signature }
+  CorrectionsRequest { sheets, comment, signature }
 }
 
 // Whether the next move is the applicant's.
-pub fn Corrections.is_waiting(self) -> Bool {
+pub fn CorrectionsRequest.is_waiting(self) -> Bool {
   answer = @answers.last() else return true
   answer.rejection is not none
 }
 
-pub fn Corrections.is_outstanding(self, sheet: SheetNumber) -> Bool { @sheets.get(sheet) == true }
+pub fn CorrectionsRequest.is_outstanding(self, sheet: SheetNumber) -> Bool {
+  @sheets.get(sheet) == true
+}
 
 // Whether any of its outstanding sheets passes the test.
-pub fn Corrections.any_outstanding(self, test: fn(SheetNumber) -> Bool) -> Bool {
+pub fn CorrectionsRequest.any_outstanding(self, test: fn(SheetNumber) -> Bool) -> Bool {
   claim result == any sheet, is_outstanding in @sheets { is_outstanding and test(sheet) }
 
   @sheets.any((sheet, is_outstanding) => is_outstanding and test(sheet))
 }
 
 // The same request, with only those of its outstanding sheets still outstanding that are wanted.
-pub fn Corrections.narrowed(self, is_wanted: fn(SheetNumber) -> Bool) -> Corrections {
+pub fn CorrectionsRequest.narrowed(self, is_wanted: fn(SheetNumber) -> Bool) -> CorrectionsRequest {
   claim result.comment == @comment and result.signature == @signature
   claim identical(result.answers, @answers)
   claim every sheet: SheetNumber {
@@ -98,12 +105,12 @@ pub fn Corrections.narrowed(self, is_wanted: fn(SheetNumber) -> Bool) -> Correct
 }
 
 // Whether this is the request `was`, apart from its answers.
-pub spec fn Corrections.asks_the_same(self, was: Corrections) -> Bool {
+pub spec fn CorrectionsRequest.asks_the_same(self, was: CorrectionsRequest) -> Bool {
   identical(@sheets, was.sheets) and @comment == was.comment and @signature == was.signature
 }
 
 // Whether this has all of the words that `was` had, in the request, its answers and their rulings.
-pub spec fn Corrections.keeps_records_of(self, was: Corrections) -> Bool {
+pub spec fn CorrectionsRequest.keeps_records_of(self, was: CorrectionsRequest) -> Bool {
   @comment == was.comment
     and @signature == was.signature
     and (every sheet: SheetNumber { @sheets.has(sheet) == was.sheets.has(sheet) })

@@ -4,15 +4,15 @@ import server/scenarios { Reply, TestClient, day, move_clock }
 import ./plans { Plan, plan_with_freds_request }
 import ./scenes {
   expect_refused, answer_as, request_path, applicant, application_body, apply_for_permit,
-  approve_as, assign_sheets, days_used, drawings, issue, object_as, reviewer, send_sheets,
-  send_versions, with_server, withdraw_as,
+  approve_as, assign_sheets, days_used, drawings, issue, request_corrections_as, reviewer,
+  send_sheets, send_versions, with_server, withdraw_as,
 }
 
 with scenarios
 
 test "a request remembers the sheets that it named, in order, once they aren't outstanding" {
   named: List<SheetNumber> = ["B", "A", "C"]
-  request = Corrections(Set.of(named), "No.", Signature { by: "fred", at: Moment.epoch() })
+  request = CorrectionsRequest(Set.of(named), "No.", Signature { by: "fred", at: Moment.epoch() })
     .narrowed(sheet => sheet != "B")
     .narrowed(sheet => sheet != "C")
 
@@ -169,7 +169,7 @@ test "a review has at most 20 open requests" {
 
     // Another department has its own numbers, and its own limit.
     _ = assign_sheets(plan.path, "zoning", ["A-1"])
-    zoned = object_as(plan.zoe, plan.path, "zoning", sheet)
+    zoned = request_corrections_as(plan.zoe, plan.path, "zoning", sheet)
     expect zoned.int_at("reviews.zoning.corrections.requests.0.number") == 1
 
     revised = send_sheets(plan.ann, plan.path, ["A-1"], 2)

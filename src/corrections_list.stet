@@ -2,13 +2,13 @@
 // those that have ended are in a table, so the store can't cut its pages.
 import server/store
 import ./application { Application }
-import ./corrections { Corrections, End }
+import ./corrections { CorrectionsRequest, End }
 import ./paging { Paging }
 
 // A department's name and a request's number, which is the list's order.
 pub type Place = (Text, Int)
 
-pub data Listed { place: Place, request: Frozen<Corrections>, end: End? }
+pub data Listed { place: Place, request: Frozen<CorrectionsRequest>, end: End? }
 
 fn cursor(id: Str, place: Place) -> Text { "{id}.{place.0}.{place.1}" }
 

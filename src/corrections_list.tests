@@ -1,7 +1,7 @@
 import server/scenarios { kill, start }
 import ./scenes {
-  applicant, apply_for_permit, approve_as, assign_sheets, clerk, listed, object_as, reviewer,
-  send_sheets, with_server,
+  applicant, apply_for_permit, approve_as, assign_sheets, clerk, listed, request_corrections_as,
+  reviewer, send_sheets, with_server,
 }
 
 with scenarios
@@ -13,8 +13,8 @@ test "an ended request is listed with all that it named, after the step that end
     _ = assign_sheets(path, "fire", ["A1", "A2", "A3"])
     expect ann.get("{path}/corrections").body == `{"requests":[]}`
 
-    asked = object_as(fire, path, "fire", `{"A2":1,"A1":1}`)
-    _ = object_as(fire, path, "fire", `{"A1":1,"A3":1}`)
+    asked = request_corrections_as(fire, path, "fire", `{"A2":1,"A1":1}`)
+    _ = request_corrections_as(fire, path, "fire", `{"A1":1,"A3":1}`)
     _ = send_sheets(ann, path, ["A1"], 2)
     requested = asked.json_at("reviews.fire.corrections.requested")
     expect ann.get("{path}/corrections").json_at("requests.0")
@@ -23,8 +23,8 @@ test "an ended request is listed with all that it named, after the step that end
 
     _ = assign_sheets(path, "fire", ["A1", "A3"], "It's zoning's.")
     _ = send_sheets(ann, path, ["A3"], 2)
-    _ = object_as(fire, path, "fire", `{"A1":2}`)
-    _ = object_as(fire, path, "fire", `{"A1":2}`, [3])
+    _ = request_corrections_as(fire, path, "fire", `{"A1":2}`)
+    _ = request_corrections_as(fire, path, "fire", `{"A1":2}`, [3])
     _ = approve_as(fire, path, "fire", `{"A1":2,"A3":2}`, [4])
     kill()
     start([])
@@ -50,7 +50,7 @@ test "the pages have each request once, by department name and then number" {
       for path in paths {
         _ = assign_sheets(path, department, ["A1", "A2"])
         for number in 1..=11 {
-          _ = object_as(
+          _ = request_corrections_as(
             asker,
             path,
             department,
@@ -90,7 +90,7 @@ test "the list has the same readers as the history" {
     (ann, fire) = (applicant("ann"), reviewer("fire"))
     path = apply_for_permit(ann, ["A1"])
     _ = assign_sheets(path, "fire", ["A1"])
-    _ = object_as(fire, path, "fire", `{"A1":1}`)
+    _ = request_corrections_as(fire, path, "fire", `{"A1":1}`)
     list = "{path}/corrections"
     for reader in [ann, fire, clerk()] { expect listed(reader.get(list)) == ["fire 1 waiting"] }
 

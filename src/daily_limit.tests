@@ -5,8 +5,8 @@ import server/scenarios { Reply, TestClient, kill, move_clock, start }
 import ./plans { plan_for_fire }
 import ./scenes {
   applicant, application_body, apply_for_permit, approve_as, assign_sheets, clerk, drawings,
-  expect_over_quota, object_as, register_applicant, reviewer, send_sheets, submit, with_server,
-  with_token,
+  expect_over_quota, request_corrections_as, register_applicant, reviewer, send_sheets, submit,
+  with_server, with_token,
 }
 
 with scenarios
@@ -73,7 +73,13 @@ test "a clock that's behind is refused before the daily limit, which goes by tha
 
 // Makes fire's request with this number, which withdraws the one before it.
 fn ask(asker: TestClient, path: Str, number: Int) -> Reply {
-  object_as(asker, path, "fire", `{"A-1":1}`, if number == 1 { [] } else { [number - 1] })
+  request_corrections_as(
+    asker,
+    path,
+    "fire",
+    `{"A-1":1}`,
+    if number == 1 { [] } else { [number - 1] },
+  )
 }
 
 // Returns the path of a new application, whose only sheet is fire's.
@@ -91,7 +97,8 @@ test "a reviewer makes 1,000 requests in a UTC day across applications, and can 
     (fred, fay) = (reviewer("fire"), reviewer("fire"))
     (first, second) = (application_for_fire(), application_for_fire())
     for number in 1..=600 { expect ask(fred, first, number).status() == 200 }
-    expect object_as(fred, first, "fire", `{"A-1":2}`).text_at("error") == "out_of_date"
+    expect request_corrections_as(fred, first, "fire", `{"A-1":2}`).text_at("error")
+      == "out_of_date"
     for number in 1..=400 { expect ask(fred, second, number).status() == 200 }
 
     expect_limited(ask(fred, second, 401))
@@ -110,12 +117,13 @@ test "of three requests at once, just the 1,000th is saved, and a repeat doesn't
     keyed = fred.with_header("idempotency-key", "once")
     for _ in 0..2 { expect ask(keyed, paths[0], 999).int_at(open_request) == 999 }
 
-    replies = tasks.map_index(3, at => object_as(fred, paths[at], "fire", `{"A-1":1}`))
+    replies = tasks.map_index(3, at => request_corrections_as(fred, paths[at], "fire", `{"A-1":1}`))
     expect replies.map(reply => reply.status()).sorted() == [200, 429, 429]
 
     // The limit is only for a request that would be saved.
     expect ask(keyed, paths[0], 999).status() == 200
-    expect object_as(fred, paths[0], "fire", `{"A-1":2}`).text_at("error") == "out_of_date"
+    expect request_corrections_as(fred, paths[0], "fire", `{"A-1":2}`).text_at("error")
+      == "out_of_date"
 
     kill()
     start([])

@@ -24,10 +24,10 @@ fn list(_: SignedIn<Text>, request: Request) -> DepartmentList {
   })
 }
 
-data Allowance is Json { review_days: ReviewDays }
+data DepartmentBody is Json { review_days: ReviewDays }
 
 // Adds a department, or changes its allowed days.
-fn set_up(clerk: Staff<Text>, request: Request, name: Str, allowance: Allowance) -> Response {
+fn set_up(clerk: Staff<Text>, request: Request, name: Str, allowance: DepartmentBody) -> Response {
   valid_name = error.check_field(
     "name",
     DepartmentName.of(name),

@@ -3,7 +3,7 @@ import json { Json }
 import server/http { Request, Response, Staff }
 import server/verbs { Verbs }
 import ./acting { act_as_clerk }
-import ./action { Charge, FeeNumber, Exemption, Receipt }
+import ./action { Charge, FeeNumber, NewWaiver, NewPayment }
 import ./fee { Cents }
 import ./words { Label, Remark }
 
@@ -13,33 +13,39 @@ pub fn add_routes(edit router: http.Router<Text>) {
   router.write("POST /applications/:id/fees/:fee/waiver", waive)
 }
 
-data NewFee is Json { description: Label, cents: Cents }
+data ChargeBody is Json { description: Label, cents: Cents }
 
-fn charge(clerk: Staff<Text>, request: Request, id: Str, new: NewFee) -> Response {
+fn charge(clerk: Staff<Text>, request: Request, id: Str, new: ChargeBody) -> Response {
   act_as_clerk(clerk, request, id, :charge(Charge {
     description: new.description,
     cents: new.cents,
   }))
 }
 
-data NewPayment is Json { cents: Cents, reference: Label }
+data PaymentBody is Json { cents: Cents, reference: Label }
 
-fn pay(clerk: Staff<Text>, request: Request, id: Str, fee: FeeNumber, new: NewPayment) -> Response {
-  act_as_clerk(clerk, request, id, :pay(Receipt {
+fn pay(
+  clerk: Staff<Text>,
+  request: Request,
+  id: Str,
+  fee: FeeNumber,
+  new: PaymentBody,
+) -> Response {
+  act_as_clerk(clerk, request, id, :pay(NewPayment {
     fee,
     cents: new.cents,
     reference: new.reference,
   }))
 }
 
-data NewWaiver is Json { reason: Remark }
+data WaiverBody is Json { reason: Remark }
 
 fn waive(
   clerk: Staff<Text>,
   request: Request,
   id: Str,
   fee: FeeNumber,
-  new: NewWaiver,
+  new: WaiverBody,
 ) -> Response {
-  act_as_clerk(clerk, request, id, :waive(Exemption { fee, reason: new.reason }))
+  act_as_clerk(clerk, request, id, :waive(NewWaiver { fee, reason: new.reason }))
 }

@@ -4,8 +4,8 @@ import server/scenarios { Reply, TestClient, anonymous, day, move_clock }
 import server/two_worlds
 import ./scenes {
   accept_as, answer_as, reject_as, request_path, applicant, application_body, apply_for_permit,
-  approve_as, assign_sheets, charge_fee, drawings, object_as, reviewer, send_sheets, with_server,
-  withdraw_as,
+  approve_as, assign_sheets, charge_fee, drawings, request_corrections_as, reviewer, send_sheets,
+  with_server, withdraw_as,
 }
 
 with scenarios
@@ -26,7 +26,7 @@ fn pry(outsider: TestClient, secret: Reply) {
   for version in [1, 2] { _ = send_sheets(outsider, path, ["A1"], version) }
   for number in ["A1", "Z9"] { _ = withdraw_as(outsider, path, number) }
   for department in ["fire", "zoning"] {
-    _ = object_as(outsider, path, department, `{"A1":1}`)
+    _ = request_corrections_as(outsider, path, department, `{"A1":1}`)
     _ = answer_as(outsider, request_path(path, department, 1))
     _ = accept_as(outsider, request_path(path, department, 1), 1)
     _ = reject_as(outsider, request_path(path, department, 1), 1)
@@ -50,7 +50,7 @@ test "an applicant can't tell that another has applied" {
     secret = worlds.secretly(owner: ann, outsiders: [bo, anonymous()], () => {
       path = apply_for_permit(ann, ["A1"])
       _ = assign_sheets(path, "fire", ["A1"])
-      _ = object_as(fire, path, "fire", `{"A1":1}`)
+      _ = request_corrections_as(fire, path, "fire", `{"A1":1}`)
       charge_fee(path, 500)
     })
 

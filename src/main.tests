@@ -5,8 +5,8 @@ import server/request_search
 import server/scenarios { anonymous, checkpoint, fill_in_path, served_routes }
 import ./scenes {
   accept_as, answer_as, reject_as, request_path, apply_for_permit, approve_as, assign_sheets,
-  charge_fee, clerk, issue, object_as, pay_fee, reviewer, send_sheets, waive_fee, with_server,
-  withdraw_as,
+  charge_fee, clerk, issue, request_corrections_as, pay_fee, reviewer, send_sheets, waive_fee,
+  with_server, withdraw_as,
 }
 
 with scenarios
@@ -23,12 +23,12 @@ fn set_up_customer(name: Str) -> Customer {
     path = apply_for_permit(applicant, ["A1", "A2", "A3"], address: "{name} Street")
     _ = withdraw_as(applicant, path, "A3")
     _ = assign_sheets(path, "fire", ["A1", "A2"])
-    _ = object_as(fire, path, "fire", `{"A1":1}`)
+    _ = request_corrections_as(fire, path, "fire", `{"A1":1}`)
     _ = answer_as(applicant, request_path(path, "fire", 1), ["A2"])
     _ = reject_as(fire, request_path(path, "fire", 1), 1)
     _ = answer_as(applicant, request_path(path, "fire", 1))
     _ = accept_as(fire, request_path(path, "fire", 1), 2)
-    _ = object_as(fire, path, "fire", `{"A1":1}`)
+    _ = request_corrections_as(fire, path, "fire", `{"A1":1}`)
     _ = send_sheets(applicant, path, ["A1", "A2"], 2)
     _ = charge_fee(path, 2)
     _ = pay_fee(path, 1, 1, "R1")

@@ -5,8 +5,8 @@ import time
 import server/scenarios { Reply, TestClient, day, kill, move_clock, start }
 import ./scenes {
   accept_as, answer_as, reject_as, request_path, applicant, apply_for_permit, approve_as,
-  assign_sheets, charge_fee, clerk, days_used, issue, object_as, pay_fee, reviewer, send_versions,
-  set_review_days, waive_fee, with_server, withdraw_as,
+  assign_sheets, charge_fee, clerk, days_used, issue, request_corrections_as, pay_fee, reviewer,
+  send_versions, set_review_days, waive_fee, with_server, withdraw_as,
 }
 
 with scenarios
@@ -46,7 +46,7 @@ type Move =
   | assign(Office, List<Page>, Reason)
   | approve(Office, Withdrawal)
   | approve_stale(Office)
-  | object(Office, Page, Page, Withdrawal)
+  | request_corrections(Office, Page, Page, Withdrawal)
   | answer(Office, Few, List<Page>)  // a request's number, and the cited pages
   | accept(Office, Few, Slip)
   | reject(Office, Few)
@@ -180,7 +180,7 @@ fn Plan.follow(edit self, move: Move) -> Bool {
       desk.end(desk.numbers(withdrawal), "withdrawn")
     }
     :approve_stale(_) => return false
-    :object(office, one, other, withdrawal) => {
+    :request_corrections(office, one, other, withdrawal) => {
       edit desk = @desks[Int(office)]
       if not (desk.pages.has(one) and desk.pages.has(other)) { return false }
       left = desk.left_after(withdrawal) else return false
@@ -306,9 +306,15 @@ fn Client.send(self, site: Site, plan: Plan, move: Move, reference: Str) -> Bool
       seen = plan.revisions(desk.pages, back: 1)
       approve_as(@reviewers[Int(office)], path, office.name, seen, desk.numbers(:every_open))
     }
-    :object(office, one, other, withdrawal) => {
+    :request_corrections(office, one, other, withdrawal) => {
       numbers = plan.desks[Int(office)].numbers(withdrawal)
-      object_as(@reviewers[Int(office)], path, office.name, plan.revisions([one, other]), numbers)
+      request_corrections_as(
+        @reviewers[Int(office)],
+        path,
+        office.name,
+        plan.revisions([one, other]),
+        numbers,
+      )
     }
     :answer(office, number, pages) => {
       cited = Page.all.filter(page => pages.has(page)).map(page => page.number)
@@ -546,10 +552,10 @@ fn opening(site: Site) -> List<Move> {
       :revise(Sent { first: 0, second: 0, third: 1 }),
       :withdraw_page(:third),
     ]
-    :garage =>
-      assignments + [:object(:fire, :first, :second, :nothing), :approve(:zoning, :nothing)]
-    :shed =>
-      assignments + [:object(:zoning, :second, :second, :nothing), :answer(:zoning, 1, [:second])]
+    :garage => assignments
+      + [:request_corrections(:fire, :first, :second, :nothing), :approve(:zoning, :nothing)]
+    :shed => assignments
+      + [:request_corrections(:zoning, :second, :second, :nothing), :answer(:zoning, 1, [:second])]
   }
 }
 

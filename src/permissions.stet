@@ -4,10 +4,10 @@
 // access.stet refuses the wrong caller first. This is for the day that a route gets past it, so it
 // shares no code with that file.
 import ./application { Application }
-import ./corrections { Corrections, EndedRequests }
+import ./corrections { CorrectionsRequest, EndedRequests }
 import ./department { DepartmentName }
 import ./record_of_requests {
-  holds_ended, keeps_answers, keeps_records, only_rules_for, rejects_none,
+  holds_ended, keeps_answers, keeps_records, rejects_only_for, rejects_none,
 }
 import ./review { Review }
 import ./sheet { SheetNumber }
@@ -97,7 +97,7 @@ fn decides_for_no_other(author: Author, was: Application, now: Application) -> B
 pub fn answers_for_no_other(author: Author, was: Application, now: Application) -> Bool {
   claim if keeps_answers(was.reviews, now.reviews) { result }
   claim if author.id == was.applicant and rejects_none(was.reviews, now.reviews) { result }
-  claim if author.department is some(own) and only_rules_for(own, was.reviews, now.reviews) {
+  claim if author.department is some(own) and rejects_only_for(own, was.reviews, now.reviews) {
     result
   }
 
@@ -187,7 +187,7 @@ pub fn keeps_requests(was: Application, now: Application, id: Str, ended: EndedR
   }))
 }
 
-fn keeps_words(was: Corrections, now: Corrections) -> Bool {
+fn keeps_words(was: CorrectionsRequest, now: CorrectionsRequest) -> Bool {
   claim result == now.keeps_records_of(was)
 
   now.comment == was.comment

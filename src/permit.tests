@@ -4,7 +4,7 @@ import server/scenarios { TestClient, kill, start }
 import ./plans { Plan, plan_for_fire, submitted_plan }
 import ./scenes {
   expect_refused, applicant, apply_for_permit, approve_as, assign_sheets, charge_fee, clerk, issue,
-  object_as, pay_fee, reviewer, send_sheets, waive_fee, with_server,
+  request_corrections_as, pay_fee, reviewer, send_sheets, waive_fee, with_server,
 }
 
 with scenarios
@@ -46,14 +46,14 @@ test "a permit waits for every sheet, every approval and every fee" {
   })
 }
 
-test "a late revision, sheet or objection holds the permit again" {
+test "a late revision, sheet or request for corrections holds the permit again" {
   with_server(() => {
     Plan { path, ann, fred, .. } = plan_that_is_ready()
     _ = send_sheets(ann, path, ["A1"], 2)
     expect_withheld(path, "approvals_outstanding")
 
     _ = approve_as(fred, path, "fire", `{"A1":2}`)
-    _ = object_as(fred, path, "fire", `{"A1":2}`)
+    _ = request_corrections_as(fred, path, "fire", `{"A1":2}`)
     expect_withheld(path, "approvals_outstanding")
 
     _ = approve_as(fred, path, "fire", `{"A1":2}`, withdraws: [1])
@@ -71,7 +71,7 @@ test "only a clerk issues a permit, and nothing changes afterward" {
     for reply in [
       issue(path),
       send_sheets(ann, path, ["A1"], 2),
-      object_as(fred, path, "fire", `{"A1":1}`),
+      request_corrections_as(fred, path, "fire", `{"A1":1}`),
       assign_sheets(path, "fire", []),
       charge_fee(path, 500),
     ] {

@@ -1,7 +1,7 @@
 // One application and the people who work on it, for the tests that take it through the routes.
 import json
 import server/scenarios { Reply, TestClient, day, move_clock }
-import ./scenes { applicant, apply_for_permit, assign_sheets, object_as, reviewer }
+import ./scenes { applicant, apply_for_permit, assign_sheets, request_corrections_as, reviewer }
 
 // Ann is the applicant. Fred and Gina both review for fire, and Zoe for zoning.
 pub data Plan { path: Text, ann: TestClient, fred: TestClient, gina: TestClient, zoe: TestClient }
@@ -36,7 +36,7 @@ pub fn Plan.ask(
   comment: Str,
   withdraws: List<Int> = [],
 ) -> Reply {
-  object_as(asker, @path, "fire", revisions, withdraws, comment)
+  request_corrections_as(asker, @path, "fire", revisions, withdraws, comment)
 }
 
 // Ann sends a sheet with the hash that it first had, and with this title or link if there is one.

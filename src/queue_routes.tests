@@ -1,8 +1,8 @@
 import server/scenarios { TestClient, day, kill, move_clock, start }
 import ./plans { plan_for_fire }
 import ./scenes {
-  applicant, apply_for_permit, approve_as, assign_sheets, clerk, object_as, reviewer, send_sheets,
-  set_review_days, with_server,
+  applicant, apply_for_permit, approve_as, assign_sheets, clerk, request_corrections_as, reviewer,
+  send_sheets, set_review_days, with_server,
 }
 
 with scenarios
@@ -23,7 +23,7 @@ test "a review is overdue once its own clock passes its department's days" {
     for department in ["fire", "zoning"] { _ = assign_sheets(path, department, ["A1"]) }
 
     move_clock(day * 9)
-    _ = object_as(fire, path, "fire", `{"A1":1}`)
+    _ = request_corrections_as(fire, path, "fire", `{"A1":1}`)
     move_clock(day * 6 - 1m)
     expect overdue() == []
     move_clock(2m)

@@ -1,6 +1,6 @@
 // How a step may change the record of an application's requests for corrections. Nothing here runs:
 // the steps claim these, and the rules on a save are proved from them.
-import ./corrections { Corrections, EndedRequests }
+import ./corrections { CorrectionsRequest, EndedRequests }
 import ./department { DepartmentName }
 import ./review { Review }
 
@@ -10,7 +10,7 @@ pub spec fn request_in(
   reviews: Reviews,
   department: DepartmentName,
   number: Int,
-) -> Frozen<Corrections>? {
+) -> Frozen<CorrectionsRequest>? {
   review = try reviews.get(department)
   review.requests.get(number)
 }
@@ -63,7 +63,7 @@ pub spec fn rejects_none(was: Reviews, now: Reviews) -> Bool {
 }
 
 // Whether no answer is added, and only this department's are changed.
-pub spec fn only_rules_for(ruling: DepartmentName, was: Reviews, now: Reviews) -> Bool {
+pub spec fn rejects_only_for(ruling: DepartmentName, was: Reviews, now: Reviews) -> Bool {
   opaque
   every department: DepartmentName {
     every number: Int {

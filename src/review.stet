@@ -1,6 +1,6 @@
 // One department's review of one application.
 import server/store
-import ./corrections { Answer, Corrections, CorrectionsV1, Rejection }
+import ./corrections { Answer, CorrectionsRequest, CorrectionsRequestV1, Rejection }
 import ./review_clock { ReviewClock }
 import ./sheet { Revision, SheetNumber }
 import ./signature { Signature }
@@ -11,7 +11,7 @@ pub data Approval { revisions: Map<SheetNumber, Revision>, signature: Signature 
 
 // A review's open requests for corrections, by number, oldest first. They can be most of an
 // application, so its copies share them.
-pub type Requests = Map<Int, Frozen<Corrections>>
+pub type Requests = Map<Int, Frozen<CorrectionsRequest>>
 
 pub type Stage =
   | in_review
@@ -48,7 +48,8 @@ pub Review is store.Row {
   fn upgrade(take old: ReviewV1) -> Review {
     var requests = Requests()
     if old.stage is :awaiting_applicant(request) {
-      requests[1] = Frozen.of(Corrections(request.outstanding, request.comment, request.signature))
+      requests[1] =
+        Frozen.of(CorrectionsRequest(request.outstanding, request.comment, request.signature))
     }
 
     stage: Stage = match old.stage {
@@ -73,7 +74,11 @@ type ReviewV1 { sheets: Set<SheetNumber>, stage: StageV1, clock: ReviewClock }
 
 pub ReviewV1 is store.Row
 
-type StageV1 = in_review | awaiting_applicant(CorrectionsV1) | approved(Approval) | not_required
+type StageV1 =
+  | in_review
+  | awaiting_applicant(CorrectionsRequestV1)
+  | approved(Approval)
+  | not_required
 
 pub fn Review.new() -> Review {
   Review {
@@ -209,8 +214,8 @@ fn clock_for(stage: Stage, take clock: ReviewClock, now: Moment) -> ReviewClock 
 }
 
 spec fn is_left_of(
-  left: Corrections,
-  asked: Corrections,
+  left: CorrectionsRequest,
+  asked: CorrectionsRequest,
   is_wanted: fn(SheetNumber) -> Bool,
 ) -> Bool {
   left.comment == asked.comment
@@ -276,7 +281,7 @@ pub fn Review.approve(edit self, approval: Approval) {
 }
 
 // Adds a request to those that are open and aren't `withdrawn`. This ends an approval.
-pub fn Review.request_corrections(edit self, request: Corrections, withdrawn: Set<Int>) {
+pub fn Review.request_corrections(edit self, request: CorrectionsRequest, withdrawn: Set<Int>) {
   proved require request.answers.is_empty() and not request.sheets.is_empty()
   proved require every sheet, is_outstanding in request.sheets {
     is_outstanding and @sheets.has(sheet)

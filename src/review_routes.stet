@@ -4,7 +4,9 @@ import json { Json }
 import server/http { Request, Response, SignedIn, Staff }
 import server/verbs { Verbs }
 import ./acting { act, act_as_clerk }
-import ./action { Acceptance, Assignment, Explanation, Objection, Rebuttal, SignOff }
+import ./action {
+  Acceptance, Assignment, NewAnswer, NewCorrectionsRequest, NewRejection, NewApproval,
+}
 import ./corrections { Cited }
 import ./department { DepartmentName }
 import ./sheet { Revisions, SheetNumber }
@@ -19,14 +21,14 @@ pub fn add_routes(edit router: http.Router<Text>) {
   router.write("POST /applications/:id/reviews/:department/corrections/:number/rejection", reject)
 }
 
-data SheetList is Json { sheets: Set<SheetNumber>, reason: Remark? }
+data AssignmentBody is Json { sheets: Set<SheetNumber>, reason: Remark? }
 
 fn assign(
   clerk: Staff<Text>,
   request: Request,
   id: Str,
   department: DepartmentName,
-  list: SheetList,
+  list: AssignmentBody,
 ) -> Response {
   act(http.caller_of_staff(clerk), request, id, :assign(Assignment {
     department,
@@ -35,34 +37,34 @@ fn assign(
   }))
 }
 
-data NewApproval is Json { revisions: Revisions, withdraws: Set<Int>? }
+data ApprovalBody is Json { revisions: Revisions, withdraws: Set<Int>? }
 
 fn approve(
   caller: SignedIn<Text>,
   request: Request,
   id: Str,
   department: DepartmentName,
-  new: NewApproval,
+  new: ApprovalBody,
 ) -> Response {
-  NewApproval { revisions, withdraws } = new
-  act(caller, request, id, :approve(SignOff { department, revisions, withdraws }))
+  ApprovalBody { revisions, withdraws } = new
+  act(caller, request, id, :approve(NewApproval { department, revisions, withdraws }))
 }
 
-data NewCorrections is Json { revisions: Revisions, comment: Remark, withdraws: Set<Int>? }
+data CorrectionsRequestBody is Json { revisions: Revisions, comment: Remark, withdraws: Set<Int>? }
 
 fn request_corrections(
   caller: SignedIn<Text>,
   request: Request,
   id: Str,
   department: DepartmentName,
-  new: NewCorrections,
+  new: CorrectionsRequestBody,
 ) -> Response {
-  NewCorrections { revisions, comment, withdraws } = new
-  objection = Objection { department, revisions, comment, withdraws }
-  act(caller, request, id, :request_corrections(objection))
+  CorrectionsRequestBody { revisions, comment, withdraws } = new
+  sent = NewCorrectionsRequest { department, revisions, comment, withdraws }
+  act(caller, request, id, :request_corrections(sent))
 }
 
-data NewAnswer is Json { comment: Remark, sheets: Cited? }
+data AnswerBody is Json { comment: Remark, sheets: Cited? }
 
 fn answer(
   caller: SignedIn<Text>,
@@ -70,13 +72,13 @@ fn answer(
   id: Str,
   department: DepartmentName,
   number: Int,
-  new: NewAnswer,
+  new: AnswerBody,
 ) -> Response {
-  NewAnswer { comment, sheets } = new
-  act(caller, request, id, :answer(Explanation { department, request: number, comment, sheets }))
+  AnswerBody { comment, sheets } = new
+  act(caller, request, id, :answer(NewAnswer { department, request: number, comment, sheets }))
 }
 
-data NewAcceptance is Json { answer: Int, revisions: Revisions? }
+data AcceptanceBody is Json { answer: Int, revisions: Revisions? }
 
 fn accept(
   caller: SignedIn<Text>,
@@ -84,7 +86,7 @@ fn accept(
   id: Str,
   department: DepartmentName,
   number: Int,
-  new: NewAcceptance,
+  new: AcceptanceBody,
 ) -> Response {
   acceptance = Acceptance {
     department,
@@ -96,7 +98,7 @@ fn accept(
   act(caller, request, id, :accept_answer(acceptance))
 }
 
-data NewRejection is Json { answer: Int, reason: Remark }
+data RejectionBody is Json { answer: Int, reason: Remark }
 
 fn reject(
   caller: SignedIn<Text>,
@@ -104,8 +106,8 @@ fn reject(
   id: Str,
   department: DepartmentName,
   number: Int,
-  new: NewRejection,
+  new: RejectionBody,
 ) -> Response {
-  rebuttal = Rebuttal { department, request: number, answer: new.answer, reason: new.reason }
-  act(caller, request, id, :reject_answer(rebuttal))
+  sent = NewRejection { department, request: number, answer: new.answer, reason: new.reason }
+  act(caller, request, id, :reject_answer(sent))
 }

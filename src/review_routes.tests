@@ -1,7 +1,7 @@
 import server/scenarios { day, move_clock }
 import ./scenes {
-  applicant, apply_for_permit, approve_as, object_as, status_of, assign_sheets, clerk, days_used,
-  reviewer, with_server,
+  applicant, apply_for_permit, approve_as, request_corrections_as, status_of, assign_sheets, clerk,
+  days_used, reviewer, with_server,
 }
 
 with scenarios
@@ -62,7 +62,7 @@ test "a reviewer decides only for their own department" {
     for department in ["fire", "zoning"] { _ = assign_sheets(path, department, ["A1"]) }
     for other in [ann, zoning, clerk()] {
       expect approve_as(other, path, "fire", `{"A1":1}`).status() == 403
-      expect object_as(other, path, "fire", `{"A1":1}`).status() == 403
+      expect request_corrections_as(other, path, "fire", `{"A1":1}`).status() == 403
     }
 
     expect approve_as(fire, path, "fire", `{"A1":1}`).status() == 200
@@ -84,8 +84,8 @@ test "an approval names exactly the department's sheets, at their current revisi
       expect approve_as(fire, path, "fire", revisions).text_at("error") == code
     }
 
-    expect object_as(fire, path, "fire", `{"S1":1}`).text_at("error") == "not_assigned"
-    expect object_as(fire, path, "fire", `{}`).status() == 400
+    expect request_corrections_as(fire, path, "fire", `{"S1":1}`).text_at("error") == "not_assigned"
+    expect request_corrections_as(fire, path, "fire", `{}`).status() == 400
     expect status_of(path, "fire") == "in_review"
   })
 }
@@ -107,7 +107,7 @@ test "a request for corrections stops the clock, until those sheets are taken aw
     path = apply_for_permit(ann, ["A1", "A2", "S1"])
     _ = assign_sheets(path, "fire", ["A1", "A2"])
     move_clock(day * 3)
-    expect object_as(fire, path, "fire", `{"A2":1}`).status() == 200
+    expect request_corrections_as(fire, path, "fire", `{"A2":1}`).status() == 200
 
     move_clock(day * 30)
     shown = ann.get(path)
@@ -127,10 +127,10 @@ test "a department may change its mind" {
     fire = reviewer("fire")
     path = apply_for_permit(applicant("ann"), ["A1"])
     _ = assign_sheets(path, "fire", ["A1"])
-    _ = object_as(fire, path, "fire", `{"A1":1}`)
+    _ = request_corrections_as(fire, path, "fire", `{"A1":1}`)
     approved = approve_as(fire, path, "fire", `{"A1":1}`, withdraws: [1])
     expect approved.text_at("reviews.fire.status") == "approved"
-    _ = object_as(fire, path, "fire", `{"A1":1}`)
+    _ = request_corrections_as(fire, path, "fire", `{"A1":1}`)
     expect status_of(path, "fire") == "awaiting_applicant"
   })
 }

@@ -3,8 +3,8 @@ import tasks
 import server/scenarios { TestClient, day, move_clock }
 import ./plans { Plan, plan_for_fire, submitted_plan }
 import ./scenes {
-  applicant, apply_for_permit, approve_as, assign_sheets, clerk, days_used, object_as, reviewer,
-  send_sheets, status_of, with_server,
+  applicant, apply_for_permit, approve_as, assign_sheets, clerk, days_used, request_corrections_as,
+  reviewer, send_sheets, status_of, with_server,
 }
 
 with scenarios
@@ -88,7 +88,7 @@ test "going back to an earlier drawing doesn't bring its approval back" {
     for version in [2, 1] { _ = send_sheets(ann, path, ["F1"], version) }
     expect status_of(path, "fire") == "in_review"
     expect approve_as(fred, path, "fire", `{"A1":1,"F1":1}`).text_at("error") == "out_of_date"
-    expect object_as(fred, path, "fire", `{"F1":2}`).text_at("error") == "out_of_date"
+    expect request_corrections_as(fred, path, "fire", `{"F1":2}`).text_at("error") == "out_of_date"
     expect approve_as(fred, path, "fire", `{"A1":1,"F1":3}`).status() == 200
   })
 }
@@ -97,7 +97,7 @@ test "a clock resumes from the time used, once all the sheets asked about are re
   with_server(() => {
     Plan { path, ann, fred, .. } = shared_plan()
     move_clock(day * 4)
-    _ = object_as(fred, path, "fire", `{"A1":1,"F1":1}`)
+    _ = request_corrections_as(fred, path, "fire", `{"A1":1,"F1":1}`)
 
     move_clock(day * 20)
     expect send_sheets(ann, path, ["A1"], 2).json_at("reviews.fire.corrections.outstanding")

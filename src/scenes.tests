@@ -98,7 +98,7 @@ pub fn approve_as(
   reviewer.post("{path}/reviews/{department}/approval", "\{{decision(revisions, withdraws)}}")
 }
 
-pub fn object_as(
+pub fn request_corrections_as(
   reviewer: TestClient,
   path: Str,
   department: Str,

@@ -1,8 +1,8 @@
 // These tests break each rule in `State.rules` on purpose. The routes never do, so nothing else
 // would notice if a rule were weakened or removed.
 import ./action {
-  Acceptance, Assignment, Charge, Exemption, Explanation, Objection, Rebuttal, Receipt, SignOff,
-  Withdrawal,
+  Acceptance, Assignment, Charge, NewWaiver, NewAnswer, NewCorrectionsRequest, NewRejection,
+  NewPayment, NewApproval, Withdrawal,
 }
 import ./fee { Cents }
 import ./sheet { Drawing, Revisions, SheetNumber }
@@ -58,19 +58,23 @@ fn first_revision() -> Revisions {
 }
 
 fn approval() -> Action {
-  :approve(SignOff { department: "fire", revisions: first_revision() })
+  :approve(NewApproval { department: "fire", revisions: first_revision() })
 }
 
-fn objection(comment: Remark) -> Action {
-  :request_corrections(Objection { department: "fire", revisions: first_revision(), comment })
+fn request(comment: Remark) -> Action {
+  :request_corrections(NewCorrectionsRequest {
+    department: "fire",
+    revisions: first_revision(),
+    comment,
+  })
 }
 
 fn answer(comment: Remark) -> Action {
-  :answer(Explanation { department: "fire", request: 1, comment })
+  :answer(NewAnswer { department: "fire", request: 1, comment })
 }
 
 fn rejection(reason: Remark) -> Action {
-  :reject_answer(Rebuttal { department: "fire", request: 1, answer: 1, reason })
+  :reject_answer(NewRejection { department: "fire", request: 1, answer: 1, reason })
 }
 
 fn revision(version: Int) -> Action { :submit_sheets(Submission { sheets: drawings(1, version) }) }
@@ -116,7 +120,7 @@ fn who_may_swap(steps: [Action], forged: [Action]) -> List<Text> {
 test "each role changes only its own part of an application" {
   state = state_after([])
   expect who_may_take(state, approval()) == ["fire"]
-  expect who_may_take(state, objection("No.")) == ["fire"]
+  expect who_may_take(state, request("No.")) == ["fire"]
   expect who_may_take(state, :submit_sheets(Submission { sheets: drawings(1, 2) })) == ["ann"]
   expect who_may_take(state, assignment("zoning")) == ["clerk"]
   expect who_may_take(state, :charge(Charge { description: "Fee", cents: 1 })) == ["clerk"]
@@ -130,16 +134,16 @@ test "nobody drops a review, even one that has no sheets" {
 
 test "nobody undoes a decision while its sheets stay as they were" {
   expect who_may_swap([approval()], []) == []
-  expect who_may_swap([objection("No.")], []) == []
+  expect who_may_swap([request("No.")], []) == []
 
   // A sheet that the department doesn't have is no reason either.
   new_sheet: Action = :submit_sheets(Submission { sheets: drawings(2, 1) })
   expect who_may_swap([approval()], [new_sheet]) == []
-  expect who_may_swap([objection("No.")], [new_sheet]) == []
+  expect who_may_swap([request("No.")], [new_sheet]) == []
 }
 
 test "a decision lapses when the applicant revises its sheet, or a clerk takes that away" {
-  state = state_after([each(approval(), objection("No."))])
+  state = state_after([each(approval(), request("No."))])
   expect who_may_take(state, revision(2)) == ["ann"]
   removal = Assignment { department: "fire", sheets: Set(), reason: "It's zoning's." }
   expect who_may_take(state, :assign(removal)) == ["clerk"]
@@ -163,7 +167,8 @@ test "only the applicant withdraws a sheet, and takes none from a department in 
 
 test "nobody withdraws a sheet from under an approval" {
   revisions = Map.of(drawings(2, 1).keys(), number => (number, sheet.Revision(1)))
-  approved = with_second_sheet(["A1", "A2"]) + [:approve(SignOff { department: "fire", revisions })]
+  approved =
+    with_second_sheet(["A1", "A2"]) + [:approve(NewApproval { department: "fire", revisions })]
   taken: Action = :assign(Assignment { department: "fire", sheets: Set.of(drawings(1, 1).keys()) })
   expect who_may_swap(approved, approved + [withdrawal_of("A2")]) == ["ann"]
   expect who_may_swap(approved, approved + [taken, withdrawal_of("A2")]) == []
@@ -171,7 +176,7 @@ test "nobody withdraws a sheet from under an approval" {
 
 test "nobody withdraws a department's last sheet, or one that's outstanding" {
   left: List<SheetNumber> = each([], ["A2"])
-  steps = with_second_sheet(left + ["A1"]) + if left.is_empty() { [] } else { [objection("No.")] }
+  steps = with_second_sheet(left + ["A1"]) + if left.is_empty() { [] } else { [request("No.")] }
   taken: Action = :assign(Assignment { department: "fire", sheets: Set.of(left), reason: "Gone." })
   forged = porch(state_after(steps + [taken, withdrawal_of("A1")]))
   expect who_may(state_after(steps), (state, tx) => state.save(edit tx, "porch", forged, taken))
@@ -180,29 +185,34 @@ test "nobody withdraws a department's last sheet, or one that's outstanding" {
 
 test "nobody slips another drawing under an approval" {
   revisions = Map.of(drawings(1, 1).keys(), number => (number, sheet.Revision(2)))
-  second_approval: Action = :approve(SignOff { department: "fire", revisions })
+  second_approval: Action = :approve(NewApproval { department: "fire", revisions })
   expect who_may_swap([revision(2), second_approval], [revision(3), second_approval]) == []
 }
 
 test "nobody rewords another's request for corrections" {
-  expect who_may_swap([objection("No.")], [objection("Fine.")]) == []
+  expect who_may_swap([request("No.")], [request("Fine.")]) == []
 }
 
 test "nobody drops one of a department's requests, or makes it use a number again" {
-  expect who_may_swap([objection("No."), objection("Nor this.")], [objection("No.")]) == []
-  expect who_may_swap([objection("No."), revision(2)], [revision(2)]) == []
+  expect who_may_swap([request("No."), request("Nor this.")], [request("No.")]) == []
+  expect who_may_swap([request("No."), revision(2)], [revision(2)]) == []
 }
 
 test "not even its own department rewords a request, or ends it without a record" {
-  state = state_after([objection("No.")])
-  ask_again = Objection { department: "fire", revisions: first_revision(), comment: "Nor this." }
+  state = state_after([request("No.")])
+  ask_again = NewCorrectionsRequest {
+    department: "fire",
+    revisions: first_revision(),
+    comment: "Nor this.",
+  }
 
   // These have a new decision of fire's, which the rule on roles lets through.
-  var reworded = porch(state_after([objection("Fine.")]))
+  var reworded = porch(state_after([request("Fine.")]))
   reworded.apply(:request_corrections(ask_again), Signature { by: "fire", at: time_of_edit })
   expect who_may(state, (after, tx) => overwrite(edit after, edit tx, "porch", reworded)) == []
 
-  withdrawal: Action = :request_corrections(Objection { ..ask_again, withdraws: Set.of([1]) })
+  withdrawal: Action =
+    :request_corrections(NewCorrectionsRequest { ..ask_again, withdraws: Set.of([1]) })
   expect who_may_take(state, withdrawal) == ["fire"]
   expect who_may(state, (after, tx) => {
     force(edit after, edit tx, withdrawal)
@@ -211,14 +221,14 @@ test "not even its own department rewords a request, or ends it without a record
 }
 
 test "only the applicant answers a request, and nobody drops or rewords an answer" {
-  asked = objection("No.")
+  asked = request("No.")
   expect who_may_take(state_after([asked]), answer("Yes.")) == ["ann"]
   expect who_may_swap([asked, answer("Yes.")], [asked]) == []
   expect who_may_swap([asked, answer("Yes.")], [asked, answer("Maybe.")]) == []
 }
 
 test "only its own department rejects an answer, and nobody drops or rewords a rejection" {
-  answered: List<Action> = [objection("No."), answer("Yes.")]
+  answered: List<Action> = [request("No."), answer("Yes.")]
   expect who_may_take(state_after(answered), rejection("Wrong.")) == ["fire"]
   expect who_may_swap(answered + [rejection("Wrong.")], answered) == []
   expect who_may_swap(answered + [rejection("Wrong.")], answered + [rejection("Close.")]) == []
@@ -226,16 +236,16 @@ test "only its own department rejects an answer, and nobody drops or rewords a r
 
 test "only its own department accepts an answer, and only if there is one" {
   acceptance: Action = :accept_answer(Acceptance { department: "fire", request: 1, answer: 1 })
-  answered: List<Action> = [objection("No."), answer("Yes.")]
+  answered: List<Action> = [request("No."), answer("Yes.")]
   expect who_may_take(state_after(answered), acceptance) == ["fire"]
 
   ended = porch(state_after(answered + [acceptance]))
-  unanswered = state_after(each([objection("No.")], answered + [rejection("Wrong.")]))
+  unanswered = state_after(each([request("No.")], answered + [rejection("Wrong.")]))
   expect who_may(unanswered, (state, tx) => state.save(edit tx, "porch", ended, acceptance)) == []
 }
 
 test "a request that has ended is never dropped or edited" {
-  before = state_after([objection("No."), revision(2)])
+  before = state_after([request("No."), revision(2)])
   expect who_may(before, (state, _) => state.ended_requests.clear()) == []
   expect who_may(before, (state, _) => {
     _ = state.ended_requests.update(("porch", "fire", 1), row => { row.end.ending = :withdrawn })
@@ -250,8 +260,8 @@ test "nobody moves an application to another address" {
 }
 
 fn charge(cents: Cents) -> Action { :charge(Charge { description: "Fee", cents }) }
-fn payment(cents: Cents) -> Action { :pay(Receipt { fee: 1, cents, reference: "R{cents}" }) }
-fn waiver(reason: Remark) -> Action { :waive(Exemption { fee: 1, reason }) }
+fn payment(cents: Cents) -> Action { :pay(NewPayment { fee: 1, cents, reference: "R{cents}" }) }
+fn waiver(reason: Remark) -> Action { :waive(NewWaiver { fee: 1, reason }) }
 
 test "not even a clerk drops or edits a fee, a payment or a waiver" {
   fee = charge(500)
@@ -353,13 +363,14 @@ fn steps_for(past: Past, number: SheetNumber) -> List<Action> {
   department: DepartmentName = number.lower_ascii()
   revisions: Revisions = Map.of([number], key => (key, sheet.Revision(1)))
   assign: Action = :assign(Assignment { department, sheets: Set.of([number]) })
-  ask: Action = :request_corrections(Objection { department, revisions, comment: "No." })
+  ask: Action =
+    :request_corrections(NewCorrectionsRequest { department, revisions, comment: "No." })
   asked: List<Action> = [one_sheet(number, 1), assign, ask]
   match past {
     :asked_once => asked
     :asked_twice => asked + [ask]
     :asked_then_withdrawn =>
-      asked + [:approve(SignOff { department, revisions, withdraws: Set.of([1]) })]
+      asked + [:approve(NewApproval { department, revisions, withdraws: Set.of([1]) })]
     :asked_then_revised => [one_sheet(number, 0), assign, ask, one_sheet(number, 1)]
     :asked_then_taken =>
       asked + [:assign(Assignment { department, sheets: Set(), reason: "Moved." })]
@@ -377,7 +388,7 @@ test "the quota refuses just the sheets that exceed it and aren't all correction
   if not is_news.has(true) { return }  // That's refused whatever the quota.
 
   // A1 is outstanding too, and isn't sent.
-  var steps: List<Action> = [objection("No.")], sheets = Map<SheetNumber, Drawing>()
+  var steps: List<Action> = [request("No.")], sheets = Map<SheetNumber, Drawing>()
   for at, resent in batch {
     steps += steps_for(resent.past, "B{at}")
     sheets["B{at}"] = drawings(1, if resent.is_changed { 2 } else { 1 })["A1"]
@@ -410,12 +421,12 @@ test "nobody saves a 1,001st application, or request for corrections, in a UTC d
     before.applications.insert("old {number}", earlier)
     before.history.insert(("old", "{number}"), Event {
       signature: Signature { by: "fire", at },
-      action: objection("No."),
+      action: request("No."),
     })
   }
 
   has_room = count < 1_000 or at < Moment.epoch()
-  expect who_may_take(before, objection("No.")) == if has_room { ["fire"] } else { [] }
+  expect who_may_take(before, request("No.")) == if has_room { ["fire"] } else { [] }
   expect who_may(before, (state, tx) => {
     state.save(edit tx, "shed", new_application("bo"), revision(1))
   }) == if has_room { ["bo"] } else { [] }

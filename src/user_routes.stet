@@ -38,9 +38,9 @@ fn list(_: Staff<Text>, request: Request, paging: Paging) -> UserList {
   })
 }
 
-data NewUser is Json { name: Label, role: RoleName, department: DepartmentName? }
+data UserBody is Json { name: Label, role: RoleName, department: DepartmentName? }
 
-fn register(clerk: Staff<Text>, request: Request, new: NewUser) -> Response {
+fn register(clerk: Staff<Text>, request: Request, new: UserBody) -> Response {
   role: Role = match (new.role, new.department) {
     (:applicant, none) => :applicant
     (:reviewer, some(department)) => :reviewer(department)

@@ -2,7 +2,7 @@
 // stored field isn't sent by accident.
 import json { Json }
 import ./application { Application }
-import ./corrections { Corrections, End }
+import ./corrections { CorrectionsRequest, End }
 import ./corrections_list { Listed }
 import ./fee { Fee }
 import ./refusal { Refusal }
@@ -25,7 +25,7 @@ fn status(stage: Stage) -> Status {
 
 pub type RequestStatus = waiting | answered | accepted | revised | withdrawn | removed
 
-fn request_status(request: Corrections, end: End?) -> RequestStatus {
+fn request_status(request: CorrectionsRequest, end: End?) -> RequestStatus {
   match end?.ending {
     none => if request.is_waiting() { :waiting } else { :answered }
     some(:accepted) => :accepted
@@ -45,7 +45,7 @@ pub data AnswerView {
   reason: Text?,
 }
 
-fn answer_views(request: Corrections, end: End?) -> List<AnswerView> {
+fn answer_views(request: CorrectionsRequest, end: End?) -> List<AnswerView> {
   List.filled_by(request.answers.size, at => {
     answer = request.answers[at]
     is_accepted = end?.ending == :accepted and at + 1 == request.answers.size

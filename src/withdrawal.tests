@@ -6,8 +6,8 @@ import server/scenarios { Reply, TestClient, anonymous, day, kill, move_clock, s
 import ./plans { Plan, plan_for_fire, submitted_plan }
 import ./scenes {
   expect_refused, accept_as, answer_as, applicant, application_body, apply_for_permit, approve_as,
-  assign_sheets, clerk, days_used, drawings, issue, listed, object_as, request_path, reviewer,
-  send_sheets, with_server, withdraw_as,
+  assign_sheets, clerk, days_used, drawings, issue, listed, request_corrections_as, request_path,
+  reviewer, send_sheets, with_server, withdraw_as,
 }
 
 with scenarios
@@ -167,7 +167,7 @@ test "an outstanding sheet can't be withdrawn until its request has ended" {
   with_server(() => {
     plan = plan_with_spare_sheet()
     Plan { path, ann, fred, .. } = plan
-    before = object_as(fred, path, "fire", asked).body
+    before = request_corrections_as(fred, path, "fire", asked).body
     refused = plan.withdraw("A-2")
     expect_refused(refused, "corrections_open")
     expect refused.text_at("message").contains("You can answer the request")
@@ -200,7 +200,7 @@ test "withdrawing a sheet that isn't outstanding leaves a request waiting, and i
   with_server(() => {
     plan = plan_with_spare_sheet()
     Plan { path, ann, fred, .. } = plan
-    _ = object_as(fred, path, "fire", `{"A-1":1,"A-2":1}`)
+    _ = request_corrections_as(fred, path, "fire", `{"A-1":1,"A-2":1}`)
     _ = send_sheets(ann, path, ["A-2"], 2)
     requests = ann.get("{path}/corrections").body
     expect plan.withdraw("A-2").text_at("reviews.fire.status") == "awaiting_applicant"
@@ -230,7 +230,7 @@ test "a decision or a ruling on a withdrawn drawing doesn't fit the one that tak
     plan = plan_with_spare_sheet()
     Plan { path, ann, fred, .. } = plan
     request = request_path(path, "fire", 1)
-    _ = object_as(fred, path, "fire", `{"A-1":1}`)
+    _ = request_corrections_as(fred, path, "fire", `{"A-1":1}`)
     _ = answer_as(ann, request, ["A-2"])
     for seen in 1..=2 {
       expect plan.withdraw("A-2").status() == 200

@@ -1,8 +1,8 @@
 // What's refused while the machine's clock is behind the last thing that was saved.
 import server/scenarios { Reply, day, kill, move_clock, run_command, start }
 import ./scenes {
-  applicant, apply_for_permit, assign_sheets, charge_fee, clerk, days_used, object_as, pay_fee,
-  register_applicant, reviewer, send_sheets, set_review_days, submit, with_server,
+  applicant, apply_for_permit, assign_sheets, charge_fee, clerk, days_used, request_corrections_as,
+  pay_fee, register_applicant, reviewer, send_sheets, set_review_days, submit, with_server,
 }
 
 with scenarios
@@ -26,7 +26,7 @@ test "a clock that's a year behind for a moment spoils no review's time" {
     move_clock(-year)
     for _ in 0..2 {
       expect_behind(assign_sheets(a, "fire", ["A-1"]))
-      expect_behind(object_as(fred, b, "fire", `{"A-1":1}`))
+      expect_behind(request_corrections_as(fred, b, "fire", `{"A-1":1}`))
       expect_behind(submit(ann))
       kill()
       start([])
@@ -38,7 +38,7 @@ test "a clock that's a year behind for a moment spoils no review's time" {
     set_review_days("zoning", 10)
 
     move_clock(year)
-    expect days_used(object_as(fred, b, "fire", `{"A-1":1}`), "fire") == 9
+    expect days_used(request_corrections_as(fred, b, "fire", `{"A-1":1}`), "fire") == 9
     move_clock(-61m)
     expect_behind(charge_fee(a, 500))
     move_clock(2m)

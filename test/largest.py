@@ -11,7 +11,7 @@ import time
 from harness import CLERK, register, send, serving
 
 SHEETS, DEPARTMENTS, FEES, PARTIAL_PAYMENTS, OPEN_REQUESTS = 1000, 50, 100, 100, 20
-OBJECTORS = int(sys.argv[1]) if len(sys.argv) > 1 else 1
+REQUESTERS = int(sys.argv[1]) if len(sys.argv) > 1 else 1
 ANSWERS, CITED = 3, 20
 LABEL, REMARK = "x" * 200, "x" * 4000
 slowest = {}
@@ -22,7 +22,7 @@ def timed(name, token, method, path, body=None, expected=(200, 201)):
     began = time.monotonic()
     reply, text = send(token, method, path, body)
     slowest[name] = max(slowest.get(name, 0), time.monotonic() - began)
-    if reply.status == 429 and OBJECTORS > 1:  # That size uses up the applicant's allowance.
+    if reply.status == 429 and REQUESTERS > 1:  # That size uses up the applicant's allowance.
         time.sleep(int(reply.getheader("retry-after")))
         return timed(name, token, method, path, body, expected)
     assert reply.status in expected, (name, reply.status, text[:200])
@@ -80,7 +80,7 @@ def rule_on_the_answers(path, department, ann, numbers):
     rule("rejection", path, department, 2, {"answer": ANSWERS, "reason": REMARK})
     seen = {"answer": ANSWERS, "revisions": dict.fromkeys(numbers[:CITED], 1)}
     rule("acceptance", path, department, 3, seen)
-    decide("object", department, path, {"revisions": dict.fromkeys(numbers, 1), "comment": REMARK})
+    decide("request", department, path, {"revisions": dict.fromkeys(numbers, 1), "comment": REMARK})
 
 
 def all_requests(path):
@@ -93,14 +93,14 @@ def all_requests(path):
 
 
 def make_the_most_requests(path, departments, ann, numbers):
-    objection = {"revisions": dict.fromkeys(numbers, 1), "comment": REMARK}
+    request = {"revisions": dict.fromkeys(numbers, 1), "comment": REMARK}
     for department in departments:
         for _ in range(OPEN_REQUESTS):
-            decide("object", department, path, objection)
+            decide("request", department, path, request)
         if department == departments[0]:
             give_the_most_answers(path, department, ann, numbers)
-    decide("object", department, path, objection, expected=(409,))
-    decide("object", department, path, {**objection, "withdraws": [1]})
+    decide("request", department, path, request, expected=(409,))
+    decide("request", department, path, {**request, "withdraws": [1]})
 
 
 def withdraw_and_send_again(path, departments, ann, numbers):
@@ -156,10 +156,10 @@ def build_the_largest():
 
     for name in reviewers:
         timed("assign", CLERK, "PUT", f"{path}/reviews/{name}", {"sheets": numbers})
-    objectors = list(reviewers)[:OBJECTORS]
-    make_the_most_requests(path, objectors, ann, numbers)
-    rule_on_the_answers(path, objectors[0], ann, numbers)
-    end_the_requests(path, objectors[-1], list(reviewers), ann, numbers)
+    requesters = list(reviewers)[:REQUESTERS]
+    make_the_most_requests(path, requesters, ann, numbers)
+    rule_on_the_answers(path, requesters[0], ann, numbers)
+    end_the_requests(path, requesters[-1], list(reviewers), ann, numbers)
     for listing in ["/applications", "/reviews/open", "/reviews/overdue", "/users"]:
         timed("list", CLERK, "GET", f"{listing}?limit=100")
 
@@ -186,6 +186,6 @@ with serving():
     assert timed("show", CLERK, "GET", path) == issued, "the restart changed the application"
     assert last_event(path)["action"]["type"] == "issue_permit"
     requests = all_requests(path)
-    assert len(requests) == OBJECTORS * OPEN_REQUESTS + 2
+    assert len(requests) == REQUESTERS * OPEN_REQUESTS + 2
     assert all(len(request["sheets"]) == SHEETS and "ended" in request for request in requests)
     print(", ".join(f"{name} {seconds * 1000:.0f} ms" for name, seconds in slowest.items()))

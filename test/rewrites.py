@@ -60,7 +60,7 @@ def flood(token, route, paths, body_for):
     assert sizes, "no step was accepted, though only other callers have flooded"
 
 
-def next_objection(count):
+def next_request(count):
     """Each withdraws the one before, so that the limit on open requests doesn't stop the flood."""
     return {"revisions": {NUMBERS[0]: 1}, "comment": "No.", "withdraws": [count] if count else []}
 
@@ -72,7 +72,7 @@ def flood_as_each_role(make_large):
     for path in paths:
         call(CLERK, "PUT", f"{path}/reviews/fire", {"sheets": NUMBERS[:1]})
 
-    flood(fred, "reviews/fire/corrections", paths, next_objection)
+    flood(fred, "reviews/fire/corrections", paths, next_request)
     flood(ann, "sheets", paths, lambda count: sheets(NUMBERS[:1], count + 2))
     return ann, paths[0]
 
