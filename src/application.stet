@@ -176,22 +176,16 @@ pub fn Application.apply(edit self, action: Action, signature: Signature) {
   // Nothing that was asked of the applicant is lost. A request goes on waiting for a sheet until
   // it's revised or taken away with a reason, or the department withdraws the request by its
   // number or accepts its answer.
-  claim every department: DepartmentName {
-    every number: Int {
-      every sheet: SheetNumber {
-        not (old self).waits_for(department, number, sheet)
-          or @waits_for(department, number, sheet)
-          or (action is :submit_sheets(_)
-            and @sheets.get(sheet)?.drawing != (old @sheets).get(sheet)?.drawing)
-          or (action is :assign(assignment)
-            and assignment.department == department
-            and not assignment.sheets.has(sheet)
-            and assignment.reason is not none)
-          or action.withdraws(department, number)
-          or action.accepts(department, number)
-      }
-    }
-  }
+  claim @still_waits(old self, unless: (department, number, sheet) => {
+    (action is :submit_sheets(_)
+        and @sheets.get(sheet)?.drawing != (old @sheets).get(sheet)?.drawing)
+      or (action is :assign(assignment)
+        and assignment.department == department
+        and not assignment.sheets.has(sheet)
+        and assignment.reason is not none)
+      or action.withdraws(department, number)
+      or action.accepts(department, number)
+  })
 
   // A decision ends the requests that it withdraws, and leaves the rest just as they were. A new
   // request takes the next number, and none is given back.
@@ -240,9 +234,21 @@ pub fn Application.apply(edit self, action: Action, signature: Signature) {
   // An answer or a rejection is recorded as it was given, on the request that it names, and no
   // other step changes an open request's answers.
   claim match action {
-    :answer(sent) if succeeds =>
-      @has_answered(old self, sent, signature) and rejects_none(old @reviews, @reviews)
-    :reject_answer(sent) if succeeds => @has_rejected(old self, sent, signature)
+    :answer(sent) if succeeds => @changed_just(
+      old self,
+      sent.department,
+      sent.request,
+      signature.at,
+    )
+      and @has_answered(old self, sent, signature)
+      and rejects_none(old @reviews, @reviews)
+    :reject_answer(sent) if succeeds => @changed_just(
+      old self,
+      sent.department,
+      sent.request,
+      signature.at,
+    )
+      and @has_rejected(old self, sent, signature)
       and rejects_only_for(sent.department, old @reviews, @reviews)
     else => keeps_answers(old @reviews, @reviews)
   }

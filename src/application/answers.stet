@@ -50,8 +50,7 @@ spec fn Application.has_answered(
   signature: Signature,
 ) -> Bool {
   opaque
-  @changed_just(was, sent.department, sent.request, signature.at)
-    and @request(sent.department, sent.request) is some(answered)
+  @request(sent.department, sent.request) is some(answered)
     and was.request(sent.department, sent.request) is some(asked)
     and not answered.is_waiting()
     and answered.asks_the_same(asked)
@@ -81,13 +80,7 @@ fn Application.answer(edit self, sent: NewAnswer, signature: Signature) {
         or (was.stage is :awaiting_applicant and review.stage is :in_review))
   }
 
-  claim every each: DepartmentName {
-    every open: Int {
-      every sheet: SheetNumber {
-        not (old self).waits_for(each, open, sheet) or @waits_for(each, open, sheet)
-      }
-    }
-  }
+  claim @still_waits(old self, unless: (_, _, _) => false)
 
   NewAnswer { department, request: number, comment, sheets } = sent
   request = @request(department, number) else fail Refusal.unknown_request
@@ -164,15 +157,9 @@ fn Application.accept_answer(edit self, acceptance: Acceptance, now: Moment) {
     untouched_keeps_decision(old self, self, each)
   }
 
-  claim every each: DepartmentName {
-    every open: Int {
-      every sheet: SheetNumber {
-        not (old self).waits_for(each, open, sheet)
-          or @waits_for(each, open, sheet)
-          or (each == acceptance.department and open == acceptance.request)
-      }
-    }
-  }
+  claim @still_waits(old self, unless: (each, open, _) => {
+    each == acceptance.department and open == acceptance.request
+  })
 
   Acceptance { department, request, answer, revisions } = acceptance
   cited = @answer_to_rule_on(department, request, answer).sheets
@@ -196,8 +183,7 @@ spec fn Application.has_rejected(
   signature: Signature,
 ) -> Bool {
   opaque
-  @changed_just(was, sent.department, sent.request, signature.at)
-    and @request(sent.department, sent.request) is some(rejected)
+  @request(sent.department, sent.request) is some(rejected)
     and was.request(sent.department, sent.request) is some(asked)
     and rejected.is_waiting()
     and rejected.asks_the_same(asked)
@@ -225,13 +211,7 @@ fn Application.reject_answer(edit self, sent: NewRejection, signature: Signature
   claim if succeeds { @has_rejected(old self, sent, signature) }
   claim if succeeds { rejects_only_for(sent.department, old @reviews, @reviews) }
 
-  claim every each: DepartmentName {
-    every open: Int {
-      every sheet: SheetNumber {
-        not (old self).waits_for(each, open, sheet) or @waits_for(each, open, sheet)
-      }
-    }
-  }
+  claim @still_waits(old self, unless: (_, _, _) => false)
 
   NewRejection { department, request, answer, reason } = sent
   _ = @answer_to_rule_on(department, request, answer)

@@ -17,16 +17,9 @@ fn Application.assign(edit self, assignment: Assignment, now: Moment) {
   claim keeps_answers(old @reviews, @reviews)
   claim keeps_records(old @reviews, @reviews)
   claim every each, _ in @reviews { @keeps_decision(old self, each) }
-  claim every each: DepartmentName {
-    every number: Int {
-      every sheet: SheetNumber {
-        if (old self).waits_for(each, number, sheet) {
-          @waits_for(each, number, sheet)
-            or (succeeds and each == assignment.department and not assignment.sheets.has(sheet))
-        }
-      }
-    }
-  }
+  claim @still_waits(old self, unless: (each, _, sheet) => {
+    succeeds and each == assignment.department and not assignment.sheets.has(sheet)
+  })
 
   Assignment { department, sheets, reason } = assignment
   if not sheets.all(number => @sheets.has(number)) { fail Refusal.unknown_sheet }

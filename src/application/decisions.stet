@@ -65,15 +65,9 @@ fn Application.approve(edit self, sent: NewApproval, signature: Signature) {
     other == sent.department or identical(@reviews.get(other), (old @reviews).get(other))
   }
 
-  claim every each: DepartmentName {
-    every open: Int {
-      every sheet: SheetNumber {
-        not (old self).waits_for(each, open, sheet)
-          or @waits_for(each, open, sheet)
-          or (each == sent.department and sent.withdraws is some(numbers) and numbers.has(open))
-      }
-    }
-  }
+  claim @still_waits(old self, unless: (each, open, _) => {
+    each == sent.department and sent.withdraws is some(numbers) and numbers.has(open)
+  })
 
   NewApproval { department, revisions, withdraws } = sent
   @check_seen(department, revisions)
@@ -140,15 +134,9 @@ fn Application.request_corrections(edit self, sent: NewCorrectionsRequest, signa
     untouched_keeps_decision(old self, self, each)
   }
 
-  claim every each: DepartmentName {
-    every open: Int {
-      every sheet: SheetNumber {
-        not (old self).waits_for(each, open, sheet)
-          or @waits_for(each, open, sheet)
-          or (each == sent.department and sent.withdraws is some(numbers) and numbers.has(open))
-      }
-    }
-  }
+  claim @still_waits(old self, unless: (each, open, _) => {
+    each == sent.department and sent.withdraws is some(numbers) and numbers.has(open)
+  })
 
   NewCorrectionsRequest { department, revisions, comment, withdraws } = sent
   @check_seen(department, revisions)

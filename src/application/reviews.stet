@@ -45,3 +45,21 @@ spec fn Application.waits_for(
     and review.requests.get(number) is some(request)
     and request.is_outstanding(sheet)
 }
+
+// Whether each request still waits for every sheet that it did in `was`, apart from the exceptions.
+// `unless` is given a department, the number of its request, and a sheet.
+spec fn Application.still_waits(
+  self,
+  was: Application,
+  unless: fn(DepartmentName, Int, SheetNumber) -> Bool,
+) -> Bool {
+  every department: DepartmentName {
+    every number: Int {
+      every sheet: SheetNumber {
+        not was.waits_for(department, number, sheet)
+          or @waits_for(department, number, sheet)
+          or unless(department, number, sheet)
+      }
+    }
+  }
+}

@@ -78,16 +78,9 @@ fn Application.revise(edit self, drawings: Drawings, now: Moment) {
   }
 
   claim every department, _ in @reviews { @keeps_decision(old self, department) }
-  claim every department: DepartmentName {
-    every number: Int {
-      every sheet: SheetNumber {
-        if (old self).waits_for(department, number, sheet) {
-          @waits_for(department, number, sheet)
-            or @sheets.get(sheet)?.drawing != (old @sheets).get(sheet)?.drawing
-        }
-      }
-    }
-  }
+  claim @still_waits(old self, unless: (_, _, sheet) => {
+    @sheets.get(sheet)?.drawing != (old @sheets).get(sheet)?.drawing
+  })
 
   claim if succeeds {
     every number, drawing in drawings { @sheets.get(number)?.drawing == drawing }
@@ -131,7 +124,18 @@ fn Application.revise(edit self, drawings: Drawings, now: Moment) {
   prove every number: SheetNumber { revised.has(number) == @is_revised(number, drawings) }
 
   @sheets = sheets
+  prove every number: SheetNumber {
+    revised.has(number) == (@sheets.get(number)?.drawing != (old @sheets).get(number)?.drawing)
+      and revised.has(number) == (@sheets.get(number) != (old @sheets).get(number))
+  }
+
   for _, edit review in @reviews { review.note_revised(revised, now) }
+  prove every department, was in old @reviews {
+    @reviews.get(department) is some(review)
+      and review.follows_from(was, sheet => revised.has(sheet))
+  }
+
+  prove @still_waits(old self, unless: (_, _, sheet) => revised.has(sheet))
 }
 
 // Returns the sheets with each of these drawings as a next revision, or as a new sheet.
