@@ -4,6 +4,31 @@ part of application
 
 const max_answers = 3  // to each request
 
+// An answer or a ruling is recorded as it was given, on the request that it names, and no other
+// step changes an open request's answers.
+spec fn Application.answers_follow_from(
+  self,
+  was: Application,
+  action: Action,
+  signature: Signature,
+) -> Bool {
+  match action {
+    // An answer alone never ends a request, or changes any approval.
+    :answer(sent) => @changed_just(was, sent.department, sent.request, signature.at)
+      and @has_answered(was, sent, signature)
+      and rejects_none(was.reviews, @reviews)
+      and ends_none(was.reviews, @reviews)
+      and @only_stops_waiting(was)
+    // An acceptance ends just its own request, and approves nothing.
+    :accept_answer(acceptance) =>
+      @has_accepted(was, acceptance, signature.at) and keeps_answers(was.reviews, @reviews)
+    :reject_answer(sent) => @changed_just(was, sent.department, sent.request, signature.at)
+      and @has_rejected(was, sent, signature)
+      and rejects_only_for(sent.department, was.reviews, @reviews)
+    else => keeps_answers(was.reviews, @reviews)
+  }
+}
+
 // Whether a step at `now` has left all of the reviews alone but for one open request.
 spec fn Application.changed_just(
   self,
@@ -57,13 +82,22 @@ spec fn Application.has_answered(
     and adds_answer(asked.answers, answered.answers, sent, signature)
 }
 
+// Whether each review is at the stage that it was, or has gone from waiting to being in review.
+spec fn Application.only_stops_waiting(self, was: Application) -> Bool {
+  every department, earlier in was.reviews {
+    @reviews.get(department) is some(review)
+      and (review.stage == earlier.stage
+        or (earlier.stage is :awaiting_applicant and review.stage is :in_review))
+  }
+}
+
 fn Application.answer(edit self, sent: NewAnswer, signature: Signature) {
   require @permit is none
 
   claim succeeds == (old self).allows_answer(sent)
   claim if fails { identical(self, old self) }
   claim every each, _ in @reviews { @keeps_decision(old self, each) } by {
-    untouched_keeps_decision(old self, self, each)
+    untouched_keeps_decisions(old self, self)
   }
 
   claim keeps_records(old @reviews, @reviews)
@@ -74,12 +108,7 @@ fn Application.answer(edit self, sent: NewAnswer, signature: Signature) {
 
   claim if succeeds { @has_answered(old self, sent, signature) }
   claim if succeeds { rejects_none(old @reviews, @reviews) }
-  claim every each, was in old @reviews {
-    @reviews.get(each) is some(review)
-      and (review.stage == was.stage
-        or (was.stage is :awaiting_applicant and review.stage is :in_review))
-  }
-
+  claim @only_stops_waiting(old self)
   claim @still_waits(old self, unless: (_, _, _) => false)
 
   NewAnswer { department, request: number, comment, sheets } = sent
@@ -154,7 +183,7 @@ fn Application.accept_answer(edit self, acceptance: Acceptance, now: Moment) {
   claim every each, _ in @reviews {
     each == acceptance.department or @keeps_decision(old self, each)
   } by {
-    untouched_keeps_decision(old self, self, each)
+    untouched_keeps_decisions(old self, self)
   }
 
   claim @still_waits(old self, unless: (each, open, _) => {
@@ -199,7 +228,7 @@ fn Application.reject_answer(edit self, sent: NewRejection, signature: Signature
   claim succeeds == (old self).awaits_ruling(sent.department, sent.request, sent.answer)
   claim if fails { identical(self, old self) }
   claim every each, _ in @reviews { @keeps_decision(old self, each) } by {
-    untouched_keeps_decision(old self, self, each)
+    untouched_keeps_decisions(old self, self)
   }
 
   claim keeps_records(old @reviews, @reviews)

@@ -1,6 +1,19 @@
 // A clerk gives sheets to a department, or takes them away.
 part of application
 
+// Apart from a withdrawal, only an assignment changes which sheets a department has, and it gives
+// just those that it names.
+spec fn Application.assignments_follow_from(self, was: Application, action: Action) -> Bool {
+  every department: DepartmentName {
+    if action is :assign(assignment) and assignment.department == department {
+      @reviews.get(department)?.sheets == assignment.sheets
+    } else {
+      action is :withdraw_sheet(_)
+        or identical(@reviews.get(department)?.sheets, was.reviews.get(department)?.sheets)
+    }
+  }
+}
+
 spec fn Application.allows_assignment(self, assignment: Assignment) -> Bool {
   (every number in assignment.sheets { @sheets.has(number) })
     and (assignment.reason is not none or every number: Int {

@@ -3,6 +3,37 @@ part of application
 
 const max_open_requests = 20  // in each review
 
+spec fn Application.decisions_follow_from(
+  self,
+  was: Application,
+  action: Action,
+  signature: Signature,
+) -> Bool {
+  is_recorded = match action {
+    :approve(sent) => @has_approved(was, sent, signature)
+    :request_corrections(sent) => @has_requested(was, sent, signature)
+    else => true
+  }
+
+  // An approval only ever comes from its department's sign-off, for the revisions that it named.
+  approvals_are_signed = every department, review in @reviews {
+    if review.stage is :approved(approval) {
+      was.reviews.get(department)?.stage == review.stage
+        or (action is :approve(sent)
+          and sent.department == department
+          and sent.revisions == approval.revisions)
+    }
+  }
+
+  // No other step makes a department's decision, or ends it while it still applies.
+  others_stand = every department, _ in @reviews {
+    (action.decided_by() == department and action is not :reject_answer(_))
+      or @keeps_decision(was, department)
+  }
+
+  is_recorded and approvals_are_signed and others_stand
+}
+
 // Whether each of these sheets is the department's, at its current revision.
 spec fn Application.is_current_for(self, review: Review, seen: Revisions) -> Bool {
   every number, revision in seen {
@@ -35,30 +66,43 @@ spec fn Application.allows_approval(self, sent: NewApproval) -> Bool {
     }
 }
 
+// Whether the approval is recorded as it was given, and has ended just the requests that it
+// withdraws. None of their numbers is given back.
+spec fn Application.has_approved(
+  self,
+  was: Application,
+  sent: NewApproval,
+  signature: Signature,
+) -> Bool {
+  @reviews.get(sent.department) is some(review)
+    and was.reviews.get(sent.department) is some(earlier)
+    and review.stage is :approved(approval)
+    and approval.revisions == sent.revisions
+    and approval.signature == signature
+    and review.requests_made == earlier.requests_made
+    and review.withdrew_just(earlier, sent.withdraws)
+}
+
 fn Application.approve(edit self, sent: NewApproval, signature: Signature) {
   require @permit is none
 
   claim succeeds == (old self).allows_approval(sent)
   claim if fails { identical(self, old self) }
+  claim if succeeds { @has_approved(old self, sent, signature) }
   claim keeps_answers(old @reviews, @reviews)
   claim keeps_records(old @reviews, @reviews)
   claim every each, _ in @reviews {
     each == sent.department or @keeps_decision(old self, each)
   } by {
-    untouched_keeps_decision(old self, self, each)
+    untouched_keeps_decisions(old self, self)
   }
 
   claim if succeeds {
     @reviews.get(sent.department) is some(review)
       and (old @reviews).get(sent.department) is some(was)
-      and review.stage is :approved(approval)
-      and approval.revisions == sent.revisions
-      and approval.signature == signature
       and not review.clock.is_running()
       and review.clock.used(signature.at) == was.clock.used(signature.at)
       and identical(review.sheets, was.sheets)
-      and review.requests_made == was.requests_made
-      and review.withdrew_just(was, sent.withdraws)
   }
 
   claim every other: DepartmentName {
@@ -91,9 +135,18 @@ spec fn Application.allows_request(self, sent: NewCorrectionsRequest) -> Bool {
     and review.requests.size - (sent.withdraws?.size else 0) + 1 <= 20
 }
 
-// Whether the department's newest request is this one, and is waiting for all that it named.
-spec fn Application.has_requested(self, sent: NewCorrectionsRequest, signature: Signature) -> Bool {
+// Whether the request has taken the next number, is waiting for all that it named, and has ended
+// just the requests that it withdraws.
+spec fn Application.has_requested(
+  self,
+  was: Application,
+  sent: NewCorrectionsRequest,
+  signature: Signature,
+) -> Bool {
   @reviews.get(sent.department) is some(review)
+    and was.reviews.get(sent.department) is some(earlier)
+    and review.requests_made == earlier.requests_made + 1
+    and review.withdrew_just(earlier, sent.withdraws)
     and review.requests.get(review.requests_made) is some(asked)
     and asked.comment == sent.comment
     and asked.signature == signature
@@ -110,7 +163,7 @@ fn Application.request_corrections(edit self, sent: NewCorrectionsRequest, signa
 
   claim succeeds == (old self).allows_request(sent)
   claim if fails { identical(self, old self) }
-  claim if succeeds { @has_requested(sent, signature) }
+  claim if succeeds { @has_requested(old self, sent, signature) }
   claim keeps_answers(old @reviews, @reviews)
   claim keeps_records(old @reviews, @reviews)
   claim if succeeds {
@@ -120,8 +173,6 @@ fn Application.request_corrections(edit self, sent: NewCorrectionsRequest, signa
       and review.stage is :awaiting_applicant
       and not review.clock.is_running()
       and review.clock.used(signature.at) == was.clock.used(signature.at)
-      and review.requests_made == was.requests_made + 1
-      and review.withdrew_just(was, sent.withdraws)
   }
 
   claim every other: DepartmentName {
@@ -131,7 +182,7 @@ fn Application.request_corrections(edit self, sent: NewCorrectionsRequest, signa
   claim every each, _ in @reviews {
     each == sent.department or @keeps_decision(old self, each)
   } by {
-    untouched_keeps_decision(old self, self, each)
+    untouched_keeps_decisions(old self, self)
   }
 
   claim @still_waits(old self, unless: (each, open, _) => {

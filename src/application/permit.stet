@@ -1,6 +1,17 @@
 // A clerk issues the permit.
 part of application
 
+// No step is accepted after the permit, so what it was issued for never changes. It only comes from
+// the step that asks for one.
+spec fn Application.permit_follows_from(
+  self,
+  was: Application,
+  action: Action,
+  signature: Signature,
+) -> Bool {
+  was.permit is none and @permit == if action is :issue_permit { some(signature) } else { none }
+}
+
 // Every sheet has a department, every department with sheets has approved, and every fee is paid
 // or waived. Application's claim on approvals says that they're current.
 spec fn Application.deserves_permit(self) -> Bool {

@@ -1,6 +1,14 @@
 // What every step has to keep of the departments' reviews. Nothing here runs: it's only for claims.
 part of application
 
+// A step leaves a department's review just as it was, unless it's about that department.
+spec fn Application.reviews_follow_from(self, was: Application, action: Action) -> Bool {
+  every department: DepartmentName {
+    was.involves(action, department)
+      or identical(@reviews.get(department), was.reviews.get(department))
+  }
+}
+
 // Whether the step names the department, or revises or withdraws one of its sheets.
 spec fn Application.involves(self, action: Action, department: DepartmentName) -> Bool {
   match action {
@@ -27,11 +35,34 @@ pub spec fn Application.keeps_decision(self, was: Application, department: Depar
   review.follows_from(earlier, number => @sheets.get(number) != was.sheets.get(number))
 }
 
-proof fn untouched_keeps_decision(was: Application, now: Application, department: DepartmentName) {
-  claim if identical(now.sheets, was.sheets)
-      and identical(now.reviews.get(department), was.reviews.get(department)) {
-    now.keeps_decision(was, department)
+proof fn untouched_keeps_decisions(was: Application, now: Application) {
+  claim every department: DepartmentName {
+    if identical(now.sheets, was.sheets)
+        and identical(now.reviews.get(department), was.reviews.get(department)) {
+      now.keeps_decision(was, department)
+    }
   }
+}
+
+spec fn Application.requests_follow_from(self, was: Application, action: Action) -> Bool {
+  // Nothing that was asked of the applicant is lost. A request goes on waiting for a sheet until
+  // it's revised or taken away with a reason, or the department withdraws the request by its
+  // number or accepts its answer.
+  loses_nothing = @still_waits(was, unless: (department, number, sheet) => {
+    (action is :submit_sheets(_) and @sheets.get(sheet)?.drawing != was.sheets.get(sheet)?.drawing)
+      or (action is :assign(assignment)
+        and assignment.department == department
+        and not assignment.sheets.has(sheet)
+        and assignment.reason is not none)
+      or action.withdraws(department, number)
+      or action.accepts(department, number)
+  })
+
+  // A request that stays open keeps its words, its answers and their rulings. One that ends has an
+  // ending to be kept with.
+  loses_nothing
+    and keeps_records(was.reviews, @reviews)
+    and (action.ending() is not none or ends_none(was.reviews, @reviews))
 }
 
 // Whether the department's request with this number is open, and is still waiting for this sheet.
@@ -62,4 +93,25 @@ spec fn Application.still_waits(
       }
     }
   }
+}
+
+spec fn Application.clocks_follow_from(self, was: Application, now: Moment) -> Bool {
+  // No step resets a department's clock, or adds to the time that it has used.
+  keeps_time_used = every department, earlier in was.reviews {
+    @reviews.get(department)?.clock.used(now) == earlier.clock.used(now)
+  }
+
+  // A department's clock starts from nothing.
+  starts_from_nothing = every department, review in @reviews {
+    was.reviews.has(department) or review.clock.used(now) == 0s
+  }
+
+  // A clock that a step starts or resumes counts every moment from then on, and one that runs
+  // through a step isn't touched.
+  counts_on = every department, review in @reviews {
+    earlier = was.reviews.get(department)?.clock else ReviewClock()
+    review.clock.counts_on_from(earlier, now)
+  }
+
+  keeps_time_used and starts_from_nothing and counts_on
 }

@@ -1,6 +1,41 @@
 // The applicant sends sheets that are new or revised.
 part of application
 
+spec fn Application.sheets_follow_from(self, was: Application, action: Action) -> Bool {
+  // A sheet changes just when a different drawing is sent for it, and it then has that drawing. It
+  // goes just when it's withdrawn.
+  has_what_was_sent = every number: SheetNumber {
+    if action is :submit_sheets(sent) and was.is_revised(number, sent.sheets) {
+      @sheets.get(number)?.drawing == sent.sheets.get(number)
+    } else if action is :withdraw_sheet(withdrawal) and withdrawal.sheet == number {
+      not @sheets.has(number)
+    } else {
+      @sheets.get(number) == was.sheets.get(number)
+    }
+  }
+
+  // A sheet is only dropped by its withdrawal, and its drawing only changes along with its
+  // revision.
+  counts_each_change = every number, earlier in was.sheets {
+    if @sheets.get(number) is some(sheet) {
+      sheet == earlier or sheet.revision == earlier.revision + 1
+    } else {
+      action is :withdraw_sheet(withdrawal) and withdrawal.sheet == number
+    }
+  }
+
+  // No revision of a sheet is used twice, even if it's withdrawn and sent again.
+  reuses_no_revision = every number: SheetNumber {
+    if @sheets.get(number) is some(sheet) and was.sheets.get(number) != sheet {
+      sheet.revision == was.latest_revision(number) + 1
+    } else {
+      @latest_revision(number) == was.latest_revision(number)
+    }
+  }
+
+  has_what_was_sent and counts_each_change and reuses_no_revision
+}
+
 // The sheet's latest revision, even if it has been withdrawn. It's 0 if it was never sent.
 pub fn Application.latest_revision(self, number: SheetNumber) -> Int {
   if @sheets.get(number) is some(sheet) {
@@ -13,7 +48,17 @@ pub fn Application.latest_revision(self, number: SheetNumber) -> Int {
 // A sheet is withdrawn by its number in a path, where these would mean a folder.
 spec fn can_be_in_path(number: SheetNumber) -> Bool { number != "." and number != ".." }
 
+spec fn Application.allows_numbers(self, drawings: Drawings) -> Bool {
+  every number, _ in drawings { @sheets.has(number) or can_be_in_path(number) }
+}
+
 fn is_dots(number: SheetNumber) -> Bool { number is "." | ".." }
+
+fn Application.check_numbers(self, drawings: Drawings) {
+  if drawings.any((number, _) => is_dots(number) and not @sheets.has(number)) {
+    fail Refusal.odd_sheet_number
+  }
+}
 
 // Whether `drawings` has a different drawing for this sheet.
 spec fn Application.is_revised(self, number: SheetNumber, drawings: Drawings) -> Bool {

@@ -1,6 +1,15 @@
 // The applicant withdraws a sheet.
 part of application
 
+spec fn Application.withdrawals_follow_from(self, was: Application, action: Action) -> Bool {
+  if action is :withdraw_sheet(withdrawal) {
+    // It reopens exactly the approvals that covered its sheet, and takes nobody's last one.
+    not @sheets.is_empty() and @has_withdrawn(was, withdrawal.sheet)
+  } else {
+    identical(@withdrawn_revisions, was.withdrawn_revisions)
+  }
+}
+
 pub spec fn Application.allows_withdrawal(self, sheet: SheetNumber) -> Bool {
   @sheets.has(sheet)
     and (any other, _ in @sheets { other != sheet })
