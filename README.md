@@ -103,7 +103,7 @@ The proofs are about what's stored and decided, and they all stop at the same pl
 - A panic isn't ruled out. It fails one request and saves nothing.
 
 ### Proved for every step on an application
-These claims are in src/application.stet and the modules that it uses, and in src/access.stet.
+These claims are in src/application.stet and the modules that it uses, and in src/state/.
 - An approval comes from its department's sign-off, and stands only while it names the current revision of every sheet that the department has. A changed drawing always gets a new revision, even if its sheet was withdrawn and sent again. (1)
 - A revision reopens the approval of each department that has a changed sheet. No step touches a department's review unless it names that department, or revises or withdraws one of its sheets. (2)
 - A withdrawn sheet leaves the application and every department that had it, and no other sheet does. It only comes back by being sent, and then only an assignment gives it to a department. (13)

@@ -2,7 +2,7 @@
 // those that have ended are in a table, so the store can't cut its pages.
 import server/store
 import ./application { Application }
-import ./corrections { CorrectionsRequest, End }
+import ./corrections { CorrectionsRequest, End, EndedRequests }
 import ./paging { Paging }
 
 // A department's name and a request's number, which is the list's order.
@@ -14,13 +14,13 @@ fn cursor(id: Str, place: Place) -> Text { "{id}.{place.0}.{place.1}" }
 
 // The last place on the page before. As in the store's lists, anything but one of this list's own
 // cursors gets the first page.
-pub fn page_follows(id: Str, paging: Paging) -> Place? {
+fn page_follows(id: Str, paging: Paging) -> Place? {
   (department, number) = (try paging.from.strip_prefix("{id}.")).cut('.')
   ("{department}", try (try number).to_int())
 }
 
 // The application's open requests that come after a place.
-pub fn open_after(application: Application, after: Place?) -> List<Listed> {
+fn open_after(application: Application, after: Place?) -> List<Listed> {
   var open = List<Listed>()
   for department, review in application.reviews {
     for number, request in review.requests {
@@ -33,8 +33,25 @@ pub fn open_after(application: Application, after: Place?) -> List<Listed> {
   open
 }
 
-// The first page of these requests.
-pub fn page(id: Str, take requests: List<Listed>, paging: Paging) -> store.Page<Listed> {
+// The first few of the application's ended requests that come after a place.
+fn ended_after(id: Str, ended: EndedRequests, after: Place?, count: Size) -> List<Listed> {
+  rows = ended.all().under(id).after(after.map(last => ("{id}", last.0, last.1)))
+  rows.limit(count).to_list().map(((key, row)) => {
+    Listed { place: (key.1, key.2), request: row.request, end: row.end }
+  })
+}
+
+// One page of the list. `id` is the application's.
+pub fn page(
+  id: Str,
+  application: Application,
+  ended: EndedRequests,
+  paging: Paging,
+) -> store.Page<Listed> {
+  after = page_follows(id, paging)
+
+  // One more than fits shows whether there's another page.
+  var requests = ended_after(id, ended, after, paging.limit + 1) + open_after(application, after)
   requests.sort_by(listed => listed.place)
   if requests.size <= paging.limit { return store.Page { items: requests } }
 

@@ -1,5 +1,6 @@
 // Each scene is played with a secret and without it, and an outsider has to be sent the same bytes
-// by every route. That covers the pages of lists and their `next`, which privacy.stet doesn't.
+// by every route. That covers the pages of lists and their `next`, which privacy_proof.stet
+// doesn't.
 import server/scenarios { Reply, TestClient, anonymous, day, move_clock }
 import server/two_worlds
 import ./scenes {

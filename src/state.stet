@@ -1,6 +1,8 @@
-// The stored data, and the rules that every change to it follows. access.stet says who may see
-// and do what. This module alone can reach the applications, so keep handlers out of it.
-part access, limits, privacy
+// The stored data, and the rules that every change to it follows. The applications and their
+// histories are private to this module, so a handler can only reach one by saying who is asking.
+// Keep handlers out of it and its parts.
+part state/ended_requests, state/indexes, state/limits, state/privacy_proof, state/reading
+part state/roles, state/saving
 
 import error
 import settings
@@ -15,7 +17,7 @@ import ./corrections { End, Ended, EndedRequests }
 import ./corrections_list { Listed }
 import ./department { Department, DepartmentName, max_departments }
 import ./paging { Paging }
-import ./permissions { Author }
+import ./save_checks { Author }
 import ./record_of_requests { ends_none, holds_ended }
 import ./refusal { Refusal }
 import ./review { Review }
@@ -26,115 +28,6 @@ import ./words { Label, Remark }
 
 // The role that signing in gives a clerk. Everyone else has 0.
 pub const clerk_role = 1
-
-pub data UserIndexes { token_hash: store.Index<Text> }
-
-pub UserIndexes is store.Indexes<Text, User> {
-  fn add_keys(edit self, _id: Text, user: User) {
-    if user.token_hash is some(hash) { @token_hash.add_unique(hash) }
-  }
-}
-
-// Whose daily limit something counts toward, and on which day in UTC.
-type CallersDay = (Text, time.Date)
-
-data ApplicationIndexes {
-  applicant: store.Index<Text>,
-  department: store.Index<Text>,  // each one that has sheets to approve
-  waiting_on: store.Index<Text>,  // each department whose clock is running, and `any_department`
-  submitted: store.Index<CallersDay>,
-  needs_assigning: store.Index<Bool>,  // whether it has a sheet that no department has
-}
-
-const any_department = "*"  // No department can have this name.
-
-ApplicationIndexes is store.Indexes<Text, Application> {
-  fn add_keys(edit self, _id: Text, application: Application) {
-    claim every key: Text {
-      @applicant.has(key) == ((old @applicant).has(key) or key == application.applicant)
-    }
-
-    claim every key: Text {
-      @department.has(key)
-        == ((old @department).has(key) or any name, review in application.reviews {
-          name == key and not review.sheets.is_empty()
-        })
-    }
-
-    claim every key: Text {
-      @waiting_on.has(key)
-        == ((old @waiting_on).has(key) or any name, review in application.reviews {
-          (key == name or key == any_department) and review.stage is :in_review
-        })
-    }
-
-    claim every key: CallersDay {
-      @submitted.has(key)
-        == ((old @submitted).has(key)
-          or key == (application.applicant, time.date(application.submitted_at)))
-    }
-
-    claim every key: Bool {
-      @needs_assigning.has(key)
-        == ((old @needs_assigning).has(key) or key == application.has_unassigned_sheet())
-    }
-
-    @applicant.add(application.applicant)
-    @needs_assigning.add(not application.unassigned_sheets().is_empty())
-    @submitted.add((application.applicant, time.date(application.submitted_at)))
-    for department, review in application.reviews {
-      invariant every key: Text {
-        @department.has(key)
-          == ((old @department).has(key) or any name, done in application.reviews {
-            not _rest.has(name) and name == key and not done.sheets.is_empty()
-          })
-      }
-
-      invariant every key: Text {
-        @waiting_on.has(key)
-          == ((old @waiting_on).has(key) or any name, done in application.reviews {
-            not _rest.has(name) and name == key and done.stage is :in_review
-          })
-      }
-
-      if review.stage is not :not_required { @department.add(department) }
-      if review.stage is :in_review { @waiting_on.add(department) }
-    }
-
-    if application.reviews.any((_, review) => review.stage is :in_review) {
-      @waiting_on.add(any_department)
-    }
-  }
-}
-
-// Whether the operator has said that the clock is right, even if it's behind what was last saved.
-pub data ClockTrust { is_trusted: Bool }
-
-data EventIndexes {
-  order: store.Index<Text>,            // by id, which is the order of saving whatever the clock did
-  sheets_sent: store.Index<Text>,      // counted for each applicant
-  requested: store.Index<CallersDay>,  // each request for corrections
-}
-
-EventIndexes is store.Indexes<(Text, Text), Event> {
-  fn add_keys(edit self, key: (Text, Text), event: Event) {
-    claim every day: CallersDay {
-      @requested.has(day)
-        == ((old @requested).has(day)
-          or (event.action is :request_corrections(_)
-            and day == (event.signature.by, time.date(event.signature.at))))
-    }
-
-    @order.add(key.1)
-    if event.action is :submit_sheets(submission) {
-      @sheets_sent.add_amount(event.signature.by, submission.sheets.size)
-    }
-
-    if event.action is :request_corrections(_) {
-      @requested.add((event.signature.by, time.date(event.signature.at)))
-    }
-  }
-}
 
 pub type State {
   pub departments: store.Table<Text, Department> = store.Table(),  // by name
@@ -148,17 +41,6 @@ pub type State {
 }
 
 pub State is store.Tables
-
-// The time of the submission or step that was saved last, which may not be the latest time.
-fn State.last_saved_at(self) -> Moment? {
-  claim every key: (Text, Text) {
-    @history.row(key) is none or any last: (Text, Text) {
-      last.1 >= key.1 and @history.row(last) is some(event) and result == event.signature.at
-    }
-  }
-
-  @history.all_by(it => it.order).reversed().limit(1).values().first()?.signature.at
-}
 
 pub const database = saved_state.Database<State>.new()
 
@@ -205,7 +87,7 @@ pub State is saved_state.Stored {
     department: DepartmentName? = if role is some(:reviewer(name)) { name } else { none }
     author = Author { id: tx.user_id, is_clerk, department }
     own_parts = applications.all_changes(before.applications, (_, was, now) => match (was, now) {
-      (some(earlier), some(later)) => permissions.may_change(author, earlier, later)
+      (some(earlier), some(later)) => save_checks.may_change(author, earlier, later)
       (none, some(new)) => role == :applicant and new.reviews.is_empty() and new.fees.is_empty()
       (_, none) => false
     })
@@ -216,7 +98,7 @@ pub State is saved_state.Stored {
 
     fees_are_kept = applications.all_changes(before.applications, (_, was, now) => {
       earlier = was else return true
-      now is some(later) and permissions.keeps_fees(earlier, later)
+      now is some(later) and save_checks.keeps_fees(earlier, later)
     })
 
     kept_fees = tx.keeps_rule("no fee, payment or waiver is dropped or edited", fees_are_kept)
@@ -224,7 +106,7 @@ pub State is saved_state.Stored {
 
     clocks_are_kept = applications.all_changes(before.applications, (_, was, now) => {
       earlier = was else return true
-      now is some(later) and permissions.keeps_time_used(earlier, later, tx.now)
+      now is some(later) and save_checks.keeps_time_used(earlier, later, tx.now)
     })
 
     kept_clocks = tx.keeps_rule("no change alters the time that a review has used", clocks_are_kept)
@@ -232,7 +114,7 @@ pub State is saved_state.Stored {
 
     own_answers = applications.all_changes(before.applications, (_, was, now) => {
       earlier = was else return true
-      now is some(later) and permissions.answers_for_no_other(author, earlier, later)
+      now is some(later) and save_checks.answers_for_no_other(author, earlier, later)
     })
 
     kept_own_answers =
@@ -241,7 +123,7 @@ pub State is saved_state.Stored {
 
     requests_are_kept = applications.all_changes(before.applications, (id, was, now) => {
       earlier = was else return true
-      now is some(later) and permissions.keeps_requests(earlier, later, id, ended_requests)
+      now is some(later) and save_checks.keeps_requests(earlier, later, id, ended_requests)
     })
 
     kept_requests =

@@ -1,4 +1,5 @@
-// What each viewer may learn about the applications. Nothing here runs: it's only for proofs.
+// The proof that an application which is hidden from a viewer makes no difference to them. Nothing
+// here runs.
 part of state
 
 // The application, if there is one and the viewer may see it. This doesn't call `may_see`, or a

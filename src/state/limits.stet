@@ -23,6 +23,20 @@ fn State.check_quota(self, id: Str, sheets: Drawings, sender: Text) {
   fail error.conflict("You have sent too many sheets.")
 }
 
+// Whether the operator has said that the clock is right, even if it's behind what was last saved.
+pub data ClockTrust { is_trusted: Bool }
+
+// The time of the submission or step that was saved last, which may not be the latest time.
+fn State.last_saved_at(self) -> Moment? {
+  claim every key: (Text, Text) {
+    @history.row(key) is none or any last: (Text, Text) {
+      last.1 >= key.1 and @history.row(last) is some(event) and result == event.signature.at
+    }
+  }
+
+  @history.all_by(it => it.order).reversed().limit(1).values().first()?.signature.at
+}
+
 // A wrong time would spoil a review's clock for good.
 fn State.check_clock(self, now: Moment, clock: ClockTrust) {
   claim fails == (not clock.is_trusted and @last_saved_at() is some(last) and last - now > 1h)

@@ -1,8 +1,8 @@
-// Who may change each part of an application, and what nobody may, judged from the row before and
-// after.
+// The checks that `State.rules` makes on every save: who may change each part of an application,
+// and what nobody may, judged from the row before and after.
 //
-// access.stet refuses the wrong caller first. This is for the day that a route gets past it, so it
-// shares no code with that file.
+// state/roles.stet refuses the wrong caller first. This is for the day that a route gets past it,
+// so it shares no code with that file.
 import ./application { Application }
 import ./corrections { CorrectionsRequest, EndedRequests }
 import ./department { DepartmentName }
