@@ -9,19 +9,30 @@ const max_each_day = 1_000
 
 const max_clock_behind = 1h
 
-// `id` is that of a new application if the action is its submission. The quota comes first, since
-// waiting won't lift it, and then the clock, since the daily limit goes by that.
-fn State.check_limits(self, id: Str, action: Action, signature: Signature) {
-  if action is :submit_sheets(sent) { @check_quota(id, sent.sheets, signature.by) }
+// The quota comes first, since waiting won't lift it, and then the clock, since the daily limit
+// goes by that.
+fn State.check_submission_limits(self, sheets: Drawings, signature: Signature) {
+  if not @fits_quota(sheets, signature.by) { fail over_quota() }
   @check_clock(signature.at, settings.Given<ClockTrust>.get())
-  @check_daily_limit(id, action, signature)
+  @check_daily_applications(signature)
 }
 
-fn State.check_quota(self, id: Str, sheets: Drawings, sender: Text) {
-  if sheets.size <= max_sheets_sent_each - @history.sum_by(it => it.sheets_sent, sender) { return }
-  if @applications.get(id) is some(application) and application.are_corrections(sheets) { return }
-  fail error.conflict("You have sent too many sheets.")
+// These are in the same order as a submission's.
+fn State.check_step_limits(self, id: Str, action: Action, signature: Signature) {
+  if action is :submit_sheets(sent) and not @fits_quota(sent.sheets, signature.by) {
+    application = @applications.get(id) else panic("the step was just tried on it")
+    if not application.are_corrections(sent.sheets) { fail over_quota() }
+  }
+
+  @check_clock(signature.at, settings.Given<ClockTrust>.get())
+  @check_daily_requests(action, signature)
 }
+
+fn State.fits_quota(self, sheets: Drawings, sender: Text) -> Bool {
+  sheets.size <= max_sheets_sent_each - @history.sum_by(it => it.sheets_sent, sender)
+}
+
+fn over_quota() -> error.Error { error.conflict("You have sent too many sheets.") }
 
 // Whether the operator has said that the clock is right, even if it's behind what was last saved.
 pub data ClockTrust { is_trusted: Bool }
@@ -55,28 +66,31 @@ fn State.check_clock(self, now: Moment, clock: ClockTrust) {
   fail error.with_client_message(refusal, "The server's clock seems wrong, so nothing was saved.")
 }
 
-fn State.check_daily_limit(self, id: Str, action: Action, signature: Signature) {
-  // It stops the 1,001st of a caller's day, and nothing else.
+fn State.check_daily_applications(self, signature: Signature) {
+  // It stops the 1,001st of an applicant's day, and nothing else.
   claim fails
-    == if @applications.row(id) is none {
-      @applications.rows_with(it => it.submitted, callers_day(signature)).size() >= 1_000
-    } else {
-      action is :request_corrections(_)
-        and @history.rows_with(it => it.requested, callers_day(signature)).size() >= 1_000
-    }
+    == (@applications.rows_with(it => it.submitted, callers_day(signature)).size() >= 1_000)
 
-  today = callers_day(signature)
-  saved = if not @applications.has(id) {
-    @applications.count_by(it => it.submitted, today)
-  } else if action is :request_corrections(_) {
-    @history.count_by(it => it.requested, today)
-  } else {
-    return
+  if @applications.count_by(it => it.submitted, callers_day(signature)) >= max_each_day {
+    fail daily_limit(signature.at)
   }
+}
 
-  if saved < max_each_day { return }
+fn State.check_daily_requests(self, action: Action, signature: Signature) {
+  // It stops the 1,001st request for corrections of a reviewer's day, and no other step.
+  claim fails
+    == (action is :request_corrections(_)
+      and @history.rows_with(it => it.requested, callers_day(signature)).size() >= 1_000)
+
+  if action is not :request_corrections(_) { return }
+  if @history.count_by(it => it.requested, callers_day(signature)) >= max_each_day {
+    fail daily_limit(signature.at)
+  }
+}
+
+fn daily_limit(now: Moment) -> error.Error {
   refusal = error.new(429, "You have reached the limit for one day.", code: "daily_limit")
-  fail error.with_retry_after(refusal, today.1.start_of_day() + 24h - signature.at)
+  error.with_retry_after(refusal, time.date(now).start_of_day() + 24h - now)
 }
 
 fn callers_day(signature: Signature) -> CallersDay { (signature.by, time.date(signature.at)) }

@@ -16,10 +16,9 @@ pub fn State.submit(
     fail refusal.to_error()
   }
 
-  submission: Action = :submit_sheets(Submission { sheets })
-  @check_limits(id, submission, signature_of(tx))
+  @check_submission_limits(sheets, signature_of(tx))
   @applications.insert(id, application)
-  @record(edit tx, id, submission)
+  @record(edit tx, id, :submit_sheets(Submission { sheets }))
   (id, application)
 }
 
@@ -36,7 +35,7 @@ pub fn State.act(edit self, edit tx: Tx, id: Str, action: Action) -> Application
   }
 
   application = @attempt(@writer(tx), id, action, signature_of(tx))
-  @check_limits(id, action, signature_of(tx))
+  @check_step_limits(id, action, signature_of(tx))
   @save(edit tx, id, application, action)
   application
 }
