@@ -44,7 +44,7 @@ fn register(clerk: Staff<Text>, request: Request, new: UserBody) -> Response {
   role: Role = match (new.role, new.department) {
     (:applicant, none) => :applicant
     (:reviewer, some(department)) => :reviewer(department)
-    else => fail error.bad_request("A reviewer needs a department, and an applicant has none.")
+    else => fail Refusal.odd_role.to_error()
   }
 
   token = auth.new_token()

@@ -12,7 +12,7 @@ const max_clock_behind = 1h
 // The quota comes first, since waiting won't lift it, and then the clock, since the daily limit
 // goes by that.
 fn State.check_submission_limits(self, sheets: Drawings, signature: Signature) {
-  if not @fits_quota(sheets, signature.by) { fail over_quota() }
+  if not @fits_quota(sheets, signature.by) { fail Refusal.over_quota.to_error() }
   @check_clock(signature.at, settings.Given<ClockTrust>.get())
   @check_daily_applications(signature)
 }
@@ -21,7 +21,7 @@ fn State.check_submission_limits(self, sheets: Drawings, signature: Signature) {
 fn State.check_step_limits(self, id: Str, action: Action, signature: Signature) {
   if action is :submit_sheets(sent) and not @fits_quota(sent.sheets, signature.by) {
     application = @applications.get(id) else panic("the step was just tried on it")
-    if not application.are_corrections(sent.sheets) { fail over_quota() }
+    if not application.are_corrections(sent.sheets) { fail Refusal.over_quota.to_error() }
   }
 
   @check_clock(signature.at, settings.Given<ClockTrust>.get())
@@ -31,8 +31,6 @@ fn State.check_step_limits(self, id: Str, action: Action, signature: Signature) 
 fn State.fits_quota(self, sheets: Drawings, sender: Text) -> Bool {
   sheets.size <= max_sheets_sent_each - @history.sum_by(it => it.sheets_sent, sender)
 }
-
-fn over_quota() -> error.Error { error.conflict("You have sent too many sheets.") }
 
 // Whether the operator has said that the clock is right, even if it's behind what was last saved.
 pub data ClockTrust { is_trusted: Bool }
@@ -54,16 +52,7 @@ fn State.check_clock(self, now: Moment, clock: ClockTrust) {
 
   if clock.is_trusted { return }
   behind = (@last_saved_at() else return) - now
-  if behind <= max_clock_behind { return }
-
-  // Only the log says how far, since that step may be on an application that's hidden from the
-  // caller.
-  refusal = error.unavailable(
-    "the clock is {behind.seconds()} seconds behind what was last saved",
-    code: "clock_behind",
-  )
-
-  fail error.with_client_message(refusal, "The server's clock seems wrong, so nothing was saved.")
+  if behind > max_clock_behind { fail refusal.clock_behind(behind) }
 }
 
 fn State.check_daily_applications(self, signature: Signature) {
@@ -72,7 +61,7 @@ fn State.check_daily_applications(self, signature: Signature) {
     == (@applications.rows_with(it => it.submitted, callers_day(signature)).size() >= 1_000)
 
   if @applications.count_by(it => it.submitted, callers_day(signature)) >= max_each_day {
-    fail daily_limit(signature.at)
+    fail refusal.daily_limit(until_midnight(signature.at))
   }
 }
 
@@ -84,13 +73,10 @@ fn State.check_daily_requests(self, action: Action, signature: Signature) {
 
   if action is not :request_corrections(_) { return }
   if @history.count_by(it => it.requested, callers_day(signature)) >= max_each_day {
-    fail daily_limit(signature.at)
+    fail refusal.daily_limit(until_midnight(signature.at))
   }
 }
 
-fn daily_limit(now: Moment) -> error.Error {
-  refusal = error.new(429, "You have reached the limit for one day.", code: "daily_limit")
-  error.with_retry_after(refusal, time.date(now).start_of_day() + 24h - now)
-}
+fn until_midnight(now: Moment) -> Duration { time.date(now).start_of_day() + 24h - now }
 
 fn callers_day(signature: Signature) -> CallersDay { (signature.by, time.date(signature.at)) }

@@ -90,7 +90,7 @@ fn State.open_rows(
   key: Text = match viewer.standing {
     :clerk => any_department
     :reviewer(department) => department
-    :applicant => fail not_allowed()
+    :applicant => fail Refusal.not_allowed.to_error()
   }
 
   @applications.all_with_key(it => it.waiting_on, key)
@@ -128,7 +128,7 @@ fn State.unassigned_rows(
     }
   }
 
-  if viewer.standing is not :clerk { fail not_allowed() }
+  if viewer.standing is not :clerk { fail Refusal.not_allowed.to_error() }
   @applications.all_with_key(it => it.needs_assigning, true)
 }
 

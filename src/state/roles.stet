@@ -60,7 +60,3 @@ fn Viewer.may_take(self, action: Action) -> Bool {
     :answer(_) | :submit_sheets(_) | :withdraw_sheet(_) => @standing is :applicant
   }
 }
-
-fn not_allowed() -> error.Error {
-  error.forbidden("Your role may not do that.", code: "not_allowed")
-}

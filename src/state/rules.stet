@@ -10,7 +10,7 @@ pub State is saved_state.Stored {
   // A token may be revoked while a request that used it is still running.
   fn check_caller(self, caller: saved_state.AppUser, _now: Moment) {
     hash = caller.key_hash else return
-    if @users.get(caller.id)?.token_hash != hash { fail error.new(401, code: "token_revoked") }
+    if @users.get(caller.id)?.token_hash != hash { fail Refusal.token_revoked.to_error() }
   }
 
   fn rules(before: State, after: State, edit tx: Tx) {
@@ -52,7 +52,7 @@ fn set_up_rules(before: State, after: State, edit tx: Tx) {
   tx.guard_rule(
     "the number of departments is limited",
     departments.size() <= max_departments,
-    message: "There are too many departments.",
+    message: Refusal.too_many_departments.message(),
   )
 }
 

@@ -9,7 +9,7 @@ pub fn State.submit(
   description: Remark,
   sheets: Drawings,
 ) -> (Text, Application) {
-  if @writer(tx).standing is not :applicant { fail not_allowed() }
+  if @writer(tx).standing is not :applicant { fail Refusal.not_allowed.to_error() }
 
   id = tx.new_id()
   application = Application(tx.user_id, address, description, sheets, tx.now) catch refusal {
@@ -61,7 +61,7 @@ fn State.attempt(
     })
 
   var application = @application(viewer, id)
-  if not viewer.may_take(action) { fail not_allowed() }
+  if not viewer.may_take(action) { fail Refusal.not_allowed.to_error() }
   if action is :assign(assignment) and not @departments.has(assignment.department) {
     fail Refusal.unknown_department.to_error()
   }
