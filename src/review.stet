@@ -374,6 +374,14 @@ pub fn Review.note_revised(edit self, revised: Set<SheetNumber>, now: Moment) {
   claim @clock.used(now) == (old @clock).used(now)
   claim @clock.counts_on_from(old @clock, now)
   claim if not @sheets.has_any(revised) { identical(self, old self) }
+  claim every number, asked in old @requests {
+    every sheet: SheetNumber {
+      not asked.is_outstanding(sheet)
+        or revised.has(sheet)
+        or (@requests.get(number) is some(left) and left.is_outstanding(sheet))
+    }
+  }
+
   claim if @sheets.has_any(revised) and old @stage is not :awaiting_applicant {
     @stage is :in_review
   }
