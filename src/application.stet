@@ -6,14 +6,14 @@ part application/permit, application/reviews, application/revisions, application
 
 import server/store
 import ./action {
-  Acceptance, Action, Assignment, Charge, NewWaiver, NewAnswer, NewCorrectionsRequest, NewRejection,
-  NewPayment, NewApproval,
+  Acceptance, Action, Assignment, Charge, NewAnswer, NewApproval, NewCorrectionsRequest, NewPayment,
+  NewRejection, NewWaiver,
 }
 import ./corrections { Answer, CorrectionsRequest, Rejection }
 import ./department { DepartmentName }
 import ./fee { Fee, Payment, Waiver }
 import ./record_of_requests {
-  ends_none, keeps_answers, keeps_records, no_change_keeps_all, rejects_only_for, rejects_none,
+  ends_none, keeps_answers, keeps_records, no_change_keeps_all, rejects_none, rejects_only_for,
 }
 import ./refusal { Refusal }
 import ./review { Approval, Review, adds_rejection }

@@ -3,7 +3,7 @@ import json { Json }
 import server/http { Request, Response, Staff }
 import server/verbs { Verbs }
 import ./acting { act_as_clerk }
-import ./action { Charge, FeeNumber, NewWaiver, NewPayment }
+import ./action { Charge, FeeNumber, NewPayment, NewWaiver }
 import ./fee { Cents }
 import ./words { Label, Remark }
 

@@ -5,7 +5,7 @@ import server/http { Request, Response, SignedIn, Staff }
 import server/verbs { Verbs }
 import ./acting { act, act_as_clerk }
 import ./action {
-  Acceptance, Assignment, NewAnswer, NewCorrectionsRequest, NewRejection, NewApproval,
+  Acceptance, Assignment, NewAnswer, NewApproval, NewCorrectionsRequest, NewRejection,
 }
 import ./corrections { Cited }
 import ./department { DepartmentName }

@@ -1,8 +1,8 @@
 // These tests break each rule in `State.rules` on purpose. The routes never do, so nothing else
 // would notice if a rule were weakened or removed.
 import ./action {
-  Acceptance, Assignment, Charge, NewWaiver, NewAnswer, NewCorrectionsRequest, NewRejection,
-  NewPayment, NewApproval, Withdrawal,
+  Acceptance, Assignment, Charge, NewAnswer, NewApproval, NewCorrectionsRequest, NewPayment,
+  NewRejection, NewWaiver, Withdrawal,
 }
 import ./fee { Cents }
 import ./sheet { Drawing, Revisions, SheetNumber }
@@ -179,6 +179,8 @@ test "nobody withdraws a department's last sheet, or one that's outstanding" {
   steps = with_second_sheet(left + ["A1"]) + if left.is_empty() { [] } else { [request("No.")] }
   taken: Action = :assign(Assignment { department: "fire", sheets: Set.of(left), reason: "Gone." })
   forged = porch(state_after(steps + [taken, withdrawal_of("A1")]))
+
+  // It's saved as `taken`, so that the request which it ends is kept, and that rule isn't broken.
   expect who_may(state_after(steps), (state, tx) => state.save(edit tx, "porch", forged, taken))
     == []
 }

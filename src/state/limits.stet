@@ -19,6 +19,9 @@ fn State.check_submission_limits(self, sheets: Drawings, signature: Signature) {
 
 // These are in the same order as a submission's.
 fn State.check_step_limits(self, id: Str, action: Action, signature: Signature) {
+  // An applicant who has submitted their applications for the day can still work on them.
+  claim State.check_daily_applications never called
+
   if action is :submit_sheets(sent) and not @fits_quota(sent.sheets, signature.by) {
     application = @applications.get(id) else panic("the step was just tried on it")
     if not application.are_corrections(sent.sheets) { fail Refusal.over_quota.to_error() }
