@@ -25,22 +25,23 @@
 - A link is only checked for `https://`, its length and printable ASCII without spaces, so a page that shows one has to check and escape it.
 - A new sheet can't be numbered `.` or `..`. Such a sheet in older data can't be withdrawn, so a department has to review it.
 - A sheet can't be withdrawn while it's outstanding in an open request, even an answered one. The applicant can say in an answer that they want to drop it, and withdraw it once that's accepted.
-- A withdrawn sheet makes room among the application's 1,000. An answer that cites it can't be accepted unless the department gets it again. If it's sent again, it's unassigned and takes its next revision, even with the drawing that it had.
+- A withdrawn sheet makes room among the application's 1,000. If it's sent again, it's unassigned and takes its next revision, even with the drawing that it had.
 - Every sheet needs a review before the permit, even a cover sheet. A change after the permit takes a new application.
 
 ### Reviews and their time
-- A department's clock starts when it's first assigned sheets. Taking them all away stops it, and doesn't reset it. A reopened approval resumes it.
+- A department's clock starts when it's first assigned sheets. Taking them all away stops it without resetting it, and the department's approval is then not required. A reopened approval resumes it.
 - Assigning another sheet to a department reopens its approval. Taking one away doesn't, and the approval then no longer covers that sheet, so it stands if the sheet is later withdrawn.
 - Until the permit is issued, any of a department's reviewers may change its mind: a request for corrections replaces its approval, and either kind of decision may withdraw any of its open requests, even a colleague's. An approval has to withdraw them all.
 - A review is overdue once it has used more than its allowed days, and only while its clock runs. Its `due_at` moves later after each pause, even if it's already overdue.
 - A change of a department's allowed days applies at once to the reviews that are under way, and is in no history.
 - Setting the machine's clock back, where that isn't refused, shortens the rounds that are running, but not those that have ended. A review whose time ran out in an earlier round stays overdue, and its due time stays in the past.
-- A reviewer sees the whole of an application, including its fees.
+- A reviewer sees the whole of an application, including its fees, but only their own department's reviews in the open and overdue lists.
 
 ### Requests for corrections
 - Requests add together. Each takes the next number in its department's review of that application, from 1, and no number is used twice there.
+- A review's `corrections.requests` lists the open ones, oldest first, each `waiting` or `answered`. `corrections.outstanding` has all of their outstanding sheets, and `comment` and `requested` are the newest one's. The list of corrections is by department, and then by number.
 - A request's sheets are outstanding until they're revised or taken from the department, even once it's answered. A new sheet corrects none of them, and revising only some leaves an answered request answered.
-- An answer may cite any of the application's sheets, each once. Any of the department's reviewers may rule on it, and accepting it approves nothing.
+- An answer may cite any of the application's sheets, each once. Any of the department's reviewers may rule on the latest answer, once. It can only be accepted while the department has every sheet that it cites, and accepting it approves nothing.
 - An ended request is `accepted`, `revised`, `withdrawn` or `removed`, after the step that ended it, whatever became of its other sheets before. An answer that awaited a ruling then never gets one.
 - In data from before requests had numbers, an open request is number 1, and those that had ended use up none. In data from before there were answers, an open request is waiting, its `sheets` are those that were outstanding at the upgrade, and those that had ended aren't in the list of corrections.
 
@@ -54,7 +55,7 @@
 - Any assignment may have a reason, of up to 4,000 bytes like a waiver's.
 - An applicant's quota counts every sheet that they send, even again, and never renews. Sheets that are sent together aren't refused for it if every one is both changed and outstanding on that application, though they still count. Answers and withdrawals use none, and give none back.
 - The daily limit counts what's saved, by the UTC day of its saved time, including what was saved before there was a limit.
-- Each step by an applicant or a reviewer, even a refused one, uses up its application's size from that caller's allowance, which is 250 MB and refills at 1 MB a second. That's enough to send 1,000 ordinary sheets one at a time. Past it they get 429, and wait some seconds. Clerks have no such limit.
+- Each step by an applicant or a reviewer, even a refused one, uses up its application's size from that caller's allowance, which is 250 MB and refills at 1 MB a second. That's enough to send 1,000 ordinary sheets one at a time. Past it they get 429, with a `Retry-After` of some seconds. Clerks have no such limit.
 
 ### Refusals and repeats
 - Refusals come in this order: 403 and 404; `unknown_department`; the 400 for a new sheet's dots or for a reference that isn't printable ASCII; `already_issued`; the step's own, as below; the quota; `clock_behind`; and `daily_limit`.
